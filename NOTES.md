@@ -1,0 +1,15 @@
+# Notes
+
+## Open questions about the spec
+- **How is spare allowance divided?** The spec doesn't say. Shows that want it take turns, one request each, so a show gains nothing by having more threads. Shares aren't weighted by guarantee.
+- **What about a request that's larger than a burst?** Granting it would break the ceiling, so it's refused at once, with the largest size that can be granted.
+- **May a guarantee be zero?** Guarantees go first, so small guaranteed requests could starve such a show forever. A guarantee has to be at least one byte a second.
+- **Does a refund always come back in full?** If the bucket has refilled since the grant, a full refund would let the branch pass its ceiling. So it gets back only what it would have now if the bytes had never been granted.
+
+## Rules that must always hold
+1. No branch ever sends more than its ceiling and burst allow, in whole bytes, over any stretch of time. Refunds don't open a way around that.
+2. A request within a guarantee goes before any borrowing that competes with it.
+3. A large request is never starved by small ones.
+4. An unused grant is refunded only once.
+5. Nobody oversleeps: a sender is woken when its turn comes, even if the sender that kept the timer has left.
+6. Only one sleeper keeps the timer, and a grant wakes no crowd.
