@@ -3,21 +3,36 @@
 // A token is a millionth of a byte, so a rate in bytes a second is also a whole number of tokens a
 // microsecond, and nothing is ever rounded. The bucket stores its debt, which is how far it is from
 // full.
+//
+// A refund can't simply add its tokens back. If the bucket refilled and was emptied again since the
+// grant, those tokens would have overflowed, and adding them now would allow more than a burst at
+// once. What a refund may undo is the lowest that the debt has been since its grant, so the bucket
+// remembers its low points.
 
 pub const tokens_per_byte = 1_000_000
 
 // The range of `Clock.monotonic_micros`, which is 285 years.
 pub const last_micro = 1 << 53
 
+// Keeps a flood of tiny grants from using up memory. When a bucket has this many low points, it
+// merges the older half, which can only make refunds of those old grants smaller.
+const max_lows = 1024
+
 pub type Micros = Int where 0 <= it <= last_micro
 pub type Positive = Int where it >= 1
 pub type Tokens = i128 where it >= 0
+
+// The debt just before a grant.
+data Low { serial: Int, debt: Tokens }
 
 pub type Bucket {
   pub readonly rate: Positive,
   pub readonly burst: Positive,
   pub readonly debt: Tokens = 0,
   pub readonly updated: Micros = 0,
+  // Neither field falls along the list, since a low point replaces the earlier ones that were
+  // higher.
+  lows: List<Low> = [],
 }
 
 // Returns a full bucket, which holds `burst` bytes and gains `rate` bytes a second.
@@ -38,11 +53,38 @@ pub fn Bucket.ready_at(self, bytes: Positive) -> Int {
   Int(min(@updated + (missing - 1) / @rate + 1, last_micro + 1))
 }
 
-// Takes out `bytes`, even if that overdraws the bucket.
-pub fn Bucket.spend(edit self, bytes: Positive, now: Micros) {
+// Takes out `bytes`, even if that overdraws the bucket. Each grant has a higher serial than the
+// last.
+pub fn Bucket.spend(edit self, bytes: Positive, serial: Int, now: Micros) {
   require now >= @updated
 
-  @debt = @debt_at(now) + tokens(bytes)
+  debt = @debt_at(now)
+  while @lows.last() is some(low) and low.debt >= debt { _ = @lows.pop() }
+  if @lows.size == max_lows {
+    @lows[max_lows / 2].debt = @lows[0].debt
+    @lows.remove_range(0, max_lows / 2)
+  }
+
+  @lows.push(Low { serial, debt })
+  @debt = debt + tokens(bytes)
+  @updated = now
+}
+
+// Leaves the bucket as it would be if the grant with this serial had been `bytes` smaller.
+pub fn Bucket.refund(edit self, bytes: Positive, serial: Int, now: Micros) {
+  require now >= @updated
+
+  debt = @debt_at(now)
+  first_later = @lows.partition_point(low => low.serial <= serial)
+  lowest = if @lows.get(first_later) is some(low) { min(low.debt, debt) } else { debt }
+  returned = min(tokens(bytes), lowest)
+  for edit low in @lows[first_later..] { low.debt -= returned }
+  for edit low in reverse @lows[..first_later] {
+    if low.debt <= lowest - returned { break }
+    low.debt = lowest - returned
+  }
+
+  @debt = debt - returned
   @updated = now
 }
 
