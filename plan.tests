@@ -1,0 +1,56 @@
+import json
+
+fn branch(name: Str, guarantee: Int, take children: List<Branch> = []) -> Branch {
+  Branch { name, guarantee, ceiling: 100, burst: 50, children }
+}
+
+fn plan_of(take children: List<Branch>) -> Plan {
+  Plan.new(Uplink { rate: 100, burst: 40, children })
+}
+
+fn complaint(uplink: Uplink) -> Text {
+  _ = Plan.new(uplink) catch e { return "{e}" }
+  "accepted"
+}
+
+test "a show is found by its path, and a publisher isn't a show" {
+  plan =
+    plan_of([branch("acme", 60, [branch("daily", 30), branch("news", 30)]), branch("news", 40)])
+  expect plan.find_show("news") == 2 and plan.find_show("acme/news") == 4
+  expect plan.find_show(each("", "acme", "daily", "acme/", "/news", "news/news")) is none
+  expect plan.nodes.map(node => node.height) == [2, 1, 0, 0, 0]
+}
+
+test "the largest grant is the smallest burst on the way to the uplink" {
+  plan =
+    plan_of([Branch { ..branch("acme", 60, [branch("daily", 30)]), burst: 7 }, branch("solo", 1)])
+  expect plan.nodes.map(node => node.largest_grant) == [40, 7, 40, 7]
+}
+
+test "a bad branch is refused, with its path" {
+  (bad, path, problem) = each(
+    (branch("", 1), "a/b/", Problem.bad_name),
+    (branch("x/y", 1), "a/b/x/y", Problem.bad_name),
+    (branch("twin", 1), "a/b/twin", Problem.repeated_name),
+    (branch("x", each(0, Int.min_value())), "a/b/x", Problem.no_rate),
+    (Branch { ..branch("x", 1), burst: 0 }, "a/b/x", Problem.no_burst),
+    (Branch { ..branch("x", 2), ceiling: 1 }, "a/b/x", Problem.low_ceiling),
+    (branch("x", 10), "a/b", Problem.promises_too_much),
+    (branch("x", Int.max_value()), "a/b", Problem.promises_too_much),
+  )
+
+  children = [branch("other", 1), branch("a", 10, [branch("b", 10, [branch("twin", 1), bad])])]
+  expect complaint(Uplink { rate: 100, burst: 40, children }) == "{path}: {problem.message}"
+}
+
+test "the uplink can't promise more than its rate" {
+  expect complaint(Uplink { rate: 100, burst: 1, children: [branch("a", 50), branch("b", 51)] })
+    == "the uplink: its children's guarantees add up to more than it can count on"
+  expect complaint(Uplink { rate: 1, burst: 1, children: [] }) == "accepted"
+}
+
+test "a tree can be read from JSON" {
+  solo = `{"name": "solo", "guarantee": 1, "ceiling": 2, "burst": 3}`
+  uplink = json.decode<Uplink>(`{"rate": 9, "burst": 5, "children": [` + solo + "]}")
+  expect uplink.children == [Branch { name: "solo", guarantee: 1, ceiling: 2, burst: 3 }]
+}
