@@ -1,0 +1,113 @@
+import ./plan { Branch, Uplink }
+
+const second = 1_000_000
+
+fn branch(name: Str, guarantee: Int, ceiling: Int, take children: List<Branch> = []) -> Branch {
+  Branch { name, guarantee, ceiling, burst: 100, children }
+}
+
+// A tree whose senders each ask again as soon as they're granted.
+type Busy { plan: Plan, tree: Tree, sent: Map<NodeId, Int> = Map() }
+
+fn Busy.new(rate: Int, take children: List<Branch>) -> Busy {
+  plan = Plan.new(Uplink { rate, burst: 100, children })
+  Busy { tree: Tree.new(plan), plan }
+}
+
+fn Busy.id(self, path: Str) -> NodeId { @plan.find_show(path) else panic("no such show") }
+
+fn Busy.ask(edit self, path: Str, bytes: Positive) -> Ticket { @tree.enqueue(@id(path), bytes) }
+
+fn Busy.add_senders(edit self, path: Str, count: Int, bytes: Positive) {
+  for _ in 0..count { _ = @ask(path, bytes) }
+}
+
+// Runs for some seconds, or until `awaited` is granted, and returns the time.
+fn Busy.run(edit self, seconds: Int, awaited: Ticket? = none) -> Int {
+  end = @tree.now + seconds * second
+  loop {
+    while @tree.next_grant() is some((ticket, charge)) {
+      if ticket == awaited { return @tree.now }
+      @sent.get_or_insert(charge.show, 0) += charge.bytes
+      _ = @tree.enqueue(charge.show, charge.bytes)
+    }
+
+    if @tree.now == end { return end }
+    @tree.advance(min(@tree.next_due() else end, end))
+  }
+}
+
+// Each show's bytes a second, once the bursts that it starts with are spent.
+fn Busy.rates(edit self, paths: [Str]) -> List<Int> {
+  _ = @run(10)
+  @sent.clear()
+  _ = @run(100)
+  paths.map(path => ((@sent.get(@id(path)) else 0) + 50) / 100)
+}
+
+test "a show that's alone borrows up to the lowest ceiling above it" {
+  (show, publisher, rate) = each((70, 90, 70), (90, 60, 60), (500, 500, 100))
+  var busy = Busy.new(100, [branch("acme", 20, publisher, [branch("hit", 10, show)])])
+  busy.add_senders("acme/hit", 3, 10)
+  expect busy.rates(["acme/hit"]) == [rate]
+}
+
+test "a hit with many senders leaves another show its guarantee" {
+  var busy = Busy.new(100, [branch("hit", 20, 100), branch("quiet", 70, 100)])
+  busy.add_senders("hit", 300, 10)
+  busy.add_senders("quiet", 1, 10)
+  expect busy.rates(["hit", "quiet"]) == [30, 70]
+}
+
+test "a publisher's unused guarantee goes to its own shows first" {
+  var busy = Busy.new(100, [
+    branch("acme", 80, 100, [branch("daily", 1, 100), branch("idle", 79, 100)]),
+    branch("indie", 20, 100, [branch("hit", 1, 100)]),
+  ])
+
+  busy.add_senders("acme/daily", 1, 10)
+  busy.add_senders("indie/hit", 300, 10)
+  expect busy.rates(["acme/daily", "indie/hit"]) == [80, 20]
+}
+
+test "shows take turns at the spare allowance, however many senders they have" {
+  var busy = Busy.new(100, [branch("hit", 1, 100), branch("quiet", 1, 100)])
+  busy.add_senders("hit", 300, 10)
+  busy.add_senders("quiet", 1, 10)
+  expect busy.rates(["hit", "quiet"]) == [50, 50]
+}
+
+test "a show at its ceiling doesn't hold up the others" {
+  var busy = Busy.new(100, [branch("capped", 5, 5), branch("free", 1, 100)])
+  busy.add_senders("capped", 3, 50)
+  busy.add_senders("free", 1, 5)
+  expect busy.rates(["capped", "free"]) == [5, 95]
+}
+
+test "a request within a guarantee goes before an older one that borrows" {
+  var busy = Busy.new(100, [branch("hit", 1, 100), branch("quiet", 1, 100)])
+  busy.add_senders("hit", 5, 100)
+  _ = busy.run(0)
+  expect busy.run(10, busy.ask("quiet", 100)) == second
+  expect busy.sent[busy.id("hit")] == 100
+}
+
+test "a large request isn't starved by small ones, in its own show or any other" {
+  var busy = Busy.new(100, [
+    branch("acme", 2, 100, [branch("archive", 1, 100), branch("daily", 1, 100)]),
+    branch("other", 1, 100),
+  ])
+
+  // This spends the show's guarantee, which then needs 100 s to pay for another.
+  expect busy.run(1, busy.ask("acme/archive", 100)) == 0
+  busy.add_senders(each("acme/archive", "acme/daily", "other"), 20, 1)
+  start = busy.run(5)
+  expect busy.run(100, busy.ask("acme/archive", 100)) - start < 2 * second
+}
+
+test "if small guaranteed requests fill the uplink, a large one goes on its own guarantee" {
+  var busy = Busy.new(100, [branch("archive", 1, 100), branch("daily", 99, 100)])
+  expect busy.run(1, busy.ask("archive", 100)) == 0
+  busy.add_senders("daily", 20, 1)
+  expect busy.run(1000, busy.ask("archive", 100)) <= 101 * second
+}
