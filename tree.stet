@@ -39,7 +39,7 @@ type Node {
   queue: Deque<Request> = Deque(),
 }
 
-// What a grant took from the tree.
+// What a grant took from the tree. It can't be copied, and a refund uses it up.
 pub unique type Charge { pub readonly bytes: Positive, show: NodeId, lender: Size, serial: Int }
 
 pub type Tree {
@@ -94,6 +94,30 @@ pub fn Tree.next_grant(edit self) -> (Ticket, Charge)? {
   charge = @charge(offer.show, offer.bytes, offer.lender)
   @start_turn(offer.show)
   (request.ticket, charge)
+}
+
+// Takes a waiting request out of line.
+pub fn Tree.withdraw(edit self, show: NodeId, ticket: Ticket) {
+  edit queue = @nodes[show].queue
+  var at = 0
+  while queue[at].ticket != ticket { at += 1 }
+  queue.remove(at)
+  if at == 0 { @start_turn(show) }
+}
+
+// Gives the unused part of a grant back to the buckets that paid for it.
+pub fn Tree.refund(edit self, take charge: Charge, unused: Positive) {
+  require unused <= charge.bytes
+
+  var id = charge.show
+  loop {
+    edit node = @nodes[id]
+    node.ceiling.refund(unused, charge.serial, @now)
+    id = node.parent else break
+    if node.height >= charge.lender { node.guarantee.refund(unused, charge.serial, @now) }
+  }
+
+  @refresh(charge.show)
 }
 
 // Nodes below the lender keep their guarantees. Those above it pay even if that overdraws them,

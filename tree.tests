@@ -111,3 +111,44 @@ test "if small guaranteed requests fill the uplink, a large one goes on its own 
   busy.add_senders("daily", 20, 1)
   expect busy.run(1000, busy.ask("archive", 100)) <= 101 * second
 }
+
+fn Busy.granted(edit self) -> Charge {
+  (_, charge) = @tree.next_grant() else panic("nothing was granted")
+  charge
+}
+
+test "withdrawing a large request lets the ones behind it go" {
+  var busy = Busy.new(100, [branch("solo", 100, 100)])
+  busy.add_senders("solo", 1, 90)
+  _ = busy.granted()
+  large = busy.ask("solo", 100)
+  middle = busy.ask("solo", 50)
+  small = busy.ask("solo", 10)
+  busy.tree.withdraw(busy.id("solo"), middle)
+  expect busy.tree.next_grant() is none
+  busy.tree.withdraw(busy.id("solo"), large)
+  expect busy.tree.next_grant() is some((ticket, _)) and ticket == small
+  expect busy.tree.next_due() is none
+}
+
+test "a refund brings another show's turn forward" {
+  var busy = Busy.new(100, [branch("a", 50, 100), branch("b", 50, 100)])
+  busy.add_senders("a", 1, 100)
+  charge = busy.granted()
+  busy.add_senders("b", 1, 50)
+  expect busy.tree.next_due() == second / 2
+  busy.tree.refund(charge, 30)
+  expect busy.tree.next_due() == second / 5
+}
+
+test "refunding borrowed bytes doesn't add to the show's own guarantee" {
+  var busy = Busy.new(100, [branch("solo", 1, 100)])
+  busy.add_senders("solo", 2, 100)
+  expect busy.granted().lender == 0
+  busy.tree.advance(second)
+  borrowed = busy.granted()
+  expect borrowed.lender == 1
+  busy.tree.refund(borrowed, 100)
+  busy.add_senders("solo", 1, 2)
+  expect busy.granted().lender == 1
+}
