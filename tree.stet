@@ -79,6 +79,18 @@ pub fn Tree.advance(edit self, now: Micros) {
 // nobody is waiting.
 pub fn Tree.next_due(self) -> Int? { @alarms.least()?.due }
 
+// Grants a request without putting it in line, if nothing on its way to the root is on offer and
+// every ceiling has room. The result is the same as `enqueue` and `next_grant` would give.
+pub fn Tree.grant_at_once(edit self, show: NodeId, bytes: Positive) -> Charge? {
+  var id = show, lender = @nodes[root].height
+  loop {
+    node = @nodes[id]
+    if node.offers.least() is not none or not node.ceiling.has(bytes, @now) { return none }
+    if node.height < lender and node.guarantee.has(bytes, @now) { lender = node.height }
+    id = node.parent else return @charge(show, bytes, lender)
+  }
+}
+
 // Puts a request in line. It must be no larger than the show's `largest_grant`.
 pub fn Tree.enqueue(edit self, show: NodeId, bytes: Positive) -> Ticket {
   ticket = Ticket(@next_serial())

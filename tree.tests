@@ -152,3 +152,14 @@ test "refunding borrowed bytes doesn't add to the show's own guarantee" {
   busy.add_senders("solo", 1, 2)
   expect busy.granted().lender == 1
 }
+
+test "a request skips the line only if nobody is in its way" {
+  var busy = Busy.new(100, [branch("capped", 1, 1), branch("a", 1, 100), branch("b", 1, 100)])
+  busy.add_senders("capped", 2, 60)
+  _ = busy.granted()
+  expect busy.tree.grant_at_once(busy.id("capped"), 1) is none
+  expect busy.tree.grant_at_once(busy.id("a"), 41) is none
+  expect busy.tree.grant_at_once(busy.id("a"), 10) is not none
+  busy.add_senders("b", 1, 50)
+  expect busy.tree.grant_at_once(busy.id("a"), 10) is none
+}
