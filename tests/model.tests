@@ -1,0 +1,94 @@
+// A slow, plain scheduler to compare the tree with. It has no buckets, alarms or cached offers. It
+// keeps every grant, and works out each answer from those.
+
+pub data Limits { parent: Int?, guarantee: Int, ceiling: Int, burst: Int }
+
+// `since` orders the requests that have reached the front of their shows.
+pub data Waiting { id: Int, show: Int, bytes: Int, since: Int? = none }
+
+// `bytes` leaves out what was refunded. `lender` is the node whose guarantee paid.
+pub data Sent { id: Int, show: Int, bytes: Int, lender: Int, at: Int }
+
+// Node 0 is the uplink.
+pub data Model {
+  nodes: List<Limits>,
+  waiting: List<Waiting> = [],
+  sent: List<Sent> = [],
+  turns: Int = 0,
+  now: Int = 0,
+}
+
+pub fn Model.children(self, node: Int) -> List<Int> {
+  List.filled_by(@nodes.size, id => id).filter(id => @nodes[id].parent == node)
+}
+
+// The node and all those above it.
+pub fn Model.path(self, node: Int) -> List<Int> {
+  var path: List<Int> = [node]
+  while @nodes[path[path.size - 1]].parent is some(parent) { path.push(parent) }
+  path
+}
+
+pub fn Model.is_under(self, node: Int, branch: Int) -> Bool {
+  node == branch or (@nodes[node].parent is some(parent) and @is_under(parent, branch))
+}
+
+fn Model.height(self, node: Int) -> Int {
+  @children(node).map(child => @height(child) + 1).max() else 0
+}
+
+// Whether `bytes` more would keep every stretch of time that ends now within the rate and burst.
+fn Model.fits(self, bytes: Int, rate: Int, burst: Int, counts: fn(Sent) -> Bool) -> Bool {
+  var total = bytes
+  for sent in reverse @sent {
+    if counts(sent) { total += sent.bytes }
+    if total > burst + rate * (@now - sent.at) / 1_000_000 { return false }
+  }
+
+  bytes <= burst
+}
+
+pub fn Model.fits_ceiling(self, node: Int, bytes: Int) -> Bool {
+  @fits(bytes, @nodes[node].ceiling, @nodes[node].burst, sent => @is_under(sent.show, node))
+}
+
+pub fn Model.fits_guarantee(self, node: Int, bytes: Int) -> Bool {
+  @fits(bytes, @nodes[node].guarantee, @nodes[node].burst, sent => @is_under(sent.lender, node))
+}
+
+// The request that this branch would send now, and who would pay for it.
+fn Model.choice(self, node: Int) -> (Waiting, Int)? {
+  var choices = @children(node).filter_map(child => @choice(child))
+  if @waiting.first_where(request => request.show == node) is some(first) {
+    choices.push((first, 0))
+  }
+
+  (request, lender) = try choices.min_by(((each, payer)) => (@height(payer), each.since else 0))
+  if not @fits_ceiling(node, request.bytes) { return none }
+  (request, if lender == 0 and @fits_guarantee(node, request.bytes) { node } else { lender })
+}
+
+pub fn Model.ask(edit self, id: Int, show: Int, bytes: Int) {
+  @waiting.push(Waiting { id, show, bytes })
+  @give_turn(show)
+}
+
+pub fn Model.remove(edit self, request: Waiting) {
+  @waiting.retain(other => other.id != request.id)
+  @give_turn(request.show)
+}
+
+fn Model.give_turn(edit self, show: Int) {
+  @turns += 1
+  if edit @waiting.first_where(request => request.show == show) is some(first) {
+    first.since = first.since else @turns
+  }
+}
+
+pub fn Model.next_grant(edit self) -> Sent? {
+  (request, lender) = try @choice(0)
+  @remove(request)
+  sent = Sent { id: request.id, show: request.show, bytes: request.bytes, lender, at: @now }
+  @sent.push(sent)
+  sent
+}
