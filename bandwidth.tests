@@ -1,0 +1,132 @@
+import sim
+
+// An uplink of 1,000 bytes a second, which is one a millisecond.
+fn two_shows() -> Shared {
+  children = ["a", "b"].map(name => Branch { name, guarantee: 500, ceiling: 1000, burst: 100 })
+  new(Uplink { rate: 1000, burst: 100, children })
+}
+
+// Simulated time, in milliseconds from `start`, at which the request is granted.
+fn granted_at(start: MonotonicTime, path: Str, bytes: Size) -> Int {
+  _ = find_show(path).acquire(bytes)
+  (Clock.monotonic() - start).ms()
+}
+
+fn begin() -> MonotonicTime {
+  sim.set_max_delay(0ms)
+  Clock.monotonic()
+}
+
+test "a grant that's due at once takes one lock and no timer" with Limiter = two_shows() {
+  grant = find_show("a").acquire(100)
+  expect grant.bytes == 100
+  grant.refund(0)
+  expect Limiter.ask.calls.size == 1
+  expect Limiter.resume.calls.is_empty() and Limiter.refund.calls.is_empty()
+  expect Timer.sleep.calls.is_empty()
+}
+
+test "each sender sleeps until its exact turn" with Limiter = two_shows() {
+  start = begin()
+  expect granted_at(start, "a", 100) == 0
+  times = tasks.map_index(4, _ => granted_at(start, "a", 30))
+  expect times.sorted() == [30, 60, 90, 120]
+}
+
+test "an unknown show and an oversized request are refused" with Limiter = two_shows() {
+  expect find_show("c") fails NoSuchShow { path: "c" }
+  expect find_show("a").acquire(101) fails TooLarge { bytes: 101, largest_grant: 100 }
+}
+
+test "a request for nothing doesn't wait" with Limiter = two_shows() {
+  start = begin()
+  expect granted_at(start, "a", 100) == 0 and granted_at(start, "a", 0) == 0
+  find_show("a").acquire(0).refund(0)
+}
+
+test "a refund moves a sleeper's turn forward" with Limiter = two_shows() {
+  start = begin()
+  unused = each(30, 100)
+  var grant = some(find_show("a").acquire(100))
+  (_, time) = tasks.all(
+    () => {
+      _ = tasks.sleep(10ms)
+      if grant.take() is some(held) { held.refund(unused) }
+    },
+    () => granted_at(start, "b", 80),
+  )
+
+  expect time == if unused == 30 { 50 } else { 10 }
+}
+
+test "the timer is reset for a guaranteed request that's due sooner" with Limiter = two_shows() {
+  start = begin()
+  expect granted_at(start, "a", 100) == 0
+  times = tasks.all(
+    () => {
+      _ = tasks.sleep(5ms)
+      granted_at(start, "b", 20)
+    },
+    () => granted_at(start, "a", 100),
+  )
+
+  expect times == (20, 120)
+}
+
+test "a keeper that gives up hands the timer on, and isn't charged" with Limiter = two_shows() {
+  start = begin()
+  expect granted_at(start, "a", 100) == 0
+  (time, _) = tasks.all(
+    () => {
+      _ = tasks.sleep(5ms)
+      granted_at(start, "a", 50)
+    },
+    () => {
+      expect tasks.limit_waits(20ms, () => granted_at(start, "a", 100)) fails :timed_out
+    },
+  )
+
+  expect time == 50
+}
+
+test "a keeper that's stopped by a panic hands the timer on" with Limiter = two_shows() {
+  start = begin()
+  sim.allow_panics(1)
+  expect granted_at(start, "a", 100) == 0
+  (time, _) = tasks.all(
+    () => {
+      _ = tasks.sleep(5ms)
+      granted_at(start, "a", 50)
+    },
+    () => tasks.isolated(() => {
+      _ = tasks.all(
+        () => granted_at(start, "a", 100),
+        () => if tasks.sleep(20ms) is :woke { panic("a bug") },
+      )
+    }) catch tasks.StopReport(_) {},
+  )
+
+  expect time == 50
+}
+
+test "a canceled task gets no grant" with Limiter = two_shows() {
+  expect tasks.limit_waits(0s, () => find_show("a").acquire(1).bytes) fails :timed_out
+  expect Limiter.ask.calls.is_empty()
+}
+
+test "a show or a grant can't be used with another limiter" {
+  sim.allow_panics(1)
+  is_refund = each(false, true)
+  show = with Limiter = two_shows() { find_show("a") }
+  with Limiter = two_shows() {
+    expect tasks.isolated(() => {
+      if is_refund {
+        var grant = find_show("a").acquire(10)
+        grant.limiter = show.limiter
+        grant.refund(10)
+      } else {
+        _ = show.acquire(10)
+      }
+    }) fails tasks.StopReport { .. }
+  }
+}
