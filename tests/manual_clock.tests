@@ -1,0 +1,26 @@
+import bandwidth { Branch, Limiter, ManualClock, Uplink }
+import tasks
+
+fn one_show() -> bandwidth.Shared {
+  show = Branch { name: "solo", guarantee: 3, ceiling: 3, burst: 1 }
+  bandwidth.new(Uplink { rate: 3, burst: 1, children: [show] })
+}
+
+test "a turn comes at the exact microsecond of a replaced clock"
+    with bandwidth, Limiter = one_show() {
+  show = bandwidth.find_show("solo")
+  _ = show.acquire(1)
+  (granted_at, _) = tasks.all(
+    () => {
+      _ = show.acquire(1)
+      ManualClock.elapsed()
+    },
+    () => for step in [0us, 333_333us, 1us, 1us] {
+      // However long this is, it doesn't move the limiter's clock.
+      _ = tasks.sleep(1h)
+      ManualClock.advance(step)
+    },
+  )
+
+  expect granted_at == 333_334us
+}
