@@ -1,0 +1,35 @@
+import ./plan { Branch, Uplink }
+
+const solo: NodeId = 1
+
+// One show that gets a byte each microsecond, and has just spent its burst of 10.
+fn drained() -> Sleepers {
+  show = Branch { name: "solo", guarantee: 1_000_000, ceiling: 1_000_000, burst: 10 }
+  var sleepers = Sleepers.new(Plan.new(Uplink { rate: 1_000_000, burst: 10, children: [show] }))
+  _ = sleepers.ask(solo, 10, 0)
+  sleepers
+}
+
+fn asleep(take step: Step) -> Sleep {
+  :sleep(sleep) = step else panic("it was granted")
+  sleep
+}
+
+test "a grant that its sender never came for is refunded, and only once" {
+  var sleepers = drained()
+  keeper = asleep(sleepers.ask(solo, 4, 0))
+  leaver = asleep(sleepers.ask(solo, 4, 0))
+  expect keeper.alarm == 4 and leaver.alarm is none
+  expect sleepers.resume(keeper.ticket, 8) is :send(_)
+  for _ in 0..2 { sleepers.leave(leaver.ticket, 8) }
+  expect sleepers.granted.is_empty() and sleepers.keeper is none
+  expect sleepers.ask(solo, 4, 8) is :send(_)
+  expect asleep(sleepers.ask(solo, 1, 8)).alarm == 9
+}
+
+test "a sender that wakes early, or with an old reading of the clock, sleeps again" {
+  var sleepers = drained()
+  first = asleep(sleepers.ask(solo, 10, 5))
+  expect asleep(sleepers.resume(first.ticket, each(0, 5, 9))) == first
+  expect sleepers.resume(first.ticket, 10) is :send(_)
+}

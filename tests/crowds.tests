@@ -1,0 +1,112 @@
+// Many senders at once.
+
+import bandwidth { Branch, Limiter, Uplink }
+import clock { Timer }
+import cores
+import sim
+import tasks
+
+// 1,000 bytes a second, shared evenly by shows that are named "0", "1" and so on.
+fn network(shows: Size, burst: Int) -> bandwidth.Shared {
+  children = List.filled_by(shows, n => Branch {
+    name: "{n}",
+    guarantee: 1000 / shows,
+    ceiling: 1000,
+    burst,
+  })
+
+  bandwidth.new(Uplink { rate: 1000, burst, children })
+}
+
+shared port Timers = TimerCounts { change, most }
+
+type TimerCounts { running: Int = 0, most_running: Int = 0 }
+
+fn TimerCounts.change(edit self, by: Int) {
+  @running += by
+  @most_running = max(@most_running, @running)
+}
+
+fn TimerCounts.most(self) -> Int { @most_running }
+
+type CountingTimer {}
+
+CountingTimer is Timer {
+  fn sleep(self, time: Duration) -> Timer.sleep {
+    Timers.change(1)
+    end = Timer.sleep(time)
+    Timers.change(-1)
+    end
+  }
+
+  forward block_core
+}
+
+test "300 sleepers share one timer, and a grant wakes no crowd" {
+  sim.set_max_delay(0ms)
+  shows = each(1, 10, 100)
+  with Timers = TimerCounts {}, Timer = CountingTimer {}, Limiter = network(shows, 20) {
+    start = Clock.monotonic()
+    tasks.each_index(300, sender => {
+      show = bandwidth.find_show("{sender % shows}")
+      for _ in 0..4 { _ = show.acquire(10) }
+    })
+
+    // The first 20 bytes are the burst, and the uplink is never idle after that.
+    expect Clock.monotonic() - start == (1200 * 10 - 20) * 1ms
+    expect Timers.most() == 1
+
+    // A grant wakes the keeper and its own sender. The keeper also wakes when a guarantee refills.
+    expect Limiter.ask.calls.size == 1200
+    expect Limiter.resume.calls.size <= 3 * 1200
+  }
+}
+
+type Bytes = Int where 1 <= it <= 20
+type Patience = Int where 0 <= it <= 40
+
+// What a sender does. One with no patience set waits as long as it takes.
+data Errand { is_second_show: Bool, bytes: Bytes, unused: Bytes?, patience_ms: Patience? }
+
+type Errands = List<Errand> where 2 <= it.size <= 6
+
+// A grant is made at some time between `asked` and `granted`.
+data Sent { bytes: Int, asked: MonotonicTime, granted: MonotonicTime }
+
+fn run(errand: Errand) -> Sent? {
+  show = bandwidth.find_show("{Int(errand.is_second_show)}")
+  asked = Clock.monotonic()
+  patience = if errand.patience_ms is some(ms) { ms * 1ms } else { 24h }
+  grant = tasks.limit_waits(patience, () => show.acquire(errand.bytes)) catch :timed_out {
+    return none
+  }
+
+  granted = Clock.monotonic()
+  unused = min(errand.unused else 0, errand.bytes)
+  grant.refund(unused)
+  Sent { bytes: errand.bytes - unused, asked, granted }
+}
+
+test "in any order of threads, nobody is left asleep or passes the ceiling" (errands: Errands) {
+  set_time_limit(120s)
+  with Limiter = network(2, 20) {
+    outcomes = simulate(only: [], () => cores.map(errands, errand => run(errand)))
+    for at, errand in errands {
+      expect errand.patience_ms is not none or outcomes[at] is not none
+    }
+
+    sent = outcomes.filter_map(outcome => outcome)
+    for first in sent {
+      for last in sent.filter(each => each.granted >= first.asked) {
+        inside = sent.filter(each => each.asked >= first.asked and each.granted <= last.granted)
+        expect inside.sum(each => each.bytes) <= 20 + (last.granted - first.asked).ms()
+      }
+    }
+
+    // Nothing is left in line, so once the buckets have refilled, a whole burst goes at once.
+    _ = tasks.sleep(1s)
+    resumes = Limiter.resume.calls.size
+    _ = bandwidth.find_show(each("0", "1")).acquire(20)
+    expect Limiter.resume.calls.size == resumes
+  }
+}
