@@ -70,11 +70,14 @@ pub fn Show.acquire(self, bytes: Size) -> Grant fails TooLarge | CancelReason
   }
 
   if bytes == 0 { return Grant { bytes, limiter: @limiter, charge: none } }
-  step =
-    Limiter.ask(self, bytes, Clock.monotonic_micros()) else panic("this show is another limiter's")
+  answer = Limiter.ask(self, bytes, Clock.monotonic_micros())
+  (step, bells) = take answer else panic("this show is another limiter's")
   charge = match take step {
-    :send(charge) => charge
-    :sleep(sleep) => wait_for_turn(sleep)
+    :send(charge) => {
+      ring(bells)
+      charge
+    }
+    :sleep(sleep) => wait_for_turn(sleep, bells)
   }
 
   Grant { bytes, limiter: @limiter, charge }
@@ -82,13 +85,13 @@ pub fn Show.acquire(self, bytes: Size) -> Grant fails TooLarge | CancelReason
 
 // Gives back the bytes that weren't sent, for others to use. This uses the grant up, so a second
 // refund doesn't compile.
-pub fn Grant.refund(take self, unused: Size) uses Limiter, Clock {
+pub fn Grant.refund(take self, unused: Size) uses Limiter, Clock, tasks {
   require unused <= @bytes
 
   Grant { limiter, charge, .. } = take self
   if unused > 0 and take charge is some(paid) {
-    is_ours = Limiter.refund(limiter, paid, unused, Clock.monotonic_micros())
-    if not is_ours { panic("this grant is another limiter's") }
+    bells = Limiter.refund(limiter, paid, unused, Clock.monotonic_micros())
+    ring(bells else panic("this grant is another limiter's"))
   }
 }
 
@@ -96,10 +99,11 @@ pub fn Grant.refund(take self, unused: Size) uses Limiter, Clock {
 // otherwise leave nobody keeping the timer.
 unique type Place { ticket: Ticket } cleanup leave(ticket)
 
-fn leave(ticket: Ticket) { Limiter.leave(ticket, Clock.monotonic_micros()) }
+fn leave(ticket: Ticket) { ring(Limiter.leave(ticket, Clock.monotonic_micros())) }
 
-fn wait_for_turn(first: Sleep) -> Charge fails CancelReason {
+fn wait_for_turn(first: Sleep, take first_bells: List<Notify>) -> Charge fails CancelReason {
   place = Place { ticket: first.ticket }
+  ring(first_bells)
   var sleep = first
   loop {
     // Nothing may wait between the limiter's answer and this, or a ring of the bell could be
@@ -115,7 +119,9 @@ fn wait_for_turn(first: Sleep) -> Charge fails CancelReason {
     }
 
     if tasks.cancel_reason() is some(reason) { fail reason }
-    match Limiter.resume(sleep.ticket, Clock.monotonic_micros()) {
+    (step, bells) = Limiter.resume(sleep.ticket, Clock.monotonic_micros())
+    ring(bells)
+    match take step {
       :send(charge) => {
         place.cancel_cleanup()
         return charge
@@ -123,6 +129,21 @@ fn wait_for_turn(first: Sleep) -> Charge fails CancelReason {
       :sleep(next) => sleep = next
     }
   }
+}
+
+// Bells are rung after the lock is released. Otherwise a woken thread can take the CPU from the one
+// that holds the lock, and the rest pile up behind it. They're rung by a cleanup, so that nobody is
+// left asleep if the caller is stopped partway.
+unique type Ringing { bells: List<Notify> } cleanup wake_each(bells)
+
+fn ring(take bells: List<Notify>) {
+  if bells.is_empty() { return }
+  ringing = Ringing { bells }
+  _ = take ringing
+}
+
+fn wake_each(bells: [Notify]) {
+  for bell in bells { bell.wake_all() }
 }
 
 // Limiter's operations name these types, so they have to be listed. Callers have no use for them.
@@ -140,16 +161,19 @@ internal fn Shared.find(self, path: Str) -> Show? {
   Show { limiter: @id, id, largest_grant: @plan.nodes[id].largest_grant }
 }
 
-internal fn Shared.ask(edit self, show: Show, bytes: Positive, now: Micros) -> Step? uses tasks {
-  if show.limiter == @id { @sleepers.ask(show.id, bytes, now) } else { none }
+internal fn Shared.ask(edit self, show: Show, bytes: Positive, now: Micros) -> (Step, List<Notify>)?
+    uses tasks {
+  if show.limiter != @id { return none }
+  (@sleepers.ask(show.id, bytes, now), @sleepers.take_bells())
 }
 
-internal fn Shared.resume(edit self, ticket: Ticket, now: Micros) -> Step uses tasks {
-  @sleepers.resume(ticket, now)
+internal fn Shared.resume(edit self, ticket: Ticket, now: Micros) -> (Step, List<Notify>) {
+  (@sleepers.resume(ticket, now), @sleepers.take_bells())
 }
 
-internal fn Shared.leave(edit self, ticket: Ticket, now: Micros) uses tasks {
+internal fn Shared.leave(edit self, ticket: Ticket, now: Micros) -> List<Notify> {
   @sleepers.leave(ticket, now)
+  @sleepers.take_bells()
 }
 
 internal fn Shared.refund(
@@ -158,7 +182,8 @@ internal fn Shared.refund(
   take charge: Charge,
   unused: Positive,
   now: Micros,
-) -> Bool uses tasks {
-  if limiter == @id { @sleepers.refund(charge, unused, now) }
-  limiter == @id
+) -> List<Notify>? {
+  if limiter != @id { return none }
+  @sleepers.refund(charge, unused, now)
+  @sleepers.take_bells()
 }

@@ -22,6 +22,7 @@ pub type Sleepers {
   granted: Map<Ticket, Charge> = Map(),
   // Between calls, there's a keeper exactly when somebody is waiting.
   keeper: Keeper? = none,
+  to_ring: List<Notify> = [],
 }
 
 pub fn Sleepers.new(plan: Plan) -> Sleepers { Sleepers { tree: Tree.new(plan) } }
@@ -66,12 +67,15 @@ pub fn Sleepers.refund(edit self, take charge: Charge, unused: Positive, now: Mi
   @dispatch(none)
 }
 
+// Returns the bells that the last call has left for its caller to ring.
+pub fn Sleepers.take_bells(edit self) -> List<Notify> { replace(edit @to_ring, []) }
+
 // Makes every grant that's due, and sees that somebody keeps the timer. `caller` is awake already.
 fn Sleepers.dispatch(edit self, caller: Ticket?) {
   while take @tree.next_grant() is some((ticket, charge)) {
     sleeper = @remove(ticket) else panic("every request in the tree has a sleeper")
     @granted[ticket] = charge
-    if ticket != caller { sleeper.bell.wake_all() }
+    if ticket != caller { @to_ring.push(sleeper.bell) }
   }
 
   due = @tree.next_due() else return
@@ -81,7 +85,7 @@ fn Sleepers.dispatch(edit self, caller: Ticket?) {
   if @keeper is some(keeper) and keeper.ticket != caller and keeper.alarm <= due { return }
   ticket = @keeper?.ticket else @choose_keeper(caller)
   @keeper = Keeper { ticket, alarm: due }
-  if ticket != caller { @waiting[ticket].bell.wake_all() }
+  if ticket != caller { @to_ring.push(@waiting[ticket].bell) }
 }
 
 // The caller needs no wake. Failing that, the map's last entry is among the newest, so it's likely
