@@ -1,0 +1,19 @@
+#!/bin/sh
+# Runs real threads on the real clock. The benchmark fails if the uplink passes its ceiling.
+set -e
+work=$(mktemp -d)
+trap 'rm -r "$work"' EXIT
+stet build bench/main.stet -o "$work/bench"
+stet build demo/main.stet -o "$work/demo"
+
+# The most threads that a program can have, on a small tree and on one of 100,000 shows. A lost wake
+# would leave the uplink idle, so it also has to be at least half used.
+for shows in 10 100000; do
+  "$work/bench" 256 "$shows" 20000000 > "$work/report"
+  cat "$work/report"
+  grep -Eq ' ([5-9][0-9]|100)% of the allowance' "$work/report"
+done
+
+"$work/demo" > "$work/report"
+cat "$work/report"
+test "$(grep -Ec 'threads +[1-9][0-9]*\.[0-9] MB/s' "$work/report")" = 4
