@@ -30,10 +30,14 @@ pub type Bucket {
   pub readonly burst: Positive,
   pub readonly debt: Tokens = 0,
   pub readonly updated: Micros = 0,
-  // Neither field falls along the list, since a low point replaces the earlier ones that were
-  // higher.
   lows: List<Low> = [],
 }
+  // A low point replaces the earlier ones that were higher, so neither field falls along the list.
+  claim every j in 0..@lows.size {
+    every i in 0..j {
+      @lows[i].serial <= @lows[j].serial and @lows[i].debt <= @lows[j].debt
+    }
+  }
 
 // Returns a full bucket, which holds `burst` bytes and gains `rate` bytes a second.
 pub fn Bucket.new(rate: Positive, burst: Positive) -> Bucket { Bucket { rate, burst } }
@@ -48,6 +52,10 @@ pub fn Bucket.has(self, bytes: Positive, now: Micros) -> Bool {
 // last update. If the clock can't count that far, the answer is just past its end.
 pub fn Bucket.ready_at(self, bytes: Positive) -> Int {
   require bytes <= @burst, not @has(bytes, @updated)
+  claim @updated < result <= last_micro + 1
+  claim every time: Micros {
+    if time >= @updated { @has(bytes, time) == (time >= result) }
+  }
 
   missing = @debt + tokens(bytes) - tokens(@burst)
   Int(min(@updated + (missing - 1) / @rate + 1, last_micro + 1))
@@ -57,6 +65,14 @@ pub fn Bucket.ready_at(self, bytes: Positive) -> Int {
 // last.
 pub fn Bucket.spend(edit self, bytes: Positive, serial: Int, now: Micros) {
   require now >= @updated
+  require if @lows.last() is some(last) { last.serial <= serial }
+  claim @rate == old @rate and @burst == old @burst and @updated == now
+  claim @debt == (old self).debt_at(now) + bytes * tokens_per_byte
+  claim every since: Int, amount: i128 {
+    if since <= serial and (old self).owes(since, amount) {
+      @owes(since, amount - @rate * (now - old @updated) + bytes * tokens_per_byte)
+    }
+  }
 
   debt = @debt_at(now)
   while @lows.last() is some(low) and low.debt >= debt { _ = @lows.pop() }
@@ -73,6 +89,18 @@ pub fn Bucket.spend(edit self, bytes: Positive, serial: Int, now: Micros) {
 // Leaves the bucket as it would be if the grant with this serial had been `bytes` smaller.
 pub fn Bucket.refund(edit self, bytes: Positive, serial: Int, now: Micros) {
   require now >= @updated
+  claim @rate == old @rate and @burst == old @burst and @updated == now
+  claim @debt <= (old self).debt_at(now)
+  claim every since: Int, amount: i128 {
+    if (old self).owes(since, amount) {
+      @owes(
+        since,
+        amount
+          - @rate * (now - old @updated)
+          - if serial >= since { bytes * tokens_per_byte } else { 0 },
+      )
+    }
+  }
 
   debt = @debt_at(now)
   first_later = @lows.partition_point(low => low.serial <= serial)
@@ -95,3 +123,9 @@ fn Bucket.debt_at(self, now: Micros) -> Tokens {
 }
 
 fn tokens(bytes: Positive) -> Tokens { i128(bytes) * tokens_per_byte }
+
+// Whether at least `amount` of the debt is from grants whose serials are `since` or later. No
+// refund of an earlier grant can take that part away.
+pub spec fn Bucket.owes(self, since: Int, amount: Int) -> Bool {
+  amount <= 0 or any low in @lows { low.serial >= since and @debt - low.debt >= amount }
+}

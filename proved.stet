@@ -1,0 +1,38 @@
+// This file is only here for its proof.
+
+import ./bucket { Bucket, Micros, Positive, tokens_per_byte }
+
+// A refund may be of any grant, even one from before the stretch of time that's being measured.
+pub type Action = ask(Positive) | refund(Positive, Int)
+
+// Starts with a bucket in any state, grants whatever it has room for, and returns the bytes that
+// were granted in this time and not refunded. The first of those grants has the serial `first`.
+pub fn net_bytes(edit bucket: Bucket, first: Int, actions: [(Micros, Action)]) -> Int {
+  claim result <= bucket.burst + bucket.rate * (bucket.updated - old bucket.updated) / 1_000_000
+
+  var net = 0
+  for at, (time, action) in actions {
+    invariant bucket.updated >= old bucket.updated
+    invariant bucket.rate == old bucket.rate and bucket.burst == old bucket.burst
+    invariant bucket.owes(
+      first,
+      net * tokens_per_byte - bucket.rate * (bucket.updated - old bucket.updated),
+    )
+    invariant net * tokens_per_byte
+      <= bucket.burst * tokens_per_byte + bucket.rate * (bucket.updated - old bucket.updated)
+
+    now = max(time, bucket.updated)
+    match action {
+      :ask(bytes) => if bucket.has(bytes, now) {
+        bucket.spend(bytes, first + at, now)
+        net += bytes
+      }
+      :refund(bytes, serial) => {
+        bucket.refund(bytes, serial, now)
+        if serial >= first { net -= bytes }
+      }
+    }
+  }
+
+  net
+}
