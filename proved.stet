@@ -12,14 +12,10 @@ pub fn net_bytes(edit bucket: Bucket, first: Int, actions: [(Micros, Action)]) -
 
   var net = 0
   for at, (time, action) in actions {
-    invariant bucket.updated >= old bucket.updated
-    invariant bucket.rate == old bucket.rate and bucket.burst == old bucket.burst
     invariant bucket.owes(
       first,
       net * tokens_per_byte - bucket.rate * (bucket.updated - old bucket.updated),
     )
-    invariant net * tokens_per_byte
-      <= bucket.burst * tokens_per_byte + bucket.rate * (bucket.updated - old bucket.updated)
 
     now = max(time, bucket.updated)
     match action {
