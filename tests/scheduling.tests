@@ -175,3 +175,79 @@ test "the tree grants what the model does, at the same microsecond" (seed: u32) 
     )
   }
 }
+
+// Keeps every show busy with requests of its own size until `end`, and returns when each was
+// granted.
+fn saturate(edit tree: Tree, sizes: Map<Size, Int>, end: Int) -> Map<Size, List<Int>> {
+  var times = Map<Size, List<Int>>(), shows = Map<Ticket, Size>()
+  for show, bytes in sizes {
+    times[show] = []
+    shows[tree.enqueue(show, bytes)] = show
+  }
+
+  loop {
+    while tree.next_grant() is some((ticket, _)) {
+      show = shows.swap_remove(ticket) else panic("an unknown ticket was granted")
+      times[show].push(tree.now)
+      shows[tree.enqueue(show, sizes[show])] = show
+    }
+
+    due = tree.next_due() else panic("requests are waiting, and no alarm is set")
+    if due > end { return times }
+    tree.advance(due)
+  }
+}
+
+fn shows_of(plan: Plan) -> List<Size> {
+  List.filled_by(plan.nodes.size, id => Size(id)).filter(id => plan.nodes[id].child_count == 0)
+}
+
+test "among one-byte requests, the largest waits little longer than its guarantee takes" (
+  seed: u32,
+) {
+  set_time_limit(120s)
+  var rng = random.new(seed)
+  plan = Plan.new(Uplink {
+    rate: 1_000_000,
+    burst: 12,
+    children: random_children(edit rng, 1_000_000, 3),
+  })
+
+  shows = shows_of(plan)
+  large = shows[rng.below(shows.size)]
+  node = plan.nodes[large]
+  var tree = Tree.new(plan)
+  sizes = Map.of(shows, show => (show, if show == large { node.largest_grant } else { 1 }))
+
+  // No branch above it is slower than its guarantee. At each of at most four, it waits for its own
+  // bytes and for one from each other show.
+  longest =
+    (node.largest_grant + 4 * (node.largest_grant + shows.size)) * 1_000_000 / node.guarantee
+  end = min(5 * longest, 20_000)
+  var last = 0
+  for time in saturate(edit tree, sizes, end)[large] + [end] {
+    expect time - last <= longest
+    last = time
+  }
+}
+
+fn with_burst(branch: Branch, burst: Int) -> Branch {
+  Branch { ..branch, burst, children: branch.children.map(child => with_burst(child, burst)) }
+}
+
+test "when every show is busy, each gets its guarantee" (seed: u32) {
+  set_time_limit(120s)
+  var rng = random.new(seed)
+  burst = 40
+  children = random_children(edit rng, 1_000_000, 3).map(child => with_burst(child, burst))
+  plan = Plan.new(Uplink { rate: 1_000_000, burst, children })
+  sizes = Map.of(shows_of(plan), show => (show, 1 + rng.below(burst / 4)))
+  var tree = Tree.new(plan)
+
+  // All the shows start with full buckets, more than the uplink has, so the first part isn't
+  // counted.
+  for show, times in saturate(edit tree, sizes, 20_000) {
+    sent = times.count(time => time > 10_000) * sizes[show]
+    expect sent >= plan.nodes[show].guarantee * 10_000 / 1_000_000 - burst
+  }
+}
