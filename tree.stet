@@ -111,9 +111,15 @@ pub fn Tree.next_grant(edit self) -> (Ticket, Charge)? {
 // Takes a waiting request out of line.
 pub fn Tree.withdraw(edit self, show: NodeId, ticket: Ticket) {
   edit queue = @nodes[show].queue
-  var at = 0
-  while queue[at].ticket != ticket { at += 1 }
-  queue.remove(at)
+
+  // Tickets rise along the queue, so a binary search keeps a mass cancellation cheap.
+  var at = 0, end = queue.size
+  while at < end {
+    middle = (at + end) / 2
+    if queue[middle].ticket < ticket { at = middle + 1 } else { end = middle }
+  }
+
+  if queue.remove(at).ticket != ticket { panic("only a waiting request is withdrawn") }
   if at == 0 { @start_turn(show) }
 }
 

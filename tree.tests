@@ -163,3 +163,11 @@ test "a request skips the line only if nobody is in its way" {
   busy.add_senders("b", 1, 50)
   expect busy.tree.grant_at_once(busy.id("a"), 10) is none
 }
+
+test "a long line can be withdrawn from the back" {
+  var busy = Busy.new(100, [branch("solo", 100, 100)])
+  tickets = List.filled_by(100_000, _ => busy.ask("solo", 100))
+  show = busy.id("solo")
+  for ticket in reverse tickets { busy.tree.withdraw(show, ticket) }
+  expect busy.tree.next_grant() is none and busy.tree.next_due() is none
+}
