@@ -24,3 +24,25 @@ test "a turn comes at the exact microsecond of a replaced clock"
 
   expect granted_at == 333_334us
 }
+
+fn roomy_uplink() -> bandwidth.Shared {
+  show = Branch { name: "solo", guarantee: 10, ceiling: 10, burst: 10 }
+  bandwidth.new(Uplink { rate: 10, burst: 10, children: [show] })
+}
+
+test "a sender that arrives before the late keeper wakes those whose turn has come"
+    with bandwidth, Limiter = roomy_uplink() {
+  show = bandwidth.find_show("solo")
+  _ = show.acquire(10)
+  _ = tasks.all(
+    () => {
+      _ = tasks.sleep(1h)
+      ManualClock.advance(1s)
+      _ = show.acquire(1)
+      expect Limiter.resume.calls.is_empty()
+    },
+    () => tasks.each_index(3, _ => { _ = show.acquire(1) }),
+  )
+
+  expect Limiter.resume.calls.size == 3
+}
