@@ -43,7 +43,8 @@ pub ManualReader is Timer {
     }
   }
 
-  forward block_core
+  // A package may not pass this on to the real Timer.
+  fn block_core(self, time: Duration) { ManualClock.advance(max(time, 0s)) }
 }
 
 with ManualClock = ManualTime.new()
