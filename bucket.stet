@@ -68,6 +68,10 @@ pub fn Bucket.spend(edit self, bytes: Positive, serial: Int, now: Micros) {
   require if @lows.last() is some(last) { last.serial <= serial }
   claim @rate == old @rate and @burst == old @burst and @updated == now
   claim @debt == (old self).debt_at(now) + bytes * tokens_per_byte
+  claim every since: Int {
+    if since <= serial { @owes(since, bytes * tokens_per_byte) }
+  }
+
   claim every since: Int, amount: i128 {
     if since <= serial and (old self).owes(since, amount) {
       @owes(since, amount - @rate * (now - old @updated) + bytes * tokens_per_byte)
