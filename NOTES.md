@@ -13,3 +13,13 @@
 4. An unused grant is refunded only once.
 5. Nobody oversleeps: a sender is woken when its turn comes, even if the sender that kept the timer has left.
 6. Only one sleeper keeps the timer, and a grant wakes no crowd.
+
+## Other rules that a user would notice
+- Only a branch with no children can send, and the tree can't be changed once the limiter is made.
+- Names can't be empty, have a slash or repeat among siblings. A ceiling can't be below its guarantee, but may be above its parent's.
+- Every bucket starts full. A branch's burst is the size of both its guarantee's bucket and its ceiling's.
+- Borrowing doesn't use up a show's own guarantee, but it does use up its ceiling.
+- While a guaranteed request waits for its own show's or publisher's ceiling, branches outside that one may still borrow.
+- A request for zero bytes is granted without waiting. A task that's already canceled gets no grant.
+- A refund can come back short, never long, if a bucket on its path has made over 500 grants since.
+- If a replaced clock goes backward, the limiter's time stands still until it catches up.
