@@ -1,0 +1,110 @@
+// One large show beside many small ones, on an uplink that's all promised. Every sender asks again
+// as soon as it's granted.
+
+import bandwidth { Branch, Limiter, Uplink }
+import sim
+import tasks
+
+const mb = 1_000_000
+const chunk = 16_000
+const seconds = 5
+
+data Sender { path: Text, bytes: Size = chunk, delay: Duration = 0s }
+
+// Returns the bytes that it was granted in each second.
+fn send(sender: Sender, start: MonotonicTime) -> List<Int> {
+  show = bandwidth.find_show(sender.path)
+  var sent = List.filled(seconds, 0)
+  _ = tasks.sleep(sender.delay)
+  loop {
+    grant = show.acquire(sender.bytes) catch tasks.CancelReason(_) { return sent }
+    second = (Clock.monotonic() - start).seconds()
+    if second >= seconds { return sent }
+    sent[second] += grant.bytes
+  }
+}
+
+// Daily's bytes in each second, and each other sender's in all.
+data Outcome { daily: List<Int>, others: List<Int> }
+
+// Runs `others` beside daily, which is guaranteed half of the uplink.
+fn run(branches: [Branch], others: [Sender], dailies: [Sender] = eight_dailies) -> Outcome {
+  sim.set_max_delay(0ms)
+  daily = Branch { name: "daily", guarantee: 50 * mb, ceiling: 50 * mb, burst: 500_000 }
+  uplink = Uplink { rate: 100 * mb, burst: 2 * mb, children: [daily] + branches }
+  with Limiter = bandwidth.new(uplink) {
+    start = Clock.monotonic()
+    sent = tasks.limit_waits(
+      seconds * 1s,
+      () => tasks.map(dailies + others, sender => send(sender, start)),
+    )
+
+    Outcome {
+      daily: List.filled_by(seconds, second => sent[..dailies.size].sum(each => each[second])),
+      others: sent[dailies.size..].map(each => each.sum()),
+    }
+  }
+}
+
+const eight_dailies: List<Sender> = List.filled(8, Sender { path: "daily" })
+
+// These share the other half.
+fn small_shows(count: Size) -> List<Branch> {
+  List.filled_by(count, n => Branch {
+    name: "{n}",
+    guarantee: 50 * mb / count,
+    ceiling: 10 * mb,
+    burst: 200_000,
+  })
+}
+
+fn senders(count: Size, folder: Str = "") -> List<Sender> {
+  List.filled_by(count, n => Sender { path: "{folder}{n}" })
+}
+
+fn least(amounts: [Int]) -> Int { amounts.min() else panic("there are none") }
+
+test "a busy show gets its guarantee beside 200 small ones" {
+  sent = run(small_shows(200), senders(200))
+  expect least(sent.daily) >= 49 * mb
+  expect least(sent.others) >= 1_200_000
+  expect sent.daily.sum() + sent.others.sum() >= 499 * mb
+}
+
+test "a busy show gets its guarantee beside a publisher of 200 small ones" {
+  publisher = Branch {
+    name: "acme",
+    guarantee: 50 * mb,
+    ceiling: 100 * mb,
+    burst: 2 * mb,
+    children: small_shows(200),
+  }
+
+  sent = run([publisher], senders(200, "acme/"))
+  expect least(sent.daily) >= 49 * mb
+  expect least(sent.others) >= 1_200_000
+  expect sent.daily.sum() + sent.others.sum() >= 499 * mb
+}
+
+test "a busy show gets its guarantee beside 100 small ones" {
+  sent = run(small_shows(100), senders(100))
+  expect least(sent.daily) >= 49 * mb
+  expect least(sent.others) >= 2_400_000
+  expect sent.daily.sum() + sent.others.sum() >= 499 * mb
+}
+
+test "a busy show keeps its guarantee when 200 small ones start later" {
+  sent = run(small_shows(200), senders(200).map(sender => Sender { ..sender, delay: 2s }))
+  expect least(sent.daily) >= 49 * mb
+  expect least(sent.others) >= 700_000
+}
+
+test "a small show that asks for its whole burst neither starves nor hurts the others" {
+  large = each(0, 199)
+  var others = senders(200)
+  others[large].bytes = 200_000
+  var sent = run(small_shows(200), others)
+  expect least(sent.daily) >= 49 * mb
+  expect sent.others.remove(large) >= 5 * 200_000
+  expect least(sent.others) >= 1_200_000
+}
