@@ -13,6 +13,7 @@
 4. An unused grant is refunded only once.
 5. Nobody oversleeps: a sender is woken when its turn comes, even if the sender that kept the timer has left.
 6. Only one sleeper keeps the timer, and a grant wakes no crowd.
+7. A show that always has a request waiting gets its guarantee, whatever the other shows do, and never at the cost of another's. Over any stretch of time it's short by at most a fixed margin, given the bursts that README.md asks for.
 
 ## Other rules that a user would notice
 - Only a branch with no children can send, and the tree can't be changed once the limiter is made.

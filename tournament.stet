@@ -11,6 +11,8 @@ pub fn Tournament.new(slots: Size) -> Tournament<T> {
 
 pub fn Tournament.least(self) -> T? { try @winners.get(1) }
 
+pub fn Tournament.get(self, slot: Size) -> T? { @winners[@winners.size / 2 + slot] }
+
 pub fn Tournament.set(edit self, slot: Size, value: T?) {
   require slot < @winners.size / 2
 

@@ -6,6 +6,7 @@ test "it agrees with searching a list" (slots: Slots, changes: List<(u8, u8?)>) 
     slot = Int(pick) % slots
     tournament.set(slot, value)
     plain[slot] = value
+    expect List.filled_by(slots, at => tournament.get(at)) == plain
     expect tournament.least() == plain.filter_map(held => held).min()
   }
 }

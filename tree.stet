@@ -8,6 +8,7 @@
 
 import ./bucket { Bucket, Micros, Positive }
 import ./plan { NodeId, Plan, root }
+import ./shares { Shares }
 import ./tournament { Tournament }
 
 // Names a request while it waits.
@@ -15,12 +16,16 @@ pub type Ticket = distinct Int
 
 data Request { ticket: Ticket, bytes: Positive }
 
-// The best offer is the least. `lender` is the height of the lowest node so far whose guarantee can
-// pay for it, or the root's if there's none. So a show's own guarantee goes first, then its
-// publisher's, and the uplink's spare allowance last. `turn` says when it reached its show's front.
+// `lender` is the height of the lowest node so far whose guarantee can pay for it, or the root's if
+// there's none. So a show's own guarantee goes first, then its publisher's, and the uplink's spare
+// allowance last. Among those that borrow, the best offer is the least, and `turn` says when it
+// reached its show's front. Among guaranteed ones, the node's `shares` choose.
 data Offer { lender: Size, turn: Int, show: NodeId, bytes: Positive }
 
 Offer is Ordered
+
+// The lender of a request that's within its show's guarantee, since that's a show's height.
+const own_guarantee = 0
 
 // The time at which a node's tokens will change what it offers.
 data Alarm { due: Int, node: NodeId }
@@ -36,6 +41,7 @@ type Node {
   guarantee: Bucket,
   // A slot for each child. A show has one slot, for its own first request.
   offers: Tournament<Offer>,
+  shares: Shares,
   queue: Deque<Request> = Deque(),
 }
 
@@ -55,6 +61,7 @@ pub type Tree {
 pub fn Tree.new(plan: Plan) -> Tree {
   var nodes = List<Node>()
   for id, node in plan.nodes {
+    children = plan.nodes[node.first_child..node.first_child + node.child_count]
     nodes.push(Node {
       parent: node.parent,
       slot: if node.parent is some(parent) { id - plan.nodes[parent].first_child } else { 0 },
@@ -62,6 +69,7 @@ pub fn Tree.new(plan: Plan) -> Tree {
       ceiling: Bucket.new(node.ceiling, node.burst),
       guarantee: Bucket.new(node.guarantee, node.burst),
       offers: Tournament.new(max(node.child_count, 1)),
+      shares: Shares.new(node.guarantee, children.map(child => child.guarantee)),
     })
   }
 
@@ -80,7 +88,8 @@ pub fn Tree.advance(edit self, now: Micros) {
 pub fn Tree.next_due(self) -> Int? { @alarms.least()?.due }
 
 // Grants a request without putting it in line, if nothing on its way to the root is on offer and
-// every ceiling has room. The result is the same as `enqueue` and `next_grant` would give.
+// every ceiling has room. The result is the same as `enqueue` and `next_grant` would give, except
+// that no shares count it, since it went ahead of nobody.
 pub fn Tree.grant_at_once(edit self, show: NodeId, bytes: Positive) -> Charge? {
   var id = show, lender = @nodes[root].height
   loop {
@@ -104,6 +113,14 @@ pub fn Tree.next_grant(edit self) -> (Ticket, Charge)? {
   offer = try @winner
   request = @nodes[offer.show].queue.pop_front() else panic("an offer is its show's first request")
   charge = @charge(offer.show, offer.bytes, offer.lender)
+  if offer.lender == own_guarantee {
+    var id = offer.show
+    while @nodes[id].parent is some(parent) {
+      @nodes[parent].shares.grant(offer.bytes)
+      id = parent
+    }
+  }
+
   @start_turn(offer.show)
   (request.ticket, charge)
 }
@@ -175,13 +192,26 @@ fn Tree.refresh(edit self, from: NodeId) {
       return
     }
 
-    @nodes[id].offers.set(slot, offer)
+    @nodes[id].set_offer(slot, offer)
   }
+}
+
+fn Node.set_offer(edit self, slot: Size, offer: Offer?) {
+  @offers.set(slot, offer)
+  if offer is some(made) and made.lender == own_guarantee {
+    @shares.offer(slot, made.bytes, made.turn)
+  } else {
+    @shares.retract(slot)
+  }
+}
+
+fn Node.best_offer(self) -> Offer? {
+  if @shares.next() is some(slot) { @offers.get(slot) } else { @offers.least() }
 }
 
 // Returns what the node passes up, and when time alone will change that.
 fn Node.decide(self, now: Micros) -> (Offer?, Int?) {
-  best = @offers.least() else return (none, none)
+  best = @best_offer() else return (none, none)
   if not @ceiling.has(best.bytes, now) { return (none, @ceiling.ready_at(best.bytes)) }
   if best.lender <= @height { return (best, none) }
   if @guarantee.has(best.bytes, now) { return (Offer { ..best, lender: @height }, none) }

@@ -108,3 +108,16 @@ test "a small show that asks for its whole burst neither starves nor hurts the o
   expect sent.others.remove(large) >= 5 * 200_000
   expect least(sent.others) >= 1_200_000
 }
+
+test "a show with one sender makes up for the time that large requests take" {
+  others = senders(200).map(sender => Sender { ..sender, bytes: 100_000 })
+  sent = run(small_shows(200), others, [Sender { path: "daily" }])
+  expect least(sent.daily) >= 49 * mb
+  expect least(sent.others) >= 1_200_000
+}
+
+test "a busy show keeps its guarantee when every other asks for its whole burst" {
+  sent = run(small_shows(200), senders(200).map(sender => Sender { ..sender, bytes: 200_000 }))
+  expect least(sent.daily) >= 49 * mb
+  expect least(sent.others) >= 5 * 200_000
+}

@@ -9,9 +9,17 @@ pub data Waiting { id: Int, show: Int, bytes: Int, since: Int? = none }
 // `bytes` leaves out what was refunded. `lender` is the node whose guarantee paid.
 pub data Sent { id: Int, show: Int, bytes: Int, lender: Int, at: Int }
 
+// Bytes that were granted since some nanosecond.
+pub data Tally { from: Int = 0, bytes: Int = 0 }
+
+// A node's guaranteed grants, as its parent counts them and as it does for its own children, and
+// its deadline at its parent's last such grant.
+pub data Share { outer: Tally = Tally {}, inner: Tally = Tally {}, deadline: Int = 0 }
+
 // Node 0 is the uplink.
 pub data Model {
   nodes: List<Limits>,
+  shares: List<Share> = [Share {}],
   waiting: List<Waiting> = [],
   sent: List<Sent> = [],
   turns: Int = 0,
@@ -56,6 +64,27 @@ pub fn Model.fits_guarantee(self, node: Int, bytes: Int) -> Bool {
   @fits(bytes, @nodes[node].guarantee, @nodes[node].burst, sent => @is_under(sent.lender, node))
 }
 
+// When the node's guarantee would have paid for a tally and `more`.
+fn Model.paid(self, node: Int, tally: Tally, more: Int = 0) -> Int {
+  tally.from + (tally.bytes + more) * 1_000_000_000 / @nodes[node].guarantee
+}
+
+fn Model.deadline(self, node: Int, bytes: Int) -> Int {
+  max(@paid(node, @shares[node].outer, bytes), @shares[node].deadline)
+}
+
+// The child of `node` that `show` is in.
+fn Model.toward(self, node: Int, show: Int) -> Int {
+  @path(show).first_where(each => @nodes[each].parent == node) else panic("it isn't under that")
+}
+
+// Where a guaranteed request stands at a branch. Children that are ahead of the branch come last.
+fn Model.standing(self, node: Int, request: Waiting) -> (Int, Int) {
+  child = @toward(node, request.show)
+  start = max(@paid(child, @shares[child].outer), @paid(node, @shares[node].inner))
+  (start, @deadline(child, request.bytes))
+}
+
 // The request that this branch would send now, and who would pay for it.
 fn Model.choice(self, node: Int) -> (Waiting, Int)? {
   var choices = @children(node).filter_map(child => @choice(child))
@@ -63,7 +92,13 @@ fn Model.choice(self, node: Int) -> (Waiting, Int)? {
     choices.push((first, 0))
   }
 
-  (request, lender) = try choices.min_by(((each, payer)) => (@height(payer), each.since else 0))
+  (request, lender) = try choices.min_by(
+    ((each, payer)) => (
+      @height(payer),
+      if payer == each.show { @standing(node, each) } else { (0, 0) },
+      each.since else 0,
+    )
+  )
   if not @fits_ceiling(node, request.bytes) { return none }
   (request, if lender == 0 and @fits_guarantee(node, request.bytes) { node } else { lender })
 }
@@ -85,8 +120,42 @@ fn Model.give_turn(edit self, show: Int) {
   }
 }
 
-pub fn Model.next_grant(edit self) -> Sent? {
+// Counts a guaranteed grant at one branch. A child with nothing to offer is owed nothing for it.
+fn Model.count(edit self, node: Int, granted: Waiting) {
+  var absent = List<Int>()
+  for child in @children(node) {
+    if @choice(child) is some((request, payer)) and payer == request.show {
+      @shares[child].deadline = @deadline(child, request.bytes)
+    } else {
+      absent.push(child)
+    }
+  }
+
+  (start, _) = @standing(node, granted)
+  if start > @paid(node, @shares[node].inner) { @shares[node].inner = Tally { from: start } }
+  @shares[node].inner.bytes += granted.bytes
+  @shares[@toward(node, granted.show)].outer.bytes += granted.bytes
+  now = @paid(node, @shares[node].inner)
+  for child in absent {
+    if @paid(child, @shares[child].outer) < now { @shares[child].outer = Tally { from: now } }
+  }
+}
+
+// Whether a request that has just been made has nothing in its way.
+fn Model.is_alone(self, request: Waiting) -> Bool {
+  @path(request.show).all(
+    node => @children(node).all(child => @is_under(request.show, child) or @choice(child) is none)
+  )
+}
+
+pub fn Model.next_grant(edit self, is_at_once: Bool = false) -> Sent? {
   (request, lender) = try @choice(0)
+  if is_at_once {
+    expect @is_alone(request)
+  } else if lender == request.show {
+    for node in reverse @path(request.show)[1..] { @count(node, request) }
+  }
+
   @remove(request)
   sent = Sent { id: request.id, show: request.show, bytes: request.bytes, lender, at: @now }
   @sent.push(sent)

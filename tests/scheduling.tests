@@ -3,7 +3,7 @@
 import random { Rng }
 import ../plan { Branch, Plan, Uplink }
 import ../tree { Charge, Ticket, Tree }
-import ./model { Limits, Model, Sent, Waiting }
+import ./model { Limits, Model, Sent, Share }
 
 // Up to three children, as deep as `depth`, whose guarantees often add up to all of `rate`.
 fn random_children(edit rng: Rng, rate: Int, depth: Int) -> List<Branch> {
@@ -49,6 +49,7 @@ fn Pair.add(edit self, plan: Plan, branch: Branch, parent: Int, path: Str) {
   id = @model.nodes.size
   Branch { guarantee, ceiling, burst, .. } = branch
   @model.nodes.push(Limits { parent, guarantee, ceiling, burst })
+  @model.shares.push(Share {})
   if plan.find_show(path) is some(in_tree) { @shows.push(Show { in_tree, in_model: id }) }
   for child in branch.children { @add(plan, child, id, "{path}/{child.name}") }
 }
@@ -60,7 +61,7 @@ fn Pair.ask(edit self, edit rng: Rng, id: Int) {
   bytes = 1 + rng.below(largest)
   @model.ask(id, show.in_model, bytes)
   if @tree.grant_at_once(show.in_tree, bytes) is some(charge) {
-    @check_grant(id, charge)
+    @check_grant(id, charge, is_at_once: true)
   } else {
     @tickets[id] = @tree.enqueue(show.in_tree, bytes)
   }
@@ -94,7 +95,7 @@ fn Pair.grant_all(edit self) {
   expect (@tree.next_due() is none) == @model.waiting.is_empty()
 }
 
-fn Pair.check_grant(edit self, id: Int, take charge: Charge) {
+fn Pair.check_grant(edit self, id: Int, take charge: Charge, is_at_once: Bool = false) {
   // The requests that are first in their shows, within their guarantees and under every ceiling.
   entitled = @model.waiting.filter(
     request => request.since is not none
@@ -102,16 +103,17 @@ fn Pair.check_grant(edit self, id: Int, take charge: Charge) {
       and @model.path(request.show).all(node => @model.fits_ceiling(node, request.bytes))
   )
 
-  sent = @model.next_grant() else panic("the tree granted a request that the model wouldn't")
+  sent =
+    @model.next_grant(is_at_once) else panic("the tree granted a request that the model wouldn't")
   expect sent.id == id and sent.bytes == charge.bytes
   @charges[id] = charge
 
-  // A borrower passes one only if that's in line behind an older guaranteed request, which is short
+  // A borrower passes one only if that's in line behind another guaranteed request, which is short
   // of a ceiling that the borrower isn't under.
   if sent.lender != sent.show {
     expect entitled.all(
       request => @model.waiting.any(
-        ahead => is_ahead(ahead, request)
+        ahead => ahead.since is not none
           and @model.fits_guarantee(ahead.show, ahead.bytes)
           and @model.path(request.show).any(
             node => @model.is_under(ahead.show, node)
@@ -121,10 +123,6 @@ fn Pair.check_grant(edit self, id: Int, take charge: Charge) {
       )
     )
   }
-}
-
-fn is_ahead(a: Waiting, b: Waiting) -> Bool {
-  a.since is some(first) and b.since is some(second) and first < second
 }
 
 // The ceiling rule in the spec's words, for every stretch of time between two grants.
