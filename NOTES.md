@@ -22,5 +22,6 @@
 - Borrowing doesn't use up a show's own guarantee, but it does use up its ceiling.
 - While a guaranteed request waits for its own show's or publisher's ceiling, branches outside that one may still borrow.
 - A request for zero bytes is granted without waiting. A task that's already canceled gets no grant.
+- A refund of guaranteed bytes also gives the show back its place in line for them. That can be partial if other grants were made since, so that no other show pays for it.
 - A refund can come back short, never long, if a bucket on its path has made over 500 grants since.
 - If a replaced clock goes backward, the limiter's time stands still until it catches up.

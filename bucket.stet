@@ -90,8 +90,9 @@ pub fn Bucket.spend(edit self, bytes: Positive, serial: Int, now: Micros) {
   @updated = now
 }
 
-// Leaves the bucket as it would be if the grant with this serial had been `bytes` smaller.
-pub fn Bucket.refund(edit self, bytes: Positive, serial: Int, now: Micros) {
+// Leaves the bucket as it would be if the grant with this serial had been `bytes` smaller. Returns
+// the whole bytes that it got back.
+pub fn Bucket.refund(edit self, bytes: Positive, serial: Int, now: Micros) -> Int {
   require now >= @updated
   claim @rate == old @rate and @burst == old @burst and @updated == now
   claim @debt <= (old self).debt_at(now)
@@ -118,6 +119,7 @@ pub fn Bucket.refund(edit self, bytes: Positive, serial: Int, now: Micros) {
 
   @debt = debt - returned
   @updated = now
+  Int(returned / tokens_per_byte)
 }
 
 fn Bucket.debt_at(self, now: Micros) -> Tokens {

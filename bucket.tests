@@ -36,8 +36,8 @@ test "grants that are refunded at once come back in full, in either order" {
   bucket.spend(5, 0, 0)
   bucket.spend(5, 1, 0)
   first = each(0, 1)
-  bucket.refund(5, first, 0)
-  bucket.refund(5, 1 - first, 0)
+  expect bucket.refund(5, first, 0) == 5
+  expect bucket.refund(5, 1 - first, 0) == 5
   expect bucket.has(10, 0)
 }
 
@@ -45,7 +45,7 @@ test "a late refund can't add a second burst" {
   var bucket = Bucket.new(10, 10)
   bucket.spend(10, 0, 0)
   bucket.spend(10, 1, 1_000_000)
-  bucket.refund(10, 0, 1_000_000)
+  expect bucket.refund(10, 0, 1_000_000) == 0
   expect not bucket.has(1, 1_000_000)
 }
 
@@ -53,7 +53,7 @@ test "a bucket that has stayed busy takes back an old grant in full" {
   var bucket = Bucket.new(10, 100)
   bucket.spend(100, 0, 0)
   for second in 1..=5000 { bucket.spend(10, second, second * 1_000_000) }
-  bucket.refund(50, 0, 5000 * 1_000_000)
+  expect bucket.refund(50, 0, 5000 * 1_000_000) == 50
   expect bucket.has(50, 5000 * 1_000_000) and not bucket.has(51, 5000 * 1_000_000)
 }
 
@@ -79,7 +79,7 @@ test "a refund is as if its bytes had never been granted" (seed: u32) {
     if edit history.get(serial) is some(sent) and sent.bytes > 0 {
       bytes = 1 + rng.below(sent.bytes)
       sent.bytes -= bytes
-      bucket.refund(bytes, serial, now)
+      _ = bucket.refund(bytes, serial, now)
     } else {
       bytes = 1 + rng.below(10)
       bucket.spend(bytes, history.size, now)
@@ -102,7 +102,7 @@ test "a flood of grants takes bounded memory, and an old one never gets too much
   }
 
   serial = each(0, 2500, 2999)
-  bucket.refund(history[serial].bytes, serial, 5000)
+  _ = bucket.refund(history[serial].bytes, serial, 5000)
   history[serial].bytes = 0
   expect bucket.debt == replayed_debt(history, bucket.rate, 5000)
 }

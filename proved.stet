@@ -32,7 +32,7 @@ pub fn net_bytes(
         net += bytes
       }
       :refund(bytes, serial) => {
-        bucket.refund(bytes, serial, now)
+        _ = bucket.refund(bytes, serial, now)
         if serial >= first { net -= bytes }
       }
     }

@@ -50,6 +50,9 @@ pub type Shares {
   due: Tournament<Rank>,
   early: Tournament<Early>,
   grants: Int = 0,
+  // The branch's pace never goes back. Instead it skips this many bytes of the next grants.
+  refunded: Int = 0,
+  largest_grant: Int = 0,
 }
 
 // The children's guarantees add up to at most the branch's.
@@ -90,7 +93,10 @@ pub fn Shares.retract(edit self, slot: Size) {
 pub fn Shares.grant(edit self, bytes: Positive) {
   slot = @next() else panic("a guaranteed grant was on offer")
   @pace.skip_to(@children[slot].pace.now())
-  @pace.bytes += bytes
+  reused = min(@refunded, bytes)
+  @refunded -= reused
+  @pace.bytes += bytes - reused
+  @largest_grant = max(@largest_grant, bytes)
   @children[slot].pace.bytes += bytes
   @grants += 1
 
@@ -99,6 +105,20 @@ pub fn Shares.grant(edit self, bytes: Positive) {
     @early.set(first.rank.slot, none)
     @due.set(first.rank.slot, first.rank)
   }
+}
+
+// The most that `refund` may be given. Nobody else's turn comes nearer while refunded bytes are
+// granted again, so they're limited. This leaves room for a whole refund on top of bytes that are
+// too few to grant yet.
+pub fn Shares.refundable(self) -> Int { 2 * @largest_grant - @refunded }
+
+// Stops counting bytes that a child didn't send. It then has to offer again or retract.
+pub fn Shares.refund(edit self, slot: Size, bytes: Positive) {
+  require bytes <= @refundable()
+
+  @catch_up(slot)
+  @children[slot].pace.bytes -= bytes
+  @refunded += bytes
 }
 
 // Applies the grants since the child last changed, which saves visiting every child at each one. If

@@ -144,12 +144,26 @@ pub fn Tree.withdraw(edit self, show: NodeId, ticket: Ticket) {
 pub fn Tree.refund(edit self, take charge: Charge, unused: Positive) {
   require unused <= charge.bytes
 
-  var id = charge.show
+  // The show gets its place back only for bytes that every branch above it got back, or sending
+  // them again would be at its siblings' cost.
+  var id = charge.show, regained: Int = unused
   loop {
     edit node = @nodes[id]
-    node.ceiling.refund(unused, charge.serial, @now)
+    returned = node.ceiling.refund(unused, charge.serial, @now)
+    if id != charge.show {
+      regained = min(regained, min(returned, node.shares.refundable()))
+    }
+
     id = node.parent else break
-    if node.height >= charge.lender { node.guarantee.refund(unused, charge.serial, @now) }
+    if node.height >= charge.lender { _ = node.guarantee.refund(unused, charge.serial, @now) }
+  }
+
+  if charge.lender == own_guarantee and regained > 0 {
+    id = charge.show
+    while @nodes[id].parent is some(parent) {
+      @nodes[parent].shares.refund(@nodes[id].slot, regained)
+      id = parent
+    }
   }
 
   @refresh(charge.show)

@@ -171,3 +171,19 @@ test "a long line can be withdrawn from the back" {
   for ticket in reverse tickets { busy.tree.withdraw(show, ticket) }
   expect busy.tree.next_grant() is none and busy.tree.next_due() is none
 }
+
+test "the largest rates, bursts and requests don't overflow a pace" {
+  most = Int.max_value()
+  slow = Branch { name: "slow", guarantee: 1, ceiling: most, burst: most }
+  fast = Branch { ..slow, name: "fast", guarantee: most - 1 }
+  var tree = Tree.new(Plan.new(Uplink { rate: most, burst: most, children: [slow, fast] }))
+  for _ in 0..1000 {
+    for show in 1..=2 { _ = tree.enqueue(show, 1 << 56) }
+    for _ in 1..=2 {
+      (_, charge) = tree.next_grant() else panic("nothing was granted")
+      tree.refund(charge, 1 << 56)
+    }
+  }
+
+  expect tree.next_due() is none
+}

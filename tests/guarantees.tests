@@ -9,9 +9,9 @@ const mb = 1_000_000
 const chunk = 16_000
 const seconds = 5
 
-data Sender { path: Text, bytes: Size = chunk, delay: Duration = 0s }
+data Sender { path: Text, bytes: Size = chunk, unused: Size = 0, delay: Duration = 0s }
 
-// Returns the bytes that it was granted in each second.
+// Returns the bytes that it sent in each second.
 fn send(sender: Sender, start: MonotonicTime) -> List<Int> {
   show = bandwidth.find_show(sender.path)
   var sent = List.filled(seconds, 0)
@@ -20,7 +20,8 @@ fn send(sender: Sender, start: MonotonicTime) -> List<Int> {
     grant = show.acquire(sender.bytes) catch tasks.CancelReason(_) { return sent }
     second = (Clock.monotonic() - start).seconds()
     if second >= seconds { return sent }
-    sent[second] += grant.bytes
+    sent[second] += grant.bytes - sender.unused
+    grant.refund(sender.unused)
   }
 }
 
@@ -120,4 +121,17 @@ test "a busy show keeps its guarantee when every other asks for its whole burst"
   sent = run(small_shows(200), senders(200).map(sender => Sender { ..sender, bytes: 200_000 }))
   expect least(sent.daily) >= 49 * mb
   expect least(sent.others) >= 5 * 200_000
+}
+
+test "bytes that are refunded at once don't count against a guarantee" {
+  set_time_limit(120s)
+  (own, others) = each((6000, 0), (15_000, 0), (0, 6000), (12_000, 3000))
+  sent = run(
+    small_shows(200),
+    senders(200).map(sender => Sender { ..sender, unused: others }),
+    eight_dailies.map(sender => Sender { ..sender, unused: own }),
+  )
+
+  expect least(sent.daily) >= 49 * mb
+  expect least(sent.others) >= 1_200_000
 }

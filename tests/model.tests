@@ -14,7 +14,13 @@ pub data Tally { from: Int = 0, bytes: Int = 0 }
 
 // A node's guaranteed grants, as its parent counts them and as it does for its own children, and
 // its deadline at its parent's last such grant.
-pub data Share { outer: Tally = Tally {}, inner: Tally = Tally {}, deadline: Int = 0 }
+pub data Share {
+  outer: Tally = Tally {},
+  inner: Tally = Tally {},
+  deadline: Int = 0,
+  refunded: Int = 0,
+  largest: Int = 0,
+}
 
 // Node 0 is the uplink.
 pub data Model {
@@ -133,7 +139,9 @@ fn Model.count(edit self, node: Int, granted: Waiting) {
 
   (start, _) = @standing(node, granted)
   if start > @paid(node, @shares[node].inner) { @shares[node].inner = Tally { from: start } }
-  @shares[node].inner.bytes += granted.bytes
+  @shares[node].inner.bytes += max(granted.bytes - @shares[node].refunded, 0)
+  @shares[node].refunded = max(@shares[node].refunded - granted.bytes, 0)
+  @shares[node].largest = max(@shares[node].largest, granted.bytes)
   @shares[@toward(node, granted.show)].outer.bytes += granted.bytes
   now = @paid(node, @shares[node].inner)
   for child in absent {
@@ -160,4 +168,36 @@ pub fn Model.next_grant(edit self, is_at_once: Bool = false) -> Sent? {
   sent = Sent { id: request.id, show: request.show, bytes: request.bytes, lender, at: @now }
   @sent.push(sent)
   sent
+}
+
+// The most that any stretch of time that ends now has sent beyond the node's ceiling rate, in
+// millionths of a byte.
+fn Model.excess(self, node: Int) -> Int {
+  var total = 0, most = 0
+  for sent in reverse @sent {
+    if @is_under(sent.show, node) { total += sent.bytes }
+    most = max(most, total * 1_000_000 - @nodes[node].ceiling * (@now - sent.at))
+  }
+
+  most
+}
+
+// `at` is a position in `sent`.
+pub fn Model.refund(edit self, at: Int, unused: Int) {
+  Sent { show, lender, .. } = @sent[at]
+  above = @path(show)[1..]
+  before = above.map(node => @excess(node))
+  @sent[at].bytes -= unused
+  if lender != show { return }
+
+  var regained = unused
+  for n, node in above {
+    regained = min(regained, (before[n] - @excess(node)) / 1_000_000)
+    regained = min(regained, 2 * @shares[node].largest - @shares[node].refunded)
+  }
+
+  for node in above {
+    @shares[node].refunded += regained
+    @shares[@toward(node, show)].outer.bytes -= regained
+  }
 }

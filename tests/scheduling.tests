@@ -77,10 +77,11 @@ fn Pair.withdraw(edit self, edit rng: Rng) {
 
 // It's usually a recent grant, since an old one seldom has anything to give back.
 fn Pair.refund(edit self, edit rng: Rng) {
-  edit sent = @model.sent.get(@model.sent.size - 1 - rng.below(1 + rng.below(8))) else return
+  at = @model.sent.size - 1 - rng.below(1 + rng.below(8))
+  sent = @model.sent.get(at) else return
   charge = @charges.swap_remove(sent.id) else return
   unused = 1 + rng.below(sent.bytes)
-  sent.bytes -= unused
+  @model.refund(at, unused)
   @tree.refund(charge, unused)
 }
 

@@ -51,11 +51,11 @@ fn random_sketches(edit rng: Rng, rate: Int, depth: Int) -> List<Sketch> {
 data Margin { bytes: Int, guarantee: Int, lateness: Int }
 
 fn Margin.of_uplink(rate: Int, largest: Int, lateness: Int) -> Margin {
-  Margin { bytes: 3 * largest + (rate * lateness).ceil_div(second), guarantee: rate, lateness }
+  Margin { bytes: 4 * largest + (rate * lateness).ceil_div(second), guarantee: rate, lateness }
 }
 
 fn Margin.of_child(self, child: Sketch) -> Margin {
-  bytes = (if child.children.is_empty() { 3 } else { 6 }) * child.largest
+  bytes = (if child.children.is_empty() { 3 } else { 8 }) * child.largest
     + (child.guarantee * @lateness).ceil_div(second)
     + (@bytes * child.guarantee).ceil_div(@guarantee)
   Margin { ..self, bytes, guarantee: child.guarantee }
@@ -68,6 +68,8 @@ type Show {
   id: NodeId = 0,
   // The phase in which a busy show starts, or the bit of each phase's draw that wakes another.
   cue: Int,
+  // Whether it often sends only part of a grant.
+  is_wasteful: Bool,
   is_on: Bool = false,
   tickets: Deque<Ticket> = Deque(),
   held: List<Charge> = [],
@@ -102,7 +104,13 @@ fn branches(
     })
 
     if is_show {
-      shows.push(Show { path: "{folder}{n}", sketch, margin: margin.bytes, cue: rng.below(3) })
+      shows.push(Show {
+        path: "{folder}{n}",
+        sketch,
+        margin: margin.bytes,
+        cue: rng.below(3),
+        is_wasteful: rng.below(4) == 0,
+      })
     }
   }
 
@@ -151,14 +159,15 @@ fn Run.grant_all(edit self) {
     edit show = @shows[at]
     expect show.tickets.pop_front() == ticket
     show.measure(@tree.now)
-    show.behind = max(show.behind - charge.bytes * second, 0)
-    if show.sketch.habit is :refunding {
-      if @rng.below(2) == 0 {
-        show.held.push(charge)
-      } else {
-        unused = 1 + @rng.below(charge.bytes)
-        @tree.refund(charge, unused)
-      }
+
+    // What's refunded at once doesn't count as sent.
+    is_refunding = show.sketch.habit is :refunding
+    unused = if is_refunding or show.is_wasteful { @rng.below(charge.bytes + 1) } else { 0 }
+    show.behind = max(show.behind - (charge.bytes - unused) * second, 0)
+    if is_refunding and @rng.below(2) == 0 {
+      show.held.push(charge)
+    } else if unused > 0 {
+      @tree.refund(charge, unused)
     }
 
     if show.is_on { @ask(at) }
