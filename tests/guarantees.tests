@@ -9,7 +9,13 @@ const mb = 1_000_000
 const chunk = 16_000
 const seconds = 5
 
-data Sender { path: Text, bytes: Size = chunk, unused: Size = 0, delay: Duration = 0s }
+data Sender {
+  path: Text,
+  bytes: Size = chunk,
+  unused: Size = 0,
+  delay: Duration = 0s,
+  lasts: Duration = seconds * 1s,
+}
 
 // Returns the bytes that it sent in each second.
 fn send(sender: Sender, start: MonotonicTime) -> List<Int> {
@@ -22,6 +28,7 @@ fn send(sender: Sender, start: MonotonicTime) -> List<Int> {
     if second >= seconds { return sent }
     sent[second] += grant.bytes - sender.unused
     grant.refund(sender.unused)
+    if Clock.monotonic() - start >= sender.delay + sender.lasts { return sent }
   }
 }
 
@@ -134,4 +141,26 @@ test "bytes that are refunded at once don't count against a guarantee" {
 
   expect least(sent.daily) >= 49 * mb
   expect least(sent.others) >= 1_200_000
+}
+
+// The bytes sent by a publisher that's guaranteed 25 MB/s, nearly all of which its one show has to
+// borrow. Every other second, 100 small shows spend the 20 MB that they've saved.
+fn sent_by_lender(burst: Int) -> Int {
+  talk = Branch { name: "talk", guarantee: 1 * mb, ceiling: 100 * mb, burst: 500_000 }
+  acme = Branch { name: "acme", guarantee: 25 * mb, ceiling: 25 * mb, burst, children: [talk] }
+  crowds = [0s, 2s, 4s].flat_map(delay => senders(100)
+    .map(sender => Sender { ..sender, delay, lasts: 1s }))
+
+  talkers = List.filled(8, Sender { path: "acme/talk" })
+  sent = run([acme] + small_shows(200)[..100], talkers + crowds)
+  expect least(sent.daily) >= 49 * mb
+  sent.others[..8].sum()
+}
+
+test "a publisher whose show borrows needs a burst that outlasts other shows' savings" {
+  expect sent_by_lender(2 * mb) < 90 * mb
+
+  // This is the other shows' bursts, and its own margin with a timer that's 1 ms late.
+  burst = 100 * 200_000 + 500_000 + 194_000
+  expect sent_by_lender(burst) >= seconds * 25 * mb - burst
 }
