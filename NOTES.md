@@ -1,7 +1,8 @@
 # Notes
 
 ## Open questions about the spec
-- **How is spare allowance divided?** The spec doesn't say. Shows that want it take turns, one request each, so a show gains nothing by having more threads. Shares aren't weighted by guarantee.
+None. The owner has settled these four:
+- **How is spare allowance divided?** Shows that want it take turns, one request each, so a show gains nothing by having more threads. Shares aren't weighted by guarantee.
 - **What about a request that's larger than a burst?** Granting it would break the ceiling, so it's refused at once, with the largest size that can be granted.
 - **May a guarantee be zero?** Guarantees go first, so small guaranteed requests could starve such a show forever. A guarantee has to be at least one byte a second.
 - **Does a refund always come back in full?** If the bucket has refilled since the grant, a full refund would let the branch pass its ceiling. So it gets back only what it would have now if the bytes had never been granted.
