@@ -26,7 +26,7 @@ pub type Problem = plan.Problem
 pub locked port Limiter = Shared
 
 // `id` tells this limiter's shows and grants from another's.
-pub port type Shared { id: Notify, plan: Plan, sleepers: Sleepers }
+pub port type Shared { id: Notify, plan: Frozen<Plan>, sleepers: Sleepers }
 
 // A leaf of the tree. Any number of threads can have a copy.
 pub type Show { limiter: Notify, id: NodeId, pub readonly largest_grant: Positive }
@@ -158,7 +158,7 @@ pub type Ticket = tree.Ticket
 
 internal fn Shared.find(self, path: Str) -> Show? {
   id = try @plan.find_show(path)
-  Show { limiter: @id, id, largest_grant: @plan.nodes[id].largest_grant }
+  Show { limiter: @id, id, largest_grant: @plan.largest_grant(id) }
 }
 
 internal fn Shared.ask(edit self, show: Show, bytes: Positive, now: Micros) -> (Step, List<Notify>)?

@@ -41,50 +41,103 @@ pub type NodeId = Size
 
 pub const root: NodeId = 0
 
-pub data NodePlan {
-  parent: NodeId?,
-  first_child: NodeId = 0,
-  child_count: Size = 0,
-  // 0 for a show, and otherwise one more than the highest of its children.
-  height: Size = 0,
-  guarantee: Positive,
-  ceiling: Positive,
-  burst: Positive,
-  // The smallest burst from here up to the root. A larger grant would break some ceiling.
-  largest_grant: Positive,
+pub data Limits { guarantee: Positive, ceiling: Positive, burst: Positive }
+
+// There's one of these for each of a large network's many shows, so it's kept small. `limits` is a
+// position in the plan's, and the name begins where the one before it ends.
+data Entry { parent: u32, limits: u32, height: u32 = 0, name_end: Size }
+
+// A tree that has passed the checks. The root is first, and parents come before their children.
+pub type Plan {
+  entries: List<Entry> = [],
+  // Neighbors that have the same limits share them.
+  limits: List<Limits> = [],
+  names: List<u8> = [],
+  // A hash table of every node but the root, by its parent and name. An empty slot holds 0.
+  slots: List<u32>,
 }
 
-// A tree that has passed the checks. The root is first, and siblings are next to each other.
-pub type Plan { pub readonly nodes: List<NodePlan> = [], ids: Map<(NodeId, Text), NodeId> = Map() }
-
-pub fn Plan.new(uplink: Uplink) -> Plan fails BadPlan {
-  var plan = Plan {}, children_of = List<[Branch]>(), parent = root
-  plan.add(none, "", uplink.rate, uplink.rate, uplink.burst, uplink.children)
-  children_of.push(uplink.children)
-  while children_of.get(parent) is some(found) {
+// It's frozen, so that finding shows and scheduling them can share it under different locks.
+pub fn Plan.new(uplink: Uplink) -> Frozen<Plan> fails BadPlan {
+  var families: List<(NodeId, [Branch])> = [(root, uplink.children)], size = 1, visited = 0
+  while families.get(visited) is some((_, found)) {
     children: [Branch] = found
-    plan.nodes[parent].first_child = plan.nodes.size
     for child in children {
-      plan.add(parent, child.name, child.guarantee, child.ceiling, child.burst, child.children)
-      children_of.push(child.children)
+      if not child.children.is_empty() { families.push((size, child.children)) }
+      size += 1
     }
 
-    parent += 1
+    visited += 1
   }
 
-  for id in reverse 0..plan.nodes.size {
-    above = plan.nodes[id].parent else continue
-    plan.nodes[above].height = max(plan.nodes[above].height, plan.nodes[id].height + 1)
+  var plan = Plan { slots: List.filled(size + size / 2 + 1, u32(0)) }
+  plan.entries.reserve(size)
+  plan.add(none, "", uplink.rate, uplink.rate, uplink.burst, uplink.children)
+  for (parent, children) in families {
+    for child in children {
+      plan.add(parent, child.name, child.guarantee, child.ceiling, child.burst, child.children)
+    }
   }
 
-  plan
+  for id in reverse 1..size {
+    Entry { parent, height, .. } = plan.entries[id]
+    plan.entries[parent].height = max(plan.entries[parent].height, height + 1)
+  }
+
+  Frozen.of(plan)
+}
+
+pub fn Plan.size(self) -> Size { @entries.size }
+
+pub fn Plan.parent(self, id: NodeId) -> NodeId? {
+  if id == root { none } else { NodeId(@entries[id].parent) }
+}
+
+// It's 0 for a show, and otherwise one more than the highest of the node's children.
+pub fn Plan.height(self, id: NodeId) -> Size { @entries[id].height }
+
+pub fn Plan.limits_of(self, id: NodeId) -> Limits { @limits[@entries[id].limits] }
+
+// The smallest burst from here up to the root. A larger grant would break some ceiling.
+pub fn Plan.largest_grant(self, from: NodeId) -> Positive {
+  var id = from, smallest = @limits_of(from).burst
+  while @parent(id) is some(parent) {
+    smallest = min(smallest, @limits_of(parent).burst)
+    id = parent
+  }
+
+  smallest
 }
 
 // Finds a show by a path such as "acme/daily".
 pub fn Plan.find_show(self, path: Str) -> NodeId? {
   var id = root
-  for name in path.split('/') { id = try @ids.get((id, name)) }
-  if @nodes[id].child_count == 0 { id } else { none }
+  for name in path.split('/') {
+    id = @slots[@slot_for(id, name)]
+    if id == root { return none }
+  }
+
+  if @height(id) == 0 { id } else { none }
+}
+
+// The slot that has this child, or else the empty one where it would go.
+fn Plan.slot_for(self, parent: NodeId, name: Str) -> Size {
+  var hash = u64(parent) *% hash_multiplier
+  for byte in name.bytes { hash = (hash.rotate_left(5) ^ u64(byte)) *% hash_multiplier }
+  var slot = Size(hash.mul_high(u64(@slots.size)))
+  loop {
+    id = @slots[slot]
+    if id == root or (@entries[id].parent == parent and @name_of(id) == name.bytes) { return slot }
+    slot = if slot + 1 == @slots.size { 0 } else { slot + 1 }
+  }
+}
+
+const hash_multiplier: u64 = 0x9e37_79b9_7f4a_7c15
+
+fn Plan.name_of(self, id: NodeId) -> [u8] {
+  require id != root
+
+  @names[@entries[id - 1].name_end..@entries[id].name_end]
 }
 
 fn Plan.add(
@@ -99,26 +152,21 @@ fn Plan.add(
   found = @naming_problem(parent, name) else limits_problem(guarantee, ceiling, burst, children)
   if found is some(problem) { fail BadPlan { path: @path_of(parent, name), problem } }
 
-  var largest_grant = burst
-  if parent is some(above) {
-    largest_grant = min(burst, @nodes[above].largest_grant)
-    @ids[(above, name)] = @nodes.size
-  }
-
-  @nodes.push(NodePlan {
-    parent,
-    child_count: children.size,
-    guarantee,
-    ceiling,
-    burst,
-    largest_grant,
+  if parent is some(above) { @slots[@slot_for(above, name)] = u32(@entries.size) }
+  limits = Limits { guarantee, ceiling, burst }
+  if @limits.last() != limits { @limits.push(limits) }
+  @names.extend(name)
+  @entries.push(Entry {
+    parent: u32(parent else root),
+    limits: u32(@limits.size - 1),
+    name_end: @names.size,
   })
 }
 
 fn Plan.naming_problem(self, parent: NodeId?, name: Str) -> Problem? {
   above = try parent
   if name.is_empty() or name.has('/') { return :bad_name }
-  if @ids.has((above, name)) { :repeated_name } else { none }
+  if @slots[@slot_for(above, name)] != root { :repeated_name } else { none }
 }
 
 fn limits_problem(guarantee: Int, ceiling: Int, burst: Int, children: [Branch]) -> Problem? {
@@ -132,13 +180,10 @@ fn limits_problem(guarantee: Int, ceiling: Int, burst: Int, children: [Branch]) 
 }
 
 fn Plan.path_of(self, parent: NodeId?, name: Str) -> Text {
-  var names: List<Str> = [name], above = parent else root
-
-  // Every node but the root has an entry, and they were added in the nodes' order.
-  while above != root {
-    (next, above_name) = @ids.key_at(above - 1)
-    names.push(above_name)
-    above = next
+  var names: List<Text> = [name], id = parent else root
+  while @parent(id) is some(above) {
+    names.push(@name_of(id).utf8_lossy())
+    id = above
   }
 
   names.reversed().join("/")

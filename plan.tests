@@ -4,7 +4,7 @@ fn branch(name: Str, guarantee: Int, take children: List<Branch> = []) -> Branch
   Branch { name, guarantee, ceiling: 100, burst: 50, children }
 }
 
-fn plan_of(take children: List<Branch>) -> Plan {
+fn plan_of(take children: List<Branch>) -> Frozen<Plan> {
   Plan.new(Uplink { rate: 100, burst: 40, children })
 }
 
@@ -18,13 +18,13 @@ test "a show is found by its path, and a publisher isn't a show" {
     plan_of([branch("acme", 60, [branch("daily", 30), branch("news", 30)]), branch("news", 40)])
   expect plan.find_show("news") == 2 and plan.find_show("acme/news") == 4
   expect plan.find_show(each("", "acme", "daily", "acme/", "/news", "news/news")) is none
-  expect plan.nodes.map(node => node.height) == [2, 1, 0, 0, 0]
+  expect List.filled_by(plan.size(), id => plan.height(id)) == [2, 1, 0, 0, 0]
 }
 
 test "the largest grant is the smallest burst on the way to the uplink" {
   plan =
     plan_of([Branch { ..branch("acme", 60, [branch("daily", 30)]), burst: 7 }, branch("solo", 1)])
-  expect plan.nodes.map(node => node.largest_grant) == [40, 7, 40, 7]
+  expect List.filled_by(plan.size(), id => plan.largest_grant(id)) == [40, 7, 40, 7]
 }
 
 test "a bad branch is refused, with its path" {
@@ -53,4 +53,31 @@ test "a tree can be read from JSON" {
   solo = `{"name": "solo", "guarantee": 1, "ceiling": 2, "burst": 3}`
   uplink = json.decode<Uplink>(`{"rate": 9, "burst": 5, "children": [` + solo + "]}")
   expect uplink.children == [Branch { name: "solo", guarantee: 1, ceiling: 2, burst: 3 }]
+}
+
+type Name = Text where 1 <= it.size <= 3
+
+test "finding shows agrees with a Map of their paths" (names: List<(Name, Name)>, other: Text) {
+  var publishers = Map<Text, Set<Text>>()
+  for (publisher, show) in names {
+    if not "{publisher}{show}".has('/') { publishers.get_or_insert(publisher, Set()).add(show) }
+  }
+
+  children = publishers.map((name, shows) => Branch {
+    ..branch(name, shows.size, shows.keys().map(show => branch(show, 1))),
+    ceiling: 1_000_000,
+  })
+
+  plan = Plan.new(Uplink { rate: 1_000_000, burst: 40, children })
+  var ids = Map<Text, NodeId>()
+  for publisher, shows in publishers {
+    for show in shows { ids["{publisher}/{show}"] = 1 + publishers.size + ids.size }
+  }
+
+  expect plan.find_show(other) == ids.get(other)
+  for (publisher, _) in names {
+    for (_, show) in names {
+      expect plan.find_show("{publisher}/{show}") == ids.get("{publisher}/{show}")
+    }
+  }
 }

@@ -25,7 +25,7 @@ pub type Sleepers {
   to_ring: List<Notify> = [],
 }
 
-pub fn Sleepers.new(plan: Plan) -> Sleepers { Sleepers { tree: Tree.new(plan) } }
+pub fn Sleepers.new(plan: Frozen<Plan>) -> Sleepers { Sleepers { tree: Tree.new(plan) } }
 
 pub fn Sleepers.ask(edit self, show: NodeId, bytes: Positive, now: Micros) -> Step {
   @tree.advance(now)

@@ -7,94 +7,89 @@
 // granted.
 
 import ./bucket { Bucket, Micros, Positive }
+import ./offers { Offer, Offers, own_guarantee }
 import ./plan { NodeId, Plan, root }
-import ./shares { Shares }
-import ./tournament { Tournament }
+import ./ranking { Ranking }
+import ./shares { Share, Shares }
 
 // Names a request while it waits.
 pub type Ticket = distinct Int
 
 data Request { ticket: Ticket, bytes: Positive }
 
-// `lender` is the height of the lowest node so far whose guarantee can pay for it, or the root's if
-// there's none. So a show's own guarantee goes first, then its publisher's, and the uplink's spare
-// allowance last. Among those that borrow, the best offer is the least, and `turn` says when it
-// reached its show's front. Among guaranteed ones, the node's `shares` choose.
-data Offer { lender: Size, turn: Int, show: NodeId, bytes: Positive }
+// What's waiting at a node. A show has requests, and a branch has offers.
+type Line {
+  requests: Deque<Request> = Deque(),
+  // When the first request reached the front.
+  turn: Int = 0,
+  offers: Offers,
+}
 
-Offer is Ordered
-
-// The lender of a request that's within its show's guarantee, since that's a show's height.
-const own_guarantee = 0
-
-// The time at which a node's tokens will change what it offers.
-data Alarm { due: Int, node: NodeId }
-
-Alarm is Ordered
-
+// Most of a large network is idle at any time, so each part of this is made when it's first needed.
 type Node {
   parent: NodeId?,
-  // Its position among its parent's children.
-  slot: Size,
   height: Size,
   ceiling: Bucket,
   guarantee: Bucket,
-  // A slot for each child. A show has one slot, for its own first request.
-  offers: Tournament<Offer>,
-  shares: Shares,
-  queue: Deque<Request> = Deque(),
+  // There's a line exactly when something is in it.
+  line: Box<Line>? = none,
+  // Its own part of its parent's guaranteed grants, and its children's.
+  share: Box<Share>? = none,
+  shares: Box<Shares>? = none,
 }
 
 // What a grant took from the tree. It can't be copied, and a refund uses it up.
 pub unique type Charge { pub readonly bytes: Positive, show: NodeId, lender: Size, serial: Int }
 
 pub type Tree {
-  nodes: List<Node>,
-  alarms: Tournament<Alarm>,
+  plan: Frozen<Plan>,
+  // A node is here once it has been asked for something, and then so is each one above it.
+  nodes: List<Box<Node>?>,
+  // Lines that have emptied, and are kept for their memory.
+  spare_lines: List<Box<Line>> = [],
+  offer_places: List<u32>,
+  // For each node, the time at which its tokens will change what it offers.
+  alarms: Ranking<Int>,
+  alarm_places: List<u32>,
   // The offer that the root has passed.
   winner: Offer? = none,
+  root_height: Size,
   pub readonly now: Micros = 0,
   // Numbers the tickets, turns and charges.
   last_serial: Int = 0,
 }
 
-pub fn Tree.new(plan: Plan) -> Tree {
-  var nodes = List<Node>()
-  for id, node in plan.nodes {
-    children = plan.nodes[node.first_child..node.first_child + node.child_count]
-    nodes.push(Node {
-      parent: node.parent,
-      slot: if node.parent is some(parent) { id - plan.nodes[parent].first_child } else { 0 },
-      height: node.height,
-      ceiling: Bucket.new(node.ceiling, node.burst),
-      guarantee: Bucket.new(node.guarantee, node.burst),
-      offers: Tournament.new(max(node.child_count, 1)),
-      shares: Shares.new(node.guarantee, children.map(child => child.guarantee)),
-    })
+pub fn Tree.new(plan: Frozen<Plan>) -> Tree {
+  Tree {
+    plan,
+    nodes: List.filled_by(plan.size(), _ => none),
+    offer_places: List.filled(plan.size(), u32(0)),
+    alarms: Ranking.new(),
+    alarm_places: List.filled(plan.size(), u32(0)),
+    root_height: plan.height(root),
   }
-
-  Tree { alarms: Tournament.new(nodes.size), nodes }
 }
 
 // Moves the time forward. Threads read the clock before they take the lock, so a reading may be
 // older than the last, and then the time stays as it is.
 pub fn Tree.advance(edit self, now: Micros) {
   @now = max(@now, now)
-  while @alarms.least() is some(alarm) and alarm.due <= @now { @refresh(alarm.node) }
+  while @alarms.least() is some(alarm) and alarm.value <= @now { @refresh(alarm.id) }
 }
 
 // Once `next_grant` has returned none, nothing can be granted before this time. It's none only if
 // nobody is waiting.
-pub fn Tree.next_due(self) -> Int? { @alarms.least()?.due }
+pub fn Tree.next_due(self) -> Int? { @alarms.least()?.value }
 
 // Grants a request without putting it in line, if nothing on its way to the root is on offer and
 // every ceiling has room. The result is the same as `enqueue` and `next_grant` would give, except
 // that no shares count it, since it went ahead of nobody.
 pub fn Tree.grant_at_once(edit self, show: NodeId, bytes: Positive) -> Charge? {
-  var id = show, lender = @nodes[root].height
+  @make_path(show)
+  var id = show, lender = @root_height
   loop {
-    node = @nodes[id]
-    if node.offers.least() is not none or not node.ceiling.has(bytes, @now) { return none }
+    node = node_at(@nodes, id)
+    if node.line is not none or not node.ceiling.has(bytes, @now) { return none }
     if node.height < lender and node.guarantee.has(bytes, @now) { lender = node.height }
     id = node.parent else return @charge(show, bytes, lender)
   }
@@ -102,21 +97,29 @@ pub fn Tree.grant_at_once(edit self, show: NodeId, bytes: Positive) -> Charge? {
 
 // Puts a request in line. It must be no larger than the show's `largest_grant`.
 pub fn Tree.enqueue(edit self, show: NodeId, bytes: Positive) -> Ticket {
+  @make_path(show)
   ticket = Ticket(@next_serial())
-  @nodes[show].queue.push_back(Request { ticket, bytes })
-  if @nodes[show].queue.size == 1 { @start_turn(show) }
+  edit requests = node_at(edit @nodes, show).open_line(edit @spare_lines).requests
+  requests.push_back(Request { ticket, bytes })
+  if requests.size == 1 { @start_turn(show) }
   ticket
 }
 
 // Grants the request whose turn it is, if it can go now.
 pub fn Tree.next_grant(edit self) -> (Ticket, Charge)? {
   offer = try @winner
-  request = @nodes[offer.show].queue.pop_front() else panic("an offer is its show's first request")
+  request = node_at(edit @nodes, offer.show).busy_line().requests.pop_front()
+    else panic("an offer is its show's first request")
   charge = @charge(offer.show, offer.bytes, offer.lender)
   if offer.lender == own_guarantee {
     var id = offer.show
-    while @nodes[id].parent is some(parent) {
-      @nodes[parent].shares.grant(offer.bytes)
+    while node_at(@nodes, id).parent is some(parent) {
+      pace = @edit_share(id, parent, (edit share, edit shares) => {
+        shares.grant(edit share, offer.bytes)
+        shares.now()
+      })
+
+      node_at(edit @nodes, parent).busy_line().offers.catch_up(pace, edit @offer_places)
       id = parent
     }
   }
@@ -127,16 +130,16 @@ pub fn Tree.next_grant(edit self) -> (Ticket, Charge)? {
 
 // Takes a waiting request out of line.
 pub fn Tree.withdraw(edit self, show: NodeId, ticket: Ticket) {
-  edit queue = @nodes[show].queue
+  edit requests = node_at(edit @nodes, show).busy_line().requests
 
   // Tickets rise along the queue, so a binary search keeps a mass cancellation cheap.
-  var at = 0, end = queue.size
+  var at = 0, end = requests.size
   while at < end {
     middle = (at + end) / 2
-    if queue[middle].ticket < ticket { at = middle + 1 } else { end = middle }
+    if requests[middle].ticket < ticket { at = middle + 1 } else { end = middle }
   }
 
-  if queue.remove(at).ticket != ticket { panic("only a waiting request is withdrawn") }
+  if requests.remove(at).ticket != ticket { panic("only a waiting request is withdrawn") }
   if at == 0 { @start_turn(show) }
 }
 
@@ -146,27 +149,28 @@ pub fn Tree.refund(edit self, take charge: Charge, unused: Positive) {
 
   // The show gets its place back only for bytes that every branch above it got back, or sending
   // them again would be at its siblings' cost.
-  var id = charge.show, regained: Int = unused
+  var id = charge.show, regained: Int = unused, is_anyone_waiting = false
   loop {
-    edit node = @nodes[id]
+    edit node = node_at(edit @nodes, id)
     returned = node.ceiling.refund(unused, charge.serial, @now)
     if id != charge.show {
-      regained = min(regained, min(returned, node.shares.refundable()))
+      regained = min(regained, min(returned, node.shares?.refundable() else 0))
     }
 
+    if node.line is not none { is_anyone_waiting = true }
     id = node.parent else break
     if node.height >= charge.lender { _ = node.guarantee.refund(unused, charge.serial, @now) }
   }
 
   if charge.lender == own_guarantee and regained > 0 {
     id = charge.show
-    while @nodes[id].parent is some(parent) {
-      @nodes[parent].shares.refund(@nodes[id].slot, regained)
+    while node_at(@nodes, id).parent is some(parent) {
+      @edit_share(id, parent, (edit share, edit shares) => shares.refund(edit share, regained))
       id = parent
     }
   }
 
-  @refresh(charge.show)
+  if is_anyone_waiting { @refresh(charge.show) }
 }
 
 // Nodes below the lender keep their guarantees. Those above it pay even if that overdraws them,
@@ -175,7 +179,7 @@ fn Tree.charge(edit self, show: NodeId, bytes: Positive, lender: Size) -> Charge
   serial = @next_serial()
   var id = show
   loop {
-    edit node = @nodes[id]
+    edit node = node_at(edit @nodes, id)
     node.ceiling.spend(bytes, serial, @now)
     id = node.parent else break
     if node.height >= lender { node.guarantee.spend(bytes, serial, @now) }
@@ -187,10 +191,9 @@ fn Tree.charge(edit self, show: NodeId, bytes: Positive, lender: Size) -> Charge
 // Offers a show's first request, behind the others that are already on offer.
 fn Tree.start_turn(edit self, show: NodeId) {
   turn = @next_serial()
-  lender = @nodes[root].height
-  edit node = @nodes[show]
-  node.offers.set(0, node.queue.first()
-    .map(first => Offer { lender, turn, show, bytes: first.bytes }))
+  edit node = node_at(edit @nodes, show)
+  node.busy_line().turn = turn
+  if node.busy_line().requests.is_empty() { node.close_line(edit @spare_lines) }
   @refresh(show)
 }
 
@@ -198,38 +201,112 @@ fn Tree.start_turn(edit self, show: NodeId) {
 fn Tree.refresh(edit self, from: NodeId) {
   var id = from
   loop {
-    (offer, due) = @nodes[id].decide(@now)
-    @alarms.set(id, due.map(time => Alarm { due: time, node: id }))
-    slot = @nodes[id].slot
-    id = @nodes[id].parent else {
+    node = node_at(@nodes, id)
+    parent = node.parent
+    (offer, due) = node.decide(node.best_offer(id, @root_height), @now)
+    if due is some(time) {
+      @alarms.set(id, time, edit @alarm_places)
+    } else {
+      @alarms.remove(id, edit @alarm_places)
+    }
+
+    above = parent else {
       @winner = offer
       return
     }
 
-    @nodes[id].set_offer(slot, offer)
+    @set_offer(id, above, offer)
+    id = above
   }
 }
 
-fn Node.set_offer(edit self, slot: Size, offer: Offer?) {
-  @offers.set(slot, offer)
+inline fn Tree.set_offer(edit self, child: NodeId, parent: NodeId, offer: Offer?) {
   if offer is some(made) and made.lender == own_guarantee {
-    @shares.offer(slot, made.bytes, made.turn)
-  } else {
-    @shares.retract(slot)
+    standing =
+      @edit_share(child, parent, (edit share, edit shares) => share.offer(shares, made.bytes))
+    edit line = node_at(edit @nodes, parent).open_line(edit @spare_lines)
+    line.offers.set_guaranteed(child, made, standing, edit @offer_places)
+    return
+  }
+
+  if node_at(@nodes, child).share?.is_on_offer() == true {
+    @edit_share(child, parent, (edit share, edit shares) => share.retract(shares))
+  }
+
+  edit branch = node_at(edit @nodes, parent)
+  if offer is some(made) {
+    branch.open_line(edit @spare_lines).offers.set_borrowing(child, made, edit @offer_places)
+  } else if edit branch.line is some(line) {
+    line.offers.remove(child, edit @offer_places)
+    if line.offers.is_empty() { branch.close_line(edit @spare_lines) }
   }
 }
 
-fn Node.best_offer(self) -> Offer? {
-  if @shares.next() is some(slot) { @offers.get(slot) } else { @offers.least() }
+inline fn Node.best_offer(self, id: NodeId, root_height: Size) -> Offer? {
+  line = try @line
+  first = line.requests.first() else return line.offers.best()
+  Offer { lender: root_height, turn: line.turn, show: id, bytes: first.bytes }
 }
 
 // Returns what the node passes up, and when time alone will change that.
-fn Node.decide(self, now: Micros) -> (Offer?, Int?) {
-  best = @best_offer() else return (none, none)
+inline fn Node.decide(self, offer: Offer?, now: Micros) -> (Offer?, Int?) {
+  best = offer else return (none, none)
   if not @ceiling.has(best.bytes, now) { return (none, @ceiling.ready_at(best.bytes)) }
   if best.lender <= @height { return (best, none) }
   if @guarantee.has(best.bytes, now) { return (Offer { ..best, lender: @height }, none) }
   (best, @guarantee.ready_at(best.bytes))
+}
+
+inline fn Tree.make_path(edit self, show: NodeId) {
+  var id = show
+  while @nodes[id] is none {
+    limits = @plan.limits_of(id)
+    @nodes[id] = Box.of(Node {
+      parent: @plan.parent(id),
+      height: @plan.height(id),
+      ceiling: Bucket.new(limits.ceiling, limits.burst),
+      guarantee: Bucket.new(limits.guarantee, limits.burst),
+    })
+
+    id = @plan.parent(id) else return
+  }
+}
+
+inline fn node_at(nodes: [Box<Node>?], id: NodeId) -> edit Node {
+  (nodes[id] else panic("a show's path is made before it's used")).value
+}
+
+inline fn Node.busy_line(self) -> edit Line {
+  (@line else panic("something is waiting here")).value
+}
+
+inline fn Node.open_line(edit self, edit spares: List<Box<Line>>) -> edit Line {
+  if @line is none {
+    @line = spares.pop() else Box.of(Line { offers: Offers.new() })
+  }
+
+  @busy_line()
+}
+
+fn Node.close_line(edit self, edit spares: List<Box<Line>>) {
+  if @line.take() is some(line) { spares.push(line) }
+}
+
+inline fn Tree.edit_share<R: Plain>(
+  edit self,
+  child: NodeId,
+  parent: NodeId,
+  change: fn(edit Share, edit Shares) -> R,
+) -> R {
+  @nodes.edit_two(child, parent, (edit lower, edit upper) => {
+    edit below = lower else panic("a show's path is made before it's used")
+    edit above = upper else panic("a show's path is made before it's used")
+    if below.share is none { below.share = Box.of(Share.new(below.guarantee.rate)) }
+    if above.shares is none { above.shares = Box.of(Shares.new(above.guarantee.rate)) }
+    edit share = below.share else panic("it was just made")
+    edit shares = above.shares else panic("it was just made")
+    change(edit share.value, edit shares.value)
+  })
 }
 
 fn Tree.next_serial(edit self) -> Int {

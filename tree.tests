@@ -7,7 +7,7 @@ fn branch(name: Str, guarantee: Int, ceiling: Int, take children: List<Branch> =
 }
 
 // A tree whose senders each ask again as soon as they're granted.
-type Busy { plan: Plan, tree: Tree, sent: Map<NodeId, Int> = Map() }
+type Busy { plan: Frozen<Plan>, tree: Tree, sent: Map<NodeId, Int> = Map() }
 
 fn Busy.new(rate: Int, take children: List<Branch>) -> Busy {
   plan = Plan.new(Uplink { rate, burst: 100, children })

@@ -45,7 +45,7 @@ fn Pair.new(edit rng: Rng) -> Pair {
   pair
 }
 
-fn Pair.add(edit self, plan: Plan, branch: Branch, parent: Int, path: Str) {
+fn Pair.add(edit self, plan: Frozen<Plan>, branch: Branch, parent: Int, path: Str) {
   id = @model.nodes.size
   Branch { guarantee, ceiling, burst, .. } = branch
   @model.nodes.push(Limits { parent, guarantee, ceiling, burst })
@@ -197,8 +197,8 @@ fn saturate(edit tree: Tree, sizes: Map<Size, Int>, end: Int) -> Map<Size, List<
   }
 }
 
-fn shows_of(plan: Plan) -> List<Size> {
-  List.filled_by(plan.nodes.size, id => Size(id)).filter(id => plan.nodes[id].child_count == 0)
+fn shows_of(plan: Frozen<Plan>) -> List<Size> {
+  List.filled_by(plan.size(), id => Size(id)).filter(id => plan.height(id) == 0)
 }
 
 test "among one-byte requests, the largest waits little longer than its guarantee takes" (
@@ -214,14 +214,13 @@ test "among one-byte requests, the largest waits little longer than its guarante
 
   shows = shows_of(plan)
   large = shows[rng.below(shows.size)]
-  node = plan.nodes[large]
+  (largest_grant, guarantee) = (plan.largest_grant(large), plan.limits_of(large).guarantee)
   var tree = Tree.new(plan)
-  sizes = Map.of(shows, show => (show, if show == large { node.largest_grant } else { 1 }))
+  sizes = Map.of(shows, show => (show, if show == large { largest_grant } else { 1 }))
 
   // No branch above it is slower than its guarantee. At each of at most four, it waits for its own
   // bytes and for one from each other show.
-  longest =
-    (node.largest_grant + 4 * (node.largest_grant + shows.size)) * 1_000_000 / node.guarantee
+  longest = (largest_grant + 4 * (largest_grant + shows.size)) * 1_000_000 / guarantee
   end = min(5 * longest, 20_000)
   var last = 0
   for time in saturate(edit tree, sizes, end)[large] + [end] {
@@ -247,6 +246,6 @@ test "when every show is busy, each gets its guarantee" (seed: u32) {
   // counted.
   for show, times in saturate(edit tree, sizes, 20_000) {
     sent = times.count(time => time > 10_000) * sizes[show]
-    expect sent >= plan.nodes[show].guarantee * 10_000 / 1_000_000 - burst
+    expect sent >= plan.limits_of(show).guarantee * 10_000 / 1_000_000 - burst
   }
 }

@@ -1,0 +1,80 @@
+// The offers that a branch's children have made to it, and which of them is the best.
+
+import ./bucket { Positive }
+import ./plan { NodeId }
+import ./ranking { Ranking }
+import ./shares { Nanos, Standing }
+
+// `lender` is the height of the lowest node so far whose guarantee can pay for it, or the root's if
+// there's none. So a show's own guarantee goes first, then its publisher's, and the uplink's spare
+// allowance last. Among those that borrow, the best offer is the least, and `turn` says when it
+// reached its show's front. Among guaranteed ones, their standing decides, and `turn` breaks ties.
+pub data Offer { lender: Size, turn: Int, show: NodeId, bytes: Positive }
+
+Offer is Ordered
+
+// The lender of a request that's within its show's guarantee, since that's a show's height.
+pub const own_guarantee = 0
+
+data Due { deadline: Nanos, offer: Offer }
+
+Due is Ordered
+
+data Early { start: Nanos, due: Due }
+
+Early is Ordered
+
+// Each child is in at most one of these. In every call, `places` is the same list for the whole
+// tree, with an item for each node.
+pub type Offers { due: Ranking<Due>, early: Ranking<Early>, borrowing: Ranking<Offer> }
+
+pub fn Offers.new() -> Offers {
+  Offers { due: Ranking.new(), early: Ranking.new(), borrowing: Ranking.new() }
+}
+
+pub fn Offers.is_empty(self) -> Bool {
+  @due.is_empty() and @early.is_empty() and @borrowing.is_empty()
+}
+
+pub fn Offers.best(self) -> Offer? {
+  @due.least()?.value.offer else @early.least()?.value.due.offer else @borrowing.least()?.value
+}
+
+pub fn Offers.set_borrowing(edit self, child: NodeId, offer: Offer, edit places: [u32]) {
+  @due.remove(child, edit places)
+  @early.remove(child, edit places)
+  @borrowing.set(child, offer, edit places)
+}
+
+pub fn Offers.set_guaranteed(
+  edit self,
+  child: NodeId,
+  offer: Offer,
+  standing: Standing,
+  edit places: [u32],
+) {
+  due = Due { deadline: standing.deadline, offer }
+  @borrowing.remove(child, edit places)
+  if standing.start is some(start) {
+    @due.remove(child, edit places)
+    @early.set(child, Early { start, due }, edit places)
+  } else {
+    @early.remove(child, edit places)
+    @due.set(child, due, edit places)
+  }
+}
+
+pub fn Offers.remove(edit self, child: NodeId, edit places: [u32]) {
+  @due.remove(child, edit places)
+  @early.remove(child, edit places)
+  @borrowing.remove(child, edit places)
+}
+
+// Says that the branch's pace has moved on, so that some children may not be early any more.
+pub fn Offers.catch_up(edit self, pace: Nanos, edit places: [u32]) {
+  while @early.least() is some(first) and first.value.start <= pace {
+    (child, due) = (first.id, first.value.due)
+    @early.remove(child, edit places)
+    @due.set(child, due, edit places)
+  }
+}
