@@ -9,8 +9,10 @@
 
 pub module
 
+part parts
+
 import clock { Timer }
-import tasks { CancelReason, Notify }
+import tasks { CancelReason, Notify, UnitId }
 import ./bucket
 import ./plan { NodeId, Plan }
 import ./sleepers { Sleepers }
@@ -21,18 +23,22 @@ pub type Branch = plan.Branch
 pub type BadPlan = plan.BadPlan
 pub type Problem = plan.Problem
 
-// Provide this around the call that starts the threads. It has one lock, since every grant has to
-// reach the uplink's bucket anyway.
-pub locked port Limiter = Shared
+// Provide this around the call that starts the threads.
+pub locked port Limiter = Part
 
-// `id` tells this limiter's shows and grants from another's.
-pub port type Shared { id: Notify, plan: Frozen<Plan>, sleepers: Sleepers }
+pub type Shared = List<Part>
 
 // A leaf of the tree. Any number of threads can have a copy.
-pub type Show { limiter: Notify, id: NodeId, pub readonly largest_grant: Positive }
+pub type Show {
+  limiter: Notify,
+  id: NodeId,
+  pub readonly largest_grant: Positive,
+  // This saves the thread that found the show from looking up its seat for each grant.
+  finder: Sender,
+}
 
 // Permission to send `bytes` now. Dropping it counts them all as sent, and takes no lock.
-pub unique type Grant { pub readonly bytes: Size, limiter: Notify, charge: Charge? }
+pub unique type Grant { pub readonly bytes: Size, limiter: Notify, seat: Seat?, charge: Charge? }
 
 pub data NoSuchShow { path: Text }
 
@@ -50,15 +56,15 @@ TooLarge is Shown {
 }
 
 // Returns a provider of Limiter, with every bucket full.
-pub fn new(uplink: Uplink) -> Shared fails BadPlan uses tasks {
-  checked = Plan.new(uplink)
-  Shared { id: Notify.new(), sleepers: Sleepers.new(checked), plan: checked }
-}
+pub fn new(uplink: Uplink) -> Shared fails BadPlan uses tasks { make_parts(Plan.new(uplink)) }
 
 // Finds a branch that has no children, by a path such as "acme/daily".
 pub fn find_show(path: Str) -> Show fails NoSuchShow uses Limiter {
-  Limiter.find(path) else fail NoSuchShow { path }
+  Listing { limiter, id, largest_grant } = Limiter.find(catalog, path) else fail NoSuchShow { path }
+  Show { limiter, id, largest_grant, finder: this_sender() }
 }
+
+fn this_sender() -> Sender { Limiter.recognize(roster) else Limiter.enroll(roster) }
 
 // Sleeps until `bytes` may be sent. If the task is canceled or reaches its deadline first, this
 // fails and nothing is charged.
@@ -69,18 +75,26 @@ pub fn Show.acquire(self, bytes: Size) -> Grant fails TooLarge | CancelReason
     fail tasks.cancel_reason() else panic("only a cancel refuses a wait")
   }
 
-  if bytes == 0 { return Grant { bytes, limiter: @limiter, charge: none } }
-  answer = Limiter.ask(self, bytes, Clock.monotonic_micros())
+  if bytes == 0 {
+    return Grant { bytes, limiter: @limiter, seat: none, charge: none }
+  }
+
+  seat = if tasks.current_unit() == @finder.unit { @finder.seat } else { this_sender().seat }
+  now = Clock.monotonic_micros()
+  answer = atomic Limiter[gate_of(seat), scheduler] {
+    Limiter.ask(scheduler, @limiter, @id, bytes, now)
+  }
+
   (step, bells) = take answer else panic("this show is another limiter's")
   charge = match take step {
     :send(charge) => {
       ring(bells)
       charge
     }
-    :sleep(sleep) => wait_for_turn(sleep, bells)
+    :sleep(sleep) => wait_for_turn(seat, sleep, bells)
   }
 
-  Grant { bytes, limiter: @limiter, charge }
+  Grant { bytes, limiter: @limiter, seat, charge }
 }
 
 // Gives back the bytes that weren't sent, for others to use. This uses the grant up, so a second
@@ -88,21 +102,28 @@ pub fn Show.acquire(self, bytes: Size) -> Grant fails TooLarge | CancelReason
 pub fn Grant.refund(take self, unused: Size) uses Limiter, Clock, tasks {
   require unused <= @bytes
 
-  Grant { limiter, charge, .. } = take self
-  if unused > 0 and take charge is some(paid) {
-    bells = Limiter.refund(limiter, paid, unused, Clock.monotonic_micros())
-    ring(bells else panic("this grant is another limiter's"))
+  if unused == 0 { return }
+  now = Clock.monotonic_micros()
+  bells = atomic Limiter[gate_of(@seat), scheduler] {
+    charge = @charge.take() else panic("a grant of any bytes has a charge")
+    Limiter.refund(scheduler, @limiter, charge, unused, now)
   }
+
+  ring(bells else panic("this grant is another limiter's"))
 }
 
 // A place in line. Its cleanup also runs if the sender is stopped while it sleeps, which could
 // otherwise leave nobody keeping the timer.
-unique type Place { ticket: Ticket } cleanup leave(ticket)
+unique type Place { seat: Seat?, ticket: Ticket } cleanup leave(seat, ticket)
 
-fn leave(ticket: Ticket) { ring(Limiter.leave(ticket, Clock.monotonic_micros())) }
+fn leave(seat: Seat?, ticket: Ticket) {
+  now = Clock.monotonic_micros()
+  ring(atomic Limiter[gate_of(seat), scheduler] { Limiter.leave(scheduler, ticket, now) })
+}
 
-fn wait_for_turn(first: Sleep, take first_bells: List<Notify>) -> Charge fails CancelReason {
-  place = Place { ticket: first.ticket }
+fn wait_for_turn(seat: Seat?, first: Sleep, take first_bells: List<Notify>) -> Charge
+    fails CancelReason {
+  place = Place { seat, ticket: first.ticket }
   ring(first_bells)
   var sleep = first
   loop {
@@ -119,7 +140,11 @@ fn wait_for_turn(first: Sleep, take first_bells: List<Notify>) -> Charge fails C
     }
 
     if tasks.cancel_reason() is some(reason) { fail reason }
-    (step, bells) = Limiter.resume(sleep.ticket, Clock.monotonic_micros())
+    now = Clock.monotonic_micros()
+    (step, bells) = atomic Limiter[gate_of(seat), scheduler] {
+      Limiter.resume(scheduler, sleep.ticket, now)
+    }
+
     ring(bells)
     match take step {
       :send(charge) => {
@@ -153,37 +178,3 @@ pub type Positive = bucket.Positive
 pub type Sleep = sleepers.Sleep
 pub type Step = sleepers.Step
 pub type Ticket = tree.Ticket
-
-// These hold the lock. A panic there would end the process, so a caller's mistake is only reported.
-
-internal fn Shared.find(self, path: Str) -> Show? {
-  id = try @plan.find_show(path)
-  Show { limiter: @id, id, largest_grant: @plan.largest_grant(id) }
-}
-
-internal fn Shared.ask(edit self, show: Show, bytes: Positive, now: Micros) -> (Step, List<Notify>)?
-    uses tasks {
-  if show.limiter != @id { return none }
-  (@sleepers.ask(show.id, bytes, now), @sleepers.take_bells())
-}
-
-internal fn Shared.resume(edit self, ticket: Ticket, now: Micros) -> (Step, List<Notify>) {
-  (@sleepers.resume(ticket, now), @sleepers.take_bells())
-}
-
-internal fn Shared.leave(edit self, ticket: Ticket, now: Micros) -> List<Notify> {
-  @sleepers.leave(ticket, now)
-  @sleepers.take_bells()
-}
-
-internal fn Shared.refund(
-  edit self,
-  limiter: Notify,
-  take charge: Charge,
-  unused: Positive,
-  now: Micros,
-) -> List<Notify>? {
-  if limiter != @id { return none }
-  @sleepers.refund(charge, unused, now)
-  @sleepers.take_bells()
-}

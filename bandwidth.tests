@@ -130,3 +130,18 @@ test "a show or a grant can't be used with another limiter" {
     }) fails tasks.StopReport { .. }
   }
 }
+
+test "a lone thread needs no seat, and each other gets its own until they run out"
+    with Limiter = two_shows() {
+  expect find_show("a").finder.seat is none
+  seats = List.filled_by(seat_count + 1, _ => tasks.isolated(() => find_show("a").finder.seat))
+  expect seats[..seat_count - 1] == List.filled_by(seat_count - 1, n => some(Seat(n + 1)))
+  expect seats[seat_count - 1..] == [none, some(Seat(1))]
+}
+
+test "a show that another thread found uses the seat of the one that asks"
+    with Limiter = two_shows() {
+  show = find_show("a")
+  expect tasks.isolated(() => show.acquire(1).seat) == 1
+  expect show.acquire(1).seat is none
+}
