@@ -15,7 +15,7 @@ import clock { Timer }
 import tasks { CancelReason, Notify, UnitId }
 import ./bucket
 import ./plan { NodeId, Plan }
-import ./sleepers { Sleepers }
+import ./sleepers { Sleepers, seat_count }
 import ./tree
 
 pub type Uplink = plan.Uplink
@@ -82,7 +82,7 @@ pub fn Show.acquire(self, bytes: Size) -> Grant fails TooLarge | CancelReason
   seat = if tasks.current_unit() == @finder.unit { @finder.seat } else { this_sender().seat }
   now = Clock.monotonic_micros()
   answer = atomic Limiter[gate_of(seat), scheduler] {
-    Limiter.ask(scheduler, @limiter, @id, bytes, now)
+    Limiter.ask(scheduler, @limiter, seat, @id, bytes, now)
   }
 
   (step, bells) = take answer else panic("this show is another limiter's")
@@ -175,6 +175,7 @@ fn wake_each(bells: [Notify]) {
 pub type Charge = tree.Charge
 pub type Micros = bucket.Micros
 pub type Positive = bucket.Positive
+pub type Seat = sleepers.Seat
 pub type Sleep = sleepers.Sleep
 pub type Step = sleepers.Step
 pub type Ticket = tree.Ticket

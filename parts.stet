@@ -7,10 +7,6 @@
 
 part of bandwidth
 
-// Each thread has one. With more threads than this, some share.
-pub type Seat = Int where 0 <= it < seat_count
-
-const seat_count = 448
 const gate_count = 8
 
 // These are the parts' keys. Locks are taken in this order, so the scheduler's is never held while
@@ -76,13 +72,14 @@ internal fn Part.ask(
   edit self,
   _key: Int,
   limiter: Notify,
+  seat: Seat?,
   show: NodeId,
   bytes: Positive,
   now: Micros,
 ) -> (Step, List<Notify>)? uses tasks {
   if limiter != @limiter { return none }
   edit state = @state()
-  (state.ask(show, bytes, now), state.take_bells())
+  (state.ask(seat, show, bytes, now), state.take_bells())
 }
 
 internal fn Part.resume(edit self, _key: Int, ticket: Ticket, now: Micros) -> (Step, List<Notify>) {

@@ -7,19 +7,33 @@ import ./bucket { Micros, Positive }
 import ./plan { NodeId, Plan }
 import ./tree { Charge, Ticket, Tree }
 
+// Each thread has one. With more threads than this, some share.
+pub type Seat = Int where 0 <= it < seat_count
+
+pub const seat_count = 448
+
 // What a sender should do next: send, or sleep until its bell rings. Only the keeper gets an alarm.
 pub type Step = send(Charge) | sleep(Sleep)
 
 pub data Sleep { ticket: Ticket, bell: Notify, alarm: Int? }
 
-data Sleeper { show: NodeId, bell: Notify }
+// Where a sender sleeps.
+type Berth {
+  bell: Notify,
+  // It's none if the berth is empty.
+  serial: Int? = none,
+  show: NodeId = 0,
+  // A grant that its sender hasn't come for yet.
+  granted: Charge? = none,
+}
+
 data Keeper { ticket: Ticket, alarm: Int }
 
 pub type Sleepers {
   tree: Tree,
-  waiting: Map<Ticket, Sleeper> = Map(),
-  // Grants whose senders have been woken, and haven't come for them yet.
-  granted: Map<Ticket, Charge> = Map(),
+  // There's one for each seat, and then more for senders whose seat's berth is in use.
+  berths: List<Berth> = [],
+  free_berths: List<Size> = [],
   // Between calls, there's a keeper exactly when somebody is waiting.
   keeper: Keeper? = none,
   to_ring: List<Notify> = [],
@@ -27,11 +41,13 @@ pub type Sleepers {
 
 pub fn Sleepers.new(plan: Frozen<Plan>) -> Sleepers { Sleepers { tree: Tree.new(plan) } }
 
-pub fn Sleepers.ask(edit self, show: NodeId, bytes: Positive, now: Micros) -> Step {
+pub fn Sleepers.ask(edit self, seat: Seat?, show: NodeId, bytes: Positive, now: Micros) -> Step {
   @tree.advance(now)
   if @tree.grant_at_once(show, bytes) is some(charge) { return :send(charge) }
-  ticket = @tree.enqueue(show, bytes)
-  @waiting[ticket] = Sleeper { show, bell: Notify.new() }
+  ticket = @tree.enqueue(show, bytes, @empty_berth(seat))
+  edit berth = @berths[ticket.berth]
+  berth.serial = ticket.serial
+  berth.show = show
   @resume(ticket, now)
 }
 
@@ -39,23 +55,34 @@ pub fn Sleepers.ask(edit self, show: NodeId, bytes: Positive, now: Micros) -> St
 pub fn Sleepers.resume(edit self, ticket: Ticket, now: Micros) -> Step {
   @tree.advance(now)
   @dispatch(ticket)
-  if @granted.swap_remove(ticket) is some(charge) { return :send(charge) }
+  if @berths[ticket.berth].granted.take() is some(charge) {
+    @vacate(ticket)
+    return :send(charge)
+  }
+
   alarm = if @keeper is some(keeper) and keeper.ticket == ticket {
     some(keeper.alarm)
   } else {
     none
   }
 
-  :sleep(Sleep { ticket, bell: @waiting[ticket].bell, alarm })
+  :sleep(Sleep { ticket, bell: @berths[ticket.berth].bell, alarm })
 }
 
 // Ends a wait early. If the request was granted meanwhile, that's refunded. It's safe to repeat.
 pub fn Sleepers.leave(edit self, ticket: Ticket, now: Micros) {
   @tree.advance(now)
-  if @remove(ticket) is some(sleeper) { @tree.withdraw(sleeper.show, ticket) }
-  if @granted.swap_remove(ticket) is some(charge) {
-    bytes = charge.bytes
-    @tree.refund(charge, bytes)
+  edit berth = @berths[ticket.berth]
+  if berth.serial == ticket.serial {
+    if berth.granted.take() is some(charge) {
+      bytes = charge.bytes
+      @tree.refund(charge, bytes)
+    } else {
+      @tree.withdraw(berth.show, ticket)
+    }
+
+    if @keeper?.ticket == ticket { @keeper = none }
+    @vacate(ticket)
   }
 
   @dispatch(none)
@@ -73,9 +100,9 @@ pub fn Sleepers.take_bells(edit self) -> List<Notify> { replace(edit @to_ring, [
 // Makes every grant that's due, and sees that somebody keeps the timer. `caller` is awake already.
 fn Sleepers.dispatch(edit self, caller: Ticket?) {
   while take @tree.next_grant() is some((ticket, charge)) {
-    sleeper = @remove(ticket) else panic("every request in the tree has a sleeper")
-    @granted[ticket] = charge
-    if ticket != caller { @to_ring.push(sleeper.bell) }
+    if @keeper?.ticket == ticket { @keeper = none }
+    @berths[ticket.berth].granted = charge
+    if ticket != caller { @to_ring.push(@berths[ticket.berth].bell) }
   }
 
   due = @tree.next_due() else return
@@ -85,17 +112,32 @@ fn Sleepers.dispatch(edit self, caller: Ticket?) {
   if @keeper is some(keeper) and keeper.ticket != caller and keeper.alarm <= due { return }
   ticket = @keeper?.ticket else @choose_keeper(caller)
   @keeper = Keeper { ticket, alarm: due }
-  if ticket != caller { @to_ring.push(@waiting[ticket].bell) }
+  if ticket != caller { @to_ring.push(@berths[ticket.berth].bell) }
 }
 
-// The caller needs no wake. Failing that, the map's last entry is among the newest, so it's likely
-// to wait longest before the timer has to change hands again.
+// The caller needs no wake. Failing that, a request at the back of a line is likely to wait longest
+// before the timer has to change hands again.
 fn Sleepers.choose_keeper(self, caller: Ticket?) -> Ticket {
-  if caller is some(ticket) and @waiting.has(ticket) { return ticket }
-  @waiting.key_at(@waiting.size - 1)
+  if caller is some(ticket) and @berths[ticket.berth].granted is none { return ticket }
+  @tree.last_in_line() else panic("an alarm is for a waiting request")
 }
 
-fn Sleepers.remove(edit self, ticket: Ticket) -> Sleeper? {
-  if @keeper?.ticket == ticket { @keeper = none }
-  @waiting.swap_remove(ticket)
+// A thread keeps one bell, and the seats' bells are made together. With a new bell for each wait,
+// the runtime mixed up enough of them that a quarter of all wakes went to a second thread as well.
+fn Sleepers.empty_berth(edit self, seat: Seat?) -> Size {
+  if @berths.is_empty() {
+    @berths = List.filled_by(seat_count, _ => Berth { bell: Notify.new() })
+  }
+
+  own = seat else 0
+  if @berths[own].serial is none { return own }
+  @free_berths.pop() else {
+    @berths.push(Berth { bell: Notify.new() })
+    @berths.size - 1
+  }
+}
+
+fn Sleepers.vacate(edit self, ticket: Ticket) {
+  @berths[ticket.berth].serial = none
+  if ticket.berth >= seat_count { @free_berths.push(ticket.berth) }
 }

@@ -12,8 +12,8 @@ import ./plan { NodeId, Plan, root }
 import ./ranking { Ranking }
 import ./shares { Share, Shares }
 
-// Names a request while it waits.
-pub type Ticket = distinct Int
+// Names a request while it waits. `berth` is for the caller's use.
+pub data Ticket { serial: Int, berth: Size }
 
 data Request { ticket: Ticket, bytes: Positive }
 
@@ -81,6 +81,13 @@ pub fn Tree.advance(edit self, now: Micros) {
 // nobody is waiting.
 pub fn Tree.next_due(self) -> Int? { @alarms.least()?.value }
 
+// The newest request of the show that `next_due` is for.
+pub fn Tree.last_in_line(self) -> Ticket? {
+  id = try @alarms.least()?.id
+  offer = try node_at(@nodes, id).best_offer(id, @root_height)
+  node_at(@nodes, offer.show).busy_line().requests.last()?.ticket
+}
+
 // Grants a request without putting it in line, if nothing on its way to the root is on offer and
 // every ceiling has room. The result is the same as `enqueue` and `next_grant` would give, except
 // that no shares count it, since it went ahead of nobody.
@@ -96,9 +103,9 @@ pub fn Tree.grant_at_once(edit self, show: NodeId, bytes: Positive) -> Charge? {
 }
 
 // Puts a request in line. It must be no larger than the show's `largest_grant`.
-pub fn Tree.enqueue(edit self, show: NodeId, bytes: Positive) -> Ticket {
+pub fn Tree.enqueue(edit self, show: NodeId, bytes: Positive, berth: Size = 0) -> Ticket {
   @make_path(show)
-  ticket = Ticket(@next_serial())
+  ticket = Ticket { serial: @next_serial(), berth }
   edit requests = node_at(edit @nodes, show).open_line(edit @spare_lines).requests
   requests.push_back(Request { ticket, bytes })
   if requests.size == 1 { @start_turn(show) }
@@ -136,7 +143,7 @@ pub fn Tree.withdraw(edit self, show: NodeId, ticket: Ticket) {
   var at = 0, end = requests.size
   while at < end {
     middle = (at + end) / 2
-    if requests[middle].ticket < ticket { at = middle + 1 } else { end = middle }
+    if requests[middle].ticket.serial < ticket.serial { at = middle + 1 } else { end = middle }
   }
 
   if requests.remove(at).ticket != ticket { panic("only a waiting request is withdrawn") }
