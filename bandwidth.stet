@@ -71,30 +71,52 @@ fn this_sender() -> Sender { Limiter.recognize(roster) else Limiter.enroll(roste
 pub fn Show.acquire(self, bytes: Size) -> Grant fails TooLarge | CancelReason
     uses Limiter, Clock, Timer, tasks {
   if bytes > @largest_grant { fail TooLarge { bytes, largest_grant: @largest_grant } }
+  seat = if tasks.current_unit() == @finder.unit { @finder.seat } else { this_sender().seat }
+  if seat is some(own) and bytes > 0 and not tasks.is_canceled() {
+    charge = Limiter.draw(lane_of(own), @limiter, own, @id, bytes, Clock.monotonic_micros())
+    if charge is not none { return Grant { bytes, limiter: @limiter, seat, charge } }
+  }
+
   if not tasks.may_wait() {
     fail tasks.cancel_reason() else panic("only a cancel refuses a wait")
   }
 
   if bytes == 0 {
-    return Grant { bytes, limiter: @limiter, seat: none, charge: none }
+    return Grant { bytes, limiter: @limiter, seat, charge: none }
   }
 
-  seat = if tasks.current_unit() == @finder.unit { @finder.seat } else { this_sender().seat }
-  now = Clock.monotonic_micros()
-  answer = atomic Limiter[gate_of(seat), scheduler] {
-    Limiter.ask(scheduler, @limiter, seat, @id, bytes, now)
-  }
-
-  (step, bells) = take answer else panic("this show is another limiter's")
+  (step, chores) = @ask(seat, bytes)
   charge = match take step {
-    :send(charge) => {
-      ring(bells)
+    some(:sleep(sleep)) => wait_for_turn(seat, sleep, chores)
+    some(:send(charge)) => {
+      do_chores(chores)
       charge
     }
-    :sleep(sleep) => wait_for_turn(seat, sleep, bells)
+    none => {
+      do_chores(chores)
+      panic("this show is another limiter's")
+    }
   }
 
   Grant { bytes, limiter: @limiter, seat, charge }
+}
+
+// A loan changes hands only while both the desk and the scheduler are locked, so a recall can't
+// miss it.
+fn Show.ask(self, seat: Seat?, bytes: Positive) -> (Step?, Chores) {
+  now = Clock.monotonic_micros()
+  own = seat else return Limiter.ask(scheduler, @limiter, none, @id, bytes, now)
+  lane = lane_of(own)
+  atomic Limiter[lane, gate_of(own), scheduler] {
+    is_hurried = Limiter.note_visit(lane, own, now)
+    if take Limiter.swap_loan(lane, own, none) is some(loan) { Limiter.repay(scheduler, loan, now) }
+    answer = Limiter.ask(scheduler, @limiter, own, @id, bytes, now)
+    if is_hurried and answer.0 is some(:send(_)) {
+      _ = Limiter.swap_loan(lane, own, Limiter.lend(scheduler, own, @id, bytes))
+    }
+
+    answer
+  }
 }
 
 // Gives back the bytes that weren't sent, for others to use. This uses the grant up, so a second
@@ -103,13 +125,18 @@ pub fn Grant.refund(take self, unused: Size) uses Limiter, Clock, tasks {
   require unused <= @bytes
 
   if unused == 0 { return }
+  if @seat is some(own) and @charge?.is_lent == true and @charge.take() is some(drawn) {
+    @charge = Limiter.undraw(lane_of(own), @limiter, own, drawn, unused)
+    if @charge is none { return }
+  }
+
   now = Clock.monotonic_micros()
-  bells = atomic Limiter[gate_of(@seat), scheduler] {
+  chores = atomic Limiter[gate_of(@seat), scheduler] {
     charge = @charge.take() else panic("a grant of any bytes has a charge")
     Limiter.refund(scheduler, @limiter, charge, unused, now)
   }
 
-  ring(bells else panic("this grant is another limiter's"))
+  do_chores(chores else panic("this grant is another limiter's"))
 }
 
 // A place in line. Its cleanup also runs if the sender is stopped while it sleeps, which could
@@ -118,61 +145,80 @@ unique type Place { seat: Seat?, ticket: Ticket } cleanup leave(seat, ticket)
 
 fn leave(seat: Seat?, ticket: Ticket) {
   now = Clock.monotonic_micros()
-  ring(atomic Limiter[gate_of(seat), scheduler] { Limiter.leave(scheduler, ticket, now) })
+  do_chores(atomic Limiter[gate_of(seat), scheduler] { Limiter.leave(scheduler, ticket, now) })
 }
 
-fn wait_for_turn(seat: Seat?, first: Sleep, take first_bells: List<Notify>) -> Charge
+fn wait_for_turn(seat: Seat?, first: Sleep, take first_chores: Chores) -> Charge
     fails CancelReason {
   place = Place { seat, ticket: first.ticket }
-  ring(first_bells)
-  var sleep = first
+  var sleep = first, chores = first_chores
   loop {
-    // Nothing may wait between the limiter's answer and this, or a ring of the bell could be
-    // missed. The keeper uses Timer because that's exact to the microsecond, and tests can replace
-    // it.
-    if sleep.alarm is some(alarm) {
-      _ = tasks.cancel_on_wake(
-        sleep.bell,
-        () => Timer.sleep(max(alarm - Clock.monotonic_micros(), 0) * 1us),
-      )
-    } else {
-      _ = sleep.bell.wait()
-    }
-
+    // A recall may grant this very request, and a task doesn't hear a bell that it rings itself.
+    may_sleep = chores.recalls.is_empty()
+    do_chores(chores)
+    if may_sleep { sleep_until_rung(sleep) }
     if tasks.cancel_reason() is some(reason) { fail reason }
     now = Clock.monotonic_micros()
-    (step, bells) = atomic Limiter[gate_of(seat), scheduler] {
+    (step, more) = atomic Limiter[gate_of(seat), scheduler] {
       Limiter.resume(scheduler, sleep.ticket, now)
     }
 
-    ring(bells)
     match take step {
       :send(charge) => {
+        do_chores(more)
         place.cancel_cleanup()
         return charge
       }
-      :sleep(next) => sleep = next
+      :sleep(next) => (sleep, chores) = (next, more)
     }
   }
 }
 
-// Bells are rung after the lock is released. Otherwise a woken thread can take the CPU from the one
-// that holds the lock, and the rest pile up behind it. They're rung by a cleanup, so that nobody is
-// left asleep if the caller is stopped partway.
-unique type Ringing { bells: List<Notify> } cleanup wake_each(bells)
-
-fn ring(take bells: List<Notify>) {
-  if bells.is_empty() { return }
-  ringing = Ringing { bells }
-  _ = take ringing
+// Nothing may wait between the limiter's answer and this, or a ring of the bell could be missed.
+// The keeper uses Timer because that's exact to the microsecond, and tests can replace it.
+inline fn sleep_until_rung(sleep: Sleep) {
+  if sleep.alarm is some(alarm) {
+    _ = tasks.cancel_on_wake(
+      sleep.bell,
+      () => Timer.sleep(max(alarm - Clock.monotonic_micros(), 0) * 1us),
+    )
+  } else {
+    _ = sleep.bell.wait()
+  }
 }
 
-fn wake_each(bells: [Notify]) {
-  for bell in bells { bell.wake_all() }
+// Bells are rung after the lock is released. Otherwise a woken thread can take the CPU from the one
+// that holds the lock, and the rest pile up behind it. Chores are done by a cleanup, so that nobody
+// is left asleep if the caller is stopped partway.
+unique type Errand { chores: Chores } cleanup ring_and_recall(chores)
+
+inline fn do_chores(take chores: Chores) {
+  if chores.bells.is_empty() and chores.recalls.is_empty() { return }
+  errand = Errand { chores }
+  _ = take errand
+}
+
+// allow(may-not-terminate): it only goes deeper for loans that hadn't been recalled before.
+fn ring_and_recall(chores: Chores) {
+  for bell in chores.bells { bell.wake_all() }
+  for number in chores.recalls {
+    (seat, now) = (Seat(number), Clock.monotonic_micros())
+    more = atomic Limiter[lane_of(seat), gate_of(seat), scheduler] {
+      if take Limiter.swap_loan(lane_of(seat), seat, none) is some(loan) {
+        Limiter.repay(scheduler, loan, now)
+      }
+
+      Limiter.take_chores(scheduler)
+    }
+
+    do_chores(more)
+  }
 }
 
 // Limiter's operations name these types, so they have to be listed. Callers have no use for them.
 pub type Charge = tree.Charge
+pub type Chores = sleepers.Chores
+pub type Loan = tree.Loan
 pub type Micros = bucket.Micros
 pub type Positive = bucket.Positive
 pub type Seat = sleepers.Seat

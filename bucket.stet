@@ -48,6 +48,22 @@ pub fn Bucket.has(self, bytes: Positive, now: Micros) -> Bool {
   @debt_at(now) + tokens(bytes) <= tokens(@burst)
 }
 
+// The whole bytes that it has, which is negative if it's overdrawn.
+pub fn Bucket.room(self, now: Micros) -> i128 {
+  require now >= @updated
+
+  debt = @debt_at(now)
+  @burst
+    - if Int.of(debt + tokens_per_byte - 1) is some(small) {
+      i128(small / tokens_per_byte)
+    } else {
+      (debt - 1) / tokens_per_byte + 1
+    }
+}
+
+// Whether it's halfway to forgetting some of its low points.
+pub fn Bucket.is_crowded(self) -> Bool { @lows.size >= max_lows / 2 }
+
 // Returns the first microsecond at which the bucket will have `bytes`, which it's short of at its
 // last update. If the clock can't count that far, the answer is just past its end.
 pub fn Bucket.ready_at(self, bytes: Positive) -> Int {

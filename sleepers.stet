@@ -5,7 +5,7 @@
 import tasks { Notify }
 import ./bucket { Micros, Positive }
 import ./plan { NodeId, Plan }
-import ./tree { Charge, Ticket, Tree }
+import ./tree { Charge, Loan, Ticket, Tree }
 
 // Each thread has one. With more threads than this, some share.
 pub type Seat = Int where 0 <= it < seat_count
@@ -16,6 +16,9 @@ pub const seat_count = 448
 pub type Step = send(Charge) | sleep(Sleep)
 
 pub data Sleep { ticket: Ticket, bell: Notify, alarm: Int? }
+
+// What a call leaves for its caller to do once the lock is released.
+pub data Chores { bells: List<Notify>, recalls: List<Size> }
 
 // Where a sender sleeps.
 type Berth {
@@ -94,8 +97,19 @@ pub fn Sleepers.refund(edit self, take charge: Charge, unused: Positive, now: Mi
   @dispatch(none)
 }
 
-// Returns the bells that the last call has left for its caller to ring.
-pub fn Sleepers.take_bells(edit self) -> List<Notify> { replace(edit @to_ring, []) }
+pub fn Sleepers.lend(edit self, seat: Seat, show: NodeId, bytes: Positive) -> Loan? {
+  @tree.lend(seat, show, bytes)
+}
+
+pub fn Sleepers.repay(edit self, take loan: Loan, now: Micros) {
+  @tree.advance(max(now, loan.last_used))
+  @tree.repay(loan)
+  @dispatch(none)
+}
+
+pub fn Sleepers.take_chores(edit self) -> Chores {
+  Chores { bells: replace(edit @to_ring, []), recalls: @tree.take_recalls() }
+}
 
 // Makes every grant that's due, and sees that somebody keeps the timer. `caller` is awake already.
 fn Sleepers.dispatch(edit self, caller: Ticket?) {

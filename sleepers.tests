@@ -38,15 +38,15 @@ test "a sender that wakes early, or with an old reading of the clock, sleeps aga
 test "a grant rings its own sender's bell, and one more if the timer changes hands" {
   var sleepers = drained()
   line = List.filled_by(5, _ => asleep(sleepers.ask(none, solo, 4, 0)))
-  expect sleepers.take_bells().is_empty()
+  expect sleepers.take_chores().bells.is_empty()
 
   // The first in line kept the timer. It passes that far down the line, where it then stays.
   expect sleepers.resume(line[0].ticket, 4) is :send(_)
-  expect sleepers.take_bells() == [line[4].bell]
+  expect sleepers.take_chores().bells == [line[4].bell]
   expect asleep(sleepers.resume(line[4].ticket, 8)).alarm == 12
-  expect sleepers.take_bells() == [line[1].bell]
+  expect sleepers.take_chores().bells == [line[1].bell]
   expect sleepers.resume(line[1].ticket, 8) is :send(_)
-  expect sleepers.take_bells().is_empty()
+  expect sleepers.take_chores().bells.is_empty()
 }
 
 test "a thread keeps its bell, and one that's in use isn't given to another sender" {

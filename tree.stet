@@ -6,7 +6,9 @@
 // can't use up the tokens that a large one is waiting for. An offer that the root passes is
 // granted.
 
-import ./bucket { Bucket, Micros, Positive }
+part loans
+
+import ./bucket { Bucket, Micros, Positive, last_micro }
 import ./offers { Offer, Offers, own_guarantee }
 import ./plan { NodeId, Plan, root }
 import ./ranking { Ranking }
@@ -31,6 +33,9 @@ type Node {
   height: Size,
   ceiling: Bucket,
   guarantee: Bucket,
+  // The bytes of the open loans that pass through it, and how many loans could yet be recalled.
+  set_aside: Int = 0,
+  loans: Int = 0,
   // There's a line exactly when something is in it.
   line: Box<Line>? = none,
   // Its own part of its parent's guaranteed grants, and its children's.
@@ -39,7 +44,13 @@ type Node {
 }
 
 // What a grant took from the tree. It can't be copied, and a refund uses it up.
-pub unique type Charge { pub readonly bytes: Positive, show: NodeId, lender: Size, serial: Int }
+pub unique type Charge {
+  pub readonly bytes: Positive,
+  show: NodeId,
+  lender: Size,
+  serial: Int,
+  pub readonly is_lent: Bool = false,
+}
 
 pub type Tree {
   plan: Frozen<Plan>,
@@ -53,6 +64,7 @@ pub type Tree {
   alarm_places: List<u32>,
   // The offer that the root has passed.
   winner: Offer? = none,
+  ledger: Ledger = Ledger {},
   root_height: Size,
   pub readonly now: Micros = 0,
   // Numbers the tickets, turns and charges.
@@ -73,6 +85,7 @@ pub fn Tree.new(plan: Frozen<Plan>) -> Tree {
 // Moves the time forward. Threads read the clock before they take the lock, so a reading may be
 // older than the last, and then the time stays as it is.
 pub fn Tree.advance(edit self, now: Micros) {
+  @close_expired(now)
   @now = max(@now, now)
   while @alarms.least() is some(alarm) and alarm.value <= @now { @refresh(alarm.id) }
 }
@@ -96,7 +109,7 @@ pub fn Tree.grant_at_once(edit self, show: NodeId, bytes: Positive) -> Charge? {
   var id = show, lender = @root_height
   loop {
     node = node_at(@nodes, id)
-    if node.line is not none or not node.ceiling.has(bytes, @now) { return none }
+    if node.line is not none or not node.has_room(bytes, @now) { return none }
     if node.height < lender and node.guarantee.has(bytes, @now) { lender = node.height }
     id = node.parent else return @charge(show, bytes, lender)
   }
@@ -156,17 +169,18 @@ pub fn Tree.refund(edit self, take charge: Charge, unused: Positive) {
 
   // The show gets its place back only for bytes that every branch above it got back, or sending
   // them again would be at its siblings' cost.
+  serial = @ledger.ceiling_serial(charge)
   var id = charge.show, regained: Int = unused, is_anyone_waiting = false
   loop {
     edit node = node_at(edit @nodes, id)
-    returned = node.ceiling.refund(unused, charge.serial, @now)
+    returned = node.ceiling.refund(unused, serial, @now)
     if id != charge.show {
       regained = min(regained, min(returned, node.shares?.refundable() else 0))
     }
 
     if node.line is not none { is_anyone_waiting = true }
+    if node.pays_for(charge.lender) { _ = node.guarantee.refund(unused, charge.serial, @now) }
     id = node.parent else break
-    if node.height >= charge.lender { _ = node.guarantee.refund(unused, charge.serial, @now) }
   }
 
   if charge.lender == own_guarantee and regained > 0 {
@@ -180,19 +194,28 @@ pub fn Tree.refund(edit self, take charge: Charge, unused: Positive) {
   if is_anyone_waiting { @refresh(charge.show) }
 }
 
-// Nodes below the lender keep their guarantees. Those above it pay even if that overdraws them,
-// since what their children were promised comes out of their own share.
 fn Tree.charge(edit self, show: NodeId, bytes: Positive, lender: Size) -> Charge {
   serial = @next_serial()
-  var id = show
+  var crowded: NodeId? = none, id = show
   loop {
     edit node = node_at(edit @nodes, id)
     node.ceiling.spend(bytes, serial, @now)
+    if node.pays_for(lender) { node.guarantee.spend(bytes, serial, @now) }
+    if node.loans > 0 and node.ceiling.is_crowded() { crowded = id }
     id = node.parent else break
-    if node.height >= lender { node.guarantee.spend(bytes, serial, @now) }
   }
 
+  // Much later, the bucket could no longer take back what an expired loan didn't use.
+  if crowded is some(highest) { @recall(highest) }
   Charge { bytes, show, lender, serial }
+}
+
+// Nodes below the lender keep their guarantees. Those above it pay even if that overdraws them,
+// since what their children were promised comes out of their own share.
+inline fn Node.pays_for(self, lender: Size) -> Bool { @height >= lender and @parent is not none }
+
+inline fn Node.has_room(self, bytes: Positive, now: Micros) -> Bool {
+  @ceiling.has(bytes + @set_aside, now)
 }
 
 // Offers a show's first request, behind the others that are already on offer.
@@ -211,6 +234,7 @@ fn Tree.refresh(edit self, from: NodeId) {
     node = node_at(@nodes, id)
     parent = node.parent
     (offer, due) = node.decide(node.best_offer(id, @root_height), @now)
+    if offer is none and due is not none and node.loans > 0 { @recall(id) }
     if due is some(time) {
       @alarms.set(id, time, edit @alarm_places)
     } else {
@@ -258,7 +282,11 @@ inline fn Node.best_offer(self, id: NodeId, root_height: Size) -> Offer? {
 // Returns what the node passes up, and when time alone will change that.
 inline fn Node.decide(self, offer: Offer?, now: Micros) -> (Offer?, Int?) {
   best = offer else return (none, none)
-  if not @ceiling.has(best.bytes, now) { return (none, @ceiling.ready_at(best.bytes)) }
+  if not @has_room(best.bytes, now) {
+    // Its turn isn't known until the loans have closed, which their recall usually does at once.
+    return (none, if @set_aside > 0 { now + loan_time } else { @ceiling.ready_at(best.bytes) })
+  }
+
   if best.lender <= @height { return (best, none) }
   if @guarantee.has(best.bytes, now) { return (Offer { ..best, lender: @height }, none) }
   (best, @guarantee.ready_at(best.bytes))
@@ -276,6 +304,16 @@ inline fn Tree.make_path(edit self, show: NodeId) {
     })
 
     id = @plan.parent(id) else return
+  }
+}
+
+// Calls `change` with each node from a show up to the root, and the time.
+inline fn Tree.edit_path(edit self, show: NodeId, change: fn(edit Node, Micros)) {
+  var id = show
+  loop {
+    edit node = node_at(edit @nodes, id)
+    change(edit node, @now)
+    id = node.parent else return
   }
 }
 

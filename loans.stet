@@ -1,0 +1,171 @@
+// Lends a thread that's in a hurry many grants' worth at once, which it then hands to itself
+// without the tree.
+//
+// - A loan is only made where nobody is waiting and every ceiling is over half full.
+// - The ceilings set the whole loan aside, and are charged when it closes, which is when it's
+//   repaid or expires. So they count its bytes late, by at most `loan_time`, and never early.
+// - The guarantees pay for it at once, as they would for one large grant.
+// - As soon as a request has to wait at a node, the loans through that node are recalled. So nobody
+//   waits for bytes that were lent and not used.
+
+part of tree
+
+// In microseconds.
+pub const loan_time = 100
+
+// A loan is for at most this many requests like the one that it follows.
+const loan_requests = 512
+
+// A refund has to come back in full only for this many grants, and each loan has at least one.
+const closings_kept = 512
+
+// The borrower's half of a loan.
+pub unique type Loan {
+  seat: Size,
+  show: NodeId,
+  lender: Size,
+  serial: Int,
+  bytes: Positive,
+  left: Int,
+  expires: Micros,
+  pub readonly last_used: Micros,
+}
+
+// The tree's half, which it keeps until the loan is repaid. `closing` is the serial under which the
+// ceilings were charged for it.
+data Lent {
+  show: NodeId,
+  serial: Int,
+  bytes: Positive,
+  expires: Micros,
+  closing: Int? = none,
+  is_recalled: Bool = false,
+}
+
+data Closing { loan: Int, serial: Int }
+
+type Ledger {
+  by_seat: List<Lent?> = [],
+  // The seats whose loans haven't closed, oldest first.
+  open: List<Size> = [],
+  closings: Deque<Closing> = Deque(),
+  to_recall: List<Size> = [],
+}
+
+// Grants part of the loan, if it covers this request.
+pub inline fn Loan.draw(edit self, show: NodeId, bytes: Positive, now: Micros) -> Charge? {
+  if show != @show or bytes > @left or now > @expires { return none }
+  @left -= bytes
+  @last_used = max(@last_used, now)
+  Charge { bytes, show, lender: @lender, serial: @serial, is_lent: true }
+}
+
+pub fn Loan.is_used(self) -> Bool { @left < @bytes }
+
+pub fn Loan.has_paid(self, charge: Charge) -> Bool { charge.serial == @serial }
+
+pub fn Loan.refund(edit self, take charge: Charge, unused: Positive) {
+  require @has_paid(charge), unused <= charge.bytes
+
+  @left += unused
+}
+
+// Lends to a seat that has no loan, for more requests of about `bytes` from a show that has just
+// been granted one.
+pub fn Tree.lend(edit self, seat: Size, show: NodeId, bytes: Positive) -> Loan? {
+  var id = show, lender = @root_height, most = i128(bytes) * loan_requests
+  loop {
+    node = node_at(@nodes, id)
+    if node.line is not none or node.ceiling.is_crowded() { return none }
+    most = min(most, (node.ceiling.room(@now) - node.set_aside - node.ceiling.burst / 2) / 2)
+    if node.height < lender and node.guarantee.has(bytes, @now) {
+      lender = node.height
+      most = min(most, node.guarantee.room(@now))
+    }
+
+    if most < 2 * i128(bytes) { return none }
+    id = node.parent else break
+  }
+
+  (size, serial) = (Positive(most), @next_serial())
+  @edit_path(show, (edit node, now) => {
+    node.set_aside += size
+    node.loans += 1
+    if node.pays_for(lender) { node.guarantee.spend(size, serial, now) }
+  })
+
+  expires = min(@now + loan_time, last_micro)
+  @ledger.by_seat.grow_to(seat + 1, none)
+  @ledger.by_seat[seat] = Lent { show, serial, bytes: size, expires }
+  @ledger.open.push(seat)
+  Loan { seat, show, lender, serial, bytes: size, left: size, expires, last_used: @now }
+}
+
+// Takes back what's left of a loan. The tree has to have reached the time of its last use.
+pub fn Tree.repay(edit self, take loan: Loan) {
+  require @now >= loan.last_used
+
+  Loan { seat, show, lender, serial, bytes, left, .. } = loan
+  Lent { closing, is_recalled, .. } = @ledger.loan_of(seat)
+  if closing is none { @close(seat, bytes - left, @now) }
+  @ledger.by_seat[seat] = none
+  var is_anyone_waiting = false
+  @edit_path(show, (edit node, now) => {
+    if not is_recalled { node.loans -= 1 }
+    if node.line is not none { is_anyone_waiting = true }
+    if left > 0 and closing is some(charged) { _ = node.ceiling.refund(left, charged, now) }
+    if left > 0 and node.pays_for(lender) { _ = node.guarantee.refund(left, serial, now) }
+  })
+
+  if is_anyone_waiting { @refresh(show) }
+}
+
+// Returns the seats whose loans have to be repaid now. Each loan is only named once.
+pub fn Tree.take_recalls(edit self) -> List<Size> { replace(edit @ledger.to_recall, []) }
+
+// A loan that expires before it's repaid has to be taken as all used, until it's known not to be.
+inline fn Tree.close_expired(edit self, now: Micros) {
+  while @ledger.open.first() is some(seat) and @ledger.loan_of(seat).expires <= now {
+    Lent { bytes, expires, .. } = @ledger.loan_of(seat)
+    @close(seat, bytes, expires)
+  }
+}
+
+fn Tree.close(edit self, seat: Size, used: Int, time: Micros) {
+  serial = @next_serial()
+  @ledger.loan_of(seat).closing = serial
+  lent = @ledger.loan_of(seat)
+  @ledger.open.retain(other => other != seat)
+  if @ledger.closings.size == closings_kept { _ = @ledger.closings.pop_front() }
+  @ledger.closings.push_back(Closing { loan: lent.serial, serial })
+  @edit_path(lent.show, (edit node, _) => {
+    node.set_aside -= lent.bytes
+    if used > 0 { node.ceiling.spend(used, serial, time) }
+  })
+}
+
+// Recalls every loan that passes through a node.
+fn Tree.recall(edit self, through: NodeId) {
+  for seat in 0..@ledger.by_seat.size {
+    lent = @ledger.by_seat[seat] else continue
+    if lent.is_recalled or not @plan.is_within(lent.show, through) { continue }
+    @ledger.loan_of(seat).is_recalled = true
+    @ledger.to_recall.push(seat)
+    @edit_path(lent.show, (edit node, _) => { node.loans -= 1 })
+  }
+}
+
+inline fn Ledger.loan_of(self, seat: Size) -> edit Lent {
+  edit @by_seat[seat] else panic("this seat has a loan")
+}
+
+// The serial under which the ceilings paid for a grant. If its loan has been forgotten, this is an
+// earlier one, which can only make a refund smaller.
+fn Ledger.ceiling_serial(self, charge: Charge) -> Int {
+  if not charge.is_lent { return charge.serial }
+  for at in reverse 0..@closings.size {
+    if @closings[at].loan == charge.serial { return @closings[at].serial }
+  }
+
+  charge.serial
+}

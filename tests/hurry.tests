@@ -1,0 +1,92 @@
+// Threads in a hurry, which draw their grants from loans.
+
+import bandwidth { Branch, Limiter, ManualClock, Uplink }
+import cores
+import tasks
+
+fn two_shows(burst: Int) -> bandwidth.Shared {
+  children = ["a", "b"].map(name => Branch { name, guarantee: 1, ceiling: 1000, burst })
+  bandwidth.new(Uplink { rate: 1000, burst, children })
+}
+
+// Each isolated call counts as a thread of its own. This one takes 10 bytes in each of two
+// microseconds, which gets it a loan, and then draws `more` grants of 10.
+fn hurry(more: Int) {
+  tasks.isolated(() => {
+    show = bandwidth.find_show("a")
+    for _ in 0..2 {
+      ManualClock.advance(1us)
+      _ = show.acquire(10)
+    }
+
+    for _ in 0..more { show.acquire(20).refund(10) }
+  })
+}
+
+test "a thread in a hurry leaves the scheduler alone, and what it didn't use isn't waited for"
+    with bandwidth, Limiter = two_shows(1000) {
+  other = bandwidth.find_show("b")
+  ManualClock.advance(1s)
+  hurry(5)
+  expect Limiter.ask.calls.size == 2 and Limiter.refund.calls.is_empty()
+
+  // The clock is standing still, so this would never end if it had to wait.
+  _ = other.acquire(930)
+  expect tasks.limit_waits(1h, () => other.acquire(1).bytes) fails :timed_out
+}
+
+test "a thread gets no loan while the clock stands still"
+    with bandwidth, Limiter = two_shows(1000) {
+  show = bandwidth.find_show("a")
+  tasks.isolated(() => for _ in 0..20 { _ = show.acquire(10) })
+  expect Limiter.lend.calls.is_empty()
+}
+
+test "a canceled thread draws nothing from its loan" with bandwidth, Limiter = two_shows(1000) {
+  show = bandwidth.find_show("a")
+  tasks.isolated(() => {
+    ManualClock.advance(1us)
+    _ = show.acquire(10)
+    expect Limiter.lend.calls.size == 1
+    expect tasks.limit_waits(0s, () => show.acquire(10).bytes) fails :timed_out
+  })
+}
+
+type Bytes = Int where 1 <= it <= 60
+type Sizes = List<Bytes> where it.size <= 8
+type Threads = List<Sizes> where 2 <= it.size <= 4
+
+// Asks for each size in turn until one has to wait, and returns the bytes that it was granted.
+fn rush(path: Str, sizes: [Int]) -> Int {
+  show = bandwidth.find_show(path)
+  var total = 0
+  for at, bytes in sizes {
+    ManualClock.advance(1us)
+    grant = tasks.limit_waits(1h, () => show.acquire(bytes)) catch :timed_out { return total }
+    unused = if at % 3 == 1 { bytes / 2 } else { 0 }
+    grant.refund(unused)
+    total += bytes - unused
+  }
+
+  total
+}
+
+test "in any order of hurried threads, exactly the burst can be had" (threads: Threads)
+    with bandwidth {
+  set_time_limit(120s)
+  with Limiter = two_shows(600) {
+    last = bandwidth.find_show("a")
+    sent = simulate(
+      only: [],
+      () => cores.map(
+        List.filled_by(threads.size, n => n),
+        n => tasks.isolated(() => rush(["a", "b"][n % 2], threads[n])),
+      ),
+    ).sum()
+
+    // So little time has passed that no bucket has gained a byte.
+    expect sent <= 600
+    _ = last.acquire(600 - sent)
+    expect tasks.limit_waits(1h, () => last.acquire(1).bytes) fails :timed_out
+  }
+}

@@ -1,0 +1,190 @@
+// Compares a tree that lends with a plain one that's asked for every grant.
+
+import random { Rng }
+import ../plan { Branch, NodeId, Plan, Uplink }
+import ../tree { Charge, Loan, Tree, loan_time }
+
+fn branch(edit rng: Rng, name: Str, guarantee: Int, take children: List<Branch> = []) -> Branch {
+  ceiling = guarantee * [1, 3, 30][rng.below(3)]
+  Branch { name, guarantee, ceiling, burst: 60 + rng.below(600), children }
+}
+
+const paths: List<Text> = ["a/0", "a/1", "b/0", "b/1", "solo"]
+
+fn random_plan(edit rng: Rng) -> Frozen<Plan> {
+  unit = 20_000 + rng.below(300_000)
+  var children: List<Branch> = [branch(edit rng, "solo", unit)]
+  for name in ["a", "b"] {
+    shows = List.filled_by(2, n => branch(edit rng, "{n}", unit))
+    children.push(branch(edit rng, name, 3 * unit, shows))
+  }
+
+  Plan.new(Uplink { rate: unit * (7 + rng.below(9)), burst: 100 + rng.below(1000), children })
+}
+
+type Desk { show: NodeId, loan: Loan? = none }
+
+// One grant, as each tree made it.
+type Held { seat: Size, lending: Charge, plain: Charge }
+
+type Pair { lending: Tree, plain: Tree, desks: List<Desk>, held: List<Held> = [], now: Int = 0 }
+
+fn Pair.advance(edit self, time: Int) {
+  @now = time
+  @lending.advance(time)
+  @plain.advance(time)
+}
+
+fn Pair.repay(edit self, seat: Size) {
+  if @desks[seat].loan.take() is some(loan) { @lending.repay(loan) }
+}
+
+fn Pair.ask(edit self, seat: Size, bytes: Int) {
+  show = @desks[seat].show
+  lending = @draw(seat, bytes) else {
+    @repay(seat)
+    charge = @lending.grant_at_once(show, bytes) else @wait(show, bytes)
+    @desks[seat].loan = @lending.lend(seat, show, bytes)
+    charge
+  }
+
+  // The plain tree keeps every ceiling, so it mustn't refuse anything that the other has granted.
+  plain = @plain.grant_at_once(show, bytes) else panic("a loan passed a ceiling")
+  @held.push(Held { seat, lending, plain })
+}
+
+fn Pair.draw(edit self, seat: Size, bytes: Int) -> Charge? {
+  show = @desks[seat].show
+  edit loan = @desks[seat].loan else return none
+  loan.draw(show, bytes, @now)
+}
+
+fn Pair.wait(edit self, show: NodeId, bytes: Int) -> Charge {
+  plain_turn = turn_in(@plain, show, bytes)
+  _ = @lending.enqueue(show, bytes)
+  loop {
+    recalls = @lending.take_recalls()
+    for seat in recalls { @repay(seat) }
+    if not recalls.is_empty() { continue }
+    if take @lending.next_grant() is some((_, charge)) {
+      expect plain_turn <= @now <= plain_turn + loan_time
+      return charge
+    }
+
+    @advance(@lending.next_due() else panic("a request is waiting, and no alarm is set"))
+  }
+}
+
+// When a copy of the tree would grant a request.
+fn turn_in(take tree: Tree, show: NodeId, bytes: Int) -> Int {
+  _ = tree.enqueue(show, bytes)
+  while tree.next_grant() is none {
+    tree.advance(tree.next_due() else panic("a request is waiting, and no alarm is set"))
+  }
+
+  tree.now
+}
+
+fn Pair.refund(edit self, edit rng: Rng) {
+  if @held.is_empty() { return }
+  Held { seat, lending, plain } = take @held.remove(max(@held.size - 1 - rng.below(30), 0))
+  unused = 1 + rng.below(plain.bytes)
+  @plain.refund(plain, unused)
+  if edit @desks[seat].loan is some(loan) and loan.has_paid(lending) {
+    loan.refund(lending, unused)
+  } else {
+    @lending.refund(lending, unused)
+  }
+}
+
+test "loans pass no ceiling, and make no turn later by more than their time" (seed: u32) {
+  set_time_limit(120s)
+  var rng = random.new(seed)
+  plan = random_plan(edit rng)
+  shows = paths.map(path => plan.find_show(path) else panic("no such show"))
+  var pair = Pair {
+    lending: Tree.new(plan),
+    plain: Tree.new(plan),
+    desks: List.filled_by(6, n => Desk { show: shows[n % shows.size] }),
+  }
+
+  pace = 2 + rng.below(20)
+  for _ in 0..450 {
+    // The later seats are seldom used, so their loans expire.
+    seat = rng.below(1 + rng.below(6))
+    largest = plan.largest_grant(pair.desks[seat].show)
+    match rng.below(40) {
+      0 => pair.desks[seat].show = shows[rng.below(shows.size)]
+      1 => pair.ask(seat, 1 + rng.below(largest))
+      2..=6 => pair.refund(edit rng)
+      7..=12 => pair.advance(pair.now + rng.below(if rng.below(8) == 0 { 1000 } else { pace }))
+      else => pair.ask(seat, 1 + rng.below(4))
+    }
+  }
+}
+
+fn two_shows(burst: Int) -> Uplink {
+  show = Branch { name: "a", guarantee: 1, ceiling: 1000, burst }
+  Uplink { rate: 1000, burst, children: [show, Branch { ..show, name: "b" }] }
+}
+
+const a: NodeId = 1
+const b: NodeId = 2
+
+fn borrow(edit tree: Tree, seat: Size, show: NodeId) -> Loan {
+  _ = tree.grant_at_once(show, 10) else panic("it had to wait")
+  tree.lend(seat, show, 10) else panic("there was no loan")
+}
+
+test "a request that has to wait recalls each loan once, and stops new ones" {
+  var tree = Tree.new(Plan.new(two_shows(1000)))
+  var loan = borrow(edit tree, 3, a)
+  expect loan.draw(a, 40, 0) is not none
+  expect loan.draw(b, 1, 0) is none and loan.draw(a, 1, loan_time + 1) is none
+  _ = tree.enqueue(b, 950)
+  expect tree.next_grant() is none and tree.take_recalls() == [3]
+  expect tree.lend(4, a, 10) is none
+  tree.advance(loan_time)
+  expect tree.next_grant() is none and tree.take_recalls().is_empty()
+  tree.repay(loan)
+  expect tree.next_grant() is some((_, charge)) and charge.bytes == 950
+}
+
+test "a show that waits for its own ceiling leaves other shows' loans alone" {
+  var uplink = two_shows(1000)
+  uplink.children[1].burst = 10
+  var tree = Tree.new(Plan.new(uplink))
+  _ = borrow(edit tree, 0, a)
+  expect tree.grant_at_once(b, 10) is not none
+  _ = tree.enqueue(b, 10)
+  expect tree.next_grant() is none and tree.take_recalls().is_empty()
+  expect tree.lend(1, a, 10) is not none
+}
+
+test "a loan's unused bytes go back to the guarantee that paid for them" {
+  var tree = Tree.new(Plan.new(two_shows(1000)))
+  loan = borrow(edit tree, 0, a)
+  tree.advance(each(0, 1000))
+  tree.repay(loan)
+
+  // This leaves b with 10 bytes of its guarantee, and a should have 990.
+  expect tree.grant_at_once(b, 990) is not none
+  _ = tree.enqueue(b, 500)
+  guaranteed = tree.enqueue(a, 990)
+  tree.advance(1_000_000)
+  expect tree.next_grant() is some((ticket, _)) and ticket == guaranteed
+}
+
+test "an expired loan is recalled while the bucket can still take it back" {
+  var tree = Tree.new(Plan.new(two_shows(100_000)))
+  tree.advance(1)
+  var loan = some(borrow(edit tree, 0, a))
+  tree.advance(100_000)
+  for _ in 0..2000 {
+    expect tree.grant_at_once(a, 1) is not none
+    if not tree.take_recalls().is_empty() and loan.take() is some(held) { tree.repay(held) }
+  }
+
+  expect loan is none
+  expect tree.grant_at_once(a, 98_000) is not none
+}
