@@ -12,6 +12,7 @@ pub module
 part parts
 
 import clock { Timer }
+import hint
 import tasks { CancelReason, Notify, UnitId }
 import ./bucket
 import ./plan { NodeId, Plan }
@@ -85,8 +86,13 @@ pub fn Show.acquire(self, bytes: Size) -> Grant fails TooLarge | CancelReason
     return Grant { bytes, limiter: @limiter, seat, charge: none }
   }
 
+  Grant { bytes, limiter: @limiter, seat, charge: @ask_and_wait(seat, bytes) }
+}
+
+fn Show.ask_and_wait(self, seat: Seat?, bytes: Positive) -> Charge fails CancelReason {
+  hint.no_inline()
   (step, chores) = @ask(seat, bytes)
-  charge = match take step {
+  match take step {
     some(:sleep(sleep)) => wait_for_turn(seat, sleep, chores)
     some(:send(charge)) => {
       do_chores(chores)
@@ -97,8 +103,6 @@ pub fn Show.acquire(self, bytes: Size) -> Grant fails TooLarge | CancelReason
       panic("this show is another limiter's")
     }
   }
-
-  Grant { bytes, limiter: @limiter, seat, charge }
 }
 
 // A loan changes hands only while both the desk and the scheduler are locked, so a recall can't
@@ -150,6 +154,7 @@ fn leave(seat: Seat?, ticket: Ticket) {
 
 fn wait_for_turn(seat: Seat?, first: Sleep, take first_chores: Chores) -> Charge
     fails CancelReason {
+  hint.no_inline()
   place = Place { seat, ticket: first.ticket }
   var sleep = first, chores = first_chores
   loop {

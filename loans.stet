@@ -22,7 +22,8 @@ const closings_kept = 512
 // The borrower's half of a loan.
 pub unique type Loan {
   seat: Size,
-  show: NodeId,
+  show_id: NodeId,
+  show: At,
   lender: Size,
   serial: Int,
   bytes: Positive,
@@ -34,7 +35,7 @@ pub unique type Loan {
 // The tree's half, which it keeps until the loan is repaid. `closing` is the serial under which the
 // ceilings were charged for it.
 data Lent {
-  show: NodeId,
+  show: At,
   serial: Int,
   bytes: Positive,
   expires: Micros,
@@ -53,11 +54,11 @@ type Ledger {
 }
 
 // Grants part of the loan, if it covers this request.
-pub inline fn Loan.draw(edit self, show: NodeId, bytes: Positive, now: Micros) -> Charge? {
-  if show != @show or bytes > @left or now > @expires { return none }
+pub inline fn Loan.draw(edit self, show_id: NodeId, bytes: Positive, now: Micros) -> Charge? {
+  if show_id != @show_id or bytes > @left or now > @expires { return none }
   @left -= bytes
   @last_used = max(@last_used, now)
-  Charge { bytes, show, lender: @lender, serial: @serial, is_lent: true }
+  Charge { bytes, show: @show, lender: @lender, serial: @serial, is_lent: true }
 }
 
 pub fn Loan.is_used(self) -> Bool { @left < @bytes }
@@ -72,10 +73,11 @@ pub fn Loan.refund(edit self, take charge: Charge, unused: Positive) {
 
 // Lends to a seat that has no loan, for more requests of about `bytes` from a show that has just
 // been granted one.
-pub fn Tree.lend(edit self, seat: Size, show: NodeId, bytes: Positive) -> Loan? {
-  var id = show, lender = @root_height, most = i128(bytes) * loan_requests
+pub fn Tree.lend(edit self, seat: Size, show_id: NodeId, bytes: Positive) -> Loan? {
+  show = @locate(show_id)
+  var at: At = show, lender = @root_height, most = i128(bytes) * loan_requests
   loop {
-    node = node_at(@nodes, id)
+    node = @nodes[at]
     if node.line is not none or node.ceiling.is_crowded() { return none }
     most = min(most, (node.ceiling.room(@now) - node.set_aside - node.ceiling.burst / 2) / 2)
     if node.height < lender and node.guarantee.has(bytes, @now) {
@@ -84,7 +86,7 @@ pub fn Tree.lend(edit self, seat: Size, show: NodeId, bytes: Positive) -> Loan? 
     }
 
     if most < 2 * i128(bytes) { return none }
-    id = node.parent else break
+    at = node.parent else break
   }
 
   (size, serial) = (Positive(most), @next_serial())
@@ -98,7 +100,7 @@ pub fn Tree.lend(edit self, seat: Size, show: NodeId, bytes: Positive) -> Loan? 
   @ledger.by_seat.grow_to(seat + 1, none)
   @ledger.by_seat[seat] = Lent { show, serial, bytes: size, expires }
   @ledger.open.push(seat)
-  Loan { seat, show, lender, serial, bytes: size, left: size, expires, last_used: @now }
+  Loan { seat, show_id, show, lender, serial, bytes: size, left: size, expires, last_used: @now }
 }
 
 // Takes back what's left of a loan. The tree has to have reached the time of its last use.
@@ -145,14 +147,20 @@ fn Tree.close(edit self, seat: Size, used: Int, time: Micros) {
 }
 
 // Recalls every loan that passes through a node.
-fn Tree.recall(edit self, through: NodeId) {
+fn Tree.recall(edit self, through: At) {
   for seat in 0..@ledger.by_seat.size {
     lent = @ledger.by_seat[seat] else continue
-    if lent.is_recalled or not @plan.is_within(lent.show, through) { continue }
+    if lent.is_recalled or not @is_within(lent.show, through) { continue }
     @ledger.loan_of(seat).is_recalled = true
     @ledger.to_recall.push(seat)
     @edit_path(lent.show, (edit node, _) => { node.loans -= 1 })
   }
+}
+
+fn Tree.is_within(self, show: At, branch: At) -> Bool {
+  var at: At = show
+  while at != branch { at = @nodes[at].parent else return false }
+  true
 }
 
 inline fn Ledger.loan_of(self, seat: Size) -> edit Lent {

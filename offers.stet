@@ -1,7 +1,7 @@
-// The offers that a branch's children have made to it, and which of them is the best.
+// The offers that a branch's children have made to it, and which of them is the best. Shows and
+// children are named by their positions in the tree.
 
 import ./bucket { Positive }
-import ./plan { NodeId }
 import ./ranking { Ranking }
 import ./shares { Nanos, Standing }
 
@@ -9,7 +9,7 @@ import ./shares { Nanos, Standing }
 // there's none. So a show's own guarantee goes first, then its publisher's, and the uplink's spare
 // allowance last. Among those that borrow, the best offer is the least, and `turn` says when it
 // reached its show's front. Among guaranteed ones, their standing decides, and `turn` breaks ties.
-pub data Offer { lender: Size, turn: Int, show: NodeId, bytes: Positive }
+pub data Offer { lender: Size, turn: Int, show: Size, bytes: Positive }
 
 Offer is Ordered
 
@@ -40,7 +40,7 @@ pub fn Offers.best(self) -> Offer? {
   @due.least()?.value.offer else @early.least()?.value.due.offer else @borrowing.least()?.value
 }
 
-pub fn Offers.set_borrowing(edit self, child: NodeId, offer: Offer, edit places: [u32]) {
+pub fn Offers.set_borrowing(edit self, child: Size, offer: Offer, edit places: [u32]) {
   @due.remove(child, edit places)
   @early.remove(child, edit places)
   @borrowing.set(child, offer, edit places)
@@ -48,7 +48,7 @@ pub fn Offers.set_borrowing(edit self, child: NodeId, offer: Offer, edit places:
 
 pub fn Offers.set_guaranteed(
   edit self,
-  child: NodeId,
+  child: Size,
   offer: Offer,
   standing: Standing,
   edit places: [u32],
@@ -64,7 +64,7 @@ pub fn Offers.set_guaranteed(
   }
 }
 
-pub fn Offers.remove(edit self, child: NodeId, edit places: [u32]) {
+pub fn Offers.remove(edit self, child: Size, edit places: [u32]) {
   @due.remove(child, edit places)
   @early.remove(child, edit places)
   @borrowing.remove(child, edit places)

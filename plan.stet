@@ -98,13 +98,6 @@ pub fn Plan.height(self, id: NodeId) -> Size { @entries[id].height }
 
 pub fn Plan.limits_of(self, id: NodeId) -> Limits { @limits[@entries[id].limits] }
 
-// Whether a node is `branch` or is under it.
-pub fn Plan.is_within(self, node: NodeId, branch: NodeId) -> Bool {
-  var id = node
-  while id > branch { id = @entries[id].parent }
-  id == branch
-}
-
 // The smallest burst from here up to the root. A larger grant would break some ceiling.
 pub fn Plan.largest_grant(self, from: NodeId) -> Positive {
   var id = from, smallest = @limits_of(from).burst

@@ -27,26 +27,30 @@ type Line {
   offers: Offers,
 }
 
-// Most of a large network is idle at any time, so each part of this is made when it's first needed.
+// A node's position in the tree's list, which isn't the same as its id in the plan.
+type At = Size
+
+// Most of a large network is idle at any time, so a node and its parts are made when they're first
+// needed. They're kept in lists because each thread that allocates holds on to memory of its own.
 type Node {
-  parent: NodeId?,
-  height: Size,
+  parent: u32?,
+  height: u32,
   ceiling: Bucket,
   guarantee: Bucket,
   // The bytes of the open loans that pass through it, and how many loans could yet be recalled.
   set_aside: Int = 0,
-  loans: Int = 0,
+  loans: u32 = 0,
   // There's a line exactly when something is in it.
   line: Box<Line>? = none,
-  // Its own part of its parent's guaranteed grants, and its children's.
-  share: Box<Share>? = none,
-  shares: Box<Shares>? = none,
+  // Its positions in the tree's `child_shares` and `branch_shares`.
+  as_child: u32? = none,
+  as_branch: u32? = none,
 }
 
 // What a grant took from the tree. It can't be copied, and a refund uses it up.
 pub unique type Charge {
   pub readonly bytes: Positive,
-  show: NodeId,
+  show: At,
   lender: Size,
   serial: Int,
   pub readonly is_lent: Bool = false,
@@ -54,14 +58,18 @@ pub unique type Charge {
 
 pub type Tree {
   plan: Frozen<Plan>,
-  // A node is here once it has been asked for something, and then so is each one above it.
-  nodes: List<Box<Node>?>,
+  // The root is first. Another node is here once it has been asked for something.
+  nodes: List<Node>,
+  // Where each node of the plan is, or 0 if it isn't there yet.
+  positions: List<u32>,
+  child_shares: List<Share> = [],
+  branch_shares: List<Shares> = [],
   // Lines that have emptied, and are kept for their memory.
   spare_lines: List<Box<Line>> = [],
-  offer_places: List<u32>,
+  offer_places: List<u32> = [0],
   // For each node, the time at which its tokens will change what it offers.
   alarms: Ranking<Int>,
-  alarm_places: List<u32>,
+  alarm_places: List<u32> = [0],
   // The offer that the root has passed.
   winner: Offer? = none,
   ledger: Ledger = Ledger {},
@@ -74,10 +82,9 @@ pub type Tree {
 pub fn Tree.new(plan: Frozen<Plan>) -> Tree {
   Tree {
     plan,
-    nodes: List.filled_by(plan.size(), _ => none),
-    offer_places: List.filled(plan.size(), u32(0)),
+    nodes: [Node.new(plan, root, none)],
+    positions: List.filled(plan.size(), u32(0)),
     alarms: Ranking.new(),
-    alarm_places: List.filled(plan.size(), u32(0)),
     root_height: plan.height(root),
   }
 }
@@ -96,30 +103,30 @@ pub fn Tree.next_due(self) -> Int? { @alarms.least()?.value }
 
 // The newest request of the show that `next_due` is for.
 pub fn Tree.last_in_line(self) -> Ticket? {
-  id = try @alarms.least()?.id
-  offer = try node_at(@nodes, id).best_offer(id, @root_height)
-  node_at(@nodes, offer.show).busy_line().requests.last()?.ticket
+  at = try @alarms.least()?.id
+  offer = try @nodes[at].best_offer(at, @root_height)
+  @nodes[offer.show].busy_line().requests.last()?.ticket
 }
 
 // Grants a request without putting it in line, if nothing on its way to the root is on offer and
 // every ceiling has room. The result is the same as `enqueue` and `next_grant` would give, except
 // that no shares count it, since it went ahead of nobody.
-pub fn Tree.grant_at_once(edit self, show: NodeId, bytes: Positive) -> Charge? {
-  @make_path(show)
-  var id = show, lender = @root_height
+pub fn Tree.grant_at_once(edit self, show_id: NodeId, bytes: Positive) -> Charge? {
+  show = @locate(show_id)
+  var at: At = show, lender = @root_height
   loop {
-    node = node_at(@nodes, id)
+    node = @nodes[at]
     if node.line is not none or not node.has_room(bytes, @now) { return none }
     if node.height < lender and node.guarantee.has(bytes, @now) { lender = node.height }
-    id = node.parent else return @charge(show, bytes, lender)
+    at = node.parent else return @charge(show, bytes, lender)
   }
 }
 
 // Puts a request in line. It must be no larger than the show's `largest_grant`.
-pub fn Tree.enqueue(edit self, show: NodeId, bytes: Positive, berth: Size = 0) -> Ticket {
-  @make_path(show)
+pub fn Tree.enqueue(edit self, show_id: NodeId, bytes: Positive, berth: Size = 0) -> Ticket {
+  show = @locate(show_id)
   ticket = Ticket { serial: @next_serial(), berth }
-  edit requests = node_at(edit @nodes, show).open_line(edit @spare_lines).requests
+  edit requests = @nodes[show].open_line(edit @spare_lines).requests
   requests.push_back(Request { ticket, bytes })
   if requests.size == 1 { @start_turn(show) }
   ticket
@@ -128,19 +135,19 @@ pub fn Tree.enqueue(edit self, show: NodeId, bytes: Positive, berth: Size = 0) -
 // Grants the request whose turn it is, if it can go now.
 pub fn Tree.next_grant(edit self) -> (Ticket, Charge)? {
   offer = try @winner
-  request = node_at(edit @nodes, offer.show).busy_line().requests.pop_front()
+  request = @nodes[offer.show].busy_line().requests.pop_front()
     else panic("an offer is its show's first request")
   charge = @charge(offer.show, offer.bytes, offer.lender)
   if offer.lender == own_guarantee {
-    var id = offer.show
-    while node_at(@nodes, id).parent is some(parent) {
-      pace = @edit_share(id, parent, (edit share, edit shares) => {
+    var at: At = offer.show
+    while @nodes[at].parent is some(parent) {
+      pace = @edit_share(at, parent, (edit share, edit shares) => {
         shares.grant(edit share, offer.bytes)
         shares.now()
       })
 
-      node_at(edit @nodes, parent).busy_line().offers.catch_up(pace, edit @offer_places)
-      id = parent
+      @nodes[parent].busy_line().offers.catch_up(pace, edit @offer_places)
+      at = parent
     }
   }
 
@@ -149,8 +156,9 @@ pub fn Tree.next_grant(edit self) -> (Ticket, Charge)? {
 }
 
 // Takes a waiting request out of line.
-pub fn Tree.withdraw(edit self, show: NodeId, ticket: Ticket) {
-  edit requests = node_at(edit @nodes, show).busy_line().requests
+pub fn Tree.withdraw(edit self, show_id: NodeId, ticket: Ticket) {
+  show = @locate(show_id)
+  edit requests = @nodes[show].busy_line().requests
 
   // Tickets rise along the queue, so a binary search keeps a mass cancellation cheap.
   var at = 0, end = requests.size
@@ -170,39 +178,45 @@ pub fn Tree.refund(edit self, take charge: Charge, unused: Positive) {
   // The show gets its place back only for bytes that every branch above it got back, or sending
   // them again would be at its siblings' cost.
   serial = @ledger.ceiling_serial(charge)
-  var id = charge.show, regained: Int = unused, is_anyone_waiting = false
+  var at: At = charge.show, regained: Int = unused, is_anyone_waiting = false
   loop {
-    edit node = node_at(edit @nodes, id)
+    edit node = @nodes[at]
     returned = node.ceiling.refund(unused, serial, @now)
-    if id != charge.show {
-      regained = min(regained, min(returned, node.shares?.refundable() else 0))
+    if at != charge.show {
+      refundable = if node.as_branch is some(index) {
+        @branch_shares[index].refundable()
+      } else {
+        0
+      }
+
+      regained = min(regained, min(returned, refundable))
     }
 
     if node.line is not none { is_anyone_waiting = true }
     if node.pays_for(charge.lender) { _ = node.guarantee.refund(unused, charge.serial, @now) }
-    id = node.parent else break
+    at = node.parent else break
   }
 
   if charge.lender == own_guarantee and regained > 0 {
-    id = charge.show
-    while node_at(@nodes, id).parent is some(parent) {
-      @edit_share(id, parent, (edit share, edit shares) => shares.refund(edit share, regained))
-      id = parent
+    at = charge.show
+    while @nodes[at].parent is some(parent) {
+      @edit_share(at, parent, (edit share, edit shares) => shares.refund(edit share, regained))
+      at = parent
     }
   }
 
   if is_anyone_waiting { @refresh(charge.show) }
 }
 
-fn Tree.charge(edit self, show: NodeId, bytes: Positive, lender: Size) -> Charge {
+fn Tree.charge(edit self, show: At, bytes: Positive, lender: Size) -> Charge {
   serial = @next_serial()
-  var crowded: NodeId? = none, id = show
+  var crowded: At? = none, at: At = show
   loop {
-    edit node = node_at(edit @nodes, id)
+    edit node = @nodes[at]
     node.ceiling.spend(bytes, serial, @now)
     if node.pays_for(lender) { node.guarantee.spend(bytes, serial, @now) }
-    if node.loans > 0 and node.ceiling.is_crowded() { crowded = id }
-    id = node.parent else break
+    if node.loans > 0 and node.ceiling.is_crowded() { crowded = at }
+    at = node.parent else break
   }
 
   // Much later, the bucket could no longer take back what an expired loan didn't use.
@@ -219,26 +233,26 @@ inline fn Node.has_room(self, bytes: Positive, now: Micros) -> Bool {
 }
 
 // Offers a show's first request, behind the others that are already on offer.
-fn Tree.start_turn(edit self, show: NodeId) {
+fn Tree.start_turn(edit self, show: At) {
   turn = @next_serial()
-  edit node = node_at(edit @nodes, show)
+  edit node = @nodes[show]
   node.busy_line().turn = turn
   if node.busy_line().requests.is_empty() { node.close_line(edit @spare_lines) }
   @refresh(show)
 }
 
 // Works out again what this node and each one above it offers.
-fn Tree.refresh(edit self, from: NodeId) {
-  var id = from
+fn Tree.refresh(edit self, from: At) {
+  var at: At = from
   loop {
-    node = node_at(@nodes, id)
+    node = @nodes[at]
     parent = node.parent
-    (offer, due) = node.decide(node.best_offer(id, @root_height), @now)
-    if offer is none and due is not none and node.loans > 0 { @recall(id) }
+    (offer, due) = node.decide(node.best_offer(at, @root_height), @now)
+    if offer is none and due is not none and node.loans > 0 { @recall(at) }
     if due is some(time) {
-      @alarms.set(id, time, edit @alarm_places)
+      @alarms.set(at, time, edit @alarm_places)
     } else {
-      @alarms.remove(id, edit @alarm_places)
+      @alarms.remove(at, edit @alarm_places)
     }
 
     above = parent else {
@@ -246,25 +260,25 @@ fn Tree.refresh(edit self, from: NodeId) {
       return
     }
 
-    @set_offer(id, above, offer)
-    id = above
+    @set_offer(at, above, offer)
+    at = above
   }
 }
 
-inline fn Tree.set_offer(edit self, child: NodeId, parent: NodeId, offer: Offer?) {
+inline fn Tree.set_offer(edit self, child: At, parent: At, offer: Offer?) {
   if offer is some(made) and made.lender == own_guarantee {
     standing =
       @edit_share(child, parent, (edit share, edit shares) => share.offer(shares, made.bytes))
-    edit line = node_at(edit @nodes, parent).open_line(edit @spare_lines)
+    edit line = @nodes[parent].open_line(edit @spare_lines)
     line.offers.set_guaranteed(child, made, standing, edit @offer_places)
     return
   }
 
-  if node_at(@nodes, child).share?.is_on_offer() == true {
+  if @nodes[child].as_child is some(index) and @child_shares[index].is_on_offer() {
     @edit_share(child, parent, (edit share, edit shares) => share.retract(shares))
   }
 
-  edit branch = node_at(edit @nodes, parent)
+  edit branch = @nodes[parent]
   if offer is some(made) {
     branch.open_line(edit @spare_lines).offers.set_borrowing(child, made, edit @offer_places)
   } else if edit branch.line is some(line) {
@@ -273,10 +287,10 @@ inline fn Tree.set_offer(edit self, child: NodeId, parent: NodeId, offer: Offer?
   }
 }
 
-inline fn Node.best_offer(self, id: NodeId, root_height: Size) -> Offer? {
+inline fn Node.best_offer(self, at: At, root_height: Size) -> Offer? {
   line = try @line
   first = line.requests.first() else return line.offers.best()
-  Offer { lender: root_height, turn: line.turn, show: id, bytes: first.bytes }
+  Offer { lender: root_height, turn: line.turn, show: at, bytes: first.bytes }
 }
 
 // Returns what the node passes up, and when time alone will change that.
@@ -292,33 +306,44 @@ inline fn Node.decide(self, offer: Offer?, now: Micros) -> (Offer?, Int?) {
   (best, @guarantee.ready_at(best.bytes))
 }
 
-inline fn Tree.make_path(edit self, show: NodeId) {
-  var id = show
-  while @nodes[id] is none {
-    limits = @plan.limits_of(id)
-    @nodes[id] = Box.of(Node {
-      parent: @plan.parent(id),
-      height: @plan.height(id),
-      ceiling: Bucket.new(limits.ceiling, limits.burst),
-      guarantee: Bucket.new(limits.guarantee, limits.burst),
-    })
+inline fn Tree.locate(edit self, show: NodeId) -> At {
+  if @positions[show] == 0 { @add_path(show) }
+  @positions[show]
+}
 
-    id = @plan.parent(id) else return
+// Adds a show, and each node above it that's missing.
+fn Tree.add_path(edit self, show: NodeId) {
+  var id = show
+  while @plan.parent(id) is some(parent) and @positions[id] == 0 {
+    @positions[id] = u32(@nodes.size)
+    is_next = parent != root and @positions[parent] == 0
+    @nodes.push(
+      Node.new(@plan, id, if is_next { u32(@nodes.size + 1) } else { @positions[parent] })
+    )
+    @offer_places.push(0)
+    @alarm_places.push(0)
+    id = parent
+  }
+}
+
+fn Node.new(plan: Frozen<Plan>, id: NodeId, parent: u32?) -> Node {
+  limits = plan.limits_of(id)
+  Node {
+    parent,
+    height: u32(plan.height(id)),
+    ceiling: Bucket.new(limits.ceiling, limits.burst),
+    guarantee: Bucket.new(limits.guarantee, limits.burst),
   }
 }
 
 // Calls `change` with each node from a show up to the root, and the time.
-inline fn Tree.edit_path(edit self, show: NodeId, change: fn(edit Node, Micros)) {
-  var id = show
+inline fn Tree.edit_path(edit self, show: At, change: fn(edit Node, Micros)) {
+  var at: At = show
   loop {
-    edit node = node_at(edit @nodes, id)
+    edit node = @nodes[at]
     change(edit node, @now)
-    id = node.parent else return
+    at = node.parent else return
   }
-}
-
-inline fn node_at(nodes: [Box<Node>?], id: NodeId) -> edit Node {
-  (nodes[id] else panic("a show's path is made before it's used")).value
 }
 
 inline fn Node.busy_line(self) -> edit Line {
@@ -339,19 +364,23 @@ fn Node.close_line(edit self, edit spares: List<Box<Line>>) {
 
 inline fn Tree.edit_share<R: Plain>(
   edit self,
-  child: NodeId,
-  parent: NodeId,
+  child: At,
+  parent: At,
   change: fn(edit Share, edit Shares) -> R,
 ) -> R {
-  @nodes.edit_two(child, parent, (edit lower, edit upper) => {
-    edit below = lower else panic("a show's path is made before it's used")
-    edit above = upper else panic("a show's path is made before it's used")
-    if below.share is none { below.share = Box.of(Share.new(below.guarantee.rate)) }
-    if above.shares is none { above.shares = Box.of(Shares.new(above.guarantee.rate)) }
-    edit share = below.share else panic("it was just made")
-    edit shares = above.shares else panic("it was just made")
-    change(edit share.value, edit shares.value)
-  })
+  as_child = @nodes[child].as_child else {
+    @nodes[child].as_child = u32(@child_shares.size)
+    @child_shares.push(Share.new(@nodes[child].guarantee.rate))
+    u32(@child_shares.size - 1)
+  }
+
+  as_branch = @nodes[parent].as_branch else {
+    @nodes[parent].as_branch = u32(@branch_shares.size)
+    @branch_shares.push(Shares.new(@nodes[parent].guarantee.rate))
+    u32(@branch_shares.size - 1)
+  }
+
+  change(edit @child_shares[as_child], edit @branch_shares[as_branch])
 }
 
 fn Tree.next_serial(edit self) -> Int {

@@ -28,8 +28,9 @@ fn Busy.run(edit self, seconds: Int, awaited: Ticket? = none) -> Int {
   loop {
     while @tree.next_grant() is some((ticket, charge)) {
       if ticket == awaited { return @tree.now }
-      @sent.get_or_insert(charge.show, 0) += charge.bytes
-      _ = @tree.enqueue(charge.show, charge.bytes)
+      show = @tree.positions.find(u32(charge.show)) else panic("no such show")
+      @sent.get_or_insert(show, 0) += charge.bytes
+      _ = @tree.enqueue(show, charge.bytes)
     }
 
     if @tree.now == end { return end }
