@@ -45,7 +45,8 @@ pub fn Bucket.new(rate: Positive, burst: Positive) -> Bucket { Bucket { rate, bu
 pub fn Bucket.has(self, bytes: Positive, now: Micros) -> Bool {
   require now >= @updated
 
-  @debt_at(now) + tokens(bytes) <= tokens(@burst)
+  most_debt = i128(@burst - bytes) * tokens_per_byte
+  @debt <= most_debt or @debt_at(now) <= most_debt
 }
 
 // The whole bytes that it has, which is negative if it's overdrawn.
@@ -141,7 +142,9 @@ pub fn Bucket.refund(edit self, bytes: Positive, serial: Int, now: Micros) -> In
 fn Bucket.debt_at(self, now: Micros) -> Tokens {
   require now >= @updated
 
-  max(@debt - i128(@rate) * (now - @updated), 0)
+  if now == @updated { return @debt }
+  gained = i128(@rate) * i128(now - @updated)
+  if gained >= @debt { 0 } else { @debt - gained }
 }
 
 fn tokens(bytes: Positive) -> Tokens { i128(bytes) * tokens_per_byte }
