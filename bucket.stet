@@ -9,6 +9,8 @@
 // once. What a refund may undo is the lowest that the debt has been since its grant, so the bucket
 // remembers its low points.
 
+import leb128
+
 pub const tokens_per_byte = 1_000_000
 
 // The range of `Clock.monotonic_micros`, which is 285 years.
@@ -23,7 +25,7 @@ pub type Positive = Int where it >= 1
 pub type Tokens = i128 where it >= 0
 
 // The debt just before a grant.
-data Low { serial: Int, debt: Tokens }
+pub type Low { serial: Int, debt: Tokens }
 
 pub type Bucket {
   pub readonly rate: Positive,
@@ -53,13 +55,7 @@ pub fn Bucket.has(self, bytes: Positive, now: Micros) -> Bool {
 pub fn Bucket.room(self, now: Micros) -> i128 {
   require now >= @updated
 
-  debt = @debt_at(now)
-  @burst
-    - if Int.of(debt + tokens_per_byte - 1) is some(small) {
-      i128(small / tokens_per_byte)
-    } else {
-      (debt - 1) / tokens_per_byte + 1
-    }
+  (tokens(@burst) - @debt_at(now)).floor_div(tokens_per_byte)
 }
 
 // Whether it's halfway to forgetting some of its low points.
@@ -137,6 +133,43 @@ pub fn Bucket.refund(edit self, bytes: Positive, serial: Int, now: Micros) -> In
   @debt = debt - returned
   @updated = now
   Int(returned / tokens_per_byte)
+}
+
+// Moves the low points into `bytes`, and returns the list that held them. The bucket can't take a
+// grant or a refund until `unpack`. Debts that need more than a word are rare, and stay as they
+// are.
+pub fn Bucket.pack(edit self, now: Micros, edit bytes: List<u8>) -> List<Low>? {
+  require now >= @updated
+
+  last = try @lows.last()
+
+  // Once it has refilled, no earlier grant can give anything back.
+  if @debt_at(now) > 0 {
+    if @lows[0].serial < 0 or last.debt > Int.max_value() { return none }
+
+    // A steady sender's debt rises by about the same step each time.
+    var previous = Low { serial: 0, debt: 0 }, step = 0
+    for low in @lows {
+      leb128.put(edit bytes, u64(low.serial - previous.serial))
+      leb128.put_zigzag(edit bytes, Int(low.debt - previous.debt) - step)
+      (previous, step) = (low, Int(low.debt - previous.debt))
+    }
+  }
+
+  replace(edit @lows, [])
+}
+
+// Undoes `pack`. `spare` is only for its memory.
+pub fn Bucket.unpack(edit self, bytes: [u8], take spare: List<Low>) {
+  if not @lows.is_empty() { return }
+  spare.clear()
+  @lows = spare
+  var at = 0, step: Tokens = 0
+  while leb128.read(bytes, edit at) is some(gap) {
+    step += leb128.from_zigzag(leb128.read(bytes, edit at) else panic("a low has two numbers"))
+    previous = @lows.last() else Low { serial: 0, debt: 0 }
+    @lows.push(Low { serial: previous.serial + Int(gap), debt: previous.debt + step })
+  }
 }
 
 fn Bucket.debt_at(self, now: Micros) -> Tokens {

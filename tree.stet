@@ -8,11 +8,21 @@
 
 part loans
 
+import hint
+import ./attic { Attic, Shelf }
 import ./bucket { Bucket, Micros, Positive, last_micro }
 import ./offers { Offer, Offers, own_guarantee }
 import ./plan { NodeId, Plan, root }
 import ./ranking { Ranking }
 import ./shares { Share, Shares }
+
+// A node is put away once it has gone this many microseconds without a grant.
+const idle_time = 5000
+
+// That's paid for by grants, at one credit for each byte that's packed.
+const credit_per_grant = 32
+const credit_per_node = 256
+const most_credit = 8192
 
 // Names a request while it waits. `berth` is for the caller's use.
 pub data Ticket { serial: Int, berth: Size }
@@ -37,6 +47,8 @@ type Node {
   height: u32,
   ceiling: Bucket,
   guarantee: Bucket,
+  // Where its buckets' low points are, while it's idle. Otherwise it's in the tree's `recent`.
+  shelves: (Shelf, Shelf)?,
   // The bytes of the open loans that pass through it, and how many loans could yet be recalled.
   set_aside: Int = 0,
   loans: u32 = 0,
@@ -72,6 +84,10 @@ pub type Tree {
   alarm_places: List<u32> = [0],
   // The offer that the root has passed.
   winner: Offer? = none,
+  // The nodes that haven't been put away, and when each was last looked at.
+  recent: Deque<(At, Micros)> = Deque(),
+  attic: Attic,
+  tidying_credit: Int = 0,
   ledger: Ledger = Ledger {},
   root_height: Size,
   pub readonly now: Micros = 0,
@@ -85,6 +101,7 @@ pub fn Tree.new(plan: Frozen<Plan>) -> Tree {
     nodes: [Node.new(plan, root, none)],
     positions: List.filled(plan.size(), u32(0)),
     alarms: Ranking.new(),
+    attic: Attic.new(),
     root_height: plan.height(root),
   }
 }
@@ -177,13 +194,15 @@ pub fn Tree.refund(edit self, take charge: Charge, unused: Positive) {
 
   // The show gets its place back only for bytes that every branch above it got back, or sending
   // them again would be at its siblings' cost.
-  serial = @ledger.ceiling_serial(charge)
+  (serial, now) = (@ledger.ceiling_serial(charge), @now)
   var at: At = charge.show, regained: Int = unused, is_anyone_waiting = false
   loop {
-    edit node = @nodes[at]
-    returned = node.ceiling.refund(unused, serial, @now)
+    edit node = @node_to_charge(at)
+    returned = node.ceiling.refund(unused, serial, now)
+    if node.pays_for(charge.lender) { _ = node.guarantee.refund(unused, charge.serial, now) }
+    if node.line is not none { is_anyone_waiting = true }
     if at != charge.show {
-      refundable = if node.as_branch is some(index) {
+      refundable = if @nodes[at].as_branch is some(index) {
         @branch_shares[index].refundable()
       } else {
         0
@@ -192,9 +211,7 @@ pub fn Tree.refund(edit self, take charge: Charge, unused: Positive) {
       regained = min(regained, min(returned, refundable))
     }
 
-    if node.line is not none { is_anyone_waiting = true }
-    if node.pays_for(charge.lender) { _ = node.guarantee.refund(unused, charge.serial, @now) }
-    at = node.parent else break
+    at = @nodes[at].parent else break
   }
 
   if charge.lender == own_guarantee and regained > 0 {
@@ -209,19 +226,60 @@ pub fn Tree.refund(edit self, take charge: Charge, unused: Positive) {
 }
 
 fn Tree.charge(edit self, show: At, bytes: Positive, lender: Size) -> Charge {
-  serial = @next_serial()
+  (serial, now) = (@next_serial(), @now)
   var crowded: At? = none, at: At = show
   loop {
-    edit node = @nodes[at]
-    node.ceiling.spend(bytes, serial, @now)
-    if node.pays_for(lender) { node.guarantee.spend(bytes, serial, @now) }
+    edit node = @node_to_charge(at)
+    node.ceiling.spend(bytes, serial, now)
+    if node.pays_for(lender) { node.guarantee.spend(bytes, serial, now) }
     if node.loans > 0 and node.ceiling.is_crowded() { crowded = at }
     at = node.parent else break
   }
 
   // Much later, the bucket could no longer take back what an expired loan didn't use.
   if crowded is some(highest) { @recall(highest) }
+  @tidy()
   Charge { bytes, show, lender, serial }
+}
+
+// Every grant and refund has to reach a node's buckets through this.
+inline fn Tree.node_to_charge(edit self, at: At) -> edit Node {
+  if @nodes[at].shelves is not none { @bring_back(at) }
+  @nodes[at]
+}
+
+fn Tree.bring_back(edit self, at: At) {
+  hint.no_inline()
+  edit node = @nodes[at]
+  (for_ceiling, for_guarantee) = node.shelves.take() else return
+  @attic.bring_back(edit node.guarantee, for_guarantee)
+  @attic.bring_back(edit node.ceiling, for_ceiling)
+  @recent.push_back((at, @now))
+}
+
+// Puts idle nodes away. The credit limits the time that this takes, even if each is brought back at
+// once.
+inline fn Tree.tidy(edit self) {
+  @tidying_credit = min(@tidying_credit + credit_per_grant, most_credit)
+  while @tidying_credit > 0 and @recent.first() is some((_, since)) and @now - since >= idle_time {
+    @tidy_oldest()
+  }
+}
+
+fn Tree.tidy_oldest(edit self) {
+  hint.no_inline()
+  (at, _) = @recent.pop_front() else return
+  edit node = @nodes[at]
+  @tidying_credit -= credit_per_node
+  if @now - node.ceiling.updated < idle_time or node.set_aside > 0 {
+    @recent.push_back((at, @now))
+    return
+  }
+
+  for_ceiling = @attic.put_away(edit node.ceiling, @now)
+  for_guarantee = @attic.put_away(edit node.guarantee, @now)
+  node.shelves = (for_ceiling, for_guarantee)
+  @tidying_credit -= for_ceiling.size + for_guarantee.size
 }
 
 // Nodes below the lender keep their guarantees. Those above it pay even if that overdraws them,
@@ -333,6 +391,7 @@ fn Node.new(plan: Frozen<Plan>, id: NodeId, parent: u32?) -> Node {
     height: u32(plan.height(id)),
     ceiling: Bucket.new(limits.ceiling, limits.burst),
     guarantee: Bucket.new(limits.guarantee, limits.burst),
+    shelves: (Shelf.empty(), Shelf.empty()),
   }
 }
 
@@ -340,8 +399,9 @@ fn Node.new(plan: Frozen<Plan>, id: NodeId, parent: u32?) -> Node {
 inline fn Tree.edit_path(edit self, show: At, change: fn(edit Node, Micros)) {
   var at: At = show
   loop {
-    edit node = @nodes[at]
-    change(edit node, @now)
+    now = @now
+    edit node = @node_to_charge(at)
+    change(edit node, now)
     at = node.parent else return
   }
 }

@@ -188,3 +188,31 @@ test "the largest rates, bursts and requests don't overflow a pace" {
 
   expect tree.next_due() is none
 }
+
+test "an idle show is put away while others send, and its old grant still comes back in full" {
+  var busy = Busy.new(100, [branch("idle", 1, 1), branch("other", 1, 100)])
+  idle = busy.id("idle")
+  _ = busy.tree.grant_at_once(idle, 20)
+  charge = busy.tree.grant_at_once(idle, 20) else panic("it had to wait")
+  _ = busy.tree.grant_at_once(idle, 20)
+  busy.tree.advance(idle_time)
+  _ = busy.tree.grant_at_once(busy.id("other"), 1)
+  at = busy.tree.locate(idle)
+  expect busy.tree.nodes[at].shelves is not none and busy.tree.nodes[0].shelves is none
+  busy.tree.refund(charge, 20)
+  expect busy.tree.nodes[at].ceiling.room(idle_time) == 60
+}
+
+test "a show that has been put away doesn't get back a grant that has since refilled" {
+  var busy = Busy.new(100, [branch("idle", 1, 100), branch("other", 1, 100)])
+  idle = busy.id("idle")
+  charge = busy.tree.grant_at_once(idle, 20) else panic("it had to wait")
+  busy.tree.advance(second)
+  _ = busy.tree.grant_at_once(idle, 50)
+  busy.tree.advance(second + idle_time)
+  for _ in 0..20 { _ = busy.tree.grant_at_once(busy.id("other"), 1) }
+  at = busy.tree.locate(idle)
+  expect busy.tree.nodes[at].shelves is not none
+  busy.tree.refund(charge, 20)
+  expect busy.tree.nodes[at].ceiling.room(second + idle_time) == 50
+}
