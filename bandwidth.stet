@@ -195,6 +195,7 @@ inline fn sleep_until_rung(sleep: Sleep) {
 // Bells are rung after the lock is released. Otherwise a woken thread can take the CPU from the one
 // that holds the lock, and the rest pile up behind it. Chores are done by a cleanup, so that nobody
 // is left asleep if the caller is stopped partway.
+// allow(may-not-terminate): it only goes deeper for loans that hadn't been recalled before.
 unique type Errand { chores: Chores } cleanup ring_and_recall(chores)
 
 inline fn do_chores(take chores: Chores) {
@@ -203,7 +204,6 @@ inline fn do_chores(take chores: Chores) {
   _ = take errand
 }
 
-// allow(may-not-terminate): it only goes deeper for loans that hadn't been recalled before.
 fn ring_and_recall(chores: Chores) {
   for bell in chores.bells { bell.wake_all() }
   for number in chores.recalls {

@@ -4,6 +4,7 @@ set -e
 work=$(mktemp -d)
 trap 'rm -r "$work"' EXIT
 stet build bench/main.stet -o "$work/bench"
+stet build bench/release_day.stet -o "$work/release_day"
 stet build demo/main.stet -o "$work/demo"
 
 # The most threads that a program can have, on a small tree and on one of 100,000 shows. A lost wake
@@ -13,6 +14,17 @@ for shows in 10 100000; do
   cat "$work/report"
   grep -Eq ' ([5-9][0-9]|100)% of the allowance' "$work/report"
 done
+
+# These rates are fast enough that threads get loans, and slow enough that the loans are recalled.
+for rate in 5000000000 50000000000; do
+  "$work/bench" 256 100 "$rate"
+done
+
+# The whole release day's 5 million grants, and a full uplink.
+"$work/release_day" 0
+"$work/release_day" 1 > "$work/report"
+cat "$work/report"
+grep -Eq ' ([5-9][0-9]|100)\.[0-9]% of the allowance' "$work/report"
 
 "$work/demo" > "$work/report"
 cat "$work/report"
