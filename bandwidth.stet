@@ -15,6 +15,8 @@ import clock { Timer }
 import hint
 import tasks { CancelReason, Notify, UnitId }
 import ./bucket
+import ./desk { Desk }
+import ./gate { Gate }
 import ./plan { NodeId, Plan }
 import ./sleepers { Sleepers, seat_count }
 import ./tree
@@ -86,40 +88,29 @@ pub fn Show.acquire(self, bytes: Size) -> Grant fails TooLarge | CancelReason
     return Grant { bytes, limiter: @limiter, seat, charge: none }
   }
 
-  Grant { bytes, limiter: @limiter, seat, charge: @ask_and_wait(seat, bytes) }
+  Grant { bytes, limiter: @limiter, seat, charge: @ask(seat, bytes) }
 }
 
-fn Show.ask_and_wait(self, seat: Seat?, bytes: Positive) -> Charge fails CancelReason {
+fn Show.ask(self, seat: Seat?, bytes: Positive) -> Charge fails CancelReason {
   hint.no_inline()
-  (step, chores) = @ask(seat, bytes)
+  visit = if seat is some(own) {
+    Limiter.start_visit(lane_of(own), @limiter, own, Clock.monotonic_micros())
+  } else {
+    Visit {}
+  }
+
+  answer = through_gate(seat, () => {
+    Limiter.ask(scheduler, @limiter, seat, @id, bytes, visit, Clock.monotonic_micros())
+  })
+
+  (step, chores, lent) = take answer else panic("this show is another limiter's")
   match take step {
-    some(:sleep(sleep)) => wait_for_turn(seat, sleep, chores)
-    some(:send(charge)) => {
+    :send(charge) => {
       do_chores(chores)
+      if lent is some(loan) { Limiter.accept(lane_of(loan.seat), loan) }
       charge
     }
-    none => {
-      do_chores(chores)
-      panic("this show is another limiter's")
-    }
-  }
-}
-
-// A loan changes hands only while both the desk and the scheduler are locked, so a recall can't
-// miss it.
-fn Show.ask(self, seat: Seat?, bytes: Positive) -> (Step?, Chores) {
-  now = Clock.monotonic_micros()
-  own = seat else return Limiter.ask(scheduler, @limiter, none, @id, bytes, now)
-  lane = lane_of(own)
-  atomic Limiter[lane, gate_of(own), scheduler] {
-    is_hurried = Limiter.note_visit(lane, own, now)
-    if take Limiter.swap_loan(lane, own, none) is some(loan) { Limiter.repay(scheduler, loan, now) }
-    answer = Limiter.ask(scheduler, @limiter, own, @id, bytes, now)
-    if is_hurried and answer.0 is some(:send(_)) {
-      _ = Limiter.swap_loan(lane, own, Limiter.lend(scheduler, own, @id, bytes))
-    }
-
-    answer
+    :sleep(sleep) => wait_for_turn(seat, sleep, chores)
   }
 }
 
@@ -134,28 +125,24 @@ pub fn Grant.refund(take self, unused: Size) uses Limiter, Clock, tasks {
     if @charge is none { return }
   }
 
-  now = Clock.monotonic_micros()
-  chores = atomic Limiter[gate_of(@seat), scheduler] {
-    charge = @charge.take() else panic("a grant of any bytes has a charge")
-    Limiter.refund(scheduler, @limiter, charge, unused, now)
-  }
-
+  // This skips the gate, since a refund mustn't wait.
+  charge = @charge.take() else panic("a grant of any bytes has a charge")
+  chores = Limiter.refund(scheduler, @limiter, charge, unused, Clock.monotonic_micros())
   do_chores(chores else panic("this grant is another limiter's"))
 }
 
 // A place in line. Its cleanup also runs if the sender is stopped while it sleeps, which could
 // otherwise leave nobody keeping the timer.
-unique type Place { seat: Seat?, ticket: Ticket } cleanup leave(seat, ticket)
+unique type Place { ticket: Ticket } cleanup leave(ticket)
 
-fn leave(seat: Seat?, ticket: Ticket) {
-  now = Clock.monotonic_micros()
-  do_chores(atomic Limiter[gate_of(seat), scheduler] { Limiter.leave(scheduler, ticket, now) })
+fn leave(ticket: Ticket) {
+  do_chores(Limiter.leave(scheduler, ticket, Clock.monotonic_micros()))
 }
 
 fn wait_for_turn(seat: Seat?, first: Sleep, take first_chores: Chores) -> Charge
     fails CancelReason {
   hint.no_inline()
-  place = Place { seat, ticket: first.ticket }
+  place = Place { ticket: first.ticket }
   var sleep = first, chores = first_chores
   loop {
     // A recall may grant this very request, and a task doesn't hear a bell that it rings itself.
@@ -163,11 +150,9 @@ fn wait_for_turn(seat: Seat?, first: Sleep, take first_chores: Chores) -> Charge
     do_chores(chores)
     if may_sleep { sleep_until_rung(sleep) }
     if tasks.cancel_reason() is some(reason) { fail reason }
-    now = Clock.monotonic_micros()
-    (step, more) = atomic Limiter[gate_of(seat), scheduler] {
-      Limiter.resume(scheduler, sleep.ticket, now)
-    }
-
+    ticket = sleep.ticket
+    (step, more) =
+      through_gate(seat, () => Limiter.resume(scheduler, ticket, Clock.monotonic_micros()))
     match take step {
       :send(charge) => {
         do_chores(more)
@@ -192,6 +177,26 @@ inline fn sleep_until_rung(sleep: Sleep) {
   }
 }
 
+unique type Pass { key: Int, bell: Notify } cleanup exit_gate(key, bell)
+
+fn exit_gate(key: Int, bell: Notify) {
+  if Limiter.exit(key, bell) is some(next) { next.wake_all() }
+}
+
+// A task that's canceled can't wait, so it goes around the gate.
+inline fn through_gate<R: Owned>(seat: Seat?, call: fn() -> R) -> R {
+  own = seat else return call()
+  pass = Pass { key: gate_of(own), bell: Notify.new() }
+  var has_waited = false
+  while not Limiter.enter(pass.key, pass.bell, has_waited) and pass.bell.wait() is :woke {
+    has_waited = true
+  }
+
+  answer = call()
+  _ = take pass
+  answer
+}
+
 // Bells are rung after the lock is released. Otherwise a woken thread can take the CPU from the one
 // that holds the lock, and the rest pile up behind it. Chores are done by a cleanup, so that nobody
 // is left asleep if the caller is stopped partway.
@@ -206,17 +211,9 @@ inline fn do_chores(take chores: Chores) {
 
 fn ring_and_recall(chores: Chores) {
   for bell in chores.bells { bell.wake_all() }
-  for number in chores.recalls {
-    (seat, now) = (Seat(number), Clock.monotonic_micros())
-    more = atomic Limiter[lane_of(seat), gate_of(seat), scheduler] {
-      if take Limiter.swap_loan(lane_of(seat), seat, none) is some(loan) {
-        Limiter.repay(scheduler, loan, now)
-      }
-
-      Limiter.take_chores(scheduler)
-    }
-
-    do_chores(more)
+  for recalled in chores.recalls {
+    loan = Limiter.hand_in(lane_of(recalled.seat), recalled)
+    do_chores(Limiter.repay(scheduler, loan, Clock.monotonic_micros()))
   }
 }
 
@@ -230,3 +227,4 @@ pub type Seat = sleepers.Seat
 pub type Sleep = sleepers.Sleep
 pub type Step = sleepers.Step
 pub type Ticket = tree.Ticket
+pub type Visit = desk.Visit

@@ -145,3 +145,48 @@ test "a show that another thread found uses the seat of the one that asks"
   expect tasks.isolated(() => show.acquire(1).seat) == 1
   expect show.acquire(1).seat is none
 }
+
+// Takes every place at every gate, as threads that had lost their cores would.
+fn block_gates() -> List<Pass> {
+  var passes: List<Pass> = []
+  for key in first_gate..first_gate + gate_count {
+    loop {
+      pass = Pass { key, bell: Notify.new() }
+      if not Limiter.enter(key, pass.bell, false) { break }
+      passes.push(pass)
+    }
+  }
+
+  passes
+}
+
+test "threads at a full gate all get through once it opens, though some have given up" {
+  set_time_limit(120s)
+  only = Branch { name: "a", guarantee: 100, ceiling: 100, burst: 20 }
+  with Limiter = new(Uplink { rate: 100, burst: 20, children: [only] }) {
+    _ = find_show("a").acquire(20)
+    granted = simulate(only: [], () => tasks.map_index(20, n => {
+      if n == 0 {
+        passes = block_gates()
+        _ = tasks.sleep(10s)
+        _ = take passes
+        return none
+      }
+
+      _ = tasks.sleep(1s)
+      tasks.isolated(() => {
+        patience = if n % 3 == 0 { 1s } else { 1h }
+        start = Clock.monotonic()
+        _ = tasks.limit_waits(patience, () => find_show("a").acquire(20).bytes) catch :timed_out {
+          return none
+        }
+
+        some(Clock.monotonic() - start)
+      })
+    }))
+
+    for n in 1..20 {
+      if n % 3 != 0 { expect granted[n] is some(waited) and waited > 8s }
+    }
+  }
+}

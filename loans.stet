@@ -19,29 +19,23 @@ const loan_requests = 512
 // A refund has to come back in full only for this many grants, and each loan has at least one.
 const closings_kept = 512
 
-// The borrower's half of a loan.
-pub unique type Loan {
-  seat: Size,
+// The borrower draws on one copy of this, and the tree keeps another as it was made. A loan can be
+// handed in any number of times, and is only repaid once.
+pub type Loan {
+  pub readonly seat: Size,
   show_id: NodeId,
   show: At,
   lender: Size,
-  serial: Int,
+  pub readonly serial: Int,
   bytes: Positive,
   left: Int,
   expires: Micros,
   pub readonly last_used: Micros,
 }
 
-// The tree's half, which it keeps until the loan is repaid. `closing` is the serial under which the
-// ceilings were charged for it.
-data Lent {
-  show: At,
-  serial: Int,
-  bytes: Positive,
-  expires: Micros,
-  closing: Int? = none,
-  is_recalled: Bool = false,
-}
+// What the tree keeps until a loan is repaid. `closing` is the serial under which the ceilings were
+// charged for it.
+type Lent { loan: Loan, closing: Int? = none, is_recalled: Bool = false }
 
 data Closing { loan: Int, serial: Int }
 
@@ -50,7 +44,7 @@ type Ledger {
   // The seats whose loans haven't closed, oldest first.
   open: List<Size> = [],
   closings: Deque<Closing> = Deque(),
-  to_recall: List<Size> = [],
+  to_recall: List<Loan> = [],
 }
 
 // Grants part of the loan, if it covers this request.
@@ -71,9 +65,11 @@ pub fn Loan.refund(edit self, take charge: Charge, unused: Positive) {
   @left += unused
 }
 
-// Lends to a seat that has no loan, for more requests of about `bytes` from a show that has just
-// been granted one.
+// Lends for more requests of about `bytes` from a show that has just been granted one. A seat can
+// have only one loan at a time.
 pub fn Tree.lend(edit self, seat: Size, show_id: NodeId, bytes: Positive) -> Loan? {
+  @ledger.by_seat.grow_to(seat + 1, none)
+  if @ledger.by_seat[seat] is not none { return none }
   show = @locate(show_id)
   var at: At = show, lender = @root_height, most = i128(bytes) * loan_requests
   loop {
@@ -97,18 +93,31 @@ pub fn Tree.lend(edit self, seat: Size, show_id: NodeId, bytes: Positive) -> Loa
   })
 
   expires = min(@now + loan_time, last_micro)
-  @ledger.by_seat.grow_to(seat + 1, none)
-  @ledger.by_seat[seat] = Lent { show, serial, bytes: size, expires }
+  loan = Loan {
+    seat,
+    show_id,
+    show,
+    lender,
+    serial,
+    bytes: size,
+    left: size,
+    expires,
+    last_used: @now,
+  }
+
+  @ledger.by_seat[seat] = Lent { loan }
   @ledger.open.push(seat)
-  Loan { seat, show_id, show, lender, serial, bytes: size, left: size, expires, last_used: @now }
+  loan
 }
 
-// Takes back what's left of a loan. The tree has to have reached the time of its last use.
-pub fn Tree.repay(edit self, take loan: Loan) {
+// Takes back what's left of a loan that nobody will draw on again. The tree has to have reached the
+// time of its last use.
+pub fn Tree.repay(edit self, loan: Loan) {
   require @now >= loan.last_used
 
   Loan { seat, show, lender, serial, bytes, left, .. } = loan
-  Lent { closing, is_recalled, .. } = @ledger.loan_of(seat)
+  if @ledger.by_seat[seat]?.loan.serial != serial { return }
+  Lent { closing, is_recalled, .. } = @ledger.lent_to(seat)
   if closing is none { @close(seat, bytes - left, @now) }
   @ledger.by_seat[seat] = none
   var is_anyone_waiting = false
@@ -122,21 +131,21 @@ pub fn Tree.repay(edit self, take loan: Loan) {
   if is_anyone_waiting { @refresh(show) }
 }
 
-// Returns the seats whose loans have to be repaid now. Each loan is only named once.
-pub fn Tree.take_recalls(edit self) -> List<Size> { replace(edit @ledger.to_recall, []) }
+// Returns the loans that have to be repaid now, as they were made. Each is only named once.
+pub fn Tree.take_recalls(edit self) -> List<Loan> { replace(edit @ledger.to_recall, []) }
 
 // A loan that expires before it's repaid has to be taken as all used, until it's known not to be.
 inline fn Tree.close_expired(edit self, now: Micros) {
-  while @ledger.open.first() is some(seat) and @ledger.loan_of(seat).expires <= now {
-    Lent { bytes, expires, .. } = @ledger.loan_of(seat)
+  while @ledger.open.first() is some(seat) and @ledger.lent_to(seat).loan.expires <= now {
+    Loan { bytes, expires, .. } = @ledger.lent_to(seat).loan
     @close(seat, bytes, expires)
   }
 }
 
 fn Tree.close(edit self, seat: Size, used: Int, time: Micros) {
   serial = @next_serial()
-  @ledger.loan_of(seat).closing = serial
-  lent = @ledger.loan_of(seat)
+  @ledger.lent_to(seat).closing = serial
+  lent = @ledger.lent_to(seat).loan
   @ledger.open.retain(other => other != seat)
   if @ledger.closings.size == closings_kept { _ = @ledger.closings.pop_front() }
   @ledger.closings.push_back(Closing { loan: lent.serial, serial })
@@ -150,10 +159,10 @@ fn Tree.close(edit self, seat: Size, used: Int, time: Micros) {
 fn Tree.recall(edit self, through: At) {
   for seat in 0..@ledger.by_seat.size {
     lent = @ledger.by_seat[seat] else continue
-    if lent.is_recalled or not @is_within(lent.show, through) { continue }
-    @ledger.loan_of(seat).is_recalled = true
-    @ledger.to_recall.push(seat)
-    @edit_path(lent.show, (edit node, _) => { node.loans -= 1 })
+    if lent.is_recalled or not @is_within(lent.loan.show, through) { continue }
+    @ledger.lent_to(seat).is_recalled = true
+    @ledger.to_recall.push(lent.loan)
+    @edit_path(lent.loan.show, (edit node, _) => { node.loans -= 1 })
   }
 }
 
@@ -163,16 +172,23 @@ fn Tree.is_within(self, show: At, branch: At) -> Bool {
   true
 }
 
-inline fn Ledger.loan_of(self, seat: Size) -> edit Lent {
+inline fn Ledger.lent_to(self, seat: Size) -> edit Lent {
   edit @by_seat[seat] else panic("this seat has a loan")
 }
 
-// The serial under which the ceilings paid for a grant. If its loan has been forgotten, this is an
-// earlier one, which can only make a refund smaller.
-fn Ledger.ceiling_serial(self, charge: Charge) -> Int {
+// The serial under which the ceilings paid for a grant that's being refunded. If its loan has been
+// forgotten, this is an earlier one, which can only make the refund smaller.
+fn Tree.ceiling_serial(edit self, charge: Charge) -> Int {
   if not charge.is_lent { return charge.serial }
-  for at in reverse 0..@closings.size {
-    if @closings[at].loan == charge.serial { return @closings[at].serial }
+
+  // The refund has come here because its loan has been handed in, but it may have got here first.
+  if @ledger.open.first_where(seat => @ledger.lent_to(seat).loan.serial == charge.serial)
+      is some(seat) {
+    @close(seat, @ledger.lent_to(seat).loan.bytes, @now)
+  }
+
+  for at in reverse 0..@ledger.closings.size {
+    if @ledger.closings[at].loan == charge.serial { return @ledger.closings[at].serial }
   }
 
   charge.serial

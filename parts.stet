@@ -1,13 +1,9 @@
 // Divides a limiter into parts that each have a lock.
 //
-// The scheduler has to be under one lock, since every grant reaches the uplink's bucket. But when
-// hundreds of threads wait for one lock on a few cores, its queue never drains again, and each call
-// takes hundreds of times as long. So a thread first takes one of a few *gates*, which hold
-// nothing. That leaves only a few threads at the scheduler, and a few dozen at each gate.
-//
-// Even then, a lock that every core takes for each grant costs ten times as much as the grant. So
-// each thread also has a *desk*, in a *lane* that it shares with few others, where it can keep a
-// loan and draw its grants from that.
+// The scheduler has to be under one lock, since every grant reaches the uplink's bucket. But a lock
+// that every core takes for each grant costs ten times as much as the grant. So each thread has a
+// desk, in a *lane* that it shares with few others, where it can keep a loan and draw its grants
+// from that. When it does go to the scheduler, it goes through one of a few gates.
 
 part of bandwidth
 
@@ -16,11 +12,7 @@ const gate_count = 8
 // The runtime has separate locks for at most 128 parts.
 const lane_count = 112
 
-// A thread is in a hurry if it asks the scheduler twice within this many microseconds.
-const hurry = 20
-
-// These are the parts' keys. Locks are taken in this order, so the scheduler's is never held while
-// waiting for another.
+// These are the parts' keys.
 const first_gate = lane_count
 const catalog = first_gate + gate_count
 const roster = catalog + 1
@@ -28,19 +20,14 @@ const scheduler = roster + 1
 
 fn lane_of(seat: Seat) -> Int { seat % lane_count }
 
-// A limiter's only thread has no seat, and needs no gate.
-fn gate_of(seat: Seat?) -> Int {
-  if seat is some(number) { first_gate + number % gate_count } else { scheduler }
-}
+fn gate_of(seat: Seat) -> Int { first_gate + seat % gate_count }
 
 // `limiter` tells this limiter's shows and grants from another's.
 pub port type Part { limiter: Notify, role: Role }
 
-type Desk { loan: Loan? = none, last_visit: Micros = 0 }
-
 type Role =
   | lane(List<Desk>)
-  | gate
+  | gate(Gate)
   | catalog(Frozen<Plan>)
   | roster(Box<Set<UnitId>>)
   | scheduler(Box<Sleepers>)
@@ -55,12 +42,13 @@ table role_of(key: Int, plan: Frozen<Plan>) -> Role {
   bandwidth.catalog       | _ => :catalog(plan)
   bandwidth.roster        | _ => :roster(Box.of(Set()))
   bandwidth.scheduler     | _ => :scheduler(Box.of(Sleepers.new(plan)))
-  else                        => :gate
+  else                        => :gate(Gate.new())
 }
 
 pub type Listing { limiter: Notify, id: NodeId, largest_grant: Positive }
 
-// A thread, or a smaller unit of work such as a server's request.
+// A thread, or a smaller unit of work such as a server's request. A limiter's only one has no seat,
+// and goes straight to the scheduler.
 pub type Sender { unit: UnitId, seat: Seat? }
 
 // These hold a lock. A panic there would end the process, so a caller's mistake is only reported.
@@ -98,11 +86,21 @@ internal fn Part.draw(
   now: Micros,
 ) -> Charge? {
   if limiter != @limiter { return none }
-  edit loan = @desk(seat).loan else return none
-  loan.draw(show, bytes, now)
+  @desk(seat).draw(show, bytes, now)
 }
 
-// Returns the charge if it isn't from the loan that's at the desk.
+internal fn Part.start_visit(
+  edit self,
+  _key: Int,
+  limiter: Notify,
+  seat: Seat,
+  now: Micros,
+) -> Visit {
+  if limiter != @limiter { return Visit {} }
+  @desk(seat).start_visit(now)
+}
+
+// Returns the charge if it has to go to the scheduler instead.
 internal fn Part.undraw(
   edit self,
   _key: Int,
@@ -112,34 +110,20 @@ internal fn Part.undraw(
   unused: Positive,
 ) -> Charge? {
   if limiter != @limiter { return charge }
-  edit loan = @desk(seat).loan else return charge
-  if not loan.has_paid(charge) { return charge }
-  loan.refund(charge, unused)
-  none
+  @desk(seat).refund(charge, unused)
 }
 
-// Notes that a thread is going to the scheduler, and returns whether a loan would be of use to it.
-// A clock that's standing still says nothing about that.
-internal fn Part.note_visit(edit self, _key: Int, seat: Seat, now: Micros) -> Bool {
-  edit desk = @desk(seat)
-  since = now - replace(edit desk.last_visit, now)
-  0 < since <= hurry or desk.loan?.is_used() == true
+internal fn Part.accept(edit self, _key: Int, loan: Loan) { @desk(loan.seat).accept(loan) }
+
+internal fn Part.hand_in(edit self, _key: Int, loan: Loan) -> Loan {
+  @desk(loan.seat).hand_in(loan)
 }
 
-internal fn Part.swap_loan(edit self, _key: Int, seat: Seat, take loan: Loan?) -> Loan? {
-  replace(edit @desk(seat).loan, loan)
+internal fn Part.enter(edit self, _key: Int, bell: Notify, has_waited: Bool) -> Bool {
+  @as_gate().enter(bell, has_waited)
 }
 
-internal fn Part.lend(edit self, _key: Int, seat: Seat, show: NodeId, bytes: Positive) -> Loan? {
-  @state().lend(seat, show, bytes)
-}
-
-// The caller has to take its chores, here or from `ask`, before it releases the lock.
-internal fn Part.repay(edit self, _key: Int, take loan: Loan, now: Micros) {
-  @state().repay(loan, now)
-}
-
-internal fn Part.take_chores(edit self, _key: Int) -> Chores { @state().take_chores() }
+internal fn Part.exit(edit self, _key: Int, bell: Notify) -> Notify? { @as_gate().exit(bell) }
 
 internal fn Part.ask(
   edit self,
@@ -148,11 +132,26 @@ internal fn Part.ask(
   seat: Seat?,
   show: NodeId,
   bytes: Positive,
+  visit: Visit,
   now: Micros,
-) -> (Step?, Chores) uses tasks {
+) -> (Step, Chores, Loan?)? uses tasks {
+  if limiter != @limiter { return none }
   edit state = @state()
-  step = if limiter == @limiter { some(state.ask(seat, show, bytes, now)) } else { none }
-  (step, state.take_chores())
+  if visit.repays is some(loan) { state.repay(loan, now) }
+  step = state.ask(seat, show, bytes, now)
+  lent = if visit.wants_loan and step is :send(_) and seat is some(own) {
+    state.lend(own, show, bytes)
+  } else {
+    none
+  }
+
+  (step, state.take_chores(), lent)
+}
+
+internal fn Part.repay(edit self, _key: Int, loan: Loan, now: Micros) -> Chores {
+  edit state = @state()
+  state.repay(loan, now)
+  state.take_chores()
 }
 
 internal fn Part.resume(edit self, _key: Int, ticket: Ticket, now: Micros) -> (Step, Chores) {
@@ -183,10 +182,14 @@ internal fn Part.refund(
 inline fn Part.desk(edit self, seat: Seat) -> edit Desk {
   :lane(desks) = edit @role else panic("that's not a lane's key")
   if desks.is_empty() {
-    desks = List.filled_by(seat_count / lane_count, _ => Desk {})
+    desks = List.filled_by(seat_count / lane_count, _ => Desk.new())
   }
 
   desks[seat / lane_count]
+}
+
+inline fn Part.as_gate(self) -> edit Gate {
+  if edit @role is :gate(found) { found } else { panic("that's not a gate's key") }
 }
 
 inline fn Part.state(self) -> edit Sleepers {

@@ -18,7 +18,7 @@ pub type Step = send(Charge) | sleep(Sleep)
 pub data Sleep { ticket: Ticket, bell: Notify, alarm: Int? }
 
 // What a call leaves for its caller to do once the lock is released.
-pub data Chores { bells: List<Notify>, recalls: List<Size> }
+pub data Chores { bells: List<Notify>, recalls: List<Loan> }
 
 // Where a sender sleeps.
 type Berth {
@@ -101,7 +101,7 @@ pub fn Sleepers.lend(edit self, seat: Seat, show: NodeId, bytes: Positive) -> Lo
   @tree.lend(seat, show, bytes)
 }
 
-pub fn Sleepers.repay(edit self, take loan: Loan, now: Micros) {
+pub fn Sleepers.repay(edit self, loan: Loan, now: Micros) {
   @tree.advance(max(now, loan.last_used))
   @tree.repay(loan)
   @dispatch(none)

@@ -194,7 +194,7 @@ pub fn Tree.refund(edit self, take charge: Charge, unused: Positive) {
 
   // The show gets its place back only for bytes that every branch above it got back, or sending
   // them again would be at its siblings' cost.
-  (serial, now) = (@ledger.ceiling_serial(charge), @now)
+  (serial, now) = (@ceiling_serial(charge), @now)
   var at: At = charge.show, regained: Int = unused, is_anyone_waiting = false
   loop {
     edit node = @node_to_charge(at)

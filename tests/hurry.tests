@@ -39,7 +39,7 @@ test "a thread gets no loan while the clock stands still"
     with bandwidth, Limiter = two_shows(1000) {
   show = bandwidth.find_show("a")
   tasks.isolated(() => for _ in 0..20 { _ = show.acquire(10) })
-  expect Limiter.lend.calls.is_empty()
+  expect Limiter.accept.calls.is_empty()
 }
 
 test "a canceled thread draws nothing from its loan" with bandwidth, Limiter = two_shows(1000) {
@@ -47,7 +47,7 @@ test "a canceled thread draws nothing from its loan" with bandwidth, Limiter = t
   tasks.isolated(() => {
     ManualClock.advance(1us)
     _ = show.acquire(10)
-    expect Limiter.lend.calls.size == 1
+    expect Limiter.accept.calls.size == 1
     expect tasks.limit_waits(0s, () => show.acquire(10).bytes) fails :timed_out
   })
 }

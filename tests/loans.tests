@@ -64,7 +64,7 @@ fn Pair.wait(edit self, show: NodeId, bytes: Int) -> Charge {
   _ = @lending.enqueue(show, bytes)
   loop {
     recalls = @lending.take_recalls()
-    for seat in recalls { @repay(seat) }
+    for loan in recalls { @repay(loan.seat) }
     if not recalls.is_empty() { continue }
     if take @lending.next_grant() is some((_, charge)) {
       expect plain_turn <= @now <= plain_turn + loan_time
@@ -142,7 +142,7 @@ test "a request that has to wait recalls each loan once, and stops new ones" {
   expect loan.draw(a, 40, 0) is not none
   expect loan.draw(b, 1, 0) is none and loan.draw(a, 1, loan_time + 1) is none
   _ = tree.enqueue(b, 950)
-  expect tree.next_grant() is none and tree.take_recalls() == [3]
+  expect tree.next_grant() is none and tree.take_recalls().map(each => each.seat) == [3]
   expect tree.lend(4, a, 10) is none
   tree.advance(loan_time)
   expect tree.next_grant() is none and tree.take_recalls().is_empty()

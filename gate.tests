@@ -1,0 +1,53 @@
+import random
+import tasks { Notify }
+
+fn full_gate() -> (Gate, List<Notify>) {
+  var full = Gate.new()
+  inside = List.filled_by(capacity, _ => Notify.new())
+  for bell in inside { expect full.enter(bell, false) }
+  (full, inside)
+}
+
+test "a thread that's woken and finds its place taken is the next to be woken" {
+  var (full, inside) = full_gate()
+  (first, second, late) = (Notify.new(), Notify.new(), Notify.new())
+  expect not full.enter(first, false) and not full.enter(second, false)
+  expect full.exit(inside[0]) == first
+  expect full.enter(late, false) and not full.enter(first, true)
+  expect full.exit(late) == first
+}
+
+test "a thread that's woken and gives up passes its wake on" {
+  var (full, inside) = full_gate()
+  (first, second) = (Notify.new(), Notify.new())
+  expect not full.enter(first, false) and not full.enter(second, false)
+  expect full.exit(inside[0]) == first
+  expect full.exit(first) == second
+}
+
+data Stage = away | inside | asleep | woken
+
+test "a gate is never too full, and nobody sleeps at one that nobody will open" (seed: u32) {
+  var rng = random.new(seed), only = Gate.new()
+  bells = List.filled_by(3 * capacity, _ => Notify.new())
+  var stages: List<Stage> = List.filled_by(bells.size, _ => :away)
+  for _ in 0..300 {
+    who = rng.below(bells.size)
+
+    // A thread can be stopped at any stage, and its exit can be repeated.
+    if stages[who] is :inside or rng.below(8) == 0 {
+      stages[who] = :away
+      if only.exit(bells[who]) is some(bell) {
+        next = bells.find(bell) else panic("that's nobody's bell")
+        expect stages[next] is :asleep
+        stages[next] = :woken
+      }
+    } else if stages[who] is not :asleep {
+      is_in = only.enter(bells[who], stages[who] is :woken)
+      stages[who] = if is_in { :inside } else { :asleep }
+    }
+
+    expect stages.count(stage => stage is :inside) <= capacity
+    expect not stages.has(:asleep) or stages.has(:inside) or stages.has(:woken)
+  }
+}
