@@ -12,7 +12,6 @@ pub module
 part parts
 
 import clock { Timer }
-import hint
 import tasks { CancelReason, Notify, UnitId }
 import ./bucket
 import ./desk { Desk }
@@ -92,7 +91,6 @@ pub fn Show.acquire(self, bytes: Size) -> Grant fails TooLarge | CancelReason
 }
 
 fn Show.ask(self, seat: Seat?, bytes: Positive) -> Charge fails CancelReason {
-  hint.no_inline()
   visit = if seat is some(own) {
     Limiter.start_visit(lane_of(own), @limiter, own, Clock.monotonic_micros())
   } else {
@@ -141,7 +139,6 @@ fn leave(ticket: Ticket) {
 
 fn wait_for_turn(seat: Seat?, first: Sleep, take first_chores: Chores) -> Charge
     fails CancelReason {
-  hint.no_inline()
   place = Place { ticket: first.ticket }
   var sleep = first, chores = first_chores
   loop {

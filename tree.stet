@@ -8,7 +8,6 @@
 
 part loans
 
-import hint
 import ./attic { Attic, Shelf }
 import ./bucket { Bucket, Micros, Positive, last_micro }
 import ./offers { Offer, Offers, own_guarantee }
@@ -249,7 +248,6 @@ inline fn Tree.node_to_charge(edit self, at: At) -> edit Node {
 }
 
 fn Tree.bring_back(edit self, at: At) {
-  hint.no_inline()
   edit node = @nodes[at]
   (for_ceiling, for_guarantee) = node.shelves.take() else return
   @attic.bring_back(edit node.guarantee, for_guarantee)
@@ -267,7 +265,6 @@ inline fn Tree.tidy(edit self) {
 }
 
 fn Tree.tidy_oldest(edit self) {
-  hint.no_inline()
   (at, _) = @recent.pop_front() else return
   edit node = @nodes[at]
   @tidying_credit -= credit_per_node
