@@ -1,14 +1,16 @@
 # Notes
 
 ## Open questions about the spec
-None. The owner has settled these four:
+- **May a turn come up to 100 µs after the exact one?** The tuning assumes so, since a real thread's wake is often that late anyway. It only happens just after loans were in use, and loans make a grant ten times cheaper on an uplink that's never full. To do without loans, have `Desk.start_visit` never ask for one.
+
+The owner has settled these four:
 - **How is spare allowance divided?** Shows that want it take turns, one request each, so a show gains nothing by having more threads. Shares aren't weighted by guarantee.
 - **What about a request that's larger than a burst?** Granting it would break the ceiling, so it's refused at once, with the largest size that can be granted.
 - **May a guarantee be zero?** Guarantees go first, so small guaranteed requests could starve such a show forever. A guarantee has to be at least one byte a second.
 - **Does a refund always come back in full?** If the bucket has refilled since the grant, a full refund would let the branch pass its ceiling. So it gets back only what it would have now if the bytes had never been granted.
 
 ## Rules that must always hold
-1. No branch ever sends more than its ceiling and burst allow, in whole bytes, over any stretch of time. Refunds don't open a way around that.
+1. No branch ever sends more than its ceiling and burst allow, in whole bytes, over any stretch of time. Neither refunds nor loans open a way around that.
 2. A request within a guarantee goes before any borrowing that competes with it.
 3. A large request is never starved by small ones.
 4. An unused grant is refunded only once.
@@ -25,4 +27,7 @@ None. The owner has settled these four:
 - A request for zero bytes is granted without waiting. A task that's already canceled gets no grant.
 - A refund of guaranteed bytes also gives the show back its place in line for them. That can be partial if other grants were made since, so that no other show pays for it.
 - A refund can come back short, never long, if a bucket on its path has made over 500 grants since.
+- A loan is only made where nobody on the show's path is waiting and every ceiling on it is over half full. A limiter's only thread gets none, and two requests at the same reading of the clock don't earn one.
+- A loan is paid for as one large grant would be. So its bytes all count against the guarantee that could pay when it was made, even if the show's own guarantee refills meanwhile. What isn't used goes back.
+- A request takes its place in line when it reaches the scheduler. A thread that has to wait at a gate can be passed there.
 - If a replaced clock goes backward, the limiter's time stands still until it catches up.
