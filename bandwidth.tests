@@ -190,3 +190,29 @@ test "threads at a full gate all get through once it opens, though some have giv
     }
   }
 }
+
+test "a large, guaranteed request gets through a gate at which another thread keeps cutting in"
+    with Limiter = two_shows() {
+  start = begin()
+  show = find_show("a")
+  (time, _) = tasks.all(
+    () => {
+      _ = tasks.sleep(5ms)
+      tasks.isolated(() => granted_at(start, "b", show.largest_grant))
+    },
+    () => {
+      var passes = block_gates()
+      for _ in 0..100 {
+        _ = tasks.sleep(10ms)
+
+        // It leaves the sender's gate, and is back before the sender can run.
+        at = passes.find_where(pass => pass.key == gate_of(1)) else panic("it has no place there")
+        _ = passes.remove(at)
+        again = Pass { key: gate_of(1), bell: Notify.new() }
+        if Limiter.enter(again.key, again.bell, false) { passes.push(again) } else { return }
+      }
+    },
+  )
+
+  expect time == 20
+}

@@ -2,41 +2,79 @@
 //
 // When hundreds of threads wait for one lock on a few cores, as they do when its holder loses its
 // core, the lock's queue never drains again, and each call takes hundreds of times as long. So the
-// rest wait at a gate. A place isn't kept for a thread that's woken, since it may not run for a
-// long time.
+// rest wait at a gate. The first time that a thread is woken, no place is kept for it, since it may
+// not run for a long time. If it's passed then, it's given a place before it's woken again.
 
 import tasks { Notify }
 
 const capacity = 4
 
 // A thread is known by the bell that it waits on.
-pub type Gate { inside: List<Notify> = [], waiting: Deque<Notify> = Deque() }
+pub type Gate {
+  inside: List<Notify> = [],
+  waiting: Deque<Notify> = Deque(),
+  // These were woken, and found their places taken.
+  passed: Deque<Notify> = Deque(),
+}
+  claim @inside.size <= capacity
+  // So no newcomer can get in ahead of a thread that has been passed.
+  claim @passed.is_empty() or @inside.size == capacity
 
 pub fn Gate.new() -> Gate { Gate {} }
 
-// If this returns false, the thread should wait for its bell and try again. One that has waited
-// already goes back to the head of the line.
+// If this returns false, the thread should wait for its bell and try again.
 pub fn Gate.enter(edit self, bell: Notify, has_waited: Bool) -> Bool {
-  @forget(bell)
-  if @inside.size == capacity {
-    if has_waited { @waiting.push_front(bell) } else { @waiting.push_back(bell) }
-    return false
+  claim result == ((old @inside).has(bell) or old @inside.size < capacity)
+  claim (old @inside).is_prefix_of(@inside)
+  claim (old @passed).items().is_prefix_of(@passed.items())
+  claim if not result {
+    (old @waiting).items().is_prefix_of(@waiting.items())
+      and if has_waited and not (old @waiting).has(bell) {
+        @passed.has(bell)
+      } else {
+        @waiting.has(bell) or @passed.has(bell)
+      }
   }
 
-  @inside.push(bell)
-  true
+  if @inside.has(bell) { return true }
+  if @inside.size < capacity {
+    forget(edit @waiting, bell)
+    @inside.push(bell)
+    return true
+  }
+
+  // A thread that woke without being rung keeps its place in line.
+  if @waiting.has(bell) or @passed.has(bell) { return false }
+  if has_waited { @passed.push_back(bell) } else { @waiting.push_back(bell) }
+  false
 }
 
 // Returns a bell to ring. A thread calls this whether or not it got in, and it's safe to repeat.
 pub fn Gate.exit(edit self, bell: Notify) -> Notify? {
-  @forget(bell)
-  if @inside.size < capacity { @waiting.pop_front() } else { none }
-}
+  // Only its own exit takes a thread's place away.
+  claim every other in old @inside { other == bell or @inside.has(other) }
 
-inline fn Gate.forget(edit self, bell: Notify) {
+  // A place that's given up goes to the thread that was passed first.
+  claim if (old @inside).has(bell) and (old @passed).first() is some(next) {
+    result == next and @inside.has(next) and @passed.items() == (old @passed).items()[1..]
+  }
+
+  // If there's none, the one that has waited longest is woken.
+  claim if (old @inside).has(bell) and (old @passed).is_empty() { result == (old @waiting).first() }
+
   if @inside.find(bell) is some(at) {
     _ = @inside.swap_remove(at)
-  } else if not @waiting.is_empty() {
-    @waiting.retain(other => other != bell)
+  } else {
+    forget(edit @waiting, bell)
+    forget(edit @passed, bell)
   }
+
+  if @inside.size == capacity { return none }
+  next = @passed.pop_front() else return @waiting.pop_front()
+  @inside.push(next)
+  next
+}
+
+inline fn forget(edit line: Deque<Notify>, bell: Notify) {
+  if not line.is_empty() { line.retain(other => other != bell) }
 }

@@ -51,3 +51,36 @@ test "a gate is never too full, and nobody sleeps at one that nobody will open" 
     expect not stages.has(:asleep) or stages.has(:inside) or stages.has(:woken)
   }
 }
+
+test "however threads cut in, one is turned away at most twice, and sleeps through few exits" (
+  seed: u32,
+) {
+  var rng = random.new(seed), only = Gate.new()
+  bells = List.filled_by(3 * capacity, _ => Notify.new())
+  var stages: List<Stage> = List.filled_by(bells.size, _ => :away)
+  var refusals = List.filled(bells.size, 0), exits_slept = List.filled(bells.size, 0)
+  for _ in 0..1000 {
+    who = rng.below(bells.size)
+    if stages[who] is :inside {
+      (stages[who], refusals[who], exits_slept[who]) = (:away, 0, 0)
+      for other, stage in stages {
+        if stage is :asleep { exits_slept[other] += 1 }
+      }
+
+      if only.exit(bells[who]) is some(bell) {
+        stages[bells.find(bell) else panic("that's nobody's bell")] = :woken
+      }
+    } else if stages[who] is :asleep {
+      // The runtime may wake a thread whose bell wasn't rung.
+      if rng.below(8) == 0 and only.enter(bells[who], true) { stages[who] = :inside }
+    } else if stages[who] is :away or rng.below(4) == 0 {
+      // One that was woken is slow to run, so a newcomer usually gets there first.
+      is_in = only.enter(bells[who], stages[who] is :woken)
+      stages[who] = if is_in { :inside } else { :asleep }
+      if not is_in { refusals[who] += 1 }
+    }
+
+    expect refusals.all(count => count <= 2)
+    expect exits_slept.all(count => count <= 3 * bells.size)
+  }
+}
