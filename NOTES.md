@@ -2,6 +2,7 @@
 
 ## Open questions about the spec
 - **May a turn come up to 100 µs after the exact one?** The tuning assumes so, since a real thread's wake is often that late anyway. It only happens just after loans were in use, and loans make a grant ten times cheaper on an uplink that's never full. To do without loans, have `Desk.start_visit` never ask for one.
+- **Should a show keep what it's owed while all of its senders have been granted?** It doesn't, since many such shows could come back at once and push a busy one past its margin. So a show needs the number of senders that README.md gives.
 
 The owner has settled these four:
 - **How is spare allowance divided?** Shows that want it take turns, one request each, so a show gains nothing by having more threads. Shares aren't weighted by guarantee.
@@ -16,7 +17,7 @@ The owner has settled these four:
 4. An unused grant is refunded only once.
 5. Nobody oversleeps: a sender is woken when its turn comes, even if the sender that kept the timer has left.
 6. Only one sleeper keeps the timer, and a grant wakes no crowd.
-7. A show that always has a request waiting gets its guarantee, whatever the other shows do, and never at the cost of another's. Over any stretch of time it's short by at most a fixed margin, given the bursts that README.md asks for.
+7. A show that always has a request waiting gets its guarantee, whatever the other shows do, and never at the cost of another's. Over any stretch of time it's short by at most a fixed margin, given the bursts that README.md asks for. The same goes for a show whose senders keep asking, if it has as many as README.md says.
 
 ## Other rules that a user would notice
 - Only a branch with no children can send, and the tree can't be changed once the limiter is made.
@@ -29,5 +30,5 @@ The owner has settled these four:
 - A refund can come back short, never long, if a bucket on its path has made over 500 grants since.
 - A loan is only made where nobody on the show's path is waiting and every ceiling on it is over half full. A limiter's only thread gets none, and two requests at the same reading of the clock don't earn one.
 - A loan is paid for as one large grant would be. So its bytes all count against the guarantee that could pay when it was made, even if the show's own guarantee refills meanwhile. What isn't used goes back.
-- A request takes its place in line when it reaches the scheduler. A thread that has to wait at a gate can be passed there.
+- A request takes its place in line when it reaches the scheduler. A thread that has to wait at a gate can be passed there, but it's turned away at most twice, and then has a place kept for it.
 - If a replaced clock goes backward, the limiter's time stands still until it catches up.

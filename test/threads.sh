@@ -5,6 +5,7 @@ work=$(mktemp -d)
 trap 'rm -r "$work"' EXIT
 stet build bench/main.stet -o "$work/bench"
 stet build bench/release_day.stet -o "$work/release_day"
+stet build bench/guarantee.stet -o "$work/guarantee"
 stet build demo/main.stet -o "$work/demo"
 
 # The most threads that a program can have, on a small tree and on one of 100,000 shows. A lost wake
@@ -25,6 +26,11 @@ done
 "$work/release_day" 1 > "$work/report"
 cat "$work/report"
 grep -Eq ' ([5-9][0-9]|100)\.[0-9]% of the allowance' "$work/report"
+
+# A large show beside 200 small ones. Its senders and its burst are enough for a delay of 12 ms.
+"$work/guarantee" 120 56 64000 > "$work/report"
+cat "$work/report"
+grep -Eq '^(9[0-9]|10[0-9])% of its guarantee' "$work/report"
 
 "$work/demo" > "$work/report"
 cat "$work/report"

@@ -1,0 +1,109 @@
+// Draws crowded trees in which the busy shows, and the branches above them, have the least bursts
+// that README.md allows.
+
+import random { Rng }
+import ../plan { Branch, Uplink }
+
+pub const second = 1_000_000
+
+// A busy show always has a request waiting, once it has started. The rest come and go in crowds.
+pub type Habit = busy | crowd | impatient | refunding
+
+// A branch before it has a burst. `largest` is the largest request that's made in it.
+pub data Sketch { guarantee: Int, largest: Int, habit: Habit = :crowd, children: List<Sketch> = [] }
+
+pub fn largest_of(sketches: [Sketch]) -> Int {
+  sketches.map(each => each.largest).max() else panic("there are none")
+}
+
+// A few large branches and a crowd of small shows, which are usually promised all of `rate`.
+pub fn random_sketches(edit rng: Rng, rate: Int, depth: Int) -> List<Sketch> {
+  large = 1 + rng.below(2)
+  small = rng.below(50)
+  for_large = rate * (1 + rng.below(9)) / 10
+  var sketches = List<Sketch>()
+  for _ in 0..large {
+    guarantee = for_large / large
+    if depth > 1 and rng.below(2) == 0 {
+      children = random_sketches(edit rng, guarantee, depth - 1)
+      sketches.push(Sketch { guarantee, largest: largest_of(children), children })
+    } else {
+      sketches.push(Sketch { guarantee, largest: 5 + rng.below(20), habit: :busy })
+    }
+  }
+
+  size = 5 + rng.below(60)
+  usual = Habit.all[rng.below(4)]
+  for _ in 0..small {
+    sketches.push(Sketch {
+      guarantee: (rate - for_large) / small / if rng.below(20) == 0 { 2 } else { 1 },
+      largest: if rng.below(4) == 0 { 1 + rng.below(size) } else { size },
+      habit: if rng.below(4) == 0 { Habit.all[rng.below(4)] } else { usual },
+    })
+  }
+
+  sketches
+}
+
+// The README's formula. `lateness` is in microseconds.
+pub data Margin { bytes: Int, guarantee: Int, lateness: Int }
+
+pub fn Margin.of_uplink(rate: Int, largest: Int, lateness: Int) -> Margin {
+  Margin { bytes: 4 * largest + (rate * lateness).ceil_div(second), guarantee: rate, lateness }
+}
+
+pub fn Margin.of_child(self, child: Sketch) -> Margin {
+  bytes = (if child.children.is_empty() { 3 } else { 8 }) * child.largest
+    + (child.guarantee * @lateness).ceil_div(second)
+    + (@bytes * child.guarantee).ceil_div(@guarantee)
+  Margin { ..self, bytes, guarantee: child.guarantee }
+}
+
+pub data Drawn { path: Text, sketch: Sketch, margin: Int }
+
+pub data Network { uplink: Uplink, shows: List<Drawn> }
+
+pub fn random_network(edit rng: Rng, lateness: Int) -> Network {
+  rate = 500_000 + rng.below(1_000_000)
+  sketches = random_sketches(edit rng, rate, 3)
+  margin = Margin.of_uplink(rate, largest_of(sketches), lateness)
+  var shows = List<Drawn>()
+  children = branches(edit rng, sketches, margin, "", edit shows)
+  Network {
+    uplink: Uplink { rate, burst: margin.bytes * [1, 1, 20][rng.below(3)], children },
+    shows,
+  }
+}
+
+// Other shows get any burst, from just one request to long savings.
+fn branches(
+  edit rng: Rng,
+  sketches: [Sketch],
+  above: Margin,
+  folder: Str,
+  edit shows: List<Drawn>,
+) -> List<Branch> {
+  var found = List<Branch>()
+  savings = [1, 2, 10, 100][rng.below(4)]
+  for n, sketch in sketches {
+    margin = above.of_child(sketch)
+    is_show = sketch.children.is_empty()
+    found.push(Branch {
+      name: "{n}",
+      guarantee: sketch.guarantee,
+      ceiling: sketch.guarantee * [1, 1, 2, 1000][rng.below(4)],
+      burst: if is_show and sketch.habit is not :busy {
+        savings * sketch.largest
+      } else {
+        margin.bytes
+      },
+      children: branches(edit rng, sketch.children, margin, "{folder}{n}/", edit shows),
+    })
+
+    if is_show {
+      shows.push(Drawn { path: "{folder}{n}", sketch, margin: margin.bytes })
+    }
+  }
+
+  found
+}

@@ -1,0 +1,111 @@
+// Runs senders through the public calls, each as a thread of its own, so that they have seats, go
+// through gates and get loans. Times are in microseconds.
+
+import bandwidth { Branch, Limiter, Uplink }
+import clock { Timer }
+import random
+import sim
+import tasks
+
+const second = 1_000_000
+
+// A test's waits are whole milliseconds, so this clock counts each of those as a microsecond.
+type FineClock { start: MonotonicTime }
+
+FineClock is Clock {
+  fn monotonic_micros(self) -> Int { (Clock.monotonic() - @start).ms() }
+
+  forward now, monotonic
+}
+
+// Each wait is late by anything up to `delay`.
+type LateTimer { delay: Int }
+
+LateTimer is Timer {
+  fn sleep(self, time: Duration) -> Timer.sleep {
+    var rng = random.new(Clock.monotonic_micros())
+    Timer.sleep((time.micros() + rng.below(@delay + 1)) * 1ms)
+  }
+
+  fn block_core(self, time: Duration) { Timer.block_core(time) }
+}
+
+// It asks for `bytes` from `start` until `stop`, refunds `unused` of each grant at once, and asks
+// again after `gap`.
+pub data Sender { path: Text, bytes: Size, gap: Int, start: Int = 0, stop: Int, unused: Size = 0 }
+
+// `bytes` leaves out what was refunded.
+pub data Sent { path: Text, bytes: Int, asked: Int, granted: Int }
+
+// `sent` is in order of time.
+pub data Traffic { sent: List<Sent>, loans: Int }
+
+fn send(sender: Sender) -> List<Sent> {
+  show = bandwidth.find_show(sender.path)
+  var sent = List<Sent>()
+  _ = tasks.sleep(sender.start * 1ms)
+  while Clock.monotonic_micros() < sender.stop {
+    asked = Clock.monotonic_micros()
+    grant = show.acquire(sender.bytes) catch tasks.CancelReason(_) { return sent }
+    granted = Clock.monotonic_micros()
+    sent.push(Sent { path: sender.path, bytes: grant.bytes - sender.unused, asked, granted })
+    grant.refund(sender.unused)
+    if sender.gap > 0 { _ = tasks.sleep(sender.gap * 1ms) }
+  }
+
+  sent
+}
+
+// Whoever is still waiting at `end` gives up. Every run checks every branch's ceiling.
+pub fn run(uplink: Uplink, senders: [Sender], timer_delay: Int, end: Int) -> Traffic {
+  sim.set_max_delay(0ms)
+  with Clock = FineClock { start: Clock.monotonic() },
+      Timer = LateTimer { delay: timer_delay },
+      Limiter = bandwidth.new(uplink) {
+    sent = tasks
+      .limit_waits(
+        end * 1ms,
+        () => tasks.map(senders, sender => tasks.isolated(() => send(sender))),
+      )
+      .flat_map(each => each)
+      .sorted_by(each => each.granted)
+
+    expect most_ahead(sent, uplink.rate) <= uplink.burst
+    for child in uplink.children { check_ceilings(child, child.name, sent) }
+    Traffic { sent, loans: Limiter.accept.calls.size }
+  }
+}
+
+fn check_ceilings(branch: Branch, path: Str, sent: [Sent]) {
+  own = under(path, sent)
+  expect most_ahead(own, branch.ceiling) <= branch.burst
+  for child in branch.children { check_ceilings(child, "{path}/{child.name}", own) }
+}
+
+pub fn under(branch: Str, sent: [Sent]) -> List<Sent> {
+  folder = "{branch}/"
+  sent.filter(each => each.path == branch or each.path.starts_with(folder))
+}
+
+// The most by which any stretch of time has gone over a rate, in bytes.
+fn most_ahead(sent: [Sent], rate: Int) -> Int {
+  var ahead = 0, most = 0, time = 0
+  for each in sent {
+    ahead = max(ahead - rate * (each.granted - time), 0) + each.bytes * second
+    (most, time) = (max(most, ahead), each.granted)
+  }
+
+  most.ceil_div(second)
+}
+
+// The most by which any stretch between `start` and `end` has fallen short of a rate, in bytes.
+pub fn most_behind(sent: [Sent], rate: Int, start: Int, end: Int) -> Int {
+  var behind = 0, most = 0, time = start
+  for each in sent.filter(each => start <= each.granted < end) {
+    behind += rate * (each.granted - time)
+    (most, time) = (max(most, behind), each.granted)
+    behind = max(behind - each.bytes * second, 0)
+  }
+
+  max(most, behind + rate * (end - time)).ceil_div(second)
+}
