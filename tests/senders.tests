@@ -41,7 +41,8 @@ data Busy { show: Drawn, start: Int, window: Int }
 fn check_random_network(seed: u32) -> Int {
   var rng = random.new(seed), senders = List<Sender>(), busy = List<Busy>(), phases: List<Int> = [0]
   timer_delay = [0, 5, 100, 400][rng.below(4)]
-  network = random_network(edit rng, timer_delay + fixed_delay)
+  var network = random_network(edit rng, timer_delay + fixed_delay)
+  if rng.below(2) == 0 { network.make_room_for_loans() }
   for _ in 0..5 { phases.push(phases[phases.size - 1] + 200 + rng.below(6000)) }
   end = phases[phases.size - 1]
   for show in network.shows {

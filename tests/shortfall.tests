@@ -4,7 +4,7 @@
 
 import random { Rng }
 import ../plan { NodeId, Plan }
-import ../tree { Charge, Ticket, Tree }
+import ../tree { Charge, Loan, Ticket, Tree, loan_time }
 import ./sketches { Sketch, random_network, second }
 
 type Show {
@@ -18,12 +18,19 @@ type Show {
   is_on: Bool = false,
   tickets: Deque<Ticket> = Deque(),
   held: List<Charge> = [],
+  loan: Loan? = none,
   // Its shortfall over the worst stretch that ends at `measured`, in millionths of a byte.
   behind: Int = 0,
   measured: Int = 0,
 }
 
-type Run { rng: Rng, tree: Tree, shows: List<Show>, askers: Map<Ticket, Size> = Map() }
+type Run {
+  rng: Rng,
+  tree: Tree,
+  shows: List<Show>,
+  askers: Map<Ticket, Size> = Map(),
+  loans: Int = 0,
+}
 
 fn Run.ask(edit self, at: Size) {
   edit show = @shows[at]
@@ -59,8 +66,33 @@ fn Run.begin_phase(edit self, phase: Int) {
   }
 }
 
+// A show that isn't busy tries for a new loan, whoever is waiting, and uses none, some or all of
+// it.
+fn Run.borrow(edit self) {
+  at = @rng.below(@shows.size)
+  if @shows[at].sketch.habit is :busy { return }
+  @repay(at)
+  edit show = @shows[at]
+  var loan = @tree.lend(at, show.id, 1 + @rng.below(show.sketch.largest)) else return
+  for _ in 0..[0, 3, 512][@rng.below(3)] { _ = loan.draw(show.id, show.sketch.largest, @tree.now) }
+  show.loan = loan
+  @loans += 1
+}
+
+fn Run.repay(edit self, at: Size) {
+  if @shows[at].loan.take() is some(loan) { @tree.repay(loan) }
+}
+
+fn Run.next_grant(edit self) -> (Ticket, Charge)? {
+  loop {
+    recalls = @tree.take_recalls()
+    if recalls.is_empty() { return @tree.next_grant() }
+    for loan in recalls { @repay(loan.seat) }
+  }
+}
+
 fn Run.grant_all(edit self) {
-  while take @tree.next_grant() is some((ticket, charge)) {
+  while take @next_grant() is some((ticket, charge)) {
     at = @askers.swap_remove(ticket) else panic("an unknown ticket was granted")
     edit show = @shows[at]
     expect show.tickets.pop_front() == ticket
@@ -87,11 +119,12 @@ fn Show.measure(edit self, now: Int) {
   expect @behind.ceil_div(second) <= @margin
 }
 
-test "over any stretch, a busy show is short of its guarantee by at most its margin" (seed: u32) {
-  set_time_limit(120s)
+// Returns how many loans were made.
+fn check_random_network(seed: u32, lends: Bool) -> Int {
   var rng = random.new(seed), shows = List<Show>()
   timer_delay = [0, 0, 5, 100][rng.below(4)]
-  network = random_network(edit rng, timer_delay + 2)
+  var network = random_network(edit rng, timer_delay + 2 + if lends { loan_time } else { 0 })
+  if lends { network.make_room_for_loans() }
   plan = Plan.new(network.uplink)
   for drawn in network.shows {
     shows.push(Show {
@@ -109,9 +142,31 @@ test "over any stretch, a busy show is short of its guarantee by at most its mar
     end = run.tree.now + run.rng.below([500, 5000, 20_000][run.rng.below(3)])
     while run.tree.now < end {
       run.grant_all()
+      if lends {
+        run.borrow()
+        run.grant_all()
+      }
+
       run.tree.advance(min((run.tree.next_due() else end) + run.rng.below(timer_delay + 1), end))
     }
   }
 
   for edit show in run.shows { show.measure(run.tree.now) }
+  run.loans
+}
+
+test "over any stretch, a busy show is short of its guarantee by at most its margin" (seed: u32) {
+  set_time_limit(120s)
+  _ = check_random_network(seed, lends: false)
+}
+
+test "a busy show keeps within its margin while other shows take loans" (seed: u32) {
+  set_time_limit(120s)
+  _ = check_random_network(seed, lends: true)
+}
+
+test "some of those networks make many loans" {
+  set_time_limit(120s)
+  made = List.filled_by(10, seed => check_random_network(u32(seed), lends: true))
+  expect made.count(loans => loans >= 50) >= 2
 }

@@ -75,6 +75,23 @@ pub fn random_network(edit rng: Rng, lateness: Int) -> Network {
   }
 }
 
+// Loans are only made where there's plenty to spare. This keeps the busy shows from filling the
+// uplink, and gives the rest enough burst for a loan.
+pub fn Network.make_room_for_loans(edit self) {
+  for drawn in @shows { make_room(edit @uplink.children, drawn.path, drawn.sketch) }
+}
+
+fn make_room(edit family: [Branch], path: Str, show: Sketch) {
+  (name, rest) = path.cut('/')
+  edit branch = family.first_where(each => each.name == name) else panic("no such branch")
+  if rest is some(below) { return make_room(edit branch.children, below, show) }
+  if show.habit is :busy {
+    branch.ceiling = branch.guarantee
+  } else {
+    branch.burst = max(branch.burst, 10 * show.largest)
+  }
+}
+
 // Other shows get any burst, from just one request to long savings.
 fn branches(
   edit rng: Rng,
