@@ -16,6 +16,7 @@ import tasks { CancelReason, Notify, UnitId }
 import ./bucket
 import ./desk { Desk }
 import ./gate { Gate }
+import ./ledger
 import ./plan { NodeId, Plan }
 import ./sleepers { Sleepers, seat_count }
 import ./tree
@@ -215,9 +216,9 @@ fn ring_and_recall(chores: Chores) {
 }
 
 // Limiter's operations name these types, so they have to be listed. Callers have no use for them.
-pub type Charge = tree.Charge
+pub type Charge = ledger.Charge
 pub type Chores = sleepers.Chores
-pub type Loan = tree.Loan
+pub type Loan = ledger.Loan
 pub type Micros = bucket.Micros
 pub type Positive = bucket.Positive
 pub type Seat = sleepers.Seat

@@ -2,8 +2,8 @@
 // scheduler each hear of a loan separately, and a recall can come between the two.
 
 import ./bucket { Micros, Positive }
+import ./ledger { Charge, Loan }
 import ./plan { NodeId }
-import ./tree { Charge, Loan }
 
 // A thread is in a hurry if it goes to the scheduler twice within this many microseconds.
 const hurry = 20

@@ -1,7 +1,7 @@
 // The orders in which a desk and the tree can hear of a loan.
 
 import ./plan { Branch, NodeId, Plan, Uplink }
-import ./tree { Loan, Tree }
+import ./tree { Tree }
 
 const show: NodeId = 1
 

@@ -4,8 +4,9 @@
 
 import tasks { Notify }
 import ./bucket { Micros, Positive }
+import ./ledger { Charge, Loan }
 import ./plan { NodeId, Plan }
-import ./tree { Charge, Loan, Ticket, Tree }
+import ./tree { Ticket, Tree }
 
 // Each thread has one. With more threads than this, some share.
 pub type Seat = Int where 0 <= it < seat_count

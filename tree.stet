@@ -8,20 +8,13 @@
 
 part loans
 
-import ./attic { Attic, Shelf }
-import ./bucket { Bucket, Micros, Positive, last_micro }
+import ./bucket { Micros, Positive }
+import ./ledger { Charge, Ledger, Loan, loan_time }
+import ./meters { At, Meter }
 import ./offers { Offer, Offers, own_guarantee }
 import ./plan { NodeId, Plan, root }
 import ./ranking { Ranking }
 import ./shares { Share, Shares }
-
-// A node is put away once it has gone this many microseconds without a grant.
-const idle_time = 5000
-
-// That's paid for by grants, at one credit for each byte that's packed.
-const credit_per_grant = 32
-const credit_per_node = 256
-const most_credit = 8192
 
 // Names a request while it waits. `berth` is for the caller's use.
 pub data Ticket { serial: Int, berth: Size }
@@ -36,20 +29,9 @@ type Line {
   offers: Offers,
 }
 
-// A node's position in the tree's list, which isn't the same as its id in the plan.
-type At = Size
-
-// Most of a large network is idle at any time, so a node and its parts are made when they're first
-// needed. They're kept in lists because each thread that allocates holds on to memory of its own.
+// A node's parts are made when they're first needed, and kept in lists, as its meter is.
 type Node {
-  parent: u32?,
-  height: u32,
-  ceiling: Bucket,
-  guarantee: Bucket,
-  // Where its buckets' low points are, while it's idle. Otherwise it's in the tree's `recent`.
-  shelves: (Shelf, Shelf)?,
-  // The bytes of the open loans that pass through it, and how many loans could yet be recalled.
-  set_aside: Int = 0,
+  // How many loans through it could yet be recalled.
   loans: u32 = 0,
   // There's a line exactly when something is in it.
   line: Box<Line>? = none,
@@ -58,21 +40,10 @@ type Node {
   as_branch: u32? = none,
 }
 
-// What a grant took from the tree. It can't be copied, and a refund uses it up.
-pub unique type Charge {
-  pub readonly bytes: Positive,
-  show: At,
-  lender: Size,
-  serial: Int,
-  pub readonly is_lent: Bool = false,
-}
-
 pub type Tree {
-  plan: Frozen<Plan>,
-  // The root is first. Another node is here once it has been asked for something.
-  nodes: List<Node>,
-  // Where each node of the plan is, or 0 if it isn't there yet.
-  positions: List<u32>,
+  ledger: Ledger,
+  // There's one for each of the ledger's meters, in the same order.
+  nodes: List<Node> = [Node {}],
   child_shares: List<Share> = [],
   branch_shares: List<Shares> = [],
   // Lines that have emptied, and are kept for their memory.
@@ -83,34 +54,25 @@ pub type Tree {
   alarm_places: List<u32> = [0],
   // The offer that the root has passed.
   winner: Offer? = none,
-  // The nodes that haven't been put away, and when each was last looked at.
-  recent: Deque<(At, Micros)> = Deque(),
-  attic: Attic,
-  tidying_credit: Int = 0,
-  ledger: Ledger = Ledger {},
+  // For each seat, its loan if that could yet be recalled.
+  unrecalled: List<Loan?> = [],
+  to_recall: List<Loan> = [],
   root_height: Size,
-  pub readonly now: Micros = 0,
-  // Numbers the tickets, turns and charges.
+  // Numbers the tickets and turns.
   last_serial: Int = 0,
 }
 
 pub fn Tree.new(plan: Frozen<Plan>) -> Tree {
-  Tree {
-    plan,
-    nodes: [Node.new(plan, root, none)],
-    positions: List.filled(plan.size(), u32(0)),
-    alarms: Ranking.new(),
-    attic: Attic.new(),
-    root_height: plan.height(root),
-  }
+  Tree { ledger: Ledger.new(plan), alarms: Ranking.new(), root_height: plan.height(root) }
 }
+
+pub inline fn Tree.now(self) -> Micros { @ledger.meters.now }
 
 // Moves the time forward. Threads read the clock before they take the lock, so a reading may be
 // older than the last, and then the time stays as it is.
 pub fn Tree.advance(edit self, now: Micros) {
-  @close_expired(now)
-  @now = max(@now, now)
-  while @alarms.least() is some(alarm) and alarm.value <= @now { @refresh(alarm.id) }
+  @ledger.advance(now)
+  while @alarms.least() is some(alarm) and alarm.value <= @now() { @refresh(alarm.id) }
 }
 
 // Once `next_grant` has returned none, nothing can be granted before this time. It's none only if
@@ -131,10 +93,10 @@ pub fn Tree.grant_at_once(edit self, show_id: NodeId, bytes: Positive) -> Charge
   show = @locate(show_id)
   var at: At = show, lender = @root_height
   loop {
-    node = @nodes[at]
-    if node.line is not none or not node.has_room(bytes, @now) { return none }
-    if node.height < lender and node.guarantee.has(bytes, @now) { lender = node.height }
-    at = node.parent else return @charge(show, bytes, lender)
+    if @nodes[at].line is not none { return none }
+    meter = @meter(at)
+    if meter.height < lender and meter.guarantee.has(bytes, @now()) { lender = meter.height }
+    at = meter.parent else return @charge(show, bytes, lender)
   }
 }
 
@@ -153,10 +115,11 @@ pub fn Tree.next_grant(edit self) -> (Ticket, Charge)? {
   offer = try @winner
   request = @nodes[offer.show].busy_line().requests.pop_front()
     else panic("an offer is its show's first request")
-  charge = @charge(offer.show, offer.bytes, offer.lender)
+  charge = @charge(offer.show, request.bytes, offer.lender)
+    else panic("an offer only wins if every ceiling on its path has room")
   if offer.lender == own_guarantee {
     var at: At = offer.show
-    while @nodes[at].parent is some(parent) {
+    while @meter(at).parent is some(parent) {
       pace = @edit_share(at, parent, (edit share, edit shares) => {
         shares.grant(edit share, offer.bytes)
         shares.now()
@@ -189,102 +152,34 @@ pub fn Tree.withdraw(edit self, show_id: NodeId, ticket: Ticket) {
 
 // Gives the unused part of a grant back to the buckets that paid for it.
 pub fn Tree.refund(edit self, take charge: Charge, unused: Positive) {
-  require unused <= charge.bytes
+  (show, lender) = (@locate(charge.show), charge.lender)
+  returned = @ledger.refund(charge, unused)
+  if lender == own_guarantee { @give_place_back(show, returned) }
+  @refresh_if_waiting(show)
+}
 
-  // The show gets its place back only for bytes that every branch above it got back, or sending
-  // them again would be at its siblings' cost.
-  (serial, now) = (@ceiling_serial(charge), @now)
-  var at: At = charge.show, regained: Int = unused, is_anyone_waiting = false
-  loop {
-    edit node = @node_to_charge(at)
-    returned = node.ceiling.refund(unused, serial, now)
-    if node.pays_for(charge.lender) { _ = node.guarantee.refund(unused, charge.serial, now) }
-    if node.line is not none { is_anyone_waiting = true }
-    if at != charge.show {
-      refundable = if @nodes[at].as_branch is some(index) {
-        @branch_shares[index].refundable()
-      } else {
-        0
-      }
-
-      regained = min(regained, min(returned, refundable))
-    }
-
-    at = @nodes[at].parent else break
+// The show gets its place back only for bytes that every branch above it got back, or sending them
+// again would be at its siblings' cost.
+fn Tree.give_place_back(edit self, show: At, returned: Int) {
+  var at: At = show, regained = returned
+  while @meter(at).parent is some(parent) {
+    index = @nodes[parent].as_branch else return
+    regained = min(regained, @branch_shares[index].refundable())
+    at = parent
   }
 
-  if charge.lender == own_guarantee and regained > 0 {
-    at = charge.show
-    while @nodes[at].parent is some(parent) {
-      @edit_share(at, parent, (edit share, edit shares) => shares.refund(edit share, regained))
-      at = parent
-    }
-  }
-
-  if is_anyone_waiting { @refresh(charge.show) }
-}
-
-fn Tree.charge(edit self, show: At, bytes: Positive, lender: Size) -> Charge {
-  (serial, now) = (@next_serial(), @now)
-  var crowded: At? = none, at: At = show
-  loop {
-    edit node = @node_to_charge(at)
-    node.ceiling.spend(bytes, serial, now)
-    if node.pays_for(lender) { node.guarantee.spend(bytes, serial, now) }
-    if node.loans > 0 and node.ceiling.is_crowded() { crowded = at }
-    at = node.parent else break
-  }
-
-  // Much later, the bucket could no longer take back what an expired loan didn't use.
-  if crowded is some(highest) { @recall(highest) }
-  @tidy()
-  Charge { bytes, show, lender, serial }
-}
-
-// Every grant and refund has to reach a node's buckets through this.
-inline fn Tree.node_to_charge(edit self, at: At) -> edit Node {
-  if @nodes[at].shelves is not none { @bring_back(at) }
-  @nodes[at]
-}
-
-fn Tree.bring_back(edit self, at: At) {
-  edit node = @nodes[at]
-  (for_ceiling, for_guarantee) = node.shelves.take() else return
-  @attic.bring_back(edit node.guarantee, for_guarantee)
-  @attic.bring_back(edit node.ceiling, for_ceiling)
-  @recent.push_back((at, @now))
-}
-
-// Puts idle nodes away. The credit limits the time that this takes, even if each is brought back at
-// once.
-inline fn Tree.tidy(edit self) {
-  @tidying_credit = min(@tidying_credit + credit_per_grant, most_credit)
-  while @tidying_credit > 0 and @recent.first() is some((_, since)) and @now - since >= idle_time {
-    @tidy_oldest()
+  if regained <= 0 { return }
+  at = show
+  while @meter(at).parent is some(parent) {
+    @edit_share(at, parent, (edit share, edit shares) => shares.refund(edit share, regained))
+    at = parent
   }
 }
 
-fn Tree.tidy_oldest(edit self) {
-  (at, _) = @recent.pop_front() else return
-  edit node = @nodes[at]
-  @tidying_credit -= credit_per_node
-  if @now - node.ceiling.updated < idle_time or node.set_aside > 0 {
-    @recent.push_back((at, @now))
-    return
-  }
-
-  for_ceiling = @attic.put_away(edit node.ceiling, @now)
-  for_guarantee = @attic.put_away(edit node.guarantee, @now)
-  node.shelves = (for_ceiling, for_guarantee)
-  @tidying_credit -= for_ceiling.size + for_guarantee.size
-}
-
-// Nodes below the lender keep their guarantees. Those above it pay even if that overdraws them,
-// since what their children were promised comes out of their own share.
-inline fn Node.pays_for(self, lender: Size) -> Bool { @height >= lender and @parent is not none }
-
-inline fn Node.has_room(self, bytes: Positive, now: Micros) -> Bool {
-  @ceiling.has(bytes + @set_aside, now)
+inline fn Tree.charge(edit self, show: At, bytes: Positive, lender: Size) -> Charge? {
+  charge = try @ledger.grant(@meter(show).id, bytes, lender)
+  @recall_if_crowded(show)
+  charge
 }
 
 // Offers a show's first request, behind the others that are already on offer.
@@ -296,13 +191,19 @@ fn Tree.start_turn(edit self, show: At) {
   @refresh(show)
 }
 
+fn Tree.refresh_if_waiting(edit self, show: At) {
+  var at: At = show
+  while @nodes[at].line is none { at = @meter(at).parent else return }
+  @refresh(show)
+}
+
 // Works out again what this node and each one above it offers.
 fn Tree.refresh(edit self, from: At) {
   var at: At = from
   loop {
     node = @nodes[at]
-    parent = node.parent
-    (offer, due) = node.decide(node.best_offer(at, @root_height), @now)
+    parent = @meter(at).parent
+    (offer, due) = decide(@meter(at), node.best_offer(at, @root_height), @now())
     if offer is none and due is not none and node.loans > 0 { @recall(at) }
     if due is some(time) {
       @alarms.set(at, time, edit @alarm_places)
@@ -349,58 +250,30 @@ inline fn Node.best_offer(self, at: At, root_height: Size) -> Offer? {
 }
 
 // Returns what the node passes up, and when time alone will change that.
-inline fn Node.decide(self, offer: Offer?, now: Micros) -> (Offer?, Int?) {
+inline fn decide(meter: Meter, offer: Offer?, now: Micros) -> (Offer?, Int?) {
   best = offer else return (none, none)
-  if not @has_room(best.bytes, now) {
+  if not meter.has_room(best.bytes, now) {
     // Its turn isn't known until the loans have closed, which their recall usually does at once.
-    return (none, if @set_aside > 0 { now + loan_time } else { @ceiling.ready_at(best.bytes) })
+    due = if meter.set_aside > 0 { now + loan_time } else { meter.ceiling.ready_at(best.bytes) }
+    return (none, due)
   }
 
-  if best.lender <= @height { return (best, none) }
-  if @guarantee.has(best.bytes, now) { return (Offer { ..best, lender: @height }, none) }
-  (best, @guarantee.ready_at(best.bytes))
+  if best.lender <= meter.height { return (best, none) }
+  if meter.guarantee.has(best.bytes, now) { return (Offer { ..best, lender: meter.height }, none) }
+  (best, meter.guarantee.ready_at(best.bytes))
 }
+
+inline fn Tree.meter(self, at: At) -> read Meter { @ledger.meters.nodes[at] }
 
 inline fn Tree.locate(edit self, show: NodeId) -> At {
-  if @positions[show] == 0 { @add_path(show) }
-  @positions[show]
-}
-
-// Adds a show, and each node above it that's missing.
-fn Tree.add_path(edit self, show: NodeId) {
-  var id = show
-  while @plan.parent(id) is some(parent) and @positions[id] == 0 {
-    @positions[id] = u32(@nodes.size)
-    is_next = parent != root and @positions[parent] == 0
-    @nodes.push(
-      Node.new(@plan, id, if is_next { u32(@nodes.size + 1) } else { @positions[parent] })
-    )
+  at = @ledger.locate(show)
+  while @nodes.size < @ledger.meters.nodes.size {
+    @nodes.push(Node {})
     @offer_places.push(0)
     @alarm_places.push(0)
-    id = parent
   }
-}
 
-fn Node.new(plan: Frozen<Plan>, id: NodeId, parent: u32?) -> Node {
-  limits = plan.limits_of(id)
-  Node {
-    parent,
-    height: u32(plan.height(id)),
-    ceiling: Bucket.new(limits.ceiling, limits.burst),
-    guarantee: Bucket.new(limits.guarantee, limits.burst),
-    shelves: (Shelf.empty(), Shelf.empty()),
-  }
-}
-
-// Calls `change` with each node from a show up to the root, and the time.
-inline fn Tree.edit_path(edit self, show: At, change: fn(edit Node, Micros)) {
-  var at: At = show
-  loop {
-    now = @now
-    edit node = @node_to_charge(at)
-    change(edit node, now)
-    at = node.parent else return
-  }
+  at
 }
 
 inline fn Node.busy_line(self) -> edit Line {
@@ -427,13 +300,13 @@ inline fn Tree.edit_share<R: Plain>(
 ) -> R {
   as_child = @nodes[child].as_child else {
     @nodes[child].as_child = u32(@child_shares.size)
-    @child_shares.push(Share.new(@nodes[child].guarantee.rate))
+    @child_shares.push(Share.new(@meter(child).guarantee.rate))
     u32(@child_shares.size - 1)
   }
 
   as_branch = @nodes[parent].as_branch else {
     @nodes[parent].as_branch = u32(@branch_shares.size)
-    @branch_shares.push(Shares.new(@nodes[parent].guarantee.rate))
+    @branch_shares.push(Shares.new(@meter(parent).guarantee.rate))
     u32(@branch_shares.size - 1)
   }
 

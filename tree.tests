@@ -1,3 +1,4 @@
+import ./meters { idle_time }
 import ./plan { Branch, Uplink }
 
 const second = 1_000_000
@@ -24,16 +25,15 @@ fn Busy.add_senders(edit self, path: Str, count: Int, bytes: Positive) {
 
 // Runs for some seconds, or until `awaited` is granted, and returns the time.
 fn Busy.run(edit self, seconds: Int, awaited: Ticket? = none) -> Int {
-  end = @tree.now + seconds * second
+  end = @tree.now() + seconds * second
   loop {
     while @tree.next_grant() is some((ticket, charge)) {
-      if ticket == awaited { return @tree.now }
-      show = @tree.positions.find(u32(charge.show)) else panic("no such show")
-      @sent.get_or_insert(show, 0) += charge.bytes
-      _ = @tree.enqueue(show, charge.bytes)
+      if ticket == awaited { return @tree.now() }
+      @sent.get_or_insert(charge.show, 0) += charge.bytes
+      _ = @tree.enqueue(charge.show, charge.bytes)
     }
 
-    if @tree.now == end { return end }
+    if @tree.now() == end { return end }
     @tree.advance(min(@tree.next_due() else end, end))
   }
 }
@@ -198,9 +198,9 @@ test "an idle show is put away while others send, and its old grant still comes 
   busy.tree.advance(idle_time)
   _ = busy.tree.grant_at_once(busy.id("other"), 1)
   at = busy.tree.locate(idle)
-  expect busy.tree.nodes[at].shelves is not none and busy.tree.nodes[0].shelves is none
+  expect busy.tree.meter(at).shelves is not none and busy.tree.meter(0).shelves is none
   busy.tree.refund(charge, 20)
-  expect busy.tree.nodes[at].ceiling.room(idle_time) == 60
+  expect busy.tree.meter(at).ceiling.room(idle_time) == 60
 }
 
 test "a show that has been put away doesn't get back a grant that has since refilled" {
@@ -212,7 +212,7 @@ test "a show that has been put away doesn't get back a grant that has since refi
   busy.tree.advance(second + idle_time)
   for _ in 0..20 { _ = busy.tree.grant_at_once(busy.id("other"), 1) }
   at = busy.tree.locate(idle)
-  expect busy.tree.nodes[at].shelves is not none
+  expect busy.tree.meter(at).shelves is not none
   busy.tree.refund(charge, 20)
-  expect busy.tree.nodes[at].ceiling.room(second + idle_time) == 50
+  expect busy.tree.meter(at).ceiling.room(second + idle_time) == 50
 }

@@ -1,8 +1,9 @@
 // Compares a tree that lends with a plain one that's asked for every grant.
 
 import random { Rng }
+import ../ledger { Charge, Loan, loan_time }
 import ../plan { Branch, NodeId, Plan, Uplink }
-import ../tree { Charge, Loan, Tree, loan_time }
+import ../tree { Tree }
 
 fn branch(edit rng: Rng, name: Str, guarantee: Int, take children: List<Branch> = []) -> Branch {
   ceiling = guarantee * [1, 3, 30][rng.below(3)]
@@ -82,7 +83,7 @@ fn turn_in(take tree: Tree, show: NodeId, bytes: Int) -> Int {
     tree.advance(tree.next_due() else panic("a request is waiting, and no alarm is set"))
   }
 
-  tree.now
+  tree.now()
 }
 
 fn Pair.refund(edit self, edit rng: Rng) {

@@ -82,8 +82,8 @@ fn Run.ask(edit self, id: NodeId) {
 }
 
 fn Run.go_on(edit self, time: Int, timer_delay: Int) {
-  end = @tree.now + time
-  while @tree.now < end {
+  end = @tree.now() + time
+  while @tree.now() < end {
     while @tree.next_grant() is some((ticket, charge)) {
       id = @askers.swap_remove(ticket) else panic("an unknown ticket was granted")
       if @own.has(id) { @behind = max(@behind - charge.bytes * second, 0) }
@@ -91,7 +91,7 @@ fn Run.go_on(edit self, time: Int, timer_delay: Int) {
     }
 
     next = min((@tree.next_due() else end) + @rng.below(timer_delay + 1), end)
-    @behind += @guarantee * (next - @tree.now)
+    @behind += @guarantee * (next - @tree.now())
     @worst = max(@worst, @behind)
     @tree.advance(next)
   }

@@ -1,8 +1,9 @@
 // Runs random requests, withdrawals and refunds through random trees, a microsecond at a time.
 
 import random { Rng }
+import ../ledger { Charge }
 import ../plan { Branch, Plan, Uplink }
-import ../tree { Charge, Ticket, Tree }
+import ../tree { Ticket, Tree }
 import ./model { Limits, Model, Sent, Share }
 
 // Up to three children, as deep as `depth`, whose guarantees often add up to all of `rate`.
@@ -187,7 +188,7 @@ fn saturate(edit tree: Tree, sizes: Map<Size, Int>, end: Int) -> Map<Size, List<
   loop {
     while tree.next_grant() is some((ticket, _)) {
       show = shows.swap_remove(ticket) else panic("an unknown ticket was granted")
-      times[show].push(tree.now)
+      times[show].push(tree.now())
       shows[tree.enqueue(show, sizes[show])] = show
     }
 

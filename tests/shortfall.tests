@@ -3,8 +3,9 @@
 // the README allows, and measures every stretch of time.
 
 import random { Rng }
+import ../ledger { Charge, Loan, loan_time }
 import ../plan { NodeId, Plan }
-import ../tree { Charge, Loan, Ticket, Tree, loan_time }
+import ../tree { Ticket, Tree }
 import ./sketches { Sketch, random_network, second }
 
 type Show {
@@ -46,7 +47,7 @@ fn Run.begin_phase(edit self, phase: Int) {
   draw = @rng.below(8)
   for at in 0..@shows.size {
     edit show = @shows[at]
-    if not show.is_on { show.measured = @tree.now }
+    if not show.is_on { show.measured = @tree.now() }
     show.is_on = if show.sketch.habit is :busy {
       phase >= show.cue
     } else {
@@ -74,7 +75,10 @@ fn Run.borrow(edit self) {
   @repay(at)
   edit show = @shows[at]
   var loan = @tree.lend(at, show.id, 1 + @rng.below(show.sketch.largest)) else return
-  for _ in 0..[0, 3, 512][@rng.below(3)] { _ = loan.draw(show.id, show.sketch.largest, @tree.now) }
+  for _ in 0..[0, 3, 512][@rng.below(3)] {
+    _ = loan.draw(show.id, show.sketch.largest, @tree.now())
+  }
+
   show.loan = loan
   @loans += 1
 }
@@ -96,7 +100,7 @@ fn Run.grant_all(edit self) {
     at = @askers.swap_remove(ticket) else panic("an unknown ticket was granted")
     edit show = @shows[at]
     expect show.tickets.pop_front() == ticket
-    show.measure(@tree.now)
+    show.measure(@tree.now())
 
     // What's refunded at once doesn't count as sent.
     is_refunding = show.sketch.habit is :refunding
@@ -139,8 +143,8 @@ fn check_random_network(seed: u32, lends: Bool) -> Int {
   var run = Run { rng, tree: Tree.new(plan), shows }
   for phase in 0..30 {
     run.begin_phase(phase)
-    end = run.tree.now + run.rng.below([500, 5000, 20_000][run.rng.below(3)])
-    while run.tree.now < end {
+    end = run.tree.now() + run.rng.below([500, 5000, 20_000][run.rng.below(3)])
+    while run.tree.now() < end {
       run.grant_all()
       if lends {
         run.borrow()
@@ -151,7 +155,7 @@ fn check_random_network(seed: u32, lends: Bool) -> Int {
     }
   }
 
-  for edit show in run.shows { show.measure(run.tree.now) }
+  for edit show in run.shows { show.measure(run.tree.now()) }
   run.loans
 }
 
