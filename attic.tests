@@ -1,5 +1,8 @@
 import random
 
+// Only proofs look at a shelf's owner.
+fn anyone() -> Owner { proof_only(0) }
+
 // A bucket that's sometimes put away, and one that never is.
 type Twins { plain: Bucket, stored: Bucket, shelf: Shelf? = none, sizes: List<Int> = [] }
 
@@ -16,7 +19,7 @@ test "putting buckets away changes no answer" (seed: u32) {
   for _ in 0..200 {
     now += rng.below(3) * rng.below(if rng.below(60) == 0 { 100_000_000 } else { 50_000 })
     edit twins = all[rng.below(all.size)]
-    if twins.shelf.take() is some(shelf) { attic.bring_back(edit twins.stored, shelf) }
+    if twins.shelf.take() is some(shelf) { attic.bring_back(edit twins.stored, shelf, anyone()) }
     pick = rng.below(3 * twins.sizes.size + 1)
     if edit twins.sizes.get(pick) is some(size) and size > 0 {
       bytes = 1 + rng.below(size)
@@ -32,12 +35,14 @@ test "putting buckets away changes no answer" (seed: u32) {
 
     expect twins.stored.debt == twins.plain.debt
     edit other = all[rng.below(all.size)]
-    if other.shelf is none { other.shelf = attic.put_away(edit other.stored, now) }
+    if other.shelf is none {
+      other.shelf = attic.put_away(edit other.stored, now, anyone())
+    }
   }
 
   // No block is lost.
   for edit twins in all {
-    if twins.shelf is some(shelf) { attic.bring_back(edit twins.stored, shelf) }
+    if twins.shelf is some(shelf) { attic.bring_back(edit twins.stored, shelf, anyone()) }
   }
 
   expect attic.free_count == attic.blocks.size
@@ -46,10 +51,10 @@ test "putting buckets away changes no answer" (seed: u32) {
 test "a steady sender's low points take a few bytes each, and none once its bucket has refilled" {
   var bucket = Bucket.new(50_000, 5_000_000), attic = Attic.new()
   for n in 0..250 { bucket.spend(16_000, 40 * n, 100 * n + n % 7) }
-  shelf = attic.put_away(edit bucket, 30_000)
+  shelf = attic.put_away(edit bucket, 30_000, anyone())
   expect 0 < shelf.size <= 5 * 250
-  attic.bring_back(edit bucket, shelf)
-  expect attic.put_away(edit bucket, 100_000_000).size == 0
+  attic.bring_back(edit bucket, shelf, anyone())
+  expect attic.put_away(edit bucket, 100_000_000, anyone()).size == 0
 }
 
 test "the most low points, with the longest numbers, fit on a shelf" {
@@ -58,8 +63,8 @@ test "the most low points, with the longest numbers, fit on a shelf" {
     bucket.spend(if n % 2 == 0 { 1 } else { 1 << 34 }, n << 52, 0)
   }
 
-  shelf = attic.put_away(edit bucket, 0)
+  shelf = attic.put_away(edit bucket, 0, anyone())
   expect shelf.size > 15_000
-  attic.bring_back(edit bucket, shelf)
+  attic.bring_back(edit bucket, shelf, anyone())
   expect bucket.refund(1 << 34, 1 << 52, 0) == 1 << 34
 }

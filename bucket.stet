@@ -33,13 +33,11 @@ pub type Bucket {
   pub readonly debt: Tokens = 0,
   pub readonly updated: Micros = 0,
   lows: List<Low> = [],
+  // The low points that `pack` has taken out.
+  packed: ProofOnly<List<Low>> = proof_only([]),
 }
-  // A low point replaces the earlier ones that were higher, so neither field falls along the list.
-  claim every j in 0..@lows.size {
-    every i in 0..j {
-      @lows[i].serial <= @lows[j].serial and @lows[i].debt <= @lows[j].debt
-    }
-  }
+  claim is_rising(@lows) and is_rising(@packed)
+  claim @packed.is_empty() or (@lows.is_empty() and is_packable(@packed))
 
 // Returns a full bucket, which holds `burst` bytes and gains `rate` bytes a second.
 pub fn Bucket.new(rate: Positive, burst: Positive) -> Bucket { Bucket { rate, burst } }
@@ -79,6 +77,8 @@ pub fn Bucket.ready_at(self, bytes: Positive) -> Int {
 pub fn Bucket.spend(edit self, bytes: Positive, serial: Int, now: Micros) {
   require now >= @updated
   require if @lows.last() is some(last) { last.serial <= serial }
+  proved require not @is_packed()
+  claim not @is_packed()
   claim @rate == old @rate and @burst == old @burst and @updated == now
   claim @debt == (old self).debt_at(now) + bytes * tokens_per_byte
   claim every since: Int {
@@ -107,6 +107,8 @@ pub fn Bucket.spend(edit self, bytes: Positive, serial: Int, now: Micros) {
 // the whole bytes that it got back.
 pub fn Bucket.refund(edit self, bytes: Positive, serial: Int, now: Micros) -> Int {
   require now >= @updated
+  proved require not @is_packed()
+  claim not @is_packed()
   claim @rate == old @rate and @burst == old @burst and @updated == now
   claim @debt <= (old self).debt_at(now)
   claim every since: Int, amount: i128 {
@@ -140,6 +142,10 @@ pub fn Bucket.refund(edit self, bytes: Positive, serial: Int, now: Micros) -> In
 // are.
 pub fn Bucket.pack(edit self, now: Micros, edit bytes: List<u8>) -> List<Low>? {
   require now >= @updated
+  proved require not @is_packed()
+  claim bytes == old bytes + @packing()
+  claim @is_level_with(old self)
+  claim @history() == (old self).history() or @debt_at(now) == 0
 
   last = try @lows.last()
 
@@ -149,11 +155,18 @@ pub fn Bucket.pack(edit self, now: Micros, edit bytes: List<u8>) -> List<Low>? {
 
     // A steady sender's debt rises by about the same step each time.
     var previous = Low { serial: 0, debt: 0 }, step = 0
-    for low in @lows {
+    for at, low in @lows {
+      invariant previous.serial == serial_at(@lows, at - 1)
+        and previous.debt == debt_of(@lows, at - 1)
+      invariant step == debt_of(@lows, at - 1) - debt_of(@lows, at - 2)
+      invariant bytes + packing_from(@lows, at) == old bytes + packing_from(@lows, 0)
+
       leb128.put(edit bytes, u64(low.serial - previous.serial))
       leb128.put_zigzag(edit bytes, Int(low.debt - previous.debt) - step)
       (previous, step) = (low, Int(low.debt - previous.debt))
     }
+
+    @packed = proof_only(@lows)
   }
 
   replace(edit @lows, [])
@@ -161,18 +174,29 @@ pub fn Bucket.pack(edit self, now: Micros, edit bytes: List<u8>) -> List<Low>? {
 
 // Undoes `pack`. `spare` is only for its memory.
 pub fn Bucket.unpack(edit self, bytes: [u8], take spare: List<Low>) {
+  proved require bytes == @packing()
+  claim not @is_packed() and @is_level_with(old self) and @history() == (old self).history()
+
   if not @lows.is_empty() { return }
   spare.clear()
-  @lows = spare
   var at = 0, step: Tokens = 0
   while leb128.read(bytes, edit at) is some(gap) {
+    invariant 0 <= at <= bytes.size
+      and spare.size <= @packed.size
+      and spare == @packed[..spare.size]
+    invariant step == debt_of(@packed, spare.size - 1) - debt_of(@packed, spare.size - 2)
+    invariant bytes[at..] == packing_from(@packed, spare.size)
+
     step += leb128.from_zigzag(leb128.read(bytes, edit at) else panic("a low has two numbers"))
-    previous = @lows.last() else Low { serial: 0, debt: 0 }
-    @lows.push(Low { serial: previous.serial + Int(gap), debt: previous.debt + step })
+    previous = spare.last() else Low { serial: 0, debt: 0 }
+    spare.push(Low { serial: previous.serial + Int(gap), debt: previous.debt + step })
   }
+
+  @lows = spare
+  @packed = proof_only([])
 }
 
-fn Bucket.debt_at(self, now: Micros) -> Tokens {
+pub fn Bucket.debt_at(self, now: Micros) -> Tokens {
   require now >= @updated
 
   if now == @updated { return @debt }
@@ -185,5 +209,62 @@ fn tokens(bytes: Positive) -> Tokens { i128(bytes) * tokens_per_byte }
 // Whether at least `amount` of the debt is from grants whose serials are `since` or later. No
 // refund of an earlier grant can take that part away.
 pub spec fn Bucket.owes(self, since: Int, amount: Int) -> Bool {
-  amount <= 0 or any low in @lows { low.serial >= since and @debt - low.debt >= amount }
+  amount <= 0 or has_low(@lows, since, @debt - amount) or has_low(@packed, since, @debt - amount)
+}
+
+pub spec fn Bucket.is_packed(self) -> Bool { not @packed.is_empty() }
+
+// Its low points, whether or not they're packed.
+pub spec fn Bucket.history(self) -> [Low] {
+  if @is_packed() { @packed } else { @lows }
+}
+
+// Whether the two have room for the same bytes at every time.
+pub spec fn Bucket.is_level_with(self, other: Bucket) -> Bool {
+  @rate == other.rate
+    and @burst == other.burst
+    and @debt == other.debt
+    and @updated == other.updated
+}
+
+// What `pack` wrote.
+pub spec fn Bucket.packing(self) -> [u8] { packing_from(@packed, 0) }
+
+// A low point replaces the earlier ones that were higher, so neither field falls along the list.
+spec fn is_rising(lows: [Low]) -> Bool {
+  every j in 0..lows.size {
+    every i in 0..j {
+      lows[i].serial <= lows[j].serial and lows[i].debt <= lows[j].debt
+    }
+  }
+}
+
+spec fn has_low(lows: [Low], since: Int, most: Int) -> Bool {
+  any low in lows { low.serial >= since and low.debt <= most }
+}
+
+spec fn is_packable(lows: [Low]) -> Bool {
+  every low in lows { low.serial >= 0 and low.debt <= Int.max_value() }
+}
+
+spec fn serial_at(lows: [Low], at: Int) -> Int { lows.get(at)?.serial else 0 }
+
+spec fn debt_of(lows: [Low], at: Int) -> Int { lows.get(at)?.debt else 0 }
+
+spec fn gap_at(lows: [Low], at: Int) -> u64 {
+  u64.of(serial_at(lows, at) - serial_at(lows, at - 1)) else 0
+}
+
+spec fn bend_at(lows: [Low], at: Int) -> u64 {
+  bend = debt_of(lows, at) - 2 * debt_of(lows, at - 1) + debt_of(lows, at - 2)
+  if Int.min_value() <= bend <= Int.max_value() { leb128.zigzag(bend) } else { 0 }
+}
+
+spec fn packing_from(lows: [Low], at: Int) -> [u8] {
+  decreases lows.size - at
+
+  if at >= lows.size { return [] }
+  leb128.encoding(gap_at(lows, at))
+    + leb128.encoding(bend_at(lows, at))
+    + packing_from(lows, at + 1)
 }

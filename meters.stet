@@ -50,6 +50,7 @@ pub type Meters {
   tidying_credit: Int = 0,
   pub readonly now: Micros = 0,
 }
+  claim every at, node in @nodes { node.is_kept_in(@attic, at) }
 
 pub fn Meters.new(plan: Frozen<Plan>) -> Meters {
   Meters {
@@ -168,24 +169,35 @@ inline fn Meters.refund_node(edit self, at: At, credit: Credit) -> Int {
 }
 
 fn Meters.bring_back(edit self, at: At) {
+  claim @nodes[at].shelves is none
+
   edit node = @nodes[at]
   (for_ceiling, for_guarantee) = node.shelves.take() else return
-  @attic.bring_back(edit node.guarantee, for_guarantee)
-  @attic.bring_back(edit node.ceiling, for_ceiling)
+  @attic.bring_back(edit node.guarantee, for_guarantee, proof_only(2 * at + 1))
+  @attic.bring_back(edit node.ceiling, for_ceiling, proof_only(2 * at))
   @recent.push_back((at, @now))
 }
 
 fn Meters.tidy_oldest(edit self) {
   (at, _) = @recent.pop_front() else return
   edit node = @nodes[at]
+  if node.shelves is not none { panic("a recent node hasn't been put away") }
   @tidying_credit -= credit_per_node
   if @now - node.ceiling.updated < idle_time or node.set_aside > 0 {
     @recent.push_back((at, @now))
     return
   }
 
-  for_ceiling = @attic.put_away(edit node.ceiling, @now)
-  for_guarantee = @attic.put_away(edit node.guarantee, @now)
+  for_ceiling = @attic.put_away(edit node.ceiling, @now, proof_only(2 * at))
+  for_guarantee = @attic.put_away(edit node.guarantee, @now, proof_only(2 * at + 1))
   node.shelves = (for_ceiling, for_guarantee)
   @tidying_credit -= for_ceiling.size + for_guarantee.size
+}
+
+// Whether the attic has just what was packed of the node at this position.
+spec fn Meter.is_kept_in(self, attic: Attic, at: Int) -> Bool {
+  (for_ceiling, for_guarantee) =
+    @shelves else return not @ceiling.is_packed() and not @guarantee.is_packed()
+  attic.holds(2 * at, for_ceiling, @ceiling.packing())
+    and attic.holds(2 * at + 1, for_guarantee, @guarantee.packing())
 }

@@ -15,10 +15,12 @@ pub fn net_bytes(
   actions: [(Micros, Action)],
 ) -> Int {
   require start >= bucket.updated
+  proved require not bucket.is_packed()
   claim result <= bucket.burst + bucket.rate * max(bucket.updated - start, 0) / 1_000_000
 
   var net = 0
   for at, (time, action) in actions {
+    invariant not bucket.is_packed()
     invariant bucket.updated >= start or net == 0
     invariant bucket.owes(
       first,
