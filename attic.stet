@@ -41,7 +41,7 @@ pub fn Attic.put_away(edit self, edit bucket: Bucket, now: Micros, owner: Owner)
   proved require not bucket.is_packed() and owner >= 0
   claim @holds(owner, result, bucket.packing())
   claim bucket.is_level_with(old bucket)
-  claim bucket.history() == (old bucket).history() or bucket.debt_at(now) == 0
+  claim bucket.history() == (old bucket).history() or bucket.debt_by(now) == 0
   claim @keeps_others(old self, owner)
 
   var bytes = replace(edit @scratch, [])
@@ -117,6 +117,8 @@ pub fn Attic.bring_back(edit self, edit bucket: Bucket, shelf: Shelf, owner: Own
   bucket.unpack(bytes, @spares.pop() else [])
   @scratch = bytes
 }
+
+pub spec fn Shelf.is_empty(self) -> Bool { @size == 0 and @route.is_empty() }
 
 // Whether a shelf has these bytes.
 pub spec fn Attic.holds(self, owner: Int, shelf: Shelf, bytes: [u8]) -> Bool {

@@ -44,6 +44,7 @@ pub fn Bucket.new(rate: Positive, burst: Positive) -> Bucket { Bucket { rate, bu
 
 pub fn Bucket.has(self, bytes: Positive, now: Micros) -> Bool {
   require now >= @updated
+  claim result == (@debt_by(now) + bytes * tokens_per_byte <= @burst * tokens_per_byte)
 
   most_debt = i128(@burst - bytes) * tokens_per_byte
   @debt <= most_debt or @debt_at(now) <= most_debt
@@ -91,6 +92,17 @@ pub fn Bucket.spend(edit self, bytes: Positive, serial: Int, now: Micros) {
     }
   }
 
+  claim every since: Int {
+    if since <= serial {
+      @owed(since, now) >= (old self).owed(since, now) + bytes * tokens_per_byte
+    }
+  } by {
+    spec was = (old self).owed(since, old @updated)
+    owes_what_is_owed(old self, since, was)
+    owes_what_is_owed(self, since, bytes * tokens_per_byte)
+    owes_what_is_owed(self, since, was - @rate * (now - old @updated) + bytes * tokens_per_byte)
+  }
+
   debt = @debt_at(now)
   while @lows.last() is some(low) and low.debt >= debt { _ = @lows.pop() }
   if @lows.size == max_lows {
@@ -110,7 +122,7 @@ pub fn Bucket.refund(edit self, bytes: Positive, serial: Int, now: Micros) -> In
   proved require not @is_packed()
   claim not @is_packed()
   claim @rate == old @rate and @burst == old @burst and @updated == now
-  claim @debt <= (old self).debt_at(now)
+  claim (old self).debt_at(now) - bytes * tokens_per_byte <= @debt <= (old self).debt_at(now)
   claim every since: Int, amount: i128 {
     if (old self).owes(since, amount) {
       @owes(
@@ -120,6 +132,16 @@ pub fn Bucket.refund(edit self, bytes: Positive, serial: Int, now: Micros) -> In
           - if serial >= since { bytes * tokens_per_byte } else { 0 },
       )
     }
+  }
+
+  claim every since: Int {
+    @owed(since, now)
+      >= (old self).owed(since, now) - if serial >= since { bytes * tokens_per_byte } else { 0 }
+  } by {
+    spec was = (old self).owed(since, old @updated)
+    spec returned = if serial >= since { bytes * tokens_per_byte } else { 0 }
+    owes_what_is_owed(old self, since, was)
+    owes_what_is_owed(self, since, was - @rate * (now - old @updated) - returned)
   }
 
   debt = @debt_at(now)
@@ -145,7 +167,7 @@ pub fn Bucket.pack(edit self, now: Micros, edit bytes: List<u8>) -> List<Low>? {
   proved require not @is_packed()
   claim bytes == old bytes + @packing()
   claim @is_level_with(old self)
-  claim @history() == (old self).history() or @debt_at(now) == 0
+  claim @history() == (old self).history() or @debt_by(now) == 0
 
   last = try @lows.last()
 
@@ -196,8 +218,9 @@ pub fn Bucket.unpack(edit self, bytes: [u8], take spare: List<Low>) {
   @packed = proof_only([])
 }
 
-pub fn Bucket.debt_at(self, now: Micros) -> Tokens {
+fn Bucket.debt_at(self, now: Micros) -> Tokens {
   require now >= @updated
+  claim result == @debt_by(now)
 
   if now == @updated { return @debt }
   gained = i128(@rate) * i128(now - @updated)
@@ -211,6 +234,16 @@ fn tokens(bytes: Positive) -> Tokens { i128(bytes) * tokens_per_byte }
 pub spec fn Bucket.owes(self, since: Int, amount: Int) -> Bool {
   amount <= 0 or has_low(@lows, since, @debt - amount) or has_low(@packed, since, @debt - amount)
 }
+
+// Its debt at any time from its last update on.
+pub spec fn Bucket.debt_by(self, now: Micros) -> Int { max(@debt - @rate * (now - @updated), 0) }
+
+// How much of its debt at `now` is from grants whose serials are `since` or later.
+pub spec fn Bucket.owed(self, since: Int, now: Micros) -> Int {
+  max(@debt - lowest_since(@history(), since, @debt) - @rate * (now - @updated), 0)
+}
+
+pub spec fn Bucket.is_new(self) -> Bool { @debt == 0 and @updated == 0 and @history().is_empty() }
 
 pub spec fn Bucket.is_packed(self) -> Bool { not @packed.is_empty() }
 
@@ -243,6 +276,17 @@ spec fn has_low(lows: [Low], since: Int, most: Int) -> Bool {
   any low in lows { low.serial >= since and low.debt <= most }
 }
 
+// The lowest point from `since` on, or `debt` if that's lower.
+spec fn lowest_since(lows: [Low], since: Int, debt: Tokens) -> Tokens {
+  claim result <= debt
+  claim every low in lows { low.serial < since or result <= low.debt }
+  claim result == debt or any low in lows { low.serial >= since and low.debt == result }
+
+  last = lows.last() else return debt
+  earlier = lowest_since(lows[..lows.size - 1], since, debt)
+  if last.serial >= since { min(last.debt, earlier) } else { earlier }
+}
+
 spec fn is_packable(lows: [Low]) -> Bool {
   every low in lows { low.serial >= 0 and low.debt <= Int.max_value() }
 }
@@ -267,4 +311,8 @@ spec fn packing_from(lows: [Low], at: Int) -> [u8] {
   leb128.encoding(gap_at(lows, at))
     + leb128.encoding(bend_at(lows, at))
     + packing_from(lows, at + 1)
+}
+
+proof fn owes_what_is_owed(bucket: Bucket, since: Int, amount: Int) {
+  claim bucket.owes(since, amount) == (amount <= bucket.owed(since, bucket.updated))
 }

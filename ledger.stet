@@ -5,8 +5,8 @@
 // expires. So they count its bytes late, by at most `loan_time`, and never early. The guarantees
 // pay for it at once, as they would for one large grant.
 
-import ./bucket { Micros, Positive, last_micro }
-import ./meters { At, Bill, Credit, Meters }
+import ./bucket { Micros, Positive, last_micro, tokens_per_byte }
+import ./meters { At, Bill, Credit, Meters, within_burst }
 import ./plan { NodeId, Plan }
 
 // In microseconds.
@@ -25,6 +25,8 @@ pub unique type Charge {
   pub readonly is_lent: Bool = false,
 }
 
+type Bytes = Int where it >= 0
+
 // The borrower draws on one copy of this, and the ledger keeps another as it was made. A loan can
 // be handed in any number of times, and is only repaid once.
 pub type Loan {
@@ -33,7 +35,7 @@ pub type Loan {
   lender: Size,
   pub readonly serial: Int,
   bytes: Positive,
-  left: Int,
+  left: Bytes,
   expires: Micros,
   pub readonly last_used: Micros,
 }
@@ -62,6 +64,13 @@ type Lent { loan: Loan, closing: Int? = none }
 
 data Closing { loan: Int, serial: Int }
 
+// A line in the history that proofs keep. A grant has one, and so does a loan once it closes.
+// What's given back has negative bytes, and the serial and time of the line that it's taken from.
+pub data Entry { show: NodeId, bytes: Int, serial: Int, time: Micros }
+
+// When a serial was given out. `charged` is a loan's closing, or else the serial itself.
+data Stamp { time: Micros, charged: Int }
+
 pub type Ledger {
   pub readonly meters: Meters,
   by_seat: List<Lent?> = [],
@@ -70,7 +79,38 @@ pub type Ledger {
   closings: Deque<Closing> = Deque(),
   // Numbers the grants, loans and closings.
   next_serial: Int = 0,
+  history: ProofOnly<List<Entry>> = proof_only([]),
+  stamps: ProofOnly<List<Stamp>> = proof_only([]),
 }
+  // Each ceiling has set aside just the open loans that pass through it.
+  claim every id in 0..@meters.plan.size() {
+    @meters.reading(id).set_aside == lent(@by_seat, @meters.plan, id, 0)
+  }
+  // Whatever a branch has sent since any serial is still owed, or has been paid for by its rate.
+  claim every id in 0..@meters.plan.size() {
+    every since, stamp in @stamps {
+      sent_since(@history, @meters.plan, id, since) * tokens_per_byte
+        <= @meters.owed(id, since) + @meters.plan.limits_of(id).ceiling * (@meters.now - stamp.time)
+    }
+  }
+  // Only bytes that are given back ever stop counting.
+  claim every pub method except [repay, refund] { @counts_no_less(old self) }
+  claim every pub method except [advance] { @meters.now == old @meters.now }
+  // The rest tie the history to the real fields.
+  claim @stamps.size == @next_serial
+  claim every serial, stamp in @stamps {
+    stamp.time <= @meters.now and serial <= stamp.charged < @stamps.size
+  }
+  claim every later in 0..@stamps.size {
+    every earlier in 0..later { @stamps[earlier].time <= @stamps[later].time }
+  }
+  claim every entry in @history { @stamps.get(entry.serial)?.time == entry.time }
+  claim every closing in @closings { is_charged_by(@stamps, closing.loan, closing.serial) }
+  claim every seat in @by_seat {
+    if seat is some(held) {
+      is_charged_by(@stamps, held.loan.serial, held.closing else held.loan.serial)
+    }
+  }
 
 pub fn Ledger.new(plan: Frozen<Plan>) -> Ledger { Ledger { meters: Meters.new(plan) } }
 
@@ -79,7 +119,12 @@ pub inline fn Ledger.locate(edit self, show: NodeId) -> At { @meters.locate(show
 
 // A loan that expires before it's repaid has to be taken as all used, until it's known not to be.
 pub inline fn Ledger.advance(edit self, now: Micros) {
+  claim @meters.now == max(old @meters.now, now) and @counts_no_less(old self)
+
   while @open.first() is some(seat) and @lent_to(seat).loan.expires <= now {
+    invariant old @meters.now <= @meters.now <= max(old @meters.now, now)
+      and @counts_no_less(old self)
+
     Loan { bytes, expires, .. } = @lent_to(seat).loan
     @meters.advance(expires)
     @close(seat, bytes)
@@ -90,16 +135,49 @@ pub inline fn Ledger.advance(edit self, now: Micros) {
 
 // Grants `bytes`, if every ceiling on the show's path has room.
 pub fn Ledger.grant(edit self, show: NodeId, bytes: Positive, lender: Size) -> Charge? {
+  claim (result is not none) == (old @meters).path_has_room(show, bytes)
+  claim if result is some(charge) {
+    charge.show == show
+      and charge.bytes == bytes
+      and charge.lender == lender
+      and @time_of(charge) == @meters.now
+      and @counts(old self, show, bytes, @meters.now)
+      and @meters.is_path_charged(
+        old @meters,
+        show,
+        Bill { sent: bytes, guaranteed: bytes, lender },
+        charge.serial,
+      )
+  } else {
+    identical(self, old self)
+  }
+
   if not @meters.has_room(show, bytes) { return none }
   serial = @take_serial()
   @meters.charge(show, Bill { sent: bytes, guaranteed: bytes, lender }, serial)
   @meters.tidy()
+  @history = proof_only(@history + [Entry { show, bytes, serial, time: @meters.now }])
   Charge { bytes, show, lender, serial }
 }
 
 // Lends `bytes`, if every ceiling on the show's path has room. A seat can have only one loan at a
 // time.
 pub fn Ledger.lend(edit self, seat: Size, show: NodeId, bytes: Positive, lender: Size) -> Loan? {
+  claim if result is some(loan) {
+    loan.show == show
+      and loan.left == bytes
+      and loan.expires <= @meters.now + loan_time
+      and @counts(old self, show, bytes, loan.expires)
+      and @meters.is_path_charged(
+        old @meters,
+        show,
+        Bill { set_aside: bytes, guaranteed: bytes, lender },
+        loan.serial,
+      )
+  } else {
+    @counts(old self, show, 0, 0)
+  }
+
   @by_seat.grow_to(seat + 1, none)
   if @by_seat[seat] is not none or not @meters.has_room(show, bytes) { return none }
   (serial, now) = (@take_serial(), @meters.now)
@@ -115,6 +193,16 @@ pub fn Ledger.lend(edit self, seat: Size, show: NodeId, bytes: Positive, lender:
 // last use. Returns false if it has been repaid already.
 pub fn Ledger.repay(edit self, loan: Loan) -> Bool {
   require @meters.now >= loan.last_used
+  claim result == (old self).awaits(loan) and not @awaits(loan)
+  claim if not result { identical(self, old self) }
+  claim identical(@meters.plan, old @meters.plan)
+  claim every id in 0..@meters.plan.size() {
+    every start in 0..=@meters.now {
+      @counted(id, start)
+        >= (old self).counted(id, start)
+          - if (old self).has_counted(loan, id, start) { loan.left } else { 0 }
+    }
+  }
 
   if @by_seat[loan.seat]?.loan.serial != loan.serial { return false }
   closing = @lent_to(loan.seat).closing
@@ -124,6 +212,9 @@ pub fn Ledger.repay(edit self, loan: Loan) -> Bool {
   if loan.left > 0 {
     credit = Credit { bytes: loan.left, lender, ceiling_serial: closing, guarantee_serial: serial }
     _ = @meters.refund(show, credit)
+    if closing is not none {
+      @history = proof_only(@history + [refund_entry(@stamps, show, loan.left, serial)])
+    }
   }
 
   true
@@ -132,7 +223,19 @@ pub fn Ledger.repay(edit self, loan: Loan) -> Bool {
 // Gives the unused part of a grant back to the buckets that paid for it. Returns the bytes that
 // every ceiling above the show got back.
 pub fn Ledger.refund(edit self, take charge: Charge, unused: Positive) -> Int {
-  require unused <= charge.bytes
+  require unused <= charge.bytes, 0 <= charge.serial < @next_serial
+  claim identical(@meters.plan, old @meters.plan)
+  claim every id in 0..@meters.plan.size() {
+    every start in 0..=@meters.now {
+      @counted(id, start)
+        >= (old self).counted(id, start)
+          - if @meters.plan.is_within(charge.show, id) and start <= @time_of(charge) {
+            unused
+          } else {
+            0
+          }
+    }
+  }
 
   credit = Credit {
     bytes: unused,
@@ -141,22 +244,51 @@ pub fn Ledger.refund(edit self, take charge: Charge, unused: Positive) -> Int {
     guarantee_serial: charge.serial,
   }
 
+  @history = proof_only(@history + [refund_entry(@stamps, charge.show, unused, charge.serial)])
   @meters.refund(charge.show, credit)
 }
 
 fn Ledger.close(edit self, seat: Size, used: Int) {
-  serial = @take_serial()
-  @lent_to(seat).closing = serial
+  require @by_seat.get(seat) is some(some(held))
+    and held.closing is none
+    and 0 <= used <= held.loan.bytes
+  spec was = (old self).lent_to(seat).loan
+  claim @meters.now == old @meters.now and identical(@meters.plan, old @meters.plan)
+  claim @by_seat.size == old @by_seat.size
+    and @lent_to(seat).loan == was
+    and @next_serial > old @next_serial
+  claim every id in 0..@meters.plan.size() {
+    every start: Micros {
+      @counted(id, start)
+        == (old self).counted(id, start)
+          + counts_for(@meters.plan, was.show, used, @meters.now, id, start)
+          - counts_for(@meters.plan, was.show, was.bytes, was.expires, id, start)
+    }
+  }
+
   loan = @lent_to(seat).loan
+  serial = @take_serial()
+  @by_seat[seat] = Lent { loan, closing: serial }
   @open.retain(other => other != seat)
   if @closings.size == closings_kept { _ = @closings.pop_front() }
   @closings.push_back(Closing { loan: loan.serial, serial })
   @meters.charge(loan.show, Bill { sent: used, set_aside: -loan.bytes }, serial)
+  @history =
+    proof_only(@history + [Entry { show: loan.show, bytes: used, serial, time: @meters.now }])
+  @stamps =
+    proof_only(@stamps.with_item_at(loan.serial, Stamp { ..@stamps[loan.serial], charged: serial }))
 }
 
 // The serial under which the ceilings paid for a loan. If that has been forgotten, this is an
 // earlier one, which can only make a refund smaller.
 fn Ledger.closing_of(edit self, loan: Int) -> Int {
+  require 0 <= loan < @next_serial
+  claim is_charged_by(@stamps, loan, result)
+  claim @meters.now == old @meters.now and identical(@meters.plan, old @meters.plan)
+  claim every id in 0..@meters.plan.size() {
+    every start in 0..=@meters.now { @counted(id, start) >= (old self).counted(id, start) }
+  }
+
   // A refund comes here because its loan has been handed in, but it may have got here first.
   if @open.first_where(seat => @lent_to(seat).loan.serial == loan) is some(seat) {
     @close(seat, @lent_to(seat).loan.bytes)
@@ -169,11 +301,114 @@ fn Ledger.closing_of(edit self, loan: Int) -> Int {
   loan
 }
 
-inline fn Ledger.lent_to(self, seat: Size) -> edit Lent {
-  edit @by_seat[seat] else panic("this seat has a loan")
+inline fn Ledger.lent_to(self, seat: Size) -> Lent {
+  @by_seat[seat] else panic("this seat has a loan")
 }
 
 inline fn Ledger.take_serial(edit self) -> Int {
+  @stamps = proof_only(@stamps + [Stamp { time: @meters.now, charged: @next_serial }])
   @next_serial += 1
   @next_serial - 1
+}
+
+// The bytes that count against a branch in the stretch of time from `start` until now. They're what
+// was granted in it and not given back, and the same for each loan that could be drawn on in it.
+pub spec fn Ledger.counted(self, branch: NodeId, start: Micros) -> Int {
+  plan = @meters.plan
+  @history.sum(entry => counts_for(plan, entry.show, entry.bytes, entry.time, branch, start))
+    + lent(@by_seat, plan, branch, start)
+}
+
+// Whether a show has just these bytes more than it had before, and they can be sent until `time`.
+pub spec fn Ledger.counts(self, before: Ledger, show: NodeId, bytes: Int, time: Micros) -> Bool {
+  identical(@meters.plan, before.meters.plan) and every id in 0..@meters.plan.size() {
+    every start: Micros {
+      @counted(id, start)
+        == before.counted(id, start) + counts_for(@meters.plan, show, bytes, time, id, start)
+    }
+  }
+}
+
+pub spec fn Ledger.counts_no_less(self, before: Ledger) -> Bool {
+  identical(@meters.plan, before.meters.plan) and every id in 0..@meters.plan.size() {
+    every start: Micros { @counted(id, start) >= before.counted(id, start) }
+  }
+}
+
+// When the ceilings were charged for a grant.
+pub spec fn Ledger.time_of(self, charge: Charge) -> Micros { time_charged(@stamps, charge.serial) }
+
+pub spec fn Ledger.awaits(self, loan: Loan) -> Bool {
+  @by_seat.get(loan.seat) is some(some(held)) and held.loan.serial == loan.serial
+}
+
+// Whether a loan that hasn't been repaid is among the bytes that are `counted`.
+pub spec fn Ledger.has_counted(self, loan: Loan, branch: NodeId, start: Micros) -> Bool {
+  @by_seat.get(loan.seat) is some(some(held))
+    and @meters.plan.is_within(held.loan.show, branch)
+    and (held.closing is none or start <= time_charged(@stamps, loan.serial))
+}
+
+spec fn counts_for(
+  plan: Frozen<Plan>,
+  show: NodeId,
+  bytes: Int,
+  time: Micros,
+  branch: NodeId,
+  start: Micros,
+) -> Int {
+  if plan.is_within(show, branch) and time >= start { bytes } else { 0 }
+}
+
+spec fn lent(by_seat: [Lent?], plan: Frozen<Plan>, branch: NodeId, start: Micros) -> Int {
+  by_seat.sum(seat => if seat is some(held) and held.closing is none {
+    counts_for(plan, held.loan.show, held.loan.bytes, held.loan.expires, branch, start)
+  } else {
+    0
+  })
+}
+
+spec fn sent_since(history: [Entry], plan: Frozen<Plan>, branch: NodeId, since: Int) -> Int {
+  history.sum(entry => if plan.is_within(entry.show, branch) and entry.serial >= since {
+    entry.bytes
+  } else {
+    0
+  })
+}
+
+// Whether a grant or a loan was charged under this serial or a later one.
+spec fn is_charged_by(stamps: [Stamp], made: Int, serial: Int) -> Bool {
+  stamps.get(made) is some(stamp) and serial <= stamp.charged
+}
+
+spec fn time_charged(stamps: [Stamp], serial: Int) -> Micros {
+  stamps.get(stamps.get(serial)?.charged else -1)?.time else 0
+}
+
+spec fn refund_entry(stamps: [Stamp], show: NodeId, bytes: Positive, serial: Int) -> Entry {
+  Entry {
+    show,
+    bytes: -bytes,
+    serial: stamps.get(serial)?.charged else 0,
+    time: time_charged(stamps, serial),
+  }
+}
+
+// No branch ever sends more than its ceiling and burst allow, over any stretch of time.
+pub proof fn keeps_ceiling(ledger: Ledger, branch: NodeId, start: Micros) {
+  require branch < ledger.meters.plan.size() and start <= ledger.meters.now
+
+  spec limits = ledger.meters.plan.limits_of(branch)
+  claim ledger.counted(branch, start)
+    <= limits.burst + limits.ceiling * (ledger.meters.now - start) / 1_000_000
+
+  spec plan = ledger.meters.plan
+  spec since = ledger.stamps.find_where(stamp => stamp.time >= start) else ledger.stamps.size
+  within_burst(ledger.meters, branch, since)
+  prove lent(ledger.by_seat, plan, branch, start) <= lent(ledger.by_seat, plan, branch, 0)
+  prove every entry in ledger.history { (entry.serial >= since) == (entry.time >= start) }
+  prove ledger.counted(branch, start)
+    == sent_since(ledger.history, plan, branch, since) + lent(ledger.by_seat, plan, branch, start)
+  prove sent_since(ledger.history, plan, branch, since) * tokens_per_byte
+    <= ledger.meters.owed(branch, since) + limits.ceiling * (ledger.meters.now - start)
 }

@@ -2,7 +2,7 @@
 // root, which is its *path*.
 
 import ./attic { Attic, Shelf }
-import ./bucket { Bucket, Micros, Positive }
+import ./bucket { Bucket, Micros, Positive, tokens_per_byte }
 import ./plan { NodeId, Plan, root }
 
 // A node is put away once it has gone this many microseconds without a grant.
@@ -50,9 +50,21 @@ pub type Meters {
   tidying_credit: Int = 0,
   pub readonly now: Micros = 0,
 }
+  claim @positions.size == @plan.size() and not @nodes.is_empty() and @nodes[0].id == root
+  claim every id, at in @positions { at < @nodes.size and (at == 0 or @nodes[at].id == id) }
+  claim every at, node in @nodes { node.id < @positions.size and @positions[node.id] == at }
+  claim every node in @nodes { node.follows(@plan, @positions) }
   claim every at, node in @nodes { node.is_kept_in(@attic, at) }
+  claim every node in @nodes {
+    node.ceiling.updated <= @now and node.guarantee.updated <= @now
+  }
+  // No ceiling is ever overdrawn, even if every loan is used.
+  claim every node in @nodes { node.reading(@now).has_room(0) }
 
 pub fn Meters.new(plan: Frozen<Plan>) -> Meters {
+  claim identical(result.plan, plan) and result.now == 0
+  claim every id in 0..plan.size() { result.reading(id).set_aside == 0 }
+
   Meters {
     plan,
     nodes: [Meter.new(plan, root, none)],
@@ -62,18 +74,39 @@ pub fn Meters.new(plan: Frozen<Plan>) -> Meters {
 }
 
 // Time never goes back.
-pub inline fn Meters.advance(edit self, now: Micros) { @now = max(@now, now) }
+pub inline fn Meters.advance(edit self, now: Micros) {
+  claim @now == max(old @now, now) and identical(@plan, old @plan)
+  claim every id in 0..@plan.size() { @reading(id).set_aside == (old self).reading(id).set_aside }
+  claim every id in 0..@plan.size() {
+    every since: Int {
+      @owed(id, since)
+        >= (old self).owed(id, since) - @plan.limits_of(id).ceiling * (@now - old @now)
+    }
+  }
+
+  @now = max(@now, now)
+}
 
 // Finds a show's meter, and first makes any on its path that are missing.
 pub inline fn Meters.locate(edit self, show: NodeId) -> At {
+  claim @reads_as(old self) and @nodes[result].id == show
+
   if @positions[show] == 0 { @add_path(show) }
   @positions[show]
 }
 
 // Whether every ceiling on the path has room for `bytes`, beside what it has set aside.
 pub inline fn Meters.has_room(self, show: NodeId, bytes: Positive) -> Bool {
+  claim result == @path_has_room(show, bytes)
+
   var at = @position(show)
   loop {
+    invariant at < @nodes.size and @plan.is_within(show, @nodes[at].id)
+    invariant @has_reached(show, at)
+    invariant every id in 0..@plan.size() {
+      if id > @nodes[at].id and @plan.is_within(show, id) { @reading(id).has_room(bytes) }
+    }
+
     node = @nodes[at]
     if not node.has_room(bytes, @now) { return false }
     at = node.parent else return true
@@ -81,8 +114,22 @@ pub inline fn Meters.has_room(self, show: NodeId, bytes: Positive) -> Bool {
 }
 
 pub inline fn Meters.charge(edit self, show: NodeId, bill: Bill, serial: Int) {
+  proved require bill.sent >= 0 and bill.guaranteed >= 0
+  proved require bill.sent + bill.set_aside <= 0 or @path_has_room(show, bill.sent + bill.set_aside)
+  claim @is_path_charged(old self, show, bill, serial)
+
   var at = @position(show)
   loop {
+    invariant @now == old @now and identical(@plan, old @plan)
+    invariant at < @nodes.size and @has_reached(show, at)
+    invariant every id in 0..@plan.size() {
+      if id > @nodes[at].id and @plan.is_within(show, id) {
+        @is_charged(old self, id, bill, serial)
+      } else {
+        @is_unchanged(old self, id)
+      }
+    }
+
     @charge_node(at, bill, serial)
     at = @nodes[at].parent else return
   }
@@ -90,8 +137,27 @@ pub inline fn Meters.charge(edit self, show: NodeId, bill: Bill, serial: Int) {
 
 // Returns the bytes that every ceiling above the show got back.
 pub fn Meters.refund(edit self, show: NodeId, credit: Credit) -> Int {
+  claim @now == old @now and identical(@plan, old @plan)
+  claim every id in 0..@plan.size() {
+    if @plan.is_within(show, id) {
+      @is_credited(old self, id, credit)
+    } else {
+      @is_unchanged(old self, id)
+    }
+  }
+
   var at = @position(show), regained: Int = credit.bytes
   loop {
+    invariant @now == old @now and identical(@plan, old @plan)
+    invariant at < @nodes.size and @has_reached(show, at)
+    invariant every id in 0..@plan.size() {
+      if id > @nodes[at].id and @plan.is_within(show, id) {
+        @is_credited(old self, id, credit)
+      } else {
+        @is_unchanged(old self, id)
+      }
+    }
+
     returned = @refund_node(at, credit)
     if @nodes[at].id != show { regained = min(regained, returned) }
     at = @nodes[at].parent else return regained
@@ -101,8 +167,12 @@ pub fn Meters.refund(edit self, show: NodeId, credit: Credit) -> Int {
 // Call this after each grant, to put idle nodes away. The credit limits the time that this takes,
 // even if each is brought back at once.
 pub inline fn Meters.tidy(edit self) {
+  claim @reads_as(old self)
+
   @tidying_credit = min(@tidying_credit + credit_per_grant, most_credit)
   while @tidying_credit > 0 and @recent.first() is some((_, since)) and @now - since >= idle_time {
+    invariant @reads_as(old self)
+
     @tidy_oldest()
   }
 }
@@ -134,8 +204,31 @@ inline fn Meters.position(self, show: NodeId) -> At {
 }
 
 fn Meters.add_path(edit self, show: NodeId) {
+  require show < @positions.size
+  claim @reads_as(old self) and @nodes[@positions[show]].id == show
+
   var id = show
   while @plan.parent(id) is some(parent) and @positions[id] == 0 {
+    invariant @now == old @now and identical(@plan, old @plan) and identical(@attic, old @attic)
+    invariant @positions.size == @plan.size() and id <= show < @plan.size()
+    invariant old @nodes.size <= @nodes.size and identical(@nodes[..old @nodes.size], old @nodes)
+    invariant id == show or @positions[show] != 0
+    invariant every other, at in @positions {
+      at < @nodes.size and (at == 0 or @nodes[at].id == other)
+    }
+
+    invariant every at, node in @nodes { node.id < @positions.size and @positions[node.id] == at }
+    invariant every at in old @nodes.size..@nodes.size { @nodes[at].is_new() }
+    invariant every node in @nodes {
+      node.follows(@plan, @positions)
+        or (node.has_limits_in(@plan)
+          and @plan.parent(node.id) == id
+          and id != root
+          and @positions[id] == 0
+          and node.parent is some(parent)
+          and parent == @nodes.size)
+    }
+
     @positions[id] = u32(@nodes.size)
     is_next = parent != root and @positions[parent] == 0
     @nodes.push(
@@ -146,6 +239,10 @@ fn Meters.add_path(edit self, show: NodeId) {
 }
 
 inline fn Meters.charge_node(edit self, at: At, bill: Bill, serial: Int) {
+  proved require at < @nodes.size and bill.sent >= 0 and bill.guaranteed >= 0
+  proved require @reading(@nodes[at].id).has_room(bill.sent + bill.set_aside)
+  claim @is_as_before_but(old self, at) and @is_charged(old self, @nodes[at].id, bill, serial)
+
   if @nodes[at].shelves is not none { @bring_back(at) }
   now = @now
   edit node = @nodes[at]
@@ -158,6 +255,8 @@ inline fn Meters.charge_node(edit self, at: At, bill: Bill, serial: Int) {
 
 // Returns the whole bytes that its ceiling got back.
 inline fn Meters.refund_node(edit self, at: At, credit: Credit) -> Int {
+  claim @is_as_before_but(old self, at) and @is_credited(old self, @nodes[at].id, credit)
+
   if @nodes[at].shelves is not none { @bring_back(at) }
   now = @now
   edit node = @nodes[at]
@@ -169,7 +268,7 @@ inline fn Meters.refund_node(edit self, at: At, credit: Credit) -> Int {
 }
 
 fn Meters.bring_back(edit self, at: At) {
-  claim @nodes[at].shelves is none
+  claim @nodes[at].shelves is none and @is_as_before_but(old self, at) and @reads_as(old self)
 
   edit node = @nodes[at]
   (for_ceiling, for_guarantee) = node.shelves.take() else return
@@ -179,6 +278,8 @@ fn Meters.bring_back(edit self, at: At) {
 }
 
 fn Meters.tidy_oldest(edit self) {
+  claim @reads_as(old self)
+
   (at, _) = @recent.pop_front() else return
   edit node = @nodes[at]
   if node.shelves is not none { panic("a recent node hasn't been put away") }
@@ -200,4 +301,151 @@ spec fn Meter.is_kept_in(self, attic: Attic, at: Int) -> Bool {
     @shelves else return not @ceiling.is_packed() and not @guarantee.is_packed()
   attic.holds(2 * at, for_ceiling, @ceiling.packing())
     and attic.holds(2 * at + 1, for_guarantee, @guarantee.packing())
+}
+
+// What a node's buckets read at some time. The debts are in tokens, and the rest in bytes.
+pub spec data Reading { burst: Int, debt: Int, set_aside: Int, guarantee_debt: Int }
+
+pub spec fn Reading.has_room(self, bytes: Int) -> Bool {
+  @debt + (@set_aside + bytes) * tokens_per_byte <= @burst * tokens_per_byte
+}
+
+// A node that hasn't been made yet has full buckets.
+pub spec fn Meters.reading(self, id: NodeId) -> Reading {
+  if @find(id) is some(node) { return node.reading(@now) }
+  burst = if id < @plan.size() { @plan.limits_of(id).burst } else { 0 }
+  Reading { burst, debt: 0, set_aside: 0, guarantee_debt: 0 }
+}
+
+// How much of a ceiling's debt is from grants whose serials are `since` or later.
+pub spec fn Meters.owed(self, id: NodeId, since: Int) -> Int {
+  if @find(id) is some(node) { node.ceiling.owed(since, @now) } else { 0 }
+}
+
+pub spec fn Meters.is_unchanged(self, before: Meters, id: NodeId) -> Bool {
+  @reading(id) == before.reading(id)
+    and every since: Int { @owed(id, since) == before.owed(id, since) }
+}
+
+pub spec fn Meters.path_has_room(self, show: NodeId, bytes: Int) -> Bool {
+  every id in 0..@plan.size() {
+    if @plan.is_within(show, id) { @reading(id).has_room(bytes) }
+  }
+}
+
+pub spec fn Meters.reads_as(self, before: Meters) -> Bool {
+  @now == before.now
+    and identical(@plan, before.plan)
+    and every id in 0..@plan.size() { @is_unchanged(before, id) }
+}
+
+// Whether each node on the show's path has paid the bill, and no other has changed.
+pub spec fn Meters.is_path_charged(
+  self,
+  before: Meters,
+  show: NodeId,
+  bill: Bill,
+  serial: Int,
+) -> Bool {
+  @now == before.now and identical(@plan, before.plan) and every id in 0..@plan.size() {
+    if @plan.is_within(show, id) {
+      @is_charged(before, id, bill, serial)
+    } else {
+      @is_unchanged(before, id)
+    }
+  }
+}
+
+pub spec fn Meters.is_charged(self, before: Meters, id: NodeId, bill: Bill, serial: Int) -> Bool {
+  was = before.reading(id)
+  pays = 0 < id < @plan.size() and @plan.height(id) >= bill.lender
+  @reading(id) == Reading {
+    burst: was.burst,
+    debt: was.debt + bill.sent * tokens_per_byte,
+    set_aside: was.set_aside + bill.set_aside,
+    guarantee_debt: was.guarantee_debt + if pays { bill.guaranteed * tokens_per_byte } else { 0 },
+  }
+    and every since: Int {
+      since > serial or @owed(id, since) >= before.owed(id, since) + bill.sent * tokens_per_byte
+    }
+}
+
+// Neither bucket gets back more than the credit, and one that didn't pay gets nothing.
+pub spec fn Meters.is_credited(self, before: Meters, id: NodeId, credit: Credit) -> Bool {
+  (was, is_now, most) = (before.reading(id), @reading(id), credit.bytes * tokens_per_byte)
+  pays = 0 < id < @plan.size() and @plan.height(id) >= credit.lender
+  is_now.burst == was.burst
+    and is_now.set_aside == was.set_aside
+    and 0 <= was.debt - is_now.debt <= (if credit.ceiling_serial is none { 0 } else { most })
+    and 0 <= was.guarantee_debt - is_now.guarantee_debt <= (if pays { most } else { 0 })
+    and every since: Int {
+      is_later = credit.ceiling_serial is some(serial) and serial >= since
+      @owed(id, since) >= before.owed(id, since) - if is_later { most } else { 0 }
+    }
+}
+
+spec fn Meters.find(self, id: NodeId) -> Meter? {
+  node = try @nodes.get(try @positions.get(id))
+  if node.id == id { node } else { none }
+}
+
+// Whether a walk up from `show` can be at this position. Ids fall on the way.
+spec fn Meters.has_reached(self, show: NodeId, at: At) -> Bool {
+  at < @nodes.size and every id in 0..=@nodes[at].id {
+    @plan.is_within(show, id) == @plan.is_within(@nodes[at].id, id)
+  }
+}
+
+spec fn Meters.is_as_before_but(self, before: Meters, at: At) -> Bool {
+  @now == before.now
+    and identical(@plan, before.plan)
+    and @positions == before.positions
+    and at < @nodes.size == before.nodes.size
+    and @nodes[at].id == before.nodes[at].id
+    and every other in 0..@nodes.size {
+      other == at or identical(@nodes[other], before.nodes[other])
+    }
+}
+
+spec fn Meter.reading(self, now: Micros) -> Reading {
+  Reading {
+    burst: @ceiling.burst,
+    debt: @ceiling.debt_by(now),
+    set_aside: @set_aside,
+    guarantee_debt: @guarantee.debt_by(now),
+  }
+}
+
+spec fn Meter.is_new(self) -> Bool {
+  @set_aside == 0
+    and @ceiling.is_new()
+    and @guarantee.is_new()
+    and @shelves is some((first, second))
+    and first.is_empty()
+    and second.is_empty()
+}
+
+spec fn Meter.has_limits_in(self, plan: Frozen<Plan>) -> Bool {
+  if @id >= plan.size() { return false }
+  limits = plan.limits_of(@id)
+  @height == plan.height(@id)
+    and @ceiling.rate == limits.ceiling
+    and @guarantee.rate == limits.guarantee
+    and @ceiling.burst == limits.burst
+    and @guarantee.burst == limits.burst
+}
+
+// Whether it has its limits and its parent as the plan gives them.
+spec fn Meter.follows(self, plan: Frozen<Plan>, positions: [u32]) -> Bool {
+  if not @has_limits_in(plan) { return false }
+  parent = plan.parent(@id) else return @parent is none
+  @parent is some(at) and positions.get(parent) == at and (at != 0 or parent == root)
+}
+
+// What's owed and what's set aside fit in a node's burst together.
+pub proof fn within_burst(meters: Meters, id: NodeId, since: Int) {
+  require id < meters.plan.size()
+  claim meters.owed(id, since) >= 0
+  claim meters.owed(id, since) + meters.reading(id).set_aside * tokens_per_byte
+    <= meters.plan.limits_of(id).burst * tokens_per_byte
 }

@@ -56,6 +56,9 @@ pub type Plan {
   // A hash table of every node but the root, by its parent and name. An empty slot holds 0.
   slots: List<u32>,
 }
+  claim every id, entry in @entries {
+    entry.limits < @limits.size and (id == root or entry.parent < id)
+  }
 
 // It's frozen, so that finding shows and scheduling them can share it under different locks.
 pub fn Plan.new(uplink: Uplink) -> Frozen<Plan> fails BadPlan {
@@ -90,13 +93,34 @@ pub fn Plan.new(uplink: Uplink) -> Frozen<Plan> fails BadPlan {
 pub fn Plan.size(self) -> Size { @entries.size }
 
 pub fn Plan.parent(self, id: NodeId) -> NodeId? {
+  require id == root or id < @size()
+  claim never panics
+
   if id == root { none } else { NodeId(@entries[id].parent) }
 }
 
-// It's 0 for a show, and otherwise one more than the highest of the node's children.
-pub fn Plan.height(self, id: NodeId) -> Size { @entries[id].height }
+// Whether `branch` is on the path from `id` up to the root, counting both ends.
+pub spec fn Plan.is_within(self, id: Int, branch: Int) -> Bool {
+  claim if result { branch <= id }
+  decreases id
 
-pub fn Plan.limits_of(self, id: NodeId) -> Limits { @limits[@entries[id].limits] }
+  id == branch or (root < id < @entries.size and @is_within(@entries[id].parent, branch))
+}
+
+// It's 0 for a show, and otherwise one more than the highest of the node's children.
+pub fn Plan.height(self, id: NodeId) -> Size {
+  require id < @size()
+  claim never panics
+
+  @entries[id].height
+}
+
+pub fn Plan.limits_of(self, id: NodeId) -> Limits {
+  require id < @size()
+  claim never panics
+
+  @limits[@entries[id].limits]
+}
 
 // The smallest burst from here up to the root. A larger grant would break some ceiling.
 pub fn Plan.largest_grant(self, from: NodeId) -> Positive {
@@ -149,6 +173,8 @@ fn Plan.add(
   burst: Int,
   children: [Branch],
 ) fails BadPlan {
+  require if parent is some(above) { above < @entries.size } else { @entries.is_empty() }
+
   found = @naming_problem(parent, name) else limits_problem(guarantee, ceiling, burst, children)
   if found is some(problem) { fail BadPlan { path: @path_of(parent, name), problem } }
 
