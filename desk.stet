@@ -11,6 +11,16 @@ const hurry = 20
 // A loan that has been handed in stays here until the next one, so that a recall can still find it
 // if the thread that was carrying it is stopped.
 pub type Desk { loan: Loan? = none, is_handed_in: Bool = true, last_visit: Micros = 0 }
+  // Once a loan has been handed in, it's never drawn on again, in whatever order the news comes.
+  claim every method {
+    every serial: Int {
+      if (old self).is_done_with(serial) { @is_done_with(serial) }
+    }
+  }
+  // Until then, only a grant or a refund changes what's left of it.
+  claim every method except [draw, refund] {
+    if old @loan is some(was) and not @is_done_with(was.serial) { @loan == was }
+  }
 
 // What a thread takes with it to the scheduler.
 pub data Visit { repays: Loan? = none, wants_loan: Bool = false }
@@ -18,6 +28,17 @@ pub data Visit { repays: Loan? = none, wants_loan: Bool = false }
 pub fn Desk.new() -> Desk { Desk {} }
 
 pub inline fn Desk.draw(edit self, show: NodeId, bytes: Positive, now: Micros) -> Charge? {
+  claim if result is some(charge) {
+    old @loan is some(was)
+      and @loan is some(held)
+      and not (old self).is_done_with(was.serial)
+      and was.has_paid(charge)
+      and charge.bytes == bytes
+      and was.show == show
+      and held.left == was.left - bytes
+      and now <= min(held.expires, held.last_used)
+  }
+
   if @is_handed_in { return none }
   edit loan = @loan else return none
   loan.draw(show, bytes, now)
@@ -25,6 +46,9 @@ pub inline fn Desk.draw(edit self, show: NodeId, bytes: Positive, now: Micros) -
 
 // Hands in any loan, since the thread is about to go to the scheduler.
 pub fn Desk.start_visit(edit self, now: Micros) -> Visit {
+  claim result.repays == old @loan
+  claim if result.repays is some(loan) { @is_done_with(loan.serial) }
+
   was_used = not replace(edit @is_handed_in, true) and @loan?.is_used() == true
 
   // A clock that's standing still doesn't show that anyone is in a hurry.
@@ -34,6 +58,16 @@ pub fn Desk.start_visit(edit self, now: Micros) -> Visit {
 
 // Returns the charge if it has to go to the scheduler instead.
 pub fn Desk.refund(edit self, take charge: Charge, unused: Positive) -> Charge? {
+  // The bytes go back to the loan or to the scheduler, and never to both.
+  claim if result is some(passed_on) {
+    identical(passed_on, charge) and self == old self
+  } else {
+    old @loan is some(was)
+      and was.has_paid(charge)
+      and not (old self).is_done_with(was.serial)
+      and @loan?.left == was.left + unused
+  }
+
   if not @is_handed_in and edit @loan is some(loan) and loan.has_paid(charge) {
     loan.refund(charge, unused)
     return none
@@ -50,6 +84,10 @@ pub fn Desk.accept(edit self, loan: Loan) {
 
 // Stops any more use of a loan, and returns it as it now stands.
 pub fn Desk.hand_in(edit self, recalled: Loan) -> Loan {
+  claim @is_done_with(recalled.serial)
+  claim result
+    == if old @loan is some(was) and was.serial == recalled.serial { was } else { recalled }
+
   @accept(recalled)
   if @loan is some(held) and held.serial == recalled.serial {
     @is_handed_in = true
@@ -58,4 +96,9 @@ pub fn Desk.hand_in(edit self, recalled: Loan) -> Loan {
 
   // There's a later one, so this has been repaid already.
   recalled
+}
+
+// Whether the loan with this serial has been handed in, or a later one has come.
+spec fn Desk.is_done_with(self, serial: Int) -> Bool {
+  @loan is some(held) and (held.serial > serial or (held.serial == serial and @is_handed_in))
 }

@@ -25,7 +25,7 @@ pub fn Gate.new() -> Gate { Gate {} }
 // If this returns false, the thread should wait for its bell and try again.
 pub fn Gate.enter(edit self, bell: Notify, has_waited: Bool) -> Bool {
   claim result == ((old @inside).has(bell) or old @inside.size < capacity)
-  claim (old @inside).is_prefix_of(@inside)
+  claim result == @inside.has(bell) and (old @inside).is_prefix_of(@inside)
   claim (old @passed).items().is_prefix_of(@passed.items())
   claim if not result {
     (old @waiting).items().is_prefix_of(@waiting.items())

@@ -35,13 +35,27 @@ pub type Loan {
   lender: Size,
   pub readonly serial: Int,
   bytes: Positive,
-  left: Bytes,
-  expires: Micros,
+  pub readonly left: Bytes,
+  pub readonly expires: Micros,
   pub readonly last_used: Micros,
 }
 
 // Grants part of the loan, if it covers this request.
 pub inline fn Loan.draw(edit self, show: NodeId, bytes: Positive, now: Micros) -> Charge? {
+  claim (result is not none) == (show == @show and bytes <= old @left and now <= @expires)
+  claim if result is some(charge) {
+    charge.show == show
+      and charge.bytes == bytes
+      and charge.is_lent
+      and @has_paid(charge)
+      and @left == old @left - bytes
+      and @last_used >= now
+  } else {
+    @left == old @left
+  }
+
+  claim @last_used >= old @last_used and @is_copy_of(old self)
+
   if show != @show or bytes > @left or now > @expires { return none }
   @left -= bytes
   @last_used = max(@last_used, now)
@@ -54,6 +68,7 @@ pub fn Loan.has_paid(self, charge: Charge) -> Bool { charge.serial == @serial }
 
 pub fn Loan.refund(edit self, take charge: Charge, unused: Positive) {
   require @has_paid(charge), unused <= charge.bytes
+  claim @left == old @left + unused and @last_used == old @last_used and @is_copy_of(old self)
 
   @left += unused
 }
@@ -309,6 +324,11 @@ inline fn Ledger.take_serial(edit self) -> Int {
   @stamps = proof_only(@stamps + [Stamp { time: @meters.now, charged: @next_serial }])
   @next_serial += 1
   @next_serial - 1
+}
+
+// Whether they're the same loan, however much has been drawn on each.
+pub spec fn Loan.is_copy_of(self, other: Loan) -> Bool {
+  self == Loan { ..other, left: @left, last_used: @last_used }
 }
 
 // The bytes that count against a branch in the stretch of time from `start` until now. They're what

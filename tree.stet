@@ -90,6 +90,12 @@ pub fn Tree.last_in_line(self) -> Ticket? {
 // every ceiling has room. The result is the same as `enqueue` and `next_grant` would give, except
 // that no shares count it, since it went ahead of nobody.
 pub fn Tree.grant_at_once(edit self, show_id: NodeId, bytes: Positive) -> Charge? {
+  claim if result is some(charge) {
+    charge.show == show_id
+      and charge.bytes == bytes
+      and @ledger.counts(old @ledger, show_id, bytes, @now())
+  }
+
   show = @locate(show_id)
   var at: At = show, lender = @root_height
   loop {
@@ -112,6 +118,15 @@ pub fn Tree.enqueue(edit self, show_id: NodeId, bytes: Positive, berth: Size = 0
 
 // Grants the request whose turn it is, if it can go now.
 pub fn Tree.next_grant(edit self) -> (Ticket, Charge)? {
+  // The charge is for the winning show's first request, in full.
+  claim if result is some((ticket, charge)) {
+    old @winner is some(offer)
+      and (old self).meter(offer.show).id == charge.show
+      and (old @nodes)[offer.show].busy_line().requests.first()
+        == Request { ticket, bytes: charge.bytes }
+      and @ledger.counts(old @ledger, charge.show, charge.bytes, @now())
+  }
+
   offer = try @winner
   request = @nodes[offer.show].busy_line().requests.pop_front()
     else panic("an offer is its show's first request")
