@@ -70,16 +70,20 @@ pub fn run(uplink: Uplink, senders: [Sender], timer_delay: Int, end: Int) -> Tra
       .flat_map(each => each)
       .sorted_by(each => each.granted)
 
-    expect most_ahead(sent, uplink.rate) <= uplink.burst
-    for child in uplink.children { check_ceilings(child, child.name, sent) }
+    check_ceilings(uplink, sent)
     Traffic { sent, loans: Limiter.accept.calls.size }
   }
 }
 
-fn check_ceilings(branch: Branch, path: Str, sent: [Sent]) {
+pub fn check_ceilings(uplink: Uplink, sent: [Sent]) {
+  expect most_ahead(sent, uplink.rate) <= uplink.burst
+  for child in uplink.children { check_branch(child, child.name, sent) }
+}
+
+fn check_branch(branch: Branch, path: Str, sent: [Sent]) {
   own = under(path, sent)
   expect most_ahead(own, branch.ceiling) <= branch.burst
-  for child in branch.children { check_ceilings(child, "{path}/{child.name}", own) }
+  for child in branch.children { check_branch(child, "{path}/{child.name}", own) }
 }
 
 pub fn under(branch: Str, sent: [Sent]) -> List<Sent> {
