@@ -57,8 +57,6 @@ pub fn Attic.put_away(edit self, edit bucket: Bucket, now: Micros, owner: Owner)
     invariant shelf.size == bytes.size and shelf.route.size == count - n
     invariant is_chain(@blocks, owner, shelf.first, shelf.route)
     invariant has_pieces(@blocks, shelf.route, bytes)
-    invariant @free.size == @free_count and is_chain(@blocks, nobody, @first_free, @free)
-    invariant @keeps_others(old self, owner)
 
     piece = bytes[n * block_size..].first_items(block_size)
     var block = Block {
@@ -99,9 +97,6 @@ pub fn Attic.bring_back(edit self, edit bucket: Bucket, shelf: Shelf, owner: Own
   for n in 0..count {
     invariant bytes == all[..min(n * block_size, all.size)]
     invariant is_chain(@blocks, owner, at, shelf.route[..count - n])
-    invariant has_pieces(@blocks, shelf.route, all)
-    invariant @free.size == @free_count and is_chain(@blocks, nobody, @first_free, @free)
-    invariant @keeps_others(old self, owner)
 
     edit block = @blocks[at]
     bytes.extend(block.bytes.first_items(shelf.size - bytes.size))

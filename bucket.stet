@@ -99,8 +99,6 @@ pub fn Bucket.spend(edit self, bytes: Positive, serial: Int, now: Micros) {
   } by {
     spec was = (old self).owed(since, old @updated)
     owes_what_is_owed(old self, since, was)
-    owes_what_is_owed(self, since, bytes * tokens_per_byte)
-    owes_what_is_owed(self, since, was - @rate * (now - old @updated) + bytes * tokens_per_byte)
   }
 
   debt = @debt_at(now)
@@ -139,9 +137,7 @@ pub fn Bucket.refund(edit self, bytes: Positive, serial: Int, now: Micros) -> In
       >= (old self).owed(since, now) - if serial >= since { bytes * tokens_per_byte } else { 0 }
   } by {
     spec was = (old self).owed(since, old @updated)
-    spec returned = if serial >= since { bytes * tokens_per_byte } else { 0 }
     owes_what_is_owed(old self, since, was)
-    owes_what_is_owed(self, since, was - @rate * (now - old @updated) - returned)
   }
 
   debt = @debt_at(now)

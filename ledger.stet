@@ -426,9 +426,7 @@ pub proof fn keeps_ceiling(ledger: Ledger, branch: NodeId, start: Micros) {
   spec since = ledger.stamps.find_where(stamp => stamp.time >= start) else ledger.stamps.size
   within_burst(ledger.meters, branch, since)
   prove lent(ledger.by_seat, plan, branch, start) <= lent(ledger.by_seat, plan, branch, 0)
+
+  // Serials rise with time, so the stretch begins at one of them.
   prove every entry in ledger.history { (entry.serial >= since) == (entry.time >= start) }
-  prove ledger.counted(branch, start)
-    == sent_since(ledger.history, plan, branch, since) + lent(ledger.by_seat, plan, branch, start)
-  prove sent_since(ledger.history, plan, branch, since) * tokens_per_byte
-    <= ledger.meters.owed(branch, since) + limits.ceiling * (ledger.meters.now - start)
 }

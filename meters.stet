@@ -101,7 +101,6 @@ pub inline fn Meters.has_room(self, show: NodeId, bytes: Positive) -> Bool {
 
   var at = @position(show)
   loop {
-    invariant at < @nodes.size and @plan.is_within(show, @nodes[at].id)
     invariant @has_reached(show, at)
     invariant every id in 0..@plan.size() {
       if id > @nodes[at].id and @plan.is_within(show, id) { @reading(id).has_room(bytes) }
@@ -171,8 +170,6 @@ pub inline fn Meters.tidy(edit self) {
 
   @tidying_credit = min(@tidying_credit + credit_per_grant, most_credit)
   while @tidying_credit > 0 and @recent.first() is some((_, since)) and @now - since >= idle_time {
-    invariant @reads_as(old self)
-
     @tidy_oldest()
   }
 }
@@ -209,9 +206,7 @@ fn Meters.add_path(edit self, show: NodeId) {
 
   var id = show
   while @plan.parent(id) is some(parent) and @positions[id] == 0 {
-    invariant @now == old @now and identical(@plan, old @plan) and identical(@attic, old @attic)
     invariant @positions.size == @plan.size() and id <= show < @plan.size()
-    invariant old @nodes.size <= @nodes.size and identical(@nodes[..old @nodes.size], old @nodes)
     invariant id == show or @positions[show] != 0
     invariant every other, at in @positions {
       at < @nodes.size and (at == 0 or @nodes[at].id == other)

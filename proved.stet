@@ -20,7 +20,6 @@ pub fn net_bytes(
 
   var net = 0
   for at, (time, action) in actions {
-    invariant not bucket.is_packed()
     invariant bucket.updated >= start or net == 0
     invariant bucket.owes(
       first,
