@@ -111,6 +111,12 @@ pub type Ledger {
   // Only bytes that are given back ever stop counting.
   claim every pub method except [repay, refund] { @counts_no_less(old self) }
   claim every pub method except [advance] { @meters.now == old @meters.now }
+  // A loan that has been repaid is never awaited again.
+  claim every pub method {
+    @next_serial >= old @next_serial and every loan: Loan {
+      if loan.serial < old @next_serial and not (old self).awaits(loan) { not @awaits(loan) }
+    }
+  }
   // The rest tie the history to the real fields.
   claim @stamps.size == @next_serial
   claim every serial, stamp in @stamps {
@@ -180,6 +186,7 @@ pub fn Ledger.grant(edit self, show: NodeId, bytes: Positive, lender: Size) -> C
 pub fn Ledger.lend(edit self, seat: Size, show: NodeId, bytes: Positive, lender: Size) -> Loan? {
   claim if result is some(loan) {
     loan.show == show
+      and @awaits(loan)
       and loan.left == bytes
       and loan.expires <= @meters.now + loan_time
       and @counts(old self, show, bytes, loan.expires)
@@ -269,6 +276,7 @@ fn Ledger.close(edit self, seat: Size, used: Int) {
     and 0 <= used <= held.loan.bytes
   spec was = (old self).lent_to(seat).loan
   claim @meters.now == old @meters.now and identical(@meters.plan, old @meters.plan)
+  claim every other: Loan { @awaits(other) == (old self).awaits(other) }
   claim @by_seat.size == old @by_seat.size
     and @lent_to(seat).loan == was
     and @next_serial > old @next_serial
@@ -298,7 +306,8 @@ fn Ledger.close(edit self, seat: Size, used: Int) {
 // earlier one, which can only make a refund smaller.
 fn Ledger.closing_of(edit self, loan: Int) -> Int {
   require 0 <= loan < @next_serial
-  claim is_charged_by(@stamps, loan, result)
+  claim is_charged_by(@stamps, loan, result) and @next_serial >= old @next_serial
+  claim every other: Loan { @awaits(other) == (old self).awaits(other) }
   claim @meters.now == old @meters.now and identical(@meters.plan, old @meters.plan)
   claim every id in 0..@meters.plan.size() {
     every start in 0..=@meters.now { @counted(id, start) >= (old self).counted(id, start) }
