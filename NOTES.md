@@ -13,7 +13,7 @@ The owner has settled these four:
 ## Rules that must always hold
 1. No branch ever sends more than its ceiling and burst allow, in whole bytes, over any stretch of time. Neither refunds nor loans open a way around that.
 2. A request within a guarantee goes before any borrowing that competes with it.
-3. A large request is never starved by small ones.
+3. A large request is never starved by small ones, in line or at a gate.
 4. An unused grant is refunded only once.
 5. Nobody oversleeps: a sender is woken when its turn comes, even if the sender that kept the timer has left.
 6. Only one sleeper keeps the timer, and a grant wakes no crowd.
@@ -31,4 +31,4 @@ The owner has settled these four:
 - A loan is only made where nobody on the show's path is waiting and every ceiling on it is over half full. A limiter's only thread gets none, and two requests at the same reading of the clock don't earn one.
 - A loan is paid for as one large grant would be. So its bytes all count against the guarantee that could pay when it was made, even if the show's own guarantee refills meanwhile. What isn't used goes back.
 - A request takes its place in line when it reaches the scheduler. A thread that has to wait at a gate can be passed there, but it's turned away at most twice, and then has a place kept for it.
-- If a replaced clock goes backward, the limiter's time stands still until it catches up.
+- If a replaced clock goes backward, the limiter's time stands still until it catches up. A thread's loan goes by that thread's own readings, so one that had just expired can still be used up.
