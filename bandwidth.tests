@@ -109,6 +109,29 @@ test "a keeper that's stopped by a panic hands the timer on" with Limiter = two_
   expect time == 50
 }
 
+test "a sender that's stopped on its way out of a gate leaves nobody asleep"
+    with Limiter = two_shows() {
+  start = begin()
+  expect granted_at(start, "a", 100) == 0
+
+  // At its first exit it has just been made the keeper. At its second, it has to pass that on.
+  (exit, expected) = each((1, 50), (2, 60))
+  times = simulate(
+    replay: "task_panic(Limiter.exit, {exit})",
+    () => tasks.all(
+      () => {
+        _ = tasks.sleep(5ms)
+        granted_at(start, "a", 50)
+      },
+      () => tasks.isolated(() => some(granted_at(start, "a", 10))) catch tasks.StopReport(_) {
+        none
+      },
+    ),
+  )
+
+  expect times == (expected, none)
+}
+
 test "a canceled task gets no grant" with Limiter = two_shows() {
   expect tasks.limit_waits(0s, () => find_show("a").acquire(1).bytes) fails :timed_out
   expect Limiter.ask.calls.is_empty()
