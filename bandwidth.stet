@@ -98,18 +98,29 @@ fn Show.ask(self, seat: Seat?, bytes: Positive) -> Charge fails CancelReason {
     Visit {}
   }
 
-  answer = through_gate(seat, () => {
-    Limiter.ask(scheduler, @limiter, seat, @id, bytes, visit, Clock.monotonic_micros())
+  (start, errand) = through_gate(seat, () => {
+    answer = Limiter.ask(scheduler, @limiter, seat, @id, bytes, visit, Clock.monotonic_micros())
+    (step, chores, lent) = take answer else panic("this show is another limiter's")
+    (Start.of(step, lent), errand_for(chores))
   })
 
-  (step, chores, lent) = take answer else panic("this show is another limiter's")
-  match take step {
-    :send(charge) => {
-      do_chores(chores)
+  match take start {
+    :send(charge, lent) => {
+      _ = take errand
       if lent is some(loan) { Limiter.accept(lane_of(loan.seat), loan) }
       charge
     }
-    :sleep(sleep) => wait_for_turn(seat, sleep, chores)
+    :sleep(place, sleep) => wait_for_turn(seat, place, sleep, errand)
+  }
+}
+
+// A request is granted at once, perhaps with a loan, or it takes a place in line.
+type Start = send(Charge, Loan?) | sleep(Place, Sleep)
+
+inline fn Start.of(take step: Step, lent: Loan?) -> Start {
+  match take step {
+    :send(charge) => :send(charge, lent)
+    :sleep(sleep) => :sleep(Place { ticket: sleep.ticket }, sleep)
   }
 }
 
@@ -138,26 +149,27 @@ fn leave(ticket: Ticket) {
   do_chores(Limiter.leave(scheduler, ticket, Clock.monotonic_micros()))
 }
 
-fn wait_for_turn(seat: Seat?, first: Sleep, take first_chores: Chores) -> Charge
+fn wait_for_turn(seat: Seat?, take place: Place, first: Sleep, take first_errand: Errand?) -> Charge
     fails CancelReason {
-  place = Place { ticket: first.ticket }
-  var sleep = first, chores = first_chores
+  var sleep = first, errand = first_errand
   loop {
     // A recall may grant this very request, and a task doesn't hear a bell that it rings itself.
-    may_sleep = chores.recalls.is_empty()
-    do_chores(chores)
+    may_sleep = errand?.chores.recalls.is_empty() else true
+    _ = take errand
     if may_sleep { sleep_until_rung(sleep) }
     if tasks.cancel_reason() is some(reason) { fail reason }
-    ticket = sleep.ticket
-    (step, more) =
-      through_gate(seat, () => Limiter.resume(scheduler, ticket, Clock.monotonic_micros()))
+    (step, more) = through_gate(seat, () => {
+      (answer, chores) = Limiter.resume(scheduler, place.ticket, Clock.monotonic_micros())
+      (answer, errand_for(chores))
+    })
+
     match take step {
       :send(charge) => {
-        do_chores(more)
+        _ = take more
         place.cancel_cleanup()
         return charge
       }
-      :sleep(next) => (sleep, chores) = (next, more)
+      :sleep(next) => (sleep, errand) = (next, more)
     }
   }
 }
@@ -181,7 +193,9 @@ fn exit_gate(key: Int, bell: Notify) {
   if Limiter.exit(key, bell) is some(next) { next.wake_all() }
 }
 
-// A task that's canceled can't wait, so it goes around the gate.
+// A task that's canceled can't wait, so it goes around the gate. One that has passed a limit is
+// stopped at its next lock, and leaving the gate takes one. So `call` has to build any Place or
+// Errand before it returns.
 inline fn through_gate<R: Owned>(seat: Seat?, call: fn() -> R) -> R {
   own = seat else return call()
   pass = Pass { key: gate_of(own), bell: Notify.new() }
@@ -201,9 +215,12 @@ inline fn through_gate<R: Owned>(seat: Seat?, call: fn() -> R) -> R {
 // allow(may-not-terminate): it only goes deeper for loans that hadn't been recalled before.
 unique type Errand { chores: Chores } cleanup ring_and_recall(chores)
 
+inline fn errand_for(take chores: Chores) -> Errand? {
+  if chores.bells.is_empty() and chores.recalls.is_empty() { none } else { Errand { chores } }
+}
+
 inline fn do_chores(take chores: Chores) {
-  if chores.bells.is_empty() and chores.recalls.is_empty() { return }
-  errand = Errand { chores }
+  errand = errand_for(chores)
   _ = take errand
 }
 

@@ -114,8 +114,9 @@ test "a sender that's stopped on its way out of a gate leaves nobody asleep"
   start = begin()
   expect granted_at(start, "a", 100) == 0
 
-  // At its first exit it has just been made the keeper. At its second, it has to pass that on.
-  (exit, expected) = each((1, 50), (2, 60))
+  // At the first exit it has just been made the keeper. The second is the other sender's, and at
+  // the third it has to pass the timer on.
+  (exit, expected) = each((1, 50), (3, 60))
   times = simulate(
     replay: "task_panic(Limiter.exit, {exit})",
     () => tasks.all(
