@@ -71,6 +71,15 @@ test "a publisher's unused guarantee goes to its own shows first" {
   expect busy.rates(["acme/daily", "indie/hit"]) == [80, 20]
 }
 
+test "shows take turns at their publishers' savings, though one publisher has a deeper tree" {
+  acme = Branch { ..branch("acme", 50, 100, [branch("daily", 1, 100)]), burst: 10_000 }
+  archive = branch("archive", 1, 100, [branch("idle", 1, 100)])
+  var busy =
+    Busy.new(100, [acme, Branch { ..acme, name: "indie", children: acme.children + [archive] }])
+  for path in ["acme/daily", "indie/daily"] { busy.add_senders(path, 1, 10) }
+  expect busy.rates(["acme/daily", "indie/daily"]) == [50, 50]
+}
+
 test "shows take turns at the spare allowance, however many senders they have" {
   var busy = Busy.new(100, [branch("hit", 1, 100), branch("quiet", 1, 100)])
   busy.add_senders("hit", 300, 10)
