@@ -250,3 +250,52 @@ test "when every show is busy, each gets its guarantee" (seed: u32) {
     expect sent >= plan.limits_of(show).guarantee * 10_000 / 1_000_000 - burst
   }
 }
+
+// Puts each show that isn't busy under up to two more branches.
+fn deepened(edit rng: Rng, take branch: Branch, path: Str, busy: [Text]) -> Branch {
+  for edit child in branch.children {
+    child = deepened(edit rng, child, "{path}/{child.name}", busy)
+  }
+
+  if branch.children.is_empty() and not busy.has(path) {
+    for _ in 0..rng.below(3) { branch.children = [copy branch] }
+  }
+
+  branch
+}
+
+fn paths_in(branches: [Branch]) -> List<Text> {
+  branches.flat_map(branch => if branch.children.is_empty() {
+    [branch.name]
+  } else {
+    paths_in(branch.children).map(path => "{branch.name}/{path}")
+  })
+}
+
+// Shows have small guarantees, so that they have to borrow, and publishers have savings to lend.
+fn borrowing(branch: Branch) -> Branch {
+  if branch.children.is_empty() {
+    return Branch { ..branch, guarantee: 1 + branch.guarantee / 20 }
+  }
+
+  Branch { ..branch, burst: 200, children: branch.children.map(child => borrowing(child)) }
+}
+
+fn turns(take children: List<Branch>, busy: [Text]) -> List<List<Int>> {
+  plan = Plan.new(Uplink { rate: 1_000_000, burst: 10, children })
+  sizes = Map.of(busy, path => (plan.find_show(path) else panic("no such show"), 3))
+  var tree = Tree.new(plan)
+  saturate(edit tree, sizes, 2000).values()
+}
+
+test "how the idle shows are arranged changes nobody's turn" (seed: u32) {
+  set_time_limit(120s)
+  var rng = random.new(seed), busy = List<Text>(), deeper = List<Branch>()
+  children = random_children(edit rng, 1_000_000, 3).map(child => borrowing(child))
+  for path in paths_in(children) {
+    if busy.is_empty() or rng.below(3) > 0 { busy.push(path) }
+  }
+
+  for child in children { deeper.push(deepened(edit rng, child, child.name, busy)) }
+  expect turns(deeper, busy) == turns(children, busy)
+}
