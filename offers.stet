@@ -6,10 +6,9 @@ import ./ranking { Ranking }
 import ./shares { Nanos, Standing }
 
 // `lender` is the height of the lowest node so far whose guarantee can pay for it, or the root's if
-// there's none. So a show's own guarantee goes first, then its publisher's, and the uplink's spare
-// allowance last. Among those that borrow, the best offer is the least, and `turn` says when it
-// reached its show's front. Among guaranteed ones, their standing decides, and `turn` breaks ties.
-pub data Offer { lender: Size, turn: Int, show: Size, bytes: Positive }
+// there's none. `turn` says when it reached its show's front, and the least offer is the oldest.
+// Among guaranteed ones, their standing decides, and `turn` breaks ties.
+pub data Offer { turn: Int, lender: Size, show: Size, bytes: Positive }
 
 Offer is Ordered
 
@@ -24,9 +23,16 @@ data Early { start: Nanos, due: Due }
 
 Early is Ordered
 
+// Those that a guarantee below this branch can pay for go first, and then those that need what it
+// has to spare. Heights don't rank them, since a deep branch raises a publisher's for all its
+// shows.
+data Borrower { needs_spare: Bool, offer: Offer }
+
+Borrower is Ordered
+
 // Each child is in at most one of these. In every call, `places` is the same list for the whole
 // tree, with an item for each node.
-pub type Offers { due: Ranking<Due>, early: Ranking<Early>, borrowing: Ranking<Offer> }
+pub type Offers { due: Ranking<Due>, early: Ranking<Early>, borrowing: Ranking<Borrower> }
 
 pub fn Offers.new() -> Offers {
   Offers { due: Ranking.new(), early: Ranking.new(), borrowing: Ranking.new() }
@@ -37,13 +43,21 @@ pub fn Offers.is_empty(self) -> Bool {
 }
 
 pub fn Offers.best(self) -> Offer? {
-  @due.least()?.value.offer else @early.least()?.value.due.offer else @borrowing.least()?.value
+  @due.least()?.value.offer
+    else @early.least()?.value.due.offer
+    else @borrowing.least()?.value.offer
 }
 
-pub fn Offers.set_borrowing(edit self, child: Size, offer: Offer, edit places: [u32]) {
+pub fn Offers.set_borrowing(
+  edit self,
+  child: Size,
+  offer: Offer,
+  needs_spare: Bool,
+  edit places: [u32],
+) {
   @due.remove(child, edit places)
   @early.remove(child, edit places)
-  @borrowing.set(child, offer, edit places)
+  @borrowing.set(child, Borrower { needs_spare, offer }, edit places)
 }
 
 pub fn Offers.set_guaranteed(

@@ -251,7 +251,8 @@ inline fn Tree.set_offer(edit self, child: At, parent: At, offer: Offer?) {
 
   edit branch = @nodes[parent]
   if offer is some(made) {
-    branch.open_line(edit @spare_lines).offers.set_borrowing(child, made, edit @offer_places)
+    edit offers = branch.open_line(edit @spare_lines).offers
+    offers.set_borrowing(child, made, made.lender == @root_height, edit @offer_places)
   } else if edit branch.line is some(line) {
     line.offers.remove(child, edit @offer_places)
     if line.offers.is_empty() { branch.close_line(edit @spare_lines) }

@@ -47,8 +47,9 @@ pub fn Model.is_under(self, node: Int, branch: Int) -> Bool {
   node == branch or (@nodes[node].parent is some(parent) and @is_under(parent, branch))
 }
 
-fn Model.height(self, node: Int) -> Int {
-  @children(node).map(child => @height(child) + 1).max() else 0
+// Which of the three groups in README.md a request is in.
+fn group(request: Waiting, payer: Int) -> Int {
+  if payer == request.show { 1 } else if payer != 0 { 2 } else { 3 }
 }
 
 // Whether `bytes` more would keep every stretch of time that ends now within the rate and burst.
@@ -100,7 +101,7 @@ fn Model.choice(self, node: Int) -> (Waiting, Int)? {
 
   (request, lender) = try choices.min_by(
     ((each, payer)) => (
-      @height(payer),
+      group(each, payer),
       if payer == each.show { @standing(node, each) } else { (0, 0) },
       each.since else 0,
     )
