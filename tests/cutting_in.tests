@@ -92,3 +92,21 @@ test "a large request that borrows waits for one request of each show, whatever 
   expect slow.size >= 3
   for each in slow { expect each.granted - each.asked <= longest_wait }
 }
+
+test "a large request isn't starved by small borrowers while a sibling sends a little" {
+  archive = Branch { name: "archive", guarantee: 1, ceiling: rate, burst: 1000 }
+  news = Branch { ..archive, name: "news", guarantee: rate / 10 }
+  acme = Branch { ..archive, name: "acme", guarantee: rate / 2, children: [archive, news] }
+  uplink = Uplink { rate, burst: 1000, children: [acme, Branch { ..archive, name: "hit" }] }
+  end = 20_000
+  senders = [
+    Sender { path: "acme/archive", bytes: 1000, gap: 0, stop: end },
+    Sender { path: "acme/news", bytes: 10, gap: 500, stop: end },
+    Sender { path: "hit", bytes: 10, gap: 0, stop: end },
+  ]
+
+  // Its own guarantee would take 1,000 s for each request. The publisher and then the uplink each
+  // take 1,000 us to save up for one, and the sibling sends at most 50 bytes meanwhile.
+  large = under("acme/archive", run(uplink, senders, 0, end).sent)
+  expect large.size >= 10 and large.all(each => each.granted - each.asked <= 2050)
+}
