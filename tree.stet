@@ -6,7 +6,7 @@
 // can't use up the tokens that a large one is waiting for. An offer that the root passes is
 // granted.
 
-part loans
+part earmarks, loans
 
 import ./bucket { Micros, Positive }
 import ./ledger { Charge, Ledger, Loan, loan_time }
@@ -27,6 +27,8 @@ type Line {
   // When the first request reached the front.
   turn: Int = 0,
   offers: Offers,
+  // The request that a branch is saving up for, which may not be on offer.
+  earmark: Offer? = none,
 }
 
 // A node's parts are made when they're first needed, and kept in lists, as its meter is.
@@ -52,6 +54,8 @@ pub type Tree {
   // For each node, the time at which its tokens will change what it offers.
   alarms: Ranking<Int>,
   alarm_places: List<u32> = [0],
+  // The branches that may need a new earmark.
+  short_of_room: List<At> = [],
   // The offer that the root has passed.
   winner: Offer? = none,
   // For each seat, its loan if that could yet be recalled.
@@ -127,7 +131,11 @@ pub fn Tree.next_grant(edit self) -> (Ticket, Charge)? {
       and @ledger.counts(old @ledger, charge.show, charge.bytes, @now())
   }
 
-  offer = try @winner
+  offer = @winner else {
+    @make_earmarks()
+    return none
+  }
+
   request = @nodes[offer.show].busy_line().requests.pop_front()
     else panic("an offer is its show's first request")
   charge = @charge(offer.show, request.bytes, offer.lender)
@@ -203,6 +211,7 @@ fn Tree.start_turn(edit self, show: At) {
   edit node = @nodes[show]
   node.busy_line().turn = turn
   if node.busy_line().requests.is_empty() { node.close_line(edit @spare_lines) }
+  @drop_earmarks(show)
   @refresh(show)
 }
 
@@ -218,8 +227,14 @@ fn Tree.refresh(edit self, from: At) {
   loop {
     node = @nodes[at]
     parent = @meter(at).parent
-    (offer, due) = decide(@meter(at), node.best_offer(at, @root_height), @now())
-    if offer is none and due is not none and node.loans > 0 { @recall(at) }
+    (offer, due) = decide(@meter(at), node.best_offer(at, @root_height), node.line?.earmark, @now())
+    if offer is none and due is not none {
+      if node.loans > 0 { @recall(at) }
+
+      // Only a branch between this one and a show can take an offer back.
+      if @meter(at).height > 1 { @short_of_room.push(at) }
+    }
+
     if due is some(time) {
       @alarms.set(at, time, edit @alarm_places)
     } else {
@@ -255,7 +270,7 @@ inline fn Tree.set_offer(edit self, child: At, parent: At, offer: Offer?) {
     offers.set_borrowing(child, made, made.lender == @root_height, edit @offer_places)
   } else if edit branch.line is some(line) {
     line.offers.remove(child, edit @offer_places)
-    if line.offers.is_empty() { branch.close_line(edit @spare_lines) }
+    if line.offers.is_empty() and line.earmark is none { branch.close_line(edit @spare_lines) }
   }
 }
 
@@ -266,11 +281,12 @@ inline fn Node.best_offer(self, at: At, root_height: Size) -> Offer? {
 }
 
 // Returns what the node passes up, and when time alone will change that.
-inline fn decide(meter: Meter, offer: Offer?, now: Micros) -> (Offer?, Int?) {
+inline fn decide(meter: Meter, offer: Offer?, earmark: Offer?, now: Micros) -> (Offer?, Int?) {
   best = offer else return (none, none)
-  if not meter.has_room(best.bytes, now) {
+  needed = room_needed(meter, best, earmark)
+  if not meter.has_room(needed, now) {
     // Its turn isn't known until the loans have closed, which their recall usually does at once.
-    due = if meter.set_aside > 0 { now + loan_time } else { meter.ceiling.ready_at(best.bytes) }
+    due = if meter.set_aside > 0 { now + loan_time } else { meter.ceiling.ready_at(needed) }
     return (none, due)
   }
 

@@ -225,3 +225,30 @@ test "a show that has been put away doesn't get back a grant that has since refi
   busy.tree.refund(charge, 20)
   expect busy.tree.meter(at).ceiling.room(second + idle_time) == 50
 }
+
+test "what's earmarked for a request that's held up isn't lent, but the rest is" {
+  var busy = Busy.new(100, [
+    branch("acme", 51, 51, [branch("archive", 1, 100), branch("daily", 50, 100)]),
+    branch("hit", 1, 100),
+  ])
+
+  // The archive has spent its guarantee. Its next request passes its publisher, but not the uplink.
+  expect busy.run(1, busy.ask("acme/archive", 100)) == 0
+  busy.add_senders("hit", 1, 5)
+  _ = busy.run(2)
+  large = busy.ask("acme/archive", 100)
+  _ = busy.run(0)
+
+  // From now on its sibling keeps the publisher short.
+  busy.add_senders("acme/daily", 1, 10)
+  _ = busy.run(10)
+  busy.sent.clear()
+  _ = busy.run(20)
+  expect busy.sent[busy.id("hit")] + busy.sent[busy.id("acme/daily")] >= 20 * 100 - 10
+  expect busy.tree.meter(0).ceiling.room(busy.tree.now()) >= 100 - 5 - 10
+
+  // Once it has given up, that's lent too.
+  busy.tree.withdraw(busy.id("acme/archive"), large)
+  _ = busy.run(0)
+  expect busy.tree.meter(0).ceiling.room(busy.tree.now()) < 5
+}

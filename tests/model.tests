@@ -28,6 +28,8 @@ pub data Model {
   shares: List<Share> = [Share {}],
   waiting: List<Waiting> = [],
   sent: List<Sent> = [],
+  // The request that each branch is saving up for.
+  earmarks: Map<Int, Waiting> = Map(),
   turns: Int = 0,
   now: Int = 0,
 }
@@ -92,21 +94,32 @@ fn Model.standing(self, node: Int, request: Waiting) -> (Int, Int) {
   (start, @deadline(child, request.bytes))
 }
 
-// The request that this branch would send now, and who would pay for it.
-fn Model.choice(self, node: Int) -> (Waiting, Int)? {
+// The request that's next at this branch, and who further down would pay for it.
+fn Model.best(self, node: Int) -> (Waiting, Int)? {
   var choices = @children(node).filter_map(child => @choice(child))
   if @waiting.first_where(request => request.show == node) is some(first) {
     choices.push((first, 0))
   }
 
-  (request, lender) = try choices.min_by(
+  choices.min_by(
     ((each, payer)) => (
       group(each, payer),
       if payer == each.show { @standing(node, each) } else { (0, 0) },
       each.since else 0,
     )
   )
+}
+
+// The request that this branch would send now, and who would pay for it.
+fn Model.choice(self, node: Int) -> (Waiting, Int)? {
+  (request, lender) = try @best(node)
   if not @fits_ceiling(node, request.bytes) { return none }
+  if lender == 0
+      and @earmarks.get(node) is some(kept)
+      and (kept.since else 0) < (request.since else 0) {
+    if not @fits_ceiling(node, kept.bytes) { return none }
+  }
+
   (request, if lender == 0 and @fits_guarantee(node, request.bytes) { node } else { lender })
 }
 
@@ -117,6 +130,7 @@ pub fn Model.ask(edit self, id: Int, show: Int, bytes: Int) {
 
 pub fn Model.remove(edit self, request: Waiting) {
   @waiting.retain(other => other.id != request.id)
+  @earmarks.retain((_, kept) => kept.id != request.id)
   @give_turn(request.show)
 }
 
@@ -157,8 +171,22 @@ fn Model.is_alone(self, request: Waiting) -> Bool {
   )
 }
 
+fn Model.make_earmarks(edit self) {
+  for node in 0..@nodes.size {
+    (request, _) = @best(node) else continue
+    if request.bytes > (@earmarks.get(node)?.bytes else 0)
+        and not @fits_ceiling(node, request.bytes) {
+      @earmarks[node] = request
+    }
+  }
+}
+
 pub fn Model.next_grant(edit self, is_at_once: Bool = false) -> Sent? {
-  (request, lender) = try @choice(0)
+  (request, lender) = @choice(0) else {
+    @make_earmarks()
+    return none
+  }
+
   if is_at_once {
     expect @is_alone(request)
   } else if lender == request.show {
