@@ -2,6 +2,7 @@
 // spend again and again. It and the branches above it have the least bursts that README.md allows.
 
 import random { Rng }
+import ../ledger { Charge, Loan, loan_time }
 import ../plan { Branch, NodeId, Plan, Uplink }
 import ../tree { Ticket, Tree }
 import ./sketches { Margin, Sketch, second }
@@ -70,6 +71,9 @@ type Run {
   others: List<NodeId>,
   is_crowd_on: Bool = false,
   askers: Map<Ticket, NodeId> = Map(),
+  lends: Bool,
+  loans: Map<Size, Loan> = Map(),
+  loans_made: Int = 0,
   guarantee: Int,
   // The publisher's shortfall over the worst stretch that ends now, in millionths of a byte.
   behind: Int = 0,
@@ -81,10 +85,33 @@ fn Run.ask(edit self, id: NodeId) {
   @askers[@tree.enqueue(id, bytes)] = id
 }
 
+// Another show tries for a new loan, and uses none, some or all of it.
+fn Run.borrow(edit self) {
+  seat = @rng.below(@others.size)
+  @repay(seat)
+  var loan = @tree.lend(seat, @others[seat], 1 + @rng.below(3)) else return
+  for _ in 0..[0, 3, 512][@rng.below(3)] { _ = loan.draw(@others[seat], 3, @tree.now()) }
+  @loans[seat] = loan
+  @loans_made += 1
+}
+
+fn Run.repay(edit self, seat: Size) {
+  if @loans.swap_remove(seat) is some(loan) { @tree.repay(loan) }
+}
+
+fn Run.next_grant(edit self) -> (Ticket, Charge)? {
+  loop {
+    recalls = @tree.take_recalls()
+    if recalls.is_empty() { return @tree.next_grant() }
+    for loan in recalls { @repay(loan.seat) }
+  }
+}
+
 fn Run.go_on(edit self, time: Int, timer_delay: Int) {
   end = @tree.now() + time
   while @tree.now() < end {
-    while @tree.next_grant() is some((ticket, charge)) {
+    if @lends { @borrow() }
+    while @next_grant() is some((ticket, charge)) {
       id = @askers.swap_remove(ticket) else panic("an unknown ticket was granted")
       if @own.has(id) { @behind = max(@behind - charge.bytes * second, 0) }
       if @own.has(id) or @is_crowd_on { @ask(id) }
@@ -97,13 +124,11 @@ fn Run.go_on(edit self, time: Int, timer_delay: Int) {
   }
 }
 
-test "a publisher with a safe burst is short by at most that and its own shows' bursts" (
-  seed: u32,
-) {
-  set_time_limit(120s)
+// Returns how many loans were made.
+fn check_random_network(seed: u32, lends: Bool) -> Int {
   var rng = random.new(seed)
   timer_delay = [0, 5, 100][rng.below(3)]
-  margin = uplink_margin(timer_delay + 2)
+  margin = uplink_margin(timer_delay + 2 + if lends { loan_time } else { 0 })
   part = rate * (3 + rng.below(6)) / 10
   others = outsiders(edit rng, rate - part)
   Family { top, path, watched } = family(edit rng, part, margin, savings(others), rng.below(2))
@@ -118,6 +143,7 @@ test "a publisher with a safe burst is short by at most that and its own shows' 
     tree: Tree.new(plan),
     own,
     others: shows.filter(id => not own.has(id)),
+    lends,
     guarantee: watched.guarantee,
   }
 
@@ -136,4 +162,23 @@ test "a publisher with a safe burst is short by at most that and its own shows' 
   }
 
   expect run.worst.ceil_div(second) <= watched.burst + savings(watched.children)
+  run.loans_made
+}
+
+test "a publisher with a safe burst is short by at most that and its own shows' bursts" (
+  seed: u32,
+) {
+  set_time_limit(120s)
+  _ = check_random_network(seed, lends: false)
+}
+
+test "a publisher keeps within that while other shows take loans" (seed: u32) {
+  set_time_limit(120s)
+  _ = check_random_network(seed, lends: true)
+}
+
+test "some of those networks make many loans" {
+  set_time_limit(120s)
+  made = List.filled_by(20, seed => check_random_network(u32(seed), lends: true))
+  expect made.count(loans => loans >= 50) >= 2
 }
