@@ -3,6 +3,11 @@
 ## Open questions about the spec
 - **May a turn come up to 100 µs after the exact one?** The tuning assumes so, since a real thread's wake is often that late anyway. It only happens just after loans were in use, and loans make a grant ten times cheaper on an uplink that's never full. To do without loans, have `Desk.start_visit` never ask for one.
 - **Should a show keep what it's owed while all of its senders have been granted?** It doesn't, since many such shows could come back at once and push a busy one past its margin. So a show needs the number of senders that README.md gives.
+- **Is it worth some spare allowance to keep a large request from starving?** We assume so, since the spec says never. While an earmark is nearly the uplink's whole burst, a late wake overflows the bucket, and borrowers can get half of what's spare or less. That lasts as long as guaranteed siblings hold the request up, and the bursts that README.md asks for prevent it. The alternative is to refuse requests above half of a burst.
+- **Should a publisher's guarantee go before other shows' savings?** It doesn't, except for the part that its own shows are guaranteed. So it needs the large burst that README.md gives, and two publishers can't both be covered. The alternative is to hold back some guaranteed requests for a borrower.
+- **May one busy thread hold up every sleeper?** It can. If the timer's keeper is a task, and another task on its thread computes for a second, the rest can sleep for that second too. The alternative is a second timer, which the spec rules out.
+- **Does the ceiling have to hold if a replaced clock goes backward?** We assume that a monotonic clock never does. If it did, a thread could use up a loan that expired any time ago, on top of a full burst. A loan is at most a quarter of a burst. The alternative is to recall every loan as it expires.
+- **May a refund come back short after 500 more grants on its path?** It may, and can even be nothing. That only loses allowance, and it bounds each bucket's memory.
 
 The owner has settled these four:
 - **How is spare allowance divided?** Shows that want it take turns, one request each, so a show gains nothing by having more threads. Shares aren't weighted by guarantee.
@@ -15,7 +20,7 @@ The owner has settled these four:
 2. A request within a guarantee goes before any borrowing that competes with it.
 3. A large request is never starved by small ones, in line or at a gate.
 4. An unused grant is refunded only once.
-5. Nobody oversleeps: a sender is woken when its turn comes, even if the sender that kept the timer has left.
+5. Nobody oversleeps: a sender is woken when its turn comes, even if the sender that was to wake it has left or been stopped.
 6. Only one sleeper keeps the timer, and a grant wakes no crowd.
 7. A show that always has a request waiting gets its guarantee, whatever the other shows do, and never at the cost of another's. Over any stretch of time it's short by at most a fixed margin, given the bursts that README.md asks for. The same goes for a show whose senders keep asking, if it has as many as README.md says.
 
@@ -24,11 +29,11 @@ The owner has settled these four:
 - Names can't be empty, have a slash or repeat among siblings. A ceiling can't be below its guarantee, but may be above its parent's.
 - Every bucket starts full. A branch's burst is the size of both its guarantee's bucket and its ceiling's.
 - Borrowing doesn't use up a show's own guarantee, but it does use up its ceiling.
-- While a guaranteed request waits for its own show's or publisher's ceiling, branches outside that one may still borrow.
+- While a guaranteed request waits for its own show's or publisher's ceiling, branches outside that one may still borrow, subject to any earmark.
 - A request for zero bytes is granted without waiting. A task that's already canceled gets no grant.
 - A refund of guaranteed bytes also gives the show back its place in line for them. That can be partial if other grants were made since, so that no other show pays for it.
-- A refund can come back short, never long, if a bucket on its path has made over 500 grants since.
-- A loan is only made where nobody on the show's path is waiting and every ceiling on it is over half full. A limiter's only thread gets none, and two requests at the same reading of the clock don't earn one.
+- A sender that's stopped just as it collects a grant is counted as having sent it.
+- A loan is only made where nobody on the show's path is waiting, nothing there is earmarked, and every ceiling on it is over half full. A limiter's only thread gets none, and two requests at the same reading of the clock don't earn one.
 - A loan is paid for as one large grant would be. So its bytes all count against the guarantee that could pay when it was made, even if the show's own guarantee refills meanwhile. What isn't used goes back.
 - A request takes its place in line when it reaches the scheduler. A thread that has to wait at a gate can be passed there, but it's turned away at most twice, and then has a place kept for it.
-- If a replaced clock goes backward, the limiter's time stands still until it catches up. A thread's loan goes by that thread's own readings, so one that had just expired can still be used up.
+- If a replaced clock goes backward, the limiter's time stands still until it catches up. A thread's loan goes by that thread's own readings.

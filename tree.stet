@@ -21,7 +21,7 @@ pub data Ticket { serial: Int, berth: Size }
 
 data Request { ticket: Ticket, bytes: Positive }
 
-// What's waiting at a node. A show has requests, and a branch has offers.
+// What's waiting at a node. A show has requests, and a branch has offers and perhaps an earmark.
 type Line {
   requests: Deque<Request> = Deque(),
   // When the first request reached the front.
