@@ -75,6 +75,10 @@ pub fn run(uplink: Uplink, senders: [Sender], timer_delay: Int, end: Int) -> Tra
   }
 }
 
+pub fn largest_grant(uplink: Uplink, path: Str) -> Size {
+  with Limiter = bandwidth.new(uplink) { bandwidth.find_show(path).largest_grant }
+}
+
 pub fn check_ceilings(uplink: Uplink, sent: [Sent]) {
   expect most_ahead(sent, uplink.rate) <= uplink.burst
   for child in uplink.children { check_branch(child, child.name, sent) }
