@@ -1,0 +1,156 @@
+// Whatever guaranteed requests leave over, the largest request that's accepted gets its turn at it,
+// and so do small borrowers. The guaranteed ones come in step with each other, and leave little.
+
+import random { Rng }
+import ../plan { Branch, Plan, Uplink }
+import ../tree { Ticket, Tree }
+
+// The uplink sends a byte each microsecond, so sizes are also times.
+const rate = 1_000_000
+
+// It asks for `bytes` in each period, in pieces of at most `piece`. With no period, it asks again
+// as soon as it's granted.
+data Sender { path: Text, piece: Int, bytes: Int, period: Int? = none, next: Int = 0 }
+
+data Served { grants: Int = 0, bytes: Int = 0, last: Int = 0, longest_wait: Int = 0 }
+
+// Runs until `end`, or until the first sender has had `enough` grants.
+fn run(
+  uplink: Uplink,
+  take senders: List<Sender>,
+  timer_delay: Int,
+  end: Int,
+  enough: Int? = none,
+) -> Map<Text, Served> {
+  plan = Plan.new(uplink)
+  ids = senders.map(each => plan.find_show(each.path) else panic("no such show"))
+  var tree = Tree.new(plan), askers = Map<Ticket, Size>()
+  var served = Map.of(senders, each => (each.path, Served {}))
+  while tree.now() < end and served[senders[0].path].grants != enough {
+    for at, edit sender in senders {
+      if sender.next > tree.now() { continue }
+      sender.next += sender.period else end
+      var left = sender.bytes
+      while left > 0 {
+        bytes = min(min(left, sender.piece), plan.largest_grant(ids[at]))
+        askers[tree.enqueue(ids[at], bytes)] = at
+        left = if sender.period is none { 0 } else { left - bytes }
+      }
+    }
+
+    while tree.next_grant() is some((ticket, charge)) {
+      at = askers.swap_remove(ticket) else panic("an unknown ticket was granted")
+      served[senders[at].path].add(charge.bytes, tree.now())
+      if senders[at].period is none { askers[tree.enqueue(ids[at], charge.bytes)] = at }
+    }
+
+    due = (tree.next_due() else end) + timer_delay
+    tree.advance(min(due, senders.map(each => each.next).min() else end))
+  }
+
+  for _, edit each in served { each.add(0, tree.now()) }
+  served
+}
+
+fn Served.add(edit self, bytes: Int, now: Int) {
+  @longest_wait = max(@longest_wait, now - @last)
+  (@grants, @bytes, @last) = (@grants + 1, @bytes + bytes, now)
+}
+
+fn borrower(name: Str, burst: Int) -> Branch { Branch { name, guarantee: 1, ceiling: rate, burst } }
+
+fn greedy(path: Str, bytes: Int) -> Sender { Sender { path, piece: bytes, bytes } }
+
+// `patience` is how long it takes to fill this branch's bucket and each one below it, from what
+// guaranteed requests leave over.
+data Level { branch: Branch, senders: List<Sender>, patience: Int }
+
+// Each branch has a busy show whose requests are guaranteed, and may have a small borrower.
+fn level(edit rng: Rng, folder: Str, ceiling: Int, beat: Int, depth: Int) -> Level {
+  var made = Level {
+    branch: Branch { ..borrower("acme", [200, 500, 1000][rng.below(3)]), ceiling },
+    senders: [greedy("{folder}large", 4000)],
+    patience: 0,
+  }
+
+  if depth == 0 {
+    made.branch.children.push(borrower("large", 1000))
+  } else {
+    inner = level(edit rng, "{folder}acme/", ceiling / 100 * (30 + rng.below(30)), beat, depth - 1)
+    (made.senders, made.patience) = (inner.senders, inner.patience)
+    made.branch.children.push(inner.branch)
+    made.branch.burst *= [1, 1, 4][rng.below(3)]
+  }
+
+  unpromised = ceiling - made.branch.children[0].guarantee
+  period = beat * [1, 1, 2][rng.below(3)]
+  percent = rng.below(15) + if depth == 0 { 80 } else { 40 }
+  bytes = unpromised * percent * period / 100 / rate
+  guarantee = (bytes * rate).ceil_div(period)
+  made.branch.children.push(Branch {
+    name: "daily",
+    guarantee,
+    ceiling: [guarantee, rate][rng.below(2)],
+    burst: 2 * bytes,
+  })
+
+  piece = [16, bytes][rng.below(2)]
+  made.senders.push(Sender { path: "{folder}daily", piece, bytes, period, next: rng.below(period) })
+  if folder.is_empty() or rng.below(2) == 0 {
+    made.branch.children.push(borrower("hit", 50))
+    made.senders.push(greedy("{folder}hit", 4 + rng.below(20)))
+  }
+
+  made.branch.guarantee = made.branch.children.sum(child => child.guarantee)
+  made.patience += made.branch.burst * rate / (ceiling - made.branch.guarantee)
+  made
+}
+
+// Guaranteed requests come once in every one or two beats.
+fn check_largest_request(seed: u32, beat: Int) {
+  var rng = random.new(seed)
+  Level { branch, senders, patience } = level(edit rng, "", rate, beat, 1 + rng.below(2))
+  uplink = Uplink { rate, burst: branch.burst, children: branch.children }
+  longest = 2 * patience + 6 * beat
+  served = run(uplink, senders, [0, 0, 5][rng.below(3)], 12 * longest, enough: 12)
+  for sender in senders.filter(each => each.period is none) {
+    // A borrower inside a publisher has to wait for the large request's turn there.
+    expect served[sender.path].longest_wait <= longest
+  }
+}
+
+test "the largest request waits about as long as the leftovers take to fill its path" (seed: u32) {
+  set_time_limit(120s)
+  check_largest_request(seed, 100)
+}
+
+// The publisher's guaranteed requests take all of its ceiling once the large request has been to
+// the uplink, so that request then waits for its own guarantee.
+test "a request that's held up for good costs other borrowers nothing, given safe bursts" (
+  seed: u32,
+) {
+  set_time_limit(120s)
+  var rng = random.new(seed)
+  (delay, is_safe, end) = ([0, 5, 100][rng.below(3)], rng.below(2) == 0, 60_000)
+  (burst, acme_burst) = if is_safe { (4 * 200 + delay + 2, 10 * 200 + delay) } else { (400, 400) }
+  daily = Branch { name: "daily", guarantee: rate / 4, ceiling: rate, burst: 10_000 }
+  acme = Branch {
+    name: "acme",
+    guarantee: daily.guarantee + 1,
+    ceiling: daily.guarantee + 1,
+    burst: acme_burst,
+    children: [daily, borrower("large", if is_safe { 200 } else { burst })],
+  }
+
+  senders = [
+    greedy("acme/large", burst),
+    greedy("hit", 4 + rng.below(if is_safe { 196 } else { 20 })),
+    Sender { ..greedy("acme/daily", 16), next: 1000 + rng.below(1000) },
+  ]
+
+  uplink = Uplink { rate, burst, children: [acme, borrower("hit", 10_000)] }
+  served = run(uplink, senders, delay, end)
+  expect served["acme/large"].longest_wait > end / 2
+  expect served["hit"].longest_wait <= acme_burst + 2 * burst + delay
+  expect not is_safe or served.values().sum(each => each.bytes) >= end
+}
