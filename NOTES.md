@@ -3,7 +3,6 @@
 ## Open questions about the spec
 - **May a turn come up to 100 µs after the exact one?** The tuning assumes so, since a real thread's wake is often that late anyway. It only happens just after loans were in use, and loans make a grant ten times cheaper on an uplink that's never full. To do without loans, have `Desk.start_visit` never ask for one.
 - **Should a show keep what it's owed while all of its senders have been granted?** It doesn't, since many such shows could come back at once and push a busy one past its margin. So a show needs the number of senders that README.md gives.
-- **Is it worth some spare allowance to keep a large request from starving?** We assume so, since the spec says never. While an earmark is nearly the uplink's whole burst, a late wake overflows the bucket, and borrowers can get half of what's spare or less. That lasts as long as guaranteed siblings hold the request up, and the bursts that README.md asks for prevent it. The alternative is to refuse requests above half of a burst.
 - **Should a publisher's guarantee go before other shows' savings?** It doesn't, except for the part that its own shows are guaranteed. So it needs the large burst that README.md gives, and two publishers can't both be covered. The alternative is to hold back some guaranteed requests for a borrower.
 - **May one busy thread hold up every sleeper?** It can. If the timer's keeper is a task, and another task on its thread computes for a second, the rest can sleep for that second too. The alternative is a second timer, which the spec rules out.
 - **Does the ceiling have to hold if a replaced clock goes backward?** We assume that a monotonic clock never does. If it did, a thread could use up a loan that expired any time ago, on top of a full burst. A loan is at most a quarter of a burst. The alternative is to recall every loan as it expires.
@@ -11,14 +10,14 @@
 
 The owner has settled these four:
 - **How is spare allowance divided?** Shows that want it take turns, one request each, so a show gains nothing by having more threads. Shares aren't weighted by guarantee.
-- **What about a request that's larger than a burst?** Granting it would break the ceiling, so it's refused at once, with the largest size that can be granted.
+- **What about a request that's larger than a burst?** Granting it would break the ceiling, so it's refused at once, with the largest size that can be granted. So is one that small requests could starve, which under a publisher is more than half of a burst above the show.
 - **May a guarantee be zero?** Guarantees go first, so small guaranteed requests could starve such a show forever. A guarantee has to be at least one byte a second.
 - **Does a refund always come back in full?** If the bucket has refilled since the grant, a full refund would let the branch pass its ceiling. So it gets back only what it would have now if the bytes had never been granted.
 
 ## Rules that must always hold
 1. No branch ever sends more than its ceiling and burst allow, in whole bytes, over any stretch of time. Neither refunds nor loans open a way around that.
 2. A request within a guarantee goes before any borrowing that competes with it.
-3. A large request is never starved by small ones, in line or at a gate.
+3. A large request is never starved by small ones, in line or at a gate, up to the largest that's accepted. Spare allowance may be lost for that only where bursts are smaller than README.md asks, and other borrowers aren't shut out for long.
 4. An unused grant is refunded only once.
 5. Nobody oversleeps: a sender is woken when its turn comes, even if the sender that was to wake it has left or been stopped.
 6. Only one sleeper keeps the timer, and a grant wakes no crowd.

@@ -49,12 +49,12 @@ NoSuchShow is Shown {
   fn text(self) -> Text { "there's no show at {@path}" }
 }
 
-// No wait could make room for this request under every ceiling. Send it in pieces.
+// This request would break a ceiling, or small ones could starve it. Send it in pieces.
 pub data TooLarge { bytes: Int, largest_grant: Int }
 
 TooLarge is Shown {
   fn text(self) -> Text {
-    "{@bytes} bytes is more than the smallest burst on the way to the uplink, which is {@largest_grant}"
+    "{@bytes} bytes is more than the show's largest grant, which is {@largest_grant}"
   }
 }
 

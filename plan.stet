@@ -122,11 +122,14 @@ pub fn Plan.limits_of(self, id: NodeId) -> Limits {
   @limits[@entries[id].limits]
 }
 
-// The smallest burst from here up to the root. A larger grant would break some ceiling.
-pub fn Plan.largest_grant(self, from: NodeId) -> Positive {
-  var id = from, smallest = @limits_of(from).burst
+// A request that's larger than a burst on its path would break that ceiling. One that passes
+// through a publisher needs room at several branches at once, so it may take only half of each.
+// With more, any small grant could take its room at one of them while it waited for the next.
+pub fn Plan.largest_grant(self, show: NodeId) -> Positive {
+  parts = if @parent(show) == root { 1 } else { 2 }
+  var id = show, smallest = @limits_of(show).burst
   while @parent(id) is some(parent) {
-    smallest = min(smallest, @limits_of(parent).burst)
+    smallest = min(smallest, @limits_of(parent).burst.ceil_div(parts))
     id = parent
   }
 

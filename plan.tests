@@ -21,10 +21,17 @@ test "a show is found by its path, and a publisher isn't a show" {
   expect List.filled_by(plan.size(), id => plan.height(id)) == [2, 1, 0, 0, 0]
 }
 
-test "the largest grant is the smallest burst on the way to the uplink" {
-  plan =
-    plan_of([Branch { ..branch("acme", 60, [branch("daily", 30)]), burst: 7 }, branch("solo", 1)])
-  expect List.filled_by(plan.size(), id => plan.largest_grant(id)) == [40, 7, 40, 7]
+test "the largest grant is the smallest burst on the way, halved above a publisher's show" {
+  (own, publisher, largest) = each((50, 7, 4), (50, 8, 4), (50, 1, 1), (50, 100, 20), (15, 100, 15))
+  daily = Branch { ..branch("daily", 30), burst: own }
+  plan = plan_of([
+    Branch { ..branch("acme", 60, [daily]), burst: publisher },
+    branch("solo", 1),
+    Branch { ..branch("small", 1), burst: 30 },
+  ])
+
+  ids = ["acme/daily", "solo", "small"].map(path => plan.find_show(path) else panic("no such show"))
+  expect ids.map(id => plan.largest_grant(id)) == [largest, 40, 30]
 }
 
 test "a bad branch is refused, with its path" {

@@ -110,7 +110,7 @@ pub fn Tree.grant_at_once(edit self, show_id: NodeId, bytes: Positive) -> Charge
   }
 }
 
-// Puts a request in line. It must be no larger than the show's `largest_grant`.
+// Puts a request in line. It must be no larger than any burst on the show's path.
 pub fn Tree.enqueue(edit self, show_id: NodeId, bytes: Positive, berth: Size = 0) -> Ticket {
   show = @locate(show_id)
   ticket = Ticket { serial: @next_serial(), berth }

@@ -14,7 +14,7 @@ const fixed_delay = 102
 data Race { slow: List<Sent>, rivals: List<Sent>, longest_wait: Int }
 
 // Hurried shows, inside the slow one's publisher and outside it, borrow up to twice the uplink. The
-// slow one asks for up to the uplink's whole burst.
+// slow one asks for up to its largest grant, which is half of the uplink's burst.
 fn race(edit rng: Rng, is_guaranteed: Bool) -> Race {
   (burst, timer_delay) = (200 + rng.below(400), [0, 5, 100][rng.below(3)])
   bytes = if rng.below(2) == 0 { burst } else { burst / 2 + rng.below(burst / 2) }
@@ -55,11 +55,12 @@ fn race(edit rng: Rng, is_guaranteed: Bool) -> Race {
     name: "acme",
     guarantee: slow.guarantee + count,
     ceiling: slack * rate,
-    burst: slack * burst,
+    burst: 2 * slack * burst,
     children: inside,
   }
 
-  outcome = run(Uplink { rate, burst, children: [acme] + outside }, senders, timer_delay, end)
+  uplink = Uplink { rate, burst: 2 * burst, children: [acme] + outside }
+  outcome = run(uplink, senders, timer_delay, end)
   expect outcome.loans > 0
   late = outcome.sent.filter(each => each.asked >= 6000)
   ahead = if is_guaranteed { 0 } else { 3 * count }
@@ -96,8 +97,15 @@ test "a large request that borrows waits for one request of each show, whatever 
 test "a large request isn't starved by small borrowers while a sibling sends a little" {
   archive = Branch { name: "archive", guarantee: 1, ceiling: rate, burst: 1000 }
   news = Branch { ..archive, name: "news", guarantee: rate / 10 }
-  acme = Branch { ..archive, name: "acme", guarantee: rate / 2, children: [archive, news] }
-  uplink = Uplink { rate, burst: 1000, children: [acme, Branch { ..archive, name: "hit" }] }
+  acme = Branch {
+    ..archive,
+    name: "acme",
+    guarantee: rate / 2,
+    burst: 2000,
+    children: [archive, news],
+  }
+
+  uplink = Uplink { rate, burst: 2000, children: [acme, Branch { ..archive, name: "hit" }] }
   end = 20_000
   senders = [
     Sender { path: "acme/archive", bytes: 1000, gap: 0, stop: end },

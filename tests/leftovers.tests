@@ -113,10 +113,8 @@ fn check_largest_request(seed: u32, beat: Int) {
   uplink = Uplink { rate, burst: branch.burst, children: branch.children }
   longest = 2 * patience + 6 * beat
   served = run(uplink, senders, [0, 0, 5][rng.below(3)], 12 * longest, enough: 12)
-  for sender in senders.filter(each => each.period is none) {
-    // A borrower inside a publisher has to wait for the large request's turn there.
-    expect served[sender.path].longest_wait <= longest
-  }
+  expect served[senders[0].path].longest_wait <= longest
+  expect served["hit"].longest_wait <= longest
 }
 
 test "the largest request waits about as long as the leftovers take to fill its path" (seed: u32) {

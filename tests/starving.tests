@@ -1,4 +1,4 @@
-// A large request that can only borrow, under publishers whose bursts barely hold it. At every
+// A large request that can only borrow, under publishers whose bursts barely allow it. At every
 // level, small borrowers want all that there is, and small guaranteed requests come now and then.
 
 import bandwidth { Branch, Uplink }
@@ -23,7 +23,7 @@ fn level(edit rng: Rng, folder: Str, bytes: Int, depth: Int) -> Level {
         name: "acme",
         guarantee: made.children.sum(child => child.guarantee),
         ceiling: rate * [1, 1, 2][rng.below(3)],
-        burst: bytes + [0, 0, 3][rng.below(3)],
+        burst: 2 * bytes + [0, 0, 3][rng.below(3)],
         children: made.children,
       },
     ]
@@ -48,7 +48,7 @@ test "a large borrower waits about as long as each branch above it takes to save
   var rng = random.new(seed)
   (bytes, depth) = (200 + rng.below(200), 1 + rng.below(2))
   Level { children, senders, large } = level(edit rng, "", bytes, depth)
-  uplink = Uplink { rate, burst: bytes * [1, 1, 5][rng.below(3)], children }
+  uplink = Uplink { rate, burst: 2 * bytes * [1, 1, 5][rng.below(3)], children }
   all = senders + [Sender { path: large, bytes, gap: rng.below(500), stop: end }]
   sent = under(large, run(uplink, all, [0, 0, 5][rng.below(3)], end).sent)
 
