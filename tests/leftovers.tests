@@ -152,3 +152,26 @@ test "a request that's held up for good costs other borrowers nothing, given saf
   expect served["hit"].longest_wait <= acme_burst + 2 * burst + delay
   expect not is_safe or served.values().sum(each => each.bytes) >= end
 }
+
+test "a large request gets its turns between guaranteed requests that come in clumps" {
+  daily = Branch { name: "daily", guarantee: 382_000, ceiling: 382_000, burst: 1000 }
+  acme = Branch {
+    name: "acme",
+    guarantee: daily.guarantee + 1,
+    ceiling: 420_000,
+    burst: 500,
+    children: [daily, borrower("large", 250)],
+  }
+
+  steady = Branch { name: "steady", guarantee: 350_000, ceiling: 350_000, burst: 1000 }
+  uplink = Uplink { rate, burst: 4000, children: [acme, steady, borrower("hit", 16)] }
+  senders: List<Sender> = [
+    Sender { ..greedy("acme/large", 250), next: 10_000 },
+    Sender { path: "acme/daily", piece: 191, bytes: 764, period: 2000, next: 1729 },
+    Sender { path: "steady", piece: 700, bytes: 700, period: 2000, next: 1261 },
+  ]
+
+  // The publisher's leftovers pay for a request every 6,600 µs.
+  others = each(senders, senders + [greedy("hit", 16)])
+  expect run(uplink, others, 0, 200_000)["acme/large"].longest_wait <= 20_000
+}
