@@ -122,6 +122,11 @@ test "the largest request waits about as long as the leftovers take to fill its 
   check_largest_request(seed, 100)
 }
 
+test "it waits no longer than that when guaranteed requests come in large clumps" (seed: u32) {
+  set_time_limit(120s)
+  check_largest_request(seed, 1000 + 1000 * (seed % 2))
+}
+
 // The publisher's guaranteed requests take all of its ceiling once the large request has been to
 // the uplink, so that request then waits for its own guarantee.
 test "a request that's held up for good costs other borrowers nothing, given safe bursts" (
