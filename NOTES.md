@@ -1,6 +1,8 @@
 # Notes
 
 ## Open questions about the spec
+- **May a large request wait for its own guarantee if guaranteed requests only just leave it room?** It may, where their clumps are larger than a burst and the room that's left has less than one small borrower's request to spare. That was about one in 5,000 random trees with such clumps. The alternative is to shut the small borrowers out for as long as it waits, which the owner has ruled out.
+- **May spare allowance be lost with safe bursts, if that's the only way to keep a request from starving?** It may, after a late wake, while an earmark has grown to nearly a whole burst. That takes guaranteed clumps of nearly a publisher's whole burst. We put "never starved" first.
 - **May a turn come up to 100 µs after the exact one?** The tuning assumes so, since a real thread's wake is often that late anyway. It only happens just after loans were in use, and loans make a grant ten times cheaper on an uplink that's never full. To do without loans, have `Desk.start_visit` never ask for one.
 - **Should a show keep what it's owed while all of its senders have been granted?** It doesn't, since many such shows could come back at once and push a busy one past its margin. So a show needs the number of senders that README.md gives.
 - **Should a publisher's guarantee go before other shows' savings?** It doesn't, except for the part that its own shows are guaranteed. So it needs the large burst that README.md gives, and two publishers can't both be covered. The alternative is to hold back some guaranteed requests for a borrower.

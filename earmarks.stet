@@ -6,18 +6,93 @@
 // *earmarks* it, and later borrowers get only what they find there once the earmark is covered.
 //
 // They aren't shut out, or the branch would overflow for as long as the request was held up.
+//
+// That isn't enough if guaranteed requests come in clumps. While those wait for an uplink that
+// borrowers have emptied, their publisher overflows, and loses the room that the request needed. So
+// if a publisher goes from short to full while one request waits, the branches above it give that
+// request a *growing* earmark. It gains as much as each later borrower takes, up to the whole
+// burst. So they get half of what's spare until the branch is full, and then all that would
+// overflow.
 
 part of tree
 
-// Each branch that's short of room earmarks it for its best offer. It keeps only the largest, since
-// that covers the rest. Call this once every grant that's due has been made.
+// It holds back the borrowers whose turns are later than `turn`.
+data Earmark { show: At, turn: Int, bytes: Positive, is_growing: Bool }
+
+fn Earmark.of(offer: Offer, is_growing: Bool) -> Earmark {
+  Earmark { show: offer.show, turn: offer.turn, bytes: offer.bytes, is_growing }
+}
+
+// A branch keeps one earmark, which is large enough to cover the rest. It belongs to the first
+// request that has a growing one, or else to the largest.
+fn Line.add_earmark(edit self, new: Earmark) {
+  kept = @earmark else new
+  is_replaced = not kept.is_growing and (new.is_growing or new.bytes > kept.bytes)
+  owner = if is_replaced { new } else { kept }
+  @earmark = Earmark { ..owner, bytes: max(kept.bytes, new.bytes) }
+}
+
+// Each branch that's short of room earmarks it for its best offer. Call this once every grant
+// that's due has been made.
 fn Tree.make_earmarks(edit self) {
   while @short_of_room.pop() is some(at) {
     best = @nodes[at].best_offer(at, @root_height) else continue
     if @meter(at).has_room(best.bytes, @now()) { continue }
-    edit line = @nodes[at].busy_line()
-    if best.bytes > (line.earmark?.bytes else 0) { line.earmark = best }
+    @nodes[at].short_at_turn = @last_serial
+    @nodes[at].busy_line().add_earmark(Earmark.of(best, is_growing: false))
   }
+}
+
+// Call this just before an offer is granted, while any branch that's full still is.
+fn Tree.review_earmarks(edit self, winner: Offer) {
+  var at: At = winner.show
+  while @meter(at).parent is some(parent) {
+    at = parent
+    (burst, height) = (@meter(at).ceiling.burst, @meter(at).height)
+    is_full = @meter(at).has_room(burst, @now())
+    edit line = @nodes[at].busy_line()
+    if edit line.earmark is some(kept) {
+      if kept.is_growing and kept.holds_back(winner, height) {
+        kept.bytes += min(winner.bytes, burst - kept.bytes)
+      }
+
+      // After a late wake, guaranteed requests go first and uncover the earmark again. That could
+      // shut borrowers out for good, so the next one counts as having found it covered.
+      if is_full and line.offers.next_for_spare() is some(next) {
+        kept.turn = max(kept.turn, next.turn)
+      }
+    }
+
+    if is_full and at != 0 and @nodes[at].short_at_turn > 0 { @note_refill(at, winner) }
+  }
+}
+
+// Says that a publisher has gone from short to full.
+fn Tree.note_refill(edit self, publisher: At, winner: Offer) {
+  short_at_turn = replace(edit @nodes[publisher].short_at_turn, 0)
+  oldest = @oldest_with_room(publisher) else return
+  if oldest.turn > short_at_turn or oldest.show == winner.show { return }
+  var at: At = publisher
+  while @meter(at).parent is some(parent) {
+    at = parent
+    @nodes[at].busy_line().add_earmark(Earmark.of(oldest, is_growing: true))
+  }
+}
+
+// The oldest request that has room in each branch from its show up to this one, leaving out those
+// in branches that have nothing on offer.
+fn Tree.oldest_with_room(self, branch: At) -> Offer? {
+  var found = List<Offer>(), to_visit: List<(At, i128)> = [(branch, i128(Int.max_value()))]
+  while to_visit.pop() is some((at, room_above)) {
+    meter = @meter(at)
+    room = min(room_above, meter.ceiling.room(@now()) - meter.set_aside)
+    for child in @nodes[at].busy_line().offers.children() { to_visit.push((child, room)) }
+    if meter.height == 0 and @nodes[at].best_offer(at, @root_height) is some(offer) {
+      if offer.bytes <= room { found.push(offer) }
+    }
+  }
+
+  found.min()
 }
 
 // Says that a show's first request has been granted or withdrawn. The show then has to be
@@ -30,12 +105,16 @@ fn Tree.drop_earmarks(edit self, show: At) {
   }
 }
 
-// The room that a node's ceiling needs before it passes an offer up. An earmark doesn't hold back
-// one that a guarantee further down can pay for.
-inline fn room_needed(meter: Meter, offer: Offer, earmark: Offer?) -> Positive {
-  if earmark is some(kept) and kept.turn < offer.turn and offer.lender >= meter.height {
+// The room that a node's ceiling needs before it passes an offer up.
+inline fn room_needed(meter: Meter, offer: Offer, earmark: Earmark?) -> Positive {
+  if earmark is some(kept) and kept.holds_back(offer, meter.height) {
     max(offer.bytes, kept.bytes)
   } else {
     offer.bytes
   }
+}
+
+// An earmark doesn't hold back an offer that a guarantee further down can pay for.
+inline fn Earmark.holds_back(self, offer: Offer, height: Size) -> Bool {
+  @turn < offer.turn and offer.lender >= height
 }

@@ -48,6 +48,18 @@ pub fn Offers.best(self) -> Offer? {
     else @borrowing.least()?.value.offer
 }
 
+// The children that have made an offer.
+pub fn Offers.children(self) -> List<u32> {
+  @due.unordered().map(each => each.id)
+    + @early.unordered().map(each => each.id)
+    + @borrowing.unordered().map(each => each.id)
+}
+
+// The oldest of those that need what this branch has to spare.
+pub fn Offers.next_for_spare(self) -> Offer? {
+  @borrowing.unordered().filter(each => each.value.needs_spare).map(each => each.value.offer).min()
+}
+
 pub fn Offers.set_borrowing(
   edit self,
   child: Size,

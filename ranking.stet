@@ -14,6 +14,8 @@ pub fn Ranking.is_empty(self) -> Bool { @heap.is_empty() }
 
 pub fn Ranking.least(self) -> read Ranked<T>? { @heap.first() }
 
+pub fn Ranking.unordered(self) -> [Ranked<T>] { @heap }
+
 // Gives `id` this value, in place of any that it had.
 pub fn Ranking.set(edit self, id: Size, value: T, edit places: [u32]) {
   item = Ranked { value, id: u32(id) }

@@ -27,14 +27,16 @@ type Line {
   // When the first request reached the front.
   turn: Int = 0,
   offers: Offers,
-  // The request that a branch is saving up for, which may not be on offer.
-  earmark: Offer? = none,
+  // What a branch is saving up for a request, which may not be on offer.
+  earmark: Earmark? = none,
 }
 
 // A node's parts are made when they're first needed, and kept in lists, as its meter is.
 type Node {
   // How many loans through it could yet be recalled.
   loans: u32 = 0,
+  // The latest turn when a branch was last short of room, or 0 if it has been found full since.
+  short_at_turn: Int = 0,
   // There's a line exactly when something is in it.
   line: Box<Line>? = none,
   // Its positions in the tree's `child_shares` and `branch_shares`.
@@ -136,6 +138,7 @@ pub fn Tree.next_grant(edit self) -> (Ticket, Charge)? {
     return none
   }
 
+  @review_earmarks(offer)
   request = @nodes[offer.show].busy_line().requests.pop_front()
     else panic("an offer is its show's first request")
   charge = @charge(offer.show, request.bytes, offer.lender)
@@ -230,9 +233,7 @@ fn Tree.refresh(edit self, from: At) {
     (offer, due) = decide(@meter(at), node.best_offer(at, @root_height), node.line?.earmark, @now())
     if offer is none and due is not none {
       if node.loans > 0 { @recall(at) }
-
-      // Only a branch between this one and a show can take an offer back.
-      if @meter(at).height > 1 { @short_of_room.push(at) }
+      if @meter(at).height > 0 { @short_of_room.push(at) }
     }
 
     if due is some(time) {
@@ -281,7 +282,7 @@ inline fn Node.best_offer(self, at: At, root_height: Size) -> Offer? {
 }
 
 // Returns what the node passes up, and when time alone will change that.
-inline fn decide(meter: Meter, offer: Offer?, earmark: Offer?, now: Micros) -> (Offer?, Int?) {
+inline fn decide(meter: Meter, offer: Offer?, earmark: Earmark?, now: Micros) -> (Offer?, Int?) {
   best = offer else return (none, none)
   needed = room_needed(meter, best, earmark)
   if not meter.has_room(needed, now) {

@@ -4,9 +4,12 @@
 import random { Rng }
 import ../plan { Branch, Plan, Uplink }
 import ../tree { Ticket, Tree }
+import ./traffic { largest_grant }
 
 // The uplink sends a byte each microsecond, so sizes are also times.
 const rate = 1_000_000
+
+const largest_small = 23
 
 // It asks for `bytes` in each period, in pieces of at most `piece`. With no period, it asks again
 // as soon as it's granted.
@@ -32,7 +35,7 @@ fn run(
       sender.next += sender.period else end
       var left = sender.bytes
       while left > 0 {
-        bytes = min(min(left, sender.piece), plan.largest_grant(ids[at]))
+        bytes = min(left, sender.piece)
         askers[tree.enqueue(ids[at], bytes)] = at
         left = if sender.period is none { 0 } else { left - bytes }
       }
@@ -57,6 +60,11 @@ fn Served.add(edit self, bytes: Int, now: Int) {
   (@grants, @bytes, @last) = (@grants + 1, @bytes + bytes, now)
 }
 
+// Cuts the senders' pieces down to what their shows accept.
+fn accepted(uplink: Uplink, senders: [Sender]) -> List<Sender> {
+  senders.map(each => Sender { ..each, piece: min(each.piece, largest_grant(uplink, each.path)) })
+}
+
 fn borrower(name: Str, burst: Int) -> Branch { Branch { name, guarantee: 1, ceiling: rate, burst } }
 
 fn greedy(path: Str, bytes: Int) -> Sender { Sender { path, piece: bytes, bytes } }
@@ -65,7 +73,8 @@ fn greedy(path: Str, bytes: Int) -> Sender { Sender { path, piece: bytes, bytes 
 // guaranteed requests leave over.
 data Level { branch: Branch, senders: List<Sender>, patience: Int }
 
-// Each branch has a busy show whose requests are guaranteed, and may have a small borrower.
+// Each branch has a show whose guaranteed requests come once in every one or two beats, and may
+// have a small borrower.
 fn level(edit rng: Rng, folder: Str, ceiling: Int, beat: Int, depth: Int) -> Level {
   var made = Level {
     branch: Branch { ..borrower("acme", [200, 500, 1000][rng.below(3)]), ceiling },
@@ -98,7 +107,7 @@ fn level(edit rng: Rng, folder: Str, ceiling: Int, beat: Int, depth: Int) -> Lev
   made.senders.push(Sender { path: "{folder}daily", piece, bytes, period, next: rng.below(period) })
   if folder.is_empty() or rng.below(2) == 0 {
     made.branch.children.push(borrower("hit", 50))
-    made.senders.push(greedy("{folder}hit", 4 + rng.below(20)))
+    made.senders.push(greedy("{folder}hit", largest_small - rng.below(20)))
   }
 
   made.branch.guarantee = made.branch.children.sum(child => child.guarantee)
@@ -106,25 +115,45 @@ fn level(edit rng: Rng, folder: Str, ceiling: Int, beat: Int, depth: Int) -> Lev
   made
 }
 
-// Guaranteed requests come once in every one or two beats.
-fn check_largest_request(seed: u32, beat: Int) {
+// Takes a small borrower's request off the burst of each branch that has a publisher under it.
+fn tightened(branch: Branch) -> Branch {
+  if branch.children.all(child => child.children.is_empty()) { return branch }
+  children = branch.children.map(child => tightened(child))
+  Branch { ..branch, burst: branch.burst - largest_small, children }
+}
+
+fn uplink_of(top: Branch) -> Uplink { Uplink { rate, burst: top.burst, children: top.children } }
+
+fn check_largest_request(seed: u32, is_clumped: Bool) {
   var rng = random.new(seed)
-  Level { branch, senders, patience } = level(edit rng, "", rate, beat, 1 + rng.below(2))
-  uplink = Uplink { rate, burst: branch.burst, children: branch.children }
-  longest = 2 * patience + 6 * beat
-  served = run(uplink, senders, [0, 0, 5][rng.below(3)], 12 * longest, enough: 12)
-  expect served[senders[0].path].longest_wait <= longest
+  beat = if is_clumped { 1000 + 1000 * (seed % 2) } else { 100 }
+  made = level(edit rng, "", rate, beat, 1 + rng.below(2))
+  (uplink, tight) = (uplink_of(made.branch), uplink_of(tightened(made.branch)))
+  senders = accepted(uplink, made.senders[..1]) + accepted(tight, made.senders[1..])
+  (large, delay) = (senders[0].path, [0, 0, 5][rng.below(3)])
+  longest = 2 * made.patience + 6 * beat
+  served = run(uplink, senders, delay, 12 * longest, enough: 12)
   expect served["hit"].longest_wait <= longest
+
+  // A clump that's larger than a burst can make a publisher overflow whatever the borrowers do. If
+  // that leaves no room, or less than one small request's worth, the large one has to wait.
+  if is_clumped {
+    others = senders.filter(each => not each.path.ends_with("hit"))
+    alone = run(tight, others, delay, 12 * longest, enough: 12)
+    if alone[large].longest_wait > longest / 2 { return }
+  }
+
+  expect served[large].longest_wait <= longest
 }
 
 test "the largest request waits about as long as the leftovers take to fill its path" (seed: u32) {
   set_time_limit(120s)
-  check_largest_request(seed, 100)
+  check_largest_request(seed, is_clumped: false)
 }
 
 test "it waits no longer than that when guaranteed requests come in large clumps" (seed: u32) {
   set_time_limit(120s)
-  check_largest_request(seed, 1000 + 1000 * (seed % 2))
+  check_largest_request(seed, is_clumped: true)
 }
 
 // The publisher's guaranteed requests take all of its ceiling once the large request has been to
@@ -152,10 +181,26 @@ test "a request that's held up for good costs other borrowers nothing, given saf
   ]
 
   uplink = Uplink { rate, burst, children: [acme, borrower("hit", 10_000)] }
-  served = run(uplink, senders, delay, end)
+  served = run(uplink, accepted(uplink, senders), delay, end)
   expect served["acme/large"].longest_wait > end / 2
   expect served["hit"].longest_wait <= acme_burst + 2 * burst + delay
   expect not is_safe or served.values().sum(each => each.bytes) >= end
+}
+
+test "small borrowers aren't shut out while an earmark grows to fill a very large burst" {
+  daily = Branch { name: "daily", guarantee: rate / 4, ceiling: rate, burst: 10_000 }
+  acme = Branch {
+    name: "acme",
+    guarantee: daily.guarantee + 1,
+    ceiling: daily.guarantee + 1,
+    burst: 32,
+    children: [daily, borrower("large", 16)],
+  }
+
+  // The hit spends the uplink's savings first. After that, each late wake finds the publisher full.
+  uplink = Uplink { rate, burst: 100_000, children: [acme, borrower("hit", 100_000)] }
+  senders = [greedy("acme/large", 16), greedy("hit", 50), greedy("acme/daily", 16)]
+  expect run(uplink, senders, 200, 400_000)["hit"].longest_wait <= 1000
 }
 
 test "a large request gets its turns between guaranteed requests that come in clumps" {

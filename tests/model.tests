@@ -30,6 +30,11 @@ pub data Model {
   sent: List<Sent> = [],
   // The request that each branch is saving up for.
   earmarks: Map<Int, Waiting> = Map(),
+  // The requests whose earmarks grow, each with its branch.
+  growing: Set<(Int, Int)> = Set(),
+  // For each branch that hasn't been found full since it was short of room, the requests that were
+  // then first in their shows.
+  held_up: Map<Int, List<Int>> = Map(),
   turns: Int = 0,
   now: Int = 0,
 }
@@ -174,10 +179,53 @@ fn Model.is_alone(self, request: Waiting) -> Bool {
 fn Model.make_earmarks(edit self) {
   for node in 0..@nodes.size {
     (request, _) = @best(node) else continue
-    if request.bytes > (@earmarks.get(node)?.bytes else 0)
-        and not @fits_ceiling(node, request.bytes) {
-      @earmarks[node] = request
-    }
+    if @fits_ceiling(node, request.bytes) { continue }
+    @earmark(node, request)
+    @held_up[node] = @waiting.filter(each => each.since is not none).map(each => each.id)
+  }
+}
+
+fn Model.earmark(edit self, node: Int, request: Waiting) {
+  if @is_growing(node) {
+    @earmarks[node].bytes = max(@earmarks[node].bytes, request.bytes)
+  } else if request.bytes > (@earmarks.get(node)?.bytes else 0) {
+    @earmarks[node] = request
+  }
+}
+
+fn Model.is_growing(self, node: Int) -> Bool {
+  @earmarks.get(node) is some(kept) and @growing.has((kept.id, node))
+}
+
+// A later borrower is about to be granted some of what this branch has to spare.
+fn Model.grow_earmark(edit self, node: Int, granted: Waiting) {
+  if @is_growing(node) and (@earmarks[node].since else 0) < (granted.since else 0) {
+    @earmarks[node].bytes = min(@earmarks[node].bytes + granted.bytes, @nodes[node].burst)
+  }
+}
+
+fn Model.oldest_with_room(self, node: Int) -> Waiting? {
+  var found = @children(node)
+    .filter(child => @choice(child) is not none)
+    .filter_map(child => @oldest_with_room(child))
+  if @waiting.first_where(request => request.show == node) is some(first) { found.push(first) }
+  found.filter(each => @fits_ceiling(node, each.bytes)).min_by(each => each.since else 0)
+}
+
+// A grant is about to go through a branch that's full. That covers its earmark for the next
+// borrower. If a request has waited there since the branch was short, its earmarks above now grow.
+fn Model.pass_full(edit self, node: Int, granted: Waiting) {
+  offers = @children(node).filter_map(child => @choice(child))
+  next = offers.filter(each => each.1 == 0).map(each => each.0.since else 0).min() else 0
+  if edit @earmarks.get(node) is some(kept) { kept.since = max(kept.since else 0, next) }
+  held_up = @held_up.swap_remove(node) else return
+  oldest = @oldest_with_room(node) else return
+  if oldest.id == granted.id or not held_up.has(oldest.id) { return }
+  for above in @path(node)[1..] {
+    @earmark(above, oldest)
+    if @is_growing(above) { continue }
+    @earmarks[above] = Waiting { ..oldest, bytes: @earmarks[above].bytes }
+    @growing.add((oldest.id, above))
   }
 }
 
@@ -189,8 +237,15 @@ pub fn Model.next_grant(edit self, is_at_once: Bool = false) -> Sent? {
 
   if is_at_once {
     expect @is_alone(request)
-  } else if lender == request.show {
-    for node in reverse @path(request.show)[1..] { @count(node, request) }
+  } else {
+    for node in @path(request.show)[1..] {
+      if @is_under(node, lender) { @grow_earmark(node, request) }
+      if @fits_ceiling(node, @nodes[node].burst) { @pass_full(node, request) }
+    }
+
+    if lender == request.show {
+      for node in reverse @path(request.show)[1..] { @count(node, request) }
+    }
   }
 
   @remove(request)
