@@ -3,6 +3,7 @@
 import bandwidth { Branch, Limiter, Uplink }
 import clock { Timer }
 import json
+import random
 import sim
 import tasks { Notify }
 
@@ -121,4 +122,65 @@ test "nothing more is granted while a clock that was set back catches up" {
   later: List<Step> = [:set(hour), b(500), b(500), :set(4), a(240)]
   ticks = [244, hour, hour + 239, hour + 240, hour + 241].map(micros => Step.set(micros))
   expect play(one_show(), 3, hurry + later + ticks) == [1, 2, 3, hour, hour, hour + 240]
+}
+
+// The first time from `now` on at which `bytes` more keep every stretch within a rate and a burst.
+// What was sent has its time first.
+fn first_fit(sent: [(Int, Int)], bytes: Int, rate: Int, burst: Int, now: Int) -> Int {
+  var total = bytes, turn = now
+  for (time, more) in reverse sent {
+    total += more
+    turn = max(turn, time + ((total - burst) * 1_000_000).ceil_div(rate))
+  }
+
+  turn
+}
+
+test "with any threads and any clock, a turn comes just when every ceiling has room" (seed: u32) {
+  set_time_limit(120s)
+  var rng = random.new(seed), steps = List<Step>(), expected = List<Int>()
+  shows = ["solo", "other"].map(name => Branch {
+    name,
+    guarantee: 1000,
+    ceiling: 300_000 + rng.below(2_000_000),
+    burst: 500 + rng.below(1000),
+  })
+
+  uplink = Uplink { rate: 1_000_000, burst: 500 + rng.below(1000), children: shows }
+  threads = [2, 4, 40][rng.below(3)]
+  var by_show: List<List<(Int, Int)>> = [[], []], all = List<(Int, Int)>()
+
+  // The limiter's time is the latest that it has been told.
+  var reading = 0, latest = 0, thread = 0
+  for _ in 0..80 {
+    if rng.below(4) == 0 {
+      thread = threads - 1 - rng.below(min(threads, 1 + rng.below(12)))
+    }
+
+    reading = match rng.below(20) {
+      0 => rng.below(latest + 1)
+      1 => latest + rng.below(3000)
+      2 => reading + rng.below(100)
+      else => reading + rng.below(3)
+    }
+
+    (at, bytes) = (thread % 2, 1 + rng.below([3, 3, 100, 500][rng.below(4)]))
+    steps.extend([Step.set(reading), :ask(Ask { thread, bytes, path: shows[at].name })])
+    latest = max(latest, reading)
+    turn = max(
+      first_fit(by_show[at], bytes, shows[at].ceiling, shows[at].burst, latest),
+      first_fit(all, bytes, uplink.rate, uplink.burst, latest),
+    )
+
+    if turn > latest {
+      steps.extend([Step.set(turn - 1), :set(turn)])
+      (reading, latest) = (turn, turn)
+    }
+
+    expected.push(reading)
+    by_show[at].push((turn, bytes))
+    all.push((turn, bytes))
+  }
+
+  expect play(uplink, threads, steps) == expected
 }
