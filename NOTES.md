@@ -3,11 +3,9 @@
 ## Open questions about the spec
 - **May a large request wait for its own guarantee if guaranteed requests only just leave it room?** It may, where their clumps are larger than a burst and the room that's left has less than one small borrower's request to spare. That was about one in 5,000 random trees with such clumps. The alternative is to shut the small borrowers out for as long as it waits, which the owner has ruled out.
 - **May spare allowance be lost with safe bursts, if that's the only way to keep a request from starving?** It may, after a late wake, while an earmark has grown to nearly a whole burst. That takes guaranteed clumps of nearly a publisher's whole burst. We put "never starved" first.
-- **May a turn come up to 100 µs after the exact one?** The tuning assumes so, since a real thread's wake is often that late anyway. It only happens just after loans were in use, and loans make a grant ten times cheaper on an uplink that's never full. To do without loans, have `Desk.start_visit` never ask for one.
 - **Should a show keep what it's owed while all of its senders have been granted?** It doesn't, since many such shows could come back at once and push a busy one past its margin. So a show needs the number of senders that README.md gives.
 - **Should a publisher's guarantee go before other shows' savings?** It doesn't, except for the part that its own shows are guaranteed. So it needs the large burst that README.md gives, and two publishers can't both be covered. The alternative is to hold back some guaranteed requests for a borrower.
 - **May one busy thread hold up every sleeper?** It can. If the timer's keeper is a task, and another task on its thread computes for a second, the rest can sleep for that second too. The alternative is a second timer, which the spec rules out.
-- **Does the ceiling have to hold if a replaced clock goes backward?** We assume that a monotonic clock never does. If it did, a thread could use up a loan that expired any time ago, on top of a full burst. A loan is at most a quarter of a burst. The alternative is to recall every loan as it expires.
 - **May a refund come back short after 500 more grants on its path?** It may, and can even be nothing. That only loses allowance, and it bounds each bucket's memory.
 
 The owner has settled these four:
@@ -17,13 +15,14 @@ The owner has settled these four:
 - **Does a refund always come back in full?** If the bucket has refilled since the grant, a full refund would let the branch pass its ceiling. So it gets back only what it would have now if the bytes had never been granted.
 
 ## Rules that must always hold
-1. No branch ever sends more than its ceiling and burst allow, in whole bytes, over any stretch of time. Neither refunds nor loans open a way around that.
+1. No branch ever sends more than its ceiling and burst allow, in whole bytes, over any stretch of time. Neither refunds nor loans open a way around that. With exact turns, nor does a clock that goes backward.
 2. A request within a guarantee goes before any borrowing that competes with it.
 3. A large request is never starved by small ones, in line or at a gate, up to the largest that's accepted. Spare allowance may be lost for that only where bursts are smaller than README.md asks, and other borrowers aren't shut out for long.
 4. An unused grant is refunded only once.
 5. Nobody oversleeps: a sender is woken when its turn comes, even if the sender that was to wake it has left or been stopped.
 6. Only one sleeper keeps the timer, and a grant wakes no crowd.
 7. A show that always has a request waiting gets its guarantee, whatever the other shows do, and never at the cost of another's. Over any stretch of time it's short by at most a fixed margin, given the bursts that README.md asks for. The same goes for a show whose senders keep asking, if it has as many as README.md says.
+8. A turn comes at the exact microsecond, however many threads there are, unless the operator has allowed late turns. It's then at most 100 µs late, and never early.
 
 ## Other rules that a user would notice
 - Only a branch with no children can send, and the tree can't be changed once the limiter is made.
@@ -34,7 +33,7 @@ The owner has settled these four:
 - A request for zero bytes is granted without waiting. A task that's already canceled gets no grant.
 - A refund of guaranteed bytes also gives the show back its place in line for them. That can be partial if other grants were made since, so that no other show pays for it.
 - A sender that's stopped just as it collects a grant is counted as having sent it.
-- A loan is only made where nobody on the show's path is waiting, nothing there is earmarked, and every ceiling on it is over half full. A limiter's only thread gets none, and two requests at the same reading of the clock don't earn one.
+- A loan is only made if late turns are allowed, and only where nobody on the show's path is waiting, nothing there is earmarked, and every ceiling on it is over half full. A limiter's only thread gets none, and two requests at the same reading of the clock don't earn one.
 - A loan is paid for as one large grant would be. So its bytes all count against the guarantee that could pay when it was made, even if the show's own guarantee refills meanwhile. What isn't used goes back.
 - A request takes its place in line when it reaches the scheduler. A thread that has to wait at a gate can be passed there, but it's turned away at most twice, and then has a place kept for it.
-- If a replaced clock goes backward, the limiter's time stands still until it catches up. A thread's loan goes by that thread's own readings.
+- A thread's loan goes by that thread's own readings of the clock.

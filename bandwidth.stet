@@ -36,6 +36,7 @@ pub type Show {
   limiter: Notify,
   id: NodeId,
   pub readonly largest_grant: Positive,
+  has_loans: Bool,
   // This saves the thread that found the show from looking up its seat for each grant.
   finder: Sender,
 }
@@ -63,8 +64,9 @@ pub fn new(uplink: Uplink) -> Shared fails BadPlan uses tasks { make_parts(Plan.
 
 // Finds a branch that has no children, by a path such as "acme/daily".
 pub fn find_show(path: Str) -> Show fails NoSuchShow uses Limiter {
-  Listing { limiter, id, largest_grant } = Limiter.find(catalog, path) else fail NoSuchShow { path }
-  Show { limiter, id, largest_grant, finder: this_sender() }
+  Listing { limiter, id, largest_grant, has_loans } = Limiter.find(catalog, path)
+    else fail NoSuchShow { path }
+  Show { limiter, id, largest_grant, has_loans, finder: this_sender() }
 }
 
 fn this_sender() -> Sender { Limiter.recognize(roster) else Limiter.enroll(roster) }
@@ -75,7 +77,7 @@ pub fn Show.acquire(self, bytes: Size) -> Grant fails TooLarge | CancelReason
     uses Limiter, Clock, Timer, tasks {
   if bytes > @largest_grant { fail TooLarge { bytes, largest_grant: @largest_grant } }
   seat = if tasks.current_unit() == @finder.unit { @finder.seat } else { this_sender().seat }
-  if seat is some(own) and bytes > 0 and not tasks.is_canceled() {
+  if @has_loans and seat is some(own) and bytes > 0 and not tasks.is_canceled() {
     charge = Limiter.draw(lane_of(own), @limiter, own, @id, bytes, Clock.monotonic_micros())
     if charge is not none { return Grant { bytes, limiter: @limiter, seat, charge } }
   }
@@ -92,7 +94,7 @@ pub fn Show.acquire(self, bytes: Size) -> Grant fails TooLarge | CancelReason
 }
 
 fn Show.ask(self, seat: Seat?, bytes: Positive) -> Charge fails CancelReason {
-  visit = if seat is some(own) {
+  visit = if @has_loans and seat is some(own) {
     Limiter.start_visit(lane_of(own), @limiter, own, Clock.monotonic_micros())
   } else {
     Visit {}

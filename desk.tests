@@ -8,7 +8,13 @@ const show: NodeId = 1
 // The tree starts with 1,000 bytes, and has granted 10 of them.
 fn lent() -> (Tree, Loan) {
   only = Branch { name: "a", guarantee: 1000, ceiling: 1000, burst: 1000 }
-  var lender = Tree.new(Plan.new(Uplink { rate: 1000, burst: 1000, children: [only] }))
+  var lender = Tree.new(Plan.new(Uplink {
+    rate: 1000,
+    burst: 1000,
+    children: [only],
+    allows_late_turns: true,
+  }))
+
   expect lender.grant_at_once(show, 10) is not none
   loan = lender.lend(0, show, 10) else panic("there was no loan")
   (lender, loan)

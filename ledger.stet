@@ -3,7 +3,8 @@
 //
 // The ceilings set a whole loan aside, and are charged when it closes, which is when it's repaid or
 // expires. So they count its bytes late, by at most `loan_time`, and never early. The guarantees
-// pay for it at once, as they would for one large grant.
+// pay for it at once, as they would for one large grant. Unless the plan allows late turns, there
+// are no loans.
 
 import ./bucket { Micros, Positive, last_micro, tokens_per_byte }
 import ./meters { At, Bill, Credit, Meters, within_burst }
@@ -97,6 +98,8 @@ pub type Ledger {
   history: ProofOnly<List<Entry>> = proof_only([]),
   stamps: ProofOnly<List<Stamp>> = proof_only([]),
 }
+  // With exact turns, every byte is charged as it's granted, by a time that never goes back.
+  claim @meters.plan.allows_late_turns or every seat in @by_seat { seat is none }
   // Each ceiling has set aside just the open loans that pass through it.
   claim every id in 0..@meters.plan.size() {
     @meters.reading(id).set_aside == lent(@by_seat, @meters.plan, id, 0)
@@ -181,8 +184,8 @@ pub fn Ledger.grant(edit self, show: NodeId, bytes: Positive, lender: Size) -> C
   Charge { bytes, show, lender, serial }
 }
 
-// Lends `bytes`, if every ceiling on the show's path has room. A seat can have only one loan at a
-// time.
+// Lends `bytes`, if the plan allows late turns and every ceiling on the show's path has room. A
+// seat can have only one loan at a time.
 pub fn Ledger.lend(edit self, seat: Size, show: NodeId, bytes: Positive, lender: Size) -> Loan? {
   claim if result is some(loan) {
     loan.show == show
@@ -200,6 +203,7 @@ pub fn Ledger.lend(edit self, seat: Size, show: NodeId, bytes: Positive, lender:
     @counts(old self, show, 0, 0)
   }
 
+  if not @meters.plan.allows_late_turns { return none }
   @by_seat.grow_to(seat + 1, none)
   if @by_seat[seat] is not none or not @meters.has_room(show, bytes) { return none }
   (serial, now) = (@take_serial(), @meters.now)

@@ -7,7 +7,13 @@ const b: NodeId = 2
 fn two_shows() -> Ledger {
   small = Branch { name: "a", guarantee: 1, ceiling: 1000, burst: 100 }
   large = Branch { ..small, name: "b", burst: 10_000 }
-  var made = Ledger.new(Plan.new(Uplink { rate: 1000, burst: 10_000, children: [small, large] }))
+  var made = Ledger.new(Plan.new(Uplink {
+    rate: 1000,
+    burst: 10_000,
+    children: [small, large],
+    allows_late_turns: true,
+  }))
+
   for show in [a, b] { _ = made.locate(show) }
   made
 }

@@ -1,6 +1,7 @@
 // Lends a thread that's in a hurry many grants' worth at once, which it then hands to itself
 // without the tree.
 //
+// - The plan has to allow late turns.
 // - A loan is only made where nobody is waiting and every ceiling is over half full.
 // - As soon as a request has to wait at a node, the loans through that node are recalled. So nobody
 //   waits for bytes that were lent and not used.

@@ -1,9 +1,10 @@
 // Divides a limiter into parts that each have a lock.
 //
 // The scheduler has to be under one lock, since every grant reaches the uplink's bucket. But a lock
-// that every core takes for each grant costs ten times as much as the grant. So each thread has a
-// desk, in a *lane* that it shares with few others, where it can keep a loan and draw its grants
-// from that. When it does go to the scheduler, it goes through one of a few gates.
+// that every core takes for each grant costs ten times as much as the grant. So if late turns
+// are allowed, each thread has a desk, in a *lane* that it shares with few others, where it can
+// keep a loan and draw its grants from that. When it does go to the scheduler, it goes through one
+// of a few gates.
 
 part of bandwidth
 
@@ -45,7 +46,7 @@ table role_of(key: Int, plan: Frozen<Plan>) -> Role {
   else                        => :gate(Gate.new())
 }
 
-pub type Listing { limiter: Notify, id: NodeId, largest_grant: Positive }
+pub type Listing { limiter: Notify, id: NodeId, largest_grant: Positive, has_loans: Bool }
 
 // A thread, or a smaller unit of work such as a server's request. A limiter's only one has no seat,
 // and goes straight to the scheduler.
@@ -56,7 +57,12 @@ pub type Sender { unit: UnitId, seat: Seat? }
 internal fn Part.find(self, _key: Int, path: Str) -> Listing? {
   :catalog(plan) = @role else panic("that's not the catalog's key")
   id = try plan.find_show(path)
-  Listing { limiter: @limiter, id, largest_grant: plan.largest_grant(id) }
+  Listing {
+    limiter: @limiter,
+    id,
+    largest_grant: plan.largest_grant(id),
+    has_loans: plan.allows_late_turns,
+  }
 }
 
 // Returns the caller, if it has enrolled.

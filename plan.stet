@@ -4,7 +4,14 @@ import json { Json }
 import ./bucket { Positive }
 
 // The root of the tree. Rates are in bytes a second, and bursts are in bytes.
-pub data Uplink { rate: Int, burst: Int, children: List<Branch> }
+pub data Uplink {
+  rate: Int,
+  burst: Int,
+  children: List<Branch>,
+  // Lets a turn come up to 100 µs late, which makes grants much cheaper while there's plenty to
+  // spare. The clock must then never go backward.
+  allows_late_turns: Bool = false,
+}
 
 // A publisher, or if it has no children, a show. It can count on `guarantee`, and borrows up to
 // `ceiling`. `burst` is how much unused allowance it can save up.
@@ -55,6 +62,7 @@ pub type Plan {
   names: List<u8> = [],
   // A hash table of every node but the root, by its parent and name. An empty slot holds 0.
   slots: List<u32>,
+  pub readonly allows_late_turns: Bool,
 }
   claim every id, entry in @entries {
     entry.limits < @limits.size and (id == root or entry.parent < id)
@@ -73,7 +81,11 @@ pub fn Plan.new(uplink: Uplink) -> Frozen<Plan> fails BadPlan {
     visited += 1
   }
 
-  var plan = Plan { slots: List.filled(size + size / 2 + 1, u32(0)) }
+  var plan = Plan {
+    slots: List.filled(size + size / 2 + 1, u32(0)),
+    allows_late_turns: uplink.allows_late_turns,
+  }
+
   plan.entries.reserve(size)
   plan.add(none, "", uplink.rate, uplink.rate, uplink.burst, uplink.children)
   for (parent, children) in families {

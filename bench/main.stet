@@ -1,7 +1,7 @@
 // Times grants on real threads. It fails if the uplink ever sent more than its rate and burst
 // allow.
 //
-// Usage: bench THREADS SHOWS BYTES_A_SECOND
+// Usage: bench THREADS SHOWS BYTES_A_SECOND [late], where `late` allows late turns
 
 import bandwidth { Branch, Limiter, Uplink }
 import cores
@@ -59,14 +59,18 @@ fn send(thread: Int, threads: Int, shows: Int) {
 }
 
 fn main() -> u8 {
-  numbers = Env.args().map(arg => arg.to_int() else 0)
+  numbers = Env.args().filter(arg => arg != "late").map(arg => arg.to_int() else 0)
   if numbers is not [1..=256, _, _] or numbers.any(number => number < 1) {
-    Log.line("usage: bench THREADS SHOWS BYTES_A_SECOND, with at most 256 threads")
+    Log.line("usage: bench THREADS SHOWS BYTES_A_SECOND [late], with at most 256 threads")
     return 2
   }
 
   (threads, shows, rate) = (numbers[0], numbers[1], numbers[2])
-  uplink = network(shows, rate)
+  uplink = Uplink {
+    ..network(shows, rate),
+    allows_late_turns: Env.args().any(arg => arg == "late"),
+  }
+
   with Limiter = bandwidth.new(uplink), Grants = Counter {} {
     start = Clock.monotonic()
     tasks.limit_waits(run_time, () => cores.each(threads, thread => send(thread, threads, shows)))

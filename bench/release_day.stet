@@ -1,7 +1,8 @@
 // A release day at a large podcast network, on real threads and the real clock. A third of the
 // episodes are from one hit show, which borrows. It fails if the uplink passes its ceiling.
 //
-// Usage: release_day GIGABITS_A_SECOND [THREADS], where 0 is an uplink that's never full
+// Usage: release_day GIGABITS_A_SECOND [THREADS] [late], where 0 is an uplink that's never full,
+// and `late` allows late turns
 
 import bandwidth { Branch, Limiter, Uplink }
 import cores
@@ -90,16 +91,16 @@ fn usage() -> Usage {
 }
 
 fn main() -> u8 {
-  numbers = Env.args().map(arg => arg.to_int() else -1)
+  numbers = Env.args().filter(arg => arg != "late").map(arg => arg.to_int() else -1)
   if numbers is not [0..=1000] | [0..=1000, 1..=256] {
-    Log.line("usage: release_day GIGABITS_A_SECOND [THREADS], where 0 is never full")
+    Log.line("usage: release_day GIGABITS_A_SECOND [THREADS] [late], where 0 is never full")
     return 2
   }
 
   is_full = numbers[0] > 0
   threads = numbers.get(1) else 256
   rate = if is_full { numbers[0] * 125 * mb } else { roomy_rate }
-  uplink = network(rate)
+  uplink = Uplink { ..network(rate), allows_late_turns: Env.args().any(arg => arg == "late") }
   planned = Clock.monotonic()
   with Limiter = bandwidth.new(uplink), Totals = Sent {} {
     (start, before) = (Clock.monotonic(), usage())

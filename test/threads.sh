@@ -16,16 +16,19 @@ for shows in 10 100000; do
   grep -Eq ' ([5-9][0-9]|100)% of the allowance' "$work/report"
 done
 
-# These rates are fast enough that threads get loans, and slow enough that the loans are recalled.
+# These rates are fast enough for loans, and slow enough that the loans are recalled.
 for rate in 5000000000 50000000000; do
+  "$work/bench" 256 100 "$rate" late
   "$work/bench" 256 100 "$rate"
 done
 
 # The whole release day's 5 million grants, and a full uplink.
-"$work/release_day" 0
-"$work/release_day" 1 > "$work/report"
-cat "$work/report"
-grep -Eq ' ([5-9][0-9]|100)\.[0-9]% of the allowance' "$work/report"
+for turns in "" late; do
+  "$work/release_day" 0 $turns
+  "$work/release_day" 1 $turns > "$work/report"
+  cat "$work/report"
+  grep -Eq ' ([5-9][0-9]|100)\.[0-9]% of the allowance' "$work/report"
+done
 
 # A large show beside 200 small ones. Its senders and its burst are enough for a delay of 12 ms.
 "$work/guarantee" 120 56 64000 > "$work/report"

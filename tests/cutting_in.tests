@@ -59,7 +59,7 @@ fn race(edit rng: Rng, is_guaranteed: Bool) -> Race {
     children: inside,
   }
 
-  uplink = Uplink { rate, burst: 2 * burst, children: [acme] + outside }
+  uplink = Uplink { rate, burst: 2 * burst, children: [acme] + outside, allows_late_turns: true }
   outcome = run(uplink, senders, timer_delay, end)
   expect outcome.loans > 0
   late = outcome.sent.filter(each => each.asked >= 6000)
@@ -105,7 +105,13 @@ test "a large request isn't starved by small borrowers while a sibling sends a l
     children: [archive, news],
   }
 
-  uplink = Uplink { rate, burst: 2000, children: [acme, Branch { ..archive, name: "hit" }] }
+  uplink = Uplink {
+    rate,
+    burst: 2000,
+    children: [acme, Branch { ..archive, name: "hit" }],
+    allows_late_turns: each(false, true),
+  }
+
   end = 20_000
   senders = [
     Sender { path: "acme/archive", bytes: 1000, gap: 0, stop: end },

@@ -109,11 +109,16 @@ test "a turn is exact after another thread has been in a hurry" {
   expect turn_after_a_hurry(one_show()) == 204
 }
 
-test "a plan in JSON has exact turns" {
+test "a turn is at most 100 µs late if the operator has allowed that" {
+  expect 204 <= turn_after_a_hurry(Uplink { ..one_show(), allows_late_turns: true }) <= 304
+}
+
+test "a plan in JSON has exact turns unless it says otherwise" {
   solo = `{"name": "solo", "guarantee": 1000000, "ceiling": 1000000, "burst": 1000}`
   text = `{"rate": 1000000, "burst": 1000, "children": [` + solo + "]}"
   uplink = each(json.decode<Uplink>(text), json.decode_strict<Uplink>(text))
   expect turn_after_a_hurry(uplink) == 204
+  expect json.decode_strict<Uplink>(`{"allows_late_turns": true, ` + text[1..]).allows_late_turns
 }
 
 test "nothing more is granted while a clock that was set back catches up" {

@@ -6,7 +6,7 @@ import tasks
 
 fn two_shows(burst: Int) -> bandwidth.Shared {
   children = ["a", "b"].map(name => Branch { name, guarantee: 1, ceiling: 1000, burst })
-  bandwidth.new(Uplink { rate: 1000, burst, children })
+  bandwidth.new(Uplink { rate: 1000, burst, children, allows_late_turns: true })
 }
 
 // Each isolated call counts as a thread of its own. This one takes 10 bytes in each of two

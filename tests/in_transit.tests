@@ -96,7 +96,7 @@ test "however late loans and refunds arrive, no ceiling is passed and no byte st
   var rng = random.new(seed)
   shows = ["a", "b"].map(name => branch(edit rng, name))
   children: List<Branch> = [branch(edit rng, "acme", shows), branch(edit rng, "solo")]
-  uplink = Uplink { rate: 500_000, burst: 100 + rng.below(400), children }
+  uplink = Uplink { rate: 500_000, burst: 100 + rng.below(400), children, allows_late_turns: true }
   plan = Plan.new(uplink)
   ids = paths.map(path => plan.find_show(path) else panic("no such show"))
   var world = World { rng, tree: Tree.new(plan), ids, desks: List.filled(seats, Desk.new()) }

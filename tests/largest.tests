@@ -63,6 +63,7 @@ test "the largest request gets its turns, and so does everyone else" {
 
 test "the largest request gets its turns when most of the uplink is spare" {
   set_time_limit(120s)
-  sent = send_all(network(steady: 10, daily: 30, acme: 35))
+  uplink = network(steady: 10, daily: 30, acme: 35)
+  sent = send_all(Uplink { ..uplink, allows_late_turns: each(false, true) })
   expect longest_wait("acme/archive", sent) <= 2 * second
 }

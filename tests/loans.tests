@@ -20,7 +20,12 @@ fn random_plan(edit rng: Rng) -> Frozen<Plan> {
     children.push(branch(edit rng, name, 3 * unit, shows))
   }
 
-  Plan.new(Uplink { rate: unit * (7 + rng.below(9)), burst: 100 + rng.below(1000), children })
+  Plan.new(Uplink {
+    rate: unit * (7 + rng.below(9)),
+    burst: 100 + rng.below(1000),
+    children,
+    allows_late_turns: true,
+  })
 }
 
 type Desk { show: NodeId, loan: Loan? = none }
@@ -28,7 +33,14 @@ type Desk { show: NodeId, loan: Loan? = none }
 // One grant, as each tree made it.
 type Held { seat: Size, lending: Charge, plain: Charge }
 
-type Pair { lending: Tree, plain: Tree, desks: List<Desk>, held: List<Held> = [], now: Int = 0 }
+type Pair {
+  lending: Tree,
+  plain: Tree,
+  desks: List<Desk>,
+  held: List<Held> = [],
+  now: Int = 0,
+  loans: Int = 0,
+}
 
 fn Pair.advance(edit self, time: Int) {
   @now = time
@@ -46,6 +58,7 @@ fn Pair.ask(edit self, seat: Size, bytes: Int) {
     @repay(seat)
     charge = @lending.grant_at_once(show, bytes) else @wait(show, bytes)
     @desks[seat].loan = @lending.lend(seat, show, bytes)
+    @loans += Int(@desks[seat].loan is not none)
     charge
   }
 
@@ -122,11 +135,18 @@ test "loans pass no ceiling, and make no turn later by more than their time" (se
       else => pair.ask(seat, 1 + rng.below(4))
     }
   }
+
+  expect pair.loans > 0
 }
 
 fn two_shows(burst: Int) -> Uplink {
   show = Branch { name: "a", guarantee: 1, ceiling: 1000, burst }
-  Uplink { rate: 1000, burst, children: [show, Branch { ..show, name: "b" }] }
+  Uplink {
+    rate: 1000,
+    burst,
+    children: [show, Branch { ..show, name: "b" }],
+    allows_late_turns: true,
+  }
 }
 
 const a: NodeId = 1

@@ -133,7 +133,7 @@ fn check_random_network(seed: u32, lends: Bool) -> Int {
   others = outsiders(edit rng, rate - part)
   Family { top, path, watched } = family(edit rng, part, margin, savings(others), rng.below(2))
   burst = margin.bytes * [1, 1, 20][rng.below(3)]
-  plan = Plan.new(Uplink { rate, burst, children: [top] + others })
+  plan = Plan.new(Uplink { rate, burst, children: [top] + others, allows_late_turns: lends })
   own = watched.children.map(
     each => plan.find_show("{path}/{each.name}") else panic("no such show")
   )

@@ -7,7 +7,9 @@ import ./sketches { Drawn, Margin, Sketch, random_network, second }
 import ./traffic { Sender, most_behind, run, under }
 
 // What the README adds to the delay.
-const fixed_delay = 102
+fn fixed_delay(allows_late_turns: Bool) -> Int {
+  if allows_late_turns { 102 } else { 2 }
+}
 
 // The README's formula. A show's senders have to ask for this much between them, and it's then
 // short by no more than this.
@@ -38,10 +40,11 @@ fn other_senders(edit rng: Rng, show: Drawn, phases: [Int]) -> List<Sender> {
 data Busy { show: Drawn, start: Int, window: Int }
 
 // Returns how many loans were made.
-fn check_random_network(seed: u32) -> Int {
+fn check_random_network(seed: u32, allows_late_turns: Bool) -> Int {
   var rng = random.new(seed), senders = List<Sender>(), busy = List<Busy>(), phases: List<Int> = [0]
   timer_delay = [0, 5, 100, 400][rng.below(4)]
-  var network = random_network(edit rng, timer_delay + fixed_delay)
+  var network = random_network(edit rng, timer_delay + fixed_delay(allows_late_turns))
+  network.uplink.allows_late_turns = allows_late_turns
   if rng.below(2) == 0 { network.make_room_for_loans() }
   for _ in 0..5 { phases.push(phases[phases.size - 1] + 200 + rng.below(6000)) }
   end = phases[phases.size - 1]
@@ -71,17 +74,22 @@ fn check_random_network(seed: u32) -> Int {
 
 test "a show with just enough senders is never short by more than its window" (seed: u32) {
   set_time_limit(120s)
-  _ = check_random_network(seed)
+  _ = check_random_network(seed, each(false, true))
 }
 
 test "some of those networks make loans" {
   set_time_limit(120s)
-  expect List.filled_by(8, seed => check_random_network(u32(seed))).count(loans => loans > 0) >= 3
+  expect List
+      .filled_by(8, seed => check_random_network(u32(seed), allows_late_turns: true))
+      .count(loans => loans > 0)
+    >= 3
 }
 
 // One show is guaranteed half of 1,200 MB/s, and 200 small busy ones the rest. Returns how far it
 // falls short in 20 ms, which is 12 MB of its guarantee.
-fn shortfall_of(count: Size, bytes: Size, timer_delay: Int, gap: Int) -> Int {
+fn shortfall_of(count: Size, bytes: Size, delay: Int, gap: Int) -> Int {
+  allows_late_turns = each(false, true)
+  timer_delay = delay - fixed_delay(allows_late_turns)
   (mb, end) = (1_000_000, 20_000)
   large = Branch { name: "large", guarantee: 600 * mb, ceiling: 600 * mb, burst: 6 * mb }
   small = List.filled_by(200, n => Branch {
@@ -91,7 +99,7 @@ fn shortfall_of(count: Size, bytes: Size, timer_delay: Int, gap: Int) -> Int {
     burst: 1_200_000,
   })
 
-  uplink = Uplink { rate: 1200 * mb, burst: 12 * mb, children: [large] + small }
+  uplink = Uplink { rate: 1200 * mb, burst: 12 * mb, children: [large] + small, allows_late_turns }
   senders = List.filled(count, Sender { path: "large", bytes, gap, stop: end })
     + small.map(show => Sender { path: show.name, bytes: 16_000, gap: 0, stop: end })
   most_behind(under("large", run(uplink, senders, timer_delay, end).sent), 600 * mb, 0, end)
@@ -103,8 +111,8 @@ test "with 300 µs of delay, a show that's guaranteed 600 MB/s needs more than 8
   margin =
     Margin.of_uplink(2 * guarantee, 16_000, delay).of_child(Sketch { guarantee, largest: 16_000 })
   expect window(margin.bytes, guarantee, gap) == 50 * 16_000
-  expect shortfall_of(50, 16_000, delay - fixed_delay, gap) <= 50 * 16_000
+  expect shortfall_of(50, 16_000, delay, gap) <= 50 * 16_000
 
   // No scheduler could do better, since each sender gets at most one grant in each gap.
-  expect shortfall_of(8, 16_000, delay - fixed_delay, gap) > 7_000_000
+  expect shortfall_of(8, 16_000, delay, gap) > 7_000_000
 }

@@ -4,7 +4,7 @@
 
 import random { Rng }
 import ../ledger { Charge, Loan, loan_time }
-import ../plan { NodeId, Plan }
+import ../plan { NodeId, Plan, Uplink }
 import ../tree { Ticket, Tree }
 import ./sketches { Sketch, random_network, second }
 
@@ -129,7 +129,7 @@ fn check_random_network(seed: u32, lends: Bool) -> Int {
   timer_delay = [0, 0, 5, 100][rng.below(4)]
   var network = random_network(edit rng, timer_delay + 2 + if lends { loan_time } else { 0 })
   if lends { network.make_room_for_loans() }
-  plan = Plan.new(network.uplink)
+  plan = Plan.new(Uplink { ..network.uplink, allows_late_turns: lends })
   for drawn in network.shows {
     shows.push(Show {
       sketch: drawn.sketch,

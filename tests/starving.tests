@@ -48,7 +48,13 @@ test "a large borrower waits about as long as each branch above it takes to save
   var rng = random.new(seed)
   (bytes, depth) = (200 + rng.below(200), 1 + rng.below(2))
   Level { children, senders, large } = level(edit rng, "", bytes, depth)
-  uplink = Uplink { rate, burst: 2 * bytes * [1, 1, 5][rng.below(3)], children }
+  uplink = Uplink {
+    rate,
+    burst: 2 * bytes * [1, 1, 5][rng.below(3)],
+    children,
+    allows_late_turns: each(false, true),
+  }
+
   all = senders + [Sender { path: large, bytes, gap: rng.below(500), stop: end }]
   sent = under(large, run(uplink, all, [0, 0, 5][rng.below(3)], end).sent)
 

@@ -5,9 +5,9 @@ import bandwidth { Branch, Limiter, ManualClock, Uplink }
 import sim { Sim }
 import tasks
 
-fn two_shows(burst: Int) -> bandwidth.Shared {
+fn two_shows(burst: Int, allows_late_turns: Bool) -> bandwidth.Shared {
   children = ["a", "b"].map(name => Branch { name, guarantee: 500, ceiling: 1000, burst })
-  bandwidth.new(Uplink { rate: 1000, burst, children })
+  bandwidth.new(Uplink { rate: 1000, burst, children, allows_late_turns })
 }
 
 type Bytes = Int where 1 <= it <= 20
@@ -29,7 +29,7 @@ fn run(errand: Errand) -> Duration? {
 }
 
 test "wherever a sender is stopped, the others get their turns on time" (errands: Errands)
-    with Limiter = two_shows(20) {
+    with Limiter = two_shows(20, each(false, true)) {
   set_time_limit(120s)
   sim.set_max_delay(0ms)
   show = bandwidth.find_show("a")
@@ -51,7 +51,7 @@ test "wherever a sender is stopped, the others get their turns on time" (errands
 }
 
 test "wherever a sender is stopped, the loans that it had to recall still come back"
-    with bandwidth, Limiter = two_shows(1000) {
+    with bandwidth, Limiter = two_shows(1000, allows_late_turns: true) {
   last = bandwidth.find_show("a")
   for _ in 0..2 {
     tasks.isolated(
