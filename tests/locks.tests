@@ -1,0 +1,30 @@
+// What a grant costs in locks, on an uplink that's never full.
+
+import bandwidth { Branch, Limiter, ManualClock, Uplink }
+import tasks
+
+fn roomy(allows_late_turns: Bool) -> bandwidth.Shared {
+  show = Branch { name: "", guarantee: 1000, ceiling: 1_000_000, burst: 1_000_000 }
+  children = List.filled_by(4, n => Branch { ..show, name: "{n}" })
+  bandwidth.new(Uplink { rate: 1_000_000, burst: 1_000_000, children, allows_late_turns })
+}
+
+// Each thread in turn asks these shows for a grant, a microsecond apart.
+fn serve(threads: Int, order: [Int]) {
+  for _ in 0..threads {
+    tasks.isolated(() => {
+      shows = List.filled_by(4, n => bandwidth.find_show("{n}"))
+      for at in order {
+        ManualClock.advance(1us)
+        _ = shows[at].acquire(10)
+      }
+    })
+  }
+}
+
+test "threads that change show at each grant wait at no gate, and take no loan" with bandwidth {
+  with Limiter = roomy(each(false, true)) {
+    serve(each(4, 16), List.filled_by(20, n => n % 4))
+    expect Limiter.enter.calls.is_empty() and Limiter.accept.calls.is_empty()
+  }
+}
