@@ -28,3 +28,25 @@ test "threads that change show at each grant wait at no gate, and take no loan" 
     expect Limiter.enter.calls.is_empty() and Limiter.accept.calls.is_empty()
   }
 }
+
+type ShowNumber = Int where 0 <= it < 4
+type Order = List<ShowNumber> where it.size <= 30
+type Threads = Int where 2 <= it <= 32
+
+test "in any order of shows, a few threads take no lock that does them no good" (
+  threads: Threads,
+  order: Order,
+  allows_late_turns: Bool,
+) with bandwidth {
+  with Limiter = roomy(allows_late_turns) {
+    serve(threads, order.map(each => Int(each)))
+    grants = threads * order.size
+    expect Limiter.enter.calls.is_empty() and Limiter.ask.calls.size <= grants
+    expect Limiter.draw.calls.size + Limiter.start_visit.calls.size
+      <= if allows_late_turns { grants } else { 0 }
+
+    // Only asking the same show twice running can earn a loan.
+    repeats = List.filled_by(order.size, at => at > 0 and order[at] == order[at - 1])
+    expect Limiter.accept.calls.size <= threads * repeats.count(each => each)
+  }
+}
