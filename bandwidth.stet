@@ -76,16 +76,11 @@ fn this_sender() -> Sender { Limiter.recognize(roster) else Limiter.enroll(roste
 pub fn Show.acquire(self, bytes: Size) -> Grant fails TooLarge | CancelReason
     uses Limiter, Clock, Timer, tasks {
   if bytes > @largest_grant { fail TooLarge { bytes, largest_grant: @largest_grant } }
-  seat = if tasks.current_unit() == @finder.unit { @finder.seat } else { this_sender().seat }
-  if @has_loans and seat is some(own) and bytes > 0 and not tasks.is_canceled() {
-    charge = Limiter.draw(lane_of(own), @limiter, own, @id, bytes, Clock.monotonic_micros())
-    if charge is not none { return Grant { bytes, limiter: @limiter, seat, charge } }
-  }
-
   if not tasks.may_wait() {
     fail tasks.cancel_reason() else panic("only a cancel refuses a wait")
   }
 
+  seat = if tasks.current_unit() == @finder.unit { @finder.seat } else { this_sender().seat }
   if bytes == 0 {
     return Grant { bytes, limiter: @limiter, seat, charge: none }
   }
@@ -93,15 +88,23 @@ pub fn Show.acquire(self, bytes: Size) -> Grant fails TooLarge | CancelReason
   Grant { bytes, limiter: @limiter, seat, charge: @ask(seat, bytes) }
 }
 
+// The longer that a busy thread is away from the scheduler's lock, the more often that lock changes
+// cores, which costs more than a grant does. So this reads the clock and goes to its desk only
+// once.
 fn Show.ask(self, seat: Seat?, bytes: Positive) -> Charge fails CancelReason {
+  asked = Clock.monotonic_micros()
   visit = if @has_loans and seat is some(own) {
-    Limiter.start_visit(lane_of(own), @limiter, own, Clock.monotonic_micros())
+    match take Limiter.draw(lane_of(own), @limiter, own, @id, bytes, asked) {
+      :drawn(charge) => return charge
+      :visit(needed) => needed
+    }
   } else {
     Visit {}
   }
 
   (start, errand) = through_gate(seat, () => {
-    answer = Limiter.ask(scheduler, @limiter, seat, @id, bytes, visit, Clock.monotonic_micros())
+    now = if gate_of(seat) is none { asked } else { Clock.monotonic_micros() }
+    answer = Limiter.ask(scheduler, @limiter, seat, @id, bytes, visit, now)
     (step, chores, lent) = take answer else panic("this show is another limiter's")
     (Start.of(step, lent), errand_for(chores))
   })
@@ -199,8 +202,8 @@ fn exit_gate(key: Int, bell: Notify) {
 // stopped at its next lock, and leaving the gate takes one. So `call` has to build any Place or
 // Errand before it returns.
 inline fn through_gate<R: Owned>(seat: Seat?, call: fn() -> R) -> R {
-  own = seat else return call()
-  pass = Pass { key: gate_of(own), bell: Notify.new() }
+  key = gate_of(seat) else return call()
+  pass = Pass { key, bell: Notify.new() }
   var has_waited = false
   while not Limiter.enter(pass.key, pass.bell, has_waited) and pass.bell.wait() is :woke {
     has_waited = true

@@ -17,6 +17,11 @@ fn begin() -> MonotonicTime {
   Clock.monotonic()
 }
 
+// Whoever comes after these has to go through a gate.
+fn take_ungated_seats() {
+  for _ in 0..ungated_seats { _ = tasks.isolated(() => find_show("a").id) }
+}
+
 test "a grant that's due at once takes one lock and no timer" with Limiter = two_shows() {
   grant = find_show("a").acquire(100)
   expect grant.bytes == 100
@@ -111,6 +116,7 @@ test "a keeper that's stopped by a panic hands the timer on" with Limiter = two_
 
 test "a sender that's stopped on its way out of a gate leaves nobody asleep"
     with Limiter = two_shows() {
+  take_ungated_seats()
   start = begin()
   expect granted_at(start, "a", 100) == 0
 
@@ -188,6 +194,7 @@ test "threads at a full gate all get through once it opens, though some have giv
   set_time_limit(120s)
   only = Branch { name: "a", guarantee: 100, ceiling: 100, burst: 20 }
   with Limiter = new(Uplink { rate: 100, burst: 20, children: [only] }) {
+    take_ungated_seats()
     _ = find_show("a").acquire(20)
     granted = simulate(only: [], () => tasks.map_index(20, n => {
       if n == 0 {
@@ -217,8 +224,10 @@ test "threads at a full gate all get through once it opens, though some have giv
 
 test "a large, guaranteed request gets through a gate at which another thread keeps cutting in"
     with Limiter = two_shows() {
+  take_ungated_seats()
   start = begin()
   show = find_show("a")
+  key = gate_of(ungated_seats + 1) else panic("the sender has no gate")
   (time, _) = tasks.all(
     () => {
       _ = tasks.sleep(5ms)
@@ -230,9 +239,9 @@ test "a large, guaranteed request gets through a gate at which another thread ke
         _ = tasks.sleep(10ms)
 
         // It leaves the sender's gate, and is back before the sender can run.
-        at = passes.find_where(pass => pass.key == gate_of(1)) else panic("it has no place there")
+        at = passes.find_where(pass => pass.key == key) else panic("it has no place there")
         _ = passes.remove(at)
-        again = Pass { key: gate_of(1), bell: Notify.new() }
+        again = Pass { key, bell: Notify.new() }
         if Limiter.enter(again.key, again.bell, false) { passes.push(again) } else { return }
       }
     },

@@ -3,14 +3,20 @@
 
 import ./bucket { Micros, Positive }
 import ./ledger { Charge, Loan }
-import ./plan { NodeId }
+import ./plan { NodeId, root }
 
-// A thread is in a hurry if it goes to the scheduler twice within this many microseconds.
+// A thread is in a hurry if it goes to the scheduler for the same show twice within this many
+// microseconds.
 const hurry = 20
 
 // A loan that has been handed in stays here until the next one, so that a recall can still find it
 // if the thread that was carrying it is stopped.
-pub type Desk { loan: Loan? = none, is_handed_in: Bool = true, last_visit: Micros = 0 }
+pub type Desk {
+  loan: Loan? = none,
+  is_handed_in: Bool = true,
+  last_visit: Micros = 0,
+  last_show: NodeId = root,
+}
   // Once a loan has been handed in, it's never drawn on again, in whatever order the news comes.
   claim every method {
     every serial: Int {
@@ -45,7 +51,7 @@ pub inline fn Desk.draw(edit self, show: NodeId, bytes: Positive, now: Micros) -
 }
 
 // Hands in any loan, since the thread is about to go to the scheduler.
-pub fn Desk.start_visit(edit self, now: Micros) -> Visit {
+pub fn Desk.start_visit(edit self, show: NodeId, now: Micros) -> Visit {
   claim result.repays == old @loan
   claim if result.repays is some(loan) { @is_done_with(loan.serial) }
 
@@ -53,7 +59,8 @@ pub fn Desk.start_visit(edit self, now: Micros) -> Visit {
 
   // A clock that's standing still doesn't show that anyone is in a hurry.
   since = now - replace(edit @last_visit, now)
-  Visit { repays: @loan, wants_loan: was_used or 0 < since <= hurry }
+  is_same_show = replace(edit @last_show, show) == show
+  Visit { repays: @loan, wants_loan: was_used or (is_same_show and 0 < since <= hurry) }
 }
 
 // Returns the charge if it has to go to the scheduler instead.

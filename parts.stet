@@ -1,14 +1,18 @@
 // Divides a limiter into parts that each have a lock.
 //
 // The scheduler has to be under one lock, since every grant reaches the uplink's bucket. But a lock
-// that every core takes for each grant costs ten times as much as the grant. So if late turns
-// are allowed, each thread has a desk, in a *lane* that it shares with few others, where it can
-// keep a loan and draw its grants from that. When it does go to the scheduler, it goes through one
+// that every core takes for each grant costs ten times as much as the grant. So if late turns are
+// allowed, each thread has a desk, in a *lane* that it shares with few others, where it can keep a
+// loan and draw its grants from that. All but the first few threads go to the scheduler through one
 // of a few gates.
 
 part of bandwidth
 
 const gate_count = 8
+
+// So few threads can't swamp the scheduler's lock, and a gate would double the cost of their
+// grants.
+const ungated_seats = 32
 
 // The runtime has separate locks for at most 128 parts.
 const lane_count = 112
@@ -21,7 +25,9 @@ const scheduler = roster + 1
 
 fn lane_of(seat: Seat) -> Int { seat % lane_count }
 
-fn gate_of(seat: Seat) -> Int { first_gate + seat % gate_count }
+inline fn gate_of(seat: Seat?) -> Int? {
+  if seat is some(own) and own >= ungated_seats { first_gate + own % gate_count } else { none }
+}
 
 // `limiter` tells this limiter's shows and grants from another's.
 pub port type Part { limiter: Notify, role: Role }
@@ -51,6 +57,9 @@ pub type Listing { limiter: Notify, id: NodeId, largest_grant: Positive, has_loa
 // A thread, or a smaller unit of work such as a server's request. A limiter's only one has no seat,
 // and goes straight to the scheduler.
 pub type Sender { unit: UnitId, seat: Seat? }
+
+// A grant comes from the thread's loan, or it has to go to the scheduler.
+pub type Draw = drawn(Charge) | visit(Visit)
 
 // These hold a lock. A panic there would end the process, so a caller's mistake is only reported.
 
@@ -90,20 +99,11 @@ internal fn Part.draw(
   show: NodeId,
   bytes: Positive,
   now: Micros,
-) -> Charge? {
-  if limiter != @limiter { return none }
-  @desk(seat).draw(show, bytes, now)
-}
-
-internal fn Part.start_visit(
-  edit self,
-  _key: Int,
-  limiter: Notify,
-  seat: Seat,
-  now: Micros,
-) -> Visit {
-  if limiter != @limiter { return Visit {} }
-  @desk(seat).start_visit(now)
+) -> Draw {
+  if limiter != @limiter { return :visit(Visit {}) }
+  edit own = @desk(seat)
+  if take own.draw(show, bytes, now) is some(charge) { return :drawn(charge) }
+  :visit(own.start_visit(show, now))
 }
 
 // Returns the charge if it has to go to the scheduler instead.

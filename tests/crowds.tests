@@ -5,6 +5,7 @@ import clock { Timer }
 import cores
 import sim
 import tasks
+import ./traffic { take_seats, ungated }
 
 // 1,000 bytes a second, shared evenly by shows that are named "0", "1" and so on.
 fn network(shows: Size, burst: Int) -> bandwidth.Shared {
@@ -90,6 +91,7 @@ fn run(errand: Errand) -> Sent? {
 test "in any order of threads, nobody is left asleep or passes the ceiling" (errands: Errands) {
   set_time_limit(120s)
   with Limiter = network(2, 20) {
+    take_seats(each(0, ungated), "0")
     outcomes = simulate(only: [], () => cores.map(errands, errand => run(errand)))
     for at, errand in errands {
       expect errand.patience_ms is not none or outcomes[at] is not none

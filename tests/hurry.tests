@@ -3,6 +3,7 @@
 import bandwidth { Branch, Limiter, ManualClock, Uplink }
 import cores
 import tasks
+import ./traffic { take_seats, ungated }
 
 fn two_shows(burst: Int) -> bandwidth.Shared {
   children = ["a", "b"].map(name => Branch { name, guarantee: 1, ceiling: 1000, burst })
@@ -45,8 +46,11 @@ test "a thread gets no loan while the clock stands still"
 test "a canceled thread draws nothing from its loan" with bandwidth, Limiter = two_shows(1000) {
   show = bandwidth.find_show("a")
   tasks.isolated(() => {
-    ManualClock.advance(1us)
-    _ = show.acquire(10)
+    for _ in 0..2 {
+      ManualClock.advance(1us)
+      _ = show.acquire(10)
+    }
+
     expect Limiter.accept.calls.size == 1
     expect tasks.limit_waits(0s, () => show.acquire(10).bytes) fails :timed_out
   })
@@ -75,6 +79,7 @@ test "in any order of hurried threads, exactly the burst can be had" (threads: T
     with bandwidth {
   set_time_limit(120s)
   with Limiter = two_shows(600) {
+    take_seats(each(0, ungated), "a")
     last = bandwidth.find_show("a")
     sent = simulate(
       only: [],

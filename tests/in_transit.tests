@@ -41,7 +41,7 @@ fn World.ask(edit self, asker: Asker) {
     @draws += 1
     @record(asker, charge)
   } else {
-    @trips.push(:ask(asker, @desks[asker.seat].start_visit(@now)))
+    @trips.push(:ask(asker, @desks[asker.seat].start_visit(@ids[asker.show], @now)))
   }
 }
 
@@ -125,7 +125,7 @@ test "however late loans and refunds arrive, no ceiling is passed and no byte st
 
   // Once the desks have handed in what they have, every seat can borrow again.
   for seat in 0..seats {
-    if world.desks[seat].start_visit(world.now).repays is some(loan) {
+    if world.desks[seat].start_visit(ids[seat], world.now).repays is some(loan) {
       world.trips.push(:repay(loan))
       world.arrive()
     }

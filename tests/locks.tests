@@ -42,8 +42,7 @@ test "in any order of shows, a few threads take no lock that does them no good" 
     serve(threads, order.map(each => Int(each)))
     grants = threads * order.size
     expect Limiter.enter.calls.is_empty() and Limiter.ask.calls.size <= grants
-    expect Limiter.draw.calls.size + Limiter.start_visit.calls.size
-      <= if allows_late_turns { grants } else { 0 }
+    expect Limiter.draw.calls.size <= if allows_late_turns { grants } else { 0 }
 
     // Only asking the same show twice running can earn a loan.
     repeats = List.filled_by(order.size, at => at > 0 and order[at] == order[at - 1])

@@ -4,6 +4,7 @@
 import bandwidth { Branch, Limiter, ManualClock, Uplink }
 import sim { Sim }
 import tasks
+import ./traffic { take_seats, ungated }
 
 fn two_shows(burst: Int, allows_late_turns: Bool) -> bandwidth.Shared {
   children = ["a", "b"].map(name => Branch { name, guarantee: 500, ceiling: 1000, burst })
@@ -32,6 +33,7 @@ test "wherever a sender is stopped, the others get their turns on time" (errands
     with Limiter = two_shows(20, each(false, true)) {
   set_time_limit(120s)
   sim.set_max_delay(0ms)
+  take_seats(each(0, ungated), "a")
   show = bandwidth.find_show("a")
   _ = show.acquire(20)
   waits = simulate(only: [:task_panic], () => tasks.map(errands, errand => run(errand)))
@@ -52,6 +54,7 @@ test "wherever a sender is stopped, the others get their turns on time" (errands
 
 test "wherever a sender is stopped, the loans that it had to recall still come back"
     with bandwidth, Limiter = two_shows(1000, allows_late_turns: true) {
+  take_seats(each(0, ungated), "a")
   last = bandwidth.find_show("a")
   for _ in 0..2 {
     tasks.isolated(

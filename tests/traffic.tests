@@ -56,12 +56,24 @@ fn send(sender: Sender) -> List<Sent> {
   sent
 }
 
+// The first this many threads go through no gate.
+pub const ungated = 32
+
+// Has some threads come and go, and keep their seats.
+pub fn take_seats(count: Int, path: Str) {
+  for _ in 0..count {
+    _ = tasks.isolated(() => bandwidth.find_show(path).largest_grant)
+  }
+}
+
 // Whoever is still waiting at `end` gives up. Every run checks every branch's ceiling.
 pub fn run(uplink: Uplink, senders: [Sender], timer_delay: Int, end: Int) -> Traffic {
   sim.set_max_delay(0ms)
   with Clock = FineClock { start: Clock.monotonic() },
       Timer = LateTimer { delay: timer_delay },
       Limiter = bandwidth.new(uplink) {
+    // All but two of the senders then have a gate.
+    take_seats(ungated - 2, senders[0].path)
     sent = tasks
       .limit_waits(
         end * 1ms,
