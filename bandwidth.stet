@@ -76,34 +76,38 @@ fn this_sender() -> Sender { Limiter.recognize(roster) else Limiter.enroll(roste
 pub fn Show.acquire(self, bytes: Size) -> Grant fails TooLarge | CancelReason
     uses Limiter, Clock, Timer, tasks {
   if bytes > @largest_grant { fail TooLarge { bytes, largest_grant: @largest_grant } }
-  if not tasks.may_wait() {
-    fail tasks.cancel_reason() else panic("only a cancel refuses a wait")
-  }
-
   seat = if tasks.current_unit() == @finder.unit { @finder.seat } else { this_sender().seat }
   if bytes == 0 {
+    give_way()
     return Grant { bytes, limiter: @limiter, seat, charge: none }
   }
 
   Grant { bytes, limiter: @limiter, seat, charge: @ask(seat, bytes) }
 }
 
-// The longer that a busy thread is away from the scheduler's lock, the more often that lock changes
-// cores, which costs more than a grant does. So this reads the clock and goes to its desk only
-// once.
-fn Show.ask(self, seat: Seat?, bytes: Positive) -> Charge fails CancelReason {
-  asked = Clock.monotonic_micros()
-  visit = if @has_loans and seat is some(own) {
-    match take Limiter.draw(lane_of(own), @limiter, own, @id, bytes, asked) {
+// Lets the thread's other tasks run now and then, so that a cancel can arrive.
+inline fn give_way() fails CancelReason {
+  if not tasks.may_wait() {
+    fail tasks.cancel_reason() else panic("only a cancel refuses a wait")
+  }
+}
+
+inline fn Show.ask(self, seat: Seat?, bytes: Positive) -> Charge fails CancelReason {
+  var visit = Visit {}
+  if @has_loans and seat is some(own) and not tasks.is_canceled() {
+    match take Limiter.draw(lane_of(own), @limiter, own, @id, bytes, Clock.monotonic_micros()) {
       :drawn(charge) => return charge
-      :visit(needed) => needed
+      :visit(needed) => visit = needed
     }
-  } else {
-    Visit {}
   }
 
+  // The longer that a busy thread is away from the scheduler's lock, the more often that lock
+  // changes cores, which costs more than a grant does. So one that's back at once goes straight
+  // there.
+  reading = if gate_of(seat) is none { visit.back_at } else { none }
+  if reading is none { give_way() }
   (start, errand) = through_gate(seat, () => {
-    now = if gate_of(seat) is none { asked } else { Clock.monotonic_micros() }
+    now = reading else Clock.monotonic_micros()
     answer = Limiter.ask(scheduler, @limiter, seat, @id, bytes, visit, now)
     (step, chores, lent) = take answer else panic("this show is another limiter's")
     (Start.of(step, lent), errand_for(chores))

@@ -28,8 +28,9 @@ pub type Desk {
     if old @loan is some(was) and not @is_done_with(was.serial) { @loan == was }
   }
 
-// What a thread takes with it to the scheduler.
-pub data Visit { repays: Loan? = none, wants_loan: Bool = false }
+// What a thread takes with it to the scheduler. `back_at` is the time, unless this is the desk's
+// first visit in its millisecond.
+pub data Visit { repays: Loan? = none, wants_loan: Bool = false, back_at: Micros? = none }
 
 pub fn Desk.new() -> Desk { Desk {} }
 
@@ -60,7 +61,11 @@ pub fn Desk.start_visit(edit self, show: NodeId, now: Micros) -> Visit {
   // A clock that's standing still doesn't show that anyone is in a hurry.
   since = now - replace(edit @last_visit, now)
   is_same_show = replace(edit @last_show, show) == show
-  Visit { repays: @loan, wants_loan: was_used or (is_same_show and 0 < since <= hurry) }
+  Visit {
+    repays: @loan,
+    wants_loan: was_used or (is_same_show and 0 < since <= hurry),
+    back_at: if 0 < since <= now % 1000 { now } else { none },
+  }
 }
 
 // Returns the charge if it has to go to the scheduler instead.

@@ -56,6 +56,20 @@ test "a canceled thread draws nothing from its loan" with bandwidth, Limiter = t
   })
 }
 
+test "a canceled thread that's back at once gets no grant"
+    with bandwidth, Limiter = two_shows(1000) {
+  shows = ["a", "b"].map(name => bandwidth.find_show(name))
+  tasks.isolated(() => {
+    for show in shows {
+      ManualClock.advance(1us)
+      _ = show.acquire(10)
+    }
+
+    ManualClock.advance(1us)
+    expect tasks.limit_waits(0s, () => shows[0].acquire(10).bytes) fails :timed_out
+  })
+}
+
 type Bytes = Int where 1 <= it <= 60
 type Sizes = List<Bytes> where it.size <= 8
 type Threads = List<Sizes> where 2 <= it.size <= 4
