@@ -33,7 +33,7 @@ The owner has settled these four:
 - A request for zero bytes is granted without waiting. A task that's already canceled gets no grant.
 - A refund of guaranteed bytes also gives the show back its place in line for them. That can be partial if other grants were made since, so that no other show pays for it.
 - A sender that's stopped just as it collects a grant is counted as having sent it.
-- A loan is only made if late turns are allowed, and only where nobody on the show's path is waiting, nothing there is earmarked, and every ceiling on it is over half full. A limiter's only thread gets none, and two requests don't earn one if they're for different shows or at the same reading of the clock.
+- A loan is only made if late turns are allowed, and only where nobody on the show's path is waiting, nothing there is earmarked, and every ceiling on it is over half full. A limiter's only thread gets none, and two requests don't earn one if they're for different shows, or at the same reading of the clock.
 - The threads that skip the gates are the first 32 to use the limiter, even once they've ended. A server's request or an isolated call counts as a thread, and after 448 the count starts again.
 - A loan is paid for as one large grant would be. So its bytes all count against the guarantee that could pay when it was made, even if the show's own guarantee refills meanwhile. What isn't used goes back.
 - A request takes its place in line when it reaches the scheduler. A thread that has to wait at a gate can be passed there, but it's turned away at most twice, and then has a place kept for it.

@@ -14,7 +14,7 @@ part parts
 import clock { Timer }
 import tasks { CancelReason, Notify, UnitId }
 import ./bucket
-import ./desk { Desk }
+import ./desk { Desk, Habit }
 import ./gate { Gate }
 import ./ledger
 import ./plan { NodeId, Plan }

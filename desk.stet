@@ -28,9 +28,15 @@ pub type Desk {
     if old @loan is some(was) and not @is_done_with(was.serial) { @loan == was }
   }
 
-// What a thread takes with it to the scheduler. `back_at` is the time, unless this is the desk's
-// first visit in its millisecond.
-pub data Visit { repays: Loan? = none, wants_loan: Bool = false, back_at: Micros? = none }
+// What a thread takes with it to the scheduler.
+pub data Visit {
+  repays: Loan? = none,
+  wants_loan: Bool = false,
+  // The seat of the desk that a new loan is for.
+  seat: Size = 0,
+  // The time, unless this is the desk's first visit in its millisecond.
+  back_at: Micros? = none,
+}
 
 pub fn Desk.new() -> Desk { Desk {} }
 
@@ -108,6 +114,19 @@ pub fn Desk.hand_in(edit self, recalled: Loan) -> Loan {
 
   // There's a later one, so this has been repaid already.
   recalled
+}
+
+// Tells a thread that's going round several shows from one that sends an episode at a time.
+pub type Habit { show: NodeId = root, has_stayed: Bool = true, is_going_round: Bool = false }
+
+pub fn Habit.new() -> Habit { Habit {} }
+
+// Notes a request, and returns whether the thread came to this show from one that it asked only
+// once.
+pub inline fn Habit.goes_round(edit self, show: NodeId) -> Bool {
+  if show != @show { @is_going_round = not @has_stayed }
+  @has_stayed = replace(edit @show, show) == show
+  @is_going_round
 }
 
 // Whether the loan with this serial has been handed in, or a later one has come.

@@ -14,6 +14,10 @@ const gate_count = 8
 // grants.
 const ungated_seats = 32
 
+// If one of those threads goes round several shows, it keeps their loans at this many more desks.
+// It's a prime, so that shows whose ids are evenly spaced seldom share one.
+const side_desks = 31
+
 // The runtime has separate locks for at most 128 parts.
 const lane_count = 112
 
@@ -23,7 +27,12 @@ const catalog = first_gate + gate_count
 const roster = catalog + 1
 const scheduler = roster + 1
 
-fn lane_of(seat: Seat) -> Int { seat % lane_count }
+fn lane_of(seat: Size) -> Int { seat % lane_count }
+
+// The side desks have seats of their own, which follow the threads' and are in their thread's lane.
+fn side_seat(seat: Seat, show: NodeId) -> Size {
+  seat_count + show % side_desks * lane_count + seat
+}
 
 inline fn gate_of(seat: Seat?) -> Int? {
   if seat is some(own) and own >= ungated_seats { first_gate + own % gate_count } else { none }
@@ -32,8 +41,11 @@ inline fn gate_of(seat: Seat?) -> Int? {
 // `limiter` tells this limiter's shows and grants from another's.
 pub port type Part { limiter: Notify, role: Role }
 
+// Only one of a lane's threads can be ungated, and `habit` is that one's.
+type Lane { desks: List<Desk> = [], habit: Habit }
+
 type Role =
-  | lane(List<Desk>)
+  | lane(Lane)
   | gate(Gate)
   | catalog(Frozen<Plan>)
   | roster(Box<Set<UnitId>>)
@@ -45,7 +57,7 @@ fn make_parts(plan: Frozen<Plan>) -> List<Part> uses tasks {
 }
 
 table role_of(key: Int, plan: Frozen<Plan>) -> Role {
-  0..bandwidth.lane_count | _ => :lane([])
+  0..bandwidth.lane_count | _ => :lane(Lane { habit: Habit.new() })
   bandwidth.catalog       | _ => :catalog(plan)
   bandwidth.roster        | _ => :roster(Box.of(Set()))
   bandwidth.scheduler     | _ => :scheduler(Box.of(Sleepers.new(plan)))
@@ -101,9 +113,11 @@ internal fn Part.draw(
   now: Micros,
 ) -> Draw {
   if limiter != @limiter { return :visit(Visit {}) }
-  edit own = @desk(seat)
+  is_at_side = seat < ungated_seats and @as_lane().habit.goes_round(show)
+  at = if is_at_side { side_seat(seat, show) } else { Size(seat) }
+  edit own = @desk(at)
   if take own.draw(show, bytes, now) is some(charge) { return :drawn(charge) }
-  :visit(own.start_visit(show, now))
+  :visit(Visit { ..own.start_visit(show, now), seat: at })
 }
 
 // Returns the charge if it has to go to the scheduler instead.
@@ -116,7 +130,10 @@ internal fn Part.undraw(
   unused: Positive,
 ) -> Charge? {
   if limiter != @limiter { return charge }
-  @desk(seat).refund(charge, unused)
+  passed_on = try @desk(seat).refund(charge, unused)
+  if seat >= ungated_seats { return passed_on }
+  side = side_seat(seat, passed_on.show)
+  @desk(side).refund(passed_on, unused)
 }
 
 internal fn Part.accept(edit self, _key: Int, loan: Loan) { @desk(loan.seat).accept(loan) }
@@ -145,8 +162,8 @@ internal fn Part.ask(
   edit state = @state()
   if visit.repays is some(loan) { state.repay(loan, now) }
   step = state.ask(seat, show, bytes, now)
-  lent = if visit.wants_loan and step is :send(_) and seat is some(own) {
-    state.lend(own, show, bytes)
+  lent = if visit.wants_loan and step is :send(_) {
+    state.lend(visit.seat, show, bytes)
   } else {
     none
   }
@@ -185,13 +202,14 @@ internal fn Part.refund(
   state.take_chores()
 }
 
-inline fn Part.desk(edit self, seat: Seat) -> edit Desk {
-  :lane(desks) = edit @role else panic("that's not a lane's key")
-  if desks.is_empty() {
-    desks = List.filled_by(seat_count / lane_count, _ => Desk.new())
-  }
-
+inline fn Part.desk(edit self, seat: Size) -> edit Desk {
+  edit desks = @as_lane().desks
+  if desks.size <= seat / lane_count { desks.grow_to(seat / lane_count + 1, Desk.new()) }
   desks[seat / lane_count]
+}
+
+inline fn Part.as_lane(self) -> edit Lane {
+  if edit @role is :lane(found) { found } else { panic("that's not a lane's key") }
 }
 
 inline fn Part.as_gate(self) -> edit Gate {

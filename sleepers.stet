@@ -98,7 +98,7 @@ pub fn Sleepers.refund(edit self, take charge: Charge, unused: Positive, now: Mi
   @dispatch(none)
 }
 
-pub fn Sleepers.lend(edit self, seat: Seat, show: NodeId, bytes: Positive) -> Loan? {
+pub fn Sleepers.lend(edit self, seat: Size, show: NodeId, bytes: Positive) -> Loan? {
   @tree.lend(seat, show, bytes)
 }
 

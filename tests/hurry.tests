@@ -36,6 +36,26 @@ test "a thread in a hurry leaves the scheduler alone, and what it didn't use isn
   expect tasks.limit_waits(1h, () => other.acquire(1).bytes) fails :timed_out
 }
 
+test "what a thread didn't use comes back from each of the loans that it goes round"
+    with bandwidth, Limiter = two_shows(1000) {
+  other = bandwidth.find_show("b")
+  tasks.isolated(() => {
+    shows = ["a", "b"].map(name => bandwidth.find_show(name))
+    var held = List<bandwidth.Grant>()
+    for n in 0..10 {
+      ManualClock.advance(1us)
+      held.push(shows[n % 2].acquire(4))
+    }
+
+    for grant in take held { grant.refund(1) }
+  })
+
+  // The last five came from loans, which kept their refunds.
+  expect Limiter.accept.calls.size == 2 and Limiter.refund.calls.size == 5
+  _ = other.acquire(970)
+  expect tasks.limit_waits(1h, () => other.acquire(1).bytes) fails :timed_out
+}
+
 test "a thread gets no loan while the clock stands still"
     with bandwidth, Limiter = two_shows(1000) {
   show = bandwidth.find_show("a")
@@ -74,12 +94,14 @@ type Bytes = Int where 1 <= it <= 60
 type Sizes = List<Bytes> where it.size <= 8
 type Threads = List<Sizes> where 2 <= it.size <= 4
 
-// Asks for each size in turn until one has to wait, and returns the bytes that it was granted.
-fn rush(path: Str, sizes: [Int]) -> Int {
-  show = bandwidth.find_show(path)
+// Goes round its shows, and asks for each size in turn until one has to wait. Returns the bytes
+// that it was granted.
+fn rush(paths: [Str], sizes: [Int]) -> Int {
+  shows = paths.map(path => bandwidth.find_show(path))
   var total = 0
   for at, bytes in sizes {
     ManualClock.advance(1us)
+    show = shows[at % shows.size]
     grant = tasks.limit_waits(1h, () => show.acquire(bytes)) catch :timed_out { return total }
     unused = if at % 3 == 1 { bytes / 2 } else { 0 }
     grant.refund(unused)
@@ -89,8 +111,10 @@ fn rush(path: Str, sizes: [Int]) -> Int {
   total
 }
 
-test "in any order of hurried threads, exactly the burst can be had" (threads: Threads)
-    with bandwidth {
+test "in any order of hurried threads, exactly the burst can be had" (
+  threads: Threads,
+  goes_round: Bool,
+) with bandwidth {
   set_time_limit(120s)
   with Limiter = two_shows(600) {
     take_seats(each(0, ungated), "a")
@@ -99,7 +123,9 @@ test "in any order of hurried threads, exactly the burst can be had" (threads: T
       only: [],
       () => cores.map(
         List.filled_by(threads.size, n => n),
-        n => tasks.isolated(() => rush(["a", "b"][n % 2], threads[n])),
+        n => tasks.isolated(
+          () => rush(if goes_round { ["a", "b"] } else { [["a", "b"][n % 2]] }, threads[n])
+        ),
       ),
     ).sum()
 
