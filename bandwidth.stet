@@ -106,6 +106,11 @@ inline fn Show.ask(self, seat: Seat?, bytes: Positive) -> Charge fails CancelRea
   // there.
   reading = if gate_of(seat) is none { visit.back_at } else { none }
   if reading is none { give_way() }
+  if not @has_loans and gate_of(seat) is none {
+    at_once = Limiter.grant_at_once(scheduler, @limiter, @id, bytes, Clock.monotonic_micros())
+    if take at_once is some(charge) { return charge }
+  }
+
   (start, errand) = through_gate(seat, () => {
     now = reading else Clock.monotonic_micros()
     answer = Limiter.ask(scheduler, @limiter, seat, @id, bytes, visit, now)

@@ -26,7 +26,7 @@ test "a grant that's due at once takes one lock and no timer" with Limiter = two
   grant = find_show("a").acquire(100)
   expect grant.bytes == 100
   grant.refund(0)
-  expect Limiter.ask.calls.size == 1
+  expect Limiter.grant_at_once.calls.size == 1 and Limiter.ask.calls.is_empty()
   expect Limiter.resume.calls.is_empty() and Limiter.refund.calls.is_empty()
   expect Timer.sleep.calls.is_empty()
 }
@@ -141,7 +141,7 @@ test "a sender that's stopped on its way out of a gate leaves nobody asleep"
 
 test "a canceled task gets no grant" with Limiter = two_shows() {
   expect tasks.limit_waits(0s, () => find_show("a").acquire(1).bytes) fails :timed_out
-  expect Limiter.ask.calls.is_empty()
+  expect Limiter.grant_at_once.calls.is_empty() and Limiter.ask.calls.is_empty()
 }
 
 test "a show or a grant can't be used with another limiter" {

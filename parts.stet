@@ -148,6 +148,19 @@ internal fn Part.enter(edit self, _key: Int, bell: Notify, has_waited: Bool) -> 
 
 internal fn Part.exit(edit self, _key: Int, bell: Notify) -> Notify? { @as_gate().exit(bell) }
 
+// With no loans, a grant that's made at once leaves no chores, so there's much less to hand back.
+internal fn Part.grant_at_once(
+  edit self,
+  _key: Int,
+  limiter: Notify,
+  show: NodeId,
+  bytes: Positive,
+  now: Micros,
+) -> Charge? {
+  if limiter != @limiter { return none }
+  @state().grant_at_once(show, bytes, now)
+}
+
 internal fn Part.ask(
   edit self,
   _key: Int,

@@ -45,9 +45,18 @@ pub type Sleepers {
 
 pub fn Sleepers.new(plan: Frozen<Plan>) -> Sleepers { Sleepers { tree: Tree.new(plan) } }
 
-pub fn Sleepers.ask(edit self, seat: Seat?, show: NodeId, bytes: Positive, now: Micros) -> Step {
+pub inline fn Sleepers.grant_at_once(
+  edit self,
+  show: NodeId,
+  bytes: Positive,
+  now: Micros,
+) -> Charge? {
   @tree.advance(now)
-  if @tree.grant_at_once(show, bytes) is some(charge) { return :send(charge) }
+  @tree.grant_at_once(show, bytes)
+}
+
+pub fn Sleepers.ask(edit self, seat: Seat?, show: NodeId, bytes: Positive, now: Micros) -> Step {
+  if @grant_at_once(show, bytes, now) is some(charge) { return :send(charge) }
   ticket = @tree.enqueue(show, bytes, @empty_berth(seat))
   edit berth = @berths[ticket.berth]
   berth.serial = ticket.serial

@@ -58,7 +58,7 @@ test "300 sleepers share one timer, and a grant wakes no crowd" {
     expect Timers.most() == 1
 
     // A grant wakes the keeper and its own sender. The keeper also wakes when a guarantee refills.
-    expect Limiter.ask.calls.size == 1200
+    expect Limiter.grant_at_once.calls.size == 1200 and Limiter.ask.calls.size == 1200 - 2
     expect Limiter.resume.calls.size <= 3 * 1200
   }
 }

@@ -51,7 +51,8 @@ test "in any order of shows, a few threads take no lock that does them no good" 
   with Limiter = roomy(allows_late_turns) {
     serve(threads, order.map(each => Int(each)))
     grants = threads * order.size
-    expect Limiter.enter.calls.is_empty() and Limiter.ask.calls.size <= grants
+    expect Limiter.enter.calls.is_empty()
+    expect Limiter.grant_at_once.calls.size + Limiter.ask.calls.size <= grants
     expect Limiter.draw.calls.size <= if allows_late_turns { grants } else { 0 }
 
     // Only asking a show again can earn a loan.
