@@ -57,6 +57,9 @@ pub fn Bucket.room(self, now: Micros) -> i128 {
   (tokens(@burst) - @debt_at(now)).floor_div(tokens_per_byte)
 }
 
+// Starts to load what `spend` will need, which another core may have written last.
+pub inline fn Bucket.prefetch(self) { @lows.prefetch(@lows.size - 1) }
+
 // Whether it's halfway to forgetting some of its low points.
 pub fn Bucket.is_crowded(self) -> Bool { @lows.size >= max_lows / 2 }
 

@@ -89,12 +89,13 @@ data Stamp { time: Micros, charged: Int }
 
 pub type Ledger {
   pub readonly meters: Meters,
+  // Numbers the grants, loans and closings. It's next to the meters' time, since a grant writes
+  // both.
+  next_serial: Int = 0,
   by_seat: List<Lent?> = [],
   // The seats whose loans haven't closed, oldest first.
   open: List<Size> = [],
   closings: Deque<Closing> = Deque(),
-  // Numbers the grants, loans and closings.
-  next_serial: Int = 0,
   history: ProofOnly<List<Entry>> = proof_only([]),
   stamps: ProofOnly<List<Stamp>> = proof_only([]),
 }
@@ -158,7 +159,7 @@ pub inline fn Ledger.advance(edit self, now: Micros) {
 }
 
 // Grants `bytes`, if every ceiling on the show's path has room.
-pub fn Ledger.grant(edit self, show: NodeId, bytes: Positive, lender: Size) -> Charge? {
+pub inline fn Ledger.grant(edit self, show: NodeId, bytes: Positive, lender: Size) -> Charge? {
   claim (result is not none) == (old @meters).path_has_room(show, bytes)
   claim if result is some(charge) {
     charge.show == show

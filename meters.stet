@@ -168,7 +168,11 @@ pub fn Meters.refund(edit self, show: NodeId, credit: Credit) -> Int {
 pub inline fn Meters.tidy(edit self) {
   claim @reads_as(old self)
 
-  @tidying_credit = min(@tidying_credit + credit_per_grant, most_credit)
+  // Most grants then leave it unwritten, so it needn't move between cores.
+  if @tidying_credit < most_credit {
+    @tidying_credit = min(@tidying_credit + credit_per_grant, most_credit)
+  }
+
   while @tidying_credit > 0 and @recent.first() is some((_, since)) and @now - since >= idle_time {
     @tidy_oldest()
   }
@@ -241,7 +245,7 @@ inline fn Meters.charge_node(edit self, at: At, bill: Bill, serial: Int) {
   if @nodes[at].shelves is not none { @bring_back(at) }
   now = @now
   edit node = @nodes[at]
-  node.set_aside += bill.set_aside
+  if bill.set_aside != 0 { node.set_aside += bill.set_aside }
   if bill.sent > 0 { node.ceiling.spend(bill.sent, serial, now) }
   if bill.guaranteed > 0 and node.pays_for(bill.lender) {
     node.guarantee.spend(bill.guaranteed, serial, now)

@@ -103,10 +103,13 @@ pub fn Tree.grant_at_once(edit self, show_id: NodeId, bytes: Positive) -> Charge
   }
 
   show = @locate(show_id)
+  @meter(0).ceiling.prefetch()
   var at: At = show, lender = @root_height
   loop {
     if @nodes[at].line is not none { return none }
     meter = @meter(at)
+    meter.ceiling.prefetch()
+    meter.guarantee.prefetch()
     if meter.height < lender and meter.guarantee.has(bytes, @now()) { lender = meter.height }
     at = meter.parent else return @charge(show, bytes, lender)
   }
