@@ -141,9 +141,10 @@ pub fn Tree.next_grant(edit self) -> (Ticket, Charge)? {
     return none
   }
 
-  @review_earmarks(offer)
-  request = @nodes[offer.show].busy_line().requests.pop_front()
+  request = @nodes[offer.show].busy_line().requests.first()
     else panic("an offer is its show's first request")
+  @review_earmarks(offer)
+  _ = @nodes[offer.show].busy_line().requests.pop_front()
   charge = @charge(offer.show, request.bytes, offer.lender)
     else panic("an offer only wins if every ceiling on its path has room")
   if offer.lender == own_guarantee {
