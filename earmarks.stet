@@ -16,6 +16,9 @@
 
 part of tree
 
+// A search that looks at more nodes than this has to be paid for by as many turns.
+const free_search = 256
+
 // It holds back the borrowers whose turns are later than `turn`.
 data Earmark { show: At, turn: Int, bytes: Positive, is_growing: Bool }
 
@@ -51,10 +54,8 @@ fn Tree.review_earmarks(edit self, winner: Offer) {
     (burst, height) = (@meter(at).ceiling.burst, @meter(at).height)
     is_full = @meter(at).has_room(burst, @now())
     edit line = @nodes[at].busy_line()
-    if edit line.earmark is some(kept) {
-      if kept.is_growing and kept.holds_back(winner, height) {
-        kept.bytes += min(winner.bytes, burst - kept.bytes)
-      }
+    if edit line.earmark is some(kept) and kept.is_growing {
+      if kept.holds_back(winner, height) { kept.bytes += min(winner.bytes, burst - kept.bytes) }
 
       // After a late wake, guaranteed requests go first and uncover the earmark again. That could
       // shut borrowers out for good, so the next one counts as having found it covered.
@@ -70,7 +71,10 @@ fn Tree.review_earmarks(edit self, winner: Offer) {
 // Says that a publisher has gone from short to full.
 fn Tree.note_refill(edit self, publisher: At, winner: Offer) {
   short_at_turn = replace(edit @nodes[publisher].short_at_turn, 0)
-  oldest = @oldest_with_room(publisher) else return
+  if @last_serial < @nodes[publisher].next_search { return }
+  (found, visited) = @oldest_with_room(publisher)
+  if visited > free_search { @nodes[publisher].next_search = @last_serial + visited }
+  oldest = found else return
   if oldest.turn > short_at_turn or oldest.show == winner.show { return }
   var at: At = publisher
   while @meter(at).parent is some(parent) {
@@ -80,10 +84,12 @@ fn Tree.note_refill(edit self, publisher: At, winner: Offer) {
 }
 
 // The oldest request that has room in each branch from its show up to this one, leaving out those
-// in branches that have nothing on offer.
-fn Tree.oldest_with_room(self, branch: At) -> Offer? {
+// in branches that have nothing on offer. Also returns how many nodes it looked at.
+fn Tree.oldest_with_room(self, branch: At) -> (Offer?, Int) {
   var found = List<Offer>(), to_visit: List<(At, i128)> = [(branch, i128(Int.max_value()))]
+  var visited = 0
   while to_visit.pop() is some((at, room_above)) {
+    visited += 1
     meter = @meter(at)
     room = min(room_above, meter.ceiling.room(@now()) - meter.set_aside)
     for child in @nodes[at].busy_line().offers.children() { to_visit.push((child, room)) }
@@ -92,7 +98,7 @@ fn Tree.oldest_with_room(self, branch: At) -> Offer? {
     }
   }
 
-  found.min()
+  (found.min(), visited)
 }
 
 // Says that a show's first request has been granted or withdrawn. The show then has to be

@@ -57,6 +57,7 @@ pub fn Offers.children(self) -> List<u32> {
 
 // The oldest of those that need what this branch has to spare.
 pub fn Offers.next_for_spare(self) -> Offer? {
+  if @borrowing.least() is some(first) and first.value.needs_spare { return first.value.offer }
   @borrowing.unordered().filter(each => each.value.needs_spare).map(each => each.value.offer).min()
 }
 

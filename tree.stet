@@ -37,6 +37,8 @@ type Node {
   loans: u32 = 0,
   // The latest turn when a branch was last short of room, or 0 if it has been found full since.
   short_at_turn: Int = 0,
+  // Its offers aren't searched again before this turn.
+  next_search: Int = 0,
   // There's a line exactly when something is in it.
   line: Box<Line>? = none,
   // Its positions in the tree's `child_shares` and `branch_shares`.

@@ -252,3 +252,22 @@ test "what's earmarked for a request that's held up isn't lent, but the rest is"
   _ = busy.run(0)
   expect busy.tree.meter(0).ceiling.room(busy.tree.now()) < 5
 }
+
+test "a publisher with very many waiting shows isn't searched at each late wake" {
+  shows = List.filled_by(20_000, n => branch("{n}", 1, 100))
+  acme = Branch { ..branch("acme", 20_000, 100_000, shows), burst: 200 }
+  plan = Plan.new(Uplink { rate: 1_000_000, burst: 10_000, children: [acme] })
+  var tree = Tree.new(plan), grants = 0
+  for id in 2..plan.size() { _ = tree.enqueue(id, 100) }
+
+  // Each wake finds the publisher full. A search at each would look at 100 million offers.
+  var searches = Set<Int>()
+  publisher = tree.ledger.meters.nodes.find_where(meter => meter.id == 1) else panic("no acme")
+  loop {
+    while tree.next_grant() is not none { grants += 1 }
+    tree.advance((tree.next_due() else break) + 5000)
+    searches.add(tree.nodes[publisher].next_search)
+  }
+
+  expect grants == 20_000 and 2 <= searches.size <= 5
+}

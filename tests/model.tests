@@ -212,12 +212,15 @@ fn Model.oldest_with_room(self, node: Int) -> Waiting? {
   found.filter(each => @fits_ceiling(node, each.bytes)).min_by(each => each.since else 0)
 }
 
-// A grant is about to go through a branch that's full. That covers its earmark for the next
+// A grant is about to go through a branch that's full. That covers a growing earmark for the next
 // borrower. If a request has waited there since the branch was short, its earmarks above now grow.
 fn Model.pass_full(edit self, node: Int, granted: Waiting) {
   offers = @children(node).filter_map(child => @choice(child))
   next = offers.filter(each => each.1 == 0).map(each => each.0.since else 0).min() else 0
-  if edit @earmarks.get(node) is some(kept) { kept.since = max(kept.since else 0, next) }
+  if @is_growing(node) {
+    @earmarks[node].since = max(@earmarks[node].since else 0, next)
+  }
+
   held_up = @held_up.swap_remove(node) else return
   oldest = @oldest_with_room(node) else return
   if oldest.id == granted.id or not held_up.has(oldest.id) { return }
