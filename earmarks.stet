@@ -19,6 +19,10 @@ part of tree
 // A search that looks at more nodes than this has to be paid for by as many turns.
 const free_search = 256
 
+// `turn` is the latest turn when a branch was last short of room, or none if it has been found full
+// since. Its offers aren't searched again before the turn `next_search`.
+data Shortage { turn: Int? = none, next_search: Int = 0 }
+
 // It holds back the borrowers whose turns are later than `turn`.
 data Earmark { show: At, turn: Int, bytes: Positive, is_growing: Bool }
 
@@ -41,7 +45,10 @@ fn Tree.make_earmarks(edit self) {
   while @short_of_room.pop() is some(at) {
     best = @nodes[at].best_offer(at, @root_height) else continue
     if @meter(at).has_room(best.bytes, @now()) { continue }
-    @nodes[at].short_at_turn = @last_serial
+    if at != 0 {
+      @shortages.get_or_insert(at, Shortage {}).turn = @last_serial
+    }
+
     @nodes[at].busy_line().add_earmark(Earmark.of(best, is_growing: false))
   }
 }
@@ -64,16 +71,17 @@ fn Tree.review_earmarks(edit self, winner: Offer) {
       }
     }
 
-    if is_full and at != 0 and @nodes[at].short_at_turn > 0 { @note_refill(at, winner) }
+    if is_full { @note_full(at, winner) }
   }
 }
 
-// Says that a publisher has gone from short to full.
-fn Tree.note_refill(edit self, publisher: At, winner: Offer) {
-  short_at_turn = replace(edit @nodes[publisher].short_at_turn, 0)
-  if @last_serial < @nodes[publisher].next_search { return }
+// If a publisher has gone from short to full, this starts the growing earmarks above it.
+fn Tree.note_full(edit self, publisher: At, winner: Offer) {
+  edit shortage = @shortages.get(publisher) else return
+  short_at_turn = shortage.turn.take() else return
+  if @last_serial < shortage.next_search { return }
   (found, visited) = @oldest_with_room(publisher)
-  if visited > free_search { @nodes[publisher].next_search = @last_serial + visited }
+  if visited > free_search { @shortages[publisher].next_search = @last_serial + visited }
   oldest = found else return
   if oldest.turn > short_at_turn or oldest.show == winner.show { return }
   var at: At = publisher

@@ -35,10 +35,6 @@ type Line {
 type Node {
   // How many loans through it could yet be recalled.
   loans: u32 = 0,
-  // The latest turn when a branch was last short of room, or 0 if it has been found full since.
-  short_at_turn: Int = 0,
-  // Its offers aren't searched again before this turn.
-  next_search: Int = 0,
   // There's a line exactly when something is in it.
   line: Box<Line>? = none,
   // Its positions in the tree's `child_shares` and `branch_shares`.
@@ -60,6 +56,8 @@ pub type Tree {
   alarm_places: List<u32> = [0],
   // The branches that may need a new earmark.
   short_of_room: List<At> = [],
+  // Only a branch that has ever been short of room has one.
+  shortages: Map<At, Shortage> = Map(),
   // The offer that the root has passed.
   winner: Offer? = none,
   // For each seat, its loan if that could yet be recalled.

@@ -266,7 +266,7 @@ test "a publisher with very many waiting shows isn't searched at each late wake"
   loop {
     while tree.next_grant() is not none { grants += 1 }
     tree.advance((tree.next_due() else break) + 5000)
-    searches.add(tree.nodes[publisher].next_search)
+    searches.add(tree.shortages[publisher].next_search)
   }
 
   expect grants == 20_000 and 2 <= searches.size <= 5
