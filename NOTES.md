@@ -3,16 +3,17 @@
 ## Open questions about the spec
 - **May a large request wait for its own guarantee if guaranteed requests only just leave it room?** It may, where their clumps are larger than a burst and the room that's left has less than one small borrower's request to spare. That was about one in 5,000 random trees with such clumps. The alternative is to shut the small borrowers out for as long as it waits, which the owner has ruled out.
 - **May spare allowance be lost with safe bursts, if that's the only way to keep a request from starving?** It may, after a late wake, while an earmark has grown to nearly a whole burst. That takes guaranteed clumps of nearly a publisher's whole burst. We put "never starved" first.
-- **Should a show keep what it's owed while all of its senders have been granted?** It doesn't, since many such shows could come back at once and push a busy one past its margin. So a show needs the number of senders that README.md gives.
-- **Should a publisher's guarantee go before other shows' savings?** It doesn't, except for the part that its own shows are guaranteed. So it needs the large burst that README.md gives, and two publishers can't both be covered. The alternative is to hold back some guaranteed requests for a borrower.
-- **May one busy thread hold up every sleeper?** It can. If the timer's keeper is a task, and another task on its thread computes for a second, the rest can sleep for that second too. The alternative is a second timer, which the spec rules out.
-- **May a refund come back short after 500 more grants on its path?** It may, and can even be nothing. That only loses allowance, and it bounds each bucket's memory.
 
-The owner has settled these four:
+The owner has settled these:
 - **How is spare allowance divided?** Shows that want it take turns, one request each, so a show gains nothing by having more threads. Shares aren't weighted by guarantee.
 - **What about a request that's larger than a burst?** Granting it would break the ceiling, so it's refused at once, with the largest size that can be granted. So is one that small requests could starve, which under a publisher is more than half of a burst above the show.
 - **May a guarantee be zero?** Guarantees go first, so small guaranteed requests could starve such a show forever. A guarantee has to be at least one byte a second.
-- **Does a refund always come back in full?** If the bucket has refilled since the grant, a full refund would let the branch pass its ceiling. So it gets back only what it would have now if the bytes had never been granted.
+- **Does a refund always come back in full?** If the bucket has refilled since the grant, a full refund would let the branch pass its ceiling. So it gets back only what it would have now if the bytes had never been granted. After 500 more grants on its path, it may get less than that, or nothing.
+- **Does a show keep what it's owed while all of its senders have been granted?** It doesn't, so a show needs the number of senders that README.md gives.
+- **Does a publisher's guarantee go before other shows' savings?** It doesn't, except for the part that its own shows are guaranteed. So it needs the large burst that README.md gives.
+- **May one busy thread hold up every sleeper?** It may, since there's only one timer.
+- **Is it worth some spare allowance to keep a large request from starving?** It is, but only where bursts are smaller than README.md asks.
+- **May a turn be late, or a clock go backward?** A turn is exact, and the ceilings hold on any clock, unless the operator allows late turns.
 
 ## Rules that must always hold
 1. No branch ever sends more than its ceiling and burst allow, in whole bytes, over any stretch of time. Neither refunds nor loans open a way around that. With exact turns, nor does a clock that goes backward.
@@ -37,4 +38,5 @@ The owner has settled these four:
 - The threads that skip the gates are the first 32 to use the limiter, even once they've ended. A server's request or an isolated call counts as a thread, and after 448 the count starts again.
 - A loan is paid for as one large grant would be. So its bytes all count against the guarantee that could pay when it was made, even if the show's own guarantee refills meanwhile. What isn't used goes back.
 - A request takes its place in line when it reaches the scheduler. A thread that has to wait at a gate can be passed there, but it's turned away at most twice, and then has a place kept for it.
+- Under a publisher with more than 256 shows and branches on offer, an earmark can start to grow only about once for each round of their turns.
 - A thread's loan goes by that thread's own readings of the clock.
