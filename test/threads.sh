@@ -16,9 +16,11 @@ for shows in 10 100000; do
   grep -Eq ' ([5-9][0-9]|100)% of the allowance' "$work/report"
 done
 
-# These rates are fast enough for loans, and slow enough that the loans are recalled.
+# These rates are fast enough for loans, and slow enough that the loans are recalled. Each of
+# 16 threads goes round several shows, and so has several loans.
 for rate in 5000000000 50000000000; do
   "$work/bench" 256 100 "$rate" late
+  "$work/bench" 16 100 "$rate" late
   "$work/bench" 256 100 "$rate"
 done
 
