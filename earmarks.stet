@@ -43,7 +43,7 @@ fn Line.add_earmark(edit self, new: Earmark) {
 // that's due has been made.
 fn Tree.make_earmarks(edit self) {
   while @short_of_room.pop() is some(at) {
-    best = @nodes[at].best_offer(at, @root_height) else continue
+    best = @nodes[at].best_offer(at) else continue
     if @meter(at).has_room(best.bytes, @now()) { continue }
     if at != 0 {
       @shortages.get_or_insert(at, Shortage {}).turn = @last_serial
@@ -101,7 +101,7 @@ fn Tree.oldest_with_room(self, branch: At) -> (Offer?, Int) {
     meter = @meter(at)
     room = min(room_above, meter.ceiling.room(@now()) - meter.set_aside)
     for child in @nodes[at].busy_line().offers.children() { to_visit.push((child, room)) }
-    if meter.height == 0 and @nodes[at].best_offer(at, @root_height) is some(offer) {
+    if meter.height == 0 and @nodes[at].best_offer(at) is some(offer) {
       if offer.bytes <= room { found.push(offer) }
     }
   }

@@ -14,7 +14,7 @@ const loan_requests = 512
 // Lends for more requests of about `bytes` from a show that has just been granted one. A seat can
 // have only one loan at a time.
 pub fn Tree.lend(edit self, seat: Size, show: NodeId, bytes: Positive) -> Loan? {
-  var at = @locate(show), lender = @root_height, most = i128(bytes) * loan_requests
+  var at = @locate(show), lender = root_height, most = i128(bytes) * loan_requests
   loop {
     meter = @meter(at)
     if @nodes[at].line is not none or meter.ceiling.is_crowded() { return none }

@@ -24,8 +24,7 @@ data Early { start: Nanos, due: Due }
 Early is Ordered
 
 // Those that a guarantee below this branch can pay for go first, and then those that need what it
-// has to spare. Heights don't rank them, since a deep branch raises a publisher's for all its
-// shows.
+// has to spare. Heights don't rank them, since they only compare the nodes of one path.
 data Borrower { needs_spare: Bool, offer: Offer }
 
 Borrower is Ordered

@@ -48,11 +48,13 @@ pub type NodeId = Size
 
 pub const root: NodeId = 0
 
+pub const root_height: Size = 0xffff_ffff
+
 pub data Limits { guarantee: Positive, ceiling: Positive, burst: Positive }
 
 // There's one of these for each of a large network's many shows, so it's kept small. `limits` is a
 // position in the plan's, and the name begins where the one before it ends.
-data Entry { parent: u32, limits: u32, height: u32 = 0, name_end: Size }
+data Entry { parent: u32, limits: u32, height: u32, name_end: Size }
 
 // A tree that has passed the checks. The root is first, and parents come before their children.
 pub type Plan {
@@ -94,11 +96,6 @@ pub fn Plan.new(uplink: Uplink) -> Frozen<Plan> fails BadPlan {
     }
   }
 
-  for id in reverse 1..size {
-    Entry { parent, height, .. } = plan.entries[id]
-    plan.entries[parent].height = max(plan.entries[parent].height, height + 1)
-  }
-
   Frozen.of(plan)
 }
 
@@ -119,7 +116,8 @@ pub spec fn Plan.is_within(self, id: Int, branch: Int) -> Bool {
   id == branch or (root < id < @entries.size and @is_within(@entries[id].parent, branch))
 }
 
-// It's 0 for a show, and otherwise one more than the highest of the node's children.
+// It's 0 for a show, and a publisher's is one less than its parent's. So heights rise along a path,
+// and don't depend on the rest of the tree.
 pub fn Plan.height(self, id: NodeId) -> Size {
   require id < @size()
   claim never panics
@@ -197,9 +195,16 @@ fn Plan.add(
   limits = Limits { guarantee, ceiling, burst }
   if @limits.last() != limits { @limits.push(limits) }
   @names.extend(name)
+  height = if parent is some(above) {
+    if children.is_empty() { 0 } else { @height(above) - 1 }
+  } else {
+    root_height
+  }
+
   @entries.push(Entry {
     parent: u32(parent else root),
     limits: u32(@limits.size - 1),
+    height: u32(height),
     name_end: @names.size,
   })
 }

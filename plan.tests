@@ -18,7 +18,8 @@ test "a show is found by its path, and a publisher isn't a show" {
     plan_of([branch("acme", 60, [branch("daily", 30), branch("news", 30)]), branch("news", 40)])
   expect plan.find_show("news") == 2 and plan.find_show("acme/news") == 4
   expect plan.find_show(each("", "acme", "daily", "acme/", "/news", "news/news")) is none
-  expect List.filled_by(plan.size(), id => plan.height(id)) == [2, 1, 0, 0, 0]
+  expect List.filled_by(plan.size(), id => plan.height(id))
+    == [root_height, root_height - 1, 0, 0, 0]
 }
 
 test "the largest grant is the smallest burst on the way, halved above a publisher's show" {

@@ -12,7 +12,7 @@ import ./bucket { Micros, Positive }
 import ./ledger { Charge, Ledger, Loan, loan_time }
 import ./meters { At, Meter }
 import ./offers { Offer, Offers, own_guarantee }
-import ./plan { NodeId, Plan, root }
+import ./plan { NodeId, Plan, root_height }
 import ./ranking { Ranking }
 import ./shares { Share, Shares }
 
@@ -63,13 +63,12 @@ pub type Tree {
   // For each seat, its loan if that could yet be recalled.
   unrecalled: List<Loan?> = [],
   to_recall: List<Loan> = [],
-  root_height: Size,
   // Numbers the tickets and turns.
   last_serial: Int = 0,
 }
 
 pub fn Tree.new(plan: Frozen<Plan>) -> Tree {
-  Tree { ledger: Ledger.new(plan), alarms: Ranking.new(), root_height: plan.height(root) }
+  Tree { ledger: Ledger.new(plan), alarms: Ranking.new() }
 }
 
 pub inline fn Tree.now(self) -> Micros { @ledger.meters.now }
@@ -88,7 +87,7 @@ pub fn Tree.next_due(self) -> Int? { @alarms.least()?.value }
 // The newest request of the show that `next_due` is for.
 pub fn Tree.last_in_line(self) -> Ticket? {
   at = try @alarms.least()?.id
-  offer = try @nodes[at].best_offer(at, @root_height)
+  offer = try @nodes[at].best_offer(at)
   @nodes[offer.show].busy_line().requests.last()?.ticket
 }
 
@@ -104,7 +103,7 @@ pub fn Tree.grant_at_once(edit self, show_id: NodeId, bytes: Positive) -> Charge
 
   show = @locate(show_id)
   @meter(0).ceiling.prefetch()
-  var at: At = show, lender = @root_height
+  var at: At = show, lender = root_height
   loop {
     if @nodes[at].line is not none { return none }
     meter = @meter(at)
@@ -234,7 +233,7 @@ fn Tree.refresh(edit self, from: At) {
   loop {
     node = @nodes[at]
     parent = @meter(at).parent
-    (offer, due) = decide(@meter(at), node.best_offer(at, @root_height), node.line?.earmark, @now())
+    (offer, due) = decide(@meter(at), node.best_offer(at), node.line?.earmark, @now())
     if offer is none and due is not none {
       if node.loans > 0 { @recall(at) }
       if @meter(at).height > 0 { @short_of_room.push(at) }
@@ -272,14 +271,14 @@ inline fn Tree.set_offer(edit self, child: At, parent: At, offer: Offer?) {
   edit branch = @nodes[parent]
   if offer is some(made) {
     edit offers = branch.open_line(edit @spare_lines).offers
-    offers.set_borrowing(child, made, made.lender == @root_height, edit @offer_places)
+    offers.set_borrowing(child, made, made.lender == root_height, edit @offer_places)
   } else if edit branch.line is some(line) {
     line.offers.remove(child, edit @offer_places)
     if line.offers.is_empty() and line.earmark is none { branch.close_line(edit @spare_lines) }
   }
 }
 
-inline fn Node.best_offer(self, at: At, root_height: Size) -> Offer? {
+inline fn Node.best_offer(self, at: At) -> Offer? {
   line = try @line
   first = line.requests.first() else return line.offers.best()
   Offer { lender: root_height, turn: line.turn, show: at, bytes: first.bytes }

@@ -157,10 +157,10 @@ test "refunding borrowed bytes doesn't add to the show's own guarantee" {
   expect busy.granted().lender == 0
   busy.tree.advance(second)
   borrowed = busy.granted()
-  expect borrowed.lender == 1
+  expect borrowed.lender == root_height
   busy.tree.refund(borrowed, 100)
   busy.add_senders("solo", 1, 2)
-  expect busy.granted().lender == 1
+  expect busy.granted().lender == root_height
 }
 
 test "a request skips the line only if nobody is in its way" {
