@@ -32,6 +32,7 @@ pub table Problem   | message: Str {
   no_burst          | "its burst is less than one byte"
   low_ceiling       | "its ceiling is below its guarantee"
   promises_too_much | "its children's guarantees add up to more than it can count on"
+  other_turns       | "its choice of late turns isn't the one that the limiter was made with"
 }
 
 // `path` is empty if the problem is with the uplink itself.
@@ -43,7 +44,7 @@ BadPlan is Shown {
   }
 }
 
-// A node's position in its plan.
+// A node's position in its plan. It keeps this for as long as it stays, and it's then used again.
 pub type NodeId = Size
 
 pub const root: NodeId = 0
@@ -52,11 +53,15 @@ pub const root_height: Size = 0xffff_ffff
 
 pub data Limits { guarantee: Positive, ceiling: Positive, burst: Positive }
 
+// Tells a node from the others that have had its id. `born` is the version of its first plan.
+pub data Tenant { id: NodeId, born: Int }
+
 // There's one of these for each of a large network's many shows, so it's kept small. `limits` is a
 // position in the plan's, and the name begins where the one before it ends.
-data Entry { parent: u32, limits: u32, height: u32, name_end: Size }
+data Entry { parent: u32, limits: u32, height: u32, name_end: Size, born: Int }
 
-// A tree that has passed the checks. The root is first, and parents come before their children.
+// A tree that has passed the checks. The root is first, and parents come before their children. An
+// id that's not in use is held by a *vacancy*, which is a show that has no name and can't be found.
 pub type Plan {
   entries: List<Entry> = [],
   // Neighbors that have the same limits share them.
@@ -65,6 +70,8 @@ pub type Plan {
   // A hash table of every node but the root, by its parent and name. An empty slot holds 0.
   slots: List<u32>,
   pub readonly allows_late_turns: Bool,
+  // How many plans came before it.
+  pub readonly version: Int = 0,
 }
   claim every id, entry in @entries {
     entry.limits < @limits.size and (id == root or entry.parent < id)
@@ -99,7 +106,70 @@ pub fn Plan.new(uplink: Uplink) -> Frozen<Plan> fails BadPlan {
   Frozen.of(plan)
 }
 
+// The plan that follows this one. A branch that stays keeps its id, and a new one takes the first
+// that's free after its parent's.
+pub fn Plan.successor(self, uplink: Uplink) -> Frozen<Plan> fails BadPlan {
+  slot_count = Plan.new(uplink).slots.size
+  if uplink.allows_late_turns != @allows_late_turns {
+    fail BadPlan { path: "", problem: :other_turns }
+  }
+
+  var next = Plan {
+    slots: List.filled(slot_count, u32(0)),
+    allows_late_turns: @allows_late_turns,
+    version: @version + 1,
+  }
+
+  var arrivals = Arrivals { staying: List.filled(@size(), none) }
+  next.entries.reserve(@size())
+  next.add(none, "", uplink.rate, uplink.rate, uplink.burst, uplink.children)
+  next.entries[root].born = @born(root)
+  arrivals.sort(self, root, true, uplink.children)
+  while next.size() < @size() or not arrivals.new.is_empty() {
+    id = next.size()
+    stayer = arrivals.staying.get(id) else none
+    if (stayer else arrivals.new.pop_front()) is some(Child { parent, branch }) {
+      next.add(parent, branch.name, branch.guarantee, branch.ceiling, branch.burst, branch.children)
+      if stayer is not none { next.entries[id].born = @born(id) }
+      arrivals.sort(self, id, stayer is not none, branch.children)
+    } else {
+      next.push(root, "", Limits { guarantee: 1, ceiling: 1, burst: 1 }, 0)
+      if @name_of(id).is_empty() { next.entries[id].born = @born(id) }
+    }
+  }
+
+  Frozen.of(next)
+}
+
+type Child { parent: NodeId, branch: read Branch }
+
+// The branches whose parents have been added to the next plan. Those that stay are at their ids.
+type Arrivals { staying: List<Child?>, new: Deque<Child> = Deque() }
+
+fn Arrivals.sort(edit self, before: Plan, parent: NodeId, has_stayed: Bool, children: [Branch]) {
+  from children
+
+  for branch in children {
+    id = if has_stayed { before.slots[before.slot_for(parent, branch.name)] } else { root }
+    if id != root and (before.height(id) == 0) == branch.children.is_empty() {
+      @staying[id] = Child { parent, branch }
+    } else {
+      @new.push_back(Child { parent, branch })
+    }
+  }
+}
+
 pub fn Plan.size(self) -> Size { @entries.size }
+
+pub fn Plan.born(self, id: NodeId) -> Int {
+  require id < @size()
+  claim never panics
+
+  @entries[id].born
+}
+
+// Whether a node of this plan or an earlier one is still here.
+pub inline fn Plan.has(self, node: Tenant) -> Bool { @entries.get(node.id)?.born == node.born }
 
 pub fn Plan.parent(self, id: NodeId) -> NodeId? {
   require id == root or id < @size()
@@ -192,20 +262,26 @@ fn Plan.add(
   if found is some(problem) { fail BadPlan { path: @path_of(parent, name), problem } }
 
   if parent is some(above) { @slots[@slot_for(above, name)] = u32(@entries.size) }
-  limits = Limits { guarantee, ceiling, burst }
-  if @limits.last() != limits { @limits.push(limits) }
-  @names.extend(name)
   height = if parent is some(above) {
     if children.is_empty() { 0 } else { @height(above) - 1 }
   } else {
     root_height
   }
 
+  @push(parent else root, name, Limits { guarantee, ceiling, burst }, height)
+}
+
+fn Plan.push(edit self, parent: NodeId, name: Str, limits: Limits, height: Size) {
+  require parent < @entries.size or @entries.is_empty()
+
+  if @limits.last() != limits { @limits.push(limits) }
+  @names.extend(name)
   @entries.push(Entry {
-    parent: u32(parent else root),
+    parent: u32(parent),
     limits: u32(@limits.size - 1),
     height: u32(height),
     name_end: @names.size,
+    born: @version,
   })
 }
 
