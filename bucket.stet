@@ -39,8 +39,11 @@ pub type Bucket {
   claim is_rising(@lows) and is_rising(@packed)
   claim @packed.is_empty() or (@lows.is_empty() and is_packable(@packed))
 
-// Returns a full bucket, which holds `burst` bytes and gains `rate` bytes a second.
-pub fn Bucket.new(rate: Positive, burst: Positive) -> Bucket { Bucket { rate, burst } }
+// Returns a bucket that holds `burst` bytes and gains `rate` bytes a second. It's full, unless it
+// starts with a debt.
+pub fn Bucket.new(rate: Positive, burst: Positive, debt: Tokens = 0, now: Micros = 0) -> Bucket {
+  Bucket { rate, burst, debt, updated: now }
+}
 
 pub fn Bucket.has(self, bytes: Positive, now: Micros) -> Bool {
   require now >= @updated
@@ -55,6 +58,14 @@ pub fn Bucket.room(self, now: Micros) -> i128 {
   require now >= @updated
 
   (tokens(@burst) - @debt_at(now)).floor_div(tokens_per_byte)
+}
+
+// The debt of a bucket that held the same tokens in another burst, or as many as fit.
+pub fn Bucket.debt_in(self, burst: Positive, now: Micros) -> Tokens {
+  require now >= @updated
+  claim result == max(@debt_by(now) + (burst - @burst) * tokens_per_byte, 0)
+
+  max(@debt_at(now) + tokens(burst) - tokens(@burst), 0)
 }
 
 // Starts to load what `spend` will need, which another core may have written last.
@@ -226,7 +237,7 @@ fn Bucket.debt_at(self, now: Micros) -> Tokens {
   if gained >= @debt { 0 } else { @debt - gained }
 }
 
-fn tokens(bytes: Positive) -> Tokens { i128(bytes) * tokens_per_byte }
+pub fn tokens(bytes: Positive) -> Tokens { i128(bytes) * tokens_per_byte }
 
 // Whether at least `amount` of the debt is from grants whose serials are `since` or later. No
 // refund of an earlier grant can take that part away.

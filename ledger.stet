@@ -9,6 +9,7 @@
 import ./bucket { Micros, Positive, last_micro, tokens_per_byte }
 import ./meters { At, Bill, Credit, Meters, within_burst }
 import ./plan { NodeId, Plan }
+import ./revision { Revision }
 
 // In microseconds.
 pub const loan_time = 100
@@ -273,6 +274,17 @@ pub fn Ledger.refund(edit self, take charge: Charge, unused: Positive) -> Int {
 
   @history = proof_only(@history + [refund_entry(@stamps, charge.show, unused, charge.serial)])
   @meters.refund(charge.show, credit)
+}
+
+// The loans that haven't been repaid, as they were made.
+pub fn Ledger.loans(self) -> List<Loan> { @by_seat.filter_map(seat => seat?.loan) }
+
+// Puts a new plan in force from now on. Every loan has to have been repaid.
+pub fn Ledger.change(edit self, revision: Revision) {
+  require every seat in @by_seat { seat is none }
+
+  serial = @take_serial()
+  @meters.change(revision, serial)
 }
 
 fn Ledger.close(edit self, seat: Size, used: Int) {

@@ -1,9 +1,12 @@
 // The buckets of every node in the tree. A show's bytes are charged to each node from it up to the
 // root, which is its *path*.
 
+part levels
+
 import ./attic { Attic, Shelf }
-import ./bucket { Bucket, Micros, Positive, tokens_per_byte }
+import ./bucket { Bucket, Micros, Positive, Tokens, tokens, tokens_per_byte }
 import ./plan { NodeId, Plan, root }
+import ./revision { Revision }
 
 // A node is put away once it has gone this many microseconds without a grant.
 pub const idle_time = 5000
@@ -26,6 +29,8 @@ pub type Meter {
   pub readonly shelves: (Shelf, Shelf)?,
   // The bytes of the open loans that pass through it.
   pub readonly set_aside: Int = 0,
+  // The serial of the change that gave it its limits. Earlier grants give nothing back to it.
+  changed: Int,
 }
 
 // What each node on a path is charged. Its ceiling pays for `sent`, and if it's at least as high as
@@ -44,6 +49,8 @@ pub type Meters {
   pub readonly nodes: List<Meter>,
   // Where each node of the plan is, or 0 if it isn't there yet.
   positions: List<u32>,
+  // What each node that isn't there yet will start with. It's empty until the plan changes.
+  levels: List<Level> = [],
   // The nodes that haven't been put away, and when each was last looked at.
   recent: Deque<(At, Micros)> = Deque(),
   attic: Attic,
@@ -67,7 +74,7 @@ pub fn Meters.new(plan: Frozen<Plan>) -> Meters {
 
   Meters {
     plan,
-    nodes: [Meter.new(plan, root, none)],
+    nodes: [Meter.new(plan, root, none, Level {})],
     positions: List.filled(plan.size(), u32(0)),
     attic: Attic.new(),
   }
@@ -186,15 +193,16 @@ pub inline fn Meter.has_room(self, bytes: Positive, now: Micros) -> Bool {
 // since what their children were promised comes out of their own share.
 inline fn Meter.pays_for(self, lender: Size) -> Bool { @height >= lender and @parent is not none }
 
-fn Meter.new(plan: Frozen<Plan>, id: NodeId, parent: u32?) -> Meter {
+fn Meter.new(plan: Frozen<Plan>, id: NodeId, parent: u32?, level: Level) -> Meter {
   limits = plan.limits_of(id)
   Meter {
     id: u32(id),
     parent,
     height: u32(plan.height(id)),
-    ceiling: Bucket.new(limits.ceiling, limits.burst),
-    guarantee: Bucket.new(limits.guarantee, limits.burst),
+    ceiling: Bucket.new(limits.ceiling, limits.burst, level.ceiling_debt, level.time),
+    guarantee: Bucket.new(limits.guarantee, limits.burst, level.guarantee_debt, level.time),
     shelves: (Shelf.empty(), Shelf.empty()),
+    changed: level.changed,
   }
 }
 
@@ -230,9 +238,8 @@ fn Meters.add_path(edit self, show: NodeId) {
 
     @positions[id] = u32(@nodes.size)
     is_next = parent != root and @positions[parent] == 0
-    @nodes.push(
-      Meter.new(@plan, id, if is_next { u32(@nodes.size + 1) } else { @positions[parent] })
-    )
+    above = if is_next { u32(@nodes.size + 1) } else { @positions[parent] }
+    @nodes.push(Meter.new(@plan, id, above, @levels.get(id) else Level {}))
     id = parent
   }
 }
@@ -259,11 +266,12 @@ inline fn Meters.refund_node(edit self, at: At, credit: Credit) -> Int {
   if @nodes[at].shelves is not none { @bring_back(at) }
   now = @now
   edit node = @nodes[at]
-  if node.pays_for(credit.lender) {
+  if node.pays_for(credit.lender) and credit.guarantee_serial >= node.changed {
     _ = node.guarantee.refund(credit.bytes, credit.guarantee_serial, now)
   }
 
-  node.ceiling.refund(credit.bytes, credit.ceiling_serial else return 0, now)
+  serial = credit.ceiling_serial else return 0
+  if serial >= node.changed { node.ceiling.refund(credit.bytes, serial, now) } else { 0 }
 }
 
 fn Meters.bring_back(edit self, at: At) {
