@@ -7,8 +7,9 @@
 // are no loans.
 
 import ./bucket { Micros, Positive, last_micro, tokens_per_byte }
+import ./heirs { Heirs }
 import ./meters { At, Bill, Credit, Meters, within_burst }
-import ./plan { NodeId, Plan }
+import ./plan { NodeId, Plan, Tenant }
 import ./revision { Revision }
 
 // In microseconds.
@@ -22,6 +23,7 @@ const closings_kept = 512
 pub unique type Charge {
   pub readonly bytes: Positive,
   pub readonly show: NodeId,
+  born: Int,
   pub readonly lender: Size,
   serial: Int,
   pub readonly is_lent: Bool = false,
@@ -34,6 +36,7 @@ type Bytes = Int where it >= 0
 pub type Loan {
   pub readonly seat: Size,
   pub readonly show: NodeId,
+  pub readonly born: Int,
   lender: Size,
   pub readonly serial: Int,
   bytes: Positive,
@@ -61,7 +64,7 @@ pub inline fn Loan.draw(edit self, show: NodeId, bytes: Positive, now: Micros) -
   if show != @show or bytes > @left or now > @expires { return none }
   @left -= bytes
   @last_used = max(@last_used, now)
-  Charge { bytes, show, lender: @lender, serial: @serial, is_lent: true }
+  Charge { bytes, show, born: @born, lender: @lender, serial: @serial, is_lent: true }
 }
 
 pub fn Loan.is_used(self) -> Bool { @left < @bytes }
@@ -97,6 +100,7 @@ pub type Ledger {
   // The seats whose loans haven't closed, oldest first.
   open: List<Size> = [],
   closings: Deque<Closing> = Deque(),
+  heirs: Heirs,
   history: ProofOnly<List<Entry>> = proof_only([]),
   stamps: ProofOnly<List<Stamp>> = proof_only([]),
 }
@@ -138,7 +142,9 @@ pub type Ledger {
     }
   }
 
-pub fn Ledger.new(plan: Frozen<Plan>) -> Ledger { Ledger { meters: Meters.new(plan) } }
+pub fn Ledger.new(plan: Frozen<Plan>) -> Ledger {
+  Ledger { meters: Meters.new(plan), heirs: Heirs.new() }
+}
 
 // A show has to be located before it's given a grant or a loan.
 pub inline fn Ledger.locate(edit self, show: NodeId) -> At { @meters.locate(show) }
@@ -183,7 +189,7 @@ pub inline fn Ledger.grant(edit self, show: NodeId, bytes: Positive, lender: Siz
   @meters.charge(show, Bill { sent: bytes, guaranteed: bytes, lender }, serial)
   @meters.tidy()
   @history = proof_only(@history + [Entry { show, bytes, serial, time: @meters.now }])
-  Charge { bytes, show, lender, serial }
+  Charge { bytes, show, born: @meters.plan.born(show), lender, serial }
 }
 
 // Lends `bytes`, if the plan allows late turns and every ceiling on the show's path has room. A
@@ -211,7 +217,8 @@ pub fn Ledger.lend(edit self, seat: Size, show: NodeId, bytes: Positive, lender:
   (serial, now) = (@take_serial(), @meters.now)
   @meters.charge(show, Bill { set_aside: bytes, guaranteed: bytes, lender }, serial)
   expires = min(now + loan_time, last_micro)
-  loan = Loan { seat, show, lender, serial, bytes, left: bytes, expires, last_used: now }
+  born = @meters.plan.born(show)
+  loan = Loan { seat, show, born, lender, serial, bytes, left: bytes, expires, last_used: now }
   @by_seat[seat] = Lent { loan }
   @open.push(seat)
   loan
@@ -248,8 +255,14 @@ pub fn Ledger.repay(edit self, loan: Loan) -> Bool {
   true
 }
 
+// The lowest node that paid for a grant and is still there, which is usually its show.
+pub inline fn Ledger.payer(self, charge: Charge) -> NodeId {
+  show = Tenant { id: charge.show, born: charge.born }
+  if @meters.plan.has(show) { show.id } else { @heirs.of(show) }
+}
+
 // Gives the unused part of a grant back to the buckets that paid for it. Returns the bytes that
-// every ceiling above the show got back.
+// every ceiling above its payer got back.
 pub fn Ledger.refund(edit self, take charge: Charge, unused: Positive) -> Int {
   require unused <= charge.bytes, 0 <= charge.serial < @next_serial
   claim identical(@meters.plan, old @meters.plan)
@@ -257,7 +270,7 @@ pub fn Ledger.refund(edit self, take charge: Charge, unused: Positive) -> Int {
     every start in 0..=@meters.now {
       @counted(id, start)
         >= (old self).counted(id, start)
-          - if @meters.plan.is_within(charge.show, id) and start <= @time_of(charge) {
+          - if @meters.plan.is_within(@payer(charge), id) and start <= @time_of(charge) {
             unused
           } else {
             0
@@ -272,8 +285,9 @@ pub fn Ledger.refund(edit self, take charge: Charge, unused: Positive) -> Int {
     guarantee_serial: charge.serial,
   }
 
-  @history = proof_only(@history + [refund_entry(@stamps, charge.show, unused, charge.serial)])
-  @meters.refund(charge.show, credit)
+  payer = @payer(charge)
+  @history = proof_only(@history + [refund_entry(@stamps, payer, unused, charge.serial)])
+  @meters.refund(payer, credit)
 }
 
 // The loans that haven't been repaid, as they were made.
@@ -284,6 +298,7 @@ pub fn Ledger.change(edit self, revision: Revision) {
   require every seat in @by_seat { seat is none }
 
   serial = @take_serial()
+  @heirs.revise(revision, @meters)
   @meters.change(revision, serial)
 }
 

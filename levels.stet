@@ -25,7 +25,12 @@ pub fn Meters.change(edit self, revision: Revision, serial: Int) {
     } else {
       level = level_after(revision, id, @nodes[at], @levels[id], @now, serial)
       parent = revision.after.parent(id).map(above => @positions[above])
-      @nodes[at] = Meter { ..Meter.new(revision.after, id, parent, level), shelves: none }
+      last_grant = if revision.keeps(id) { @nodes[at].last_grant } else { no_grant }
+      @nodes[at] = Meter {
+        ..Meter.new(revision.after, id, parent, level),
+        shelves: none,
+        last_grant,
+      }
     }
   }
 

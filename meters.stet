@@ -16,6 +16,8 @@ const credit_per_grant = 32
 const credit_per_node = 256
 const most_credit = 8192
 
+pub const no_grant = -1
+
 // A node's position in the list of meters, which isn't the same as its id in the plan.
 pub type At = Size
 
@@ -31,6 +33,8 @@ pub type Meter {
   pub readonly set_aside: Int = 0,
   // The serial of the change that gave it its limits. Earlier grants give nothing back to it.
   changed: Int,
+  // The serial of a show's latest grant or loan.
+  pub readonly last_grant: Int = no_grant,
 }
 
 // What each node on a path is charged. Its ceiling pays for `sent`, and if it's at least as high as
@@ -207,7 +211,7 @@ fn Meter.new(plan: Frozen<Plan>, id: NodeId, parent: u32?, level: Level) -> Mete
 }
 
 inline fn Meters.position(self, show: NodeId) -> At {
-  require @positions[show] != 0
+  require @positions[show] != 0 or show == root
 
   @positions[show]
 }
@@ -252,6 +256,7 @@ inline fn Meters.charge_node(edit self, at: At, bill: Bill, serial: Int) {
   if @nodes[at].shelves is not none { @bring_back(at) }
   now = @now
   edit node = @nodes[at]
+  if bill.guaranteed > 0 and node.height == 0 { node.last_grant = serial }
   if bill.set_aside != 0 { node.set_aside += bill.set_aside }
   if bill.sent > 0 { node.ceiling.spend(bill.sent, serial, now) }
   if bill.guaranteed > 0 and node.pays_for(bill.lender) {

@@ -181,7 +181,7 @@ pub fn Tree.withdraw(edit self, show_id: NodeId, ticket: Ticket) {
 
 // Gives the unused part of a grant back to the buckets that paid for it.
 pub fn Tree.refund(edit self, take charge: Charge, unused: Positive) {
-  (show, lender) = (@locate(charge.show), charge.lender)
+  (show, lender) = (@locate(@ledger.payer(charge)), charge.lender)
   returned = @ledger.refund(charge, unused)
   if lender == own_guarantee { @give_place_back(show, returned) }
   @refresh_if_waiting(show)
