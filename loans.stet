@@ -1,7 +1,7 @@
 // Lends a thread that's in a hurry many grants' worth at once, which it then hands to itself
 // without the tree.
 //
-// - The plan has to allow late turns.
+// - The plan has to allow late turns, and mustn't be about to change.
 // - A loan is only made where nobody is waiting and every ceiling is over half full.
 // - As soon as a request has to wait at a node, the loans through that node are recalled. So nobody
 //   waits for bytes that were lent and not used.
@@ -14,6 +14,7 @@ const loan_requests = 512
 // Lends for more requests of about `bytes` from a show that has just been granted one. A seat can
 // have only one loan at a time.
 pub fn Tree.lend(edit self, seat: Size, show: NodeId, bytes: Positive) -> Loan? {
+  if @is_changing { return none }
   var at = @locate(show), lender = root_height, most = i128(bytes) * loan_requests
   loop {
     meter = @meter(at)

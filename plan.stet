@@ -216,6 +216,15 @@ pub fn Plan.largest_grant(self, show: NodeId) -> Positive {
   smallest
 }
 
+// Why a request can never be granted under a plan. `too_large` has the show's largest grant.
+pub type Refusal = removed | too_large(Positive)
+
+pub inline fn Plan.refusal(self, show: Tenant, bytes: Size) -> Refusal? {
+  if not @has(show) { return :removed }
+  largest = @largest_grant(show.id)
+  if bytes > largest { :too_large(largest) } else { none }
+}
+
 // Finds a show by a path such as "acme/daily".
 pub fn Plan.find_show(self, path: Str) -> NodeId? {
   var id = root

@@ -18,6 +18,10 @@ fn Pace.after(self, more: Int) -> Nanos { @from + (@bytes + more) * 1_000_000_00
 
 fn Pace.now(self) -> Nanos { @after(0) }
 
+fn Pace.set_rate(edit self, rate: Positive) {
+  if rate != @rate { self = Pace { rate, from: @now() } }
+}
+
 fn Pace.skip_to(edit self, time: Nanos) {
   if time > @now() { self = Pace { rate: @rate, from: time } }
 }
@@ -94,6 +98,30 @@ pub fn Shares.refund(edit self, edit child: Share, bytes: Positive) {
   child.catch_up(self)
   child.pace.bytes -= bytes
   @refunded += bytes
+}
+
+pub fn Shares.set_guarantee(edit self, guarantee: Positive) { @pace.set_rate(guarantee) }
+
+// Lowers a child's guarantee. If it's on offer, it then has to offer again.
+pub fn Shares.lower(edit self, edit child: Share, guarantee: Positive) {
+  child.catch_up(self)
+  child.pace.set_rate(guarantee)
+}
+
+// Raises a child's guarantee from `was`. If it's on offer, it then has to offer again.
+pub fn Shares.raise(edit self, edit child: Share, was: Int, guarantee: Positive) {
+  child.catch_up(self)
+  (now, start) = (@now(), child.pace.now())
+
+  // The child is as many bytes ahead or behind as it was, and they now take less time.
+  kept = now + (start - now) * was / guarantee
+  fresh = now + max(start - now, 0) * was / guarantee
+
+  // It can move before its earliest deadline only by giving up what it's owed.
+  is_kept = child.deadline is some(deadline)
+    and child.earliest_deadline <= fresh + (deadline - start) * was / guarantee
+  child.pace = Pace { rate: guarantee, from: if is_kept { kept } else { fresh } }
+  if not is_kept { child.earliest_deadline = 0 }
 }
 
 // Applies the grants since the child last changed, which saves visiting every child at each one. If

@@ -6,14 +6,15 @@
 // can't use up the tokens that a large one is waiting for. An offer that the root passes is
 // granted.
 
-part earmarks, loans
+part changes, earmarks, loans
 
 import ./bucket { Micros, Positive }
 import ./ledger { Charge, Ledger, Loan, loan_time }
 import ./meters { At, Meter }
 import ./offers { Offer, Offers, own_guarantee }
-import ./plan { NodeId, Plan, root_height }
+import ./plan { NodeId, Plan, Refusal, Tenant, root_height }
 import ./ranking { Ranking }
+import ./revision { Revision }
 import ./shares { Share, Shares }
 
 // Names a request while it waits. `berth` is for the caller's use.
@@ -63,6 +64,8 @@ pub type Tree {
   // For each seat, its loan if that could yet be recalled.
   unrecalled: List<Loan?> = [],
   to_recall: List<Loan> = [],
+  // Nothing is lent while the plan is about to change.
+  is_changing: Bool = false,
   // Numbers the tickets and turns.
   last_serial: Int = 0,
 }
@@ -72,6 +75,8 @@ pub fn Tree.new(plan: Frozen<Plan>) -> Tree {
 }
 
 pub inline fn Tree.now(self) -> Micros { @ledger.meters.now }
+
+pub inline fn Tree.plan(self) -> read Frozen<Plan> { @ledger.meters.plan }
 
 // Moves the time forward. Threads read the clock before they take the lock, so a reading may be
 // older than the last, and then the time stays as it is.
@@ -303,13 +308,16 @@ inline fn Tree.meter(self, at: At) -> read Meter { @ledger.meters.nodes[at] }
 
 inline fn Tree.locate(edit self, show: NodeId) -> At {
   at = @ledger.locate(show)
+  @add_nodes()
+  at
+}
+
+inline fn Tree.add_nodes(edit self) {
   while @nodes.size < @ledger.meters.nodes.size {
     @nodes.push(Node {})
     @offer_places.push(0)
     @alarm_places.push(0)
   }
-
-  at
 }
 
 inline fn Node.busy_line(self) -> edit Line {

@@ -271,3 +271,49 @@ test "a publisher with very many waiting shows isn't searched at each late wake"
 
   expect grants == 20_000 and 2 <= searches.size <= 5
 }
+
+fn Busy.change(edit self, rate: Int, take children: List<Branch>) -> List<(Ticket, Refusal)> {
+  revision = Revision.new(@plan, Uplink { rate, burst: 100, children })
+  @plan = revision.after
+  @tree.change(revision)
+}
+
+test "a change turns away the requests that it rules out, and the rest keep their order" {
+  var busy = Busy.new(100, [branch("acme", 50, 100, [branch("a", 10, 100)]), branch("b", 1, 1)])
+  for path in ["acme/a", "b"] { _ = busy.tree.grant_at_once(busy.id(path), 50) }
+  tickets = [40, 10, 30, 20].map(bytes => busy.ask("acme/a", bytes))
+  removed = busy.ask("b", 1)
+  acme = Branch { ..branch("acme", 50, 100, [branch("a", 10, 100)]), burst: 40 }
+  expect busy.change(100, [acme])
+    == [(tickets[0], :too_large(20)), (tickets[2], :too_large(20)), (removed, :removed)]
+  expect busy.run(1, tickets[1]) == second / 10 and busy.run(1, tickets[3]) == 3 * second / 10
+  expect busy.tree.next_due() is none
+}
+
+test "a show whose tiny guarantee is raised isn't held back by what it sent under that" {
+  var busy = Busy.new(100, [branch("daily", 1, 100), branch("hit", 99, 100)])
+  busy.add_senders("daily", 2, 50)
+  busy.add_senders("hit", 2, 10)
+  _ = busy.run(10)
+  _ = busy.change(100, [branch("daily", 70, 100), branch("hit", 1, 100)])
+  busy.sent.clear()
+  _ = busy.run(10)
+  expect busy.sent[busy.id("daily")] >= 650
+}
+
+test "nothing is lent between the start of a change and its end" {
+  uplink = Uplink {
+    rate: 100,
+    burst: 100,
+    children: [branch("a", 1, 100)],
+    allows_late_turns: true,
+  }
+
+  var tree = Tree.new(Plan.new(uplink))
+  loan = tree.lend(0, 1, 1) else panic("there was no loan")
+  expect tree.begin_change() == [loan]
+  tree.repay(loan)
+  expect tree.lend(0, 1, 1) is none
+  _ = tree.change(Revision.new(tree.plan(), Uplink { ..uplink, rate: 200 }))
+  expect tree.lend(0, 1, 1) is not none
+}

@@ -1,0 +1,85 @@
+// Puts a new plan in force while requests wait. A node that hasn't changed is left just as it is,
+// so its requests keep their turns, their shares and their earmarks.
+
+part of tree
+
+// Stops lending until the change, and returns the loans that have to be repaid before it.
+pub fn Tree.begin_change(edit self) -> List<Loan> {
+  @is_changing = true
+  @ledger.loans()
+}
+
+// Returns the waiting requests that the new plan rules out, which have been taken out of line.
+pub fn Tree.change(edit self, revision: Revision) -> List<(Ticket, Refusal)> {
+  var refused = List<(Ticket, Refusal)>()
+  for at in 0..@nodes.size {
+    if @nodes[at].line is not none { @turn_away(at, revision, edit refused) }
+  }
+
+  for id in revision.changed { @lower_share(id, revision) }
+  @ledger.change(revision)
+  @add_nodes()
+  for id in revision.changed {
+    if @ledger.meters.look_up(id) is some(at) { @refit(at, revision.keeps(id)) }
+    @raise_share(id, revision)
+  }
+
+  // This reaches the nodes above, so they all have to have been refitted.
+  for id in revision.changed {
+    if @ledger.meters.look_up(id) is some(at) and @nodes[at].line is not none { @refresh(at) }
+  }
+
+  @is_changing = false
+  refused
+}
+
+fn Tree.turn_away(edit self, at: At, revision: Revision, edit refused: List<(Ticket, Refusal)>) {
+  id = NodeId(@meter(at).id)
+  show = Tenant { id, born: revision.before.born(id) }
+  edit requests = @nodes[at].busy_line().requests
+  first = requests.first()?.ticket else return
+  for _ in 0..requests.size {
+    request = requests.pop_front() else panic("it has been counted")
+    if revision.after.refusal(show, request.bytes) is some(refusal) {
+      refused.push((request.ticket, refusal))
+    } else {
+      requests.push_back(request)
+    }
+  }
+
+  if requests.first()?.ticket != first { @start_turn(at) }
+}
+
+// Brings what the tree keeps for a node into line with its meter.
+fn Tree.refit(edit self, at: At, has_stayed: Bool) {
+  (guarantee, burst) = (@meter(at).guarantee.rate, @meter(at).ceiling.burst)
+  edit node = @nodes[at]
+  if has_stayed {
+    if node.as_branch is some(index) { @branch_shares[index].set_guarantee(guarantee) }
+    if edit node.line is some(line) and edit line.earmark is some(kept) {
+      kept.bytes = min(kept.bytes, burst)
+    }
+  } else {
+    if node.as_branch is some(index) { @branch_shares[index] = Shares.new(guarantee) }
+    if node.as_child is some(index) { @child_shares[index] = Share.new(guarantee) }
+    _ = @shortages.swap_remove(at)
+  }
+}
+
+fn Tree.lower_share(edit self, id: NodeId, revision: Revision) {
+  at = @ledger.meters.look_up(id) else return
+  guarantee = revision.after.limits_of(id).guarantee
+  if not revision.keeps(id) or guarantee >= @meter(at).guarantee.rate { return }
+  if @nodes[at].as_child is not none and @meter(at).parent is some(parent) {
+    @edit_share(at, parent, (edit share, edit shares) => shares.lower(edit share, guarantee))
+  }
+}
+
+fn Tree.raise_share(edit self, id: NodeId, revision: Revision) {
+  at = @ledger.meters.look_up(id) else return
+  if not revision.keeps(id) { return }
+  (was, guarantee) = (revision.before.limits_of(id).guarantee, @meter(at).guarantee.rate)
+  if guarantee > was and @nodes[at].as_child is not none and @meter(at).parent is some(parent) {
+    @edit_share(at, parent, (edit share, edit shares) => shares.raise(edit share, was, guarantee))
+  }
+}
