@@ -17,7 +17,8 @@ import ./bucket
 import ./desk { Desk, Habit }
 import ./gate { Gate }
 import ./ledger
-import ./plan { NodeId, Plan }
+import ./plan { NodeId }
+import ./revision
 import ./sleepers { Sleepers, seat_count }
 import ./tree
 
@@ -34,7 +35,9 @@ pub type Shared = List<Part>
 // A leaf of the tree. Any number of threads can have a copy.
 pub type Show {
   limiter: Notify,
-  id: NodeId,
+  path: Text,
+  id: Tenant,
+  // This is as it was when the show was found. A new plan can change `current_largest_grant`.
   pub readonly largest_grant: Positive,
   has_loans: Bool,
   // This saves the thread that found the show from looking up its seat for each grant.
@@ -62,27 +65,73 @@ TooLarge is Shown {
 // Returns a provider of Limiter, with every bucket full.
 pub fn new(uplink: Uplink) -> Shared fails BadPlan uses tasks { make_parts(Plan.new(uplink)) }
 
+// Gives the limiter a whole new plan, which is in force by the time that this returns. Branches are
+// matched by path. One that stays keeps its tokens, up to its new burst, and a new one starts
+// empty. If this fails, nothing has changed.
+pub fn change_plan(uplink: Uplink) fails BadPlan uses Limiter, Clock, tasks {
+  change = Change { version: Limiter.revise(planner, uplink) }
+  _ = take change
+}
+
+// This is carried out by a cleanup, so that it's finished even if the caller is stopped partway.
+unique type Change { version: Int } cleanup carry_out(version)
+
+// Each step is safe to repeat, and several threads may be taking the same ones.
+fn carry_out(version: Int) {
+  while Limiter.next_change(planner, version) is some(next) {
+    do_chores(Limiter.begin_change(scheduler, next))
+    Limiter.await_plan(catalog, next.after.version)
+    do_chores(Limiter.change(scheduler, next, Clock.monotonic_micros()))
+    Limiter.publish(catalog, next.after)
+    Limiter.end_change(planner, next.after.version)
+  }
+}
+
 // Finds a branch that has no children, by a path such as "acme/daily".
 pub fn find_show(path: Str) -> Show fails NoSuchShow uses Limiter {
-  Listing { limiter, id, largest_grant, has_loans } = Limiter.find(catalog, path)
-    else fail NoSuchShow { path }
-  Show { limiter, id, largest_grant, has_loans, finder: this_sender() }
+  Listing { limiter, id, largest_grant, has_loans } = look_up(path)
+  Show { limiter, path, id, largest_grant, has_loans, finder: this_sender() }
+}
+
+fn look_up(path: Str) -> Listing fails NoSuchShow {
+  var answer = Limiter.find(catalog, path)
+  if answer is :changing { answer = Limiter.find(scheduler, path) }
+  if answer is :found(listing) { listing } else { fail NoSuchShow { path } }
+}
+
+// The most that `acquire` accepts under the plan that's now in force.
+pub fn Show.current_largest_grant(self) -> Positive fails NoSuchShow uses Limiter {
+  listing = look_up(@path)
+  if listing.limiter != @limiter { panic("this show is another limiter's") }
+  if listing.id != @id { fail NoSuchShow { path: @path } }
+  listing.largest_grant
 }
 
 fn this_sender() -> Sender { Limiter.recognize(roster) else Limiter.enroll(roster) }
 
 // Sleeps until `bytes` may be sent. If the task is canceled or reaches its deadline first, this
-// fails and nothing is charged.
-pub fn Show.acquire(self, bytes: Size) -> Grant fails TooLarge | CancelReason
+// fails and nothing is charged. So it does if a new plan removes the show, or makes the request too
+// large.
+pub fn Show.acquire(self, bytes: Size) -> Grant fails TooLarge | NoSuchShow | CancelReason
     uses Limiter, Clock, Timer, tasks {
-  if bytes > @largest_grant { fail TooLarge { bytes, largest_grant: @largest_grant } }
+  // The scheduler has the last word, but these requests wouldn't reach it.
+  if bytes == 0 or (bytes > @largest_grant and tasks.is_canceled()) {
+    largest_grant = @current_largest_grant()
+    if bytes > largest_grant { fail TooLarge { bytes, largest_grant } }
+  }
+
   seat = if tasks.current_unit() == @finder.unit { @finder.seat } else { this_sender().seat }
   if bytes == 0 {
     give_way()
     return Grant { bytes, limiter: @limiter, seat, charge: none }
   }
 
-  Grant { bytes, limiter: @limiter, seat, charge: @ask(seat, bytes) }
+  charge = @ask(seat, bytes) catch Refusal(refusal) {
+    :too_large(largest_grant) = refusal else fail NoSuchShow { path: @path }
+    fail TooLarge { bytes, largest_grant }
+  }
+
+  Grant { bytes, limiter: @limiter, seat, charge }
 }
 
 // Lets the thread's other tasks run now and then, so that a cancel can arrive.
@@ -92,7 +141,7 @@ inline fn give_way() fails CancelReason {
   }
 }
 
-inline fn Show.ask(self, seat: Seat?, bytes: Positive) -> Charge fails CancelReason {
+inline fn Show.ask(self, seat: Seat?, bytes: Positive) -> Charge fails Refusal | CancelReason {
   var visit = Visit {}
   if @has_loans and seat is some(own) and not tasks.is_canceled() {
     match take Limiter.draw(lane_of(own), @limiter, own, @id, bytes, Clock.monotonic_micros()) {
@@ -124,16 +173,18 @@ inline fn Show.ask(self, seat: Seat?, bytes: Positive) -> Charge fails CancelRea
       if lent is some(loan) { Limiter.accept(lane_of(loan.seat), loan) }
       charge
     }
+    :give_up(refusal) => fail refusal
     :sleep(place, sleep) => wait_for_turn(seat, place, sleep, errand)
   }
 }
 
-// A request is granted at once, perhaps with a loan, or it takes a place in line.
-type Start = send(Charge, Loan?) | sleep(Place, Sleep)
+// A request is granted at once, perhaps with a loan, or it's refused, or it takes a place in line.
+type Start = send(Charge, Loan?) | give_up(Refusal) | sleep(Place, Sleep)
 
 inline fn Start.of(take step: Step, lent: Loan?) -> Start {
   match take step {
     :send(charge) => :send(charge, lent)
+    :give_up(refusal) => :give_up(refusal)
     :sleep(sleep) => :sleep(Place { ticket: sleep.ticket }, sleep)
   }
 }
@@ -164,7 +215,7 @@ fn leave(ticket: Ticket) {
 }
 
 fn wait_for_turn(seat: Seat?, take place: Place, first: Sleep, take first_errand: Errand?) -> Charge
-    fails CancelReason {
+    fails Refusal | CancelReason {
   var sleep = first, errand = first_errand
   loop {
     // A recall may grant this very request, and a task doesn't hear a bell that it rings itself.
@@ -182,6 +233,10 @@ fn wait_for_turn(seat: Seat?, take place: Place, first: Sleep, take first_errand
         _ = take more
         place.cancel_cleanup()
         return charge
+      }
+      :give_up(refusal) => {
+        place.cancel_cleanup()
+        fail refusal
       }
       :sleep(next) => (sleep, errand) = (next, more)
     }
@@ -249,11 +304,16 @@ fn ring_and_recall(chores: Chores) {
 // Limiter's operations name these types, so they have to be listed. Callers have no use for them.
 pub type Charge = ledger.Charge
 pub type Chores = sleepers.Chores
+pub type Limits = plan.Limits
 pub type Loan = ledger.Loan
 pub type Micros = bucket.Micros
+pub type Plan = plan.Plan
 pub type Positive = bucket.Positive
+pub type Refusal = plan.Refusal
+pub type Revision = revision.Revision
 pub type Seat = sleepers.Seat
 pub type Sleep = sleepers.Sleep
 pub type Step = sleepers.Step
+pub type Tenant = plan.Tenant
 pub type Ticket = tree.Ticket
 pub type Visit = desk.Visit

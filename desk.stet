@@ -40,6 +40,9 @@ pub data Visit {
 
 pub fn Desk.new() -> Desk { Desk {} }
 
+// A removed show's id goes to another, whose loans its senders mustn't draw on.
+pub inline fn Desk.is_for_show_born(self, born: Int) -> Bool { @loan?.born == born }
+
 pub inline fn Desk.draw(edit self, show: NodeId, bytes: Positive, now: Micros) -> Charge? {
   claim if result is some(charge) {
     old @loan is some(was)

@@ -25,7 +25,8 @@ const lane_count = 112
 const first_gate = lane_count
 const catalog = first_gate + gate_count
 const roster = catalog + 1
-const scheduler = roster + 1
+const planner = roster + 1
+const scheduler = planner + 1
 
 fn lane_of(seat: Size) -> Int { seat % lane_count }
 
@@ -44,10 +45,19 @@ pub port type Part { limiter: Notify, role: Role }
 // Only one of a lane's threads can be ungated, and `habit` is that one's.
 type Lane { desks: List<Desk> = [], habit: Habit }
 
+// Shows are found here, to spare the scheduler's lock. While the plan is older than the version
+// that's `awaited`, only the scheduler knows which is in force.
+type Catalog { plan: Frozen<Plan>, awaited: Int = 0 }
+
+// Puts new plans in order, and works out each one's changes from the last. Whoever gives one then
+// carries out all that are `pending`, so nobody waits for a caller that's slow or has been stopped.
+type Planner { latest: Frozen<Plan>, pending: List<Frozen<Revision>> = [] }
+
 type Role =
   | lane(Lane)
   | gate(Gate)
-  | catalog(Frozen<Plan>)
+  | catalog(Catalog)
+  | planner(Planner)
   | roster(Box<Set<UnitId>>)
   | scheduler(Box<Sleepers>)
 
@@ -58,13 +68,16 @@ fn make_parts(plan: Frozen<Plan>) -> List<Part> uses tasks {
 
 table role_of(key: Int, plan: Frozen<Plan>) -> Role {
   0..bandwidth.lane_count | _ => :lane(Lane { habit: Habit.new() })
-  bandwidth.catalog       | _ => :catalog(plan)
+  bandwidth.catalog       | _ => :catalog(Catalog { plan })
+  bandwidth.planner       | _ => :planner(Planner { latest: plan })
   bandwidth.roster        | _ => :roster(Box.of(Set()))
   bandwidth.scheduler     | _ => :scheduler(Box.of(Sleepers.new(plan)))
   else                        => :gate(Gate.new())
 }
 
-pub type Listing { limiter: Notify, id: NodeId, largest_grant: Positive, has_loans: Bool }
+pub type Listing { limiter: Notify, id: Tenant, largest_grant: Positive, has_loans: Bool }
+
+pub type Search = found(Listing) | missing | changing
 
 // A thread, or a smaller unit of work such as a server's request. A limiter's only one has no seat,
 // and goes straight to the scheduler.
@@ -75,15 +88,62 @@ pub type Draw = drawn(Charge) | visit(Visit)
 
 // These hold a lock. A panic there would end the process, so a caller's mistake is only reported.
 
-internal fn Part.find(self, _key: Int, path: Str) -> Listing? {
-  :catalog(plan) = @role else panic("that's not the catalog's key")
-  id = try plan.find_show(path)
-  Listing {
-    limiter: @limiter,
-    id,
+internal fn Part.find(self, _key: Int, path: Str) -> Search {
+  if @role is not :catalog(_) { return search(@state().plan(), @limiter, path) }
+  Catalog { plan, awaited } = @as_catalog()
+  if plan.version < awaited { :changing } else { search(plan, @limiter, path) }
+}
+
+fn search(plan: Frozen<Plan>, limiter: Notify, path: Str) -> Search {
+  id = plan.find_show(path) else return :missing
+  :found(Listing {
+    limiter,
+    id: Tenant { id, born: plan.born(id) },
     largest_grant: plan.largest_grant(id),
     has_loans: plan.allows_late_turns,
+  })
+}
+
+// Returns the version that this plan will have.
+internal fn Part.revise(edit self, _key: Int, uplink: Uplink) -> Int fails BadPlan {
+  edit plans = @as_planner()
+  revision = Revision.new(plans.latest, uplink)
+  if not revision.changed.is_empty() {
+    plans.latest = revision.after
+    plans.pending.push(Frozen.of(revision))
   }
+
+  plans.latest.version
+}
+
+// The first change that has to be carried out before this version is in force.
+internal fn Part.next_change(self, _key: Int, version: Int) -> Frozen<Revision>? {
+  first = try @as_planner().pending.first()
+  if first.after.version <= version { first } else { none }
+}
+
+internal fn Part.await_plan(edit self, _key: Int, version: Int) {
+  edit listed = @as_catalog()
+  listed.awaited = max(listed.awaited, version)
+}
+
+internal fn Part.begin_change(edit self, _key: Int, revision: Frozen<Revision>) -> Chores {
+  Chores { bells: [], recalls: @state().begin_change(revision.value) }
+}
+
+internal fn Part.change(edit self, _key: Int, revision: Frozen<Revision>, now: Micros) -> Chores {
+  edit state = @state()
+  state.change(revision.value, now)
+  state.take_chores()
+}
+
+internal fn Part.publish(edit self, _key: Int, plan: Frozen<Plan>) {
+  edit listed = @as_catalog()
+  if plan.version > listed.plan.version { listed.plan = plan }
+}
+
+internal fn Part.end_change(edit self, _key: Int, version: Int) {
+  @as_planner().pending.retain(revision => revision.after.version > version)
 }
 
 // Returns the caller, if it has enrolled.
@@ -108,16 +168,19 @@ internal fn Part.draw(
   _key: Int,
   limiter: Notify,
   seat: Seat,
-  show: NodeId,
+  show: Tenant,
   bytes: Positive,
   now: Micros,
 ) -> Draw {
   if limiter != @limiter { return :visit(Visit {}) }
-  is_at_side = seat < ungated_seats and @as_lane().habit.goes_round(show)
-  at = if is_at_side { side_seat(seat, show) } else { Size(seat) }
+  is_at_side = seat < ungated_seats and @as_lane().habit.goes_round(show.id)
+  at = if is_at_side { side_seat(seat, show.id) } else { Size(seat) }
   edit own = @desk(at)
-  if take own.draw(show, bytes, now) is some(charge) { return :drawn(charge) }
-  :visit(Visit { ..own.start_visit(show, now), seat: at })
+  if own.is_for_show_born(show.born) and take own.draw(show.id, bytes, now) is some(charge) {
+    return :drawn(charge)
+  }
+
+  :visit(Visit { ..own.start_visit(show.id, now), seat: at })
 }
 
 // Returns the charge if it has to go to the scheduler instead.
@@ -153,12 +216,14 @@ internal fn Part.grant_at_once(
   edit self,
   _key: Int,
   limiter: Notify,
-  show: NodeId,
+  show: Tenant,
   bytes: Positive,
   now: Micros,
 ) -> Charge? {
   if limiter != @limiter { return none }
-  @state().grant_at_once(show, bytes, now)
+  edit state = @state()
+  if state.plan().refusal(show, bytes) is not none { return none }
+  state.grant_at_once(show.id, bytes, now)
 }
 
 internal fn Part.ask(
@@ -166,7 +231,7 @@ internal fn Part.ask(
   _key: Int,
   limiter: Notify,
   seat: Seat?,
-  show: NodeId,
+  show: Tenant,
   bytes: Positive,
   visit: Visit,
   now: Micros,
@@ -174,9 +239,13 @@ internal fn Part.ask(
   if limiter != @limiter { return none }
   edit state = @state()
   if visit.repays is some(loan) { state.repay(loan, now) }
-  step = state.ask(seat, show, bytes, now)
+  if state.plan().refusal(show, bytes) is some(refusal) {
+    return (:give_up(refusal), state.take_chores(), none)
+  }
+
+  step = state.ask(seat, show.id, bytes, now)
   lent = if visit.wants_loan and step is :send(_) {
-    state.lend(visit.seat, show, bytes)
+    state.lend(visit.seat, show.id, bytes)
   } else {
     none
   }
@@ -227,6 +296,14 @@ inline fn Part.as_lane(self) -> edit Lane {
 
 inline fn Part.as_gate(self) -> edit Gate {
   if edit @role is :gate(found) { found } else { panic("that's not a gate's key") }
+}
+
+inline fn Part.as_catalog(self) -> edit Catalog {
+  if edit @role is :catalog(found) { found } else { panic("that's not the catalog's key") }
+}
+
+inline fn Part.as_planner(self) -> edit Planner {
+  if edit @role is :planner(found) { found } else { panic("that's not the planner's key") }
 }
 
 inline fn Part.state(self) -> edit Sleepers {

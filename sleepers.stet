@@ -5,7 +5,8 @@
 import tasks { Notify }
 import ./bucket { Micros, Positive }
 import ./ledger { Charge, Loan }
-import ./plan { NodeId, Plan }
+import ./plan { NodeId, Plan, Refusal }
+import ./revision { Revision }
 import ./tree { Ticket, Tree }
 
 // Each thread has one. With more threads than this, some share.
@@ -13,8 +14,9 @@ pub type Seat = Int where 0 <= it < seat_count
 
 pub const seat_count = 448
 
-// What a sender should do next: send, or sleep until its bell rings. Only the keeper gets an alarm.
-pub type Step = send(Charge) | sleep(Sleep)
+// What a sender should do next: send, give up, or sleep until its bell rings. Only the keeper gets
+// an alarm.
+pub type Step = send(Charge) | give_up(Refusal) | sleep(Sleep)
 
 pub data Sleep { ticket: Ticket, bell: Notify, alarm: Int? }
 
@@ -29,6 +31,8 @@ type Berth {
   show: NodeId = 0,
   // A grant that its sender hasn't come for yet.
   granted: Charge? = none,
+  // Why a new plan took its request out of line, if its sender hasn't heard yet.
+  refusal: Refusal? = none,
 }
 
 data Keeper { ticket: Ticket, alarm: Int }
@@ -44,6 +48,8 @@ pub type Sleepers {
 }
 
 pub fn Sleepers.new(plan: Frozen<Plan>) -> Sleepers { Sleepers { tree: Tree.new(plan) } }
+
+pub inline fn Sleepers.plan(self) -> read Frozen<Plan> { @tree.plan() }
 
 pub inline fn Sleepers.grant_at_once(
   edit self,
@@ -73,6 +79,11 @@ pub fn Sleepers.resume(edit self, ticket: Ticket, now: Micros) -> Step {
     return :send(charge)
   }
 
+  if @berths[ticket.berth].refusal.take() is some(refusal) {
+    @vacate(ticket)
+    return :give_up(refusal)
+  }
+
   alarm = if @keeper is some(keeper) and keeper.ticket == ticket {
     some(keeper.alarm)
   } else {
@@ -90,7 +101,7 @@ pub fn Sleepers.leave(edit self, ticket: Ticket, now: Micros) {
     if berth.granted.take() is some(charge) {
       bytes = charge.bytes
       @tree.refund(charge, bytes)
-    } else {
+    } else if berth.refusal.take() is none {
       @tree.withdraw(berth.show, ticket)
     }
 
@@ -117,18 +128,33 @@ pub fn Sleepers.repay(edit self, loan: Loan, now: Micros) {
   @dispatch(none)
 }
 
+// Stops lending until the change, and returns the loans that have to be repaid before it. This and
+// `change` do nothing if the change has been made already.
+pub fn Sleepers.begin_change(edit self, revision: Revision) -> List<Loan> {
+  if @plan().version == revision.before.version { @tree.begin_change() } else { [] }
+}
+
+// What's due by now is granted under the old plan, as it would have been if the keeper were on
+// time.
+pub fn Sleepers.change(edit self, revision: Revision, now: Micros) {
+  if @plan().version != revision.before.version { return }
+  @tree.advance(now)
+  @grant_all(none)
+  for (ticket, refusal) in @tree.change(revision) {
+    @berths[ticket.berth].refusal = refusal
+    @end_wait(ticket, none)
+  }
+
+  @dispatch(none)
+}
+
 pub fn Sleepers.take_chores(edit self) -> Chores {
   Chores { bells: replace(edit @to_ring, []), recalls: @tree.take_recalls() }
 }
 
 // Makes every grant that's due, and sees that somebody keeps the timer. `caller` is awake already.
 fn Sleepers.dispatch(edit self, caller: Ticket?) {
-  while take @tree.next_grant() is some((ticket, charge)) {
-    if @keeper?.ticket == ticket { @keeper = none }
-    @berths[ticket.berth].granted = charge
-    if ticket != caller { @to_ring.push(@berths[ticket.berth].bell) }
-  }
-
+  @grant_all(caller)
   due = @tree.next_due() else return
 
   // If the alarm has only moved later, waking the keeper now would cost as much as its waking
@@ -139,10 +165,24 @@ fn Sleepers.dispatch(edit self, caller: Ticket?) {
   if ticket != caller { @to_ring.push(@berths[ticket.berth].bell) }
 }
 
+inline fn Sleepers.grant_all(edit self, caller: Ticket?) {
+  while take @tree.next_grant() is some((ticket, charge)) {
+    @berths[ticket.berth].granted = charge
+    @end_wait(ticket, caller)
+  }
+}
+
+inline fn Sleepers.end_wait(edit self, ticket: Ticket, caller: Ticket?) {
+  if @keeper?.ticket == ticket { @keeper = none }
+  if ticket != caller { @to_ring.push(@berths[ticket.berth].bell) }
+}
+
+inline fn Berth.is_waiting(self) -> Bool { @granted is none and @refusal is none }
+
 // The caller needs no wake. Failing that, a request at the back of a line is likely to wait longest
 // before the timer has to change hands again.
 fn Sleepers.choose_keeper(self, caller: Ticket?) -> Ticket {
-  if caller is some(ticket) and @berths[ticket.berth].granted is none { return ticket }
+  if caller is some(ticket) and @berths[ticket.berth].is_waiting() { return ticket }
   @tree.last_in_line() else panic("an alarm is for a waiting request")
 }
 

@@ -1,0 +1,227 @@
+// Changes of plan through the public calls, on a clock that's moved by hand.
+
+import bandwidth { BadPlan, Branch, Limiter, ManualClock, NoSuchShow, Show, TooLarge, Uplink }
+import sim
+import tasks
+
+fn show_named(name: Str) -> Branch { Branch { name, guarantee: 1000, ceiling: 1000, burst: 1000 } }
+
+fn uplink_of(take children: List<Branch>) -> Uplink {
+  Uplink { rate: 10_000, burst: 10_000, children }
+}
+
+// The usual plan, but for a.
+fn with_a(take a: Branch = show_named("a")) -> Uplink { uplink_of([a, show_named("b")]) }
+
+fn with_burst(burst: Int) -> Uplink { with_a(Branch { ..show_named("a"), burst }) }
+
+fn faster_a() -> Uplink { with_a(Branch { ..show_named("a"), ceiling: 4000 }) }
+
+// Moves the clock once everyone has done what they can, and lets them go on.
+fn move_to(time: Duration) {
+  _ = tasks.sleep(1h)
+  ManualClock.advance(time - ManualClock.elapsed())
+  _ = tasks.sleep(1h)
+}
+
+// Stops a microsecond before the time too, so that an early grant would be seen.
+fn creep_to(time: Duration) {
+  move_to(time - 1us)
+  move_to(time)
+}
+
+// When the request was granted. It gives up long after the clock has stopped.
+fn turn(show: Show, bytes: Size) -> Duration {
+  _ = tasks.limit_waits(1000h, () => show.acquire(bytes))
+  ManualClock.elapsed()
+}
+
+// Show a is granted 1,000 at 0, and asks for 1,000 more.
+fn expect_second_turn(expected: Duration, meanwhile: fn()) {
+  a = bandwidth.find_show("a")
+  expect turn(a, 1000) == 0s
+  (granted, _) = tasks.all(
+    () => turn(a, 1000),
+    () => {
+      meanwhile()
+      creep_to(expected)
+    },
+  )
+
+  expect granted == expected
+}
+
+test "a waiting request gets its exact turn under the new limits, sooner or later"
+    with bandwidth, Limiter = bandwidth.new(with_a()) {
+  slower = with_a(Branch { ..show_named("a"), guarantee: 250, ceiling: 250 })
+  (next, expected) = each((faster_a(), 625ms), (slower, 2500ms))
+  expect_second_turn(expected, () => {
+    move_to(500ms)
+    bandwidth.change_plan(next)
+  })
+}
+
+test "an unchanged plan changes nobody's turn" with bandwidth, Limiter = bandwidth.new(with_a()) {
+  expect_second_turn(
+    1s,
+    () => for n in 1..10 {
+      move_to(n * 100ms)
+      bandwidth.change_plan(with_a())
+    },
+  )
+}
+
+test "a bad plan, or the other choice of late turns, changes nothing"
+    with bandwidth, Limiter = bandwidth.new(with_a()) {
+  var greedy = faster_a()
+  greedy.children[1] = Branch { ..show_named("b"), guarantee: 9500, ceiling: 9500 }
+  expect_second_turn(1s, () => {
+    move_to(500ms)
+    expect bandwidth.change_plan(greedy) fails BadPlan { path: "", problem: :promises_too_much }
+    expect bandwidth.change_plan(Uplink { ..faster_a(), allows_late_turns: true }) fails BadPlan {
+      path: "",
+      problem: :other_turns,
+    }
+  })
+}
+
+test "a larger burst adds no tokens, and a show that was found earlier can use it"
+    with bandwidth, Limiter = bandwidth.new(with_a()) {
+  early = bandwidth.find_show("a")
+  move_to(1s)
+  bandwidth.change_plan(with_burst(5000))
+  a = if each(false, true) { early } else { bandwidth.find_show("a") }
+  expect a.current_largest_grant() == 5000
+  expect a.acquire(5001) fails TooLarge { bytes: 5001, largest_grant: 5000 }
+  expect tasks.all(() => turn(a, 3000), () => creep_to(3s)).0 == 3s
+}
+
+test "tokens that a smaller burst cut off don't come back"
+    with bandwidth, Limiter = bandwidth.new(with_a()) {
+  a = bandwidth.find_show("a")
+  move_to(1s)
+  bandwidth.change_plan(with_burst(400))
+  expect a.acquire(401) fails TooLarge { bytes: 401, largest_grant: 400 }
+  move_to(1100ms)
+  bandwidth.change_plan(with_a())
+  expect tasks.all(() => turn(a, 1000), () => creep_to(1700ms)).0 == 1700ms
+}
+
+test "a waiting request that's now too large fails at once, and isn't charged"
+    with bandwidth, Limiter = bandwidth.new(with_a()) {
+  a = bandwidth.find_show("a")
+  expect turn(a, 1000) == 0s
+  (failed, granted, _) = tasks.all(
+    () => {
+      expect turn(a, 800) fails TooLarge { bytes: 800, largest_grant: 500 }
+      ManualClock.elapsed()
+    },
+    () => {
+      _ = tasks.sleep(1m)
+      turn(a, 300)
+    },
+    () => {
+      move_to(200ms)
+      bandwidth.change_plan(with_burst(500))
+      creep_to(300ms)
+    },
+  )
+
+  expect (failed, granted) == (200ms, 300ms)
+}
+
+test "a removed show's requests fail, and if it comes back it starts empty"
+    with bandwidth, Limiter = bandwidth.new(with_a()) {
+  (a, b) = (bandwidth.find_show("a"), bandwidth.find_show("b"))
+  times = tasks.all(
+    () => {
+      _ = tasks.sleep(1m)
+      expect turn(a, 1000) fails NoSuchShow { path: "a" }
+      ManualClock.elapsed()
+    },
+    () => {
+      _ = ManualClock.moved().wait_until(() => ManualClock.elapsed() >= 100ms)
+      expect turn(b, 1000) == 100ms
+      turn(b, 1000)
+    },
+    () => {
+      grant = a.acquire(1000)
+      for time in [100ms, 500ms] { move_to(time) }
+      bandwidth.change_plan(uplink_of([show_named("b")]))
+      expect bandwidth.find_show("a") fails NoSuchShow { path: "a" }
+      move_to(600ms)
+      bandwidth.change_plan(with_a())
+      move_to(700ms)
+      grant.refund(1000)
+      expect a.acquire(each(0, 1, 5000)) fails NoSuchShow { path: "a" }
+      expect a.current_largest_grant() fails NoSuchShow { path: "a" }
+      move_to(800ms)
+      tasks.all(
+        () => turn(bandwidth.find_show("a"), 1000),
+        () => for time in [1100ms, 1600ms] { creep_to(time) },
+      ).0
+    },
+  )
+
+  expect times == (500ms, 1100ms, 1600ms)
+}
+
+test "a show that hasn't changed gets its refund in full"
+    with bandwidth, Limiter = bandwidth.new(with_a()) {
+  a = bandwidth.find_show("a")
+  grant = a.acquire(1000)
+  move_to(100ms)
+  bandwidth.change_plan(uplink_of([show_named("a"), Branch { ..show_named("b"), ceiling: 4000 }]))
+  move_to(200ms)
+  grant.refund(600)
+  expect tasks.all(() => turn(a, 1000), () => creep_to(400ms)).0 == 400ms
+}
+
+test "a canceled task is still told that its request is too large"
+    with bandwidth, Limiter = bandwidth.new(with_a()) {
+  a = bandwidth.find_show("a")
+  expect tasks.limit_waits(0s, () => a.acquire(1001).bytes) fails TooLarge { .. }
+}
+
+fn late(uplink: Uplink) -> Uplink { Uplink { ..uplink, allows_late_turns: true } }
+
+// Takes a byte in each of three microseconds, which earns a loan.
+fn hurry(show: Show) {
+  loans = Limiter.accept.calls.size
+  for _ in 0..3 {
+    ManualClock.advance(1us)
+    _ = show.acquire(1)
+  }
+
+  expect Limiter.accept.calls.size == loans + 1
+}
+
+test "a loan that was made under the old limits can't be drawn on"
+    with bandwidth, Limiter = bandwidth.new(late(with_a())) {
+  _ = tasks.isolated(() => bandwidth.find_show("a").largest_grant)
+  a = bandwidth.find_show("a")
+  hurry(a)
+  ManualClock.advance(1us)
+  tiny = late(with_a(Branch { name: "a", guarantee: 10, ceiling: 10, burst: 10 }))
+  tasks.isolated(() => bandwidth.change_plan(tiny))
+  var granted = 0
+  _ = tasks.all(
+    () => loop {
+      _ = turn(a, 1) catch :timed_out { break }
+      granted += 1
+    },
+    () => for n in 1..=19 { move_to(n * 50ms) },
+  )
+
+  expect granted == 19
+}
+
+test "a removed show draws nothing from the loan of the one that has its id"
+    with bandwidth, Limiter = bandwidth.new(late(with_a())) {
+  _ = tasks.isolated(() => bandwidth.find_show("a").largest_grant)
+  a = bandwidth.find_show("a")
+  bandwidth.change_plan(late(with_a(show_named("c"))))
+  move_to(1s)
+  hurry(bandwidth.find_show("c"))
+  expect a.acquire(1) fails NoSuchShow { path: "a" }
+}
