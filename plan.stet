@@ -56,16 +56,19 @@ pub data Limits { guarantee: Positive, ceiling: Positive, burst: Positive }
 // Tells a node from the others that have had its id. `born` is the version of its first plan.
 pub data Tenant { id: NodeId, born: Int }
 
-// There's one of these for each of a large network's many shows, so it's kept small. `limits` is a
+// A publisher's `largest_grant`, or the uplink's, is the most that it allows a publisher's show.
+data Terms { limits: Limits, largest_grant: Positive }
+
+// There's one of these for each of a large network's many shows, so it's kept small. `terms` is a
 // position in the plan's, and the name begins where the one before it ends.
-data Entry { parent: u32, limits: u32, height: u32, name_end: Size, born: Int }
+data Entry { parent: u32, terms: u32, height: u32, name_end: Size, born: Int }
 
 // A tree that has passed the checks. The root is first, and parents come before their children. An
 // id that's not in use is held by a *vacancy*, which is a show that has no name and can't be found.
 pub type Plan {
   entries: List<Entry> = [],
-  // Neighbors that have the same limits share them.
-  limits: List<Limits> = [],
+  // Neighbors that have the same terms share them.
+  terms: List<Terms> = [],
   names: List<u8> = [],
   // A hash table of every node but the root, by its parent and name. An empty slot holds 0.
   slots: List<u32>,
@@ -74,7 +77,7 @@ pub type Plan {
   pub readonly version: Int = 0,
 }
   claim every id, entry in @entries {
-    entry.limits < @limits.size and (id == root or entry.parent < id)
+    entry.terms < @terms.size and (id == root or entry.parent < id)
   }
 
 // It's frozen, so that finding shows and scheduling them can share it under different locks.
@@ -133,13 +136,15 @@ pub fn Plan.successor(self, uplink: Uplink) -> Frozen<Plan> fails BadPlan {
       if stayer is not none { next.entries[id].born = @born(id) }
       arrivals.sort(self, id, stayer is not none, branch.children)
     } else {
-      next.push(root, "", Limits { guarantee: 1, ceiling: 1, burst: 1 }, 0)
+      next.push(root, "", vacant, 0)
       if @name_of(id).is_empty() { next.entries[id].born = @born(id) }
     }
   }
 
   Frozen.of(next)
 }
+
+const vacant = Terms { limits: Limits { guarantee: 1, ceiling: 1, burst: 1 }, largest_grant: 1 }
 
 type Child { parent: NodeId, branch: read Branch }
 
@@ -199,21 +204,20 @@ pub fn Plan.limits_of(self, id: NodeId) -> Limits {
   require id < @size()
   claim never panics
 
-  @limits[@entries[id].limits]
+  @terms[@entries[id].terms].limits
+}
+
+pub inline fn Plan.largest_grant(self, id: NodeId) -> Positive {
+  @terms[@entries[id].terms].largest_grant
 }
 
 // A request that's larger than a burst on its path would break that ceiling. One that passes
 // through a publisher needs room at several branches at once, so it may take only half of each.
 // With more, any small grant could take its room at one of them while it waited for the next.
-pub fn Plan.largest_grant(self, show: NodeId) -> Positive {
-  parts = if @parent(show) == root { 1 } else { 2 }
-  var id = show, smallest = @limits_of(show).burst
-  while @parent(id) is some(parent) {
-    smallest = min(smallest, @limits_of(parent).burst.ceil_div(parts))
-    id = parent
-  }
-
-  smallest
+fn Plan.largest_grant_under(self, parent: NodeId?, burst: Positive, is_show: Bool) -> Positive {
+  above = parent else return burst.ceil_div(2)
+  if not is_show { return min(burst.ceil_div(2), @largest_grant(above)) }
+  min(burst, if above == root { @limits_of(root).burst } else { @largest_grant(above) })
 }
 
 // Why a request can never be granted under a plan. `too_large` has the show's largest grant.
@@ -277,17 +281,19 @@ fn Plan.add(
     root_height
   }
 
-  @push(parent else root, name, Limits { guarantee, ceiling, burst }, height)
+  limits = Limits { guarantee, ceiling, burst }
+  largest_grant = @largest_grant_under(parent, burst, is_show: height == 0)
+  @push(parent else root, name, Terms { limits, largest_grant }, height)
 }
 
-fn Plan.push(edit self, parent: NodeId, name: Str, limits: Limits, height: Size) {
+fn Plan.push(edit self, parent: NodeId, name: Str, terms: Terms, height: Size) {
   require parent < @entries.size or @entries.is_empty()
 
-  if @limits.last() != limits { @limits.push(limits) }
+  if @terms.last() != terms { @terms.push(terms) }
   @names.extend(name)
   @entries.push(Entry {
     parent: u32(parent),
-    limits: u32(@limits.size - 1),
+    terms: u32(@terms.size - 1),
     height: u32(height),
     name_end: @names.size,
     born: @version,
