@@ -66,20 +66,26 @@ fn Tree.refit(edit self, at: At, has_stayed: Bool) {
   }
 }
 
+// Call this while the old plan is in force.
 fn Tree.lower_share(edit self, id: NodeId, revision: Revision) {
   at = @ledger.meters.look_up(id) else return
-  guarantee = revision.after.limits_of(id).guarantee
-  if not revision.keeps(id) or guarantee >= @meter(at).guarantee.rate { return }
-  if @nodes[at].as_child is not none and @meter(at).parent is some(parent) {
-    @edit_share(at, parent, (edit share, edit shares) => shares.lower(edit share, guarantee))
-  }
+  guarantee = if revision.keeps(id) { Int(revision.after.limits_of(id).guarantee) } else { 0 }
+  if guarantee >= @meter(at).guarantee.rate or @nodes[at].as_child is none { return }
+  parent = @meter(at).parent else panic("only a child has a share")
+  @edit_share(at, parent, (edit share, edit shares) => shares.lower(edit share, guarantee))
 }
 
+// Call this once the new plan is in force, and every share has been lowered that's going to be.
 fn Tree.raise_share(edit self, id: NodeId, revision: Revision) {
-  at = @ledger.meters.look_up(id) else return
-  if not revision.keeps(id) { return }
-  (was, guarantee) = (revision.before.limits_of(id).guarantee, @meter(at).guarantee.rate)
-  if guarantee > was and @nodes[at].as_child is not none and @meter(at).parent is some(parent) {
-    @edit_share(at, parent, (edit share, edit shares) => shares.raise(edit share, was, guarantee))
-  }
+  was = if revision.keeps(id) { Int(revision.before.limits_of(id).guarantee) } else { 0 }
+  guarantee = revision.after.limits_of(id).guarantee
+  if guarantee <= was or revision.after.is_vacant(id) { return }
+  parent = @ledger.meters.look_up(revision.after.parent(id) else return) else return
+  index = @nodes[parent].as_branch else return
+
+  // A child that has no share yet can be left without one, unless it has to start ahead.
+  has_share = @ledger.meters.look_up(id) is some(at) and @nodes[at].as_child is not none
+  if not has_share and not @branch_shares[index].is_booked() { return }
+  child = @locate(id)
+  @edit_share(child, parent, (edit share, edit shares) => shares.raise(edit share, was, guarantee))
 }

@@ -137,7 +137,7 @@ pub fn Plan.successor(self, uplink: Uplink) -> Frozen<Plan> fails BadPlan {
       arrivals.sort(self, id, stayer is not none, branch.children)
     } else {
       next.push(root, "", vacant, 0)
-      if @name_of(id).is_empty() { next.entries[id].born = @born(id) }
+      if @is_vacant(id) { next.entries[id].born = @born(id) }
     }
   }
 
@@ -172,6 +172,8 @@ pub fn Plan.born(self, id: NodeId) -> Int {
 
   @entries[id].born
 }
+
+pub fn Plan.is_vacant(self, id: NodeId) -> Bool { id != root and @name_of(id).is_empty() }
 
 // Whether a node of this plan or an earlier one is still here.
 pub inline fn Plan.has(self, node: Tenant) -> Bool { @entries.get(node.id)?.born == node.born }

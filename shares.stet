@@ -6,6 +6,10 @@
 // granted. It moves with grants, and not with the clock. A child is *early* while its pace is ahead
 // of the branch's. Of the rest, the next to go is the one whose request its guarantee would finish
 // paying for first. So an early child can spend its savings only when no sibling is owed anything.
+//
+// An early child has used its guarantee ahead of time, while its siblings waited. If a new plan
+// gave that guarantee to another child afresh, it would be used twice, at the siblings' cost. So
+// what an early child gives up stays *booked*, and whoever gains it starts as far ahead.
 
 import ./bucket { Positive }
 
@@ -33,6 +37,9 @@ pub type Shares {
   // The branch's pace never goes back. Instead it skips this many bytes of the next grants.
   refunded: Int = 0,
   largest_grant: Int = 0,
+  // Guarantees that early children have given up, and the pace at which they're free on average.
+  booked: Int = 0,
+  booked_until: Nanos = 0,
 }
 
 // What a child remembers of its own.
@@ -102,20 +109,33 @@ pub fn Shares.refund(edit self, edit child: Share, bytes: Positive) {
 
 pub fn Shares.set_guarantee(edit self, guarantee: Positive) { @pace.set_rate(guarantee) }
 
-// Lowers a child's guarantee. If it's on offer, it then has to offer again.
-pub fn Shares.lower(edit self, edit child: Share, guarantee: Positive) {
+pub fn Shares.is_booked(self) -> Bool { @booked > 0 and @booked_until > @now() }
+
+// Lowers a child's guarantee, to 0 if it's being removed. If it's on offer, it then has to offer
+// again.
+pub fn Shares.lower(edit self, edit child: Share, guarantee: Int) {
   child.catch_up(self)
-  child.pace.set_rate(guarantee)
+  (now, start, given_up) = (@now(), child.pace.now(), child.pace.rate - guarantee)
+  if guarantee > 0 { child.pace.set_rate(guarantee) }
+  if start <= now { return }
+  if not @is_booked() { @booked = 0 }
+  ahead = (@booked_until - now) * @booked + (start - now) * given_up
+  @booked += given_up
+  @booked_until = now + ahead / @booked
 }
 
-// Raises a child's guarantee from `was`. If it's on offer, it then has to offer again.
+// Raises a child's guarantee from `was`, which is 0 if it's new. If it's on offer, it then has to
+// offer again.
 pub fn Shares.raise(edit self, edit child: Share, was: Int, guarantee: Positive) {
   child.catch_up(self)
   (now, start) = (@now(), child.pace.now())
+  taken = min(guarantee - was, @booked)
+  inherited = max(@booked_until - now, 0) * taken
+  @booked -= taken
 
-  // The child is as many bytes ahead or behind as it was, and they now take less time.
-  kept = now + (start - now) * was / guarantee
-  fresh = now + max(start - now, 0) * was / guarantee
+  // Apart from that, it's as many bytes ahead or behind as it was, and they now take less time.
+  kept = now + ((start - now) * was + inherited) / guarantee
+  fresh = now + (max(start - now, 0) * was + inherited) / guarantee
 
   // It can move before its earliest deadline only by giving up what it's owed.
   is_kept = child.deadline is some(deadline)

@@ -25,7 +25,10 @@ fn Busy.add_senders(edit self, path: Str, count: Int, bytes: Positive) {
 
 // Runs for some seconds, or until `awaited` is granted, and returns the time.
 fn Busy.run(edit self, seconds: Int, awaited: Ticket? = none) -> Int {
-  end = @tree.now() + seconds * second
+  @run_until(@tree.now() + seconds * second, awaited)
+}
+
+fn Busy.run_until(edit self, end: Int, awaited: Ticket? = none) -> Int {
   loop {
     while @tree.next_grant() is some((ticket, charge)) {
       if ticket == awaited { return @tree.now() }
@@ -273,7 +276,11 @@ test "a publisher with very many waiting shows isn't searched at each late wake"
 }
 
 fn Busy.change(edit self, rate: Int, take children: List<Branch>) -> List<(Ticket, Refusal)> {
-  revision = Revision.new(@plan, Uplink { rate, burst: 100, children })
+  @change_to(Uplink { rate, burst: 100, children })
+}
+
+fn Busy.change_to(edit self, uplink: Uplink) -> List<(Ticket, Refusal)> {
+  revision = Revision.new(@plan, uplink)
   @plan = revision.after
   @tree.change(revision)
 }
@@ -316,4 +323,36 @@ test "nothing is lent between the start of a change and its end" {
   expect tree.lend(0, 1, 1) is none
   _ = tree.change(Revision.new(tree.plan(), Uplink { ..uplink, rate: 200 }))
   expect tree.lend(0, 1, 1) is not none
+}
+
+// The first crowd has each had a request granted ahead of its share, and the second has not. If the
+// shows that replace the first began afresh, the second would all fall due at once.
+test "replacing a crowd of shows that are ahead costs a steady show nothing" {
+  steady = Branch { name: "steady", guarantee: 500_000, ceiling: 500_000, burst: 1000 }
+  small = Branch { name: "", guarantee: 2500, ceiling: 2500, burst: 100 }
+  crowds =
+    ["a", "b", "c"].map(crowd => List.filled_by(100, n => Branch { ..small, name: "{crowd}{n}" }))
+  first = Uplink { rate: second, burst: 500, children: [steady] + crowds[0] + crowds[1] }
+  plan = Plan.new(first)
+  var busy = Busy { tree: Tree.new(plan), plan }, behind = 0
+  busy.add_senders("steady", 2, 10)
+  for show in crowds[0] + crowds[1] { busy.add_senders(show.name, 1, 100) }
+  has_gap = each(false, true)
+  for step in 0..600 {
+    if step == 200 {
+      if has_gap {
+        _ = busy.change_to(Uplink { ..first, children: [steady] + crowds[1] })
+      }
+
+      _ = busy.change_to(Uplink { ..first, children: [steady] + crowds[1] + crowds[2] })
+      for show in crowds[2] { busy.add_senders(show.name, 1, 1) }
+    }
+
+    busy.sent.clear()
+    _ = busy.run_until(busy.tree.now() + 100)
+    behind = max(behind + 50 - (busy.sent.get(1) else 0), 0)
+
+    // This is its margin, as README.md gives it.
+    expect behind <= 3 * 10 + 1 + (4 * 100 + 2) / 2
+  }
 }

@@ -5,8 +5,9 @@
 import random { Rng }
 import ../ledger { Charge, Loan, loan_time }
 import ../plan { NodeId, Plan, Uplink }
+import ../revision { Revision }
 import ../tree { Ticket, Tree }
-import ./sketches { Sketch, random_network, second }
+import ./sketches { Network, Sketch, random_network, second }
 
 type Show {
   sketch: Sketch,
@@ -123,11 +124,39 @@ fn Show.measure(edit self, now: Int) {
   expect @behind.ceil_div(second) <= @margin
 }
 
+// Shows that were replaced ask again, and may still refund what they were granted before.
+fn Run.change(edit self, network: Network, lends: Bool) {
+  revision = Revision.new(@tree.plan(), Uplink { ..network.uplink, allows_late_turns: lends })
+  for loan in @tree.begin_change() { @repay(loan.seat) }
+  for (ticket, _) in @tree.change(revision) {
+    at = @askers.swap_remove(ticket) else panic("an unknown ticket was refused")
+    expect @shows[at].sketch.habit is not :busy and @shows[at].tickets.pop_front() == ticket
+  }
+
+  for at, drawn in network.shows {
+    @shows[at].id = revision.after.find_show(drawn.path) else panic("no such show")
+    while @shows[at].is_on and @shows[at].tickets.size < 2 { @ask(at) }
+  }
+}
+
+// Measures each busy show from now on, against its new guarantee.
+fn Run.start_again(edit self, network: Network) {
+  for at, edit show in @shows {
+    show.measure(@tree.now())
+    drawn = network.shows[at]
+    (show.sketch, show.behind) = (drawn.sketch, 0)
+    show.margin = drawn.margin + network.extra_margin(drawn.path)
+  }
+}
+
+type Changes = nowhere | elsewhere | everywhere
+
 // Returns how many loans were made.
-fn check_random_network(seed: u32, lends: Bool) -> Int {
+fn check_random_network(seed: u32, lends: Bool, changes: Changes = :nowhere) -> Int {
   var rng = random.new(seed), shows = List<Show>()
   timer_delay = [0, 0, 5, 100][rng.below(4)]
-  var network = random_network(edit rng, timer_delay + 2 + if lends { loan_time } else { 0 })
+  lateness = timer_delay + 2 + if lends { loan_time } else { 0 }
+  var network = random_network(edit rng, lateness)
   if lends { network.make_room_for_loans() }
   plan = Plan.new(Uplink { ..network.uplink, allows_late_turns: lends })
   for drawn in network.shows {
@@ -142,10 +171,22 @@ fn check_random_network(seed: u32, lends: Bool) -> Int {
 
   var run = Run { rng, tree: Tree.new(plan), shows }
   for phase in 0..30 {
+    if changes is :everywhere and run.rng.below(4) == 0 {
+      network = network.redrawn(edit run.rng, lateness)
+      run.start_again(network)
+      run.change(network, lends)
+    }
+
     run.begin_phase(phase)
     end = run.tree.now() + run.rng.below([500, 5000, 20_000][run.rng.below(3)])
     while run.tree.now() < end {
       run.grant_all()
+      if changes is :elsewhere and run.rng.below([10, 100, 1000][phase % 3]) == 0 {
+        network.stir(edit run.rng)
+        run.change(network, lends)
+        run.grant_all()
+      }
+
       if lends {
         run.borrow()
         run.grant_all()
@@ -167,6 +208,22 @@ test "over any stretch, a busy show is short of its guarantee by at most its mar
 test "a busy show keeps within its margin while other shows take loans" (seed: u32) {
   set_time_limit(120s)
   _ = check_random_network(seed, lends: true)
+}
+
+test "a busy show keeps within its margin however often the other shows change" (
+  seed: u32,
+  lends: Bool,
+) {
+  set_time_limit(120s)
+  _ = check_random_network(seed, lends, :elsewhere)
+}
+
+test "from a change of its own limits on, it keeps within the larger margin" (
+  seed: u32,
+  lends: Bool,
+) {
+  set_time_limit(120s)
+  _ = check_random_network(seed, lends, :everywhere)
 }
 
 test "some of those networks make many loans" {

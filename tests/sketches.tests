@@ -61,17 +61,97 @@ pub fn Margin.of_child(self, child: Sketch) -> Margin {
 
 pub data Drawn { path: Text, sketch: Sketch, margin: Int }
 
-pub data Network { uplink: Uplink, shows: List<Drawn> }
+pub data Network { uplink: Uplink, shows: List<Drawn>, sketches: List<Sketch> }
 
 pub fn random_network(edit rng: Rng, lateness: Int) -> Network {
   rate = 500_000 + rng.below(1_000_000)
-  sketches = random_sketches(edit rng, rate, 3)
+  network_of(edit rng, rate, random_sketches(edit rng, rate, 3), lateness)
+}
+
+// The same shows, with another rate, other bursts and ceilings, and guarantees that may be a
+// thousand times larger or smaller.
+pub fn Network.redrawn(self, edit rng: Rng, lateness: Int) -> Network {
+  rate = 200_000 + rng.below(1_300_000)
+  network_of(edit rng, rate, redivided(edit rng, @sketches, rate), lateness)
+}
+
+fn least_guarantee(sketch: Sketch) -> Int {
+  1 + sketch.children.sum(child => least_guarantee(child))
+}
+
+fn redivided(edit rng: Rng, take sketches: List<Sketch>, rate: Int) -> List<Sketch> {
+  spare = rate - sketches.sum(each => least_guarantee(each))
+  weights = sketches.map(each => {
+    is_large = each.habit is :busy or not each.children.is_empty()
+    [1, 100, 100, 1000][rng.below(4)] * if is_large { 10 } else { 1 }
+  })
+
+  for at, edit sketch in sketches {
+    sketch.guarantee = least_guarantee(sketch) + spare * weights[at] / weights.sum()
+    sketch.children = redivided(edit rng, sketch.children, sketch.guarantee)
+  }
+
+  sketches
+}
+
+fn network_of(edit rng: Rng, rate: Int, sketches: [Sketch], lateness: Int) -> Network {
   margin = Margin.of_uplink(rate, largest_of(sketches), lateness)
   var shows = List<Drawn>()
   children = branches(edit rng, sketches, margin, "", edit shows)
   Network {
     uplink: Uplink { rate, burst: margin.bytes * [1, 1, 20][rng.below(3)], children },
     shows,
+    sketches,
+  }
+}
+
+// What the README adds to a show's margin once a limit on its path has changed.
+pub fn Network.extra_margin(self, path: Str) -> Int {
+  var extra = 0, family = @sketches
+  for name in path.split('/') {
+    extra += 2 * family.size * largest_of(family)
+    family = family[name.to_int() else panic("names are positions")].children
+  }
+
+  extra
+}
+
+// Replaces some or all of the shows that aren't busy, and moves guarantees between them.
+pub fn Network.stir(edit self, edit rng: Rng) {
+  odds = [1, 2, 20][rng.below(3)]
+  stir(edit rng, edit @uplink.children, @sketches, odds)
+  var paths = List<Text>()
+  list_paths(@uplink.children, "", edit paths)
+  for at, edit drawn in @shows { drawn.path = paths[at] }
+}
+
+fn stir(edit rng: Rng, edit family: [Branch], sketches: [Sketch], odds: Int) {
+  var loose = 0
+  for at, edit branch in family {
+    stir(edit rng, edit branch.children, sketches[at].children, odds)
+    if sketches[at].habit is :busy or not branch.children.is_empty() { continue }
+    if rng.below(odds) > 0 { continue }
+    if rng.below(2) == 0 {
+      branch.name = if branch.name == "{at}" { "new {at}" } else { "{at}" }
+    }
+
+    loose += branch.guarantee
+    branch.guarantee = if rng.below(2) == 0 { loose } else { 1 + rng.below(loose) }
+    loose -= branch.guarantee
+    branch.ceiling = branch.guarantee * [1, 2, 1000][rng.below(3)]
+    branch.burst = sketches[at].largest * [1, 10, 100][rng.below(3)]
+  }
+
+  // What's left over goes to the first of them, so that as much is promised as before.
+  at = sketches.find_where(each => each.habit is not :busy and each.children.is_empty()) else return
+  family[at].guarantee += loose
+  family[at].ceiling += loose
+}
+
+fn list_paths(family: [Branch], folder: Str, edit paths: List<Text>) {
+  for branch in family {
+    if branch.children.is_empty() { paths.push("{folder}{branch.name}") }
+    list_paths(branch.children, "{folder}{branch.name}/", edit paths)
   }
 }
 
