@@ -3,6 +3,10 @@
 
 pub data Limits { parent: Int?, guarantee: Int, ceiling: Int, burst: Int }
 
+// What a node's buckets held when it got its limits, in millionths of a byte, and how many grants
+// had been made by then.
+pub data Start { at: Int, ceiling: Int, guarantee: Int, first_sent: Int }
+
 // `since` orders the requests that have reached the front of their shows.
 pub data Waiting { id: Int, show: Int, bytes: Int, since: Int? = none }
 
@@ -20,12 +24,17 @@ pub data Share {
   deadline: Int = 0,
   refunded: Int = 0,
   largest: Int = 0,
+  // Guarantees that its children gave up while they were ahead, and when those are paid for.
+  booked: Int = 0,
+  booked_until: Int = 0,
 }
 
 // Node 0 is the uplink.
 pub data Model {
-  nodes: List<Limits>,
-  shares: List<Share> = [Share {}],
+  nodes: List<Limits> = [],
+  starts: List<Start> = [],
+  shares: List<Share> = [],
+  removed: Set<Int> = Set(),
   waiting: List<Waiting> = [],
   sent: List<Sent> = [],
   // The request that each branch is saving up for.
@@ -39,8 +48,19 @@ pub data Model {
   now: Int = 0,
 }
 
+// Adds a node whose buckets hold these bytes.
+pub fn Model.add(edit self, limits: Limits, bytes: Int) -> Int {
+  held = bytes * 1_000_000
+  @nodes.push(limits)
+  @starts.push(Start { at: @now, ceiling: held, guarantee: held, first_sent: @sent.size })
+  @shares.push(Share {})
+  @nodes.size - 1
+}
+
 pub fn Model.children(self, node: Int) -> List<Int> {
-  List.filled_by(@nodes.size, id => id).filter(id => @nodes[id].parent == node)
+  List
+    .filled_by(@nodes.size, id => id)
+    .filter(id => @nodes[id].parent == node and not @removed.has(id))
 }
 
 // The node and all those above it.
@@ -59,23 +79,34 @@ fn group(request: Waiting, payer: Int) -> Int {
   if payer == request.show { 1 } else if payer != 0 { 2 } else { 3 }
 }
 
-// Whether `bytes` more would keep every stretch of time that ends now within the rate and burst.
-fn Model.fits(self, bytes: Int, rate: Int, burst: Int, counts: fn(Sent) -> Bool) -> Bool {
-  var total = bytes
-  for sent in reverse @sent {
-    if counts(sent) { total += sent.bytes }
-    if total > burst + rate * (@now - sent.at) / 1_000_000 { return false }
+// The most that could be sent now, in millionths of a byte, without any stretch of time that ends
+// now passing the rate and burst. The longest stretch begins at the node's last change, with
+// `held`.
+fn Model.room(self, node: Int, rate: Int, held: Int, counts: fn(Sent) -> Bool) -> Int {
+  (start, burst) = (@starts[node], @nodes[node].burst * 1_000_000)
+  var total = 0, most = burst
+  for sent in reverse @sent[start.first_sent..] {
+    if counts(sent) { total += sent.bytes * 1_000_000 }
+    most = min(most, burst + rate * (@now - sent.at) - total)
   }
 
-  bytes <= burst
+  min(most, held + rate * (@now - start.at) - total)
+}
+
+fn Model.ceiling_room(self, node: Int) -> Int {
+  @room(node, @nodes[node].ceiling, @starts[node].ceiling, sent => @is_under(sent.show, node))
+}
+
+fn Model.guarantee_room(self, node: Int) -> Int {
+  @room(node, @nodes[node].guarantee, @starts[node].guarantee, sent => @is_under(sent.lender, node))
 }
 
 pub fn Model.fits_ceiling(self, node: Int, bytes: Int) -> Bool {
-  @fits(bytes, @nodes[node].ceiling, @nodes[node].burst, sent => @is_under(sent.show, node))
+  bytes * 1_000_000 <= @ceiling_room(node)
 }
 
 pub fn Model.fits_guarantee(self, node: Int, bytes: Int) -> Bool {
-  @fits(bytes, @nodes[node].guarantee, @nodes[node].burst, sent => @is_under(sent.lender, node))
+  bytes * 1_000_000 <= @guarantee_room(node)
 }
 
 // When the node's guarantee would have paid for a tally and `more`.
@@ -257,34 +288,85 @@ pub fn Model.next_grant(edit self, is_at_once: Bool = false) -> Sent? {
   sent
 }
 
-// The most that any stretch of time that ends now has sent beyond the node's ceiling rate, in
-// millionths of a byte.
-fn Model.excess(self, node: Int) -> Int {
-  var total = 0, most = 0
-  for sent in reverse @sent {
-    if @is_under(sent.show, node) { total += sent.bytes }
-    most = max(most, total * 1_000_000 - @nodes[node].ceiling * (@now - sent.at))
-  }
-
-  most
-}
-
 // `at` is a position in `sent`.
 pub fn Model.refund(edit self, at: Int, unused: Int) {
   Sent { show, lender, .. } = @sent[at]
-  above = @path(show)[1..]
-  before = above.map(node => @excess(node))
+  left = @path(show).filter(node => not @removed.has(node))
+  above = left[1..]
+  before = above.map(node => @ceiling_room(node))
   @sent[at].bytes -= unused
   if lender != show { return }
 
   var regained = unused
   for n, node in above {
-    regained = min(regained, (before[n] - @excess(node)) / 1_000_000)
+    regained = min(regained, (@ceiling_room(node) - before[n]) / 1_000_000)
     regained = min(regained, 2 * @shares[node].largest - @shares[node].refunded)
   }
 
   for node in above {
     @shares[node].refunded += regained
     @shares[@toward(node, show)].outer.bytes -= regained
+  }
+}
+
+// A node keeps what its buckets hold, cut down to its new burst, and fills at its new rates.
+pub fn Model.set_limits(edit self, node: Int, limits: Limits) {
+  if limits == @nodes[node] { return }
+  @starts[node] = Start {
+    at: @now,
+    ceiling: min(@ceiling_room(node), limits.burst * 1_000_000),
+    guarantee: min(@guarantee_room(node), limits.burst * 1_000_000),
+    first_sent: @sent.size,
+  }
+
+  if limits.guarantee != @nodes[node].guarantee {
+    @shares[node].inner = Tally { from: @paid(node, @shares[node].inner) }
+    @shares[node].outer = Tally { from: @paid(node, @shares[node].outer) }
+  }
+
+  @nodes[node] = limits
+  if edit @earmarks.get(node) is some(kept) { kept.bytes = min(kept.bytes, limits.burst) }
+}
+
+// The deadline of the guaranteed request that a node has on offer.
+pub fn Model.offered(self, node: Int) -> Int? {
+  (request, payer) = try @choice(node)
+  if payer == request.show { @deadline(node, request.bytes) } else { none }
+}
+
+// How many nanoseconds a node is ahead of its parent, and the parent's own pace.
+fn Model.lead(self, node: Int, parent: Int) -> (Int, Int) {
+  pace = @paid(parent, @shares[parent].inner)
+  (@paid(node, @shares[node].outer) - pace, pace)
+}
+
+// A node is about to give up some of its guarantee.
+pub fn Model.book(edit self, node: Int, given_up: Int) {
+  parent = @nodes[node].parent else return
+  (lead, pace) = @lead(node, parent)
+  if lead <= 0 { return }
+  edit share = @shares[parent]
+  kept = if share.booked_until > pace { share.booked } else { 0 }
+  share.booked = kept + given_up
+  share.booked_until = pace + ((share.booked_until - pace) * kept + lead * given_up) / share.booked
+}
+
+// A node's guarantee has risen from `was`, when it had `offered` as its deadline.
+pub fn Model.gain(edit self, node: Int, was: Int, offered: Int?) {
+  parent = @nodes[node].parent else return
+  (lead, pace) = @lead(node, parent)
+  guarantee = @nodes[node].guarantee
+  taken = min(guarantee - was, @shares[parent].booked)
+  @shares[parent].booked -= taken
+  inherited = taken * max(@shares[parent].booked_until - pace, 0)
+  @shares[node].outer = Tally { from: pace + (max(lead, 0) * was + inherited) / guarantee }
+
+  // It keeps what it's owed, unless its request would be due sooner without.
+  afresh =
+    offered.map(deadline => @shares[node].outer.from + (deadline - pace - lead) * was / guarantee)
+  if afresh is some(due) and @shares[node].deadline <= due {
+    @shares[node].outer.from = pace + (lead * was + inherited) / guarantee
+  } else {
+    @shares[node].deadline = 0
   }
 }

@@ -2,9 +2,10 @@
 
 import random { Rng }
 import ../ledger { Charge }
-import ../plan { Branch, Plan, Uplink }
+import ../plan { Branch, Plan, Refusal, Uplink }
+import ../revision { Revision }
 import ../tree { Ticket, Tree }
-import ./model { Limits, Model, Sent, Share }
+import ./model { Limits, Model, Sent }
 
 // Up to three children, as deep as `depth`, whose guarantees often add up to all of `rate`.
 fn random_children(edit rng: Rng, rate: Int, depth: Int) -> List<Branch> {
@@ -28,31 +29,152 @@ fn random_children(edit rng: Rng, rate: Int, depth: Int) -> List<Branch> {
 // A show's number in the tree and in the model, which numbers its nodes in another order.
 data Show { in_tree: Size, in_model: Int }
 
+// The limits that a node has had since some time, and some number of grants.
+data Era { limits: Limits, at: Int, first_sent: Int }
+
 type Pair {
+  uplink: Uplink,
   tree: Tree,
-  model: Model,
+  model: Model = Model {},
+  // The model's nodes by path. A publisher's ends with a slash, and the uplink's is empty.
+  nodes: Map<Text, Int> = Map(),
+  eras: List<List<Era>> = [],
   shows: List<Show> = [],
   tickets: Map<Int, Ticket> = Map(),
   charges: Map<Int, Charge> = Map(),
 }
 
-fn Pair.new(edit rng: Rng) -> Pair {
+fn random_uplink(edit rng: Rng) -> Uplink {
   rate = 300_000 + rng.below(900_000)
-  uplink = Uplink { rate, burst: 5 + rng.below(10), children: random_children(edit rng, rate, 3) }
-  plan = Plan.new(uplink)
-  top = Limits { parent: none, guarantee: rate, ceiling: rate, burst: uplink.burst }
-  var pair = Pair { tree: Tree.new(plan), model: Model { nodes: [top] } }
-  for child in uplink.children { pair.add(plan, child, 0, child.name) }
+  Uplink { rate, burst: 5 + rng.below(10), children: random_children(edit rng, rate, 3) }
+}
+
+fn Pair.new(edit rng: Rng) -> Pair {
+  uplink = random_uplink(edit rng)
+  var pair = Pair { uplink, tree: Tree.new(Plan.new(uplink)) }
+  for node in flatten(uplink) { pair.add(node, node.burst) }
+  pair.find_shows()
   pair
 }
 
-fn Pair.add(edit self, plan: Frozen<Plan>, branch: Branch, parent: Int, path: Str) {
-  id = @model.nodes.size
-  Branch { guarantee, ceiling, burst, .. } = branch
-  @model.nodes.push(Limits { parent, guarantee, ceiling, burst })
-  @model.shares.push(Share {})
-  if plan.find_show(path) is some(in_tree) { @shows.push(Show { in_tree, in_model: id }) }
-  for child in branch.children { @add(plan, child, id, "{path}/{child.name}") }
+data Flat { path: Text, parent: Text?, guarantee: Int, ceiling: Int, burst: Int }
+
+fn flatten(uplink: Uplink) -> List<Flat> {
+  Uplink { rate, burst, children, .. } = uplink
+  [Flat { path: "", parent: none, guarantee: rate, ceiling: rate, burst }]
+    + flatten_under("", children)
+}
+
+fn flatten_under(parent: Str, family: [Branch]) -> List<Flat> {
+  family.flat_map(branch => {
+    Branch { name, guarantee, ceiling, burst, children } = branch
+    path = if children.is_empty() { "{parent}{name}" } else { "{parent}{name}/" }
+    [Flat { path, parent, guarantee, ceiling, burst }] + flatten_under(path, children)
+  })
+}
+
+fn Pair.limits_of(self, node: Flat) -> Limits {
+  Flat { guarantee, ceiling, burst, .. } = node
+  Limits { parent: node.parent.map(path => @nodes[path]), guarantee, ceiling, burst }
+}
+
+fn Pair.era_of(self, node: Flat) -> Era {
+  Era { limits: @limits_of(node), at: @model.now, first_sent: @model.sent.size }
+}
+
+fn Pair.add(edit self, node: Flat, bytes: Int) {
+  @nodes[node.path] = @model.add(@limits_of(node), bytes)
+  @eras.push([@era_of(node)])
+}
+
+fn Pair.find_shows(edit self) {
+  @shows = @nodes.filter_map((path, in_model) => @tree.plan()
+    .find_show(path)
+    .map(in_tree => Show { in_tree, in_model }))
+}
+
+// The model's nodes but the uplink, in the order of the tree's ids, which is how ties are settled.
+fn Pair.in_order(self) -> List<Int> {
+  var ids = Map<Int, Size>()
+  for show in @shows {
+    var id = show.in_tree
+    for node in @model.path(show.in_model) {
+      parent = @tree.plan().parent(id) else break
+      (ids[node], id) = (id, parent)
+    }
+  }
+
+  ids.keys().sorted_by(node => ids[node])
+}
+
+// Replaces a show, moves some guarantee to a sibling, or changes a ceiling or a burst.
+fn tweak(edit rng: Rng, edit family: [Branch]) {
+  (at, other) = (rng.below(family.size), rng.below(family.size))
+  edit branch = family[at]
+  if not branch.children.is_empty() and rng.below(2) == 0 {
+    return tweak(edit rng, edit branch.children)
+  }
+
+  match rng.below(4) {
+    0 => branch.name = if branch.name == "{at}" { "new {at}" } else { "{at}" }
+    1 => branch.ceiling = branch.guarantee + rng.below(600_000)
+    2 => branch.burst = 3 + rng.below(10)
+    else => {
+      moved = rng.below(1 + (branch.guarantee - branch.children.sum(each => each.guarantee)) / 2)
+      branch.guarantee -= moved
+      family[other].guarantee += moved
+      family[other].ceiling += moved
+    }
+  }
+}
+
+// Why the new plan rules a request out, if it does.
+fn Pair.refusal(self, show: Int, bytes: Int, next: Map<Int, Flat>) -> Refusal? {
+  if not next.has(show) { return :removed }
+  path = @model.path(show)
+  largest = path
+      .map(node => next[node].burst.ceil_div(if node == show or path.size == 2 { 1 } else { 2 }))
+      .min()
+    else panic("no path")
+  if bytes > largest { :too_large(largest) } else { none }
+}
+
+fn Pair.change(edit self, edit rng: Rng) {
+  if rng.below(8) == 0 { @uplink = random_uplink(edit rng) }
+  for _ in 0..rng.below(4) { tweak(edit rng, edit @uplink.children) }
+  (flat, old_order) = (flatten(@uplink), @in_order())
+  next = Map.of_pairs(flat.filter_map(node => @nodes.get(node.path).map(id => (id, node))))
+  for (ticket, refusal) in @tree.change(Revision.new(@tree.plan(), @uplink)) {
+    request = @model.waiting.first_where(each => @tickets[each.id] == ticket)
+      else panic("an unknown ticket was refused")
+    expect @refusal(request.show, request.bytes, next) == refusal
+    @model.remove(request)
+  }
+
+  expect @model.waiting.all(request => @refusal(request.show, request.bytes, next) is none)
+  was = Map.of(old_order, node => (node, (@model.nodes[node].guarantee, @model.offered(node))))
+  for node in old_order {
+    given_up = was[node].0 - (next.get(node)?.guarantee else 0)
+    if given_up > 0 { @model.book(node, given_up) }
+    if not next.has(node) { @model.removed.add(node) }
+  }
+
+  @nodes.retain((_, node) => next.has(node))
+  for node in flat {
+    id = @nodes.get(node.path) else {
+      @add(node, 0)
+      continue
+    }
+
+    @model.set_limits(id, @limits_of(node))
+    @eras[id].push(@era_of(node))
+  }
+
+  @find_shows()
+  for node in @in_order() {
+    (guarantee, offered) = was.get(node) else (0, none)
+    if @model.nodes[node].guarantee > guarantee { @model.gain(node, guarantee, offered) }
+  }
 }
 
 fn Pair.ask(edit self, edit rng: Rng, id: Int) {
@@ -127,21 +249,47 @@ fn Pair.check_grant(edit self, id: Int, take charge: Charge, is_at_once: Bool = 
   }
 }
 
-// The ceiling rule in the spec's words, for every stretch of time between two grants.
-fn keeps_ceiling(limits: Limits, sent: [Sent]) -> Bool {
-  for start, first in sent {
+// The ceiling rule in the spec's words, for every stretch of time between two grants: the burst at
+// the start, plus each ceiling times the time that it was in force.
+fn Pair.keeps_ceiling(self, node: Int) -> Bool {
+  eras = @eras[node]
+  own = List
+    .filled_by(@model.sent.size, at => at)
+    .filter(at => @model.is_under(@model.sent[at].show, node))
+  earned = own.map(at => earned_by(eras, @model.sent[at].at))
+  for first, at in own {
+    burst = eras.last_where(era => era.first_sent <= at)?.limits.burst else panic("it wasn't there")
     var total = 0
-    for last in sent[start..] {
-      total += last.bytes
-      if total > limits.burst + limits.ceiling * (last.at - first.at) / 1_000_000 { return false }
+    for last in first..own.size {
+      total += @model.sent[own[last]].bytes
+      if total > burst + (earned[last] - earned[first]) / 1_000_000 { return false }
     }
   }
 
   true
 }
 
+// In millionths of a byte.
+fn earned_by(eras: [Era], time: Int) -> Int {
+  var total = 0
+  for at, era in eras {
+    total += era.limits.ceiling * max(min(eras.get(at + 1)?.at else time, time) - era.at, 0)
+  }
+
+  total
+}
+
 test "the tree grants what the model does, at the same microsecond" (seed: u32) {
   set_time_limit(120s)
+  compare_with_model(seed, has_changes: false)
+}
+
+test "it still does when the plan keeps changing" (seed: u32) {
+  set_time_limit(120s)
+  compare_with_model(seed, has_changes: true)
+}
+
+fn compare_with_model(seed: u32, has_changes: Bool) {
   var rng = random.new(seed)
   var pair = Pair.new(edit rng)
 
@@ -152,6 +300,7 @@ test "the tree grants what the model does, at the same microsecond" (seed: u32) 
       0..=2 => pair.ask(edit rng, step)
       3 => pair.refund(edit rng)
       4 => if rng.below(3) == 0 { pair.withdraw(edit rng) }
+      5 if has_changes => pair.change(edit rng)
       else => {
         // Now and then the timer is late.
         pair.model.now += if rng.below(30) == 0 { rng.below(40) } else { 1 }
@@ -168,12 +317,7 @@ test "the tree grants what the model does, at the same microsecond" (seed: u32) 
     pair.grant_all()
   }
 
-  for node, limits in pair.model.nodes {
-    expect keeps_ceiling(
-      limits,
-      pair.model.sent.filter(sent => pair.model.is_under(sent.show, node)),
-    )
-  }
+  for node in 0..pair.model.nodes.size { expect pair.keeps_ceiling(node) }
 }
 
 // Keeps every show busy with requests of its own size until `end`, and returns when each was
