@@ -81,11 +81,11 @@ fn Tree.raise_share(edit self, id: NodeId, revision: Revision) {
   guarantee = revision.after.limits_of(id).guarantee
   if guarantee <= was or revision.after.is_vacant(id) { return }
   parent = @ledger.meters.look_up(revision.after.parent(id) else return) else return
-  index = @nodes[parent].as_branch else return
 
   // A child that has no share yet can be left without one, unless it has to start ahead.
   has_share = @ledger.meters.look_up(id) is some(at) and @nodes[at].as_child is not none
-  if not has_share and not @branch_shares[index].is_booked() { return }
+  is_booked = @nodes[parent].as_branch is some(index) and @branch_shares[index].is_booked()
+  if not has_share and not is_booked { return }
   child = @locate(id)
   @edit_share(child, parent, (edit share, edit shares) => shares.raise(edit share, was, guarantee))
 }

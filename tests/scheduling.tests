@@ -289,6 +289,10 @@ test "it still does when the plan keeps changing" (seed: u32) {
   compare_with_model(seed, has_changes: true)
 }
 
+test "a share that was another node's follows a raise, though its new parent has counted nothing" {
+  compare_with_model(each(13_040, 45_026), has_changes: true)
+}
+
 fn compare_with_model(seed: u32, has_changes: Bool) {
   var rng = random.new(seed)
   var pair = Pair.new(edit rng)
