@@ -3,6 +3,7 @@
 import bandwidth { BadPlan, Branch, Limiter, ManualClock, NoSuchShow, Show, TooLarge, Uplink }
 import sim
 import tasks
+import ./traffic { Change, Sender, Sent, run, under }
 
 fn show_named(name: Str) -> Branch { Branch { name, guarantee: 1000, ceiling: 1000, burst: 1000 } }
 
@@ -224,4 +225,44 @@ test "a removed show draws nothing from the loan of the one that has its id"
   move_to(1s)
   hurry(bandwidth.find_show("c"))
   expect a.acquire(1) fails NoSuchShow { path: "a" }
+}
+
+const mb = 1_000_000
+
+// The rates are in MB/s.
+fn hit_and_daily(rate: Int, daily: Int) -> Uplink {
+  hit = Branch { name: "hit", guarantee: 10 * mb, ceiling: 100 * mb, burst: mb }
+  Uplink {
+    rate: rate * mb,
+    burst: mb,
+    children: [hit, Branch { ..hit, name: "daily", guarantee: daily * mb }],
+  }
+}
+
+// To the nearest MB/s, between two whole seconds.
+fn rate_of(sent: [Sent], start: Int, end: Int) -> Int {
+  bytes = sent.filter(each => start <= each.granted / 1_000_000 < end).sum(each => each.bytes)
+  (bytes / (end - start) + mb / 2) / mb
+}
+
+test "busy shows get their new guarantees, and fill the new uplink" {
+  set_time_limit(120s)
+  end = 6_000_000
+  senders = List.filled_by(16, n => Sender {
+    path: ["hit", "daily"][n % 2],
+    bytes: 16_000,
+    gap: 0,
+    stop: end,
+  })
+
+  changes = [
+    Change { at: 2_000_000, uplink: hit_and_daily(100, 70) },
+    Change { at: 4_000_000, uplink: hit_and_daily(50, 30) },
+  ]
+
+  sent = run(hit_and_daily(100, 10), senders, 0, end, changes).sent
+  (hit, daily) = (under("hit", sent), under("daily", sent))
+  expect rate_of(daily, 1, 2) == 50 and rate_of(daily, 2, 4) >= 70 and rate_of(daily, 4, 6) >= 30
+  for start in 0..6 { expect rate_of(hit, start, start + 1) >= 10 }
+  expect rate_of(sent, 2, 4) == 100 and rate_of(sent, 4, 6) == 50
 }

@@ -2,7 +2,7 @@
 // guaranteed requests. Outside it are another such show and a small borrower.
 
 import bandwidth { Branch, Uplink }
-import ./traffic { Sender, Sent, largest_grant, run, under }
+import ./traffic { Change, Sender, Sent, largest_grant, run, under }
 
 const mb = 1_000_000
 const second = 1_000_000
@@ -29,7 +29,7 @@ fn network(steady: Int, daily: Int, acme: Int) -> Uplink {
   Uplink { rate: 100 * mb, burst: mb, children }
 }
 
-fn send_all(uplink: Uplink) -> List<Sent> {
+fn send_all(uplink: Uplink, changes: [Change] = []) -> List<Sent> {
   small = Sender { path: "steady", bytes: 16_000, gap: 0, start: 1, stop: end }
   largest = largest_grant(uplink, "acme/archive")
   senders = [
@@ -39,7 +39,7 @@ fn send_all(uplink: Uplink) -> List<Sent> {
     Sender { ..small, path: "acme/archive", bytes: largest, start: second / 10 },
   ]
 
-  run(uplink, senders, 0, end).sent
+  run(uplink, senders, 0, end, changes).sent
 }
 
 // This counts the request that's still waiting at the end.
@@ -54,7 +54,28 @@ fn bytes_a_second(path: Str, sent: [Sent]) -> Int {
 
 test "the largest request gets its turns, and so does everyone else" {
   set_time_limit(120s)
-  sent = send_all(network(steady: 45, daily: 36, acme: 40))
+  expect_turns_for_all(send_all(network(steady: 45, daily: 36, acme: 40)))
+}
+
+test "they still do when the plan changes every 10 ms" {
+  set_time_limit(120s)
+  first = Uplink {
+    ..network(steady: 45, daily: 36, acme: 40),
+    allows_late_turns: each(false, true),
+  }
+
+  var other = copy first
+  other.children[1].ceiling = 90 * mb
+  other.children.push(Branch { name: "idle", guarantee: mb, ceiling: mb, burst: mb })
+  changes = List.filled_by(1999, n => Change {
+    at: (n + 1) * 10_000,
+    uplink: if n % 2 == 0 { other } else { first },
+  })
+
+  expect_turns_for_all(send_all(first, changes))
+}
+
+fn expect_turns_for_all(sent: [Sent]) {
   expect longest_wait("acme/archive", sent) <= 2 * second
   expect (bytes_a_second("steady", sent) + mb / 2) / mb == 45
   expect (bytes_a_second("acme/daily", sent) + mb / 2) / mb == 36

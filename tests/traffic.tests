@@ -37,6 +37,9 @@ pub data Sender { path: Text, bytes: Size, gap: Int, start: Int = 0, stop: Int, 
 // `bytes` leaves out what was refunded.
 pub data Sent { path: Text, bytes: Int, asked: Int, granted: Int }
 
+// A plan that a thread of its own gives the limiter at some time.
+pub data Change { at: Int, uplink: Uplink }
+
 // `sent` is in order of time.
 pub data Traffic { sent: List<Sent>, loans: Int }
 
@@ -56,6 +59,13 @@ fn send(sender: Sender) -> List<Sent> {
   sent
 }
 
+fn make_changes(changes: [Change]) {
+  for change in changes {
+    _ = tasks.sleep((change.at - Clock.monotonic_micros()) * 1ms)
+    bandwidth.change_plan(change.uplink)
+  }
+}
+
 // The first this many threads go through no gate.
 pub const ungated = 32
 
@@ -67,7 +77,13 @@ pub fn take_seats(count: Int, path: Str) {
 }
 
 // Whoever is still waiting at `end` gives up. Every run checks every branch's ceiling.
-pub fn run(uplink: Uplink, senders: [Sender], timer_delay: Int, end: Int) -> Traffic {
+pub fn run(
+  uplink: Uplink,
+  senders: [Sender],
+  timer_delay: Int,
+  end: Int,
+  changes: [Change] = [],
+) -> Traffic {
   sim.set_max_delay(0ms)
   with Clock = FineClock { start: Clock.monotonic() },
       Timer = LateTimer { delay: timer_delay },
@@ -77,12 +93,20 @@ pub fn run(uplink: Uplink, senders: [Sender], timer_delay: Int, end: Int) -> Tra
     sent = tasks
       .limit_waits(
         end * 1ms,
-        () => tasks.map(senders, sender => tasks.isolated(() => send(sender))),
+        () => tasks.all(
+          () => tasks.map(senders, sender => tasks.isolated(() => send(sender))),
+          () => tasks.isolated(() => make_changes(changes)),
+        ).0,
       )
       .flat_map(each => each)
       .sorted_by(each => each.granted)
 
-    check_ceilings(uplink, sent)
+    if changes.is_empty() {
+      check_ceilings(uplink, sent)
+    } else {
+      check_changing_ceilings([Change { at: 0, uplink }] + changes, sent)
+    }
+
     Traffic { sent, loans: Limiter.accept.calls.size }
   }
 }
@@ -100,6 +124,42 @@ fn check_branch(branch: Branch, path: Str, sent: [Sent]) {
   own = under(path, sent)
   expect most_ahead(own, branch.ceiling) <= branch.burst
   for child in branch.children { check_branch(child, "{path}/{child.name}", own) }
+}
+
+// Over any stretch of time, a branch sends at most the burst that it had at the start, plus each
+// ceiling times the time that it was in force. One that's not in a plan has neither.
+pub fn check_changing_ceilings(plans: [Change], sent: [Sent]) {
+  by_path = plans.map(plan => ceilings_of(plan.uplink))
+  for path in Set.of(by_path.flat_map(each => each.keys())) {
+    limits = by_path.map(each => each.get(path) else (0, 0))
+    var at = 0, time = 0, allowed = limits[0].1 * second
+    for each in if path.is_empty() { copy sent } else { under(path, sent) } {
+      // A grant in the microsecond of a change may have come before it.
+      while plans.get(at + 1) is some(next) and next.at < each.granted {
+        allowed = min(allowed + limits[at].0 * (next.at - time), limits[at].1 * second)
+        (at, time) = (at + 1, next.at)
+      }
+
+      allowed = min(allowed + limits[at].0 * (each.granted - time), limits[at].1 * second)
+      (allowed, time) = (allowed - each.bytes * second, each.granted)
+      expect allowed >= 0
+    }
+  }
+}
+
+// Each branch's ceiling and burst.
+fn ceilings_of(uplink: Uplink) -> Map<Text, (Int, Int)> {
+  var found = Map<Text, (Int, Int)>()
+  found[""] = (uplink.rate, uplink.burst)
+  add_ceilings(uplink.children, "", edit found)
+  found
+}
+
+fn add_ceilings(family: [Branch], folder: Str, edit found: Map<Text, (Int, Int)>) {
+  for branch in family {
+    found["{folder}{branch.name}"] = (branch.ceiling, branch.burst)
+    add_ceilings(branch.children, "{folder}{branch.name}/", edit found)
+  }
 }
 
 pub fn under(branch: Str, sent: [Sent]) -> List<Sent> {
