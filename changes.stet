@@ -16,7 +16,11 @@ pub fn Tree.change(edit self, revision: Revision) -> List<(Ticket, Refusal)> {
     if @nodes[at].line is not none { @turn_away(at, revision, edit refused) }
   }
 
-  for id in revision.changed { @lower_share(id, revision) }
+  for id in revision.changed {
+    @note_overflow(id, revision)
+    @lower_share(id, revision)
+  }
+
   @ledger.change(revision)
   @add_nodes()
   for id in revision.changed {
@@ -64,6 +68,15 @@ fn Tree.refit(edit self, at: At, has_stayed: Bool) {
     if node.as_child is some(index) { @child_shares[index] = Share.new(guarantee) }
     _ = @shortages.swap_remove(at)
   }
+}
+
+// A full publisher is usually noticed at its next grant, but it won't be full then if its burst has
+// been raised. Call this while the old plan is in force.
+fn Tree.note_overflow(edit self, id: NodeId, revision: Revision) {
+  at = @ledger.meters.look_up(id) else return
+  burst = @meter(at).ceiling.burst
+  is_raised = revision.keeps(id) and revision.after.limits_of(id).burst > burst
+  if is_raised and @meter(at).has_room(burst, @now()) { @note_full(at, granted: none) }
 }
 
 // Call this while the old plan is in force.

@@ -71,23 +71,24 @@ fn Tree.review_earmarks(edit self, winner: Offer) {
       }
     }
 
-    if is_full { @note_full(at, winner) }
+    if is_full { @note_full(at, granted: winner.show) }
   }
 }
 
-// If a publisher has gone from short to full, this starts the growing earmarks above it.
-fn Tree.note_full(edit self, publisher: At, winner: Offer) {
+// If a publisher has gone from short to full, this starts the growing earmarks above it. A show
+// that's about to be `granted` needs none.
+fn Tree.note_full(edit self, publisher: At, granted: At?) {
   edit shortage = @shortages.get(publisher) else return
   short_at_turn = shortage.turn.take() else return
-  if @last_serial < shortage.next_search { return }
+  if @last_serial < shortage.next_search or @nodes[publisher].line is none { return }
   (found, visited) = @oldest_with_room(publisher)
   if visited > free_search { @shortages[publisher].next_search = @last_serial + visited }
   oldest = found else return
-  if oldest.turn > short_at_turn or oldest.show == winner.show { return }
+  if oldest.turn > short_at_turn or oldest.show == granted { return }
   var at: At = publisher
   while @meter(at).parent is some(parent) {
     at = parent
-    @nodes[at].busy_line().add_earmark(Earmark.of(oldest, is_growing: true))
+    @nodes[at].open_line(edit @spare_lines).add_earmark(Earmark.of(oldest, is_growing: true))
   }
 }
 

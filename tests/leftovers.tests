@@ -3,6 +3,7 @@
 
 import random { Rng }
 import ../plan { Branch, Plan, Uplink }
+import ../revision { Revision }
 import ../tree { Ticket, Tree }
 import ./traffic { largest_grant }
 
@@ -17,6 +18,9 @@ data Sender { path: Text, piece: Int, bytes: Int, period: Int? = none, next: Int
 
 data Served { grants: Int = 0, bytes: Int = 0, last: Int = 0, longest_wait: Int = 0 }
 
+// Another plan, which is in force for the first part of each period.
+data Spells { uplink: Uplink, length: Int, period: Int }
+
 // Runs until `end`, or until the first sender has had `enough` grants.
 fn run(
   uplink: Uplink,
@@ -24,12 +28,21 @@ fn run(
   timer_delay: Int,
   end: Int,
   enough: Int? = none,
+  spells: Spells? = none,
 ) -> Map<Text, Served> {
   plan = Plan.new(uplink)
   ids = senders.map(each => plan.find_show(each.path) else panic("no such show"))
   var tree = Tree.new(plan), askers = Map<Ticket, Size>()
   var served = Map.of(senders, each => (each.path, Served {}))
+  var next_change = if spells is none { end } else { 0 }, is_spell = false
   while tree.now() < end and served[senders[0].path].grants != enough {
+    if spells is some(other) and tree.now() >= next_change {
+      is_spell = not is_spell
+      revision = Revision.new(tree.plan(), if is_spell { other.uplink } else { uplink })
+      expect tree.change(revision).is_empty()
+      next_change += if is_spell { other.length } else { other.period - other.length }
+    }
+
     for at, edit sender in senders {
       if sender.next > tree.now() { continue }
       sender.next += sender.period else end
@@ -47,7 +60,7 @@ fn run(
       if senders[at].period is none { askers[tree.enqueue(ids[at], charge.bytes)] = at }
     }
 
-    due = (tree.next_due() else end) + timer_delay
+    due = min((tree.next_due() else end) + timer_delay, next_change)
     tree.advance(min(due, senders.map(each => each.next).min() else end))
   }
 
@@ -124,7 +137,22 @@ fn tightened(branch: Branch) -> Branch {
 
 fn uplink_of(top: Branch) -> Uplink { Uplink { rate, burst: top.burst, children: top.children } }
 
-fn check_largest_request(seed: u32, is_clumped: Bool) {
+// Every branch's limits are other ones, but none is lower. A publisher's burst may be twice as
+// large.
+fn loosened(edit rng: Rng, take branch: Branch) -> Branch {
+  branch.ceiling += 1
+  branch.burst *= 1 + rng.below(2)
+  for edit child in branch.children { child = loosened(edit rng, child) }
+  if branch.name == "hit" or branch.name == "large" { branch.guarantee += 1 }
+  if not branch.children.is_empty() {
+    branch.children.push(borrower("idle", 1))
+    branch.guarantee = branch.children.sum(child => child.guarantee)
+  }
+
+  branch
+}
+
+fn check_largest_request(seed: u32, is_clumped: Bool, has_changes: Bool = false) {
   var rng = random.new(seed)
   beat = if is_clumped { 1000 + 1000 * (seed % 2) } else { 100 }
   made = level(edit rng, "", rate, beat, 1 + rng.below(2))
@@ -132,7 +160,16 @@ fn check_largest_request(seed: u32, is_clumped: Bool) {
   senders = accepted(uplink, made.senders[..1]) + accepted(tight, made.senders[1..])
   (large, delay) = (senders[0].path, [0, 0, 5][rng.below(3)])
   longest = 2 * made.patience + 6 * beat
-  served = run(uplink, senders, delay, 12 * longest, enough: 12)
+  period = beat / 10 * [1, 3, 10, 10, 20, 47][rng.below(6)]
+  length = [1, period / 2, period - 1][rng.below(3)]
+  loose = loosened(edit rng, made.branch)
+  spells = if has_changes {
+    some(Spells { uplink: uplink_of(loose), length, period })
+  } else {
+    none
+  }
+
+  served = run(uplink, senders, delay, 12 * longest, enough: 12, spells)
   expect served["hit"].longest_wait <= longest
 
   // A clump that's larger than a burst can make a publisher overflow whatever the borrowers do. If
@@ -141,6 +178,14 @@ fn check_largest_request(seed: u32, is_clumped: Bool) {
     others = senders.filter(each => not each.path.ends_with("hit"))
     alone = run(tight, others, delay, 12 * longest, enough: 12)
     if alone[large].longest_wait > longest / 2 { return }
+
+    // So can a burst that keeps being cut. Nor is it the changes' fault if the other plan leaves no
+    // room by itself.
+    if has_changes {
+      other = run(uplink_of(loose), senders, delay, 12 * longest, enough: 12)
+      changing = run(uplink, others, delay, 12 * longest, enough: 12, spells)
+      if max(other[large].longest_wait, changing[large].longest_wait) > longest / 2 { return }
+    }
   }
 
   expect served[large].longest_wait <= longest
@@ -154,6 +199,15 @@ test "the largest request waits about as long as the leftovers take to fill its 
 test "it waits no longer than that when guaranteed requests come in large clumps" (seed: u32) {
   set_time_limit(120s)
   check_largest_request(seed, is_clumped: true)
+}
+
+test "it waits no longer when every limit keeps changing" (seed: u32, is_clumped: Bool) {
+  set_time_limit(120s)
+  check_largest_request(seed, is_clumped, has_changes: true)
+}
+
+test "a publisher's overflow isn't missed when its burst is raised before its next grant" {
+  check_largest_request(each(865, 2620, 3069), is_clumped: true, has_changes: true)
 }
 
 // The publisher's guaranteed requests take all of its ceiling once the large request has been to

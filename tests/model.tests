@@ -252,9 +252,13 @@ fn Model.pass_full(edit self, node: Int, granted: Waiting) {
     @earmarks[node].since = max(@earmarks[node].since else 0, next)
   }
 
+  @overflow(node, granted.id)
+}
+
+pub fn Model.overflow(edit self, node: Int, granted: Int?) {
   held_up = @held_up.swap_remove(node) else return
   oldest = @oldest_with_room(node) else return
-  if oldest.id == granted.id or not held_up.has(oldest.id) { return }
+  if oldest.id == granted or not held_up.has(oldest.id) { return }
   for above in @path(node)[1..] {
     @earmark(above, oldest)
     if @is_growing(above) { continue }

@@ -154,6 +154,10 @@ fn Pair.change(edit self, edit rng: Rng) {
   expect @model.waiting.all(request => @refusal(request.show, request.bytes, next) is none)
   was = Map.of(old_order, node => (node, (@model.nodes[node].guarantee, @model.offered(node))))
   for node in old_order {
+    burst = @model.nodes[node].burst
+    is_raised = (next.get(node)?.burst else 0) > burst and not @model.children(node).is_empty()
+    if is_raised and @model.fits_ceiling(node, burst) { @model.overflow(node, granted: none) }
+
     given_up = was[node].0 - (next.get(node)?.guarantee else 0)
     if given_up > 0 { @model.book(node, given_up) }
     if not next.has(node) { @model.removed.add(node) }
