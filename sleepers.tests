@@ -62,3 +62,17 @@ test "a thread keeps its bell, and one that's in use isn't given to another send
   sleepers.leave(first.ticket, 4)
   expect sleepers.resume(third.ticket, 12) is :send(_)
 }
+
+test "a sender that leaves before it hears that it was turned away leaves nothing behind" {
+  var sleepers = drained()
+  leaver = asleep(sleepers.ask(none, solo, 10, 0))
+  stayer = asleep(sleepers.ask(none, solo, 4, 0))
+  show = Branch { name: "solo", guarantee: 1_000_000, ceiling: 1_000_000, burst: 5 }
+  revision = Revision.new(sleepers.plan(), Uplink { rate: 1_000_000, burst: 10, children: [show] })
+  for _ in 0..2 { sleepers.change(revision, 1) }
+  expect sleepers.take_chores().bells == [leaver.bell, stayer.bell]
+  sleepers.leave(leaver.ticket, 1)
+  expect asleep(sleepers.resume(stayer.ticket, 1)).alarm == 4
+  expect sleepers.resume(stayer.ticket, 4) is :send(_)
+  expect sleepers.berths.all(berth => berth.serial is none and berth.refusal is none)
+}

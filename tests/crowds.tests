@@ -1,6 +1,6 @@
 // Many senders at once.
 
-import bandwidth { Branch, Limiter, Uplink }
+import bandwidth { Branch, Limiter, NoSuchShow, Uplink }
 import clock { Timer }
 import cores
 import sim
@@ -8,7 +8,7 @@ import tasks
 import ./traffic { take_seats, ungated }
 
 // 1,000 bytes a second, shared evenly by shows that are named "0", "1" and so on.
-fn network(shows: Size, burst: Int) -> bandwidth.Shared {
+fn uplink(shows: Size, burst: Int) -> Uplink {
   children = List.filled_by(shows, n => Branch {
     name: "{n}",
     guarantee: 1000 / shows,
@@ -16,8 +16,10 @@ fn network(shows: Size, burst: Int) -> bandwidth.Shared {
     burst,
   })
 
-  bandwidth.new(Uplink { rate: 1000, burst, children })
+  Uplink { rate: 1000, burst, children }
 }
+
+fn network(shows: Size, burst: Int) -> bandwidth.Shared { bandwidth.new(uplink(shows, burst)) }
 
 shared port Timers = TimerCounts { change, most }
 
@@ -60,6 +62,29 @@ test "300 sleepers share one timer, and a grant wakes no crowd" {
     // A grant wakes the keeper and its own sender. The keeper also wakes when a guarantee refills.
     expect Limiter.grant_at_once.calls.size == 1200 and Limiter.ask.calls.size == 1200 - 2
     expect Limiter.resume.calls.size <= 3 * 1200
+  }
+}
+
+test "a change of every limit wakes only those that it turns away, and the keeper" {
+  sim.set_max_delay(0ms)
+  with Timers = TimerCounts {}, Timer = CountingTimer {}, Limiter = network(100, 1000) {
+    _ = bandwidth.find_show("0").acquire(1000)
+    (rate, shows) = (each(1000, 2000), each(100, 98))
+    var next = Uplink { ..uplink(100, 999), rate }
+    next.children.truncate(shows)
+    (granted, _) = tasks.all(
+      () => tasks.map_index(300, sender => {
+        bandwidth.find_show("{sender % 100}").acquire(500).bytes catch NoSuchShow(_) { 0 }
+      }),
+      () => {
+        _ = tasks.sleep(10ms)
+        bandwidth.change_plan(next)
+        _ = tasks.sleep(10ms)
+        expect Limiter.resume.calls.size <= 3 * (100 - shows) + 1
+      },
+    )
+
+    expect granted.sum() == 3 * shows * 500 and Timers.most() == 1
   }
 }
 
