@@ -21,6 +21,7 @@ pub fn Tree.change(edit self, revision: Revision) -> List<(Ticket, Refusal)> {
     @lower_share(id, revision)
   }
 
+  // allow(slow-guard): a change looks at every node anyway.
   @ledger.change(revision)
   @add_nodes()
   for id in revision.changed {

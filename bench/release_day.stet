@@ -1,10 +1,11 @@
 // A release day at a large podcast network, on real threads and the real clock. A third of the
 // episodes are from one hit show, which borrows. It fails if the uplink passes its ceiling.
 //
-// Usage: release_day GIGABITS_A_SECOND [THREADS] [late], where 0 is an uplink that's never full,
-// and `late` allows late turns
+// Usage: release_day GIGABITS_A_SECOND [THREADS] [late] [changing], where 0 is an uplink that's
+// never full, and `late` allows late turns. With `changing`, a full uplink gets a new plan each
+// second.
 
-import bandwidth { Branch, Limiter, Uplink }
+import bandwidth { Branch, Limiter, NoSuchShow, Uplink }
 import cores
 import random { Rng }
 import tasks
@@ -20,6 +21,9 @@ const hit = "network 0/show 0"
 const full_time = 5s
 const roomy_grants = 5_000_000
 const roomy_rate = 10_000_000 * mb
+
+// Each new plan changes this many shows' ceilings, and replaces as many more.
+const shows_per_change = 100
 
 // With a higher ceiling, the hit's burst would last the whole run and it would never borrow.
 const most_for_hit = 1_000_000 * mb
@@ -70,17 +74,39 @@ fn next_episode(edit rng: Rng) -> Text {
 fn send(thread: Int, grants: Int) -> Sent {
   var rng = random.new(thread), sent = Sent {}
   loop {
-    show = bandwidth.find_show(next_episode(edit rng))
+    show = bandwidth.find_show(next_episode(edit rng)) catch NoSuchShow(_) { continue }
     var left = 2 * mb + rng.below(4 * mb)
     while left > 0 {
       if sent.grants == grants { return sent }
-      grant = show.acquire(min(left, chunk)) catch tasks.CancelReason(_) { return sent }
+      grant = show.acquire(min(left, chunk)) catch error {
+        if error is NoSuchShow(_) { break }
+        return sent
+      }
+
       unused = if rng.below(10) == 0 { rng.below(grant.bytes) } else { 0 }
       left -= grant.bytes - unused
       sent.add(Sent { grants: 1, bytes: grant.bytes - unused })
       grant.refund(unused)
     }
   }
+}
+
+// Gives a new plan each second until its deadline, and returns how long the slowest took.
+fn operate(take uplink: Uplink) -> Duration {
+  var rng = random.new(0), slowest = 0s, next = Clock.monotonic() + 500ms
+  while tasks.sleep(next - Clock.monotonic()) is :woke {
+    for n in 0..2 * shows_per_change {
+      edit show =
+        uplink.children[1 + rng.below(publishers - 1)].children[rng.below(shows_per_publisher)]
+      if n < shows_per_change { show.ceiling += 1 } else { show.name = "new {show.name}" }
+    }
+
+    start = Clock.monotonic()
+    bandwidth.change_plan(uplink)
+    (slowest, next) = (max(slowest, Clock.monotonic() - start), next + 1s)
+  }
+
+  slowest
 }
 
 data Usage { cpu_micros: Int, peak_bytes: Int }
@@ -91,9 +117,12 @@ fn usage() -> Usage {
 }
 
 fn main() -> u8 {
-  numbers = Env.args().filter(arg => arg != "late").map(arg => arg.to_int() else -1)
+  numbers =
+    Env.args().filter(arg => arg != "late" and arg != "changing").map(arg => arg.to_int() else -1)
   if numbers is not [0..=1000] | [0..=1000, 1..=256] {
-    Log.line("usage: release_day GIGABITS_A_SECOND [THREADS] [late], where 0 is never full")
+    Log.line(
+      "usage: release_day GIGABITS_A_SECOND [THREADS] [late] [changing], where 0 is never full"
+    )
     return 2
   }
 
@@ -104,7 +133,17 @@ fn main() -> u8 {
   planned = Clock.monotonic()
   with Limiter = bandwidth.new(uplink), Totals = Sent {} {
     (start, before) = (Clock.monotonic(), usage())
-    if is_full {
+    if is_full and Env.args().any(arg => arg == "changing") {
+      (_, slowest) = tasks.limit_waits(
+        full_time,
+        () => tasks.all(
+          () => cores.each(threads, n => Totals.add(send(n, -1))),
+          () => operate(uplink),
+        ),
+      )
+
+      Console.print("the slowest change took {slowest.ms()} ms")
+    } else if is_full {
       tasks.limit_waits(full_time, () => cores.each(threads, n => Totals.add(send(n, -1))))
     } else {
       cores.each(threads, n => Totals.add(send(n, roomy_grants.ceil_div(threads))))

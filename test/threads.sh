@@ -32,6 +32,13 @@ for turns in "" late; do
   grep -Eq ' ([5-9][0-9]|100)\.[0-9]% of the allowance' "$work/report"
 done
 
+# A new plan each second, on a full uplink of 10 Gbit/s.
+for turns in "" late; do
+  "$work/release_day" 10 $turns changing > "$work/report"
+  cat "$work/report"
+  grep -Eq ' ([5-9][0-9]|100)\.[0-9]% of the allowance' "$work/report"
+done
+
 # A large show beside 200 small ones. Its senders and its burst are enough for a delay of 12 ms.
 "$work/guarantee" 120 56 64000 > "$work/report"
 cat "$work/report"
