@@ -253,7 +253,9 @@ pub spec fn Bucket.owed(self, since: Int, now: Micros) -> Int {
   max(@debt - lowest_since(@history(), since, @debt) - @rate * (now - @updated), 0)
 }
 
-pub spec fn Bucket.is_new(self) -> Bool { @debt == 0 and @updated == 0 and @history().is_empty() }
+pub spec fn Bucket.is_new(self, debt: Tokens, time: Micros) -> Bool {
+  @debt == debt and @updated == time and @history().is_empty()
+}
 
 pub spec fn Bucket.is_packed(self) -> Bool { not @packed.is_empty() }
 

@@ -10,7 +10,7 @@ import ./bucket { Micros, Positive, last_micro, tokens_per_byte }
 import ./heirs { Heirs }
 import ./meters { At, Bill, Credit, Meters, within_burst }
 import ./plan { NodeId, Plan, Tenant }
-import ./revision { Revision }
+import ./revision { Revision, keeps_paths, stays }
 
 // In microseconds.
 pub const loan_time = 100
@@ -91,6 +91,9 @@ pub data Entry { show: NodeId, bytes: Int, serial: Int, time: Micros }
 // When a serial was given out. `charged` is a loan's closing, or else the serial itself.
 data Stamp { time: Micros, charged: Int }
 
+// A plan that's no longer in force, with the serial and the time of the change that ended it.
+pub data Era { plan: Frozen<Plan>, serial: Int, end: Micros }
+
 pub type Ledger {
   pub readonly meters: Meters,
   // Numbers the grants, loans and closings. It's next to the meters' time, since a grant writes
@@ -103,6 +106,7 @@ pub type Ledger {
   heirs: Heirs,
   history: ProofOnly<List<Entry>> = proof_only([]),
   stamps: ProofOnly<List<Stamp>> = proof_only([]),
+  eras: ProofOnly<List<Era>> = proof_only([]),
 }
   // With exact turns, every byte is charged as it's granted, by a time that never goes back.
   claim @meters.plan.allows_late_turns or every seat in @by_seat { seat is none }
@@ -110,15 +114,18 @@ pub type Ledger {
   claim every id in 0..@meters.plan.size() {
     @meters.reading(id).set_aside == lent(@by_seat, @meters.plan, id, 0)
   }
-  // Whatever a branch has sent since any serial is still owed, or has been paid for by its rate.
+  // Whatever a branch has sent since any serial is still owed, or has been paid for by its limits.
   claim every id in 0..@meters.plan.size() {
     every since, stamp in @stamps {
       sent_since(@history, @meters.plan, id, since) * tokens_per_byte
-        <= @meters.owed(id, since) + @meters.plan.limits_of(id).ceiling * (@meters.now - stamp.time)
+        <= @meters.owed(id, since)
+          + @meters.plan.limits_of(id).ceiling * (@meters.now - stamp.time)
+          + carried(@eras, @meters.plan, id, since, stamp.time)
     }
   }
   // Only bytes that are given back ever stop counting.
-  claim every pub method except [repay, refund] { @counts_no_less(old self) }
+  claim every pub method except [repay, refund, change] { @counts_no_less(old self) }
+  claim every pub method except [change] { identical(@eras, old @eras) }
   claim every pub method except [advance] { @meters.now == old @meters.now }
   // A loan that has been repaid is never awaited again.
   claim every pub method {
@@ -135,6 +142,7 @@ pub type Ledger {
     every earlier in 0..later { @stamps[earlier].time <= @stamps[later].time }
   }
   claim every entry in @history { @stamps.get(entry.serial)?.time == entry.time }
+  claim every era in @eras { @stamps.get(era.serial)?.time == era.end }
   claim every closing in @closings { is_charged_by(@stamps, closing.loan, closing.serial) }
   claim every seat in @by_seat {
     if seat is some(held) {
@@ -295,11 +303,41 @@ pub fn Ledger.loans(self) -> List<Loan> { @by_seat.filter_map(seat => seat?.loan
 
 // Puts a new plan in force from now on. Every loan has to have been repaid.
 pub fn Ledger.change(edit self, revision: Revision) {
-  require every seat in @by_seat { seat is none }
+  require revision.before == @meters.plan, every seat in @by_seat { seat is none }
+  claim identical(@meters.plan, revision.after)
+  claim @meters.plan.allows_late_turns == old @meters.plan.allows_late_turns
+  claim every id in 0..@meters.plan.size() {
+    @meters.reading(id) == (old @meters).reading(id).after(revision, id)
+  }
+
+  // A branch that stays has sent just as much, and may send no more. A new one starts with neither.
+  claim every id in 0..@meters.plan.size() {
+    every start in 0..=@meters.now {
+      if revision.keeps(id) {
+        @counted(id, start) == (old self).counted(id, start)
+          and @allowed(id, start) == (old self).allowed(id, start)
+      } else {
+        @counted(id, start) == 0 and @allowed(id, start) == 0
+      }
+    }
+  }
 
   serial = @take_serial()
   @heirs.revise(revision, @meters)
   @meters.change(revision, serial)
+  @eras = proof_only(@eras + [Era { plan: revision.before, serial, end: @meters.now }])
+
+  // Ids are used again, so a removed show's bytes now count as its survivor's.
+  @history =
+    proof_only(@history.map(entry => Entry { ..entry, show: revision.lowest_kept(entry.show) }))
+  prove every id in 0..@meters.plan.size() {
+    every entry in old @history {
+      @meters.plan.is_within(revision.lowest_kept(entry.show), id)
+        == (revision.keeps(id) and revision.before.is_within(entry.show, id))
+    }
+  } by {
+    keeps_paths(revision, entry.show, id)
+  }
 }
 
 fn Ledger.close(edit self, seat: Size, used: Int) {
@@ -380,6 +418,53 @@ pub spec fn Ledger.counted(self, branch: NodeId, start: Micros) -> Int {
     + lent(@by_seat, plan, branch, start)
 }
 
+// The most tokens that a branch may send from `start` until now.
+pub spec fn Ledger.allowed(self, branch: NodeId, start: Micros) -> Int {
+  allowance(@eras, @meters.plan, branch, start, @meters.now)
+}
+
+// The burst that a branch had at `start`, plus each ceiling times the time that it was in force.
+// One that came later had no burst. `plan` followed the `eras`, and was in force until `end`.
+spec fn allowance(
+  eras: [Era],
+  plan: Frozen<Plan>,
+  branch: NodeId,
+  start: Micros,
+  end: Micros,
+) -> Int {
+  if branch >= plan.size() { return 0 }
+  limits = plan.limits_of(branch)
+  if eras.last() is some(last) and last.end >= start {
+    earlier = allowance(eras[..eras.size - 1], last.plan, branch, start, last.end)
+    limits.ceiling * (end - last.end) + if stays(last.plan, plan, branch) { earlier } else { 0 }
+  } else {
+    limits.ceiling * (end - start) + limits.burst * tokens_per_byte
+  }
+}
+
+// How many more tokens a branch's earlier limits allowed than those in `plan` would have, since a
+// serial that was given out at `time`.
+spec fn carried(eras: [Era], plan: Frozen<Plan>, branch: NodeId, since: Int, time: Micros) -> Int {
+  opaque
+
+  claim result == 0 or (eras.last() is some(latest) and latest.serial >= since)
+
+  last = eras.last() else return 0
+  if last.serial < since or branch >= plan.size() { return 0 }
+  instead = worth(plan, branch, last.end - time)
+  if not stays(last.plan, plan, branch) { return -instead }
+  carried(eras[..eras.size - 1], last.plan, branch, since, time)
+    + worth(last.plan, branch, last.end - time)
+    - instead
+}
+
+// The tokens that one plan allows a branch in a stretch of time.
+spec fn worth(plan: Frozen<Plan>, branch: NodeId, length: Int) -> Int {
+  if branch >= plan.size() { return 0 }
+  limits = plan.limits_of(branch)
+  limits.burst * tokens_per_byte + limits.ceiling * length
+}
+
 // Whether a show has just these bytes more than it had before, and they can be sent until `time`.
 pub spec fn Ledger.counts(self, before: Ledger, show: NodeId, bytes: Int, time: Micros) -> Bool {
   identical(@meters.plan, before.meters.plan) and every id in 0..@meters.plan.size() {
@@ -455,13 +540,36 @@ spec fn refund_entry(stamps: [Stamp], show: NodeId, bytes: Positive, serial: Int
   }
 }
 
-// No branch ever sends more than its ceiling and burst allow, over any stretch of time.
+proof fn within_allowance(
+  eras: [Era],
+  plan: Frozen<Plan>,
+  branch: NodeId,
+  start: Micros,
+  end: Micros,
+  since: Int,
+  time: Micros,
+) {
+  require start <= time, every era in eras { (era.serial >= since) == (era.end >= start) }
+  claim worth(plan, branch, end - time) + carried(eras, plan, branch, since, time)
+    <= allowance(eras, plan, branch, start, end)
+
+  if eras.last() is some(last) {
+    within_allowance(eras[..eras.size - 1], last.plan, branch, start, last.end, since, time)
+  }
+}
+
+// No branch ever sends more than its ceilings and burst allow, over any stretch of time.
 pub proof fn keeps_ceiling(ledger: Ledger, branch: NodeId, start: Micros) {
   require branch < ledger.meters.plan.size() and start <= ledger.meters.now
 
   spec limits = ledger.meters.plan.limits_of(branch)
-  claim ledger.counted(branch, start)
-    <= limits.burst + limits.ceiling * (ledger.meters.now - start) / 1_000_000
+  claim ledger.counted(branch, start) <= ledger.allowed(branch, start) / tokens_per_byte
+
+  // If the plan hasn't changed in that time, this is all that it comes to.
+  claim if ledger.eras.all(era => era.end < start) {
+    ledger.counted(branch, start)
+      <= limits.burst + limits.ceiling * (ledger.meters.now - start) / 1_000_000
+  }
 
   spec plan = ledger.meters.plan
   spec since = ledger.stamps.find_where(stamp => stamp.time >= start) else ledger.stamps.size
@@ -470,4 +578,6 @@ pub proof fn keeps_ceiling(ledger: Ledger, branch: NodeId, start: Micros) {
 
   // Serials rise with time, so the stretch begins at one of them.
   prove every entry in ledger.history { (entry.serial >= since) == (entry.time >= start) }
+  spec time = ledger.stamps.get(since)?.time else ledger.meters.now
+  within_allowance(ledger.eras, plan, branch, start, ledger.meters.now, since, time)
 }

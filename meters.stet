@@ -5,7 +5,7 @@ part levels
 
 import ./attic { Attic, Shelf }
 import ./bucket { Bucket, Micros, Positive, Tokens, tokens, tokens_per_byte }
-import ./plan { NodeId, Plan, root }
+import ./plan { Limits, NodeId, Plan, root }
 import ./revision { Revision }
 
 // A node is put away once it has gone this many microseconds without a grant.
@@ -69,8 +69,12 @@ pub type Meters {
   claim every node in @nodes {
     node.ceiling.updated <= @now and node.guarantee.updated <= @now
   }
+  claim @levels.size <= @positions.size and every level in @levels { level.time <= @now }
   // No ceiling is ever overdrawn, even if every loan is used.
   claim every node in @nodes { node.reading(@now).has_room(0) }
+  claim every id, level in @levels {
+    id == root or @positions[id] != 0 or level.fits(@plan.limits_of(id))
+  }
 
 pub fn Meters.new(plan: Frozen<Plan>) -> Meters {
   claim identical(result.plan, plan) and result.now == 0
@@ -101,6 +105,7 @@ pub inline fn Meters.advance(edit self, now: Micros) {
 // Finds a show's meter, and first makes any on its path that are missing.
 pub inline fn Meters.locate(edit self, show: NodeId) -> At {
   claim @reads_as(old self) and @nodes[result].id == show
+  claim adds_up_to(old @positions, @positions, show)
 
   if @positions[show] == 0 { @add_path(show) }
   @positions[show]
@@ -219,6 +224,7 @@ inline fn Meters.position(self, show: NodeId) -> At {
 fn Meters.add_path(edit self, show: NodeId) {
   require show < @positions.size
   claim @reads_as(old self) and @nodes[@positions[show]].id == show
+  claim adds_up_to(old @positions, @positions, show)
 
   var id = show
   while @plan.parent(id) is some(parent) and @positions[id] == 0 {
@@ -229,7 +235,11 @@ fn Meters.add_path(edit self, show: NodeId) {
     }
 
     invariant every at, node in @nodes { node.id < @positions.size and @positions[node.id] == at }
-    invariant every at in old @nodes.size..@nodes.size { @nodes[at].is_new() }
+    invariant adds_up_to(old @positions, @positions, show)
+    invariant every at in old @nodes.size..@nodes.size {
+      (old @positions)[@nodes[at].id] == 0 and @nodes[at].is_new(level_in(@levels, @nodes[at].id))
+    }
+
     invariant every node in @nodes {
       node.follows(@plan, @positions)
         or (node.has_limits_in(@plan)
@@ -322,16 +332,22 @@ pub spec fn Reading.has_room(self, bytes: Int) -> Bool {
   @debt + (@set_aside + bytes) * tokens_per_byte <= @burst * tokens_per_byte
 }
 
-// A node that hasn't been made yet has full buckets.
 pub spec fn Meters.reading(self, id: NodeId) -> Reading {
   if @find(id) is some(node) { return node.reading(@now) }
-  burst = if id < @plan.size() { @plan.limits_of(id).burst } else { 0 }
-  Reading { burst, debt: 0, set_aside: 0, guarantee_debt: 0 }
+  if id >= @plan.size() {
+    return Reading { burst: 0, debt: 0, set_aside: 0, guarantee_debt: 0 }
+  }
+
+  level_in(@levels, id).reading(@plan.limits_of(id), @now)
 }
 
-// How much of a ceiling's debt is from grants whose serials are `since` or later.
+// How much of a ceiling's debt no refund of a grant from before the serial `since` can take away.
 pub spec fn Meters.owed(self, id: NodeId, since: Int) -> Int {
-  if @find(id) is some(node) { node.ceiling.owed(since, @now) } else { 0 }
+  if @find(id) is some(node) {
+    if since <= node.changed { node.ceiling.debt_by(@now) } else { node.ceiling.owed(since, @now) }
+  } else {
+    if since <= level_in(@levels, id).changed { @reading(id).debt } else { 0 }
+  }
 }
 
 pub spec fn Meters.is_unchanged(self, before: Meters, id: NodeId) -> Bool {
@@ -408,10 +424,17 @@ spec fn Meters.has_reached(self, show: NodeId, at: At) -> Bool {
   }
 }
 
+// Whether the only new meters are for ids up to `last`.
+spec fn adds_up_to(before: [u32], after: [u32], last: NodeId) -> Bool {
+  after.size == before.size
+    and every id, at in before { after[id] == at or (at == 0 and id <= last) }
+}
+
 spec fn Meters.is_as_before_but(self, before: Meters, at: At) -> Bool {
   @now == before.now
     and identical(@plan, before.plan)
     and @positions == before.positions
+    and @levels == before.levels
     and at < @nodes.size == before.nodes.size
     and @nodes[at].id == before.nodes[at].id
     and every other in 0..@nodes.size {
@@ -428,10 +451,11 @@ spec fn Meter.reading(self, now: Micros) -> Reading {
   }
 }
 
-spec fn Meter.is_new(self) -> Bool {
+spec fn Meter.is_new(self, level: Level) -> Bool {
   @set_aside == 0
-    and @ceiling.is_new()
-    and @guarantee.is_new()
+    and @changed == level.changed
+    and @ceiling.is_new(level.ceiling_debt, level.time)
+    and @guarantee.is_new(level.guarantee_debt, level.time)
     and @shelves is some((first, second))
     and first.is_empty()
     and second.is_empty()

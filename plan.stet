@@ -112,6 +112,8 @@ pub fn Plan.new(uplink: Uplink) -> Frozen<Plan> fails BadPlan {
 // The plan that follows this one. A branch that stays keeps its id, and a new one takes the first
 // that's free after its parent's.
 pub fn Plan.successor(self, uplink: Uplink) -> Frozen<Plan> fails BadPlan {
+  claim if succeeds { result.allows_late_turns == @allows_late_turns }
+
   slot_count = Plan.new(uplink).slots.size
   if uplink.allows_late_turns != @allows_late_turns {
     fail BadPlan { path: "", problem: :other_turns }
