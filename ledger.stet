@@ -9,7 +9,7 @@
 import ./bucket { Micros, Positive, last_micro, tokens_per_byte }
 import ./heirs { Heirs }
 import ./meters { At, Bill, Credit, Meters, within_burst }
-import ./plan { NodeId, Plan, Tenant }
+import ./plan { NodeId, Plan, Tenant, root }
 import ./revision { Revision, keeps_paths, stays }
 
 // In microseconds.
@@ -133,6 +133,7 @@ pub type Ledger {
       if loan.serial < old @next_serial and not (old self).awaits(loan) { not @awaits(loan) }
     }
   }
+  claim @heirs.are_gone_from(@meters.plan)
   // The rest tie the history to the real fields.
   claim @stamps.size == @next_serial
   claim every serial, stamp in @stamps {
@@ -180,6 +181,7 @@ pub inline fn Ledger.grant(edit self, show: NodeId, bytes: Positive, lender: Siz
     charge.show == show
       and charge.bytes == bytes
       and charge.lender == lender
+      and @payer(charge) == show
       and @time_of(charge) == @meters.now
       and @counts(old self, show, bytes, @meters.now)
       and @meters.is_path_charged(
@@ -319,6 +321,13 @@ pub fn Ledger.change(edit self, revision: Revision) {
       } else {
         @counted(id, start) == 0 and @allowed(id, start) == 0
       }
+    }
+  }
+
+  // So an earlier grant is refunded only to branches that it still counts against.
+  claim every charge: Charge {
+    if charge.born <= revision.before.version {
+      @payer(charge) == root or @payer(charge) == revision.lowest_kept((old self).payer(charge))
     }
   }
 

@@ -79,6 +79,7 @@ pub type Plan {
   claim every id, entry in @entries {
     entry.terms < @terms.size and (id == root or entry.parent < id)
   }
+  claim every entry in @entries { entry.born <= @version }
 
 // It's frozen, so that finding shows and scheduling them can share it under different locks.
 pub fn Plan.new(uplink: Uplink) -> Frozen<Plan> fails BadPlan {
@@ -112,7 +113,9 @@ pub fn Plan.new(uplink: Uplink) -> Frozen<Plan> fails BadPlan {
 // The plan that follows this one. A branch that stays keeps its id, and a new one takes the first
 // that's free after its parent's.
 pub fn Plan.successor(self, uplink: Uplink) -> Frozen<Plan> fails BadPlan {
-  claim if succeeds { result.allows_late_turns == @allows_late_turns }
+  claim if succeeds {
+    result.allows_late_turns == @allows_late_turns and result.version > @version
+  }
 
   slot_count = Plan.new(uplink).slots.size
   if uplink.allows_late_turns != @allows_late_turns {

@@ -9,7 +9,7 @@ pub type Revision {
   pub readonly changed: List<NodeId>,
 }
   claim @before.size() <= @after.size() and stays(@before, @after, root)
-  claim @after.allows_late_turns == @before.allows_late_turns
+  claim @after.allows_late_turns == @before.allows_late_turns and @after.version > @before.version
   claim every id in 0..@after.size() { is_in_place(@before, @after, id) }
   claim every id in 0..@after.size() { @changed.has(id) == differs(@before, @after, id) }
   claim every at, id in @changed {
@@ -63,11 +63,11 @@ fn differs(before: Frozen<Plan>, after: Frozen<Plan>, id: NodeId) -> Bool {
   not stays(before, after, id) or before.limits_of(id) != after.limits_of(id)
 }
 
-// A node that stays has to have the same parent, which stays too.
+// A node that stays has to have the same parent, which stays too. Any other has to be new.
 fn is_in_place(before: Frozen<Plan>, after: Frozen<Plan>, id: NodeId) -> Bool {
   claim never panics
 
-  if not stays(before, after, id) { return true }
+  if not stays(before, after, id) { return id >= after.size() or after.born(id) > before.version }
   after.height(id) == before.height(id)
     and after.parent(id) == before.parent(id)
     and stays(before, after, after.parent(id) else root)
