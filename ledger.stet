@@ -52,6 +52,7 @@ pub inline fn Loan.draw(edit self, show: NodeId, bytes: Positive, now: Micros) -
     charge.show == show
       and charge.bytes == bytes
       and charge.is_lent
+      and charge.born == @born
       and @has_paid(charge)
       and @left == old @left - bytes
       and @last_used >= now
@@ -207,6 +208,7 @@ pub inline fn Ledger.grant(edit self, show: NodeId, bytes: Positive, lender: Siz
 pub fn Ledger.lend(edit self, seat: Size, show: NodeId, bytes: Positive, lender: Size) -> Loan? {
   claim if result is some(loan) {
     loan.show == show
+      and loan.born == @meters.plan.born(show)
       and @awaits(loan)
       and loan.left == bytes
       and loan.expires <= @meters.now + loan_time
@@ -267,6 +269,10 @@ pub fn Ledger.repay(edit self, loan: Loan) -> Bool {
 
 // The lowest node that paid for a grant and is still there, which is usually its show.
 pub inline fn Ledger.payer(self, charge: Charge) -> NodeId {
+  claim if charge.show < @meters.plan.size() and charge.born == @meters.plan.born(charge.show) {
+    result == charge.show
+  }
+
   show = Tenant { id: charge.show, born: charge.born }
   if @meters.plan.has(show) { show.id } else { @heirs.of(show) }
 }
