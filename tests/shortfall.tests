@@ -126,17 +126,22 @@ fn Show.measure(edit self, now: Int) {
 
 // Shows that were replaced ask again, and may still refund what they were granted before.
 fn Run.change(edit self, network: Network, lends: Bool) {
-  revision = Revision.new(@tree.plan(), Uplink { ..network.uplink, allows_late_turns: lends })
-  for loan in @tree.begin_change() { @repay(loan.seat) }
-  for (ticket, _) in @tree.change(revision) {
-    at = @askers.swap_remove(ticket) else panic("an unknown ticket was refused")
-    expect @shows[at].sketch.habit is not :busy and @shows[at].tickets.pop_front() == ticket
-  }
-
+  for at in @give_plan(network.uplink, lends) { expect @shows[at].sketch.habit is not :busy }
   for at, drawn in network.shows {
-    @shows[at].id = revision.after.find_show(drawn.path) else panic("no such show")
+    @shows[at].id = @tree.plan().find_show(drawn.path) else panic("no such show")
     while @shows[at].is_on and @shows[at].tickets.size < 2 { @ask(at) }
   }
+}
+
+// Returns the show of each request that's turned away.
+fn Run.give_plan(edit self, uplink: Uplink, lends: Bool) -> List<Size> {
+  revision = Revision.new(@tree.plan(), Uplink { ..uplink, allows_late_turns: lends })
+  for loan in @tree.begin_change() { @repay(loan.seat) }
+  @tree.change(revision).map(((ticket, _)) => {
+    at = @askers.swap_remove(ticket) else panic("an unknown ticket was refused")
+    expect @shows[at].tickets.pop_front() == ticket
+    at
+  })
 }
 
 // Measures each busy show from now on, against its new guarantee.
@@ -174,6 +179,14 @@ fn check_random_network(seed: u32, lends: Bool, changes: Changes = :nowhere) -> 
     if changes is :everywhere and run.rng.below(4) == 0 {
       network = network.redrawn(edit run.rng, lateness)
       run.start_again(network)
+
+      // A branch that's removed first comes back as a new one.
+      if run.rng.below(2) == 0 {
+        var without = copy network.uplink
+        _ = without.children.remove(run.rng.below(without.children.size))
+        _ = run.give_plan(without, lends)
+      }
+
       run.change(network, lends)
     }
 
@@ -218,7 +231,7 @@ test "a busy show keeps within its margin however often the other shows change" 
   _ = check_random_network(seed, lends, :elsewhere)
 }
 
-test "from a change of its own limits on, it keeps within the larger margin" (
+test "from when it's added or its limits change, it keeps within the larger margin" (
   seed: u32,
   lends: Bool,
 ) {
