@@ -46,4 +46,6 @@ The owner has settled these:
 - A request that's due by the time of a change is granted under the old plan, even if its sender hasn't woken yet.
 - A plan that's bad and also has the other choice of late turns fails for being bad.
 - The order of a branch's children isn't part of the plan, so a new order changes nothing.
+- A grant from before a branch's limits changed gives nothing back to that branch, even if they're changed back.
+- A removed show's refund reaches only the uplink once 2,048 other removed shows have sent more recently.
 - A publisher whose guarantee is overdrawn stays overdrawn by as much through a change.

@@ -1,6 +1,6 @@
 #!/bin/sh
 # Another project has to be able to add this package as README.md says, without trusting it, and run
-# the README's example.
+# the README's examples.
 set -e
 package=$(pwd)
 work=$(mktemp -d)
@@ -9,7 +9,11 @@ cd "$work"
 stet new . tool empty > /dev/null
 stet add "$package" podcasts/bandwidth > /dev/null
 echo '  may use Clock, Timer, tasks' >> package.stet
-sed -n '/^```stet/,/^```$/p' "$package/README.md" | grep -v '^```' > src/main.stet
+example() {
+  awk -v n="$1" '/^```/ { on = /stet/ && ++seen == n; next } on' "$package/README.md" > src/main.stet
+}
+
+example 1
 cat >> src/main.stet <<END
 
 fn _make(uplink: Uplink) -> bandwidth.Shared fails bandwidth.BadPlan { bandwidth.new(uplink) }
@@ -18,3 +22,7 @@ fn _find() -> bandwidth.Show fails bandwidth.NoSuchShow uses Limiter { bandwidth
 END
 stet build src/main.stet -o example
 ./example | grep 'sent 10 MB'
+
+example 2
+stet build src/main.stet -o example
+./example | grep 'sent 3 MB'
