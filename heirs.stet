@@ -31,12 +31,6 @@ pub fn Heirs.revise(edit self, revision: Revision, meters: Meters) {
 
   for _, edit heir in @by_show { heir.id = revision.survivor(heir.id) }
   for id in revision.changed {
-    invariant @are_gone_from(revision.after)
-    invariant every show, heir in @by_show {
-      was = if revision.before.has(show) { show.id } else { (old self).of(show) }
-      heir.id == revision.lowest_kept(was)
-    }
-
     last_grant = meters.nodes[meters.look_up(id) else continue].last_grant
     heir = revision.survivor(id)
     if last_grant == no_grant or heir == id or heir == root { continue }

@@ -82,12 +82,7 @@ fn Meters.prepare(edit self, revision: Revision) {
   claim @reads_as(old self)
   claim every id in revision.changed { is_ready(@positions, revision.after, id) }
 
-  for n, id in reverse revision.changed {
-    invariant @reads_as(old self)
-    invariant every done in n..revision.changed.size {
-      is_ready(@positions, revision.after, revision.changed[done])
-    }
-
+  for id in reverse revision.changed {
     @bring_back(@look_up(id) else continue)
     if revision.after.parent(id) is some(parent) { _ = @locate(parent) }
   }

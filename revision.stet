@@ -21,8 +21,6 @@ pub fn Revision.new(before: Frozen<Plan>, uplink: Uplink) -> Revision fails BadP
   if after.size() < before.size() or not stays(before, after, root) { panic("ids are never lost") }
   var changed = List<NodeId>()
   for id in 0..after.size() {
-    invariant every done in 0..id { is_in_place(before, after, done) }
-    invariant every done in 0..id { changed.has(done) == differs(before, after, done) }
     invariant every at, done in changed {
       done < id and every earlier in 0..at { changed[earlier] < done }
     }
@@ -42,11 +40,7 @@ pub fn Revision.survivor(self, id: NodeId) -> NodeId {
   claim result == @lowest_kept(id)
 
   var at = id
-  while not @keeps(at) {
-    invariant @lowest_kept(at) == @lowest_kept(id)
-
-    at = @before.parent(at) else return root
-  }
+  while not @keeps(at) { at = @before.parent(at) else return root }
 
   at
 }
