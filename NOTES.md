@@ -1,7 +1,7 @@
 # Notes
 
 ## Open questions about the spec
-None.
+- **Should a show that never sleeps be sure of its guarantee?** For now it isn't. A *take*, which is a call of `take_available`, leaves nothing in line, so no branch saves up for it, and others may empty the uplink between two takes. The alternative is to hold allowance back for shows that aren't asking.
 
 The owner has settled these:
 - **How is spare allowance divided?** Shows that want it take turns, one request each, so a show gains nothing by having more threads. Shares aren't weighted by guarantee.
@@ -17,16 +17,17 @@ The owner has settled these:
 - **May a turn be late, or a clock go backward?** A turn is exact, and the ceilings hold on any clock, unless the operator allows late turns.
 
 ## Rules that must always hold
-1. No branch ever sends more than its ceiling and burst allow, in whole bytes, over any stretch of time. Neither refunds nor loans open a way around that. With exact turns, nor does a clock that goes backward. Across changes of plan, the limit is the burst that it had at the start, plus each ceiling times the time that it was in force.
+1. No branch ever sends more than its ceiling and burst allow, in whole bytes, over any stretch of time, however requests and takes are mixed. Neither refunds nor loans open a way around that. With exact turns, nor does a clock that goes backward. Across changes of plan, the limit is the burst that it had at the start, plus each ceiling times the time that it was in force.
 2. A request within a guarantee goes before any borrowing that competes with it, however often the plan changes.
 3. A large request is never starved by small ones, in line or at a gate, up to the largest that's accepted, however often the plan changes. Spare allowance may be lost for that only where bursts are smaller than README.md asks, or after a late wake while an earmark has grown to nearly a whole burst. Other borrowers aren't shut out for long.
 4. An unused grant is refunded only once, even if its show is gone, and never to a branch that didn't pay for it.
 5. Nobody oversleeps: a sender is woken when its turn comes, even if the sender that was to wake it has left or been stopped. If a new plan rules its request out, it's told why at once, and isn't charged.
 6. Only one sleeper keeps the timer, and neither a grant nor a change of plan wakes a crowd of those who still have to wait.
-7. A show that always has a request waiting gets its guarantee, whatever the other shows do, and never at the cost of another's. Over any stretch of time it's short by at most a fixed margin, given the bursts that README.md asks for. The same goes for a show whose senders keep asking, if it has as many as README.md says. Changes of plan elsewhere don't add to that margin. If a limit on its own path changes, it gets its new guarantee from then on, within the larger margin that README.md gives.
+7. A show that always has a request waiting gets its guarantee, whatever the other shows do, and never at the cost of another's. Over any stretch of time it's short by at most a fixed margin, given the bursts that README.md asks for. The same goes for a show whose senders keep calling `acquire`, if it has as many as README.md says. Changes of plan elsewhere don't add to that margin. If a limit on its own path changes, it gets its new guarantee from then on, within the larger margin that README.md gives.
 8. A turn comes at the exact microsecond, however many threads there are, unless the operator has allowed late turns. It's then at most 100 µs late, and never early.
 9. A new plan takes effect all at once, or if it's bad, not at all. Once the call returns, nothing is granted under the old limits. It adds no tokens to any bucket, and an unchanged plan changes nobody's turn.
 10. Memory doesn't grow with the number of changes, or of shows that have come and gone.
+11. A take never waits for allowance, and leaves nothing in line. It passes a waiting request only where an ordinary request of its size would, so it opens no way around rules 2, 3 and 7.
 
 ## Other rules that a user would notice
 - Only a branch with no children can send.
@@ -35,6 +36,8 @@ The owner has settled these:
 - Borrowing doesn't use up a show's own guarantee, but it does use up its ceiling.
 - While a guaranteed request waits for its own show's or publisher's ceiling, branches outside that one may still borrow, subject to any earmark.
 - A request for zero bytes is granted without waiting, unless its show has been removed. A task that's already canceled gets no grant.
+- A take is one grant with one payer. If it's more than the show's guarantee holds, all of it is borrowed.
+- Requests that are due when a take comes are granted first, even if their senders haven't woken. The exception is a borrower that ranks behind the take, and would use up its room.
 - A refund of guaranteed bytes also gives the show back its place in line for them. That can be partial if other grants were made since, so that no other show pays for it.
 - A sender that's stopped just as it collects a grant is counted as having sent it.
 - A loan is only made if late turns are allowed, and only where nobody on the show's path is waiting, nothing there is earmarked, and every ceiling on it is over half full. A limiter's only thread gets none, and two requests don't earn one if they're for different shows, or at the same reading of the clock.
