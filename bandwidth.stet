@@ -120,7 +120,7 @@ pub fn Show.acquire(self, bytes: Size) -> Grant fails TooLarge | NoSuchShow | Ca
     if bytes > largest_grant { fail TooLarge { bytes, largest_grant } }
   }
 
-  seat = if tasks.current_unit() == @finder.unit { @finder.seat } else { this_sender().seat }
+  seat = @callers_seat()
   if bytes == 0 {
     give_way()
     return Grant { bytes, limiter: @limiter, seat, charge: none }
@@ -132,6 +132,38 @@ pub fn Show.acquire(self, bytes: Size) -> Grant fails TooLarge | NoSuchShow | Ca
   }
 
   Grant { bytes, limiter: @limiter, seat, charge }
+}
+
+// Grants as many of `most` bytes as the show can have right now, which may be zero, and is at most
+// its largest grant. It never waits for allowance, and holds no place in line. It fails if the show
+// has been removed, or the task is already canceled.
+pub fn Show.take_available(self, most: Size) -> Grant fails NoSuchShow | CancelReason
+    uses Limiter, Clock, tasks {
+  // This wouldn't reach the scheduler, but still has to fail for a show that's gone.
+  if most == 0 { _ = @current_largest_grant() }
+  give_way()
+  seat = @callers_seat()
+  charge = if most == 0 { none } else { @take_from_scheduler(seat, most) }
+  Grant { bytes: charge?.bytes else 0, limiter: @limiter, seat, charge }
+}
+
+inline fn Show.take_from_scheduler(self, seat: Seat?, most: Positive) -> Charge? fails NoSuchShow {
+  (taken, errand) = through_gate(seat, () => {
+    answer = Limiter.take_available(scheduler, @limiter, @id, most, Clock.monotonic_micros())
+    (outcome, chores) = take answer else panic("this show is another limiter's")
+    (outcome, errand_for(chores))
+  })
+
+  _ = take errand
+  match take taken {
+    :granted(charge) => charge
+    :nothing => none
+    :removed => fail NoSuchShow { path: @path }
+  }
+}
+
+inline fn Show.callers_seat(self) -> Seat? {
+  if tasks.current_unit() == @finder.unit { @finder.seat } else { this_sender().seat }
 }
 
 // Lets the thread's other tasks run now and then, so that a cancel can arrive.

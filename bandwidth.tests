@@ -161,6 +161,15 @@ test "a show or a grant can't be used with another limiter" {
   }
 }
 
+test "a show can't take from another limiter" {
+  sim.allow_panics(1)
+  most = each(0, 10)
+  show = with Limiter = two_shows() { find_show("a") }
+  with Limiter = two_shows() {
+    expect tasks.isolated(() => show.take_available(most).bytes) fails tasks.StopReport { .. }
+  }
+}
+
 test "a lone thread needs no seat, and each other gets its own until they run out"
     with Limiter = two_shows() {
   expect find_show("a").finder.seat is none

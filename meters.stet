@@ -198,6 +198,9 @@ pub inline fn Meter.has_room(self, bytes: Positive, now: Micros) -> Bool {
   @ceiling.has(bytes + @set_aside, now)
 }
 
+// The whole bytes that its ceiling has, beside what it has set aside.
+pub inline fn Meter.room(self, now: Micros) -> Int { Int(@ceiling.room(now) - @set_aside) }
+
 // Nodes below the lender keep their guarantees. Those above it pay even if that overdraws them,
 // since what their children were promised comes out of their own share.
 inline fn Meter.pays_for(self, lender: Size) -> Bool { @height >= lender and @parent is not none }

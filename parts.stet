@@ -86,6 +86,9 @@ pub type Sender { unit: UnitId, seat: Seat? }
 // A grant comes from the thread's loan, or it has to go to the scheduler.
 pub type Draw = drawn(Charge) | visit(Visit)
 
+// What a sender that won't wait comes away with.
+pub type Taken = granted(Charge) | nothing | removed
+
 // These hold a lock. A panic there would end the process, so a caller's mistake is only reported.
 
 internal fn Part.find(self, _key: Int, path: Str) -> Search {
@@ -251,6 +254,21 @@ internal fn Part.ask(
   }
 
   (step, state.take_chores(), lent)
+}
+
+internal fn Part.take_available(
+  edit self,
+  _key: Int,
+  limiter: Notify,
+  show: Tenant,
+  most: Positive,
+  now: Micros,
+) -> (Taken, Chores)? {
+  if limiter != @limiter { return none }
+  edit state = @state()
+  if not state.plan().has(show) { return (:removed, state.take_chores()) }
+  granted = state.take_available(show.id, min(most, state.plan().largest_grant(show.id)), now)
+  (if take granted is some(charge) { :granted(charge) } else { :nothing }, state.take_chores())
 }
 
 internal fn Part.repay(edit self, _key: Int, loan: Loan, now: Micros) -> Chores {

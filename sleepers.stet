@@ -70,6 +70,11 @@ pub fn Sleepers.ask(edit self, seat: Seat?, show: NodeId, bytes: Positive, now: 
   @resume(ticket, now)
 }
 
+pub fn Sleepers.take_available(edit self, show: NodeId, most: Positive, now: Micros) -> Charge? {
+  @tree.advance(now)
+  @tree.take_available(show, most)
+}
+
 // A sender calls this each time that it wakes.
 pub fn Sleepers.resume(edit self, ticket: Ticket, now: Micros) -> Step {
   @tree.advance(now)

@@ -1,0 +1,108 @@
+// Taking what's there, through the public calls, on a clock that's moved by hand.
+
+import bandwidth { Branch, Limiter, ManualClock, NoSuchShow, Uplink }
+import cores
+import tasks
+
+const a = Branch { name: "a", guarantee: 1000, ceiling: 1000, burst: 1000 }
+const b = Branch { name: "b", guarantee: 1000, ceiling: 4000, burst: 2000 }
+const usual = Uplink { rate: 10_000, burst: 10_000, children: [a, b] }
+
+fn wants(path: Str, most: Size) -> Int { bandwidth.find_show(path).take_available(most).bytes }
+
+fn set_clock(time: Duration) { ManualClock.advance(time - ManualClock.elapsed()) }
+
+test "a take gets the whole bytes that are there, and leaves the rest of a byte"
+    with bandwidth, Limiter = bandwidth.new(usual) {
+  expect [0, 300, 900, 900].map(most => wants("a", most)) == [0, 300, 700, 0]
+  for (time, expected) in [(999us, 0), (1000us, 1), (251_500us, 250), (252_000us, 1)] {
+    set_clock(time)
+    expect wants("a", 900) == expected
+  }
+}
+
+test "a take borrows, and is charged as an ordinary grant is"
+    with bandwidth, Limiter = bandwidth.new(usual) {
+  expect wants("b", 5000) == 2000
+  set_clock(250ms)
+  expect wants("b", 5000) == 1000
+  expect_turn("b", 400, 350ms, () => {})
+}
+
+// An ordinary request is made now, waits while `meanwhile` runs, and is granted at just that time.
+fn expect_turn(path: Str, bytes: Size, expected: Duration, meanwhile: fn()) {
+  (granted, _) = tasks.all(
+    () => {
+      _ = tasks.limit_waits(1000h, () => bandwidth.find_show(path).acquire(bytes))
+      ManualClock.elapsed()
+    },
+    () => {
+      _ = tasks.sleep(1h)
+      meanwhile()
+      for time in [expected - 1us, expected] {
+        _ = tasks.sleep(1h)
+        set_clock(max(time, ManualClock.elapsed()))
+      }
+    },
+  )
+
+  expect granted == expected
+}
+
+test "a take gets no more than the uplink has"
+    with bandwidth, Limiter = bandwidth.new(Uplink { ..usual, rate: 2000, burst: 2500 }) {
+  expect wants("a", 1000) == 1000 and wants("b", 2000) == 1500
+  set_clock(100ms)
+  expect wants("b", 2000) == 200
+}
+
+test "a take gets at most the largest grant" with bandwidth {
+  c = Branch { name: "c", guarantee: 2000, ceiling: 2000, burst: 2000 }
+  p = Branch { ..c, name: "p", burst: 1001, children: [c] }
+  with Limiter = bandwidth.new(Uplink { ..usual, children: [a, b, p] }) {
+    expect List.filled_by(3, _ => wants("p/c", 5000)) == [501, 500, 0]
+  }
+}
+
+test "what's refunded can be taken again" with bandwidth, Limiter = bandwidth.new(usual) {
+  show = bandwidth.find_show("a")
+  grant = show.take_available(5000)
+  expect grant.bytes == 1000
+  grant.refund(600)
+  expect wants("a", 5000) == 600
+  show.take_available(5000).refund(0)
+}
+
+test "a take goes by the plan that's in force" with bandwidth, Limiter = bandwidth.new(usual) {
+  show = bandwidth.find_show("a")
+  set_clock(1s)
+  bandwidth.change_plan(Uplink { ..usual, children: [Branch { ..a, burst: 5000 }, b] })
+  set_clock(3s)
+  expect show.take_available(9000).bytes == 3000
+  set_clock(4s)
+
+  // It stays removed even once its path has come back.
+  for next in [Uplink { ..usual, children: [b] }, usual] {
+    bandwidth.change_plan(next)
+    for most in [1, 0] {
+      expect show.take_available(most) fails NoSuchShow { path: "a" }
+    }
+  }
+}
+
+test "64 threads that take at once all return, and share exactly the burst"
+    with bandwidth, Limiter = bandwidth.new(usual) {
+  set_time_limit(120s)
+  taken = simulate(
+    only: [],
+    () => cores.map(List.filled(64, 30), most => tasks.isolated(() => wants("a", most))),
+  )
+
+  expect taken.sorted() == List.filled(30, 0) + [10] + List.filled(33, 30)
+}
+
+test "a canceled task takes nothing" with bandwidth, Limiter = bandwidth.new(usual) {
+  most = each(0, 1, 5000)
+  expect tasks.limit_waits(0s, () => wants("a", most)) fails :timed_out
+  expect wants("a", 5000) == 1000
+}
