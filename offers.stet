@@ -47,6 +47,23 @@ pub fn Offers.best(self) -> Offer? {
     else @borrowing.least()?.value.offer
 }
 
+// What a child's new offer would have to beat.
+pub type Rival = nobody | needs_spare | paid_below | guaranteed(Standing)
+
+// That's the best of the other children's offers, since a new one replaces the child's own.
+pub fn Offers.rival_of(self, child: Size) -> Rival {
+  if @due.least_except(child) is some(first) {
+    return :guaranteed(Standing { start: none, deadline: first.value.deadline })
+  }
+
+  if @early.least_except(child) is some(first) {
+    return :guaranteed(Standing { start: first.value.start, deadline: first.value.due.deadline })
+  }
+
+  first = @borrowing.least_except(child) else return :nobody
+  if first.value.needs_spare { :needs_spare } else { :paid_below }
+}
+
 // The children that have made an offer.
 pub fn Offers.children(self) -> List<u32> {
   @due.unordered().map(each => each.id)

@@ -14,6 +14,12 @@ pub fn Ranking.is_empty(self) -> Bool { @heap.is_empty() }
 
 pub fn Ranking.least(self) -> read Ranked<T>? { @heap.first() }
 
+// The least that doesn't belong to `id`.
+pub fn Ranking.least_except(self, id: Size) -> read Ranked<T>? {
+  if @heap.first()?.id != u32(id) { return @heap.first() }
+  @heap.get(if @heap.size > 2 and @heap[2].value < @heap[1].value { 2 } else { 1 })
+}
+
 pub fn Ranking.unordered(self) -> [Ranked<T>] { @heap }
 
 // Gives `id` this value, in place of any that it had.

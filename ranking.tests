@@ -20,6 +20,8 @@ test "two that share their places agree with searching a list" (ids: Ids, change
     for n, ranking in rankings {
       values = plain.map(held => if held?.is_second == (n == 1) { held?.value } else { none })
       expect ranking.least()?.value == values.filter_map(value => value).min()
+      others = values[..id] + values[id + 1..]
+      expect ranking.least_except(id)?.value == others.filter_map(value => value).min()
       expect ranking.heap.size == values.count(value => value is not none)
       expect ranking.heap.all(item => values[item.id] == item.value)
     }

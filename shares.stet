@@ -22,6 +22,17 @@ fn Pace.after(self, more: Int) -> Nanos { @from + (@bytes + more) * 1_000_000_00
 
 fn Pace.now(self) -> Nanos { @after(0) }
 
+// How many of `most` more bytes would be paid for before `deadline`.
+fn Pace.most_before(self, deadline: Nanos, most: Positive) -> Int {
+  if @after(most) < deadline { return most }
+  if @after(1) >= deadline { return 0 }
+
+  // A refund can leave the count negative, and `after` then rounds the other way.
+  time = deadline - @from
+  limit = if time > 0 { time * @rate - 1 } else { (time - 1) * @rate }
+  Int(limit.floor_div(1_000_000_000) - @bytes)
+}
+
 fn Pace.set_rate(edit self, rate: Positive) {
   if rate != @rate { self = Pace { rate, from: @now() } }
 }
@@ -72,6 +83,15 @@ pub fn Share.offer(edit self, branch: Shares, bytes: Positive) -> Standing {
   @deadline = deadline
   start = @pace.now()
   Standing { start: if start > branch.now() { start } else { none }, deadline }
+}
+
+// How many of `most` bytes the child could offer, and go before a sibling's older request.
+pub fn Share.most_ahead_of(take self, rival: Standing, branch: Shares, most: Positive) -> Int {
+  @catch_up(branch)
+  (start, rival_start) = (max(@pace.now(), branch.now()), rival.start else branch.now())
+  if start < rival_start { return most }
+  if start > rival_start or @earliest_deadline >= rival.deadline { return 0 }
+  @pace.most_before(rival.deadline, most)
 }
 
 pub fn Share.is_on_offer(self) -> Bool { @deadline is not none }

@@ -72,7 +72,10 @@ pub fn Sleepers.ask(edit self, seat: Seat?, show: NodeId, bytes: Positive, now: 
 
 pub fn Sleepers.take_available(edit self, show: NodeId, most: Positive, now: Micros) -> Charge? {
   @tree.advance(now)
-  @tree.take_available(show, most)
+  @grant_all(none)
+  charge = @tree.take_available(show, most)
+  @dispatch(none)
+  charge
 }
 
 // A sender calls this each time that it wakes.

@@ -1,18 +1,62 @@
 // Grants what a show can have right now, to a sender that won't wait. That's called a *take*.
+//
+// A take is the largest ordinary request that would be the very next to go if it joined the line.
+// Its size is worked out first, and it's then granted as any other is. So it can do nothing to
+// those who wait that such a request couldn't.
 
 part of tree
 
 // Grants as many as it can of `most` bytes, or returns none if there's nothing to be had.
 pub fn Tree.take_available(edit self, show_id: NodeId, most: Positive) -> Charge? {
   show = @locate(show_id)
-  @grant_at_once(show_id, try Positive.of(@available(show, most)))
+  bytes = try Positive.of(@available(show, most))
+  @grant_at_once(show_id, bytes) else @grant_ahead(show_id, bytes)
 }
 
-// The most that every ceiling on the show's path has room for.
+// Grants a request that goes before all those that are waiting.
+fn Tree.grant_ahead(edit self, show: NodeId, bytes: Positive) -> Charge {
+  ticket = @enqueue(show, bytes)
+  (granted, charge) = take @next_grant() else panic("a take has room")
+  if granted != ticket { panic("a take is the next to go") }
+  charge
+}
+
+// The size of a take. Whatever lets a request through lets any smaller one through too, so each
+// node just has a limit of its own.
 fn Tree.available(self, show: At, most: Positive) -> Int {
-  var at: At = show, bytes: Int = most
-  loop {
-    bytes = min(bytes, @meter(at).room(@now()))
-    at = @meter(at).parent else return bytes
+  if @nodes[show].line is not none { return 0 }
+  guaranteed = @meter(show).guarantee.room(@now())
+  var child: At = show, bytes = i128(min(most, @meter(show).room(@now())))
+
+  // The most that any guarantee below the branch can pay for.
+  var paid_below = guaranteed
+  while bytes > 0 and @meter(child).parent is some(branch) {
+    room = @meter(branch).room(@now())
+    bytes = min(bytes, room)
+    paid_below = max(paid_below, @meter(child).guarantee.room(@now()))
+    if @nodes[branch].line is some(line) {
+      if line.earmark is some(kept) and room < kept.bytes { bytes = min(bytes, paid_below) }
+      bytes = match line.offers.rival_of(child) {
+        :nobody => bytes
+        :needs_spare => min(bytes, paid_below)
+        :paid_below => min(bytes, guaranteed)
+        :guaranteed(rival) => @most_ahead_of(rival, child, branch, Int(min(bytes, guaranteed)))
+      }
+    }
+
+    child = branch
   }
+
+  Int(bytes)
+}
+
+fn Tree.most_ahead_of(self, rival: Standing, child: At, branch: At, most: Int) -> Int {
+  shares = @branch_shares[@nodes[branch].as_branch else panic("a guaranteed offer has shares")]
+  share = if @nodes[child].as_child is some(index) {
+    @child_shares[index]
+  } else {
+    Share.new(@meter(child).guarantee.rate)
+  }
+
+  share.most_ahead_of(rival, shares, Positive.of(most) else return 0)
 }

@@ -15,7 +15,7 @@ import ./offers { Offer, Offers, own_guarantee }
 import ./plan { NodeId, Plan, Refusal, Tenant, root_height }
 import ./ranking { Ranking }
 import ./revision { Revision }
-import ./shares { Share, Shares }
+import ./shares { Share, Shares, Standing }
 
 // Names a request while it waits. `berth` is for the caller's use.
 pub data Ticket { serial: Int, berth: Size }

@@ -164,6 +164,17 @@ pub fn Model.ask(edit self, id: Int, show: Int, bytes: Int) {
   @give_turn(show)
 }
 
+// The largest request, up to `most`, that would be the next to be granted if it were made now.
+pub fn Model.available(self, show: Int, most: Int) -> Int {
+  for bytes in reverse 1..=most {
+    var trial = copy self
+    trial.ask(-1, show, bytes)
+    if trial.choice(0) is some((next, _)) and next.id == -1 { return bytes }
+  }
+
+  0
+}
+
 pub fn Model.remove(edit self, request: Waiting) {
   @waiting.retain(other => other.id != request.id)
   @earmarks.retain((_, kept) => kept.id != request.id)
@@ -199,6 +210,9 @@ fn Model.count(edit self, node: Int, granted: Waiting) {
     if @paid(child, @shares[child].outer) < now { @shares[child].outer = Tally { from: now } }
   }
 }
+
+// Whether nothing is on offer at a node, or earmarked there.
+pub fn Model.is_clear(self, node: Int) -> Bool { @best(node) is none and not @earmarks.has(node) }
 
 // Whether a request that has just been made has nothing in its way.
 fn Model.is_alone(self, request: Waiting) -> Bool {

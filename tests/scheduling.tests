@@ -1,4 +1,5 @@
-// Runs random requests, withdrawals and refunds through random trees, a microsecond at a time.
+// Runs random requests, takes, withdrawals and refunds through random trees, a microsecond at a
+// time.
 
 import random { Rng }
 import ../ledger { Charge }
@@ -194,6 +195,19 @@ fn Pair.ask(edit self, edit rng: Rng, id: Int) {
   }
 }
 
+fn Pair.take_available(edit self, edit rng: Rng, id: Int) {
+  (show, most) = (@shows[rng.below(@shows.size)], 1 + rng.below(14))
+  bytes = @model.available(show.in_model, most)
+  taken = @tree.take_available(show.in_tree, most)
+  expect (taken?.bytes else 0) == bytes
+  if take taken is some(charge) {
+    path = @model.path(show.in_model)
+    is_at_once = path.all(node => @model.is_clear(node))
+    @model.ask(id, show.in_model, bytes)
+    @check_grant(id, charge, is_at_once)
+  }
+}
+
 fn Pair.withdraw(edit self, edit rng: Rng) {
   if @model.waiting.is_empty() { return }
   request = @model.waiting[rng.below(@model.waiting.size)]
@@ -297,7 +311,15 @@ test "a share that was another node's follows a raise, though its new parent has
   compare_with_model(each(13_040, 45_026), has_changes: true)
 }
 
-fn compare_with_model(seed: u32, has_changes: Bool) {
+test "a take gets the most that the model would grant next, and is charged alike" (
+  seed: u32,
+  has_changes: Bool,
+) {
+  set_time_limit(120s)
+  compare_with_model(seed, has_changes, has_takes: true)
+}
+
+fn compare_with_model(seed: u32, has_changes: Bool, has_takes: Bool = false) {
   var rng = random.new(seed)
   var pair = Pair.new(edit rng)
 
@@ -309,6 +331,7 @@ fn compare_with_model(seed: u32, has_changes: Bool) {
       3 => pair.refund(edit rng)
       4 => if rng.below(3) == 0 { pair.withdraw(edit rng) }
       5 if has_changes => pair.change(edit rng)
+      6 | 10 | 14 | 18 if has_takes => pair.take_available(edit rng, step)
       else => {
         // Now and then the timer is late.
         pair.model.now += if rng.below(30) == 0 { rng.below(40) } else { 1 }

@@ -106,3 +106,43 @@ test "a canceled task takes nothing" with bandwidth, Limiter = bandwidth.new(usu
   expect tasks.limit_waits(0s, () => wants("a", most)) fails :timed_out
   expect wants("a", 5000) == 1000
 }
+
+test "a take doesn't pass its own show's waiting request"
+    with bandwidth, Limiter = bandwidth.new(usual) {
+  expect wants("a", 1000) == 1000
+  expect_turn(
+    "a",
+    1000,
+    1s,
+    () => for n in 1..10 {
+      set_clock(n * 100ms)
+      expect wants("a", 1) == 0 and wants("b", 10) == 10
+    },
+  )
+}
+
+// Either show can empty this uplink.
+const narrow = Uplink { rate: 2000, burst: 2000, children: [Branch { ..b, name: "a" }, b] }
+
+test "a take passes a waiting borrower with what its guarantee holds, and no more" with bandwidth {
+  small = Branch { ..b, name: "a", guarantee: 100, burst: 500 }
+  with Limiter =
+      bandwidth.new(Uplink { ..narrow, children: [small, Branch { ..b, guarantee: 1 }] }) {
+    expect wants("a", 500) == 500 and wants("b", 2000) == 1500
+    expect_turn("b", 2000, 1025ms, () => {
+      set_clock(500ms)
+      expect wants("a", 500) == 50 and wants("a", 500) == 0
+    })
+  }
+}
+
+test "takes pass a waiting guaranteed request only as far as their share goes"
+    with bandwidth, Limiter = bandwidth.new(narrow) {
+  expect wants("a", 1000) == 1000 and wants("b", 1000) == 1000
+  expect_turn("b", 1000, 600ms, () => {
+    set_clock(100ms)
+    expect wants("a", 2000) == 200
+    set_clock(400ms)
+    expect wants("a", 2000) == 0
+  })
+}
