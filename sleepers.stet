@@ -70,9 +70,13 @@ pub fn Sleepers.ask(edit self, seat: Seat?, show: NodeId, bytes: Positive, now: 
   @resume(ticket, now)
 }
 
+// The keeper may be late, so this also wakes those whose turns have come.
 pub fn Sleepers.take_available(edit self, show: NodeId, most: Positive, now: Micros) -> Charge? {
   @tree.advance(now)
-  @grant_all(none)
+  while take @tree.next_grant_before_take(show, most) is some((ticket, due)) {
+    @hand_over(ticket, due, none)
+  }
+
   charge = @tree.take_available(show, most)
   @dispatch(none)
   charge
@@ -174,10 +178,12 @@ fn Sleepers.dispatch(edit self, caller: Ticket?) {
 }
 
 inline fn Sleepers.grant_all(edit self, caller: Ticket?) {
-  while take @tree.next_grant() is some((ticket, charge)) {
-    @berths[ticket.berth].granted = charge
-    @end_wait(ticket, caller)
-  }
+  while take @tree.next_grant() is some((ticket, charge)) { @hand_over(ticket, charge, caller) }
+}
+
+inline fn Sleepers.hand_over(edit self, ticket: Ticket, take charge: Charge, caller: Ticket?) {
+  @berths[ticket.berth].granted = charge
+  @end_wait(ticket, caller)
 }
 
 inline fn Sleepers.end_wait(edit self, ticket: Ticket, caller: Ticket?) {

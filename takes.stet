@@ -6,6 +6,28 @@
 
 part of tree
 
+// Grants a request that's due, unless it's a borrower whose room a take has a better right to.
+// Call this until it returns none, and then make the take.
+pub fn Tree.next_grant_before_take(edit self, show: NodeId, most: Positive) -> (Ticket, Charge)? {
+  if @winner is some(due) and due.lender != own_guarantee {
+    if @would_crowd_out(due, @locate(show), most) { return none }
+  }
+
+  @next_grant()
+}
+
+// Whether granting an offer would leave less room than a take could have ahead of it.
+fn Tree.would_crowd_out(self, offer: Offer, show: At, most: Positive) -> Bool {
+  bytes = @available(show, most)
+  var highest_short: At? = none, at: At = show
+  while bytes > 0 and @meter(at).parent is some(branch) {
+    if @meter(branch).room(@now()) - offer.bytes < bytes { highest_short = branch }
+    at = branch
+  }
+
+  highest_short is some(branch) and @is_within(offer.show, branch)
+}
+
 // Grants as many as it can of `most` bytes, or returns none if there's nothing to be had.
 pub fn Tree.take_available(edit self, show_id: NodeId, most: Positive) -> Charge? {
   show = @locate(show_id)

@@ -175,6 +175,14 @@ pub fn Model.available(self, show: Int, most: Int) -> Int {
   0
 }
 
+// Whether a borrower is due, and some branch hasn't room for both that and a take which beats it.
+pub fn Model.takes_first(self, show: Int, most: Int) -> Bool {
+  (due, payer) = @choice(0) else return false
+  both = due.bytes + @available(show, most)
+  payer != due.show
+    and @path(show).any(node => @is_under(due.show, node) and not @fits_ceiling(node, both))
+}
+
 pub fn Model.remove(edit self, request: Waiting) {
   @waiting.retain(other => other.id != request.id)
   @earmarks.retain((_, kept) => kept.id != request.id)

@@ -197,6 +197,23 @@ fn Pair.ask(edit self, edit rng: Rng, id: Int) {
 
 fn Pair.take_available(edit self, edit rng: Rng, id: Int) {
   (show, most) = (@shows[rng.below(@shows.size)], 1 + rng.below(14))
+
+  // It may come before a keeper that's late.
+  if rng.below(3) == 0 {
+    @model.now += rng.below(20)
+    @tree.advance(@model.now)
+  }
+
+  while not @model.takes_first(show.in_model, most) {
+    (ticket, charge) = take @tree.next_grant_before_take(show.in_tree, most) else {
+      expect @model.next_grant() is none
+      break
+    }
+
+    @check_grant(@id_of(ticket), charge)
+  }
+
+  expect @tree.next_grant_before_take(show.in_tree, most) is none
   bytes = @model.available(show.in_model, most)
   taken = @tree.take_available(show.in_tree, most)
   expect (taken?.bytes else 0) == bytes
@@ -226,13 +243,13 @@ fn Pair.refund(edit self, edit rng: Rng) {
   @tree.refund(charge, unused)
 }
 
-fn Pair.grant_all(edit self) {
-  while @tree.next_grant() is some((ticket, charge)) {
-    (id, _) = @tickets.map((id, held) => (id, held)).first_where(each => each.1 == ticket)
-      else panic("an unknown ticket was granted")
-    @check_grant(id, charge)
-  }
+fn Pair.id_of(self, ticket: Ticket) -> Int {
+  @tickets.keys().first_where(id => @tickets[id] == ticket)
+    else panic("an unknown ticket was granted")
+}
 
+fn Pair.grant_all(edit self) {
+  while @tree.next_grant() is some((ticket, charge)) { @check_grant(@id_of(ticket), charge) }
   expect @model.next_grant() is none
   expect (@tree.next_due() is none) == @model.waiting.is_empty()
 }

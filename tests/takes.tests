@@ -124,18 +124,6 @@ test "a take doesn't pass its own show's waiting request"
 // Either show can empty this uplink.
 const narrow = Uplink { rate: 2000, burst: 2000, children: [Branch { ..b, name: "a" }, b] }
 
-test "a take passes a waiting borrower with what its guarantee holds, and no more" with bandwidth {
-  small = Branch { ..b, name: "a", guarantee: 100, burst: 500 }
-  with Limiter =
-      bandwidth.new(Uplink { ..narrow, children: [small, Branch { ..b, guarantee: 1 }] }) {
-    expect wants("a", 500) == 500 and wants("b", 2000) == 1500
-    expect_turn("b", 2000, 1025ms, () => {
-      set_clock(500ms)
-      expect wants("a", 500) == 50 and wants("a", 500) == 0
-    })
-  }
-}
-
 test "takes pass a waiting guaranteed request only as far as their share goes"
     with bandwidth, Limiter = bandwidth.new(narrow) {
   expect wants("a", 1000) == 1000 and wants("b", 1000) == 1000
@@ -144,5 +132,42 @@ test "takes pass a waiting guaranteed request only as far as their share goes"
     expect wants("a", 2000) == 200
     set_clock(400ms)
     expect wants("a", 2000) == 0
+  })
+}
+
+test "a take that comes before a late keeper leaves a guaranteed request its turn"
+    with bandwidth, Limiter = bandwidth.new(narrow) {
+  expect wants("a", 1000) == 1000 and wants("b", 1000) == 1000
+  expect_turn("b", 1000, 600ms, () => {
+    set_clock(600ms)
+    expect wants("a", 2000) == 200 and Limiter.resume.calls.is_empty()
+  })
+}
+
+// Empties the uplink and a's guarantee, and then has b wait to borrow.
+fn beside_a_borrower(expected_turn: Duration, meanwhile: fn()) {
+  expect wants("a", 500) == 500 and wants("b", 2000) == 1500
+  expect_turn("b", 1000, expected_turn, meanwhile)
+}
+
+const uneven = Uplink {
+  ..narrow,
+  children: [Branch { ..b, name: "a", guarantee: 100, burst: 500 }, Branch { ..b, guarantee: 1 }],
+}
+
+test "a take passes a waiting borrower with what its guarantee holds, and no more"
+    with bandwidth, Limiter = bandwidth.new(uneven) {
+  beside_a_borrower(520ms, () => {
+    set_clock(400ms)
+    expect wants("a", 500) == 40 and wants("a", 500) == 0
+  })
+}
+
+test "a borrower that's due goes before a take only if it leaves the take's guarantee room"
+    with bandwidth, Limiter = bandwidth.new(uneven) {
+  (time, taken, turn) = each((500ms, 50, 525ms), (520ms, 52, 526ms), (700ms, 400, 700ms))
+  beside_a_borrower(turn, () => {
+    set_clock(time)
+    expect wants("a", 500) == taken and Limiter.resume.calls.is_empty()
   })
 }
