@@ -4,7 +4,7 @@
 // - The plan has to allow late turns, and mustn't be about to change.
 // - A loan is only made where nobody is waiting and every ceiling is over half full.
 // - As soon as a request has to wait at a node, the loans through that node are recalled. So nobody
-//   waits for bytes that were lent and not used.
+//   waits for bytes that were lent and not used. The same goes for a take that comes up short.
 
 part of tree
 
@@ -56,6 +56,25 @@ fn Tree.recall(edit self, through: At) {
     @to_recall.push(loan)
     @count_loans(loan.show, -1)
   }
+}
+
+// Recalls the loans that may be what keeps a take from having `most`. An idle thread never repays
+// by itself, so every later take would be short as well.
+fn Tree.recall_for_take(edit self, show: At, most: Positive) {
+  if @nodes[0].loans == 0 { return }
+  var highest_short: At? = none, at: At = show, hoped_for: Int = most
+  while hoped_for > 0 {
+    room = @meter(at).room(@now())
+    if @nodes[at].loans == 0 {
+      hoped_for = min(hoped_for, room)
+    } else if room < max(hoped_for, @nodes[at].line?.earmark?.bytes else 0) {
+      highest_short = at
+    }
+
+    at = @meter(at).parent else break
+  }
+
+  if highest_short is some(highest) { @recall(highest) }
 }
 
 // Much later, a crowded bucket could no longer take back what an expired loan didn't use.

@@ -31,7 +31,9 @@ fn Tree.would_crowd_out(self, offer: Offer, show: At, most: Positive) -> Bool {
 // Grants as many as it can of `most` bytes, or returns none if there's nothing to be had.
 pub fn Tree.take_available(edit self, show_id: NodeId, most: Positive) -> Charge? {
   show = @locate(show_id)
-  bytes = try Positive.of(@available(show, most))
+  bytes = @available(show, most)
+  if bytes < most { @recall_for_take(show, most) }
+  if bytes == 0 { return none }
   @grant_at_once(show_id, bytes) else @grant_ahead(show_id, bytes)
 }
 

@@ -56,6 +56,18 @@ test "what a thread didn't use comes back from each of the loans that it goes ro
   expect tasks.limit_waits(1h, () => other.acquire(1).bytes) fails :timed_out
 }
 
+test "a take that a loan leaves short recalls it, so that the next one isn't"
+    with bandwidth, Limiter = two_shows(1000) {
+  show = bandwidth.find_show(each("a", "b"))
+  hurry(5)
+
+  // The loan is still open, or has expired.
+  ManualClock.advance(each(0us, 500us))
+  first = show.take_available(5000).bytes
+  expect first < 930 and first + show.take_available(5000).bytes == 930
+  expect show.take_available(5000).bytes == 0
+}
+
 test "a thread gets no loan while the clock stands still"
     with bandwidth, Limiter = two_shows(1000) {
   show = bandwidth.find_show("a")

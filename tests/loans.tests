@@ -67,6 +67,25 @@ fn Pair.ask(edit self, seat: Size, bytes: Int) {
   @held.push(Held { seat, lending, plain })
 }
 
+// If a take is short, the rest is there once its recalls are in and a loan's time has passed.
+fn Pair.take_available(edit self, seat: Size, most: Int) {
+  show = @desks[seat].show
+  in_full = taken_from(@plain, show, most, @now)
+  taken = @lending.take_available(show, most)
+  for loan in @lending.take_recalls() { @repay(loan.seat) }
+  missing = in_full - (taken?.bytes else 0)
+  expect missing == 0 or taken_from(@lending, show, missing, @now + loan_time) == missing
+  lending = take taken else return
+  plain = @plain.grant_at_once(show, lending.bytes) else panic("a take passed a ceiling")
+  @held.push(Held { seat, lending, plain })
+}
+
+// What a copy of the tree would give a take at some time.
+fn taken_from(take tree: Tree, show: NodeId, most: Int, time: Int) -> Int {
+  tree.advance(time)
+  tree.take_available(show, most)?.bytes else 0
+}
+
 fn Pair.draw(edit self, seat: Size, bytes: Int) -> Charge? {
   show = @desks[seat].show
   edit loan = @desks[seat].loan else return none
@@ -113,6 +132,15 @@ fn Pair.refund(edit self, edit rng: Rng) {
 
 test "loans pass no ceiling, and make no turn later by more than their time" (seed: u32) {
   set_time_limit(120s)
+  compare_trees(seed, has_takes: false)
+}
+
+test "they leave a take short for no longer than that" (seed: u32) {
+  set_time_limit(120s)
+  compare_trees(seed, has_takes: true)
+}
+
+fn compare_trees(seed: u32, has_takes: Bool) {
   var rng = random.new(seed)
   plan = random_plan(edit rng)
   shows = paths.map(path => plan.find_show(path) else panic("no such show"))
@@ -132,6 +160,7 @@ test "loans pass no ceiling, and make no turn later by more than their time" (se
       1 => pair.ask(seat, 1 + rng.below(largest))
       2..=6 => pair.refund(edit rng)
       7..=12 => pair.advance(pair.now + rng.below(if rng.below(8) == 0 { 1000 } else { pace }))
+      13 if has_takes => pair.take_available(seat, 1 + rng.below(largest))
       else => pair.ask(seat, 1 + rng.below(4))
     }
   }
@@ -180,6 +209,19 @@ test "a show that waits for its own ceiling leaves other shows' loans alone" {
   _ = tree.enqueue(b, 10)
   expect tree.next_grant() is none and tree.take_recalls().is_empty()
   expect tree.lend(1, a, 10) is not none
+}
+
+test "so does a take that gets all it wants, or all that its own ceiling has" {
+  var uplink = two_shows(1000)
+  uplink.children[1].ceiling = 1
+  var tree = Tree.new(Plan.new(uplink))
+  expect tree.grant_at_once(b, 990) is not none
+  tree.advance(1_000_000)
+  _ = borrow(edit tree, 0, a)
+  for (most, expected) in [(5, 5), (1000, 6), (1000, 0)] {
+    expect (tree.take_available(b, most)?.bytes else 0) == expected
+    expect tree.take_recalls().is_empty()
+  }
 }
 
 test "a loan's unused bytes go back to the guarantee that paid for them" {
