@@ -13,8 +13,15 @@ const rate = 1_000_000
 const largest_small = 23
 
 // It asks for `bytes` in each period, in pieces of at most `piece`. With no period, it asks again
-// as soon as it's granted.
-data Sender { path: Text, piece: Int, bytes: Int, period: Int? = none, next: Int = 0 }
+// as soon as it's granted. One that doesn't wait makes one take in each period.
+data Sender {
+  path: Text,
+  piece: Int,
+  bytes: Int,
+  period: Int? = none,
+  next: Int = 0,
+  waits: Bool = true,
+}
 
 data Served { grants: Int = 0, bytes: Int = 0, last: Int = 0, longest_wait: Int = 0 }
 
@@ -44,7 +51,7 @@ fn run(
     }
 
     for at, edit sender in senders {
-      if sender.next > tree.now() { continue }
+      if sender.next > tree.now() or not sender.waits { continue }
       sender.next += sender.period else end
       var left = sender.bytes
       while left > 0 {
@@ -58,6 +65,16 @@ fn run(
       at = askers.swap_remove(ticket) else panic("an unknown ticket was granted")
       served[senders[at].path].add(charge.bytes, tree.now())
       if senders[at].period is none { askers[tree.enqueue(ids[at], charge.bytes)] = at }
+    }
+
+    // The loop comes round again at the same time, for whatever a take has let through.
+    if senders.find_where(each => not each.waits and each.next <= tree.now()) is some(at) {
+      senders[at].next += senders[at].period else end
+      if tree.take_available(ids[at], senders[at].piece) is some(charge) {
+        served[senders[at].path].add(charge.bytes, tree.now())
+      }
+
+      continue
     }
 
     due = min((tree.next_due() else end) + timer_delay, next_change)
@@ -81,6 +98,10 @@ fn accepted(uplink: Uplink, senders: [Sender]) -> List<Sender> {
 fn borrower(name: Str, burst: Int) -> Branch { Branch { name, guarantee: 1, ceiling: rate, burst } }
 
 fn greedy(path: Str, bytes: Int) -> Sender { Sender { path, piece: bytes, bytes } }
+
+fn taker(path: Str, most: Int, period: Int) -> Sender {
+  Sender { ..greedy(path, most), period, waits: false }
+}
 
 // `patience` is how long it takes to fill this branch's bucket and each one below it, from what
 // guaranteed requests leave over.
@@ -152,7 +173,13 @@ fn loosened(edit rng: Rng, take branch: Branch) -> Branch {
   branch
 }
 
-fn check_largest_request(seed: u32, is_clumped: Bool, has_changes: Bool = false) {
+// With `has_takes`, the small borrowers don't wait.
+fn check_largest_request(
+  seed: u32,
+  is_clumped: Bool,
+  has_changes: Bool = false,
+  has_takes: Bool = false,
+) {
   var rng = random.new(seed)
   beat = if is_clumped { 1000 + 1000 * (seed % 2) } else { 100 }
   made = level(edit rng, "", rate, beat, 1 + rng.below(2))
@@ -169,7 +196,13 @@ fn check_largest_request(seed: u32, is_clumped: Bool, has_changes: Bool = false)
     none
   }
 
-  served = run(uplink, senders, delay, 12 * longest, enough: 12, spells)
+  mixed = senders.map(each => if has_takes and each.path.ends_with("hit") {
+    taker(each.path, each.piece, [3, 7, 31][rng.below(3)])
+  } else {
+    each
+  })
+
+  served = run(uplink, mixed, delay, 12 * longest, enough: 12, spells)
   expect served["hit"].longest_wait <= longest
 
   // A clump that's larger than a burst can make a publisher overflow whatever the borrowers do. If
@@ -204,6 +237,37 @@ test "it waits no longer than that when guaranteed requests come in large clumps
 test "it waits no longer when every limit keeps changing" (seed: u32, is_clumped: Bool) {
   set_time_limit(120s)
   check_largest_request(seed, is_clumped, has_changes: true)
+}
+
+test "it waits no longer when the small borrowers take what's there" (seed: u32, is_clumped: Bool) {
+  set_time_limit(120s)
+  check_largest_request(seed, is_clumped, has_takes: true)
+}
+
+fn with_roomy_hits(take branch: Branch) -> Branch {
+  if branch.name == "hit" { branch.burst = 4000 }
+  for edit child in branch.children { child = with_roomy_hits(child) }
+  branch
+}
+
+// There are no large clumps here, since those never leave a whole burst to spare for such a take.
+test "nor when they want a whole burst each time" (seed: u32) {
+  set_time_limit(120s)
+  var rng = random.new(seed)
+  beat = 100
+  made = level(edit rng, "", rate, beat, 1 + rng.below(2))
+  senders = made.senders.map(each => if each.path.ends_with("hit") {
+    taker(each.path, 4000, [3, 31, 100, 1000][rng.below(4)])
+  } else {
+    each
+  })
+
+  // Their bursts are raised by a change of plan, so that they have no savings to spend.
+  (roomy, longest) = (uplink_of(with_roomy_hits(made.branch)), 2 * made.patience + 6 * beat)
+  (delay, end) = ([0, 0, 5][rng.below(3)], 12 * longest)
+  spells = Spells { uplink: roomy, length: end, period: end }
+  served = run(uplink_of(made.branch), accepted(roomy, senders), delay, end, enough: 12, spells)
+  expect served[senders[0].path].longest_wait <= longest
 }
 
 test "a publisher's overflow isn't missed when its burst is raised before its next grant" {
