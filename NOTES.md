@@ -38,6 +38,7 @@ The owner has settled these:
 - A request for zero bytes is granted without waiting, unless its show has been removed. A task that's already canceled gets no grant.
 - A take is one grant with one payer. If it's more than the show's guarantee holds, all of it is borrowed.
 - Requests that are due when a take comes are granted first, even if their senders haven't woken. The exception is a borrower that ranks behind the take, and would use up its room.
+- If a branch with a growing earmark is found full while no borrower is in line, the next take that borrows there counts as having found the earmark covered.
 - A refund of guaranteed bytes also gives the show back its place in line for them. That can be partial if other grants were made since, so that no other show pays for it.
 - A sender that's stopped just as it collects a grant is counted as having sent it.
 - A loan is only made if late turns are allowed, and only where nobody on the show's path is waiting, nothing there is earmarked, and every ceiling on it is over half full. A limiter's only thread gets none, and two requests don't earn one if they're for different shows, or at the same reading of the clock.

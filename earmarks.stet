@@ -24,7 +24,14 @@ const free_search = 256
 data Shortage { turn: Int? = none, next_search: Int = 0 }
 
 // It holds back the borrowers whose turns are later than `turn`.
-data Earmark { show: At, turn: Int, bytes: Positive, is_growing: Bool }
+data Earmark {
+  show: At,
+  turn: Int,
+  bytes: Positive,
+  is_growing: Bool,
+  // The branch was found full with no borrower in line, and none has been granted since.
+  admits_take: Bool = false,
+}
 
 fn Earmark.of(offer: Offer, is_growing: Bool) -> Earmark {
   Earmark { show: offer.show, turn: offer.turn, bytes: offer.bytes, is_growing }
@@ -65,13 +72,35 @@ fn Tree.review_earmarks(edit self, winner: Offer) {
       if kept.holds_back(winner, height) { kept.bytes += min(winner.bytes, burst - kept.bytes) }
 
       // After a late wake, guaranteed requests go first and uncover the earmark again. That could
-      // shut borrowers out for good, so the next one counts as having found it covered.
-      if is_full and line.offers.next_for_spare() is some(next) {
-        kept.turn = max(kept.turn, next.turn)
+      // shut borrowers out for good, so the next one counts as having found it covered. If
+      // none is in line, that may be a take.
+      if is_full {
+        next = line.offers.next_for_spare()
+        if next is some(offer) { kept.turn = max(kept.turn, offer.turn) }
+        kept.admits_take = next is none
+      } else if winner.lender >= height {
+        kept.admits_take = false
       }
     }
 
     if is_full { @note_full(at, granted: winner.show) }
+  }
+}
+
+// Lets a take that has just joined the line past each earmark that admits it.
+fn Tree.admit_take(edit self, show: At) {
+  var at: At = show
+  while @winner?.show != show and @meter(at).parent is some(parent) {
+    at = parent
+    meter = @meter(at)
+    (height, room) = (meter.height, meter.room(@now()))
+    edit line = @nodes[at].busy_line()
+    edit kept = line.earmark else continue
+    offer = line.offers.best() else panic("the take has come this far")
+    if kept.admits_take and kept.holds_back(offer, height) and room < kept.bytes {
+      kept.turn = offer.turn
+      @refresh(at)
+    }
   }
 }
 

@@ -2,7 +2,8 @@
 //
 // A take is the largest ordinary request that would be the very next to go if it joined the line.
 // Its size is worked out first, and it's then granted as any other is. So it can do nothing to
-// those who wait that such a request couldn't.
+// those who wait that such a request couldn't. Since it can't wait for an earmark to be covered, it
+// may also have the turn that a waiting borrower would have had (see `Earmark.admits_take`).
 
 part of tree
 
@@ -40,6 +41,7 @@ pub fn Tree.take_available(edit self, show_id: NodeId, most: Positive) -> Charge
 // Grants a request that goes before all those that are waiting.
 fn Tree.grant_ahead(edit self, show: NodeId, bytes: Positive) -> Charge {
   ticket = @enqueue(show, bytes)
+  @admit_take(@locate(show))
   (granted, charge) = take @next_grant() else panic("a take has room")
   if granted != ticket { panic("a take is the next to go") }
   charge
@@ -59,7 +61,10 @@ fn Tree.available(self, show: At, most: Positive) -> Int {
     bytes = min(bytes, room)
     paid_below = max(paid_below, @meter(child).guarantee.room(@now()))
     if @nodes[branch].line is some(line) {
-      if line.earmark is some(kept) and room < kept.bytes { bytes = min(bytes, paid_below) }
+      if line.earmark is some(kept) and room < kept.bytes and not kept.admits_take {
+        bytes = min(bytes, paid_below)
+      }
+
       bytes = match line.offers.rival_of(child) {
         :nobody => bytes
         :needs_spare => min(bytes, paid_below)

@@ -317,7 +317,10 @@ test "small borrowers aren't shut out while an earmark grows to fill a very larg
 
   // The hit spends the uplink's savings first. After that, each late wake finds the publisher full.
   uplink = Uplink { rate, burst: 100_000, children: [acme, borrower("hit", 100_000)] }
-  senders = [greedy("acme/large", 16), greedy("hit", 50), greedy("acme/daily", 16)]
+
+  // Each take comes just after one, when guaranteed requests have uncovered the earmark.
+  hit = each(greedy("hit", 50), taker("hit", 200, 200))
+  senders = [greedy("acme/large", 16), hit, greedy("acme/daily", 16)]
   expect run(uplink, senders, 200, 400_000)["hit"].longest_wait <= 1000
 }
 

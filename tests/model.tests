@@ -41,6 +41,8 @@ pub data Model {
   earmarks: Map<Int, Waiting> = Map(),
   // The requests whose earmarks grow, each with its branch.
   growing: Set<(Int, Int)> = Set(),
+  // Those of them whose branch was found full with no borrower in line, and has granted none since.
+  open_to_takes: Set<(Int, Int)> = Set(),
   // For each branch that hasn't been found full since it was short of room, the requests that were
   // then first in their shows.
   held_up: Map<Int, List<Int>> = Map(),
@@ -164,11 +166,21 @@ pub fn Model.ask(edit self, id: Int, show: Int, bytes: Int) {
   @give_turn(show)
 }
 
+// A take counts as having found an earmark covered if the branch was full before it came.
+pub fn Model.ask_as_take(edit self, id: Int, show: Int, bytes: Int) {
+  @ask(id, show, bytes)
+  for node in @path(show) {
+    kept = @earmarks.get(node) else continue
+    if @fits_ceiling(node, kept.bytes) or not @open_to_takes.has((kept.id, node)) { continue }
+    if @best(node) is some((next, 0)) and next.id == id { @earmarks[node].since = next.since }
+  }
+}
+
 // The largest request, up to `most`, that would be the next to be granted if it were made now.
 pub fn Model.available(self, show: Int, most: Int) -> Int {
   for bytes in reverse 1..=most {
     var trial = copy self
-    trial.ask(-1, show, bytes)
+    trial.ask_as_take(-1, show, bytes)
     if trial.choice(0) is some((next, _)) and next.id == -1 { return bytes }
   }
 
@@ -252,6 +264,7 @@ fn Model.is_growing(self, node: Int) -> Bool {
 
 // A later borrower is about to be granted some of what this branch has to spare.
 fn Model.grow_earmark(edit self, node: Int, granted: Waiting) {
+  if @earmarks.get(node) is some(kept) { _ = @open_to_takes.swap_remove((kept.id, node)) }
   if @is_growing(node) and (@earmarks[node].since else 0) < (granted.since else 0) {
     @earmarks[node].bytes = min(@earmarks[node].bytes + granted.bytes, @nodes[node].burst)
   }
@@ -272,6 +285,9 @@ fn Model.pass_full(edit self, node: Int, granted: Waiting) {
   next = offers.filter(each => each.1 == 0).map(each => each.0.since else 0).min() else 0
   if @is_growing(node) {
     @earmarks[node].since = max(@earmarks[node].since else 0, next)
+    key = (@earmarks[node].id, node)
+    _ = @open_to_takes.swap_remove(key)
+    if next == 0 { @open_to_takes.add(key) }
   }
 
   @overflow(node, granted.id)
