@@ -220,7 +220,7 @@ fn Pair.take_available(edit self, edit rng: Rng, id: Int) {
   if take taken is some(charge) {
     path = @model.path(show.in_model)
     is_at_once = path.all(node => @model.is_clear(node))
-    @model.ask(id, show.in_model, bytes)
+    @model.ask_as_take(id, show.in_model, bytes)
     @check_grant(id, charge, is_at_once)
   }
 }
@@ -334,6 +334,10 @@ test "a take gets the most that the model would grant next, and is charged alike
 ) {
   set_time_limit(120s)
   compare_with_model(seed, has_changes, has_takes: true)
+}
+
+test "they agree on a take that an uncovered earmark admits, which few trees reach" {
+  compare_with_model(715, has_changes: false, has_takes: true)
 }
 
 fn compare_with_model(seed: u32, has_changes: Bool, has_takes: Bool = false) {
