@@ -31,6 +31,14 @@ test "a grant that's due at once takes one lock and no timer" with Limiter = two
   expect Timer.sleep.calls.is_empty()
 }
 
+test "a take takes one lock and no timer, whatever it gets" with Limiter = two_shows() {
+  show = find_show("a")
+  expect [60, 1 << 56, 60].map(most => show.take_available(most).bytes) == [60, 40, 0]
+  expect Limiter.take_available.calls.size == 3 and Limiter.find.calls.size == 1
+  expect Limiter.ask.calls.is_empty() and Limiter.enter.calls.is_empty()
+  expect Timer.sleep.calls.is_empty()
+}
+
 test "each sender sleeps until its exact turn" with Limiter = two_shows() {
   start = begin()
   expect granted_at(start, "a", 100) == 0

@@ -84,6 +84,16 @@ fn Run.borrow(edit self) {
   @loans += 1
 }
 
+// Shows that aren't busy take what's there, whoever is waiting.
+fn Run.make_takes(edit self) {
+  for _ in 0..[1, 1, 3, 30][@rng.below(4)] {
+    show = @shows[@rng.below(@shows.size)]
+    if show.sketch.habit is :busy { continue }
+    _ = @tree.take_available(show.id, show.sketch.largest)
+    @grant_all()
+  }
+}
+
 fn Run.repay(edit self, at: Size) {
   if @shows[at].loan.take() is some(loan) { @tree.repay(loan) }
 }
@@ -157,7 +167,12 @@ fn Run.start_again(edit self, network: Network) {
 type Changes = nowhere | elsewhere | everywhere
 
 // Returns how many loans were made.
-fn check_random_network(seed: u32, lends: Bool, changes: Changes = :nowhere) -> Int {
+fn check_random_network(
+  seed: u32,
+  lends: Bool,
+  changes: Changes = :nowhere,
+  has_takes: Bool = false,
+) -> Int {
   var rng = random.new(seed), shows = List<Show>()
   timer_delay = [0, 0, 5, 100][rng.below(4)]
   lateness = timer_delay + 2 + if lends { loan_time } else { 0 }
@@ -205,6 +220,7 @@ fn check_random_network(seed: u32, lends: Bool, changes: Changes = :nowhere) -> 
         run.grant_all()
       }
 
+      if has_takes { run.make_takes() }
       run.tree.advance(min((run.tree.next_due() else end) + run.rng.below(timer_delay + 1), end))
     }
   }
@@ -221,6 +237,14 @@ test "over any stretch, a busy show is short of its guarantee by at most its mar
 test "a busy show keeps within its margin while other shows take loans" (seed: u32) {
   set_time_limit(120s)
   _ = check_random_network(seed, lends: true)
+}
+
+test "a busy show keeps within its margin while other shows take what's there" (
+  seed: u32,
+  lends: Bool,
+) {
+  set_time_limit(120s)
+  _ = check_random_network(seed, lends, has_takes: true)
 }
 
 test "a busy show keeps within its margin however often the other shows change" (

@@ -77,3 +77,24 @@ test "wherever a sender is stopped, the loans that it had to recall still come b
 
   expect tasks.limit_waits(1h, () => last.acquire(960).bytes) == 960
 }
+
+test "wherever a take is stopped, the sleepers that it granted still wake"
+    with bandwidth, Limiter = two_shows(20, each(false, true)) {
+  set_time_limit(120s)
+  take_seats(each(0, ungated), "a")
+  show = bandwidth.find_show("a")
+  _ = show.acquire(20)
+  (granted, _) = simulate(
+    only: [:task_panic],
+    () => tasks.all(
+      () => tasks.map_index(3, _ => tasks.limit_waits(10h, () => show.acquire(3).bytes)),
+      () => {
+        _ = tasks.sleep(1h)
+        ManualClock.advance(20ms)
+        tasks.isolated(() => { _ = show.take_available(20) }) catch tasks.StopReport(_) {}
+      },
+    ),
+  )
+
+  expect granted == [3, 3, 3]
+}

@@ -1,8 +1,10 @@
-// Taking what's there, through the public calls, on a clock that's moved by hand.
+// Taking what's there, through the public calls.
 
 import bandwidth { Branch, Limiter, ManualClock, NoSuchShow, Uplink }
 import cores
+import random
 import tasks
+import ./traffic { Change, Sender, run, under }
 
 const a = Branch { name: "a", guarantee: 1000, ceiling: 1000, burst: 1000 }
 const b = Branch { name: "b", guarantee: 1000, ceiling: 4000, burst: 2000 }
@@ -170,4 +172,67 @@ test "a borrower that's due goes before a take only if it leaves the take's guar
     set_clock(time)
     expect wants("a", 500) == taken and Limiter.resume.calls.is_empty()
   })
+}
+
+// The uplink sends a byte each microsecond.
+fn random_uplink(edit rng: random.Rng, allows_late_turns: Bool) -> Uplink {
+  shows = ["takes", "sleeps", "both"].map(name => Branch {
+    name,
+    guarantee: [1, 50_000, 150_000][rng.below(3)],
+    ceiling: [150_000, 1_000_000][rng.below(2)],
+    burst: 100 + rng.below(400),
+  })
+
+  acme = Branch {
+    name: "acme",
+    guarantee: 450_000,
+    ceiling: 600_000,
+    burst: 200 + rng.below(400),
+    children: shows,
+  }
+
+  Uplink {
+    rate: 1_000_000,
+    burst: 200 + rng.below(800),
+    children: shows + [acme],
+    allows_late_turns,
+  }
+}
+
+test "however the two calls are mixed, no ceiling is passed and no take waits" (
+  seed: u32,
+  allows_late_turns: Bool,
+) {
+  set_time_limit(120s)
+  var rng = random.new(seed), senders = List<Sender>()
+  end = 3000
+  for folder in ["", "acme/"] {
+    for (name, waits) in [("takes", false), ("sleeps", true), ("both", false), ("both", true)] {
+      senders.push(Sender {
+        path: "{folder}{name}",
+        bytes: if waits { [1, 2, 100][rng.below(3)] } else { [5, 50, 5000][rng.below(3)] },
+        gap: if waits { 5 + rng.below(15) } else { 1 + rng.below(400) },
+        start: rng.below(end / 2),
+        stop: end,
+        unused: rng.below(2),
+        waits,
+      })
+    }
+  }
+
+  changes = List.filled_by(rng.below(3), n => Change {
+    at: (n + 1) * 1000,
+    uplink: random_uplink(edit rng, allows_late_turns),
+  })
+
+  // This checks the ceilings.
+  sent = run(
+    random_uplink(edit rng, allows_late_turns),
+    senders,
+    [0, 5, 100][rng.below(3)],
+    end,
+    changes,
+  ).sent
+  taken = under("takes", sent) + under("acme/takes", sent)
+  expect not taken.is_empty() and taken.all(each => each.granted == each.asked)
 }

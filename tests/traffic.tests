@@ -31,8 +31,16 @@ LateTimer is Timer {
 }
 
 // It asks for `bytes` from `start` until `stop`, refunds `unused` of each grant at once, and asks
-// again after `gap`.
-pub data Sender { path: Text, bytes: Size, gap: Int, start: Int = 0, stop: Int, unused: Size = 0 }
+// again after `gap`. One that doesn't wait takes what's there, and needs a gap.
+pub data Sender {
+  path: Text,
+  bytes: Size,
+  gap: Int,
+  start: Int = 0,
+  stop: Int,
+  unused: Size = 0,
+  waits: Bool = true,
+}
 
 // `bytes` leaves out what was refunded.
 pub data Sent { path: Text, bytes: Int, asked: Int, granted: Int }
@@ -43,16 +51,20 @@ pub data Change { at: Int, uplink: Uplink }
 // `sent` is in order of time.
 pub data Traffic { sent: List<Sent>, loans: Int }
 
+fn ask(show: bandwidth.Show, sender: Sender) -> bandwidth.Grant {
+  if sender.waits { show.acquire(sender.bytes) } else { show.take_available(sender.bytes) }
+}
+
 fn send(sender: Sender) -> List<Sent> {
   show = bandwidth.find_show(sender.path)
   var sent = List<Sent>()
   _ = tasks.sleep(sender.start * 1ms)
   while Clock.monotonic_micros() < sender.stop {
     asked = Clock.monotonic_micros()
-    grant = show.acquire(sender.bytes) catch tasks.CancelReason(_) { return sent }
-    granted = Clock.monotonic_micros()
-    sent.push(Sent { path: sender.path, bytes: grant.bytes - sender.unused, asked, granted })
-    grant.refund(sender.unused)
+    grant = ask(show, sender) catch tasks.CancelReason(_) { return sent }
+    (granted, unused) = (Clock.monotonic_micros(), min(sender.unused, grant.bytes))
+    sent.push(Sent { path: sender.path, bytes: grant.bytes - unused, asked, granted })
+    grant.refund(unused)
     if sender.gap > 0 { _ = tasks.sleep(sender.gap * 1ms) }
   }
 
