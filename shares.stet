@@ -86,12 +86,13 @@ pub fn Share.offer(edit self, branch: Shares, bytes: Positive) -> Standing {
 }
 
 // How many of `most` bytes the child could offer, and go before a sibling's older request.
-pub fn Share.most_ahead_of(take self, rival: Standing, branch: Shares, most: Positive) -> Int {
-  @catch_up(branch)
-  (start, rival_start) = (max(@pace.now(), branch.now()), rival.start else branch.now())
+pub fn Share.most_ahead_of(self, rival: Standing, branch: Shares, most: Positive) -> Int {
+  var child = copy self
+  child.catch_up(branch)
+  (start, rival_start) = (max(child.pace.now(), branch.now()), rival.start else branch.now())
   if start < rival_start { return most }
-  if start > rival_start or @earliest_deadline >= rival.deadline { return 0 }
-  @pace.most_before(rival.deadline, most)
+  if start > rival_start or child.earliest_deadline >= rival.deadline { return 0 }
+  child.pace.most_before(rival.deadline, most)
 }
 
 pub fn Share.is_on_offer(self) -> Bool { @deadline is not none }
