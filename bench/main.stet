@@ -1,7 +1,8 @@
 // Times grants on real threads. It fails if the uplink ever sent more than its rate and burst
 // allow.
 //
-// Usage: bench THREADS SHOWS BYTES_A_SECOND [late], where `late` allows late turns
+// Usage: bench THREADS SHOWS BYTES_A_SECOND [late] [takes | mixed], where `late` allows late turns.
+// With `takes`, every thread takes what's there without waiting, and with `mixed`, every other one.
 
 import bandwidth { Branch, Limiter, Uplink }
 import cores
@@ -10,14 +11,18 @@ import tasks
 const chunk = 16_000
 const shows_per_publisher = 10
 const run_time = 1s
+const words: List<Text> = ["late", "takes", "mixed"]
 
 locked port Grants = Counter { add, total }
 
-type Counter { count: Int = 0 }
+data Counter { grants: Int = 0, bytes: Int = 0 }
 
-fn Counter.add(edit self, more: Int) { @count += more }
+fn Counter.add(edit self, more: Counter) {
+  @grants += more.grants
+  @bytes += more.bytes
+}
 
-fn Counter.total(self) -> Int { @count }
+fn Counter.total(self) -> Counter { self }
 
 // Every branch can borrow the whole uplink, and save up a fiftieth of a second of it.
 fn network(shows: Int, rate: Int) -> Uplink {
@@ -39,48 +44,57 @@ fn network(shows: Int, rate: Int) -> Uplink {
 }
 
 // Each thread goes round its own share of the shows.
-fn send(thread: Int, threads: Int, shows: Int) {
+fn send(thread: Int, threads: Int, shows: Int, waits: Bool) {
   mine = List.filled_by(shows.ceil_div(threads), n => {
     id = (thread + n * threads) % shows
     bandwidth.find_show("{id / shows_per_publisher}/{id % shows_per_publisher}")
   })
 
-  var count = 0
+  var count = Counter {}
   loop {
     for show in mine {
-      _ = show.acquire(chunk) catch tasks.CancelReason(_) {
+      grant = (if waits {
+        show.acquire(chunk)
+      } else {
+        show.take_available(chunk)
+      }) catch tasks.CancelReason(_) {
         Grants.add(count)
         return
       }
 
-      count += 1
+      count.add(Counter { grants: 1, bytes: grant.bytes })
     }
   }
 }
 
+fn is_given(word: Str) -> Bool { Env.args().any(arg => arg == word) }
+
 fn main() -> u8 {
-  numbers = Env.args().filter(arg => arg != "late").map(arg => arg.to_int() else 0)
+  numbers = Env.args().filter(arg => words.all(word => arg != word)).map(arg => arg.to_int() else 0)
   if numbers is not [1..=256, _, _] or numbers.any(number => number < 1) {
-    Log.line("usage: bench THREADS SHOWS BYTES_A_SECOND [late], with at most 256 threads")
+    Log.line(
+      "usage: bench THREADS SHOWS BYTES_A_SECOND [late] [takes | mixed], with at most 256 threads"
+    )
     return 2
   }
 
   (threads, shows, rate) = (numbers[0], numbers[1], numbers[2])
-  uplink = Uplink {
-    ..network(shows, rate),
-    allows_late_turns: Env.args().any(arg => arg == "late"),
-  }
+  uplink = Uplink { ..network(shows, rate), allows_late_turns: is_given("late") }
 
+  waits = [not is_given("takes"), not is_given("takes") and not is_given("mixed")]
   with Limiter = bandwidth.new(uplink), Grants = Counter {} {
     start = Clock.monotonic()
-    tasks.limit_waits(run_time, () => cores.each(threads, thread => send(thread, threads, shows)))
+    tasks.limit_waits(
+      run_time,
+      () => cores.each(threads, thread => send(thread, threads, shows, waits[thread % 2])),
+    )
     micros = (Clock.monotonic() - start).micros()
     allowed = uplink.burst + i128(rate) * micros / 1_000_000
-    grants = Grants.total()
-    percent = i128(grants) * chunk * 100 / allowed
+    Counter { grants, bytes } = Grants.total()
+    percent = i128(bytes) * 100 / allowed
     Console.print(
       "{grants} grants, {micros * 1000 / max(grants, 1)} ns each, {percent}% of the allowance"
     )
-    if grants * chunk > allowed { 1 } else { 0 }
+    if bytes > allowed { 1 } else { 0 }
   }
 }

@@ -16,12 +16,20 @@ for shows in 10 100000; do
   grep -Eq ' ([5-9][0-9]|100)% of the allowance' "$work/report"
 done
 
+# The same, where all of the threads or half of them take what's there without waiting.
+for calls in takes mixed; do
+  "$work/bench" 256 100000 20000000 "$calls" > "$work/report"
+  cat "$work/report"
+  grep -Eq ' ([5-9][0-9]|100)% of the allowance' "$work/report"
+done
+
 # These rates are fast enough for loans, and slow enough that the loans are recalled. Each of
 # 16 threads goes round several shows, and so has several loans.
 for rate in 5000000000 50000000000; do
   "$work/bench" 256 100 "$rate" late
   "$work/bench" 16 100 "$rate" late
   "$work/bench" 256 100 "$rate"
+  "$work/bench" 16 100 "$rate" late mixed
 done
 
 # The whole release day's 5 million grants, and a full uplink.
