@@ -139,6 +139,8 @@ pub fn Show.acquire(self, bytes: Size) -> Grant fails TooLarge | NoSuchShow | Ca
 // has been removed, or the task is already canceled.
 pub fn Show.take_available(self, most: Size) -> Grant fails NoSuchShow | CancelReason
     uses Limiter, Clock, tasks {
+  claim never uses wait_for_turn
+
   // This wouldn't reach the scheduler, but still has to fail for a show that's gone.
   if most == 0 { _ = @current_largest_grant() }
   give_way()

@@ -89,8 +89,12 @@ fn Tree.review_earmarks(edit self, winner: Offer) {
 
 // Lets a take that has just joined the line past each earmark that admits it.
 fn Tree.admit_take(edit self, show: At) {
+  claim @has_same_tokens(old self)
+
   var at: At = show
   while @winner?.show != show and @meter(at).parent is some(parent) {
+    invariant @has_same_tokens(old self)
+
     at = parent
     meter = @meter(at)
     (height, room) = (meter.height, meter.room(@now()))

@@ -49,7 +49,11 @@ pub fn Tree.take_recalls(edit self) -> List<Loan> { replace(edit @to_recall, [])
 
 // Recalls every loan that passes through a node.
 fn Tree.recall(edit self, through: At) {
+  claim @has_same_tokens(old self)
+
   for seat in 0..@unrecalled.size {
+    invariant @has_same_tokens(old self)
+
     loan = @unrecalled[seat] else continue
     if not @is_within(@locate(loan.show), through) { continue }
     @unrecalled[seat] = none
@@ -61,6 +65,8 @@ fn Tree.recall(edit self, through: At) {
 // Recalls the loans that may be what keeps a take from having `most`. An idle thread never repays
 // by itself, so every later take would be short as well.
 fn Tree.recall_for_take(edit self, show: At, most: Positive) {
+  claim @has_same_tokens(old self)
+
   if @nodes[0].loans == 0 { return }
   var highest_short: At? = none, at: At = show, hoped_for: Int = most
   while hoped_for > 0 {
@@ -90,6 +96,8 @@ inline fn Tree.recall_if_crowded(edit self, show: At) {
 }
 
 fn Tree.count_loans(edit self, show: NodeId, more: Int) {
+  claim @has_same_tokens(old self)
+
   var at = @locate(show)
   loop {
     @nodes[at].loans = u32(@nodes[at].loans + more)

@@ -421,7 +421,7 @@ spec fn Meters.find(self, id: NodeId) -> Meter? {
 }
 
 // Whether a walk up from `show` can be at this position. Ids fall on the way.
-spec fn Meters.has_reached(self, show: NodeId, at: At) -> Bool {
+pub spec fn Meters.has_reached(self, show: NodeId, at: At) -> Bool {
   at < @nodes.size and every id in 0..=@nodes[at].id {
     @plan.is_within(show, id) == @plan.is_within(@nodes[at].id, id)
   }

@@ -264,6 +264,12 @@ internal fn Part.take_available(
   most: Positive,
   now: Micros,
 ) -> (Taken, Chores)? {
+  spec plan = (old self).state().plan()
+  claim if result is some((taken, _)) { (taken is :removed) == not plan.has(show) }
+  claim if result is some((:granted(charge), _)) {
+    charge.show == show.id and charge.bytes <= min(most, plan.largest_grant(show.id))
+  }
+
   if limiter != @limiter { return none }
   edit state = @state()
   if not state.plan().has(show) { return (:removed, state.take_chores()) }

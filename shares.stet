@@ -24,6 +24,10 @@ fn Pace.now(self) -> Nanos { @after(0) }
 
 // How many of `most` more bytes would be paid for before `deadline`.
 fn Pace.most_before(self, deadline: Nanos, most: Positive) -> Int {
+  claim 0 <= result <= most
+  claim result == 0 or @after(result) < deadline
+  claim result == most or @after(result + 1) >= deadline
+
   if @after(most) < deadline { return most }
   if @after(1) >= deadline { return 0 }
 

@@ -31,6 +31,22 @@ fn Tree.would_crowd_out(self, offer: Offer, show: At, most: Positive) -> Bool {
 
 // Grants as many as it can of `most` bytes, or returns none if there's nothing to be had.
 pub fn Tree.take_available(edit self, show_id: NodeId, most: Positive) -> Charge? {
+  claim if result is some(charge) { charge.show == show_id and charge.bytes <= most }
+  claim @ledger.counts(old @ledger, show_id, result?.bytes else 0, @now())
+
+  // If nobody is waiting, it gets less than it wants only when a ceiling hasn't another byte.
+  claim if (old @nodes).all(node => node.line is none) {
+    taken = result?.bytes else 0
+    taken == most or not (old @ledger).meters.path_has_room(show_id, taken + 1)
+  }
+
+  // Getting nothing costs no tokens, and changes nobody's share.
+  claim if result is none {
+    @has_same_tokens(old self)
+      and @child_shares == old @child_shares
+      and @branch_shares == old @branch_shares
+  }
+
   show = @locate(show_id)
   bytes = @available(show, most)
   if bytes < most { @recall_for_take(show, most) }
@@ -40,16 +56,27 @@ pub fn Tree.take_available(edit self, show_id: NodeId, most: Positive) -> Charge
 
 // Grants a request that goes before all those that are waiting.
 fn Tree.grant_ahead(edit self, show: NodeId, bytes: Positive) -> Charge {
+  claim result.show == show and result.bytes == bytes
+  claim @ledger.counts(old @ledger, show, bytes, @now())
+
   ticket = @enqueue(show, bytes)
   @admit_take(@locate(show))
   (granted, charge) = take @next_grant() else panic("a take has room")
-  if granted != ticket { panic("a take is the next to go") }
+  if granted != ticket or charge.show != show or charge.bytes != bytes {
+    panic("a take is the next to go")
+  }
+
   charge
 }
 
 // The size of a take. Whatever lets a request through lets any smaller one through too, so each
 // node just has a limit of its own.
 fn Tree.available(self, show: At, most: Positive) -> Int {
+  claim result <= most
+  claim if @nodes.all(node => node.line is none) {
+    result == most or not @ledger.meters.path_has_room(@meter(show).id, result + 1)
+  }
+
   if @nodes[show].line is not none { return 0 }
   guaranteed = @meter(show).guarantee.room(@now())
   var child: At = show, bytes = i128(min(most, @meter(show).room(@now())))
@@ -57,6 +84,11 @@ fn Tree.available(self, show: At, most: Positive) -> Int {
   // The most that any guarantee below the branch can pay for.
   var paid_below = guaranteed
   while bytes > 0 and @meter(child).parent is some(branch) {
+    invariant bytes <= most and @ledger.meters.has_reached(@meter(show).id, child)
+    invariant if @nodes.all(node => node.line is none) {
+      bytes == most or not @ledger.meters.path_has_room(@meter(show).id, bytes + 1)
+    }
+
     room = @meter(branch).room(@now())
     bytes = min(bytes, room)
     paid_below = max(paid_below, @meter(child).guarantee.room(@now()))

@@ -104,6 +104,8 @@ pub fn Tree.grant_at_once(edit self, show_id: NodeId, bytes: Positive) -> Charge
     charge.show == show_id
       and charge.bytes == bytes
       and @ledger.counts(old @ledger, show_id, bytes, @now())
+  } else {
+    @has_same_tokens(old self)
   }
 
   show = @locate(show_id)
@@ -234,8 +236,12 @@ fn Tree.refresh_if_waiting(edit self, show: At) {
 
 // Works out again what this node and each one above it offers.
 fn Tree.refresh(edit self, from: At) {
+  claim @has_same_tokens(old self)
+
   var at: At = from
   loop {
+    invariant @has_same_tokens(old self)
+
     node = @nodes[at]
     parent = @meter(at).parent
     (offer, due) = decide(@meter(at), node.best_offer(at), node.line?.earmark, @now())
@@ -360,4 +366,9 @@ inline fn Tree.edit_share<R: Plain>(
 fn Tree.next_serial(edit self) -> Int {
   @last_serial += 1
   @last_serial
+}
+
+// Whether nothing has been charged or given back.
+spec fn Tree.has_same_tokens(self, before: Tree) -> Bool {
+  @ledger.meters.reads_as(before.ledger.meters) and @ledger.counts(before.ledger, 0, 0, 0)
 }
