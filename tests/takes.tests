@@ -103,6 +103,21 @@ test "64 threads that take at once all return, and share exactly the burst"
   expect taken.sorted() == List.filled(30, 0) + [10] + List.filled(33, 30)
 }
 
+test "the largest takes work under the largest limits, even past a waiting request" with bandwidth {
+  (most, huge) = (1 << 56, Int.max_value())
+  sleeper = Branch { name: "b", guarantee: huge / 2, ceiling: huge, burst: huge }
+  shows: List<Branch> = [Branch { ..sleeper, name: "a", guarantee: huge / 4 }, sleeper]
+  with Limiter = bandwidth.new(Uplink { rate: huge, burst: most, children: shows }) {
+    expect wants("a", most) == most
+    expect_turn("b", most, 11_719us, () => {
+      set_clock(6000us)
+
+      // With half of b's guarantee, it can go first with just under half as many bytes.
+      expect wants("a", most) == 36_028_797_018_963_967
+    })
+  }
+}
+
 test "a canceled task takes nothing" with bandwidth, Limiter = bandwidth.new(usual) {
   most = each(0, 1, 5000)
   expect tasks.limit_waits(0s, () => wants("a", most)) fails :timed_out
