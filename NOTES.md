@@ -35,9 +35,7 @@ The owner has settled these:
 - Every bucket of a new limiter starts full. A branch's burst is the size of both its guarantee's bucket and its ceiling's.
 - Borrowing doesn't use up a show's own guarantee, but it does use up its ceiling.
 - While a guaranteed request waits for its own show's or publisher's ceiling, branches outside that one may still borrow, subject to any earmark.
-- A request for zero bytes is granted without waiting, unless its show has been removed. A task that's already canceled gets no grant.
-- A take is one grant with one payer. If it's more than the show's guarantee holds, all of it is borrowed.
-- Requests that are due when a take comes are granted first, even if their senders haven't woken. The exception is a borrower that ranks behind the take, and would use up its room.
+- A request for zero bytes is granted without waiting, unless its show has been removed. A task that's already canceled gets no grant. If its show has also been removed, a take of zero bytes fails for that, and any other for the cancel.
 - If a branch with a growing earmark is found full while no borrower is in line, the next take that borrows there counts as having found the earmark covered.
 - A refund of guaranteed bytes also gives the show back its place in line for them. That can be partial if other grants were made since, so that no other show pays for it.
 - A sender that's stopped just as it collects a grant is counted as having sent it.

@@ -26,3 +26,7 @@ stet build src/main.stet -o example
 example 2
 stet build src/main.stet -o example
 ./example | grep 'sent 3 MB'
+
+example 3
+stet build src/main.stet -o example
+./example | grep 'sent 2 MB'
