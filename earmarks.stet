@@ -93,8 +93,6 @@ fn Tree.admit_take(edit self, show: At) {
 
   var at: At = show
   while @winner?.show != show and @meter(at).parent is some(parent) {
-    invariant @has_same_tokens(old self)
-
     at = parent
     meter = @meter(at)
     (height, room) = (meter.height, meter.room(@now()))

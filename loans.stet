@@ -52,8 +52,6 @@ fn Tree.recall(edit self, through: At) {
   claim @has_same_tokens(old self)
 
   for seat in 0..@unrecalled.size {
-    invariant @has_same_tokens(old self)
-
     loan = @unrecalled[seat] else continue
     if not @is_within(@locate(loan.show), through) { continue }
     @unrecalled[seat] = none

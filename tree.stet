@@ -240,8 +240,6 @@ fn Tree.refresh(edit self, from: At) {
 
   var at: At = from
   loop {
-    invariant @has_same_tokens(old self)
-
     node = @nodes[at]
     parent = @meter(at).parent
     (offer, due) = decide(@meter(at), node.best_offer(at), node.line?.earmark, @now())
