@@ -195,6 +195,9 @@ pub inline fn Meters.tidy(edit self) {
 }
 
 pub inline fn Meter.has_room(self, bytes: Positive, now: Micros) -> Bool {
+  require now >= @ceiling.updated, @set_aside >= 0
+  claim never panics
+
   @ceiling.has(bytes + @set_aside, now)
 }
 
