@@ -198,7 +198,8 @@ pub inline fn Meter.has_room(self, bytes: Positive, now: Micros) -> Bool {
   require now >= @ceiling.updated, @set_aside >= 0
   claim never panics
 
-  @ceiling.has(bytes + @set_aside, now)
+  // No burst has room for more than an Int holds.
+  bytes.checked_add(@set_aside) is some(both) and @ceiling.has(both, now)
 }
 
 // The whole bytes that its ceiling has, beside what it has set aside.
