@@ -46,3 +46,22 @@ test "a sender that arrives before the late keeper wakes those whose turn has co
 
   expect Limiter.resume.calls.size == 3
 }
+
+fn thousand_a_second() -> bandwidth.Shared {
+  show = Branch { name: "solo", guarantee: 1000, ceiling: 1000, burst: 1000 }
+  bandwidth.new(Uplink { rate: 10_000, burst: 10_000, children: [show] })
+}
+
+// Returns when it was granted.
+fn turn_for(bytes: Size) -> Duration {
+  _ = bandwidth.find_show("solo").acquire(bytes)
+  ManualClock.elapsed()
+}
+
+test "a sender has its turn though the clock moves just as it goes to sleep"
+    with bandwidth, Limiter = thousand_a_second() {
+  expect turn_for(1000) == 0s
+  (turn, _) =
+    simulate(only: [], () => tasks.all(() => turn_for(1000), () => ManualClock.advance(1s)))
+  expect turn == 1s
+}
