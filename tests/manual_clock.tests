@@ -1,4 +1,5 @@
 import bandwidth { Branch, Limiter, ManualClock, Uplink }
+import cores
 import tasks
 
 fn one_show() -> bandwidth.Shared {
@@ -64,4 +65,37 @@ test "a sender has its turn though the clock moves just as it goes to sleep"
   (turn, _) =
     simulate(only: [], () => tasks.all(() => turn_for(1000), () => ManualClock.advance(1s)))
   expect turn == 1s
+}
+
+type Count = Int where 1 <= it <= 3
+
+// The senders of each limiter need just as much time as the moves add up to.
+test "in any order of senders and moves, nobody sleeps past its turn" (
+  limiters: Count,
+  senders: Count,
+  moves: Count,
+  are_threads: Bool,
+) with bandwidth {
+  set_time_limit(120s)
+  simulate(only: [], () => tasks.each_index(limiters, _ => with Limiter = thousand_a_second() {
+    _ = turn_for(1000)
+    if are_threads {
+      _ = cores.map(List.filled_by(senders + 1, n => n), n => ask_or_move(n, senders, moves))
+    } else {
+      tasks.each_index(senders + 1, n => ask_or_move(n, senders, moves))
+    }
+  }))
+
+  expect ManualClock.elapsed() == limiters * 600ms
+}
+
+fn ask_or_move(n: Int, senders: Count, moves: Count) {
+  if n < senders {
+    _ = turn_for(600 / senders)
+  } else {
+    for _ in 0..moves {
+      ManualClock.advance(600ms / moves)
+      _ = tasks.sleep(0s)
+    }
+  }
 }
