@@ -15,6 +15,7 @@ pub fn ManualTime.advance(edit self, time: Duration) uses tasks {
 
   @passed += time
   @bell.wake_all()
+  clock_moved()
 }
 
 pub fn ManualTime.elapsed(self) -> Duration { @passed }

@@ -281,14 +281,26 @@ fn wait_for_turn(seat: Seat?, take place: Place, first: Sleep, take first_errand
 // The keeper uses Timer because that's exact to the microsecond, and tests can replace it.
 inline fn sleep_until_rung(sleep: Sleep) {
   if sleep.alarm is some(alarm) {
-    _ = tasks.cancel_on_wake(
-      sleep.bell,
-      () => Timer.sleep(max(alarm - Clock.monotonic_micros(), 0) * 1us),
-    )
+    tasks.cancel_on_wake(sleep.bell, () => sleep_until(alarm))
   } else {
     _ = sleep.bell.wait()
   }
 }
+
+// Timer takes a length of time, which is too long if the clock jumps after it has been read. So
+// this listens for a jump before it reads the clock.
+inline fn sleep_until(alarm: Int) {
+  _ = tasks.cancel_on_wake(
+    clock_moves,
+    () => Timer.sleep(max(alarm - Clock.monotonic_micros(), 0) * 1us),
+  )
+}
+
+const clock_moves = Notify.new()
+
+// If you move a replaced clock by hand, call this after each move. Otherwise a sender that's just
+// going to sleep can miss its turn.
+pub fn clock_moved() uses tasks { clock_moves.wake_all() }
 
 unique type Pass { key: Int, bell: Notify } cleanup exit_gate(key, bell)
 
