@@ -6,6 +6,7 @@ trap 'rm -r "$work"' EXIT
 stet build bench/main.stet -o "$work/bench"
 stet build bench/release_day.stet -o "$work/release_day"
 stet build bench/guarantee.stet -o "$work/guarantee"
+stet build bench/busy_threads.stet -o "$work/busy_threads"
 stet build demo/main.stet -o "$work/demo"
 
 # The most threads that a program can have, on a small tree and on one of 100,000 shows. A lost wake
@@ -51,6 +52,11 @@ done
 "$work/guarantee" 120 56 64000 > "$work/report"
 cat "$work/report"
 grep -Eq '^(9[0-9]|10[0-9])% of its guarantee' "$work/report"
+
+# No take lasts as long as a second while other threads compute for five.
+"$work/busy_threads" > "$work/report"
+cat "$work/report"
+grep -Eq '^[0-9]{1,3} ms' "$work/report"
 
 "$work/demo" > "$work/report"
 cat "$work/report"
