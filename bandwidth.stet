@@ -21,6 +21,7 @@ import ./plan { NodeId }
 import ./revision
 import ./sleepers { Sleepers, seat_count }
 import ./tree
+import ./turnstile { Turnstile }
 
 pub type Uplink = plan.Uplink
 pub type Branch = plan.Branch
@@ -140,6 +141,7 @@ pub fn Show.acquire(self, bytes: Size) -> Grant fails TooLarge | NoSuchShow | Ca
 pub fn Show.take_available(self, most: Size) -> Grant fails NoSuchShow | CancelReason
     uses Limiter, Clock, tasks {
   claim never uses wait_for_turn
+  claim never uses through_gate
 
   // This wouldn't reach the scheduler, but still has to fail for a show that's gone.
   if most == 0 { _ = @current_largest_grant() }
@@ -150,7 +152,7 @@ pub fn Show.take_available(self, most: Size) -> Grant fails NoSuchShow | CancelR
 }
 
 inline fn Show.take_from_scheduler(self, seat: Seat?, most: Positive) -> Charge? fails NoSuchShow {
-  (taken, errand) = through_gate(seat, () => {
+  (taken, errand) = through_turnstile(seat, () => {
     answer = Limiter.take_available(scheduler, @limiter, @id, most, Clock.monotonic_micros())
     (outcome, chores) = take answer else panic("this show is another limiter's")
     (outcome, errand_for(chores))
@@ -317,6 +319,29 @@ inline fn through_gate<R: Owned>(seat: Seat?, call: fn() -> R) -> R {
   var has_waited = false
   while not Limiter.enter(pass.key, pass.bell, has_waited) and pass.bell.wait() is :woke {
     has_waited = true
+  }
+
+  answer = call()
+  _ = take pass
+  answer
+}
+
+// `tasks.isolated_yielding` can pause a take inside a turnstile, to do other work.
+const turnstile_patience = 50ms
+
+unique type TurnstilePass { key: Int, bell: Notify } cleanup exit_turnstile(key, bell)
+
+fn exit_turnstile(key: Int, bell: Notify) {
+  for next in Limiter.exit_turnstile(key, bell) { next.wake_all() }
+}
+
+// This is `through_gate` for a take. `call` mustn't wait, since other threads' takes wait for it.
+inline fn through_turnstile<R: Owned>(seat: Seat?, call: nonblocking fn() -> R) -> R {
+  key = gate_of(seat) else return call()
+  pass = TurnstilePass { key, bell: Notify.new() }
+  if not Limiter.enter_turnstile(pass.key, pass.bell) {
+    _ = pass.bell.wait(turnstile_patience)
+    Limiter.push_through(pass.key, pass.bell)
   }
 
   answer = call()

@@ -84,23 +84,3 @@ test "however threads cut in, one is turned away at most twice, and sleeps throu
     expect exits_slept.all(count => count <= 3 * bells.size)
   }
 }
-
-// A task that's woken may not run for a long time, since its thread can be busy with other work.
-test "a take sleeps only while another is in the middle of its call" (seed: u32) {
-  var rng = random.new(seed), only = Gate.new()
-  bells = List.filled_by(3 * capacity, _ => Notify.new())
-  var stages: List<Stage> = List.filled_by(bells.size, _ => :away)
-  for _ in 0..1000 {
-    who = rng.below(bells.size)
-    if stages[who] is :inside or rng.below(30) == 0 {
-      stages[who] = :away
-      if only.exit(bells[who]) is some(bell) {
-        stages[bells.find(bell) else panic("that's nobody's bell")] = :woken
-      }
-    } else if stages[who] is :away or (stages[who] is :woken and rng.below(8) == 0) {
-      stages[who] = if only.enter(bells[who], stages[who] is :woken) { :inside } else { :asleep }
-    }
-
-    expect not stages.has(:asleep) or stages.has(:inside)
-  }
-}
