@@ -356,3 +356,50 @@ test "replacing a crowd of shows that are ahead costs a steady show nothing" {
     expect behind <= 3 * 10 + 1 + (4 * 100 + 2) / 2
   }
 }
+
+// The other shows share what hit isn't guaranteed of 10 MB/s.
+fn beside_others(guarantee: Int, others: Size, burst: Int) -> Uplink {
+  rate = 10_000_000
+  hit = Branch { name: "hit", guarantee, ceiling: rate, burst: 1_000_000 }
+  other = Branch { ..hit, guarantee: (rate - guarantee) / others, burst }
+  children = [hit] + List.filled_by(others, n => Branch { ..other, name: "{n}" })
+  Uplink { rate, burst: 1_000_000, children }
+}
+
+// From 2 s to `end`, the plans take turns. Returns the longest that hit then went without a grant.
+fn Busy.alternate(edit self, plans: [Uplink], period: Int, end: Int) -> Int {
+  for show in plans[0].children {
+    @add_senders(show.name, if show.name == "hit" { 4 } else { 1 }, 16_000)
+  }
+
+  (hit, start) = (@id("hit"), @run(2))
+  @sent.clear()
+  var last_grant = start, longest = 0
+  for time in start..end by 1000 {
+    if time % period == 0 { _ = @change_to(plans[(time / period + 1) % 2]) }
+    before = @sent.get(hit)
+    longest = max(longest, @run_until(time + 1000) - last_grant)
+    if @sent.get(hit) != before { last_grant = time }
+  }
+
+  longest
+}
+
+test "a show that's raised and put back each second keeps its guarantee beside 10,000 others" {
+  set_time_limit(120s)
+  plans = [1_000_000, 2_000_000].map(guarantee => beside_others(guarantee, 10_000, 200_000))
+  plan = Plan.new(plans[0])
+  var busy = Busy { tree: Tree.new(plan), plan }
+  expect busy.alternate(plans, second, 60 * second) < second / 4
+  expect busy.sent[busy.id("hit")] >= 57_000_000
+}
+
+test "so does one that's raised and put back each millisecond, and so do the others" {
+  set_time_limit(120s)
+  plans = [1_000_000, 5_000_000].map(guarantee => beside_others(guarantee, 10, 20_000_000))
+  plan = Plan.new(plans[0])
+  var busy = Busy { tree: Tree.new(plan), plan }
+  _ = busy.alternate(plans, 1000, 7 * second)
+  expect (busy.sent.get(busy.id("hit")) else 0) >= 4_500_000
+  for n in 0..10 { expect busy.sent[busy.id("{n}")] >= 2_000_000 }
+}
