@@ -7,7 +7,7 @@ import ../ledger { Charge, Loan, loan_time }
 import ../plan { NodeId, Plan, Uplink }
 import ../revision { Revision }
 import ../tree { Ticket, Tree }
-import ./sketches { Network, Sketch, random_network, second }
+import ./sketches { Network, Sketch, lowest_of, random_network, second }
 
 type Show {
   sketch: Sketch,
@@ -164,7 +164,25 @@ fn Run.start_again(edit self, network: Network) {
   }
 }
 
-type Changes = nowhere | elsewhere | everywhere
+// Returns this plan and a few others for the same shows, with bursts that are safe in all of them.
+fn with_alternatives(edit rng: Rng, first: Network, lateness: Int) -> List<Network> {
+  var plans = [first] + List.filled_by(1 + rng.below(3), _ => first.redrawn(edit rng, lateness))
+  for other in plans.map(each => each.uplink) {
+    for edit each in plans { each.match_bursts(other) }
+  }
+
+  plans
+}
+
+// Measures each busy show against its lowest guarantee, with one margin for the whole run.
+fn Run.expect_lowest(edit self, plans: [Network], lateness: Int) {
+  lowest = lowest_of(edit @rng, plans, lateness)
+  for at, edit show in @shows {
+    (show.sketch, show.margin) = (lowest.shows[at].sketch, lowest.shows[at].margin)
+  }
+}
+
+type Changes = nowhere | elsewhere | everywhere | back_and_forth
 
 // Returns how many loans were made.
 fn check_random_network(
@@ -178,7 +196,13 @@ fn check_random_network(
   lateness = timer_delay + 2 + if lends { loan_time } else { 0 }
   var network = random_network(edit rng, lateness)
   if lends { network.make_room_for_loans() }
-  plan = Plan.new(Uplink { ..network.uplink, allows_late_turns: lends })
+  plans: List<Network> = if changes is :back_and_forth {
+    with_alternatives(edit rng, network, lateness)
+  } else {
+    [network]
+  }
+
+  plan = Plan.new(Uplink { ..plans[0].uplink, allows_late_turns: lends })
   for drawn in network.shows {
     shows.push(Show {
       sketch: drawn.sketch,
@@ -190,6 +214,7 @@ fn check_random_network(
   }
 
   var run = Run { rng, tree: Tree.new(plan), shows }
+  if changes is :back_and_forth { run.expect_lowest(plans, lateness) }
   for phase in 0..30 {
     if changes is :everywhere and run.rng.below(4) == 0 {
       network = network.redrawn(edit run.rng, lateness)
@@ -212,6 +237,11 @@ fn check_random_network(
       if changes is :elsewhere and run.rng.below([10, 100, 1000][phase % 3]) == 0 {
         network.stir(edit run.rng)
         run.change(network, lends)
+        run.grant_all()
+      }
+
+      if changes is :back_and_forth and run.rng.below([10, 100, 1000][phase % 3]) == 0 {
+        run.change(plans[run.rng.below(plans.size)], lends)
         run.grant_all()
       }
 
@@ -261,6 +291,14 @@ test "from when it's added or its limits change, it keeps within the larger marg
 ) {
   set_time_limit(120s)
   _ = check_random_network(seed, lends, :everywhere)
+}
+
+test "however often guarantees go up and down, it keeps within its margin of the lowest" (
+  seed: u32,
+  lends: Bool,
+) {
+  set_time_limit(120s)
+  _ = check_random_network(seed, lends, :back_and_forth)
 }
 
 test "some of those networks make many loans" {

@@ -116,6 +116,37 @@ pub fn Network.extra_margin(self, path: Str) -> Int {
   extra
 }
 
+// The same shows, where every branch has the lowest guarantee that it has in any of these.
+pub fn lowest_of(edit rng: Rng, networks: [Network], lateness: Int) -> Network {
+  var rate = networks[0].uplink.rate, sketches = copy networks[0].sketches
+  for network in networks {
+    rate = min(rate, network.uplink.rate)
+    lower_guarantees(edit sketches, network.sketches)
+  }
+
+  network_of(edit rng, rate, sketches, lateness)
+}
+
+fn lower_guarantees(edit sketches: [Sketch], others: [Sketch]) {
+  for at, edit sketch in sketches {
+    sketch.guarantee = min(sketch.guarantee, others[at].guarantee)
+    lower_guarantees(edit sketch.children, others[at].children)
+  }
+}
+
+// Gives every branch the larger of its bursts in two plans for the same shows.
+pub fn Network.match_bursts(edit self, other: Uplink) {
+  @uplink.burst = max(@uplink.burst, other.burst)
+  match_bursts(edit @uplink.children, other.children)
+}
+
+fn match_bursts(edit family: [Branch], others: [Branch]) {
+  for at, edit branch in family {
+    branch.burst = max(branch.burst, others[at].burst)
+    match_bursts(edit branch.children, others[at].children)
+  }
+}
+
 // Replaces some or all of the shows that aren't busy, and moves guarantees between them.
 pub fn Network.stir(edit self, edit rng: Rng) {
   odds = [1, 2, 20][rng.below(3)]
