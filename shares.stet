@@ -10,8 +10,15 @@
 // An early child has used its guarantee ahead of time, while its siblings waited. If a new plan
 // gave that guarantee to another child afresh, it would be used twice, at the siblings' cost. So
 // what an early child gives up stays *booked*, and whoever gains it starts as far ahead.
+//
+// That mustn't hold up what the child was guaranteed before. So a raise adds a *tier*, which is one
+// more pace. Every tier counts every byte, and the child goes by whichever suits it best, until a
+// higher one has caught up. Putting the guarantee back just takes the tier away again.
 
 import ./bucket { Positive }
+
+// Keeps a long run of raises from using up memory.
+const max_lower_tiers = 16
 
 pub type Nanos = i128
 
@@ -45,6 +52,24 @@ fn Pace.skip_to(edit self, time: Nanos) {
   if time > @now() { self = Pace { rate: @rate, from: time } }
 }
 
+// Guarantees that early children have given up, and the pace at which they're free on average.
+data Booking { rate: Int = 0, until: Nanos = 0 }
+
+// How far it's ahead of a pace, in billionths of a byte.
+fn Booking.ahead_of(self, now: Nanos) -> i128 { max(@until - now, 0) * @rate }
+
+fn Booking.add(edit self, more: Booking, now: Nanos) {
+  if more.ahead_of(now) == 0 { return }
+  rate = more.rate + if @until > now { @rate } else { 0 }
+  self = Booking { rate, until: now + (@ahead_of(now) + more.ahead_of(now)) / rate }
+}
+
+fn Booking.split_off(edit self, most: Int) -> Booking {
+  rate = min(most, @rate)
+  @rate -= rate
+  Booking { rate, until: @until }
+}
+
 // What a branch remembers of its guaranteed grants.
 pub type Shares {
   pace: Pace,
@@ -52,19 +77,27 @@ pub type Shares {
   // The branch's pace never goes back. Instead it skips this many bytes of the next grants.
   refunded: Int = 0,
   largest_grant: Int = 0,
-  // Guarantees that early children have given up, and the pace at which they're free on average.
-  booked: Int = 0,
-  booked_until: Nanos = 0,
+  booked: Booking = Booking {},
 }
 
-// What a child remembers of its own.
-pub type Share {
+// A child's grants, as one of its guarantees counts them.
+data Tier {
   pace: Pace,
   // It's none if the child has no guaranteed request on offer.
   deadline: Nanos? = none,
   // A deadline never moves before one that it had at a grant. Otherwise many children could fall
   // behind with large requests, swap them for small ones, and all be overdue at once.
   earliest_deadline: Nanos = 0,
+}
+
+// `inherited` is what came with the raise from this tier to the next.
+data LowerTier { tier: Tier, inherited: Booking }
+
+// What a child remembers of its own.
+pub type Share {
+  top: Tier,
+  // The lowest is first.
+  lower: List<LowerTier> = [],
   // The branch's `grants` when this was last brought up to date.
   seen: Int = 0,
 }
@@ -75,7 +108,9 @@ pub data Standing { start: Nanos?, deadline: Nanos }
 // The children's guarantees add up to at most the branch's.
 pub fn Shares.new(guarantee: Positive) -> Shares { Shares { pace: Pace { rate: guarantee } } }
 
-pub fn Share.new(guarantee: Positive) -> Share { Share { pace: Pace { rate: guarantee } } }
+pub fn Share.new(guarantee: Positive) -> Share {
+  Share { top: Tier { pace: Pace { rate: guarantee } } }
+}
 
 // A child whose `start` is no later than this isn't early any more.
 pub fn Shares.now(self) -> Nanos { @pace.now() }
@@ -83,38 +118,46 @@ pub fn Shares.now(self) -> Nanos { @pace.now() }
 // Puts the child's guaranteed request on offer, in place of any other.
 pub fn Share.offer(edit self, branch: Shares, bytes: Positive) -> Standing {
   @catch_up(branch)
-  deadline = max(@pace.after(bytes), @earliest_deadline)
-  @deadline = deadline
-  start = @pace.now()
+  var deadline = @top.offer(bytes)
+  for edit each in @lower { deadline = min(deadline, each.tier.offer(bytes)) }
+  start = @start()
   Standing { start: if start > branch.now() { start } else { none }, deadline }
 }
 
 // How many of `most` bytes the child could offer, and go before a sibling's older request.
 pub fn Share.most_ahead_of(self, rival: Standing, branch: Shares, most: Positive) -> Int {
+  claim result <= most
+
   var child = copy self
   child.catch_up(branch)
-  (start, rival_start) = (max(child.pace.now(), branch.now()), rival.start else branch.now())
+  (start, rival_start) = (max(child.start(), branch.now()), rival.start else branch.now())
   if start < rival_start { return most }
-  if start > rival_start or child.earliest_deadline >= rival.deadline { return 0 }
-  child.pace.most_before(rival.deadline, most)
+  if start > rival_start { return 0 }
+  var bytes = child.top.most_before(rival.deadline, most)
+  for each in child.lower {
+    bytes = max(bytes, each.tier.most_before(rival.deadline, most))
+  }
+
+  bytes
 }
 
-pub fn Share.is_on_offer(self) -> Bool { @deadline is not none }
+pub fn Share.is_on_offer(self) -> Bool { @top.deadline is not none }
 
 // Says that the child's guaranteed request isn't on offer any more.
 pub fn Share.retract(edit self, branch: Shares) {
   @catch_up(branch)
-  @deadline = none
+  @edit_tiers((edit tier) => { tier.deadline = none })
 }
 
 // Counts a grant to the child that was next, which then has to offer again or retract.
 pub fn Shares.grant(edit self, edit child: Share, bytes: Positive) {
-  @pace.skip_to(child.pace.now())
+  child.settle()
+  @pace.skip_to(child.start())
   reused = min(@refunded, bytes)
   @refunded -= reused
   @pace.bytes += bytes - reused
   @largest_grant = max(@largest_grant, bytes)
-  child.pace.bytes += bytes
+  child.edit_tiers((edit tier) => { tier.pace.bytes += bytes })
   @grants += 1
 }
 
@@ -128,45 +171,96 @@ pub fn Shares.refund(edit self, edit child: Share, bytes: Positive) {
   require bytes <= @refundable()
 
   child.catch_up(self)
-  child.pace.bytes -= bytes
+  child.edit_tiers((edit tier) => { tier.pace.bytes -= bytes })
   @refunded += bytes
 }
 
 pub fn Shares.set_guarantee(edit self, guarantee: Positive) { @pace.set_rate(guarantee) }
 
-pub fn Shares.is_booked(self) -> Bool { @booked > 0 and @booked_until > @now() }
+pub fn Shares.is_booked(self) -> Bool { @booked.ahead_of(@now()) > 0 }
 
 // Lowers a child's guarantee, to 0 if it's being removed. If it's on offer, it then has to offer
 // again.
 pub fn Shares.lower(edit self, edit child: Share, guarantee: Int) {
   child.catch_up(self)
-  (now, start, given_up) = (@now(), child.pace.now(), child.pace.rate - guarantee)
-  if guarantee > 0 { child.pace.set_rate(guarantee) }
-  if start <= now { return }
-  if not @is_booked() { @booked = 0 }
-  ahead = (@booked_until - now) * @booked + (start - now) * given_up
-  @booked += given_up
-  @booked_until = now + ahead / @booked
+  child.settle()
+  now = @now()
+
+  // The latest raises are undone first, and each gives back just what it inherited.
+  while child.top.pace.rate > guarantee and edit child.lower.last() is some(below) {
+    kept = max(guarantee, below.tier.pace.rate)
+    @booked.add(below.inherited.split_off(child.top.pace.rate - kept), now)
+    if kept == below.tier.pace.rate {
+      child.top = below.tier
+      _ = child.lower.pop()
+    } else if child.top.pace.now() > now {
+      child.top.pace = raised(below.tier.pace, below.tier.pace.rate, kept, below.inherited, now)
+    } else {
+      child.top.pace.set_rate(kept)
+    }
+  }
+
+  @booked.add(Booking { rate: child.top.pace.rate - guarantee, until: child.top.pace.now() }, now)
+  if guarantee > 0 { child.top.pace.set_rate(guarantee) }
 }
 
 // Raises a child's guarantee from `was`, which is 0 if it's new. If it's on offer, it then has to
 // offer again.
 pub fn Shares.raise(edit self, edit child: Share, was: Int, guarantee: Positive) {
   child.catch_up(self)
-  (now, start) = (@now(), child.pace.now())
-  taken = min(guarantee - was, @booked)
-  inherited = max(@booked_until - now, 0) * taken
-  @booked -= taken
+  (now, inherited) = (@now(), @booked.split_off(guarantee - was))
+  if was > 0 {
+    // A share that has only just been made has the new rate.
+    child.top.pace.set_rate(was)
+    child.lower.push(LowerTier { tier: child.top, inherited })
+  }
 
-  // Apart from that, it's as many bytes ahead or behind as it was, and they now take less time.
-  kept = now + ((start - now) * was + inherited) / guarantee
-  fresh = now + (max(start - now, 0) * was + inherited) / guarantee
+  child.top.pace = raised(child.top.pace, was, guarantee, inherited, now)
+  child.top.earliest_deadline = 0
+  child.settle()
+  if child.lower.size > max_lower_tiers {
+    middle = child.lower.remove(max_lower_tiers / 2)
+    child.lower[max_lower_tiers / 2 - 1].inherited.add(middle.inherited, now)
+  }
+}
 
-  // It can move before its earliest deadline only by giving up what it's owed.
-  is_kept = child.deadline is some(deadline)
-    and child.earliest_deadline <= fresh + (deadline - start) * was / guarantee
-  child.pace = Pace { rate: guarantee, from: if is_kept { kept } else { fresh } }
-  if not is_kept { child.earliest_deadline = 0 }
+// A higher tier starts as many bytes ahead as the child was, plus what it has inherited. It's owed
+// nothing, which is what lets it move before the child's earliest deadline.
+fn raised(pace: Pace, was: Int, rate: Positive, inherited: Booking, now: Nanos) -> Pace {
+  Pace { rate, from: now + (max(pace.now() - now, 0) * was + inherited.ahead_of(now)) / rate }
+}
+
+// The child's pace, by the tier that's least ahead.
+inline fn Share.start(self) -> Nanos {
+  var start = @top.pace.now()
+  for each in @lower { start = min(start, each.tier.pace.now()) }
+  start
+}
+
+// Drops the lowest tiers, if a higher one has caught up. A grant does this before it's counted,
+// since its refund could put a lower one in front again.
+inline fn Share.settle(edit self) {
+  if @lower.is_empty() { return }
+  start = @start()
+  if @top.pace.now() == start { return @lower.clear() }
+  best =
+    @lower.find_last_where(each => each.tier.pace.now() == start) else panic("one is the least")
+  @lower.remove_range(0, best)
+}
+
+inline fn Share.edit_tiers(edit self, change: fn(edit Tier)) {
+  change(edit @top)
+  for edit each in @lower { change(edit each.tier) }
+}
+
+inline fn Tier.offer(edit self, bytes: Positive) -> Nanos {
+  deadline = max(@pace.after(bytes), @earliest_deadline)
+  @deadline = deadline
+  deadline
+}
+
+fn Tier.most_before(self, deadline: Nanos, most: Positive) -> Int {
+  if @earliest_deadline < deadline { @pace.most_before(deadline, most) } else { 0 }
 }
 
 // Applies the grants since the child last changed, which saves visiting every child at each one. If
@@ -175,9 +269,9 @@ pub fn Shares.raise(edit self, edit child: Share, was: Int, guarantee: Positive)
 fn Share.catch_up(edit self, branch: Shares) {
   if @seen == branch.grants { return }
   @seen = branch.grants
-  if @deadline is some(deadline) {
-    @earliest_deadline = deadline
+  @edit_tiers((edit tier) => if tier.deadline is some(deadline) {
+    tier.earliest_deadline = deadline
   } else {
-    @pace.skip_to(branch.now())
-  }
+    tier.pace.skip_to(branch.now())
+  })
 }

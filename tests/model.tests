@@ -16,17 +16,25 @@ pub data Sent { id: Int, show: Int, bytes: Int, lender: Int, at: Int }
 // Bytes that were granted since some nanosecond.
 pub data Tally { from: Int = 0, bytes: Int = 0 }
 
-// A node's guaranteed grants, as its parent counts them and as it does for its own children, and
-// its deadline at its parent's last such grant.
-pub data Share {
-  outer: Tally = Tally {},
-  inner: Tally = Tally {},
+// Guarantees that were given up by nodes that were ahead, and when those are paid for.
+pub data Booked { rate: Int = 0, until: Int = 0 }
+
+// A node's guaranteed grants as its parent counts them at one rate, its deadline at its parent's
+// last such grant, and what came with the raise to that rate.
+pub data Tier {
+  rate: Int,
+  tally: Tally = Tally {},
   deadline: Int = 0,
+  inherited: Booked = Booked {},
+}
+
+// A node's tiers, lowest first, and how it counts its own children's guaranteed grants.
+pub data Share {
+  tiers: List<Tier>,
+  inner: Tally = Tally {},
   refunded: Int = 0,
   largest: Int = 0,
-  // Guarantees that its children gave up while they were ahead, and when those are paid for.
-  booked: Int = 0,
-  booked_until: Int = 0,
+  booked: Booked = Booked {},
 }
 
 // Node 0 is the uplink.
@@ -55,7 +63,7 @@ pub fn Model.add(edit self, limits: Limits, bytes: Int) -> Int {
   held = bytes * 1_000_000
   @nodes.push(limits)
   @starts.push(Start { at: @now, ceiling: held, guarantee: held, first_sent: @sent.size })
-  @shares.push(Share {})
+  @shares.push(Share { tiers: [Tier { rate: limits.guarantee }] })
   @nodes.size - 1
 }
 
@@ -111,14 +119,25 @@ pub fn Model.fits_guarantee(self, node: Int, bytes: Int) -> Bool {
   bytes * 1_000_000 <= @guarantee_room(node)
 }
 
-// When the node's guarantee would have paid for a tally and `more`.
-fn Model.paid(self, node: Int, tally: Tally, more: Int = 0) -> Int {
-  tally.from + (tally.bytes + more) * 1_000_000_000 / @nodes[node].guarantee
+// When a rate would have paid for a tally and `more`.
+fn Tally.paid(self, rate: Int, more: Int = 0) -> Int {
+  @from + (@bytes + more) * 1_000_000_000 / rate
 }
 
-fn Model.deadline(self, node: Int, bytes: Int) -> Int {
-  max(@paid(node, @shares[node].outer, bytes), @shares[node].deadline)
+fn Tier.start(self) -> Int { @tally.paid(@rate) }
+
+fn Tier.due(self, bytes: Int) -> Int { max(@tally.paid(@rate, bytes), @deadline) }
+
+fn Share.least(self, time: fn(Tier) -> Int) -> Int {
+  @tiers.map(tier => time(tier)).min() else panic("there's always a tier")
 }
+
+// Forgets the tiers below the highest of those that are least ahead.
+fn Share.settle(edit self) {
+  while @tiers[1..].any(tier => tier.start() <= @tiers[0].start()) { _ = @tiers.remove(0) }
+}
+
+fn Model.pace(self, branch: Int) -> Int { @shares[branch].inner.paid(@nodes[branch].guarantee) }
 
 // The child of `node` that `show` is in.
 fn Model.toward(self, node: Int, show: Int) -> Int {
@@ -127,9 +146,9 @@ fn Model.toward(self, node: Int, show: Int) -> Int {
 
 // Where a guaranteed request stands at a branch. Children that are ahead of the branch come last.
 fn Model.standing(self, node: Int, request: Waiting) -> (Int, Int) {
-  child = @toward(node, request.show)
-  start = max(@paid(child, @shares[child].outer), @paid(node, @shares[node].inner))
-  (start, @deadline(child, request.bytes))
+  share = @shares[@toward(node, request.show)]
+  start = max(share.least(tier => tier.start()), @pace(node))
+  (start, share.least(tier => tier.due(request.bytes)))
 }
 
 // The request that's next at this branch, and who further down would pay for it.
@@ -213,21 +232,25 @@ fn Model.count(edit self, node: Int, granted: Waiting) {
   var absent = List<Int>()
   for child in @children(node) {
     if @choice(child) is some((request, payer)) and payer == request.show {
-      @shares[child].deadline = @deadline(child, request.bytes)
+      for edit tier in @shares[child].tiers { tier.deadline = tier.due(request.bytes) }
     } else {
       absent.push(child)
     }
   }
 
   (start, _) = @standing(node, granted)
-  if start > @paid(node, @shares[node].inner) { @shares[node].inner = Tally { from: start } }
+  if start > @pace(node) { @shares[node].inner = Tally { from: start } }
   @shares[node].inner.bytes += max(granted.bytes - @shares[node].refunded, 0)
   @shares[node].refunded = max(@shares[node].refunded - granted.bytes, 0)
   @shares[node].largest = max(@shares[node].largest, granted.bytes)
-  @shares[@toward(node, granted.show)].outer.bytes += granted.bytes
-  now = @paid(node, @shares[node].inner)
+  edit winner = @shares[@toward(node, granted.show)]
+  winner.settle()
+  for edit tier in winner.tiers { tier.tally.bytes += granted.bytes }
+  now = @pace(node)
   for child in absent {
-    if @paid(child, @shares[child].outer) < now { @shares[child].outer = Tally { from: now } }
+    for edit tier in @shares[child].tiers {
+      if tier.start() < now { tier.tally = Tally { from: now } }
+    }
   }
 }
 
@@ -347,7 +370,7 @@ pub fn Model.refund(edit self, at: Int, unused: Int) {
 
   for node in above {
     @shares[node].refunded += regained
-    @shares[@toward(node, show)].outer.bytes -= regained
+    for edit tier in @shares[@toward(node, show)].tiers { tier.tally.bytes -= regained }
   }
 }
 
@@ -362,53 +385,58 @@ pub fn Model.set_limits(edit self, node: Int, limits: Limits) {
   }
 
   if limits.guarantee != @nodes[node].guarantee {
-    @shares[node].inner = Tally { from: @paid(node, @shares[node].inner) }
-    @shares[node].outer = Tally { from: @paid(node, @shares[node].outer) }
+    @shares[node].inner = Tally { from: @pace(node) }
   }
 
   @nodes[node] = limits
   if edit @earmarks.get(node) is some(kept) { kept.bytes = min(kept.bytes, limits.burst) }
 }
 
-// The deadline of the guaranteed request that a node has on offer.
-pub fn Model.offered(self, node: Int) -> Int? {
-  (request, payer) = try @choice(node)
-  if payer == request.show { @deadline(node, request.bytes) } else { none }
+fn Booked.add(edit self, more: Booked, pace: Int) {
+  if more.rate == 0 or more.until <= pace { return }
+  kept = if @until > pace { @rate } else { 0 }
+  @rate = kept + more.rate
+  @until = pace + ((@until - pace) * kept + (more.until - pace) * more.rate) / @rate
 }
 
-// How many nanoseconds a node is ahead of its parent, and the parent's own pace.
-fn Model.lead(self, node: Int, parent: Int) -> (Int, Int) {
-  pace = @paid(parent, @shares[parent].inner)
-  (@paid(node, @shares[node].outer) - pace, pace)
+fn Booked.give(edit self, most: Int) -> Booked {
+  given = Booked { rate: min(most, @rate), until: @until }
+  @rate -= given.rate
+  given
 }
 
-// A node is about to give up some of its guarantee.
-pub fn Model.book(edit self, node: Int, given_up: Int) {
+// A tier starts as many bytes ahead as the one below it, plus what it has inherited.
+fn Tier.start_above(edit self, below: Tier?, pace: Int) {
+  own = if below is some(tier) { max(tier.start() - pace, 0) * tier.rate } else { 0 }
+  @tally = Tally { from: pace + (own + max(@inherited.until - pace, 0) * @inherited.rate) / @rate }
+}
+
+// A node's guarantee is about to fall to this. It gives up its latest raises first.
+pub fn Model.give_up(edit self, node: Int, guarantee: Int) {
   parent = @nodes[node].parent else return
-  (lead, pace) = @lead(node, parent)
-  if lead <= 0 { return }
-  edit share = @shares[parent]
-  kept = if share.booked_until > pace { share.booked } else { 0 }
-  share.booked = kept + given_up
-  share.booked_until = pace + ((share.booked_until - pace) * kept + lead * given_up) / share.booked
-}
-
-// A node's guarantee has risen from `was`, when it had `offered` as its deadline.
-pub fn Model.gain(edit self, node: Int, was: Int, offered: Int?) {
-  parent = @nodes[node].parent else return
-  (lead, pace) = @lead(node, parent)
-  guarantee = @nodes[node].guarantee
-  taken = min(guarantee - was, @shares[parent].booked)
-  @shares[parent].booked -= taken
-  inherited = taken * max(@shares[parent].booked_until - pace, 0)
-  @shares[node].outer = Tally { from: pace + (max(lead, 0) * was + inherited) / guarantee }
-
-  // It keeps what it's owed, unless its request would be due sooner without.
-  afresh =
-    offered.map(deadline => @shares[node].outer.from + (deadline - pace - lead) * was / guarantee)
-  if afresh is some(due) and @shares[node].deadline <= due {
-    @shares[node].outer.from = pace + (lead * was + inherited) / guarantee
-  } else {
-    @shares[node].deadline = 0
+  pace = @pace(parent)
+  @shares[node].settle()
+  while (@shares[node].tiers.last()?.rate else 0) > guarantee {
+    var top = @shares[node].tiers.pop() else panic("it was just there")
+    (below, start) = (copy @shares[node].tiers.last(), top.start())
+    kept = max(guarantee, below?.rate else 0)
+    if below is none { top.inherited = Booked { rate: top.rate, until: start } }
+    @shares[parent].booked.add(top.inherited.give(top.rate - kept), pace)
+    if kept == (below?.rate else 0) { continue }
+    (top.rate, top.tally) = (kept, Tally { from: start })
+    if below is not none and start > pace { top.start_above(below, pace) }
+    @shares[node].tiers.push(top)
   }
+}
+
+// A node's guarantee has risen from `was`.
+pub fn Model.gain(edit self, node: Int, was: Int) {
+  parent = @nodes[node].parent else return
+  (rate, pace) = (@nodes[node].guarantee, @pace(parent))
+  var top = Tier { rate, inherited: @shares[parent].booked.give(rate - was) }
+  edit share = @shares[node]
+  if was == 0 { share.tiers.clear() }
+  top.start_above(copy share.tiers.last(), pace)
+  share.tiers.push(top)
+  share.settle()
 }

@@ -153,14 +153,14 @@ fn Pair.change(edit self, edit rng: Rng) {
   }
 
   expect @model.waiting.all(request => @refusal(request.show, request.bytes, next) is none)
-  was = Map.of(old_order, node => (node, (@model.nodes[node].guarantee, @model.offered(node))))
+  was = Map.of(old_order, node => (node, @model.nodes[node].guarantee))
   for node in old_order {
     burst = @model.nodes[node].burst
     is_raised = (next.get(node)?.burst else 0) > burst and not @model.children(node).is_empty()
     if is_raised and @model.fits_ceiling(node, burst) { @model.overflow(node, granted: none) }
 
-    given_up = was[node].0 - (next.get(node)?.guarantee else 0)
-    if given_up > 0 { @model.book(node, given_up) }
+    guarantee = next.get(node)?.guarantee else 0
+    if guarantee < was[node] { @model.give_up(node, guarantee) }
     if not next.has(node) { @model.removed.add(node) }
   }
 
@@ -177,8 +177,8 @@ fn Pair.change(edit self, edit rng: Rng) {
 
   @find_shows()
   for node in @in_order() {
-    (guarantee, offered) = was.get(node) else (0, none)
-    if @model.nodes[node].guarantee > guarantee { @model.gain(node, guarantee, offered) }
+    guarantee = was.get(node) else 0
+    if @model.nodes[node].guarantee > guarantee { @model.gain(node, guarantee) }
   }
 }
 
@@ -326,6 +326,10 @@ test "it still does when the plan keeps changing" (seed: u32) {
 
 test "a share that was another node's follows a raise, though its new parent has counted nothing" {
   compare_with_model(each(13_040, 45_026), has_changes: true)
+}
+
+test "a show that's raised before it has ever sent gives up what it inherited when it's removed" {
+  compare_with_model(151_890_700, has_changes: true)
 }
 
 test "a take gets the most that the model would grant next, and is charged alike" (
