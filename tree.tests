@@ -403,3 +403,30 @@ test "so does one that's raised and put back each millisecond, and so do the oth
   expect (busy.sent.get(busy.id("hit")) else 0) >= 4_500_000
   for n in 0..10 { expect busy.sent[busy.id("{n}")] >= 2_000_000 }
 }
+
+test "a show keeps its guarantee while its publisher is raised and put back for a sibling" {
+  set_time_limit(120s)
+  (low, period) = (each(1, 1_000_000), each(second / 10, 5 * second))
+  plans = [low, 5_000_000].map(guarantee => {
+    var uplink = beside_others(guarantee + 1_000_000, 2000, 200_000)
+    edit acme = uplink.children[0]
+    acme.children = [
+      Branch { ..acme, guarantee },
+      Branch { ..acme, name: "daily", guarantee: 1_000_000 },
+    ]
+    acme.name = "acme"
+    uplink
+  })
+
+  plan = Plan.new(plans[0])
+  var busy = Busy { tree: Tree.new(plan), plan }
+  for n in 0..2000 { busy.add_senders("{n}", 1, 16_000) }
+  for path in ["acme/hit", "acme/daily"] { busy.add_senders(path, 4, 16_000) }
+  for turn in 1..=20 * second / period {
+    _ = busy.run_until(turn * period)
+    _ = busy.change_to(plans[turn % 2])
+
+    // This is its margin, as README.md gives it.
+    expect busy.sent[busy.id("acme/daily")] >= turn * period - 183_000
+  }
+}
