@@ -21,13 +21,14 @@ The owner has settled these:
 2. A request within a guarantee goes before any borrowing that competes with it, however often the plan changes.
 3. A large request is never starved by small ones, in line or at a gate, up to the largest that's accepted, however often the plan changes. Spare allowance may be lost for that only where bursts are smaller than README.md asks, or after a late wake while an earmark has grown to nearly a whole burst. Other borrowers aren't shut out for long.
 4. An unused grant is refunded only once, even if its show is gone, and never to a branch that didn't pay for it.
-5. Nobody oversleeps: a sender is woken when its turn comes, even if the sender that was to wake it has left or been stopped. If a new plan rules its request out, it's told why at once, and isn't charged.
+5. Nobody oversleeps: a sender is woken when its turn comes, even if the sender that was to wake it has left or been stopped, or a replaced clock moves just as it goes to sleep. A clock that's moved by hand has to call `clock_moved`. If a new plan rules its request out, it's told why at once, and isn't charged.
 6. Only one sleeper keeps the timer, and neither a grant nor a change of plan wakes a crowd of those who still have to wait.
-7. A show that always has a request waiting gets its guarantee, whatever the other shows do, and never at the cost of another's. Over any stretch of time it's short by at most a fixed margin, given the bursts that README.md asks for. The same goes for a show whose senders keep calling `acquire`, if it has as many as README.md says. Changes of plan elsewhere don't add to that margin. If a limit on its own path changes, it gets its new guarantee from then on, within the larger margin that README.md gives.
+7. A show that always has a request waiting gets its guarantee, whatever the other shows do, and never at the cost of another's. Over any stretch of time it's short by at most a fixed margin, given the bursts that README.md asks for. The same goes for a show whose senders keep calling `acquire`, if it has as many as README.md says. Changes of plan elsewhere don't add to that margin. If a limit on its own path changes, it gets its new guarantee from then on, within the larger margin that README.md gives. While guarantees on its path are raised and put back, it keeps the lowest, less a margin that doesn't grow with the number of changes.
 8. A turn comes at the exact microsecond, however many threads there are, unless the operator has allowed late turns. It's then at most 100 µs late, and never early.
 9. A new plan takes effect all at once, or if it's bad, not at all. Once the call returns, nothing is granted under the old limits. It adds no tokens to any bucket, and an unchanged plan changes nobody's turn.
 10. Memory doesn't grow with the number of changes, or of shows that have come and gone.
-11. A take never waits for allowance, and leaves nothing in line. It passes a waiting request only where an ordinary request of its size would, so it opens no way around rules 2, 3 and 7.
+11. A take never waits for allowance, and leaves nothing in line. It passes a waiting request only where an ordinary request of its size would, so it opens no way around rules 2, 3 and 7. It may wait briefly for other threads' calls, but not for their other work.
+12. No plan that's accepted ends the program.
 
 ## Other rules that a user would notice
 - Only a branch with no children can send.
@@ -51,3 +52,4 @@ The owner has settled these:
 - A grant from before a branch's limits changed gives nothing back to that branch, even if they're changed back.
 - A removed show's refund reaches only the uplink once 2,048 other removed shows have sent more recently.
 - A publisher whose guarantee is overdrawn stays overdrawn by as much through a change.
+- If a raise can't come into force at once, the branch goes on at its old guarantee meanwhile. A publisher then holds back as much of its children's raises.

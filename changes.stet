@@ -26,10 +26,14 @@ pub fn Tree.change(edit self, revision: Revision) -> List<(Ticket, Refusal)> {
   @add_nodes()
   for id in revision.changed {
     if @ledger.meters.look_up(id) is some(at) { @refit(at, revision.keeps(id)) }
-    @raise_share(id, revision)
   }
 
-  // This reaches the nodes above, so they all have to have been refitted.
+  // The rest reaches the nodes above, so they all have to have been refitted.
+  for id in revision.changed {
+    @raise_share(id, revision)
+    if @ledger.meters.look_up(id) is some(at) { @share_out(at) }
+  }
+
   for id in revision.changed {
     if @ledger.meters.look_up(id) is some(at) and @nodes[at].line is not none { @refresh(at) }
   }
@@ -60,7 +64,6 @@ fn Tree.refit(edit self, at: At, has_stayed: Bool) {
   (guarantee, burst) = (@meter(at).guarantee.rate, @meter(at).ceiling.burst)
   edit node = @nodes[at]
   if has_stayed {
-    if node.as_branch is some(index) { @branch_shares[index].set_guarantee(guarantee) }
     if edit node.line is some(line) and edit line.earmark is some(kept) {
       kept.bytes = min(kept.bytes, burst)
     }
@@ -78,28 +81,4 @@ fn Tree.note_overflow(edit self, id: NodeId, revision: Revision) {
   burst = @meter(at).ceiling.burst
   is_raised = revision.keeps(id) and revision.after.limits_of(id).burst > burst
   if is_raised and @meter(at).has_room(burst, @now()) { @note_full(at, granted: none) }
-}
-
-// Call this while the old plan is in force.
-fn Tree.lower_share(edit self, id: NodeId, revision: Revision) {
-  at = @ledger.meters.look_up(id) else return
-  guarantee = if revision.keeps(id) { Int(revision.after.limits_of(id).guarantee) } else { 0 }
-  if guarantee >= @meter(at).guarantee.rate or @nodes[at].as_child is none { return }
-  parent = @meter(at).parent else panic("only a child has a share")
-  @edit_share(at, parent, (edit share, edit shares) => shares.lower(edit share, guarantee))
-}
-
-// Call this once the new plan is in force, and every share has been lowered that's going to be.
-fn Tree.raise_share(edit self, id: NodeId, revision: Revision) {
-  was = if revision.keeps(id) { Int(revision.before.limits_of(id).guarantee) } else { 0 }
-  guarantee = revision.after.limits_of(id).guarantee
-  if guarantee <= was or revision.after.is_vacant(id) { return }
-  parent = @ledger.meters.look_up(revision.after.parent(id) else return) else return
-
-  // A child that has no share yet can be left without one, unless it has to start ahead.
-  has_share = @ledger.meters.look_up(id) is some(at) and @nodes[at].as_child is not none
-  is_booked = @nodes[parent].as_branch is some(index) and @branch_shares[index].is_booked()
-  if not has_share and not is_booked { return }
-  child = @locate(id)
-  @edit_share(child, parent, (edit share, edit shares) => shares.raise(edit share, was, guarantee))
 }

@@ -141,6 +141,11 @@ pub fn Share.most_ahead_of(self, rival: Standing, branch: Shares, most: Positive
   bytes
 }
 
+pub fn Share.guarantee(self) -> Positive { @top.pace.rate }
+
+// How much of its guarantee the child can already count on.
+pub inline fn Share.in_force(self) -> Positive { @lower.first()?.tier.pace.rate else @guarantee() }
+
 pub fn Share.is_on_offer(self) -> Bool { @top.deadline is not none }
 
 // Says that the child's guaranteed request isn't on offer any more.
@@ -209,12 +214,7 @@ pub fn Shares.lower(edit self, edit child: Share, guarantee: Int) {
 pub fn Shares.raise(edit self, edit child: Share, was: Int, guarantee: Positive) {
   child.catch_up(self)
   (now, inherited) = (@now(), @booked.split_off(guarantee - was))
-  if was > 0 {
-    // A share that has only just been made has the new rate.
-    child.top.pace.set_rate(was)
-    child.lower.push(LowerTier { tier: child.top, inherited })
-  }
-
+  if was > 0 { child.lower.push(LowerTier { tier: child.top, inherited }) }
   child.top.pace = raised(child.top.pace, was, guarantee, inherited, now)
   child.top.earliest_deadline = 0
   child.settle()

@@ -6,7 +6,7 @@
 // can't use up the tokens that a large one is waiting for. An offer that the root passes is
 // granted.
 
-part changes, earmarks, loans, takes
+part changes, earmarks, loans, raises, takes
 
 import ./bucket { Micros, Positive }
 import ./ledger { Charge, Ledger, Loan, loan_time }
@@ -49,6 +49,8 @@ pub type Tree {
   nodes: List<Node> = [Node {}],
   child_shares: List<Share> = [],
   branch_shares: List<Shares> = [],
+  // Only a publisher that's withholding some of a raise has one.
+  withheld: Map<At, Withheld> = Map(),
   // Lines that have emptied, and are kept for their memory.
   spare_lines: List<Box<Line>> = [],
   offer_places: List<u32> = [0],
@@ -153,11 +155,14 @@ pub fn Tree.next_grant(edit self) -> (Ticket, Charge)? {
   _ = @nodes[offer.show].busy_line().requests.pop_front()
   charge = @charge(offer.show, request.bytes, offer.lender)
     else panic("an offer only wins if every ceiling on its path has room")
+  var raised = List<At>()
   if offer.lender == own_guarantee {
     var at: At = offer.show
     while @meter(at).parent is some(parent) {
       pace = @edit_share(at, parent, (edit share, edit shares) => {
+        was = share.in_force()
         shares.grant(edit share, offer.bytes)
+        if share.in_force() > was { raised.push(at) }
         shares.now()
       })
 
@@ -167,6 +172,7 @@ pub fn Tree.next_grant(edit self) -> (Ticket, Charge)? {
   }
 
   @start_turn(offer.show)
+  for at in reverse raised { @share_out(at) }
   (request.ticket, charge)
 }
 
@@ -346,19 +352,20 @@ inline fn Tree.edit_share<R: Plain>(
   parent: At,
   change: fn(edit Share, edit Shares) -> R,
 ) -> R {
-  as_child = @nodes[child].as_child else {
-    @nodes[child].as_child = u32(@child_shares.size)
-    @child_shares.push(Share.new(@meter(child).guarantee.rate))
-    u32(@child_shares.size - 1)
-  }
-
+  as_child = @nodes[child].as_child else @add_share(child, @meter(child).guarantee.rate)
   as_branch = @nodes[parent].as_branch else {
     @nodes[parent].as_branch = u32(@branch_shares.size)
-    @branch_shares.push(Shares.new(@meter(parent).guarantee.rate))
+    @branch_shares.push(Shares.new(@in_force(parent)))
     u32(@branch_shares.size - 1)
   }
 
   change(edit @child_shares[as_child], edit @branch_shares[as_branch])
+}
+
+inline fn Tree.add_share(edit self, child: At, guarantee: Positive) -> u32 {
+  @nodes[child].as_child = u32(@child_shares.size)
+  @child_shares.push(Share.new(guarantee))
+  u32(@child_shares.size - 1)
 }
 
 fn Tree.next_serial(edit self) -> Int {

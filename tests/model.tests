@@ -31,6 +31,9 @@ pub data Tier {
 // A node's tiers, lowest first, and how it counts its own children's guaranteed grants.
 pub data Share {
   tiers: List<Tier>,
+  // The part of its guarantee that its parent hasn't passed on yet.
+  withheld: Int = 0,
+  inner_rate: Int,
   inner: Tally = Tally {},
   refunded: Int = 0,
   largest: Int = 0,
@@ -43,6 +46,8 @@ pub data Model {
   starts: List<Start> = [],
   shares: List<Share> = [],
   removed: Set<Int> = Set(),
+  // The nodes but the uplink as of the last change, in the order that settles ties.
+  order: List<Int> = [],
   waiting: List<Waiting> = [],
   sent: List<Sent> = [],
   // The request that each branch is saving up for.
@@ -63,7 +68,7 @@ pub fn Model.add(edit self, limits: Limits, bytes: Int) -> Int {
   held = bytes * 1_000_000
   @nodes.push(limits)
   @starts.push(Start { at: @now, ceiling: held, guarantee: held, first_sent: @sent.size })
-  @shares.push(Share { tiers: [Tier { rate: limits.guarantee }] })
+  @shares.push(Share { tiers: [Tier { rate: limits.guarantee }], inner_rate: limits.guarantee })
   @nodes.size - 1
 }
 
@@ -137,7 +142,7 @@ fn Share.settle(edit self) {
   while @tiers[1..].any(tier => tier.start() <= @tiers[0].start()) { _ = @tiers.remove(0) }
 }
 
-fn Model.pace(self, branch: Int) -> Int { @shares[branch].inner.paid(@nodes[branch].guarantee) }
+fn Model.pace(self, branch: Int) -> Int { @shares[branch].inner.paid(@shares[branch].inner_rate) }
 
 // The child of `node` that `show` is in.
 fn Model.toward(self, node: Int, show: Int) -> Int {
@@ -344,6 +349,7 @@ pub fn Model.next_grant(edit self, is_at_once: Bool = false) -> Sent? {
 
     if lender == request.show {
       for node in reverse @path(request.show)[1..] { @count(node, request) }
+      for node in reverse @path(request.show) { @pass_on(node) }
     }
   }
 
@@ -384,10 +390,6 @@ pub fn Model.set_limits(edit self, node: Int, limits: Limits) {
     first_sent: @sent.size,
   }
 
-  if limits.guarantee != @nodes[node].guarantee {
-    @shares[node].inner = Tally { from: @pace(node) }
-  }
-
   @nodes[node] = limits
   if edit @earmarks.get(node) is some(kept) { kept.bytes = min(kept.bytes, limits.burst) }
 }
@@ -414,6 +416,9 @@ fn Tier.start_above(edit self, below: Tier?, pace: Int) {
 // A node's guarantee is about to fall to this. It gives up its latest raises first.
 pub fn Model.give_up(edit self, node: Int, guarantee: Int) {
   parent = @nodes[node].parent else return
+  passed_on = @nodes[node].guarantee - @shares[node].withheld
+  @shares[node].withheld = max(guarantee - passed_on, 0)
+  if guarantee >= passed_on { return }
   pace = @pace(parent)
   @shares[node].settle()
   while (@shares[node].tiers.last()?.rate else 0) > guarantee {
@@ -429,14 +434,42 @@ pub fn Model.give_up(edit self, node: Int, guarantee: Int) {
   }
 }
 
-// A node's guarantee has risen from `was`.
+// A node's guarantee has risen from `was`. Its parent withholds what it can't count on itself.
 pub fn Model.gain(edit self, node: Int, was: Int) {
   parent = @nodes[node].parent else return
-  (rate, pace) = (@nodes[node].guarantee, @pace(parent))
-  var top = Tier { rate, inherited: @shares[parent].booked.give(rate - was) }
+  gained = @nodes[node].guarantee - was
+  @shares[node].withheld += gained
+  if was == 0 { @shares[node].tiers.clear() }
+  @add_tier(node, parent, @to_pass_on(parent).clamp(Int(was == 0), gained))
+}
+
+fn Model.to_pass_on(self, branch: Int) -> Int {
+  missing = @nodes[branch].guarantee - @shares[branch].inner_rate
+  @children(branch).sum(child => @shares[child].withheld) - missing
+}
+
+fn Model.add_tier(edit self, node: Int, parent: Int, more: Int) {
+  if more <= 0 { return }
+  (below, pace) = (copy @shares[node].tiers.last(), @pace(parent))
+  var top = Tier { rate: (below?.rate else 0) + more, inherited: @shares[parent].booked.give(more) }
+  top.start_above(below, pace)
   edit share = @shares[node]
-  if was == 0 { share.tiers.clear() }
-  top.start_above(copy share.tiers.last(), pace)
+  share.withheld -= more
   share.tiers.push(top)
   share.settle()
+}
+
+// A publisher divides only its lowest tier among its children.
+pub fn Model.pass_on(edit self, node: Int) {
+  rate = if node == 0 { @nodes[0].guarantee } else { @shares[node].tiers[0].rate }
+  if rate != @shares[node].inner_rate {
+    @shares[node].inner = Tally { from: @pace(node) }
+    @shares[node].inner_rate = rate
+  }
+
+  for child in @order.filter(each => @nodes[each].parent == node and @shares[each].withheld > 0) {
+    more = min(@shares[child].withheld, @to_pass_on(node))
+    @add_tier(child, node, more)
+    if more > 0 { @pass_on(child) }
+  }
 }

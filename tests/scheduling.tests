@@ -176,9 +176,12 @@ fn Pair.change(edit self, edit rng: Rng) {
   }
 
   @find_shows()
+  @model.order = @in_order()
+  @model.pass_on(0)
   for node in @in_order() {
     guarantee = was.get(node) else 0
     if @model.nodes[node].guarantee > guarantee { @model.gain(node, guarantee) }
+    @model.pass_on(node)
   }
 }
 
