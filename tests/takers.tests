@@ -1,7 +1,10 @@
 // Shows that only take what's there, on a full uplink.
 
 import bandwidth { Branch, Uplink }
-import ./traffic { Sender, Sent, run, under }
+import random { Rng }
+import ./sketches { Drawn, random_network }
+import ./stage { play }
+import ./traffic { Change, Sender, Sent, most_behind, run, under }
 
 const mb = 1_000_000
 const second = 1_000_000
@@ -49,4 +52,71 @@ test "it gets that beside sleeping borrowers too, who have it all back once it s
   )
 
   expect sent_between("hit", sent, 4 * second, 5 * second) >= 99 * mb
+}
+
+// What README.md adds to the delay for a show that only takes.
+const takers_delay = 10_000
+
+// Between them, these want just twice the show's guarantee.
+fn steady_takers(edit rng: Rng, show: Drawn, start: Int, stop: Int) -> List<Sender> {
+  gap = [300, 1000, 1000, 4000][rng.below(4)]
+  wanted = (2 * show.sketch.guarantee * gap).ceil_div(second)
+  count = wanted.ceil_div(show.sketch.largest)
+  bytes = wanted.ceil_div(count)
+  List.filled(count, Sender { path: show.path, bytes, gap, start, stop, waits: false })
+}
+
+// These come and go in crowds, and spend what they've saved by either call.
+fn rivals(edit rng: Rng, show: Drawn, phases: [Int]) -> List<Sender> {
+  (bytes, waits) = (show.sketch.largest, rng.below(2) == 0)
+  gap = if waits { 0 } else { [50, 1000, 9000][rng.below(3)] }
+  unused = if show.sketch.habit is :refunding { rng.below(bytes) } else { 0 }
+  phases.chunks(2)
+    .map(on => Sender { path: show.path, bytes, gap, start: on[0], stop: on[1], unused, waits })
+}
+
+// The busy shows take if `are_takers`, and otherwise sleep, with bursts that allow for no takes.
+fn check_random_network(seed: u32, are_takers: Bool) {
+  var rng = random.new(seed), senders = List<Sender>(), phases: List<Int> = [0]
+  timer_delay = [0, 5, 100, 400][rng.below(4)]
+  network = random_network(edit rng, timer_delay + 2 + if are_takers { takers_delay } else { 0 })
+  for _ in 0..7 {
+    phases.push(phases[phases.size - 1] + 200 + rng.below(20_000))
+  }
+
+  (start, end) = (phases[rng.below(3)], phases[7])
+  for show in network.shows {
+    bytes = show.sketch.largest
+    if show.sketch.habit is not :busy {
+      senders.append(rivals(edit rng, show, phases))
+    } else if are_takers {
+      senders.append(steady_takers(edit rng, show, start, end))
+    } else {
+      sender = Sender { path: show.path, bytes, gap: 0, start, stop: end }
+      senders.grow_by(show.margin.ceil_div(bytes), sender)
+    }
+  }
+
+  // A branch whose limits change gets nothing back from earlier grants.
+  changes = List.filled_by(rng.below(2) * (end / 1500 - 1), n => Change {
+    at: (n + 1) * 1500,
+    uplink: Uplink { ..network.uplink, burst: network.uplink.burst + n + 1 },
+  })
+
+  sent = play(network.uplink, senders, timer_delay, end, changes)
+  for show in network.shows.filter(each => each.sketch.habit is :busy) {
+    expect most_behind(under(show.path, sent), show.sketch.guarantee, start, end) <= show.margin
+  }
+}
+
+test "a show that keeps taking is never short of its guarantee by more than its margin" (
+  seed: u32,
+) {
+  set_time_limit(120s)
+  check_random_network(seed, are_takers: true)
+}
+
+test "a show that sleeps loses nothing to takes, and needs no more burst for them" (seed: u32) {
+  set_time_limit(120s)
+  check_random_network(seed, are_takers: false)
 }
