@@ -29,6 +29,16 @@ pub unique type Charge {
   pub readonly is_lent: Bool = false,
 }
 
+// Moves some of its bytes to a charge of their own, which can be refunded separately.
+pub fn Charge.split_off(edit self, bytes: Positive) -> Charge {
+  require bytes < @bytes
+  claim result.bytes == bytes and @bytes == old @bytes - bytes
+  claim result.show == @show and result.serial == @serial
+
+  @bytes -= bytes
+  Charge { bytes, show: @show, born: @born, lender: @lender, serial: @serial, is_lent: @is_lent }
+}
+
 type Bytes = Int where it >= 0
 
 // The borrower draws on one copy of this, and the ledger keeps another as it was made. A loan can

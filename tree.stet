@@ -6,7 +6,7 @@
 // can't use up the tokens that a large one is waiting for. An offer that the root passes is
 // granted.
 
-part changes, earmarks, loans, raises, takes
+part changes, earmarks, loans, raises, renewals, takes
 
 import ./bucket { Micros, Positive }
 import ./ledger { Charge, Ledger, Loan, loan_time }

@@ -430,3 +430,18 @@ test "a show keeps its guarantee while its publisher is raised and put back for 
     expect busy.sent[busy.id("acme/daily")] >= turn * period - 183_000
   }
 }
+
+test "a renewed grant passes the line, but never with what would have overflowed" {
+  var busy = Busy.new(100, [branch("a", 50, 100), branch("b", 25, 100), branch("c", 25, 100)])
+  a = busy.id("a")
+  unsent = busy.tree.grant_at_once(a, 40) else panic("it had to wait")
+
+  // The uplink is emptied now or when it has gained 30 bytes, and then saves up 10 for c.
+  (time, there, renewed) = each((0, 60, 40), (300_000, 90, 10))
+  busy.tree.advance(time)
+  expect busy.tree.grant_at_once(busy.id("b"), there) is not none
+  waiting = busy.ask("c", 50)
+  busy.tree.advance(time + 100_000)
+  expect busy.tree.renew(a, [unsent], own_guarantee)?.bytes == renewed
+  expect busy.run(1, waiting) == time + 500_000
+}
