@@ -327,7 +327,7 @@ inline fn through_gate<R: Owned>(seat: Seat?, call: fn() -> R) -> R {
 }
 
 // `tasks.isolated_yielding` can pause a take inside a turnstile, to do other work.
-const turnstile_patience = 50ms
+const turnstile_patience = 250ms
 
 unique type TurnstilePass { key: Int, bell: Notify } cleanup exit_turnstile(key, bell)
 
@@ -339,9 +339,10 @@ fn exit_turnstile(key: Int, bell: Notify) {
 inline fn through_turnstile<R: Owned>(seat: Seat?, call: nonblocking fn() -> R) -> R {
   key = gate_of(seat) else return call()
   pass = TurnstilePass { key, bell: Notify.new() }
-  if not Limiter.enter_turnstile(pass.key, pass.bell) {
-    _ = pass.bell.wait(turnstile_patience)
-    Limiter.push_through(pass.key, pass.bell)
+  var waits = 0
+  while not Limiter.enter_turnstile(pass.key, pass.bell, waits) {
+    if pass.bell.wait(turnstile_patience) is :canceled { break }
+    waits += 1
   }
 
   answer = call()

@@ -4,7 +4,7 @@
 // that every core takes for each grant costs ten times as much as the grant. So if late turns are
 // allowed, each thread has a desk, in a *lane* that it shares with few others, where it can keep a
 // loan and draw its grants from that. All but the first few threads go to the scheduler through one
-// of a few gates. Beside each gate is a turnstile, which is for takes.
+// of a few gates. The first take at a gate opens a turnstile beside it.
 
 part of bandwidth
 
@@ -55,7 +55,7 @@ type Planner { latest: Frozen<Plan>, pending: List<Frozen<Revision>> = [] }
 
 type Role =
   | lane(Lane)
-  | gate(Gate, Turnstile)
+  | gate(Gate, Turnstile?)
   | catalog(Catalog)
   | planner(Planner)
   | roster(Box<Set<UnitId>>)
@@ -72,7 +72,7 @@ table role_of(key: Int, plan: Frozen<Plan>) -> Role {
   bandwidth.planner       | _ => :planner(Planner { latest: plan })
   bandwidth.roster        | _ => :roster(Box.of(Set()))
   bandwidth.scheduler     | _ => :scheduler(Box.of(Sleepers.new(plan)))
-  else                        => :gate(Gate.new(), Turnstile.new())
+  else                        => :gate(Gate.new(), none)
 }
 
 pub type Listing { limiter: Notify, id: Tenant, largest_grant: Positive, has_loans: Bool }
@@ -214,16 +214,16 @@ internal fn Part.enter(edit self, _key: Int, bell: Notify, has_waited: Bool) -> 
 
 internal fn Part.exit(edit self, _key: Int, bell: Notify) -> Notify? { @as_gate().exit(bell) }
 
-internal fn Part.enter_turnstile(edit self, _key: Int, bell: Notify) -> Bool {
-  @as_turnstile().enter(bell)
-}
-
-internal fn Part.push_through(edit self, _key: Int, bell: Notify) {
-  @as_turnstile().push_through(bell)
+internal fn Part.enter_turnstile(edit self, _key: Int, bell: Notify, waits: Size) -> Bool
+    uses tasks {
+  :gate(beside, made) = edit @role else panic("that's not a gate's key")
+  if made is none { made = Turnstile.new(edit beside) }
+  edit found = made else panic("it has been made")
+  found.enter(bell, waits)
 }
 
 internal fn Part.exit_turnstile(edit self, _key: Int, bell: Notify) -> List<Notify> {
-  @as_turnstile().exit(bell)
+  if edit @role is :gate(_, some(found)) { found.exit(bell) } else { [] }
 }
 
 // With no loans, a grant that's made at once leaves no chores, so there's much less to hand back.
@@ -332,10 +332,6 @@ inline fn Part.as_lane(self) -> edit Lane {
 
 inline fn Part.as_gate(self) -> edit Gate {
   if edit @role is :gate(found, _) { found } else { panic("that's not a gate's key") }
-}
-
-inline fn Part.as_turnstile(self) -> edit Turnstile {
-  if edit @role is :gate(_, found) { found } else { panic("that's not a gate's key") }
 }
 
 inline fn Part.as_catalog(self) -> edit Catalog {

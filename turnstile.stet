@@ -1,12 +1,13 @@
 // Does for takes what a gate does for other calls, but never depends on a task that has waited.
 //
 // Such a task may not run again for seconds, if its thread is busy with other work. So no place is
-// kept for it, and it isn't relied on to wake anyone. Instead, it goes in as soon as it runs, even
-// if that makes too many. Newcomers wait meanwhile, so the lock's queue still drains.
+// kept for it, and it isn't relied on to wake anyone. Instead, each wait lets it past one more
+// thread inside, so that newcomers can't keep it out.
 
 import tasks { Notify }
+import ./gate { Gate }
 
-// It's less than a gate's, to allow for those that push through.
+// This is half of a gate's.
 const capacity = 2
 
 // A thread is known by the bell that it waits on.
@@ -14,22 +15,29 @@ pub type Turnstile { inside: List<Notify> = [], waiting: Deque<Notify> = Deque()
   // Nobody waits unless another thread is in the middle of its call.
   claim @waiting.is_empty() or not @inside.is_empty()
 
-pub fn Turnstile.new() -> Turnstile { Turnstile {} }
-
-// If this returns false, the thread should wait for its bell, and then push through.
-pub fn Turnstile.enter(edit self, bell: Notify) -> Bool {
-  claim result == (old @inside.size < capacity)
-  claim @inside == if result { old @inside + [bell] } else { old @inside }
-
-  has_room = @inside.size < capacity
-  if has_room { @inside.push(bell) } else { @waiting.push_back(bell) }
-  has_room
+// Its places come out of the gate's for good, since the lock can't bear any more threads.
+pub fn Turnstile.new(edit beside: Gate) -> Turnstile {
+  for _ in 0..capacity { _ = beside.enter(Notify.new(), has_waited: true) }
+  Turnstile {}
 }
 
-pub fn Turnstile.push_through(edit self, bell: Notify) {
+// If this returns false, the thread should wait for its bell and try again.
+pub fn Turnstile.enter(edit self, bell: Notify, waits: Size) -> Bool {
+  claim result == (old @inside.size < capacity + waits)
+  claim @inside == if result { old @inside + [bell] } else { old @inside }
+
   // It may have woken without being rung.
-  @waiting.retain(other => other != bell)
-  @inside.push(bell)
+  if waits > 0 { @waiting.retain(other => other != bell) }
+  has_room = @inside.size < capacity + waits
+  if has_room {
+    @inside.push(bell)
+  } else if waits > 0 {
+    @waiting.push_front(bell)
+  } else {
+    @waiting.push_back(bell)
+  }
+
+  has_room
 }
 
 // Returns the bells to ring. A thread calls this whether or not it got in, and it's safe to repeat.

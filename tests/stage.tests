@@ -90,7 +90,10 @@ pub fn play(
     stage.now = min(next_call, changes.get(changed)?.at else end)
     if stage.now >= end { break }
     if stage.now < next_call {
-      stage.scheduler.change(Revision.new(stage.scheduler.plan(), changes[changed].uplink), stage.now)
+      stage.scheduler.change(
+        Revision.new(stage.scheduler.plan(), changes[changed].uplink),
+        stage.now,
+      )
       changed += 1
     } else if stage.asks.peek()?.0 == stage.now {
       stage.ask(stage.asks.pop((a, b) => a < b)?.1 else panic("it was just there"))
