@@ -4,6 +4,7 @@
 
 import tasks { Notify }
 import ./bucket { Micros, Positive }
+import ./holds { Holds, is_for_hold }
 import ./ledger { Charge, Loan }
 import ./plan { NodeId, Plan, Refusal }
 import ./revision { Revision }
@@ -39,15 +40,20 @@ data Keeper { ticket: Ticket, alarm: Int }
 
 pub type Sleepers {
   tree: Tree,
+  holds: Holds,
   // There's one for each seat, and then more for senders whose seat's berth is in use.
   berths: List<Berth> = [],
   free_berths: List<Size> = [],
-  // Between calls, there's a keeper exactly when somebody is waiting.
+  // The berths whose requests are still in line.
+  waiting: Set<Size> = Set(),
+  // Between calls, there's a keeper exactly when a sender is waiting.
   keeper: Keeper? = none,
   to_ring: List<Notify> = [],
 }
 
-pub fn Sleepers.new(plan: Frozen<Plan>) -> Sleepers { Sleepers { tree: Tree.new(plan) } }
+pub fn Sleepers.new(plan: Frozen<Plan>) -> Sleepers {
+  Sleepers { tree: Tree.new(plan), holds: Holds.new() }
+}
 
 pub inline fn Sleepers.plan(self) -> read Frozen<Plan> { @tree.plan() }
 
@@ -57,7 +63,7 @@ pub inline fn Sleepers.grant_at_once(
   bytes: Positive,
   now: Micros,
 ) -> Charge? {
-  @tree.advance(now)
+  @advance(now)
   @tree.grant_at_once(show, bytes)
 }
 
@@ -67,24 +73,25 @@ pub fn Sleepers.ask(edit self, seat: Seat?, show: NodeId, bytes: Positive, now: 
   edit berth = @berths[ticket.berth]
   berth.serial = ticket.serial
   berth.show = show
+  @waiting.add(ticket.berth)
   @resume(ticket, now)
 }
 
 // The keeper may be late, so this also wakes those whose turns have come.
 pub fn Sleepers.take_available(edit self, show: NodeId, most: Positive, now: Micros) -> Charge? {
-  @tree.advance(now)
+  @advance(now)
   while take @tree.next_grant_before_take(show, most) is some((ticket, due)) {
     @hand_over(ticket, due, none)
   }
 
-  charge = @tree.take_available(show, most)
+  charge = @holds.take_available(edit @tree, show, most)
   @dispatch(none)
   charge
 }
 
 // A sender calls this each time that it wakes.
 pub fn Sleepers.resume(edit self, ticket: Ticket, now: Micros) -> Step {
-  @tree.advance(now)
+  @advance(now)
   @dispatch(ticket)
   if @berths[ticket.berth].granted.take() is some(charge) {
     @vacate(ticket)
@@ -107,7 +114,7 @@ pub fn Sleepers.resume(edit self, ticket: Ticket, now: Micros) -> Step {
 
 // Ends a wait early. If the request was granted meanwhile, that's refunded. It's safe to repeat.
 pub fn Sleepers.leave(edit self, ticket: Ticket, now: Micros) {
-  @tree.advance(now)
+  @advance(now)
   edit berth = @berths[ticket.berth]
   if berth.serial == ticket.serial {
     if berth.granted.take() is some(charge) {
@@ -115,6 +122,8 @@ pub fn Sleepers.leave(edit self, ticket: Ticket, now: Micros) {
       @tree.refund(charge, bytes)
     } else if berth.refusal.take() is none {
       @tree.withdraw(berth.show, ticket)
+      @waiting.swap_remove(ticket.berth)
+      @holds.ask(edit @tree, berth.show)
     }
 
     if @keeper?.ticket == ticket { @keeper = none }
@@ -125,8 +134,8 @@ pub fn Sleepers.leave(edit self, ticket: Ticket, now: Micros) {
 }
 
 pub fn Sleepers.refund(edit self, take charge: Charge, unused: Positive, now: Micros) {
-  @tree.advance(now)
-  @tree.refund(charge, unused)
+  @advance(now)
+  @holds.refund(edit @tree, charge, unused)
   @dispatch(none)
 }
 
@@ -135,7 +144,7 @@ pub fn Sleepers.lend(edit self, seat: Size, show: NodeId, bytes: Positive) -> Lo
 }
 
 pub fn Sleepers.repay(edit self, loan: Loan, now: Micros) {
-  @tree.advance(max(now, loan.last_used))
+  @advance(max(now, loan.last_used))
   @tree.repay(loan)
   @dispatch(none)
 }
@@ -150,9 +159,9 @@ pub fn Sleepers.begin_change(edit self, revision: Revision) -> List<Loan> {
 // time.
 pub fn Sleepers.change(edit self, revision: Revision, now: Micros) {
   if @plan().version != revision.before.version { return }
-  @tree.advance(now)
+  @advance(now)
   @grant_all(none)
-  for (ticket, refusal) in @tree.change(revision) {
+  for (ticket, refusal) in @holds.change(edit @tree, revision) {
     @berths[ticket.berth].refusal = refusal
     @end_wait(ticket, none)
   }
@@ -164,10 +173,19 @@ pub fn Sleepers.take_chores(edit self) -> Chores {
   Chores { bells: replace(edit @to_ring, []), recalls: @tree.take_recalls() }
 }
 
+inline fn Sleepers.advance(edit self, now: Micros) {
+  @tree.advance(now)
+  @holds.advance(edit @tree)
+}
+
 // Makes every grant that's due, and sees that somebody keeps the timer. `caller` is awake already.
 fn Sleepers.dispatch(edit self, caller: Ticket?) {
   @grant_all(caller)
-  due = @tree.next_due() else return
+
+  // Holds need no timer for themselves, since the next call brings them up to date.
+  if @waiting.is_empty() { return }
+  turn = @tree.next_due() else panic("a waiting request has an alarm")
+  due = min(turn, @holds.next_due() else turn)
 
   // If the alarm has only moved later, waking the keeper now would cost as much as its waking
   // early.
@@ -182,22 +200,26 @@ inline fn Sleepers.grant_all(edit self, caller: Ticket?) {
 }
 
 inline fn Sleepers.hand_over(edit self, ticket: Ticket, take charge: Charge, caller: Ticket?) {
+  if is_for_hold(ticket) { return @holds.keep(edit @tree, charge) }
+  @holds.ask(edit @tree, charge.show)
   @berths[ticket.berth].granted = charge
   @end_wait(ticket, caller)
 }
 
 inline fn Sleepers.end_wait(edit self, ticket: Ticket, caller: Ticket?) {
+  @waiting.swap_remove(ticket.berth)
   if @keeper?.ticket == ticket { @keeper = none }
   if ticket != caller { @to_ring.push(@berths[ticket.berth].bell) }
 }
 
-inline fn Berth.is_waiting(self) -> Bool { @granted is none and @refusal is none }
-
 // The caller needs no wake. Failing that, a request at the back of a line is likely to wait longest
 // before the timer has to change hands again.
 fn Sleepers.choose_keeper(self, caller: Ticket?) -> Ticket {
-  if caller is some(ticket) and @berths[ticket.berth].is_waiting() { return ticket }
-  @tree.last_in_line() else panic("an alarm is for a waiting request")
+  if caller is some(ticket) and @waiting.has(ticket.berth) { return ticket }
+  last = @tree.last_in_line() else panic("an alarm is for a waiting request")
+  if not is_for_hold(last) { return last }
+  berth = @waiting.key_at(@waiting.size - 1)
+  Ticket { serial: @berths[berth].serial else panic("a waiting berth isn't empty"), berth }
 }
 
 // A thread keeps one bell, and the seats' bells are made together. With a new bell for each wait,

@@ -69,6 +69,36 @@ fn Tree.grant_ahead(edit self, show: NodeId, bytes: Positive) -> Charge {
   charge
 }
 
+// How many of a show's requests are waiting.
+pub fn Tree.requests_of(self, show: NodeId) -> Size {
+  @nodes[@position(show)].line?.requests.size else 0
+}
+
+pub fn Tree.is_guaranteed(self, show: NodeId, bytes: Positive) -> Bool {
+  @meter(@position(show)).guarantee.has(bytes, @now())
+}
+
+// Whether only the branches above a show keep it from having more.
+pub fn Tree.could_send_more(self, show: NodeId) -> Bool {
+  @requests_of(show) == 0 and @meter(@position(show)).has_room(1, @now())
+}
+
+// Whether each branch above a show has some room, and no other guaranteed request on offer.
+pub fn Tree.is_uncontested(self, show: NodeId) -> Bool {
+  var child = @position(show)
+  while @meter(child).parent is some(branch) {
+    if @nodes[branch].line?.offers.rival_of(child) is some(:guaranteed(_)) { return false }
+    if not @meter(branch).has_room(1, @now()) { return false }
+    child = branch
+  }
+
+  true
+}
+
+inline fn Tree.position(self, show: NodeId) -> At {
+  @ledger.meters.look_up(show) else panic("a show that has made a take has a meter")
+}
+
 // The size of a take. Whatever lets a request through lets any smaller one through too, so each
 // node just has a limit of its own.
 fn Tree.available(self, show: At, most: Positive) -> Int {

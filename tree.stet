@@ -192,6 +192,9 @@ pub fn Tree.withdraw(edit self, show_id: NodeId, ticket: Ticket) {
   if at == 0 { @start_turn(show) }
 }
 
+// The lowest node that paid for a grant and is still there.
+pub fn Tree.payer(self, charge: Charge) -> NodeId { @ledger.payer(charge) }
+
 // Gives the unused part of a grant back to the buckets that paid for it.
 pub fn Tree.refund(edit self, take charge: Charge, unused: Positive) {
   (show, lender) = (@locate(@ledger.payer(charge)), charge.lender)
