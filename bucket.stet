@@ -169,6 +169,35 @@ pub fn Bucket.refund(edit self, bytes: Positive, serial: Int, now: Micros) -> In
   Int(returned / tokens_per_byte)
 }
 
+// Merges just those of the older low points that are close together, so that `spend` needn't merge
+// them all. A refund of an old grant then loses only a few hundredths of the debt.
+pub fn Bucket.thin_out(edit self) {
+  claim @is_level_with(old self) and identical(@packed, old @packed)
+  claim every since: Int, now: Micros { @owed(since, now) >= (old self).owed(since, now) }
+
+  // This leaves room for the loans that may close before it's next called.
+  if @lows.size < max_lows * 3 / 4 { return }
+  older = @lows.size - max_lows / 2
+  step = (@lows[older].debt - @lows[0].debt) / (max_lows / 8)
+  var kept = List<Low>()
+  for at, low in @lows {
+    invariant is_rising(kept)
+    invariant every each in kept {
+      every later in @lows[at..] { each.serial <= later.serial and each.debt <= later.debt }
+    }
+
+    invariant every each in @lows[..at] { has_low(kept, each.serial, each.debt) }
+
+    if at < older and edit kept.last() is some(last) and low.debt - last.debt <= step {
+      last.serial = low.serial
+    } else {
+      kept.push(low)
+    }
+  }
+
+  @lows = kept
+}
+
 // Moves the low points into `bytes`, and returns the list that held them. The bucket can't take a
 // grant or a refund until `unpack`. Debts that need more than a word are rare, and stay as they
 // are.

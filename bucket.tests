@@ -112,3 +112,15 @@ test "room is in whole bytes, rounded down" {
   bucket.spend(11, 0, 0)
   expect [0, 333_333, 333_334, 9_000_000].map(now => bucket.room(now)) == [-1, -1, 0, 10]
 }
+
+test "a bucket that's thinned out still gives back an old grant, and no more than it may" {
+  var bucket = Bucket.new(1_000_000, 1_000_000)
+  for serial in 0..20_000 {
+    bucket.spend(10, serial, serial)
+    bucket.thin_out()
+  }
+
+  // Its debt has never been below 9,009 bytes since that grant, and is now 180,001. Thinning moves
+  // a low point by up to a 128th of that, and a later thinning can move it again.
+  expect 9009 - 2 * 180_001 / 128 <= bucket.refund(20_000, 1000, 20_000) <= 9009
+}

@@ -105,6 +105,7 @@ pub fn Holds.ask(edit self, edit tree: Tree, show: NodeId) {
   bytes = own.next_piece(stock, plan.limits_of(show), plan.largest_grant(show)) else return
   if not tree.is_guaranteed(show, bytes) { return }
   if not @by_show.has(show) {
+    tree.expects_renewals = true
     @alarm_places.grow_to(show + 1, 0)
     @alarms.set(show, own.ends, edit @alarm_places)
   }
@@ -144,6 +145,7 @@ pub fn Holds.change(edit self, edit tree: Tree, revision: Revision) -> List<(Tic
 fn Holds.end(edit self, edit tree: Tree, show: NodeId) {
   var hold = @by_show.swap_remove(show) else return
   @alarms.remove(show, edit @alarm_places)
+  tree.expects_renewals = not @by_show.is_empty()
   hold.withdraw(edit tree, show)
   while hold.granted.pop_back() is some(charge) {
     unused = charge.bytes

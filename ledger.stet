@@ -316,6 +316,12 @@ pub fn Ledger.refund(edit self, take charge: Charge, unused: Positive) -> Int {
   @meters.refund(payer, credit)
 }
 
+pub inline fn Ledger.thin_out(edit self, at: At) {
+  claim @counts(old self, 0, 0, 0)
+
+  @meters.thin_out(at)
+}
+
 // The loans that haven't been repaid, as they were made.
 pub fn Ledger.loans(self) -> List<Loan> { @by_seat.filter_map(seat => seat?.loan) }
 

@@ -179,6 +179,19 @@ pub fn Meters.refund(edit self, show: NodeId, credit: Credit) -> Int {
   }
 }
 
+// Keeps a node's buckets from forgetting what its old grants could give back.
+pub inline fn Meters.thin_out(edit self, at: At) {
+  claim @now == old @now and identical(@plan, old @plan)
+  claim every id in 0..@plan.size() {
+    @reading(id) == (old self).reading(id)
+      and every since: Int { @owed(id, since) >= (old self).owed(id, since) }
+  }
+
+  edit node = @nodes[at]
+  node.ceiling.thin_out()
+  node.guarantee.thin_out()
+}
+
 // Call this after each grant, to put idle nodes away. The credit limits the time that this takes,
 // even if each is brought back at once.
 pub inline fn Meters.tidy(edit self) {

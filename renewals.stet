@@ -57,3 +57,13 @@ pub fn Tree.regrant(edit self, show_id: NodeId, most: Int, lender: Size) -> Char
   @refresh_if_waiting(show)
   charge
 }
+
+fn Tree.thin_out(edit self, show: At) {
+  claim @ledger.counts(old @ledger, 0, 0, 0) and @now() == (old self).now()
+
+  var at: At = show
+  loop {
+    @ledger.thin_out(at)
+    at = @meter(at).parent else return
+  }
+}

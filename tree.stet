@@ -68,6 +68,8 @@ pub type Tree {
   to_recall: List<Loan> = [],
   // Nothing is lent while the plan is about to change.
   is_changing: Bool = false,
+  // Set this while any grant may be renewed, so that it can be however many others come first.
+  pub expects_renewals: Bool = false,
   // Numbers the tickets and turns.
   last_serial: Int = 0,
 }
@@ -224,6 +226,7 @@ fn Tree.give_place_back(edit self, show: At, returned: Int) {
 inline fn Tree.charge(edit self, show: At, bytes: Positive, lender: Size) -> Charge? {
   charge = try @ledger.grant(@meter(show).id, bytes, lender)
   @recall_if_crowded(show)
+  if @expects_renewals { @thin_out(show) }
   charge
 }
 

@@ -120,3 +120,19 @@ test "a show that sleeps loses nothing to takes, and needs no more burst for the
   set_time_limit(120s)
   check_random_network(seed, are_takers: false)
 }
+
+test "what's held isn't lost, however many grants come before it's collected" {
+  set_time_limit(120s)
+  saver = Branch { ..hit, burst: 100 * mb }
+  senders = [Sender { ..sleeper, bytes: 20 }] + List.filled(8, Sender { ..taker, gap: 2000 })
+  end = second / 10
+  sent = play(Uplink { ..uplink, children: [saver, daily] }, senders, 400, end)
+
+  // This is its margin, as README.md gives it.
+  expect sent_between("daily", sent, 0, end) >= 5 * mb - 1_120_200
+  expect sent.sum(each => each.bytes) >= 10 * mb
+}
+
+test "nor is it in a tree that few seeds draw" {
+  check_random_network(1_550_081_108, are_takers: true)
+}
