@@ -20,7 +20,7 @@ const no_berth = Size.largest()
 type Hold {
   // Its request, if it has one in line.
   ticket: Ticket? = none,
-  granted: Deque<Charge> = Deque(),
+  granted: List<Charge> = [],
   // The bytes of those grants.
   stock: Int = 0,
 }
@@ -147,7 +147,7 @@ fn Holds.end(edit self, edit tree: Tree, show: NodeId) {
   @alarms.remove(show, edit @alarm_places)
   tree.expects_renewals = not @by_show.is_empty()
   hold.withdraw(edit tree, show)
-  while hold.granted.pop_back() is some(charge) {
+  while hold.granted.pop() is some(charge) {
     unused = charge.bytes
     tree.refund(charge, unused)
   }
@@ -178,19 +178,20 @@ fn Hold.withdraw(edit self, edit tree: Tree, show: NodeId) {
 fn Hold.keep(edit self, take granted: Charge?) {
   charge = take granted else return
   @stock += charge.bytes
-  @granted.push_back(charge)
+  @granted.push(charge)
 }
 
-// Takes these bytes out of its oldest grants.
+// Takes these bytes out of its newest grants, since a refund takes longer for each grant since.
 fn Hold.hand_out(edit self, bytes: Int) -> List<Charge> {
   claim result.sum(each => each.bytes) == max(bytes, 0)
 
   var charges = List<Charge>(), left = bytes
   while left > 0 {
-    charge = if @granted[0].bytes > left {
-      @granted[0].split_off(left)
+    edit newest = @granted.last() else panic("its grants add up to its stock")
+    charge = if newest.bytes > left {
+      newest.split_off(left)
     } else {
-      @granted.pop_front() else panic("its grants add up to its stock")
+      @granted.remove(@granted.size - 1)
     }
 
     left -= charge.bytes
