@@ -1,9 +1,10 @@
 # Notes
 
 ## Open questions about the spec
-- **Should a show that never sleeps be sure of its guarantee?** For now it isn't. A *take*, which is a call of `take_available`, leaves nothing in line, so no branch saves up for it, and others may empty the uplink between two takes. The alternative is to hold allowance back for shows that aren't asking.
+- **May a take that gets all it wants keep allowance held?** For now it may, if it would have been short without what was held. Otherwise a show that steadily wants less than its guarantee would be left short every 10 ms.
 
 The owner has settled these:
+- **Is a show that never sleeps sure of its guarantee?** It is. A *take*, which is a call of `take_available`, may hold allowance back from others for a bounded time if it comes back short.
 - **How is spare allowance divided?** Shows that want it take turns, one request each, so a show gains nothing by having more threads. Shares aren't weighted by guarantee.
 - **What about a request that's larger than a burst?** Granting it would break the ceiling, so it's refused at once, with the largest size that can be granted. So is one that small requests could starve, which under a publisher is more than half of a burst above the show.
 - **May a guarantee be zero?** Guarantees go first, so small guaranteed requests could starve such a show forever. A guarantee has to be at least one byte a second.
@@ -23,11 +24,11 @@ The owner has settled these:
 4. An unused grant is refunded only once, even if its show is gone, and never to a branch that didn't pay for it.
 5. Nobody oversleeps: a sender is woken when its turn comes, even if the sender that was to wake it has left or been stopped, or a replaced clock moves just as it goes to sleep. A clock that's moved by hand has to call `clock_moved`. If a new plan rules its request out, it's told why at once, and isn't charged.
 6. Only one sleeper keeps the timer, and neither a grant nor a change of plan wakes a crowd of those who still have to wait.
-7. A show that always has a request waiting gets its guarantee, whatever the other shows do, and never at the cost of another's. Over any stretch of time it's short by at most a fixed margin, given the bursts that README.md asks for. The same goes for a show whose senders keep calling `acquire`, if it has as many as README.md says. Changes of plan elsewhere don't add to that margin. If a limit on its own path changes, it gets its new guarantee from then on, within the larger margin that README.md gives. While guarantees on its path are raised and put back, it keeps the lowest, less a margin that doesn't grow with the number of changes.
+7. A show that always has a request waiting gets its guarantee, whatever the other shows do, and never at the cost of another's. Over any stretch of time it's short by at most a fixed margin, given the bursts that README.md asks for. The same goes for a show whose senders keep calling `acquire`, if it has as many as README.md says, and for one that keeps taking as often and as much as it says. Changes of plan elsewhere don't add to that margin. If a limit on its own path changes, it gets its new guarantee from then on, within the larger margin that README.md gives. While guarantees on its path are raised and put back, it keeps the lowest, less a margin that doesn't grow with the number of changes.
 8. A turn comes at the exact microsecond, however many threads there are, unless the operator has allowed late turns. It's then at most 100 µs late, and never early.
 9. A new plan takes effect all at once, or if it's bad, not at all. Once the call returns, nothing is granted under the old limits. It adds no tokens to any bucket, and an unchanged plan changes nobody's turn.
 10. Memory doesn't grow with the number of changes, or of shows that have come and gone.
-11. A take never waits for allowance, and leaves nothing in line. It passes a waiting request only where an ordinary request of its size would, so it opens no way around rules 2, 3 and 7. It may wait briefly for other threads' calls, but not for their other work.
+11. A take never waits for allowance. It passes a waiting request only where an ordinary request of its size would, or with bytes that a guaranteed request has got on its show's behalf. So it opens no way around rules 2, 3 and 7. Nothing is held for more than 10 ms after the last take that needed it. It may wait briefly for other threads' calls, but not for their other work.
 12. No plan that's accepted ends the program.
 
 ## Other rules that a user would notice
@@ -53,3 +54,6 @@ The owner has settled these:
 - A removed show's refund reaches only the uplink once 2,048 other removed shows have sent more recently.
 - A publisher whose guarantee is overdrawn stays overdrawn by as much through a change.
 - If a raise can't come into force at once, the branch goes on at its old guarantee meanwhile. A publisher then holds back as much of its children's raises.
+- If part of a take is borrowed, so is any part that was held for it.
+- A take that's short only of its own show's ceiling starts no hold.
+- What's held for a show survives a change of plan, as far as the new bursts allow.

@@ -136,8 +136,9 @@ pub fn Show.acquire(self, bytes: Size) -> Grant fails TooLarge | NoSuchShow | Ca
 }
 
 // Grants as many of `most` bytes as the show can have right now, which may be zero, and is at most
-// its largest grant. It never waits for allowance, and holds no place in line. It fails if the show
-// has been removed, or the task is already canceled.
+// its largest grant. It never waits for allowance, but if other shows leave it short, the show's
+// guarantee is held for its next takes, for 10 ms. It fails if the show has been removed, or the
+// task is already canceled.
 pub fn Show.take_available(self, most: Size) -> Grant fails NoSuchShow | CancelReason
     uses Limiter, Clock, tasks {
   claim never uses wait_for_turn

@@ -1,7 +1,8 @@
 // Shows that only take what's there, on a full uplink.
 
-import bandwidth { Branch, Uplink }
+import bandwidth { Branch, Limiter, ManualClock, Uplink }
 import random { Rng }
+import tasks
 import ./sketches { Drawn, random_network }
 import ./stage { play }
 import ./traffic { Change, Sender, Sent, most_behind, run, under }
@@ -24,7 +25,7 @@ fn expect_guarantees(of_hit: Int, of_daily: Int) {
 }
 
 test "a show that's last in its loop gets its guarantee"
-    with bandwidth, bandwidth.Limiter = bandwidth.new(uplink) {
+    with bandwidth, Limiter = bandwidth.new(uplink) {
   set_time_limit(120s)
   shows = ["hit", "daily"].map(name => bandwidth.find_show(name))
   var sent = [0, 0]
@@ -34,7 +35,7 @@ test "a show that's last in its loop gets its guarantee"
       if ms >= 1000 { sent[at] += bytes }
     }
 
-    bandwidth.ManualClock.advance(1ms)
+    ManualClock.advance(1ms)
   }
 
   expect_guarantees(sent[0], sent[1])
@@ -52,6 +53,115 @@ test "it gets that beside sleeping borrowers too, who have it all back once it s
   )
 
   expect sent_between("hit", sent, 4 * second, 5 * second) >= 99 * mb
+}
+
+fn wants(path: Str, most: Size) -> Int { bandwidth.find_show(path).take_available(most).bytes }
+
+// Each millisecond, hit takes all that it can, and then daily has its turn. Returns what daily sent
+// in the last 100 ms, once it has checked that the uplink was full.
+fn after_hit(turn: fn() -> Int) -> Int {
+  var sent = 0, total = 0
+  for ms in 0..200 {
+    (of_hit, of_daily) = (wants("hit", mb), turn())
+    if ms >= 100 { (sent, total) = (sent + of_daily, total + of_hit + of_daily) }
+    ManualClock.advance(1ms)
+  }
+
+  expect total == 10 * mb
+  sent
+}
+
+test "one take a millisecond is enough, and no more is held than it wants" with bandwidth {
+  (most, expected) = each((16_000, 1_600_000), (50_000, 5 * mb), (1 << 56, 5 * mb))
+
+  // With the largest burst, hit never has to borrow.
+  rival = Branch { ..hit, burst: each(mb, Int.max_value()) }
+  allows_late_turns = each(false, true)
+  with Limiter = bandwidth.new(Uplink { ..uplink, children: [rival, daily], allows_late_turns }) {
+    expect after_hit(() => wants("daily", most)) == expected
+  }
+}
+
+fn send_half(path: Str, most: Size) -> Int {
+  grant = bandwidth.find_show(path).take_available(most)
+  (unused, sent) = (grant.bytes / 2, grant.bytes.ceil_div(2))
+  grant.refund(unused)
+  sent
+}
+
+test "bytes that are refunded at once don't count toward a taker's guarantee"
+    with bandwidth, Limiter = bandwidth.new(uplink) {
+  sent = after_hit(() => List.filled_by(20, _ => send_half("daily", 10_000)).sum())
+
+  // A hold only asks for whole takes, so it can leave the show short by part of one.
+  expect 5 * mb - 10_000 < sent <= 5 * mb
+}
+
+// Leaves 30,000 bytes held for daily at 1 ms, and then empties the uplink at 2 ms.
+fn leave_daily_short() {
+  for (of_hit, takes) in [(mb, 1), (100_000, 2)] {
+    expect wants("hit", mb) == of_hit
+    for _ in 0..takes { expect wants("daily", 10_000) == 0 }
+    ManualClock.advance(1ms)
+  }
+
+  expect wants("hit", mb) == 70_000
+}
+
+test "what's held goes back 10 ms after the last take that needed it, and wakes a sleeper"
+    with bandwidth, Limiter = bandwidth.new(uplink) {
+  leave_daily_short()
+  (turn, _) = tasks.all(
+    () => {
+      _ = tasks.limit_waits(1000h, () => bandwidth.find_show("hit").acquire(930_000))
+      ManualClock.elapsed()
+    },
+    () => for step in [8999us, 1us, 1us] {
+      _ = tasks.sleep(1h)
+      ManualClock.advance(step)
+    },
+  )
+
+  expect turn == 11ms
+}
+
+test "it goes back at once if its show is removed, and not to a show that has the same path later"
+    with bandwidth, Limiter = bandwidth.new(uplink) {
+  leave_daily_short()
+  bandwidth.change_plan(Uplink { ..uplink, children: [hit] })
+  bandwidth.change_plan(uplink)
+  expect wants("daily", mb) == 0 and wants("hit", mb) == 30_000
+}
+
+test "a take doesn't get what's held while its own show has a request waiting"
+    with bandwidth, Limiter = bandwidth.new(uplink) {
+  leave_daily_short()
+  _ = tasks.all(
+    () => {
+      expect tasks.limit_waits(
+        2h,
+        () => bandwidth.find_show("daily").acquire(1).bytes,
+      ) fails :timed_out
+    },
+    () => {
+      _ = tasks.sleep(1h)
+      expect wants("daily", mb) == 0
+    },
+  )
+
+  expect wants("daily", mb) == 30_000
+}
+
+test "a large borrower gets its turns beside shows that have bytes held for them" {
+  set_time_limit(120s)
+  archive = Branch { ..hit, name: "archive", guarantee: 1 }
+  large = Sender { ..sleeper, path: "archive", bytes: mb / 2 }
+  takers = List.filled(8, Sender { ..taker, path: "hit" }) + List.filled(8, taker)
+  sent = play(Uplink { ..uplink, children: [hit, daily, archive] }, [large] + takers, 0, second)
+
+  // What the others' guarantees leave over pays for a request every 12.5 ms.
+  expect most_behind(under("archive", sent), 40 * mb, second / 10, second) <= mb
+  expect sent_between("daily", sent, 0, second) >= 49 * mb
 }
 
 // What README.md adds to the delay for a show that only takes.
