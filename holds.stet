@@ -67,11 +67,11 @@ pub fn Holds.take_available(edit self, edit tree: Tree, show: NodeId, most: Posi
   if taken?.bytes != most and (@by_show.has(show) or tree.could_send_more(show)) {
     if edit @by_show.get(show) is some(hold) { taken = hold.top_up(edit tree, show, taken, most) }
     @arrears.grow_to(show + 1, Arrears.new())
-    @arrears[show].extend(most, taken?.bytes else 0, tree.now())
+    @arrears[show].extend(tree.now())
   }
 
   if edit @arrears.get(show) is some(own) {
-    own.count_take(taken?.bytes else 0, tree.plan().limits_of(show), tree.now())
+    own.count_take(most, taken?.bytes else 0, tree.plan().limits_of(show).guarantee, tree.now())
     @ask(edit tree, show)
   }
 
@@ -80,11 +80,8 @@ pub fn Holds.take_available(edit self, edit tree: Tree, show: NodeId, most: Posi
 
 // Refunds a sender's grant. Bytes that weren't sent don't pay off a show's arrears.
 pub fn Holds.refund(edit self, edit tree: Tree, take charge: Charge, unused: Positive) {
-  payer = tree.payer(charge)
+  if edit @arrears.get(tree.payer(charge)) is some(own) { own.count_refund(unused) }
   tree.refund(charge, unused)
-  edit own = @arrears.get(payer) else return
-  own.count_refund(unused, tree.plan().limits_of(payer))
-  @ask(edit tree, payer)
 }
 
 // Takes the grant for a hold's request.
@@ -102,7 +99,8 @@ pub fn Holds.ask(edit self, edit tree: Tree, show: NodeId) {
   own = @arrears.get(show) else return
   if own.ends <= tree.now() or tree.requests_of(show) > 0 { return }
   (plan, stock) = (tree.plan(), @by_show.get(show)?.stock else 0)
-  bytes = own.next_piece(stock, plan.limits_of(show), plan.largest_grant(show)) else return
+  bytes =
+    own.next_piece(stock, plan.limits_of(show).guarantee, plan.largest_grant(show)) else return
   if not tree.is_guaranteed(show, bytes) { return }
   if not @by_show.has(show) {
     tree.expects_renewals = true

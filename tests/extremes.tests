@@ -147,6 +147,14 @@ test "under any limits, no call panics, and one sleeper keeps the timer" (
   allows_late_turns: Bool,
 ) {
   set_time_limit(120s)
+  check_extremes(seed, allows_late_turns)
+}
+
+test "a hold doesn't ask for vast arrears a few bytes at a time" {
+  check_extremes(1_835_135, false)
+}
+
+fn check_extremes(seed: u32, allows_late_turns: Bool) {
   var rng = random.new(seed)
   plan = Plan.new(extreme_uplink(edit rng, allows_late_turns))
   var run = Run { rng, scheduler: Sleepers.new(plan) }

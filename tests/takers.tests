@@ -82,6 +82,14 @@ test "one take a millisecond is enough, and no more is held than it wants" with 
   }
 }
 
+test "a show that has come to want little has nothing more held for it" with bandwidth {
+  saver = Branch { ..daily, burst: Int.max_value() }
+  with Limiter = bandwidth.new(Uplink { ..uplink, children: [hit, saver] }) {
+    expect after_hit(() => List.filled_by(20, _ => wants("daily", 10_000)).sum()) == 5 * mb
+    expect after_hit(() => send_half("daily", 10_000)) == 500_000
+  }
+}
+
 fn send_half(path: Str, most: Size) -> Int {
   grant = bandwidth.find_show(path).take_available(most)
   (unused, sent) = (grant.bytes / 2, grant.bytes.ceil_div(2))
@@ -97,7 +105,7 @@ test "bytes that are refunded at once don't count toward a taker's guarantee"
   expect 5 * mb - 10_000 < sent <= 5 * mb
 }
 
-// Leaves 30,000 bytes held for daily at 1 ms, and then empties the uplink at 2 ms.
+// Leaves 20,000 bytes held for daily at 1 ms, and then empties the uplink at 2 ms.
 fn leave_daily_short() {
   for (of_hit, takes) in [(mb, 1), (100_000, 2)] {
     expect wants("hit", mb) == of_hit
@@ -105,7 +113,7 @@ fn leave_daily_short() {
     ManualClock.advance(1ms)
   }
 
-  expect wants("hit", mb) == 70_000
+  expect wants("hit", mb) == 80_000
 }
 
 test "what's held goes back 10 ms after the last take that needed it, and wakes a sleeper"
@@ -113,7 +121,7 @@ test "what's held goes back 10 ms after the last take that needed it, and wakes 
   leave_daily_short()
   (turn, _) = tasks.all(
     () => {
-      _ = tasks.limit_waits(1000h, () => bandwidth.find_show("hit").acquire(930_000))
+      _ = tasks.limit_waits(1000h, () => bandwidth.find_show("hit").acquire(920_000))
       ManualClock.elapsed()
     },
     () => for step in [8999us, 1us, 1us] {
@@ -130,7 +138,7 @@ test "it goes back at once if its show is removed, and not to a show that has th
   leave_daily_short()
   bandwidth.change_plan(Uplink { ..uplink, children: [hit] })
   bandwidth.change_plan(uplink)
-  expect wants("daily", mb) == 0 and wants("hit", mb) == 30_000
+  expect wants("daily", mb) == 0 and wants("hit", mb) == 20_000
 }
 
 test "a take doesn't get what's held while its own show has a request waiting"
@@ -149,7 +157,7 @@ test "a take doesn't get what's held while its own show has a request waiting"
     },
   )
 
-  expect wants("daily", mb) == 30_000
+  expect wants("daily", mb) == 20_000
 }
 
 test "a large borrower gets its turns beside shows that have bytes held for them" {
