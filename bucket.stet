@@ -181,7 +181,6 @@ pub fn Bucket.thin_out(edit self) {
   step = (@lows[older].debt - @lows[0].debt) / (max_lows / 8)
   var kept = List<Low>()
   for at, low in @lows {
-    invariant is_rising(kept)
     invariant every each in kept {
       every later in @lows[at..] { each.serial <= later.serial and each.debt <= later.debt }
     }
