@@ -22,7 +22,7 @@ The owner has settled these:
 2. A request within a guarantee goes before any borrowing that competes with it, however often the plan changes.
 3. A large request is never starved by small ones, in line or at a gate, up to the largest that's accepted, however often the plan changes. Spare allowance may be lost for that only where bursts are smaller than README.md asks, or after a late wake while an earmark has grown to nearly a whole burst. Other borrowers aren't shut out for long.
 4. An unused grant is refunded only once, even if its show is gone, and never to a branch that didn't pay for it.
-5. Nobody oversleeps: a sender is woken when its turn comes, even if the sender that was to wake it has left or been stopped, or a replaced clock moves just as it goes to sleep. A clock that's moved by hand has to call `clock_moved`. If a new plan rules its request out, it's told why at once, and isn't charged.
+5. Nobody oversleeps: a sender is woken when its turn comes, even if the sender that was to wake it has left or been stopped, or a replaced clock moves just as it goes to sleep. A user's own clock has to follow the rule in README.md for that. If a new plan rules its request out, it's told why at once, and isn't charged.
 6. Only one sleeper keeps the timer, and neither a grant nor a change of plan wakes a crowd of those who still have to wait.
 7. A show that always has a request waiting gets its guarantee, whatever the other shows do, and never at the cost of another's. Over any stretch of time it's short by at most a fixed margin, given the bursts that README.md asks for. The same goes for a show whose senders keep calling `acquire`, if it has as many as README.md says, and for one that keeps taking as often and as much as it says. Changes of plan elsewhere don't add to that margin. If a limit on its own path changes, it gets its new guarantee from then on, within the larger margin that README.md gives. While guarantees on its path are raised and put back, it keeps the lowest, less a margin that doesn't grow with the number of changes.
 8. A turn comes at the exact microsecond, however many threads there are, unless the operator has allowed late turns. It's then at most 100 µs late, and never early.

@@ -290,20 +290,12 @@ inline fn sleep_until_rung(sleep: Sleep) {
   }
 }
 
-// Timer takes a length of time, which is too long if the clock jumps after it has been read. So
-// this listens for a jump before it reads the clock.
+// Timer takes a length of time, and a replaced clock may jump before the sleep has begun. The first
+// reading here tells such a clock where to count from, since the limiter makes no other like it.
 inline fn sleep_until(alarm: Int) {
-  _ = tasks.cancel_on_wake(
-    clock_moves,
-    () => Timer.sleep(max(alarm - Clock.monotonic_micros(), 0) * 1us),
-  )
+  _ = Clock.monotonic()
+  _ = Timer.sleep(max(alarm - Clock.monotonic_micros(), 0) * 1us)
 }
-
-const clock_moves = Notify.new()
-
-// If you move a replaced clock by hand, call this after each move. Otherwise a sender that's just
-// going to sleep can miss its turn.
-pub fn clock_moved() uses tasks { clock_moves.wake_all() }
 
 unique type Pass { key: Int, bell: Notify } cleanup exit_gate(key, bell)
 

@@ -14,7 +14,6 @@ type Setting { micros: Int = 0, bell: Notify }
 fn Setting.set(edit self, micros: Int) {
   @micros = micros
   @bell.wake_all()
-  bandwidth.clock_moved()
 }
 
 fn Setting.reading(self) -> Int { @micros }

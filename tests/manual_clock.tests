@@ -1,5 +1,7 @@
 import bandwidth { Branch, Limiter, ManualClock, Uplink }
+import clock { Timer }
 import cores
+import sim
 import tasks
 
 fn one_show() -> bandwidth.Shared {
@@ -98,4 +100,22 @@ fn ask_or_move(n: Int, senders: Count, moves: Count) {
       _ = tasks.sleep(0s)
     }
   }
+}
+
+test "a test's own sleep lasts its whole time, though the clock has moved since a grant"
+    with bandwidth, Limiter = thousand_a_second() {
+  sim.set_max_delay(0ms)
+  (woken, _) = tasks.all(
+    () => {
+      expect turn_for(1000) == 0s and turn_for(20) == 20ms
+      _ = Timer.sleep(30ms)
+      ManualClock.elapsed()
+    },
+    () => for _ in 0..60 {
+      _ = tasks.sleep(1ms)
+      ManualClock.advance(1ms)
+    },
+  )
+
+  expect woken == 50ms
 }
