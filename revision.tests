@@ -1,5 +1,6 @@
 import random { Rng }
 import ./plan { Branch, Tenant }
+import ./tests/sketches { show_paths }
 
 fn branch(name: Str, take children: List<Branch> = []) -> Branch {
   guarantee = 1 + children.sum(child => child.guarantee)
@@ -54,14 +55,6 @@ fn random_children(edit rng: Rng, depth: Int) -> List<Branch> {
   }
 
   children
-}
-
-fn show_paths(branches: [Branch]) -> List<Text> {
-  branches.flat_map(each => if each.children.is_empty() {
-    [each.name]
-  } else {
-    show_paths(each.children).map(path => "{each.name}/{path}")
-  })
 }
 
 test "through any plans, a show is the same one for just as long as its path stays" (seed: u32) {

@@ -3,6 +3,7 @@
 import bandwidth { BadPlan, Branch, Limiter, ManualClock, NoSuchShow, Show, TooLarge, Uplink }
 import sim
 import tasks
+import ./by_hand { creep_to, earn_loan, expect_turn, move_to, turn }
 import ./traffic { Change, Sender, Sent, run, under }
 
 fn show_named(name: Str) -> Branch { Branch { name, guarantee: 1000, ceiling: 1000, burst: 1000 } }
@@ -18,52 +19,22 @@ fn with_burst(burst: Int) -> Uplink { with_a(Branch { ..show_named("a"), burst }
 
 fn faster_a() -> Uplink { with_a(Branch { ..show_named("a"), ceiling: 4000 }) }
 
-// Moves the clock once everyone has done what they can, and lets them go on.
-fn move_to(time: Duration) {
-  _ = tasks.sleep(1h)
-  ManualClock.advance(time - ManualClock.elapsed())
-  _ = tasks.sleep(1h)
-}
-
-// Stops a microsecond before the time too, so that an early grant would be seen.
-fn creep_to(time: Duration) {
-  move_to(time - 1us)
-  move_to(time)
-}
-
-// When the request was granted. It gives up long after the clock has stopped.
-fn turn(show: Show, bytes: Size) -> Duration {
-  _ = tasks.limit_waits(1000h, () => show.acquire(bytes))
-  ManualClock.elapsed()
-}
-
-// Show a is granted 1,000 at 0, and asks for 1,000 more.
-fn expect_second_turn(expected: Duration, meanwhile: fn()) {
-  a = bandwidth.find_show("a")
-  expect turn(a, 1000) == 0s
-  (granted, _) = tasks.all(
-    () => turn(a, 1000),
-    () => {
-      meanwhile()
-      creep_to(expected)
-    },
-  )
-
-  expect granted == expected
-}
-
 test "a waiting request gets its exact turn under the new limits, sooner or later"
     with bandwidth, Limiter = bandwidth.new(with_a()) {
   slower = with_a(Branch { ..show_named("a"), guarantee: 250, ceiling: 250 })
   (next, expected) = each((faster_a(), 625ms), (slower, 2500ms))
-  expect_second_turn(expected, () => {
+  expect turn(bandwidth.find_show("a"), 1000) == 0s
+  expect_turn("a", 1000, expected, () => {
     move_to(500ms)
     bandwidth.change_plan(next)
   })
 }
 
 test "an unchanged plan changes nobody's turn" with bandwidth, Limiter = bandwidth.new(with_a()) {
-  expect_second_turn(
+  expect turn(bandwidth.find_show("a"), 1000) == 0s
+  expect_turn(
+    "a",
+    1000,
     1s,
     () => for n in 1..10 {
       move_to(n * 100ms)
@@ -76,7 +47,8 @@ test "a bad plan, or the other choice of late turns, changes nothing"
     with bandwidth, Limiter = bandwidth.new(with_a()) {
   var greedy = faster_a()
   greedy.children[1] = Branch { ..show_named("b"), guarantee: 9500, ceiling: 9500 }
-  expect_second_turn(1s, () => {
+  expect turn(bandwidth.find_show("a"), 1000) == 0s
+  expect_turn("a", 1000, 1s, () => {
     move_to(500ms)
     expect bandwidth.change_plan(greedy) fails BadPlan { path: "", problem: :promises_too_much }
     expect bandwidth.change_plan(Uplink { ..faster_a(), allows_late_turns: true }) fails BadPlan {
@@ -186,22 +158,11 @@ test "a canceled task is still told that its request is too large"
 
 fn late(uplink: Uplink) -> Uplink { Uplink { ..uplink, allows_late_turns: true } }
 
-// Takes a byte in each of three microseconds, which earns a loan.
-fn hurry(show: Show) {
-  loans = Limiter.accept.calls.size
-  for _ in 0..3 {
-    ManualClock.advance(1us)
-    _ = show.acquire(1)
-  }
-
-  expect Limiter.accept.calls.size == loans + 1
-}
-
 test "a loan that was made under the old limits can't be drawn on"
     with bandwidth, Limiter = bandwidth.new(late(with_a())) {
   _ = tasks.isolated(() => bandwidth.find_show("a").largest_grant)
   a = bandwidth.find_show("a")
-  hurry(a)
+  earn_loan(a)
   ManualClock.advance(1us)
   tiny = late(with_a(Branch { name: "a", guarantee: 10, ceiling: 10, burst: 10 }))
   tasks.isolated(() => bandwidth.change_plan(tiny))
@@ -223,7 +184,7 @@ test "a removed show draws nothing from the loan of the one that has its id"
   a = bandwidth.find_show("a")
   bandwidth.change_plan(late(with_a(show_named("c"))))
   move_to(1s)
-  hurry(bandwidth.find_show("c"))
+  earn_loan(bandwidth.find_show("c"))
   expect a.acquire(1) fails NoSuchShow { path: "a" }
 }
 

@@ -4,6 +4,7 @@ import bandwidth { Branch, Limiter, ManualClock, NoSuchShow, Show, TooLarge, Upl
 import cores
 import sim
 import tasks
+import ./by_hand { earn_loan }
 import ./traffic { take_seats, ungated }
 
 type Bytes = Int where 1 <= it <= 20
@@ -122,7 +123,7 @@ test "wherever an operator is stopped, no old loan outlives its plan, and lendin
     with bandwidth, Limiter = bandwidth.new(roomy(1000)) {
   take_seats(1, "a")
   a = bandwidth.find_show("a")
-  expect earns_loan(a)
+  earn_loan(a)
   simulate(
     only: [:task_panic],
     () => tasks.isolated(() => bandwidth.change_plan(roomy(500))) catch tasks.StopReport(_) {},
@@ -135,17 +136,7 @@ test "wherever an operator is stopped, no old loan outlives its plan, and lendin
   }
 
   ManualClock.advance(1s)
-  expect earns_loan(a)
+  earn_loan(a)
 }
 
 fn roomy(burst: Int) -> Uplink { Uplink { ..network(burst, true, true), burst } }
-
-fn earns_loan(show: Show) -> Bool {
-  loans = Limiter.accept.calls.size
-  for _ in 0..3 {
-    ManualClock.advance(1us)
-    _ = show.acquire(1)
-  }
-
-  Limiter.accept.calls.size > loans
-}

@@ -7,6 +7,7 @@ import ../plan { Branch, Plan, Refusal, Uplink }
 import ../revision { Revision }
 import ../tree { Ticket, Tree }
 import ./model { Limits, Model, Sent }
+import ./sketches { show_paths }
 
 // Up to three children, as deep as `depth`, whose guarantees often add up to all of `rate`.
 fn random_children(edit rng: Rng, rate: Int, depth: Int) -> List<Branch> {
@@ -467,14 +468,6 @@ fn deepened(edit rng: Rng, take branch: Branch, path: Str, busy: [Text]) -> Bran
   branch
 }
 
-fn paths_in(branches: [Branch]) -> List<Text> {
-  branches.flat_map(branch => if branch.children.is_empty() {
-    [branch.name]
-  } else {
-    paths_in(branch.children).map(path => "{branch.name}/{path}")
-  })
-}
-
 // Shows have small guarantees, so that they have to borrow, and publishers have savings to lend.
 fn borrowing(branch: Branch) -> Branch {
   if branch.children.is_empty() {
@@ -495,7 +488,7 @@ test "how the idle shows are arranged changes nobody's turn" (seed: u32) {
   set_time_limit(120s)
   var rng = random.new(seed), busy = List<Text>(), deeper = List<Branch>()
   children = random_children(edit rng, 1_000_000, 3).map(child => borrowing(child))
-  for path in paths_in(children) {
+  for path in show_paths(children) {
     if busy.is_empty() or rng.below(3) > 0 { busy.push(path) }
   }
 

@@ -151,8 +151,7 @@ fn match_bursts(edit family: [Branch], others: [Branch]) {
 pub fn Network.stir(edit self, edit rng: Rng) {
   odds = [1, 2, 20][rng.below(3)]
   stir(edit rng, edit @uplink.children, @sketches, odds)
-  var paths = List<Text>()
-  list_paths(@uplink.children, "", edit paths)
+  paths = show_paths(@uplink.children)
   for at, edit drawn in @shows { drawn.path = paths[at] }
 }
 
@@ -179,11 +178,13 @@ fn stir(edit rng: Rng, edit family: [Branch], sketches: [Sketch], odds: Int) {
   family[at].ceiling += loose
 }
 
-fn list_paths(family: [Branch], folder: Str, edit paths: List<Text>) {
-  for branch in family {
-    if branch.children.is_empty() { paths.push("{folder}{branch.name}") }
-    list_paths(branch.children, "{folder}{branch.name}/", edit paths)
-  }
+// The path of every show, in order.
+pub fn show_paths(branches: [Branch]) -> List<Text> {
+  branches.flat_map(branch => if branch.children.is_empty() {
+    [branch.name]
+  } else {
+    show_paths(branch.children).map(path => "{branch.name}/{path}")
+  })
 }
 
 // Loans are only made where there's plenty to spare. This keeps the busy shows from filling the

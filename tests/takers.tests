@@ -3,6 +3,7 @@
 import bandwidth { Branch, Limiter, ManualClock, Uplink }
 import random { Rng }
 import tasks
+import ./by_hand { expect_turn, wants }
 import ./sketches { Drawn, random_network }
 import ./stage { play }
 import ./traffic { Change, Sender, Sent, most_behind, run, under }
@@ -54,8 +55,6 @@ test "it gets that beside sleeping borrowers too, who have it all back once it s
 
   expect sent_between("hit", sent, 4 * second, 5 * second) >= 99 * mb
 }
-
-fn wants(path: Str, most: Size) -> Int { bandwidth.find_show(path).take_available(most).bytes }
 
 // Each millisecond, hit takes all that it can, and then daily has its turn. Returns what daily sent
 // in the last 100 ms, once it has checked that the uplink was full.
@@ -119,18 +118,7 @@ fn leave_daily_short() {
 test "what's held goes back 10 ms after the last take that needed it, and wakes a sleeper"
     with bandwidth, Limiter = bandwidth.new(uplink) {
   leave_daily_short()
-  (turn, _) = tasks.all(
-    () => {
-      _ = tasks.limit_waits(1000h, () => bandwidth.find_show("hit").acquire(920_000))
-      ManualClock.elapsed()
-    },
-    () => for step in [8999us, 1us, 1us] {
-      _ = tasks.sleep(1h)
-      ManualClock.advance(step)
-    },
-  )
-
-  expect turn == 11ms
+  expect_turn("hit", 920_000, 11ms, () => {})
 }
 
 test "it goes back at once if its show is removed, and not to a show that has the same path later"

@@ -4,15 +4,12 @@ import bandwidth { Branch, Limiter, ManualClock, NoSuchShow, Uplink }
 import cores
 import random
 import tasks
+import ./by_hand { expect_turn, set_clock, wants }
 import ./traffic { Change, Sender, run, under }
 
 const a = Branch { name: "a", guarantee: 1000, ceiling: 1000, burst: 1000 }
 const b = Branch { name: "b", guarantee: 1000, ceiling: 4000, burst: 2000 }
 const usual = Uplink { rate: 10_000, burst: 10_000, children: [a, b] }
-
-fn wants(path: Str, most: Size) -> Int { bandwidth.find_show(path).take_available(most).bytes }
-
-fn set_clock(time: Duration) { ManualClock.advance(time - ManualClock.elapsed()) }
 
 test "a take gets the whole bytes that are there, and leaves the rest of a byte"
     with bandwidth, Limiter = bandwidth.new(usual) {
@@ -29,26 +26,6 @@ test "a take borrows, and is charged as an ordinary grant is"
   set_clock(250ms)
   expect wants("b", 5000) == 1000
   expect_turn("b", 400, 350ms, () => {})
-}
-
-// An ordinary request is made now, waits while `meanwhile` runs, and is granted at just that time.
-fn expect_turn(path: Str, bytes: Size, expected: Duration, meanwhile: fn()) {
-  (granted, _) = tasks.all(
-    () => {
-      _ = tasks.limit_waits(1000h, () => bandwidth.find_show(path).acquire(bytes))
-      ManualClock.elapsed()
-    },
-    () => {
-      _ = tasks.sleep(1h)
-      meanwhile()
-      for time in [expected - 1us, expected] {
-        _ = tasks.sleep(1h)
-        set_clock(max(time, ManualClock.elapsed()))
-      }
-    },
-  )
-
-  expect granted == expected
 }
 
 test "a take gets no more than the uplink has"
