@@ -110,9 +110,12 @@ pub fn Show.current_largest_grant(self) -> Positive fails NoSuchShow uses Limite
 
 fn this_sender() -> Sender { Limiter.recognize(roster) else Limiter.enroll(roster) }
 
-// Sleeps until `bytes` may be sent. If the task is canceled or reaches its deadline first, this
-// fails and nothing is charged. So it does if a new plan removes the show, or makes the request too
-// large.
+// Sleeps until `bytes` may be sent. If a new plan removes the show or makes the request too large,
+// this fails and nothing is charged.
+//
+// It also fails if the task is canceled or reaches its deadline first. That request isn't charged
+// either, except that it stays charged to a branch whose limits change after its turn has come and
+// before its sender leaves.
 pub fn Show.acquire(self, bytes: Size) -> Grant fails TooLarge | NoSuchShow | CancelReason
     uses Limiter, Clock, Timer, tasks {
   // The scheduler has the last word, but these requests wouldn't reach it.

@@ -3,7 +3,7 @@
 import bandwidth { BadPlan, Branch, Limiter, ManualClock, NoSuchShow, Show, TooLarge, Uplink }
 import sim
 import tasks
-import ./by_hand { creep_to, earn_loan, expect_turn, move_to, turn }
+import ./by_hand { creep_to, earn_loan, expect_turn, move_to, set_clock, turn, wants }
 import ./traffic { Change, Sender, Sent, run, under }
 
 fn show_named(name: Str) -> Branch { Branch { name, guarantee: 1000, ceiling: 1000, burst: 1000 } }
@@ -14,6 +14,8 @@ fn uplink_of(take children: List<Branch>) -> Uplink {
 
 // The usual plan, but for a.
 fn with_a(take a: Branch = show_named("a")) -> Uplink { uplink_of([a, show_named("b")]) }
+
+fn only_a(ceiling: Int = 1000) -> Uplink { uplink_of([Branch { ..show_named("a"), ceiling }]) }
 
 fn with_burst(burst: Int) -> Uplink { with_a(Branch { ..show_named("a"), burst }) }
 
@@ -148,6 +150,52 @@ test "a show that hasn't changed gets its refund in full"
   move_to(200ms)
   grant.refund(600)
   expect tasks.all(() => turn(a, 1000), () => creep_to(400ms)).0 == 400ms
+}
+
+test "a show whose limits were changed and put back gets no refund of an earlier grant"
+    with bandwidth, Limiter = bandwidth.new(only_a()) {
+  (ceiling, refunded) = each((2000, 0), (1000, 600))
+  grant = bandwidth.find_show("a").acquire(1000)
+  bandwidth.change_plan(only_a(ceiling))
+  bandwidth.change_plan(only_a())
+  grant.refund(600)
+  expect wants("a", 1000) == refunded
+}
+
+test "a canceled request stays charged to a show that changes between its turn and its leaving"
+    with bandwidth, Limiter = bandwidth.new(only_a()) {
+  (ceiling, left) = each((2000, 0), (1000, 1000))
+  a = bandwidth.find_show("a")
+  _ = a.acquire(1000)
+  expect tasks.cancel_when(
+    () => a.acquire(1000).bytes,
+    () => {
+      _ = tasks.sleep(1h)
+      set_clock(1s)
+      bandwidth.change_plan(only_a(ceiling))
+    },
+  ) fails :by_sibling
+
+  expect wants("a", 1000) == left
+}
+
+test "a show that becomes a publisher is removed, and the show under it starts empty"
+    with bandwidth, Limiter = bandwidth.new(only_a()) {
+  a = bandwidth.find_show("a")
+  bandwidth.change_plan(uplink_of([Branch { ..show_named("a"), children: [show_named("x")] }]))
+  expect a.take_available(1000) fails NoSuchShow { path: "a" }
+  expect bandwidth.find_show("a") fails NoSuchShow { path: "a" }
+  expect wants("a/x", 1000) == 0
+  set_clock(800ms)
+  expect List.filled_by(3, _ => wants("a/x", 1000)) == [500, 300, 0]
+}
+
+test "a canceled task's take from a removed show fails for the cancel, unless it wants nothing"
+    with bandwidth, Limiter = bandwidth.new(only_a()) {
+  a = bandwidth.find_show("a")
+  bandwidth.change_plan(uplink_of([show_named("b")]))
+  expect tasks.limit_waits(0s, () => a.take_available(0).bytes) fails NoSuchShow { path: "a" }
+  expect tasks.limit_waits(0s, () => a.take_available(1).bytes) fails :timed_out
 }
 
 test "a canceled task is still told that its request is too large"

@@ -3,7 +3,7 @@
 import bandwidth { Branch, Limiter, ManualClock, Uplink }
 import random { Rng }
 import tasks
-import ./by_hand { expect_turn, wants }
+import ./by_hand { expect_turn, set_clock, wants }
 import ./sketches { Drawn, random_network }
 import ./stage { play }
 import ./traffic { Change, Sender, Sent, most_behind, run, under }
@@ -104,26 +104,44 @@ test "bytes that are refunded at once don't count toward a taker's guarantee"
   expect 5 * mb - 10_000 < sent <= 5 * mb
 }
 
-// Leaves 20,000 bytes held for daily at 1 ms, and then empties the uplink at 2 ms.
-fn leave_daily_short() {
-  for (of_hit, takes) in [(mb, 1), (100_000, 2)] {
+// Leaves 10,000 bytes held for each of daily's takes at 1 ms, and then empties the uplink at 2 ms.
+fn leave_daily_short(takes: Int) {
+  for (of_hit, count) in [(mb, 1), (100_000, takes)] {
     expect wants("hit", mb) == of_hit
-    for _ in 0..takes { expect wants("daily", 10_000) == 0 }
+    for _ in 0..count { expect wants("daily", 10_000) == 0 }
     ManualClock.advance(1ms)
   }
 
-  expect wants("hit", mb) == 80_000
+  expect wants("hit", mb) == 100_000 - takes * 10_000
+}
+
+test "what's held survives a cut in the uplink's rate, and can be taken in parts"
+    with bandwidth, Limiter = bandwidth.new(uplink) {
+  leave_daily_short(takes: 1)
+  bandwidth.change_plan(Uplink { ..uplink, rate: 80 * mb })
+  expect wants("hit", mb) == 0
+  expect wants("daily", 4000) == 4000 and wants("daily", 10_000) == 6000
+}
+
+test "a take that needed what was held keeps the rest held for another 10 ms"
+    with bandwidth, Limiter = bandwidth.new(uplink) {
+  leave_daily_short(takes: 1)
+  expect wants("daily", 4000) == 4000
+  for (time, expected) in [(11ms, 900_000), (11_999us, 99_900), (12ms, 6100)] {
+    set_clock(time)
+    expect wants("hit", mb) == expected
+  }
 }
 
 test "what's held goes back 10 ms after the last take that needed it, and wakes a sleeper"
     with bandwidth, Limiter = bandwidth.new(uplink) {
-  leave_daily_short()
+  leave_daily_short(takes: 2)
   expect_turn("hit", 920_000, 11ms, () => {})
 }
 
 test "it goes back at once if its show is removed, and not to a show that has the same path later"
     with bandwidth, Limiter = bandwidth.new(uplink) {
-  leave_daily_short()
+  leave_daily_short(takes: 2)
   bandwidth.change_plan(Uplink { ..uplink, children: [hit] })
   bandwidth.change_plan(uplink)
   expect wants("daily", mb) == 0 and wants("hit", mb) == 20_000
@@ -131,7 +149,7 @@ test "it goes back at once if its show is removed, and not to a show that has th
 
 test "a take doesn't get what's held while its own show has a request waiting"
     with bandwidth, Limiter = bandwidth.new(uplink) {
-  leave_daily_short()
+  leave_daily_short(takes: 2)
   _ = tasks.all(
     () => {
       expect tasks.limit_waits(
