@@ -235,7 +235,7 @@ pub fn Grant.refund(take self, unused: Size) uses Limiter, Clock, tasks {
   require unused <= @bytes
 
   if unused == 0 { return }
-  if @seat is some(own) and @charge?.is_lent == true and @charge.take() is some(drawn) {
+  if @seat is some(own) and @charge?.is_from_loan == true and @charge.take() is some(drawn) {
     @charge = Limiter.undraw(lane_of(own), @limiter, own, drawn, unused)
     if @charge is none { return }
   }

@@ -78,7 +78,7 @@ fn Tree.review_earmarks(edit self, winner: Offer) {
         next = line.offers.next_for_spare()
         if next is some(offer) { kept.turn = max(kept.turn, offer.turn) }
         kept.admits_take = next is none
-      } else if winner.lender >= height {
+      } else if winner.guarantor >= height {
         kept.admits_take = false
       }
     }
@@ -162,5 +162,5 @@ inline fn room_needed(meter: Meter, offer: Offer, earmark: Earmark?) -> Positive
 
 // An earmark doesn't hold back an offer that a guarantee further down can pay for.
 inline fn Earmark.holds_back(self, offer: Offer, height: Size) -> Bool {
-  @turn < offer.turn and offer.lender >= height
+  @turn < offer.turn and offer.guarantor >= height
 }

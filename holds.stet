@@ -163,10 +163,10 @@ fn Hold.top_up(
   claim if result is some(charge) { charge.show == show and charge.bytes <= most }
 
   if @stock == 0 { return taken }
-  lender = taken?.lender else own_guarantee
+  guarantor = taken?.guarantor else own_guarantee
   var charges = @hand_out(min(most - (taken?.bytes else 0), @stock))
   if take taken is some(charge) { charges.push(charge) }
-  tree.renew(show, charges, lender)
+  tree.renew(show, charges, guarantor)
 }
 
 fn Hold.withdraw(edit self, edit tree: Tree, show: NodeId) {

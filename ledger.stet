@@ -18,15 +18,15 @@ pub const loan_time = 100
 // A refund has to come back in full only for this many grants, and each loan has at least one.
 const closings_kept = 512
 
-// What a grant took from the tree. It can't be copied, and a refund uses it up. `lender` is the
+// What a grant took from the tree. It can't be copied, and a refund uses it up. `guarantor` is the
 // height of the lowest node whose guarantee paid.
 pub unique type Charge {
   pub readonly bytes: Positive,
   pub readonly show: NodeId,
   born: Int,
-  pub readonly lender: Size,
+  pub readonly guarantor: Size,
   serial: Int,
-  pub readonly is_lent: Bool = false,
+  pub readonly is_from_loan: Bool = false,
 }
 
 // Moves some of its bytes to a charge of their own, which can be refunded separately.
@@ -36,18 +36,25 @@ pub fn Charge.split_off(edit self, bytes: Positive) -> Charge {
   claim result.show == @show and result.serial == @serial
 
   @bytes -= bytes
-  Charge { bytes, show: @show, born: @born, lender: @lender, serial: @serial, is_lent: @is_lent }
+  Charge {
+    bytes,
+    show: @show,
+    born: @born,
+    guarantor: @guarantor,
+    serial: @serial,
+    is_from_loan: @is_from_loan,
+  }
 }
 
 type Bytes = Int where it >= 0
 
-// The borrower draws on one copy of this, and the ledger keeps another as it was made. A loan can
+// Its thread draws on one copy of this, and the ledger keeps another as it was made. A loan can
 // be handed in any number of times, and is only repaid once.
 pub type Loan {
   pub readonly seat: Size,
   pub readonly show: NodeId,
   pub readonly born: Int,
-  lender: Size,
+  guarantor: Size,
   pub readonly serial: Int,
   bytes: Positive,
   pub readonly left: Bytes,
@@ -61,7 +68,7 @@ pub inline fn Loan.draw(edit self, show: NodeId, bytes: Positive, now: Micros) -
   claim if result is some(charge) {
     charge.show == show
       and charge.bytes == bytes
-      and charge.is_lent
+      and charge.is_from_loan
       and charge.born == @born
       and @has_paid(charge)
       and @left == old @left - bytes
@@ -75,7 +82,7 @@ pub inline fn Loan.draw(edit self, show: NodeId, bytes: Positive, now: Micros) -
   if show != @show or bytes > @left or now > @expires { return none }
   @left -= bytes
   @last_used = max(@last_used, now)
-  Charge { bytes, show, born: @born, lender: @lender, serial: @serial, is_lent: true }
+  Charge { bytes, show, born: @born, guarantor: @guarantor, serial: @serial, is_from_loan: true }
 }
 
 pub fn Loan.is_used(self) -> Bool { @left < @bytes }
@@ -186,19 +193,19 @@ pub inline fn Ledger.advance(edit self, now: Micros) {
 }
 
 // Grants `bytes`, if every ceiling on the show's path has room.
-pub inline fn Ledger.grant(edit self, show: NodeId, bytes: Positive, lender: Size) -> Charge? {
+pub inline fn Ledger.grant(edit self, show: NodeId, bytes: Positive, guarantor: Size) -> Charge? {
   claim (result is not none) == (old @meters).path_has_room(show, bytes)
   claim if result is some(charge) {
     charge.show == show
       and charge.bytes == bytes
-      and charge.lender == lender
+      and charge.guarantor == guarantor
       and @payer(charge) == show
       and @time_of(charge) == @meters.now
       and @counts(old self, show, bytes, @meters.now)
       and @meters.is_path_charged(
         old @meters,
         show,
-        Bill { sent: bytes, guaranteed: bytes, lender },
+        Bill { sent: bytes, guaranteed: bytes, guarantor },
         charge.serial,
       )
   } else {
@@ -207,15 +214,15 @@ pub inline fn Ledger.grant(edit self, show: NodeId, bytes: Positive, lender: Siz
 
   if not @meters.has_room(show, bytes) { return none }
   serial = @take_serial()
-  @meters.charge(show, Bill { sent: bytes, guaranteed: bytes, lender }, serial)
+  @meters.charge(show, Bill { sent: bytes, guaranteed: bytes, guarantor }, serial)
   @meters.tidy()
   @history = proof_only(@history + [Entry { show, bytes, serial, time: @meters.now }])
-  Charge { bytes, show, born: @meters.plan.born(show), lender, serial }
+  Charge { bytes, show, born: @meters.plan.born(show), guarantor, serial }
 }
 
 // Lends `bytes`, if the plan allows late turns and every ceiling on the show's path has room. A
 // seat can have only one loan at a time.
-pub fn Ledger.lend(edit self, seat: Size, show: NodeId, bytes: Positive, lender: Size) -> Loan? {
+pub fn Ledger.lend(edit self, seat: Size, show: NodeId, bytes: Positive, guarantor: Size) -> Loan? {
   claim if result is some(loan) {
     loan.show == show
       and loan.born == @meters.plan.born(show)
@@ -226,7 +233,7 @@ pub fn Ledger.lend(edit self, seat: Size, show: NodeId, bytes: Positive, lender:
       and @meters.is_path_charged(
         old @meters,
         show,
-        Bill { set_aside: bytes, guaranteed: bytes, lender },
+        Bill { set_aside: bytes, guaranteed: bytes, guarantor },
         loan.serial,
       )
   } else {
@@ -237,10 +244,10 @@ pub fn Ledger.lend(edit self, seat: Size, show: NodeId, bytes: Positive, lender:
   @by_seat.grow_to(seat + 1, none)
   if @by_seat[seat] is not none or not @meters.has_room(show, bytes) { return none }
   (serial, now) = (@take_serial(), @meters.now)
-  @meters.charge(show, Bill { set_aside: bytes, guaranteed: bytes, lender }, serial)
+  @meters.charge(show, Bill { set_aside: bytes, guaranteed: bytes, guarantor }, serial)
   expires = min(now + loan_time, last_micro)
   born = @meters.plan.born(show)
-  loan = Loan { seat, show, born, lender, serial, bytes, left: bytes, expires, last_used: now }
+  loan = Loan { seat, show, born, guarantor, serial, bytes, left: bytes, expires, last_used: now }
   @by_seat[seat] = Lent { loan }
   @open.push(seat)
   loan
@@ -263,11 +270,17 @@ pub fn Ledger.repay(edit self, loan: Loan) -> Bool {
 
   if @by_seat[loan.seat]?.loan.serial != loan.serial { return false }
   closing = @lent_to(loan.seat).closing
-  Loan { show, lender, serial, bytes, .. } = @lent_to(loan.seat).loan
+  Loan { show, guarantor, serial, bytes, .. } = @lent_to(loan.seat).loan
   if closing is none { @close(loan.seat, bytes - loan.left) }
   @by_seat[loan.seat] = none
   if loan.left > 0 {
-    credit = Credit { bytes: loan.left, lender, ceiling_serial: closing, guarantee_serial: serial }
+    credit = Credit {
+      bytes: loan.left,
+      guarantor,
+      ceiling_serial: closing,
+      guarantee_serial: serial,
+    }
+
     _ = @meters.refund(show, credit)
     if closing is not none {
       @history = proof_only(@history + [refund_entry(@stamps, show, loan.left, serial)])
@@ -306,8 +319,8 @@ pub fn Ledger.refund(edit self, take charge: Charge, unused: Positive) -> Int {
 
   credit = Credit {
     bytes: unused,
-    lender: charge.lender,
-    ceiling_serial: if charge.is_lent { @closing_of(charge.serial) } else { charge.serial },
+    guarantor: charge.guarantor,
+    ceiling_serial: if charge.is_from_loan { @closing_of(charge.serial) } else { charge.serial },
     guarantee_serial: charge.serial,
   }
 

@@ -15,13 +15,13 @@ const loan_requests = 512
 // have only one loan at a time.
 pub fn Tree.lend(edit self, seat: Size, show: NodeId, bytes: Positive) -> Loan? {
   if @is_changing { return none }
-  var at = @locate(show), lender = root_height, most = i128(bytes) * loan_requests
+  var at = @locate(show), guarantor = root_height, most = i128(bytes) * loan_requests
   loop {
     meter = @meter(at)
     if @nodes[at].line is not none or meter.ceiling.is_crowded() { return none }
     most = min(most, (meter.ceiling.room(@now()) - meter.set_aside - meter.ceiling.burst / 2) / 2)
-    if meter.height < lender and meter.guarantee.has(bytes, @now()) {
-      lender = meter.height
+    if meter.height < guarantor and meter.guarantee.has(bytes, @now()) {
+      guarantor = meter.height
       most = min(most, meter.guarantee.room(@now()))
     }
 
@@ -29,7 +29,7 @@ pub fn Tree.lend(edit self, seat: Size, show: NodeId, bytes: Positive) -> Loan? 
     at = meter.parent else break
   }
 
-  loan = try @ledger.lend(seat, show, Positive(most), lender)
+  loan = try @ledger.lend(seat, show, Positive(most), guarantor)
   @unrecalled.grow_to(seat + 1, none)
   @unrecalled[seat] = loan
   @count_loans(show, 1)

@@ -38,12 +38,12 @@ pub type Meter {
 }
 
 // What each node on a path is charged. Its ceiling pays for `sent`, and if it's at least as high as
-// `lender`, its guarantee pays for `guaranteed`. `set_aside` is negative when a loan closes.
-pub data Bill { sent: Int = 0, set_aside: Int = 0, guaranteed: Int = 0, lender: Size = 0 }
+// `guarantor`, its guarantee pays for `guaranteed`. `set_aside` is negative when a loan closes.
+pub data Bill { sent: Int = 0, set_aside: Int = 0, guaranteed: Int = 0, guarantor: Size = 0 }
 
 // What each node on a path gets back, with the serials under which its two buckets paid. If the
 // ceilings never did, they get nothing.
-pub data Credit { bytes: Positive, lender: Size, ceiling_serial: Int?, guarantee_serial: Int }
+pub data Credit { bytes: Positive, guarantor: Size, ceiling_serial: Int?, guarantee_serial: Int }
 
 // Most of a large network is idle at any time, so a node is made when it's first needed. They're
 // kept in a list because each thread that allocates holds on to memory of its own.
@@ -218,9 +218,11 @@ pub inline fn Meter.has_room(self, bytes: Positive, now: Micros) -> Bool {
 // The whole bytes that its ceiling has, beside what it has set aside.
 pub inline fn Meter.room(self, now: Micros) -> Int { Int(@ceiling.room(now) - @set_aside) }
 
-// Nodes below the lender keep their guarantees. Those above it pay even if that overdraws them,
+// Nodes below the guarantor keep their guarantees. Those above it pay even if that overdraws them,
 // since what their children were promised comes out of their own share.
-inline fn Meter.pays_for(self, lender: Size) -> Bool { @height >= lender and @parent is not none }
+inline fn Meter.pays_for(self, guarantor: Size) -> Bool {
+  @height >= guarantor and @parent is not none
+}
 
 fn Meter.new(plan: Frozen<Plan>, id: NodeId, parent: u32?, level: Level) -> Meter {
   limits = plan.limits_of(id)
@@ -289,7 +291,7 @@ inline fn Meters.charge_node(edit self, at: At, bill: Bill, serial: Int) {
   if bill.guaranteed > 0 and node.height == 0 { node.last_grant = serial }
   if bill.set_aside != 0 { node.set_aside += bill.set_aside }
   if bill.sent > 0 { node.ceiling.spend(bill.sent, serial, now) }
-  if bill.guaranteed > 0 and node.pays_for(bill.lender) {
+  if bill.guaranteed > 0 and node.pays_for(bill.guarantor) {
     node.guarantee.spend(bill.guaranteed, serial, now)
   }
 }
@@ -301,7 +303,7 @@ inline fn Meters.refund_node(edit self, at: At, credit: Credit) -> Int {
   if @nodes[at].shelves is not none { @bring_back(at) }
   now = @now
   edit node = @nodes[at]
-  if node.pays_for(credit.lender) and credit.guarantee_serial >= node.changed {
+  if node.pays_for(credit.guarantor) and credit.guarantee_serial >= node.changed {
     _ = node.guarantee.refund(credit.bytes, credit.guarantee_serial, now)
   }
 
@@ -406,7 +408,7 @@ pub spec fn Meters.is_path_charged(
 
 pub spec fn Meters.is_charged(self, before: Meters, id: NodeId, bill: Bill, serial: Int) -> Bool {
   was = before.reading(id)
-  pays = 0 < id < @plan.size() and @plan.height(id) >= bill.lender
+  pays = 0 < id < @plan.size() and @plan.height(id) >= bill.guarantor
   @reading(id) == Reading {
     burst: was.burst,
     debt: was.debt + bill.sent * tokens_per_byte,
@@ -421,7 +423,7 @@ pub spec fn Meters.is_charged(self, before: Meters, id: NodeId, bill: Bill, seri
 // Neither bucket gets back more than the credit, and one that didn't pay gets nothing.
 pub spec fn Meters.is_credited(self, before: Meters, id: NodeId, credit: Credit) -> Bool {
   (was, is_now, most) = (before.reading(id), @reading(id), credit.bytes * tokens_per_byte)
-  pays = 0 < id < @plan.size() and @plan.height(id) >= credit.lender
+  pays = 0 < id < @plan.size() and @plan.height(id) >= credit.guarantor
   is_now.burst == was.burst
     and is_now.set_aside == was.set_aside
     and 0 <= was.debt - is_now.debt <= (if credit.ceiling_serial is none { 0 } else { most })

@@ -5,14 +5,14 @@ import ./bucket { Positive }
 import ./ranking { Ranking }
 import ./shares { Nanos, Standing }
 
-// `lender` is the height of the lowest node so far whose guarantee can pay for it, or the root's if
-// there's none. `turn` says when it reached its show's front, and the least offer is the oldest.
+// `guarantor` is the height of the lowest node so far whose guarantee can pay for it, or the root's
+// if there's none. `turn` says when it reached its show's front, and the least offer is the oldest.
 // Among guaranteed ones, their standing decides, and `turn` breaks ties.
-pub data Offer { turn: Int, lender: Size, show: Size, bytes: Positive }
+pub data Offer { turn: Int, guarantor: Size, show: Size, bytes: Positive }
 
 Offer is Ordered
 
-// The lender of a request that's within its show's guarantee, since that's a show's height.
+// The guarantor of a request that's within its show's guarantee, since that's a show's height.
 pub const own_guarantee = 0
 
 data Due { deadline: Nanos, offer: Offer }
@@ -23,8 +23,9 @@ data Early { start: Nanos, due: Due }
 
 Early is Ordered
 
-// Those that a guarantee below this branch can pay for go first, and then those that need what it
-// has to spare. Heights don't rank them, since they only compare the nodes of one path.
+// A request that its show's guarantee can't pay for. Those that a guarantee below this branch can
+// pay for go first, and then those that need what it has to spare. Heights don't rank them, since
+// they only compare the nodes of one path.
 data Borrower { needs_spare: Bool, offer: Offer }
 
 Borrower is Ordered

@@ -6,13 +6,13 @@
 part of tree
 
 // The new grant is smaller if a bucket that would have overflowed meanwhile is now short.
-pub fn Tree.renew(edit self, show: NodeId, take charges: List<Charge>, lender: Size) -> Charge? {
+pub fn Tree.renew(edit self, show: NodeId, take charges: List<Charge>, guarantor: Size) -> Charge? {
   claim if result is some(charge) {
     charge.show == show and charge.bytes <= (old charges).sum(each => each.bytes)
   }
 
   bytes = @release(show, charges)
-  @regrant(show, bytes, lender)
+  @regrant(show, bytes, guarantor)
 }
 
 // The first half of `renew`. Returns how many of the bytes may be granted again, which leaves each
@@ -23,7 +23,7 @@ pub fn Tree.release(edit self, show_id: NodeId, take charges: List<Charge>) -> I
   show = @locate(show_id)
   var saved = List<(At, Int)>(), at: At = show
   while @meter(at).parent is some(branch) {
-    if @nodes[branch].best_offer(branch) is some(best) and best.lender == own_guarantee {
+    if @nodes[branch].best_offer(branch) is some(best) and best.guarantor == own_guarantee {
       saved.push((branch, min(best.bytes, @meter(branch).room(@now()))))
     }
 
@@ -41,19 +41,19 @@ pub fn Tree.release(edit self, show_id: NodeId, take charges: List<Charge>) -> I
 }
 
 // The second half. Nothing else may be granted in between. No share counts these bytes again.
-pub fn Tree.regrant(edit self, show_id: NodeId, most: Int, lender: Size) -> Charge? {
+pub fn Tree.regrant(edit self, show_id: NodeId, most: Int, guarantor: Size) -> Charge? {
   claim if result is some(charge) { charge.show == show_id and charge.bytes <= most }
   claim @ledger.counts(old @ledger, show_id, result?.bytes else 0, @now())
 
   show = @locate(show_id)
   var bytes = i128(most), at: At = show
-  if lender == own_guarantee { bytes = min(bytes, @meter(show).guarantee.room(@now())) }
+  if guarantor == own_guarantee { bytes = min(bytes, @meter(show).guarantee.room(@now())) }
   loop {
     bytes = min(bytes, @meter(at).room(@now()))
     at = @meter(at).parent else break
   }
 
-  charge = if bytes > 0 { @charge(show, Positive(bytes), lender) } else { none }
+  charge = if bytes > 0 { @charge(show, Positive(bytes), guarantor) } else { none }
   @refresh_if_waiting(show)
   charge
 }

@@ -10,7 +10,7 @@ part of tree
 // Grants a request that's due, unless it's a borrower whose room a take has a better right to.
 // Call this until it returns none, and then make the take.
 pub fn Tree.next_grant_before_take(edit self, show: NodeId, most: Positive) -> (Ticket, Charge)? {
-  if @winner is some(due) and due.lender != own_guarantee {
+  if @winner is some(due) and due.guarantor != own_guarantee {
     if @would_crowd_out(due, @locate(show), most) { return none }
   }
 

@@ -114,14 +114,14 @@ pub fn Tree.grant_at_once(edit self, show_id: NodeId, bytes: Positive) -> Charge
 
   show = @locate(show_id)
   @meter(0).ceiling.prefetch()
-  var at: At = show, lender = root_height
+  var at: At = show, guarantor = root_height
   loop {
     if @nodes[at].line is not none { return none }
     meter = @meter(at)
     meter.ceiling.prefetch()
     meter.guarantee.prefetch()
-    if meter.height < lender and meter.guarantee.has(bytes, @now()) { lender = meter.height }
-    at = meter.parent else return @charge(show, bytes, lender)
+    if meter.height < guarantor and meter.guarantee.has(bytes, @now()) { guarantor = meter.height }
+    at = meter.parent else return @charge(show, bytes, guarantor)
   }
 }
 
@@ -155,10 +155,10 @@ pub fn Tree.next_grant(edit self) -> (Ticket, Charge)? {
     else panic("an offer is its show's first request")
   @review_earmarks(offer)
   _ = @nodes[offer.show].busy_line().requests.pop_front()
-  charge = @charge(offer.show, request.bytes, offer.lender)
+  charge = @charge(offer.show, request.bytes, offer.guarantor)
     else panic("an offer only wins if every ceiling on its path has room")
   var raised = List<At>()
-  if offer.lender == own_guarantee {
+  if offer.guarantor == own_guarantee {
     var at: At = offer.show
     while @meter(at).parent is some(parent) {
       pace = @edit_share(at, parent, (edit share, edit shares) => {
@@ -199,9 +199,9 @@ pub fn Tree.payer(self, charge: Charge) -> NodeId { @ledger.payer(charge) }
 
 // Gives the unused part of a grant back to the buckets that paid for it.
 pub fn Tree.refund(edit self, take charge: Charge, unused: Positive) {
-  (show, lender) = (@locate(@ledger.payer(charge)), charge.lender)
+  (show, guarantor) = (@locate(@ledger.payer(charge)), charge.guarantor)
   returned = @ledger.refund(charge, unused)
-  if lender == own_guarantee { @give_place_back(show, returned) }
+  if guarantor == own_guarantee { @give_place_back(show, returned) }
   @refresh_if_waiting(show)
 }
 
@@ -223,8 +223,8 @@ fn Tree.give_place_back(edit self, show: At, returned: Int) {
   }
 }
 
-inline fn Tree.charge(edit self, show: At, bytes: Positive, lender: Size) -> Charge? {
-  charge = try @ledger.grant(@meter(show).id, bytes, lender)
+inline fn Tree.charge(edit self, show: At, bytes: Positive, guarantor: Size) -> Charge? {
+  charge = try @ledger.grant(@meter(show).id, bytes, guarantor)
   @recall_if_crowded(show)
   if @expects_renewals { @thin_out(show) }
   charge
@@ -277,7 +277,7 @@ fn Tree.refresh(edit self, from: At) {
 }
 
 inline fn Tree.set_offer(edit self, child: At, parent: At, offer: Offer?) {
-  if offer is some(made) and made.lender == own_guarantee {
+  if offer is some(made) and made.guarantor == own_guarantee {
     standing =
       @edit_share(child, parent, (edit share, edit shares) => share.offer(shares, made.bytes))
     edit line = @nodes[parent].open_line(edit @spare_lines)
@@ -292,7 +292,7 @@ inline fn Tree.set_offer(edit self, child: At, parent: At, offer: Offer?) {
   edit branch = @nodes[parent]
   if offer is some(made) {
     edit offers = branch.open_line(edit @spare_lines).offers
-    offers.set_borrowing(child, made, made.lender == root_height, edit @offer_places)
+    offers.set_borrowing(child, made, made.guarantor == root_height, edit @offer_places)
   } else if edit branch.line is some(line) {
     line.offers.remove(child, edit @offer_places)
     if line.offers.is_empty() and line.earmark is none { branch.close_line(edit @spare_lines) }
@@ -302,7 +302,7 @@ inline fn Tree.set_offer(edit self, child: At, parent: At, offer: Offer?) {
 inline fn Node.best_offer(self, at: At) -> Offer? {
   line = try @line
   first = line.requests.first() else return line.offers.best()
-  Offer { lender: root_height, turn: line.turn, show: at, bytes: first.bytes }
+  Offer { guarantor: root_height, turn: line.turn, show: at, bytes: first.bytes }
 }
 
 // Returns what the node passes up, and when time alone will change that.
@@ -315,8 +315,11 @@ inline fn decide(meter: Meter, offer: Offer?, earmark: Earmark?, now: Micros) ->
     return (none, due)
   }
 
-  if best.lender <= meter.height { return (best, none) }
-  if meter.guarantee.has(best.bytes, now) { return (Offer { ..best, lender: meter.height }, none) }
+  if best.guarantor <= meter.height { return (best, none) }
+  if meter.guarantee.has(best.bytes, now) {
+    return (Offer { ..best, guarantor: meter.height }, none)
+  }
+
   (best, meter.guarantee.ready_at(best.bytes))
 }
 

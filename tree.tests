@@ -157,13 +157,13 @@ test "a refund brings another show's turn forward" {
 test "refunding borrowed bytes doesn't add to the show's own guarantee" {
   var busy = Busy.new(100, [branch("solo", 1, 100)])
   busy.add_senders("solo", 2, 100)
-  expect busy.granted().lender == 0
+  expect busy.granted().guarantor == 0
   busy.tree.advance(second)
   borrowed = busy.granted()
-  expect borrowed.lender == root_height
+  expect borrowed.guarantor == root_height
   busy.tree.refund(borrowed, 100)
   busy.add_senders("solo", 1, 2)
-  expect busy.granted().lender == root_height
+  expect busy.granted().guarantor == root_height
 }
 
 test "a request skips the line only if nobody is in its way" {
@@ -229,7 +229,7 @@ test "a show that has been put away doesn't get back a grant that has since refi
   expect busy.tree.meter(at).ceiling.room(second + idle_time) == 50
 }
 
-test "what's earmarked for a request that's held up isn't lent, but the rest is" {
+test "what's earmarked for a request that's held up can't be borrowed, but the rest can" {
   var busy = Busy.new(100, [
     branch("acme", 51, 51, [branch("archive", 1, 100), branch("daily", 50, 100)]),
     branch("hit", 1, 100),
@@ -250,7 +250,7 @@ test "what's earmarked for a request that's held up isn't lent, but the rest is"
   expect busy.sent[busy.id("hit")] + busy.sent[busy.id("acme/daily")] >= 20 * 100 - 10
   expect busy.tree.meter(0).ceiling.room(busy.tree.now()) >= 100 - 5 - 10
 
-  // Once it has given up, that's lent too.
+  // Once it has given up, that can be borrowed too.
   busy.tree.withdraw(busy.id("acme/archive"), large)
   _ = busy.run(0)
   expect busy.tree.meter(0).ceiling.room(busy.tree.now()) < 5

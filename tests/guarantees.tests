@@ -145,7 +145,7 @@ test "bytes that are refunded at once don't count against a guarantee" {
 
 // The bytes sent by a publisher that's guaranteed 25 MB/s, nearly all of which its one show has to
 // borrow. Every other second, 100 small shows spend the 20 MB that they've saved.
-fn sent_by_lender(burst: Int) -> Int {
+fn sent_by_publisher(burst: Int) -> Int {
   talk = Branch { name: "talk", guarantee: 1 * mb, ceiling: 100 * mb, burst: 500_000 }
   acme = Branch { name: "acme", guarantee: 25 * mb, ceiling: 25 * mb, burst, children: [talk] }
   crowds = [0s, 2s, 4s].flat_map(delay => senders(100)
@@ -158,9 +158,9 @@ fn sent_by_lender(burst: Int) -> Int {
 }
 
 test "a publisher whose show borrows needs a burst that outlasts other shows' savings" {
-  expect sent_by_lender(2 * mb) < 90 * mb
+  expect sent_by_publisher(2 * mb) < 90 * mb
 
   // This is the other shows' bursts, and its own margin with a timer that's 1 ms late.
   burst = 100 * 200_000 + 500_000 + 194_000
-  expect sent_by_lender(burst) >= seconds * 25 * mb - burst
+  expect sent_by_publisher(burst) >= seconds * 25 * mb - burst
 }

@@ -50,7 +50,7 @@ fn World.refund(edit self) {
   Held { seat, at, charge } = take @held.remove(max(@held.size - 1 - @rng.below(40), 0))
   unused = 1 + @rng.below(charge.bytes)
   @sent[at].bytes -= unused
-  passed_on = if charge.is_lent { @desks[seat].refund(charge, unused) } else { some(charge) }
+  passed_on = if charge.is_from_loan { @desks[seat].refund(charge, unused) } else { some(charge) }
   if take passed_on is some(rest) { @trips.push(:refund(rest, unused)) }
 }
 
@@ -123,7 +123,7 @@ test "however late loans and refunds arrive, no ceiling is passed and no byte st
   while not world.trips.is_empty() { world.arrive() }
   check_ceilings(uplink, world.sent)
 
-  // Once the desks have handed in what they have, every seat can borrow again.
+  // Once the desks have handed in what they have, each can have a loan again.
   for seat in 0..seats {
     if world.desks[seat].start_visit(ids[seat], world.now).repays is some(loan) {
       world.trips.push(:repay(loan))

@@ -181,14 +181,14 @@ fn two_shows(burst: Int) -> Uplink {
 const a: NodeId = 1
 const b: NodeId = 2
 
-fn borrow(edit tree: Tree, seat: Size, show: NodeId) -> Loan {
+fn take_loan(edit tree: Tree, seat: Size, show: NodeId) -> Loan {
   _ = tree.grant_at_once(show, 10) else panic("it had to wait")
   tree.lend(seat, show, 10) else panic("there was no loan")
 }
 
 test "a request that has to wait recalls each loan once, and stops new ones" {
   var tree = Tree.new(Plan.new(two_shows(1000)))
-  var loan = borrow(edit tree, 3, a)
+  var loan = take_loan(edit tree, 3, a)
   expect loan.draw(a, 40, 0) is not none
   expect loan.draw(b, 1, 0) is none and loan.draw(a, 1, loan_time + 1) is none
   _ = tree.enqueue(b, 950)
@@ -204,7 +204,7 @@ test "a show that waits for its own ceiling leaves other shows' loans alone" {
   var uplink = two_shows(1000)
   uplink.children[1].burst = 10
   var tree = Tree.new(Plan.new(uplink))
-  _ = borrow(edit tree, 0, a)
+  _ = take_loan(edit tree, 0, a)
   expect tree.grant_at_once(b, 10) is not none
   _ = tree.enqueue(b, 10)
   expect tree.next_grant() is none and tree.take_recalls().is_empty()
@@ -217,7 +217,7 @@ test "so does a take that gets all it wants, or all that its own ceiling has" {
   var tree = Tree.new(Plan.new(uplink))
   expect tree.grant_at_once(b, 990) is not none
   tree.advance(1_000_000)
-  _ = borrow(edit tree, 0, a)
+  _ = take_loan(edit tree, 0, a)
   for (most, expected) in [(5, 5), (1000, 6), (1000, 0)] {
     expect (tree.take_available(b, most)?.bytes else 0) == expected
     expect tree.take_recalls().is_empty()
@@ -226,7 +226,7 @@ test "so does a take that gets all it wants, or all that its own ceiling has" {
 
 test "a loan's unused bytes go back to the guarantee that paid for them" {
   var tree = Tree.new(Plan.new(two_shows(1000)))
-  loan = borrow(edit tree, 0, a)
+  loan = take_loan(edit tree, 0, a)
   tree.advance(each(0, 1000))
   tree.repay(loan)
 
@@ -241,7 +241,7 @@ test "a loan's unused bytes go back to the guarantee that paid for them" {
 test "an expired loan is recalled while the bucket can still take it back" {
   var tree = Tree.new(Plan.new(two_shows(100_000)))
   tree.advance(1)
-  var loan = some(borrow(edit tree, 0, a))
+  var loan = some(take_loan(edit tree, 0, a))
   tree.advance(100_000)
   for _ in 0..2000 {
     expect tree.grant_at_once(a, 1) is not none

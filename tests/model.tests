@@ -10,8 +10,8 @@ pub data Start { at: Int, ceiling: Int, guarantee: Int, first_sent: Int }
 // `since` orders the requests that have reached the front of their shows.
 pub data Waiting { id: Int, show: Int, bytes: Int, since: Int? = none }
 
-// `bytes` leaves out what was refunded. `lender` is the node whose guarantee paid.
-pub data Sent { id: Int, show: Int, bytes: Int, lender: Int, at: Int }
+// `bytes` leaves out what was refunded. `guarantor` is the node whose guarantee paid.
+pub data Sent { id: Int, show: Int, bytes: Int, guarantor: Int, at: Int }
 
 // Bytes that were granted since some nanosecond.
 pub data Tally { from: Int = 0, bytes: Int = 0 }
@@ -113,7 +113,12 @@ fn Model.ceiling_room(self, node: Int) -> Int {
 }
 
 fn Model.guarantee_room(self, node: Int) -> Int {
-  @room(node, @nodes[node].guarantee, @starts[node].guarantee, sent => @is_under(sent.lender, node))
+  @room(
+    node,
+    @nodes[node].guarantee,
+    @starts[node].guarantee,
+    sent => @is_under(sent.guarantor, node),
+  )
 }
 
 pub fn Model.fits_ceiling(self, node: Int, bytes: Int) -> Bool {
@@ -174,15 +179,15 @@ fn Model.best(self, node: Int) -> (Waiting, Int)? {
 
 // The request that this branch would send now, and who would pay for it.
 fn Model.choice(self, node: Int) -> (Waiting, Int)? {
-  (request, lender) = try @best(node)
+  (request, guarantor) = try @best(node)
   if not @fits_ceiling(node, request.bytes) { return none }
-  if lender == 0
+  if guarantor == 0
       and @earmarks.get(node) is some(kept)
       and (kept.since else 0) < (request.since else 0) {
     if not @fits_ceiling(node, kept.bytes) { return none }
   }
 
-  (request, if lender == 0 and @fits_guarantee(node, request.bytes) { node } else { lender })
+  (request, if guarantor == 0 and @fits_guarantee(node, request.bytes) { node } else { guarantor })
 }
 
 pub fn Model.ask(edit self, id: Int, show: Int, bytes: Int) {
@@ -334,7 +339,7 @@ pub fn Model.overflow(edit self, node: Int, granted: Int?) {
 }
 
 pub fn Model.next_grant(edit self, is_at_once: Bool = false) -> Sent? {
-  (request, lender) = @choice(0) else {
+  (request, guarantor) = @choice(0) else {
     @make_earmarks()
     return none
   }
@@ -343,30 +348,30 @@ pub fn Model.next_grant(edit self, is_at_once: Bool = false) -> Sent? {
     expect @is_alone(request)
   } else {
     for node in @path(request.show)[1..] {
-      if @is_under(node, lender) { @grow_earmark(node, request) }
+      if @is_under(node, guarantor) { @grow_earmark(node, request) }
       if @fits_ceiling(node, @nodes[node].burst) { @pass_full(node, request) }
     }
 
-    if lender == request.show {
+    if guarantor == request.show {
       for node in reverse @path(request.show)[1..] { @count(node, request) }
       for node in reverse @path(request.show) { @pass_on(node) }
     }
   }
 
   @remove(request)
-  sent = Sent { id: request.id, show: request.show, bytes: request.bytes, lender, at: @now }
+  sent = Sent { id: request.id, show: request.show, bytes: request.bytes, guarantor, at: @now }
   @sent.push(sent)
   sent
 }
 
 // `at` is a position in `sent`.
 pub fn Model.refund(edit self, at: Int, unused: Int) {
-  Sent { show, lender, .. } = @sent[at]
+  Sent { show, guarantor, .. } = @sent[at]
   left = @path(show).filter(node => not @removed.has(node))
   above = left[1..]
   before = above.map(node => @ceiling_room(node))
   @sent[at].bytes -= unused
-  if lender != show { return }
+  if guarantor != show { return }
 
   var regained = unused
   for n, node in above {

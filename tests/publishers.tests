@@ -86,7 +86,7 @@ fn Run.ask(edit self, id: NodeId) {
 }
 
 // Another show tries for a new loan, and uses none, some or all of it.
-fn Run.borrow(edit self) {
+fn Run.take_loan(edit self) {
   seat = @rng.below(@others.size)
   @repay(seat)
   var loan = @tree.lend(seat, @others[seat], 1 + @rng.below(3)) else return
@@ -110,7 +110,7 @@ fn Run.next_grant(edit self) -> (Ticket, Charge)? {
 fn Run.go_on(edit self, time: Int, timer_delay: Int) {
   end = @tree.now() + time
   while @tree.now() < end {
-    if @lends { @borrow() }
+    if @lends { @take_loan() }
     while @next_grant() is some((ticket, charge)) {
       id = @askers.swap_remove(ticket) else panic("an unknown ticket was granted")
       if @own.has(id) { @behind = max(@behind - charge.bytes * second, 0) }

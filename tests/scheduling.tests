@@ -273,7 +273,7 @@ fn Pair.check_grant(edit self, id: Int, take charge: Charge, is_at_once: Bool = 
 
   // A borrower passes one only if that's in line behind another guaranteed request, which is short
   // of a ceiling that the borrower isn't under.
-  if sent.lender != sent.show {
+  if sent.guarantor != sent.show {
     expect entitled.all(
       request => @model.waiting.any(
         ahead => ahead.since is not none

@@ -70,7 +70,7 @@ fn Run.begin_phase(edit self, phase: Int) {
 
 // A show that isn't busy tries for a new loan, whoever is waiting, and uses none, some or all of
 // it.
-fn Run.borrow(edit self) {
+fn Run.take_loan(edit self) {
   at = @rng.below(@shows.size)
   if @shows[at].sketch.habit is :busy { return }
   @repay(at)
@@ -246,7 +246,7 @@ fn check_random_network(
       }
 
       if lends {
-        run.borrow()
+        run.take_loan()
         run.grant_all()
       }
 
