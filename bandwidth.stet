@@ -16,7 +16,7 @@ import tasks { CancelReason, Notify, UnitId }
 import ./bucket
 import ./desk { Desk, Habit }
 import ./gate { Gate }
-import ./ledger
+import ./ledger { DeskId }
 import ./plan { NodeId }
 import ./revision
 import ./sleepers { Sleepers, seat_count }
@@ -184,7 +184,14 @@ inline fn give_way() fails CancelReason {
 inline fn Show.ask(self, seat: Seat?, bytes: Positive) -> Charge fails Refusal | CancelReason {
   var visit = Visit {}
   if @has_loans and seat is some(own) and not tasks.is_canceled() {
-    match take Limiter.draw(lane_of(own), @limiter, own, @id, bytes, Clock.monotonic_micros()) {
+    match take Limiter.draw(
+      lane_of(main_desk(own)),
+      @limiter,
+      own,
+      @id,
+      bytes,
+      Clock.monotonic_micros(),
+    ) {
       :drawn(charge) => return charge
       :visit(needed) => visit = needed
     }
@@ -210,7 +217,7 @@ inline fn Show.ask(self, seat: Seat?, bytes: Positive) -> Charge fails Refusal |
   match take start {
     :send(charge, lent) => {
       _ = take errand
-      if lent is some(loan) { Limiter.accept(lane_of(loan.seat), loan) }
+      if lent is some(loan) { Limiter.accept(lane_of(loan.desk), loan) }
       charge
     }
     :give_up(refusal) => fail refusal
@@ -236,7 +243,7 @@ pub fn Grant.refund(take self, unused: Size) uses Limiter, Clock, tasks {
 
   if unused == 0 { return }
   if @seat is some(own) and @charge?.is_from_loan == true and @charge.take() is some(drawn) {
-    @charge = Limiter.undraw(lane_of(own), @limiter, own, drawn, unused)
+    @charge = Limiter.undraw(lane_of(main_desk(own)), @limiter, own, drawn, unused)
     if @charge is none { return }
   }
 
@@ -364,7 +371,7 @@ inline fn do_chores(take chores: Chores) {
 fn ring_and_recall(chores: Chores) {
   for bell in chores.bells { bell.wake_all() }
   for recalled in chores.recalls {
-    loan = Limiter.hand_in(lane_of(recalled.seat), recalled)
+    loan = Limiter.hand_in(lane_of(recalled.desk), recalled)
     do_chores(Limiter.repay(scheduler, loan, Clock.monotonic_micros()))
   }
 }

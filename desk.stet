@@ -2,7 +2,7 @@
 // scheduler each hear of a loan separately, and a recall can come between the two.
 
 import ./bucket { Micros, Positive }
-import ./ledger { Charge, Loan }
+import ./ledger { Charge, DeskId, Loan }
 import ./plan { NodeId, root }
 
 // A thread is in a hurry if it goes to the scheduler for the same show twice within this many
@@ -32,8 +32,8 @@ pub type Desk {
 pub data Visit {
   repays: Loan? = none,
   wants_loan: Bool = false,
-  // The seat of the desk that a new loan is for.
-  seat: Size = 0,
+  // The desk that a new loan is for.
+  desk: DeskId = 0,
   // The time, unless this is the desk's first visit in its millisecond.
   back_at: Micros? = none,
 }

@@ -46,12 +46,15 @@ pub fn Charge.split_off(edit self, bytes: Positive) -> Charge {
   }
 }
 
+// Names a desk, which is where a thread keeps one loan.
+pub type DeskId = Size
+
 type Bytes = Int where it >= 0
 
 // Its thread draws on one copy of this, and the ledger keeps another as it was made. A loan can
 // be handed in any number of times, and is only repaid once.
 pub type Loan {
-  pub readonly seat: Size,
+  pub readonly desk: DeskId,
   pub readonly show: NodeId,
   pub readonly born: Int,
   guarantor: Size,
@@ -117,9 +120,9 @@ pub type Ledger {
   // Numbers the grants, loans and closings. It's next to the meters' time, since a grant writes
   // both.
   next_serial: Int = 0,
-  by_seat: List<Lent?> = [],
-  // The seats whose loans haven't closed, oldest first.
-  open: List<Size> = [],
+  by_desk: List<Lent?> = [],
+  // The desks whose loans haven't closed, oldest first.
+  open: List<DeskId> = [],
   closings: Deque<Closing> = Deque(),
   heirs: Heirs,
   history: ProofOnly<List<Entry>> = proof_only([]),
@@ -127,10 +130,10 @@ pub type Ledger {
   eras: ProofOnly<List<Era>> = proof_only([]),
 }
   // With exact turns, every byte is charged as it's granted, by a time that never goes back.
-  claim @meters.plan.allows_late_turns or every seat in @by_seat { seat is none }
+  claim @meters.plan.allows_late_turns or every desk in @by_desk { desk is none }
   // Each ceiling has set aside just the open loans that pass through it.
   claim every id in 0..@meters.plan.size() {
-    @meters.reading(id).set_aside == lent(@by_seat, @meters.plan, id, 0)
+    @meters.reading(id).set_aside == lent(@by_desk, @meters.plan, id, 0)
   }
   // Whatever a branch has sent since any serial is still owed, or has been paid for by its limits.
   claim every id in 0..@meters.plan.size() {
@@ -163,8 +166,8 @@ pub type Ledger {
   claim every entry in @history { @stamps.get(entry.serial)?.time == entry.time }
   claim every era in @eras { @stamps.get(era.serial)?.time == era.end }
   claim every closing in @closings { is_charged_by(@stamps, closing.loan, closing.serial) }
-  claim every seat in @by_seat {
-    if seat is some(held) {
+  claim every desk in @by_desk {
+    if desk is some(held) {
       is_charged_by(@stamps, held.loan.serial, held.closing else held.loan.serial)
     }
   }
@@ -180,13 +183,13 @@ pub inline fn Ledger.locate(edit self, show: NodeId) -> At { @meters.locate(show
 pub inline fn Ledger.advance(edit self, now: Micros) {
   claim @meters.now == max(old @meters.now, now) and @counts_no_less(old self)
 
-  while @open.first() is some(seat) and @lent_to(seat).loan.expires <= now {
+  while @open.first() is some(desk) and @lent_to(desk).loan.expires <= now {
     invariant old @meters.now <= @meters.now <= max(old @meters.now, now)
       and @counts_no_less(old self)
 
-    Loan { bytes, expires, .. } = @lent_to(seat).loan
+    Loan { bytes, expires, .. } = @lent_to(desk).loan
     @meters.advance(expires)
-    @close(seat, bytes)
+    @close(desk, bytes)
   }
 
   @meters.advance(now)
@@ -221,8 +224,14 @@ pub inline fn Ledger.grant(edit self, show: NodeId, bytes: Positive, guarantor: 
 }
 
 // Lends `bytes`, if the plan allows late turns and every ceiling on the show's path has room. A
-// seat can have only one loan at a time.
-pub fn Ledger.lend(edit self, seat: Size, show: NodeId, bytes: Positive, guarantor: Size) -> Loan? {
+// desk can have only one loan at a time.
+pub fn Ledger.lend(
+  edit self,
+  desk: DeskId,
+  show: NodeId,
+  bytes: Positive,
+  guarantor: Size,
+) -> Loan? {
   claim if result is some(loan) {
     loan.show == show
       and loan.born == @meters.plan.born(show)
@@ -241,15 +250,15 @@ pub fn Ledger.lend(edit self, seat: Size, show: NodeId, bytes: Positive, guarant
   }
 
   if not @meters.plan.allows_late_turns { return none }
-  @by_seat.grow_to(seat + 1, none)
-  if @by_seat[seat] is not none or not @meters.has_room(show, bytes) { return none }
+  @by_desk.grow_to(desk + 1, none)
+  if @by_desk[desk] is not none or not @meters.has_room(show, bytes) { return none }
   (serial, now) = (@take_serial(), @meters.now)
   @meters.charge(show, Bill { set_aside: bytes, guaranteed: bytes, guarantor }, serial)
   expires = min(now + loan_time, last_micro)
   born = @meters.plan.born(show)
-  loan = Loan { seat, show, born, guarantor, serial, bytes, left: bytes, expires, last_used: now }
-  @by_seat[seat] = Lent { loan }
-  @open.push(seat)
+  loan = Loan { desk, show, born, guarantor, serial, bytes, left: bytes, expires, last_used: now }
+  @by_desk[desk] = Lent { loan }
+  @open.push(desk)
   loan
 }
 
@@ -268,11 +277,11 @@ pub fn Ledger.repay(edit self, loan: Loan) -> Bool {
     }
   }
 
-  if @by_seat[loan.seat]?.loan.serial != loan.serial { return false }
-  closing = @lent_to(loan.seat).closing
-  Loan { show, guarantor, serial, bytes, .. } = @lent_to(loan.seat).loan
-  if closing is none { @close(loan.seat, bytes - loan.left) }
-  @by_seat[loan.seat] = none
+  if @by_desk[loan.desk]?.loan.serial != loan.serial { return false }
+  closing = @lent_to(loan.desk).closing
+  Loan { show, guarantor, serial, bytes, .. } = @lent_to(loan.desk).loan
+  if closing is none { @close(loan.desk, bytes - loan.left) }
+  @by_desk[loan.desk] = none
   if loan.left > 0 {
     credit = Credit {
       bytes: loan.left,
@@ -336,11 +345,11 @@ pub inline fn Ledger.thin_out(edit self, at: At) {
 }
 
 // The loans that haven't been repaid, as they were made.
-pub fn Ledger.loans(self) -> List<Loan> { @by_seat.filter_map(seat => seat?.loan) }
+pub fn Ledger.loans(self) -> List<Loan> { @by_desk.filter_map(desk => desk?.loan) }
 
 // Puts a new plan in force from now on. Every loan has to have been repaid.
 pub fn Ledger.change(edit self, revision: Revision) {
-  require revision.before == @meters.plan, every seat in @by_seat { seat is none }
+  require revision.before == @meters.plan, every desk in @by_desk { desk is none }
   claim identical(@meters.plan, revision.after)
   claim @meters.plan.allows_late_turns == old @meters.plan.allows_late_turns
   claim every id in 0..@meters.plan.size() {
@@ -384,15 +393,15 @@ pub fn Ledger.change(edit self, revision: Revision) {
   }
 }
 
-fn Ledger.close(edit self, seat: Size, used: Int) {
-  require @by_seat.get(seat) is some(some(held))
+fn Ledger.close(edit self, desk: DeskId, used: Int) {
+  require @by_desk.get(desk) is some(some(held))
     and held.closing is none
     and 0 <= used <= held.loan.bytes
-  spec was = (old self).lent_to(seat).loan
+  spec was = (old self).lent_to(desk).loan
   claim @meters.now == old @meters.now and identical(@meters.plan, old @meters.plan)
   claim every other: Loan { @awaits(other) == (old self).awaits(other) }
-  claim @by_seat.size == old @by_seat.size
-    and @lent_to(seat).loan == was
+  claim @by_desk.size == old @by_desk.size
+    and @lent_to(desk).loan == was
     and @next_serial > old @next_serial
   claim every id in 0..@meters.plan.size() {
     every start: Micros {
@@ -403,10 +412,10 @@ fn Ledger.close(edit self, seat: Size, used: Int) {
     }
   }
 
-  loan = @lent_to(seat).loan
+  loan = @lent_to(desk).loan
   serial = @take_serial()
-  @by_seat[seat] = Lent { loan, closing: serial }
-  @open.retain(other => other != seat)
+  @by_desk[desk] = Lent { loan, closing: serial }
+  @open.retain(other => other != desk)
   if @closings.size == closings_kept { _ = @closings.pop_front() }
   @closings.push_back(Closing { loan: loan.serial, serial })
   @meters.charge(loan.show, Bill { sent: used, set_aside: -loan.bytes }, serial)
@@ -428,8 +437,8 @@ fn Ledger.closing_of(edit self, loan: Int) -> Int {
   }
 
   // A refund comes here because its loan has been handed in, but it may have got here first.
-  if @open.first_where(seat => @lent_to(seat).loan.serial == loan) is some(seat) {
-    @close(seat, @lent_to(seat).loan.bytes)
+  if @open.first_where(desk => @lent_to(desk).loan.serial == loan) is some(desk) {
+    @close(desk, @lent_to(desk).loan.bytes)
   }
 
   for at in reverse 0..@closings.size {
@@ -439,8 +448,8 @@ fn Ledger.closing_of(edit self, loan: Int) -> Int {
   loan
 }
 
-inline fn Ledger.lent_to(self, seat: Size) -> Lent {
-  @by_seat[seat] else panic("this seat has a loan")
+inline fn Ledger.lent_to(self, desk: DeskId) -> Lent {
+  @by_desk[desk] else panic("this desk has a loan")
 }
 
 inline fn Ledger.take_serial(edit self) -> Int {
@@ -459,7 +468,7 @@ pub spec fn Loan.is_copy_of(self, other: Loan) -> Bool {
 pub spec fn Ledger.counted(self, branch: NodeId, start: Micros) -> Int {
   plan = @meters.plan
   @history.sum(entry => counts_for(plan, entry.show, entry.bytes, entry.time, branch, start))
-    + lent(@by_seat, plan, branch, start)
+    + lent(@by_desk, plan, branch, start)
 }
 
 // The most tokens that a branch may send from `start` until now.
@@ -529,12 +538,12 @@ pub spec fn Ledger.counts_no_less(self, before: Ledger) -> Bool {
 pub spec fn Ledger.time_of(self, charge: Charge) -> Micros { time_charged(@stamps, charge.serial) }
 
 pub spec fn Ledger.awaits(self, loan: Loan) -> Bool {
-  @by_seat.get(loan.seat) is some(some(held)) and held.loan.serial == loan.serial
+  @by_desk.get(loan.desk) is some(some(held)) and held.loan.serial == loan.serial
 }
 
 // Whether a loan that hasn't been repaid is among the bytes that are `counted`.
 pub spec fn Ledger.has_counted(self, loan: Loan, branch: NodeId, start: Micros) -> Bool {
-  @by_seat.get(loan.seat) is some(some(held))
+  @by_desk.get(loan.desk) is some(some(held))
     and @meters.plan.is_within(held.loan.show, branch)
     and (held.closing is none or start <= time_charged(@stamps, loan.serial))
 }
@@ -550,8 +559,8 @@ spec fn counts_for(
   if plan.is_within(show, branch) and time >= start { bytes } else { 0 }
 }
 
-spec fn lent(by_seat: [Lent?], plan: Frozen<Plan>, branch: NodeId, start: Micros) -> Int {
-  by_seat.sum(seat => if seat is some(held) and held.closing is none {
+spec fn lent(by_desk: [Lent?], plan: Frozen<Plan>, branch: NodeId, start: Micros) -> Int {
+  by_desk.sum(desk => if desk is some(held) and held.closing is none {
     counts_for(plan, held.loan.show, held.loan.bytes, held.loan.expires, branch, start)
   } else {
     0
@@ -618,7 +627,7 @@ pub proof fn keeps_ceiling(ledger: Ledger, branch: NodeId, start: Micros) {
   spec plan = ledger.meters.plan
   spec since = ledger.stamps.find_where(stamp => stamp.time >= start) else ledger.stamps.size
   within_burst(ledger.meters, branch, since)
-  prove lent(ledger.by_seat, plan, branch, start) <= lent(ledger.by_seat, plan, branch, 0)
+  prove lent(ledger.by_desk, plan, branch, start) <= lent(ledger.by_desk, plan, branch, 0)
 
   // Serials rise with time, so the stretch begins at one of them.
   prove every entry in ledger.history { (entry.serial >= since) == (entry.time >= start) }

@@ -20,7 +20,7 @@ fn Ledger.has_exactly(self, bytes: Positive) -> Bool {
   @meters.has_room(a, bytes) and not @meters.has_room(a, bytes + 1)
 }
 
-test "a loan is refused if its seat has one, or a ceiling has no room for it" {
+test "a loan is refused if its desk has one, or a ceiling has no room for it" {
   var books = two_shows()
   expect books.lend(0, a, 60, 0) is not none
   expect books.lend(0, b, 1, 0) is none and books.lend(1, a, 41, 0) is none

@@ -11,9 +11,9 @@ part of tree
 // A loan is for at most this many requests like the one that it follows.
 const loan_requests = 512
 
-// Lends for more requests of about `bytes` from a show that has just been granted one. A seat can
+// Lends for more requests of about `bytes` from a show that has just been granted one. A desk can
 // have only one loan at a time.
-pub fn Tree.lend(edit self, seat: Size, show: NodeId, bytes: Positive) -> Loan? {
+pub fn Tree.lend(edit self, desk: DeskId, show: NodeId, bytes: Positive) -> Loan? {
   if @is_changing { return none }
   var at = @locate(show), guarantor = root_height, most = i128(bytes) * loan_requests
   loop {
@@ -29,9 +29,9 @@ pub fn Tree.lend(edit self, seat: Size, show: NodeId, bytes: Positive) -> Loan? 
     at = meter.parent else break
   }
 
-  loan = try @ledger.lend(seat, show, Positive(most), guarantor)
-  @unrecalled.grow_to(seat + 1, none)
-  @unrecalled[seat] = loan
+  loan = try @ledger.lend(desk, show, Positive(most), guarantor)
+  @unrecalled.grow_to(desk + 1, none)
+  @unrecalled[desk] = loan
   @count_loans(show, 1)
   loan
 }
@@ -40,7 +40,7 @@ pub fn Tree.lend(edit self, seat: Size, show: NodeId, bytes: Positive) -> Loan? 
 // time of its last use.
 pub fn Tree.repay(edit self, loan: Loan) {
   if not @ledger.repay(loan) { return }
-  if @unrecalled[loan.seat].take() is not none { @count_loans(loan.show, -1) }
+  if @unrecalled[loan.desk].take() is not none { @count_loans(loan.show, -1) }
   @refresh_if_waiting(@locate(loan.show))
 }
 
@@ -51,10 +51,10 @@ pub fn Tree.take_recalls(edit self) -> List<Loan> { replace(edit @to_recall, [])
 fn Tree.recall(edit self, through: At) {
   claim @has_same_tokens(old self)
 
-  for seat in 0..@unrecalled.size {
-    loan = @unrecalled[seat] else continue
+  for desk in 0..@unrecalled.size {
+    loan = @unrecalled[desk] else continue
     if not @is_within(@locate(loan.show), through) { continue }
-    @unrecalled[seat] = none
+    @unrecalled[desk] = none
     @to_recall.push(loan)
     @count_loans(loan.show, -1)
   }

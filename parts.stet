@@ -28,10 +28,12 @@ const roster = catalog + 1
 const planner = roster + 1
 const scheduler = planner + 1
 
-fn lane_of(seat: Size) -> Int { seat % lane_count }
+fn lane_of(id: DeskId) -> Int { id % lane_count }
 
-// The side desks have seats of their own, which follow the threads' and are in their thread's lane.
-fn side_seat(seat: Seat, show: NodeId) -> Size {
+inline fn main_desk(seat: Seat) -> DeskId { seat }
+
+// These ids follow those of the main desks, and are in their thread's lane.
+fn side_desk(seat: Seat, show: NodeId) -> DeskId {
   seat_count + show % side_desks * lane_count + seat
 }
 
@@ -177,13 +179,13 @@ internal fn Part.draw(
 ) -> Draw {
   if limiter != @limiter { return :visit(Visit {}) }
   is_at_side = seat < ungated_seats and @as_lane().habit.goes_round(show.id)
-  at = if is_at_side { side_seat(seat, show.id) } else { Size(seat) }
+  at = if is_at_side { side_desk(seat, show.id) } else { main_desk(seat) }
   edit own = @desk(at)
   if own.is_for_show_born(show.born) and take own.draw(show.id, bytes, now) is some(charge) {
     return :drawn(charge)
   }
 
-  :visit(Visit { ..own.start_visit(show.id, now), seat: at })
+  :visit(Visit { ..own.start_visit(show.id, now), desk: at })
 }
 
 // Returns the charge if it has to go to the scheduler instead.
@@ -196,16 +198,16 @@ internal fn Part.undraw(
   unused: Positive,
 ) -> Charge? {
   if limiter != @limiter { return charge }
-  passed_on = try @desk(seat).refund(charge, unused)
+  passed_on = try @desk(main_desk(seat)).refund(charge, unused)
   if seat >= ungated_seats { return passed_on }
-  side = side_seat(seat, passed_on.show)
+  side = side_desk(seat, passed_on.show)
   @desk(side).refund(passed_on, unused)
 }
 
-internal fn Part.accept(edit self, _key: Int, loan: Loan) { @desk(loan.seat).accept(loan) }
+internal fn Part.accept(edit self, _key: Int, loan: Loan) { @desk(loan.desk).accept(loan) }
 
 internal fn Part.hand_in(edit self, _key: Int, loan: Loan) -> Loan {
-  @desk(loan.seat).hand_in(loan)
+  @desk(loan.desk).hand_in(loan)
 }
 
 internal fn Part.enter(edit self, _key: Int, bell: Notify, has_waited: Bool) -> Bool {
@@ -260,7 +262,7 @@ internal fn Part.ask(
 
   step = state.ask(seat, show.id, bytes, now)
   lent = if visit.wants_loan and step is :send(_) {
-    state.lend(visit.seat, show.id, bytes)
+    state.lend(visit.desk, show.id, bytes)
   } else {
     none
   }
@@ -320,10 +322,10 @@ internal fn Part.refund(
   state.take_chores()
 }
 
-inline fn Part.desk(edit self, seat: Size) -> edit Desk {
+inline fn Part.desk(edit self, id: DeskId) -> edit Desk {
   edit desks = @as_lane().desks
-  if desks.size <= seat / lane_count { desks.grow_to(seat / lane_count + 1, Desk.new()) }
-  desks[seat / lane_count]
+  if desks.size <= id / lane_count { desks.grow_to(id / lane_count + 1, Desk.new()) }
+  desks[id / lane_count]
 }
 
 inline fn Part.as_lane(self) -> edit Lane {

@@ -5,7 +5,7 @@
 import tasks { Notify }
 import ./bucket { Micros, Positive }
 import ./holds { Holds, is_for_hold }
-import ./ledger { Charge, Loan }
+import ./ledger { Charge, DeskId, Loan }
 import ./plan { NodeId, Plan, Refusal }
 import ./revision { Revision }
 import ./tree { Ticket, Tree }
@@ -139,8 +139,8 @@ pub fn Sleepers.refund(edit self, take charge: Charge, unused: Positive, now: Mi
   @dispatch(none)
 }
 
-pub fn Sleepers.lend(edit self, seat: Size, show: NodeId, bytes: Positive) -> Loan? {
-  @tree.lend(seat, show, bytes)
+pub fn Sleepers.lend(edit self, desk: DeskId, show: NodeId, bytes: Positive) -> Loan? {
+  @tree.lend(desk, show, bytes)
 }
 
 pub fn Sleepers.repay(edit self, loan: Loan, now: Micros) {

@@ -9,7 +9,7 @@
 part changes, earmarks, loans, raises, renewals, takes
 
 import ./bucket { Micros, Positive }
-import ./ledger { Charge, Ledger, Loan, loan_time }
+import ./ledger { Charge, DeskId, Ledger, Loan, loan_time }
 import ./meters { At, Meter }
 import ./offers { Offer, Offers, own_guarantee }
 import ./plan { NodeId, Plan, Refusal, Tenant, root_height }
@@ -63,7 +63,7 @@ pub type Tree {
   shortages: Map<At, Shortage> = Map(),
   // The offer that the root has passed.
   winner: Offer? = none,
-  // For each seat, its loan if that could yet be recalled.
+  // For each desk, its loan if that could yet be recalled.
   unrecalled: List<Loan?> = [],
   to_recall: List<Loan> = [],
   // Nothing is lent while the plan is about to change.

@@ -94,7 +94,7 @@ fn Run.follow(edit self, take step: Step) {
 fn Run.wake(edit self, at: Size) { @follow(@scheduler.resume(@asleep.remove(at).ticket, @now)) }
 
 fn Run.repay(edit self, recalls: [Loan]) {
-  for loan in recalls { @scheduler.repay(@loans[loan.seat], @now) }
+  for loan in recalls { @scheduler.repay(@loans[loan.desk], @now) }
 }
 
 fn Run.do_chores(edit self) {
@@ -121,8 +121,8 @@ fn Run.step(edit self) {
       @charges.push(charge)
     }
     9..=11 => if @scheduler.lend(@rng.below(3), show, bytes) is some(loan) {
-      @loans[loan.seat] = loan
-      _ = @loans[loan.seat].draw(show, bytes, @now)
+      @loans[loan.desk] = loan
+      _ = @loans[loan.desk].draw(show, bytes, @now)
     }
     12 => if @charges.pop() is some(charge) {
       unused = extreme(edit @rng, charge.bytes)

@@ -9,12 +9,12 @@ import ../tree { Tree }
 import ./traffic { Sent, check_ceilings }
 
 const paths: List<Text> = ["acme/a", "acme/b", "solo"]
-const seats = 3
+const desk_count = 3
 
-data Asker { seat: Size, show: Size, bytes: Int }
+data Asker { desk: Size, show: Size, bytes: Int }
 
 // `at` is the grant's position in `sent`.
-type Held { seat: Size, at: Size, charge: Charge }
+type Held { desk: Size, at: Size, charge: Charge }
 
 type Trip = ask(Asker, Visit) | accept(Loan) | hand_in(Loan) | repay(Loan) | refund(Charge, Int)
 
@@ -32,25 +32,25 @@ type World {
 
 fn World.record(edit self, asker: Asker, take charge: Charge) {
   expect charge.bytes == asker.bytes
-  @held.push(Held { seat: asker.seat, at: @sent.size, charge })
+  @held.push(Held { desk: asker.desk, at: @sent.size, charge })
   @sent.push(Sent { path: paths[asker.show], bytes: asker.bytes, asked: @now, granted: @now })
 }
 
 fn World.ask(edit self, asker: Asker) {
-  if @desks[asker.seat].draw(@ids[asker.show], asker.bytes, @now) is some(charge) {
+  if @desks[asker.desk].draw(@ids[asker.show], asker.bytes, @now) is some(charge) {
     @draws += 1
     @record(asker, charge)
   } else {
-    @trips.push(:ask(asker, @desks[asker.seat].start_visit(@ids[asker.show], @now)))
+    @trips.push(:ask(asker, @desks[asker.desk].start_visit(@ids[asker.show], @now)))
   }
 }
 
 fn World.refund(edit self) {
   if @held.is_empty() { return }
-  Held { seat, at, charge } = take @held.remove(max(@held.size - 1 - @rng.below(40), 0))
+  Held { desk, at, charge } = take @held.remove(max(@held.size - 1 - @rng.below(40), 0))
   unused = 1 + @rng.below(charge.bytes)
   @sent[at].bytes -= unused
-  passed_on = if charge.is_from_loan { @desks[seat].refund(charge, unused) } else { some(charge) }
+  passed_on = if charge.is_from_loan { @desks[desk].refund(charge, unused) } else { some(charge) }
   if take passed_on is some(rest) { @trips.push(:refund(rest, unused)) }
 }
 
@@ -60,8 +60,8 @@ fn World.arrive(edit self) {
   if trip is not :accept(_) | :hand_in(_) { @tree.advance(@now) }
   match take trip {
     :ask(asker, visit) => @serve(asker, visit)
-    :accept(loan) => @desks[loan.seat].accept(loan)
-    :hand_in(loan) => @trips.push(:repay(@desks[loan.seat].hand_in(loan)))
+    :accept(loan) => @desks[loan.desk].accept(loan)
+    :hand_in(loan) => @trips.push(:repay(@desks[loan.desk].hand_in(loan)))
     :repay(loan) => @tree.repay(loan)
     :refund(charge, unused) => @tree.refund(charge, unused)
   }
@@ -78,7 +78,7 @@ fn World.serve(edit self, asker: Asker, visit: Visit) {
   if visit.repays is some(loan) { @tree.repay(loan) }
   if @tree.grant_at_once(show, asker.bytes) is some(charge) {
     @record(asker, charge)
-    if @tree.lend(asker.seat, show, asker.bytes) is some(loan) { @trips.push(:accept(loan)) }
+    if @tree.lend(asker.desk, show, asker.bytes) is some(loan) { @trips.push(:accept(loan)) }
   } else {
     @tree.withdraw(show, @tree.enqueue(show, asker.bytes))
   }
@@ -99,24 +99,24 @@ test "however late loans and refunds arrive, no ceiling is passed and no byte st
   uplink = Uplink { rate: 500_000, burst: 100 + rng.below(400), children, allows_late_turns: true }
   plan = Plan.new(uplink)
   ids = paths.map(path => plan.find_show(path) else panic("no such show"))
-  var world = World { rng, tree: Tree.new(plan), ids, desks: List.filled(seats, Desk.new()) }
+  var world = World { rng, tree: Tree.new(plan), ids, desks: List.filled(desk_count, Desk.new()) }
 
   // The first loan is drawn on at once.
-  world.ask(Asker { seat: 0, show: 0, bytes: 1 })
+  world.ask(Asker { desk: 0, show: 0, bytes: 1 })
   for _ in 0..2 { world.arrive() }
-  world.ask(Asker { seat: 0, show: 0, bytes: 1 })
+  world.ask(Asker { desk: 0, show: 0, bytes: 1 })
   expect world.draws == 1
   for _ in 0..1000 {
-    seat = world.rng.below(seats)
-    largest = plan.largest_grant(ids[seat])
+    desk = world.rng.below(desk_count)
+    largest = plan.largest_grant(ids[desk])
     match world.rng.below(40) {
-      0 => world.ask(Asker { seat, show: seat, bytes: 1 + world.rng.below(largest) })
-      1 => world.ask(Asker { seat, show: world.rng.below(paths.size), bytes: 1 })
+      0 => world.ask(Asker { desk, show: desk, bytes: 1 + world.rng.below(largest) })
+      1 => world.ask(Asker { desk, show: world.rng.below(paths.size), bytes: 1 })
       2..=4 => world.refund()
       // The longest of these lets nodes be put away.
       5..=8 => world.now += world.rng.below([5, 30, 150, 8000][world.rng.below(4)])
       9..=26 => world.arrive()
-      else => world.ask(Asker { seat, show: seat, bytes: 1 + world.rng.below(6) })
+      else => world.ask(Asker { desk, show: desk, bytes: 1 + world.rng.below(6) })
     }
   }
 
@@ -124,16 +124,16 @@ test "however late loans and refunds arrive, no ceiling is passed and no byte st
   check_ceilings(uplink, world.sent)
 
   // Once the desks have handed in what they have, each can have a loan again.
-  for seat in 0..seats {
-    if world.desks[seat].start_visit(ids[seat], world.now).repays is some(loan) {
+  for desk in 0..desk_count {
+    if world.desks[desk].start_visit(ids[desk], world.now).repays is some(loan) {
       world.trips.push(:repay(loan))
       world.arrive()
     }
   }
 
-  for seat in 0..seats {
+  for desk in 0..desk_count {
     // A day is enough to refill even the guarantees.
     world.tree.advance(world.tree.now() + 24h.micros())
-    expect world.tree.lend(seat, ids[seat], 1) is not none
+    expect world.tree.lend(desk, ids[desk], 1) is not none
   }
 }

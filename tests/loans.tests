@@ -31,7 +31,7 @@ fn random_plan(edit rng: Rng) -> Frozen<Plan> {
 type Desk { show: NodeId, loan: Loan? = none }
 
 // One grant, as each tree made it.
-type Held { seat: Size, lending: Charge, plain: Charge }
+type Held { desk: Size, lending: Charge, plain: Charge }
 
 type Pair {
   lending: Tree,
@@ -48,36 +48,36 @@ fn Pair.advance(edit self, time: Int) {
   @plain.advance(time)
 }
 
-fn Pair.repay(edit self, seat: Size) {
-  if @desks[seat].loan.take() is some(loan) { @lending.repay(loan) }
+fn Pair.repay(edit self, desk: Size) {
+  if @desks[desk].loan.take() is some(loan) { @lending.repay(loan) }
 }
 
-fn Pair.ask(edit self, seat: Size, bytes: Int) {
-  show = @desks[seat].show
-  lending = @draw(seat, bytes) else {
-    @repay(seat)
+fn Pair.ask(edit self, desk: Size, bytes: Int) {
+  show = @desks[desk].show
+  lending = @draw(desk, bytes) else {
+    @repay(desk)
     charge = @lending.grant_at_once(show, bytes) else @wait(show, bytes)
-    @desks[seat].loan = @lending.lend(seat, show, bytes)
-    @loans += Int(@desks[seat].loan is not none)
+    @desks[desk].loan = @lending.lend(desk, show, bytes)
+    @loans += Int(@desks[desk].loan is not none)
     charge
   }
 
   // The plain tree keeps every ceiling, so it mustn't refuse anything that the other has granted.
   plain = @plain.grant_at_once(show, bytes) else panic("a loan passed a ceiling")
-  @held.push(Held { seat, lending, plain })
+  @held.push(Held { desk, lending, plain })
 }
 
 // If a take is short, the rest is there once its recalls are in and a loan's time has passed.
-fn Pair.take_available(edit self, seat: Size, most: Int) {
-  show = @desks[seat].show
+fn Pair.take_available(edit self, desk: Size, most: Int) {
+  show = @desks[desk].show
   in_full = taken_from(@plain, show, most, @now)
   taken = @lending.take_available(show, most)
-  for loan in @lending.take_recalls() { @repay(loan.seat) }
+  for loan in @lending.take_recalls() { @repay(loan.desk) }
   missing = in_full - (taken?.bytes else 0)
   expect missing == 0 or taken_from(@lending, show, missing, @now + loan_time) == missing
   lending = take taken else return
   plain = @plain.grant_at_once(show, lending.bytes) else panic("a take passed a ceiling")
-  @held.push(Held { seat, lending, plain })
+  @held.push(Held { desk, lending, plain })
 }
 
 // What a copy of the tree would give a take at some time.
@@ -86,9 +86,9 @@ fn taken_from(take tree: Tree, show: NodeId, most: Int, time: Int) -> Int {
   tree.take_available(show, most)?.bytes else 0
 }
 
-fn Pair.draw(edit self, seat: Size, bytes: Int) -> Charge? {
-  show = @desks[seat].show
-  edit loan = @desks[seat].loan else return none
+fn Pair.draw(edit self, desk: Size, bytes: Int) -> Charge? {
+  show = @desks[desk].show
+  edit loan = @desks[desk].loan else return none
   loan.draw(show, bytes, @now)
 }
 
@@ -97,7 +97,7 @@ fn Pair.wait(edit self, show: NodeId, bytes: Int) -> Charge {
   _ = @lending.enqueue(show, bytes)
   loop {
     recalls = @lending.take_recalls()
-    for loan in recalls { @repay(loan.seat) }
+    for loan in recalls { @repay(loan.desk) }
     if not recalls.is_empty() { continue }
     if take @lending.next_grant() is some((_, charge)) {
       expect plain_turn <= @now <= plain_turn + loan_time
@@ -120,10 +120,10 @@ fn turn_in(take tree: Tree, show: NodeId, bytes: Int) -> Int {
 
 fn Pair.refund(edit self, edit rng: Rng) {
   if @held.is_empty() { return }
-  Held { seat, lending, plain } = take @held.remove(max(@held.size - 1 - rng.below(30), 0))
+  Held { desk, lending, plain } = take @held.remove(max(@held.size - 1 - rng.below(30), 0))
   unused = 1 + rng.below(plain.bytes)
   @plain.refund(plain, unused)
-  if edit @desks[seat].loan is some(loan) and loan.has_paid(lending) {
+  if edit @desks[desk].loan is some(loan) and loan.has_paid(lending) {
     loan.refund(lending, unused)
   } else {
     @lending.refund(lending, unused)
@@ -152,16 +152,16 @@ fn compare_trees(seed: u32, has_takes: Bool) {
 
   pace = 2 + rng.below(20)
   for _ in 0..450 {
-    // The later seats are seldom used, so their loans expire.
-    seat = rng.below(1 + rng.below(6))
-    largest = plan.largest_grant(pair.desks[seat].show)
+    // The later desks are seldom used, so their loans expire.
+    desk = rng.below(1 + rng.below(6))
+    largest = plan.largest_grant(pair.desks[desk].show)
     match rng.below(40) {
-      0 => pair.desks[seat].show = shows[rng.below(shows.size)]
-      1 => pair.ask(seat, 1 + rng.below(largest))
+      0 => pair.desks[desk].show = shows[rng.below(shows.size)]
+      1 => pair.ask(desk, 1 + rng.below(largest))
       2..=6 => pair.refund(edit rng)
       7..=12 => pair.advance(pair.now + rng.below(if rng.below(8) == 0 { 1000 } else { pace }))
-      13 if has_takes => pair.take_available(seat, 1 + rng.below(largest))
-      else => pair.ask(seat, 1 + rng.below(4))
+      13 if has_takes => pair.take_available(desk, 1 + rng.below(largest))
+      else => pair.ask(desk, 1 + rng.below(4))
     }
   }
 
@@ -181,9 +181,9 @@ fn two_shows(burst: Int) -> Uplink {
 const a: NodeId = 1
 const b: NodeId = 2
 
-fn take_loan(edit tree: Tree, seat: Size, show: NodeId) -> Loan {
+fn take_loan(edit tree: Tree, desk: Size, show: NodeId) -> Loan {
   _ = tree.grant_at_once(show, 10) else panic("it had to wait")
-  tree.lend(seat, show, 10) else panic("there was no loan")
+  tree.lend(desk, show, 10) else panic("there was no loan")
 }
 
 test "a request that has to wait recalls each loan once, and stops new ones" {
@@ -192,7 +192,7 @@ test "a request that has to wait recalls each loan once, and stops new ones" {
   expect loan.draw(a, 40, 0) is not none
   expect loan.draw(b, 1, 0) is none and loan.draw(a, 1, loan_time + 1) is none
   _ = tree.enqueue(b, 950)
-  expect tree.next_grant() is none and tree.take_recalls().map(each => each.seat) == [3]
+  expect tree.next_grant() is none and tree.take_recalls().map(each => each.desk) == [3]
   expect tree.lend(4, a, 10) is none
   tree.advance(loan_time)
   expect tree.next_grant() is none and tree.take_recalls().is_empty()

@@ -87,23 +87,23 @@ fn Run.ask(edit self, id: NodeId) {
 
 // Another show tries for a new loan, and uses none, some or all of it.
 fn Run.take_loan(edit self) {
-  seat = @rng.below(@others.size)
-  @repay(seat)
-  var loan = @tree.lend(seat, @others[seat], 1 + @rng.below(3)) else return
-  for _ in 0..[0, 3, 512][@rng.below(3)] { _ = loan.draw(@others[seat], 3, @tree.now()) }
-  @loans[seat] = loan
+  desk = @rng.below(@others.size)
+  @repay(desk)
+  var loan = @tree.lend(desk, @others[desk], 1 + @rng.below(3)) else return
+  for _ in 0..[0, 3, 512][@rng.below(3)] { _ = loan.draw(@others[desk], 3, @tree.now()) }
+  @loans[desk] = loan
   @loans_made += 1
 }
 
-fn Run.repay(edit self, seat: Size) {
-  if @loans.swap_remove(seat) is some(loan) { @tree.repay(loan) }
+fn Run.repay(edit self, desk: Size) {
+  if @loans.swap_remove(desk) is some(loan) { @tree.repay(loan) }
 }
 
 fn Run.next_grant(edit self) -> (Ticket, Charge)? {
   loop {
     recalls = @tree.take_recalls()
     if recalls.is_empty() { return @tree.next_grant() }
-    for loan in recalls { @repay(loan.seat) }
+    for loan in recalls { @repay(loan.desk) }
   }
 }
 

@@ -102,7 +102,7 @@ fn Run.next_grant(edit self) -> (Ticket, Charge)? {
   loop {
     recalls = @tree.take_recalls()
     if recalls.is_empty() { return @tree.next_grant() }
-    for loan in recalls { @repay(loan.seat) }
+    for loan in recalls { @repay(loan.desk) }
   }
 }
 
@@ -146,7 +146,7 @@ fn Run.change(edit self, network: Network, lends: Bool) {
 // Returns the show of each request that's turned away.
 fn Run.give_plan(edit self, uplink: Uplink, lends: Bool) -> List<Size> {
   revision = Revision.new(@tree.plan(), Uplink { ..uplink, allows_late_turns: lends })
-  for loan in @tree.begin_change() { @repay(loan.seat) }
+  for loan in @tree.begin_change() { @repay(loan.desk) }
   @tree.change(revision).map(((ticket, _)) => {
     at = @askers.swap_remove(ticket) else panic("an unknown ticket was refused")
     expect @shows[at].tickets.pop_front() == ticket
