@@ -11,6 +11,7 @@ pub fn Tree.begin_change(edit self) -> List<Loan> {
 
 // Returns the waiting requests that the new plan rules out, which have been taken out of line.
 pub fn Tree.change(edit self, revision: Revision) -> List<(Ticket, Refusal)> {
+  released = @release_holds(revision)
   var refused = List<(Ticket, Refusal)>()
   for at in 0..@nodes.size {
     if @nodes[at].line is not none { @turn_away(at, revision, edit refused) }
@@ -39,6 +40,7 @@ pub fn Tree.change(edit self, revision: Revision) -> List<(Ticket, Refusal)> {
   }
 
   @is_changing = false
+  @restore_holds(released)
   refused
 }
 
@@ -46,17 +48,17 @@ fn Tree.turn_away(edit self, at: At, revision: Revision, edit refused: List<(Tic
   id = NodeId(@meter(at).id)
   show = Tenant { id, born: revision.before.born(id) }
   edit requests = @nodes[at].busy_line().requests
-  first = requests.first()?.ticket else return
+  first = requests.first()?.serial else return
   for _ in 0..requests.size {
     request = requests.pop_front() else panic("it has been counted")
     if revision.after.refusal(show, request.bytes) is some(refusal) {
-      refused.push((request.ticket, refusal))
+      refused.push((request.ticket() else panic("every hold has withdrawn"), refusal))
     } else {
       requests.push_back(request)
     }
   }
 
-  if requests.first()?.ticket != first { @start_turn(at) }
+  if requests.first()?.serial != first { @start_turn(at) }
 }
 
 // Brings what the tree keeps for a node into line with its meter.

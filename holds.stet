@@ -5,27 +5,15 @@
 // sender's couldn't. The show's next takes collect what it has been granted. If they stop needing
 // that, the hold ends and it's refunded.
 
-import ./arrears { Arrears }
-import ./bucket { Positive }
-import ./ledger { Charge }
-import ./offers { own_guarantee }
-import ./plan { NodeId, Refusal }
-import ./ranking { Ranking }
-import ./revision { Revision }
-import ./tree { Ticket, Tree }
-
-// The berth on a hold's tickets, since it has no sleeper.
-const no_berth = Size.largest()
+part of tree
 
 type Hold {
-  // Its request, if it has one in line.
-  ticket: Ticket? = none,
   granted: List<Charge> = [],
   // The bytes of those grants.
   stock: Int = 0,
 }
 
-pub type Holds {
+type Holds {
   // By show, as far as the last that has ever been left short.
   arrears: List<Arrears> = [],
   by_show: Map<NodeId, Hold> = Map(),
@@ -34,143 +22,181 @@ pub type Holds {
   alarm_places: List<u32> = [],
 }
 
-pub fn Holds.new() -> Holds { Holds { alarms: Ranking.new() } }
+fn Holds.new() -> Holds { Holds { alarms: Ranking.new() } }
 
-pub inline fn is_for_hold(ticket: Ticket) -> Bool { ticket.berth == no_berth }
+// Makes a take, and adds what's held for the show if that leaves it short.
+pub fn Tree.take_with_hold(edit self, show: NodeId, most: Positive) -> Charge? {
+  claim if result is some(charge) { charge.show == show and charge.bytes <= most }
 
-pub inline fn Holds.next_due(self) -> Int? { @alarms.least()?.value }
+  has_hold = @holds.by_show.has(show)
+  if has_hold {
+    if @last_asker(show) is some(:sender(_)) { return none }
+    @make_way_for_take(show)
+  }
 
-// Ends the holds whose time is up. Call this whenever the tree's time has moved.
-pub inline fn Holds.advance(edit self, edit tree: Tree) {
-  while @alarms.least() is some(alarm) and alarm.value <= tree.now() {
-    (show, ends) = (alarm.id, @arrears[alarm.id].ends)
-    if ends <= tree.now() {
-      @end(edit tree, show)
+  var taken = @take_available(show, most)
+  if taken?.bytes != most and (has_hold or @could_send_more(show)) {
+    if has_hold { taken = @top_up(show, taken, most) }
+    @holds.note_short_take(show, @now())
+  }
+
+  @count_take(show, most, taken?.bytes else 0)
+  taken
+}
+
+// A take gets nothing while its show has a request in line. A hold's only has to keep its place
+// among other guaranteed ones, so it's withdrawn if there are none.
+inline fn Tree.make_way_for_take(edit self, show: NodeId) {
+  if @hold_request(show) is some(request) and @is_uncontested(show) {
+    @remove_request(show, request.serial)
+  }
+}
+
+// Adds what's held to a take that's short of `most`.
+fn Tree.top_up(edit self, show: NodeId, take taken: Charge?, most: Positive) -> Charge? {
+  require if taken is some(charge) { charge.show == show and charge.bytes < most }
+  claim if result is some(charge) { charge.show == show and charge.bytes <= most }
+
+  edit hold = @holds.by_show[show]
+  if hold.stock == 0 { return taken }
+  guarantor = taken?.guarantor else own_guarantee
+  var charges = hold.hand_out(min(most - (taken?.bytes else 0), hold.stock))
+  if take taken is some(charge) { charges.push(charge) }
+  @renew(show, charges, guarantor)
+}
+
+inline fn Holds.note_short_take(edit self, show: NodeId, now: Micros) {
+  @arrears.grow_to(show + 1, Arrears.new())
+  @arrears[show].extend(now)
+}
+
+inline fn Tree.count_take(edit self, show: NodeId, wanted: Positive, taken: Int) {
+  if show >= @holds.arrears.size { return }
+  (guarantee, now) = (@plan().limits_of(show).guarantee, @now())
+  @holds.arrears[show].count_take(wanted, taken, guarantee, now)
+  @ask_for_arrears(show)
+}
+
+// Bytes that weren't sent don't pay off a show's arrears.
+inline fn Holds.count_refund(edit self, show: NodeId, unused: Positive) {
+  if edit @arrears.get(show) is some(own) { own.count_refund(unused) }
+}
+
+// Asks for more of a show's arrears, if it has any, and starts its hold if need be. A hold never
+// borrows, so it only joins an empty line, with a request that its guarantee can pay for.
+fn Tree.ask_for_arrears(edit self, show: NodeId) {
+  own = @holds.arrears.get(show) else return
+  ends = own.ends
+  if ends <= @now() or @last_asker(show) is not none { return }
+  (plan, stock) = (@plan(), @holds.by_show.get(show)?.stock else 0)
+  bytes =
+    own.next_piece(stock, plan.limits_of(show).guarantee, plan.largest_grant(show)) else return
+  if not @meter(@position(show)).guarantee.has(bytes, @now()) { return }
+  if not @holds.by_show.has(show) { @holds.start(show, ends) }
+  _ = @add_request(show, bytes, :hold)
+}
+
+fn Holds.start(edit self, show: NodeId, ends: Int) {
+  @by_show[show] = Hold {}
+  @alarm_places.grow_to(show + 1, 0)
+  @alarms.set(show, ends, edit @alarm_places)
+}
+
+// Takes the grant for a hold's request.
+fn Tree.add_to_hold(edit self, take charge: Charge) {
+  show = charge.show
+  @holds.by_show[show].keep(charge)
+  @ask_for_arrears(show)
+}
+
+inline fn Tree.end_expired_holds(edit self) {
+  while @holds.alarms.least() is some(alarm) and alarm.value <= @now() {
+    (show, ends) = (alarm.id, @holds.arrears[alarm.id].ends)
+    if ends <= @now() {
+      @end_hold(show)
     } else {
-      @alarms.set(show, ends, edit @alarm_places)
+      @holds.alarms.set(show, ends, edit @holds.alarm_places)
     }
   }
 }
 
-// Makes a take, and adds what's held for the show if that leaves it short.
-pub fn Holds.take_available(edit self, edit tree: Tree, show: NodeId, most: Positive) -> Charge? {
-  claim if result is some(charge) { charge.show == show and charge.bytes <= most }
-
-  if edit @by_show.get(show) is some(hold) {
-    if tree.requests_of(show) > Int(hold.ticket is not none) { return none }
-
-    // The hold's request only has to keep its place among other guaranteed ones.
-    if hold.ticket is not none and tree.is_uncontested(show) { hold.withdraw(edit tree, show) }
+fn Tree.end_hold(edit self, show: NodeId) {
+  var hold = @holds.by_show.swap_remove(show) else return
+  @holds.alarms.remove(show, edit @holds.alarm_places)
+  @withdraw_hold(show)
+  while hold.granted.pop() is some(charge) {
+    unused = charge.bytes
+    @give_back(charge, unused)
   }
-
-  var taken = tree.take_available(show, most)
-  if taken?.bytes != most and (@by_show.has(show) or tree.could_send_more(show)) {
-    if edit @by_show.get(show) is some(hold) { taken = hold.top_up(edit tree, show, taken, most) }
-    @arrears.grow_to(show + 1, Arrears.new())
-    @arrears[show].extend(tree.now())
-  }
-
-  if edit @arrears.get(show) is some(own) {
-    own.count_take(most, taken?.bytes else 0, tree.plan().limits_of(show).guarantee, tree.now())
-    @ask(edit tree, show)
-  }
-
-  taken
 }
 
-// Refunds a sender's grant. Bytes that weren't sent don't pay off a show's arrears.
-pub fn Holds.refund(edit self, edit tree: Tree, take charge: Charge, unused: Positive) {
-  if edit @arrears.get(tree.payer(charge)) is some(own) { own.count_refund(unused) }
-  tree.refund(charge, unused)
-}
-
-// Takes the grant for a hold's request.
-pub fn Holds.keep(edit self, edit tree: Tree, take charge: Charge) {
-  show = charge.show
-  edit hold = @by_show[show]
-  hold.ticket = none
-  hold.keep(charge)
-  @ask(edit tree, show)
-}
-
-// Asks for more of a show's arrears, if it has any. A hold never borrows, so it only joins an empty
-// line, with a request that its guarantee can pay for.
-pub fn Holds.ask(edit self, edit tree: Tree, show: NodeId) {
-  own = @arrears.get(show) else return
-  if own.ends <= tree.now() or tree.requests_of(show) > 0 { return }
-  (plan, stock) = (tree.plan(), @by_show.get(show)?.stock else 0)
-  bytes =
-    own.next_piece(stock, plan.limits_of(show).guarantee, plan.largest_grant(show)) else return
-  if not tree.is_guaranteed(show, bytes) { return }
-  if not @by_show.has(show) {
-    tree.expects_renewals = true
-    @alarm_places.grow_to(show + 1, 0)
-    @alarms.set(show, own.ends, edit @alarm_places)
-  }
-
-  @by_show.get_or_insert(show, Hold {}).ticket = tree.enqueue(show, bytes, no_berth)
-}
-
-// Changes the tree's plan as `Tree.change` does. A branch gets no refunds from before its limits
-// changed, so what's held is given back first, and granted again under the new plan.
-pub fn Holds.change(edit self, edit tree: Tree, revision: Revision) -> List<(Ticket, Refusal)> {
+// Call this just before a change of plan. A branch gets no refunds from before its limits changed,
+// so what's held is given back first. Returns the bytes that each show may be granted again.
+fn Tree.release_holds(edit self, revision: Revision) -> List<(NodeId, Int)> {
   for id in revision.changed {
-    if id >= @arrears.size or revision.keeps(id) { continue }
-    @arrears[id] = Arrears.new()
-    @end(edit tree, id)
+    if id >= @holds.arrears.size or revision.keeps(id) { continue }
+    @holds.arrears[id] = Arrears.new()
+    @end_hold(id)
   }
 
   // Each is renewed by itself first, so that none can make up a loss from another's bytes.
-  for show, edit hold in @by_show {
-    hold.withdraw(edit tree, show)
-    hold.keep(tree.renew(show, hold.hand_out(hold.stock), own_guarantee))
+  shows = @holds.by_show.keys()
+  for show in shows {
+    @withdraw_hold(show)
+    charges = @holds.by_show[show].hand_out_all()
+    renewed = @renew(show, charges, own_guarantee)
+    @holds.by_show[show].keep(renewed)
   }
 
-  var released = List<(NodeId, Int)>()
-  for show, edit hold in @by_show {
-    released.push((show, tree.release(show, hold.hand_out(hold.stock))))
-  }
+  shows.map(show => {
+    charges = @holds.by_show[show].hand_out_all()
+    (show, @release(show, charges))
+  })
+}
 
-  refused = tree.change(revision)
+// Grants those bytes again, under the new plan.
+fn Tree.restore_holds(edit self, released: [(NodeId, Int)]) {
   for (show, bytes) in released {
-    @by_show[show].keep(tree.regrant(show, bytes, own_guarantee))
-    @ask(edit tree, show)
-  }
-
-  refused
-}
-
-fn Holds.end(edit self, edit tree: Tree, show: NodeId) {
-  var hold = @by_show.swap_remove(show) else return
-  @alarms.remove(show, edit @alarm_places)
-  tree.expects_renewals = not @by_show.is_empty()
-  hold.withdraw(edit tree, show)
-  while hold.granted.pop() is some(charge) {
-    unused = charge.bytes
-    tree.refund(charge, unused)
+    granted = @regrant(show, bytes, own_guarantee)
+    @holds.by_show[show].keep(granted)
+    @ask_for_arrears(show)
   }
 }
 
-// Adds to a take that's short of `most`.
-fn Hold.top_up(
-  edit self,
-  edit tree: Tree,
-  show: NodeId,
-  take taken: Charge?,
-  most: Positive,
-) -> Charge? {
-  require if taken is some(charge) { charge.show == show and charge.bytes < most }
-  claim if result is some(charge) { charge.show == show and charge.bytes <= most }
-
-  if @stock == 0 { return taken }
-  guarantor = taken?.guarantor else own_guarantee
-  var charges = @hand_out(min(most - (taken?.bytes else 0), @stock))
-  if take taken is some(charge) { charges.push(charge) }
-  tree.renew(show, charges, guarantor)
+fn Tree.withdraw_hold(edit self, show: NodeId) {
+  if @hold_request(show) is some(request) { @remove_request(show, request.serial) }
 }
 
-fn Hold.withdraw(edit self, edit tree: Tree, show: NodeId) {
-  if @ticket.take() is some(ticket) { tree.withdraw(show, ticket) }
+// A hold only joins an empty line, so any request that it has is its show's first.
+inline fn Tree.hold_request(self, show: NodeId) -> Request? {
+  first = try @nodes[@position(show)].line?.requests.first()
+  if first.asker is :hold { first } else { none }
+}
+
+// Who made the newest of a show's waiting requests. If any sender is waiting, it's a sender.
+inline fn Tree.last_asker(self, show: NodeId) -> Asker? {
+  @nodes[@position(show)].line?.requests.last()?.asker
+}
+
+// Whether only the branches above a show keep it from having more.
+fn Tree.could_send_more(self, show: NodeId) -> Bool {
+  @last_asker(show) is none and @meter(@position(show)).has_room(1, @now())
+}
+
+// Whether each branch above a show has some room, and no other guaranteed request on offer.
+fn Tree.is_uncontested(self, show: NodeId) -> Bool {
+  var child = @position(show)
+  while @meter(child).parent is some(branch) {
+    if @nodes[branch].line?.offers.rival_of(child) is some(:guaranteed(_)) { return false }
+    if not @meter(branch).has_room(1, @now()) { return false }
+    child = branch
+  }
+
+  true
+}
+
+inline fn Tree.position(self, show: NodeId) -> At {
+  @ledger.meters.look_up(show) else panic("a show that has made a take has a meter")
 }
 
 fn Hold.keep(edit self, take granted: Charge?) {
@@ -199,3 +225,5 @@ fn Hold.hand_out(edit self, bytes: Int) -> List<Charge> {
   @stock -= bytes
   charges
 }
+
+inline fn Hold.hand_out_all(edit self) -> List<Charge> { @hand_out(@stock) }

@@ -58,6 +58,7 @@ pub fn Tree.regrant(edit self, show_id: NodeId, most: Int, guarantor: Size) -> C
   charge
 }
 
+// Keeps what's held renewable, however many other grants come first.
 fn Tree.thin_out(edit self, show: At) {
   claim @ledger.counts(old @ledger, 0, 0, 0) and @now() == (old self).now()
 

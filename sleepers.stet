@@ -4,7 +4,6 @@
 
 import tasks { Notify }
 import ./bucket { Micros, Positive }
-import ./holds { Holds, is_for_hold }
 import ./ledger { Charge, DeskId, Loan }
 import ./plan { NodeId, Plan, Refusal }
 import ./revision { Revision }
@@ -40,7 +39,6 @@ data Keeper { ticket: Ticket, alarm: Int }
 
 pub type Sleepers {
   tree: Tree,
-  holds: Holds,
   // There's one for each seat, and then more for senders whose seat's berth is in use.
   berths: List<Berth> = [],
   free_berths: List<Size> = [],
@@ -51,9 +49,7 @@ pub type Sleepers {
   to_ring: List<Notify> = [],
 }
 
-pub fn Sleepers.new(plan: Frozen<Plan>) -> Sleepers {
-  Sleepers { tree: Tree.new(plan), holds: Holds.new() }
-}
+pub fn Sleepers.new(plan: Frozen<Plan>) -> Sleepers { Sleepers { tree: Tree.new(plan) } }
 
 pub inline fn Sleepers.plan(self) -> read Frozen<Plan> { @tree.plan() }
 
@@ -63,7 +59,7 @@ pub inline fn Sleepers.grant_at_once(
   bytes: Positive,
   now: Micros,
 ) -> Charge? {
-  @advance(now)
+  @tree.advance(now)
   @tree.grant_at_once(show, bytes)
 }
 
@@ -79,19 +75,19 @@ pub fn Sleepers.ask(edit self, seat: Seat?, show: NodeId, bytes: Positive, now: 
 
 // The keeper may be late, so this also wakes those whose turns have come.
 pub fn Sleepers.take_available(edit self, show: NodeId, most: Positive, now: Micros) -> Charge? {
-  @advance(now)
+  @tree.advance(now)
   while take @tree.next_grant_before_take(show, most) is some((ticket, due)) {
     @hand_over(ticket, due, none)
   }
 
-  charge = @holds.take_available(edit @tree, show, most)
+  charge = @tree.take_with_hold(show, most)
   @dispatch(none)
   charge
 }
 
 // A sender calls this each time that it wakes.
 pub fn Sleepers.resume(edit self, ticket: Ticket, now: Micros) -> Step {
-  @advance(now)
+  @tree.advance(now)
   @dispatch(ticket)
   if @berths[ticket.berth].granted.take() is some(charge) {
     @vacate(ticket)
@@ -114,7 +110,7 @@ pub fn Sleepers.resume(edit self, ticket: Ticket, now: Micros) -> Step {
 
 // Ends a wait early. If the request was granted meanwhile, that's refunded. It's safe to repeat.
 pub fn Sleepers.leave(edit self, ticket: Ticket, now: Micros) {
-  @advance(now)
+  @tree.advance(now)
   edit berth = @berths[ticket.berth]
   if berth.serial == ticket.serial {
     if berth.granted.take() is some(charge) {
@@ -123,7 +119,6 @@ pub fn Sleepers.leave(edit self, ticket: Ticket, now: Micros) {
     } else if berth.refusal.take() is none {
       @tree.withdraw(berth.show, ticket)
       @waiting.swap_remove(ticket.berth)
-      @holds.ask(edit @tree, berth.show)
     }
 
     if @keeper?.ticket == ticket { @keeper = none }
@@ -134,8 +129,8 @@ pub fn Sleepers.leave(edit self, ticket: Ticket, now: Micros) {
 }
 
 pub fn Sleepers.refund(edit self, take charge: Charge, unused: Positive, now: Micros) {
-  @advance(now)
-  @holds.refund(edit @tree, charge, unused)
+  @tree.advance(now)
+  @tree.refund(charge, unused)
   @dispatch(none)
 }
 
@@ -144,7 +139,7 @@ pub fn Sleepers.lend(edit self, desk: DeskId, show: NodeId, bytes: Positive) -> 
 }
 
 pub fn Sleepers.repay(edit self, loan: Loan, now: Micros) {
-  @advance(max(now, loan.last_used))
+  @tree.advance(max(now, loan.last_used))
   @tree.repay(loan)
   @dispatch(none)
 }
@@ -159,9 +154,9 @@ pub fn Sleepers.begin_change(edit self, revision: Revision) -> List<Loan> {
 // time.
 pub fn Sleepers.change(edit self, revision: Revision, now: Micros) {
   if @plan().version != revision.before.version { return }
-  @advance(now)
+  @tree.advance(now)
   @grant_all(none)
-  for (ticket, refusal) in @holds.change(edit @tree, revision) {
+  for (ticket, refusal) in @tree.change(revision) {
     @berths[ticket.berth].refusal = refusal
     @end_wait(ticket, none)
   }
@@ -173,19 +168,13 @@ pub fn Sleepers.take_chores(edit self) -> Chores {
   Chores { bells: replace(edit @to_ring, []), recalls: @tree.take_recalls() }
 }
 
-inline fn Sleepers.advance(edit self, now: Micros) {
-  @tree.advance(now)
-  @holds.advance(edit @tree)
-}
-
 // Makes every grant that's due, and sees that somebody keeps the timer. `caller` is awake already.
 fn Sleepers.dispatch(edit self, caller: Ticket?) {
   @grant_all(caller)
 
   // Holds need no timer for themselves, since the next call brings them up to date.
   if @waiting.is_empty() { return }
-  turn = @tree.next_due() else panic("a waiting request has an alarm")
-  due = min(turn, @holds.next_due() else turn)
+  due = @tree.next_due() else panic("a waiting request has an alarm")
 
   // If the alarm has only moved later, waking the keeper now would cost as much as its waking
   // early.
@@ -200,8 +189,6 @@ inline fn Sleepers.grant_all(edit self, caller: Ticket?) {
 }
 
 inline fn Sleepers.hand_over(edit self, ticket: Ticket, take charge: Charge, caller: Ticket?) {
-  if is_for_hold(ticket) { return @holds.keep(edit @tree, charge) }
-  @holds.ask(edit @tree, charge.show)
   @berths[ticket.berth].granted = charge
   @end_wait(ticket, caller)
 }
@@ -216,8 +203,7 @@ inline fn Sleepers.end_wait(edit self, ticket: Ticket, caller: Ticket?) {
 // before the timer has to change hands again.
 fn Sleepers.choose_keeper(self, caller: Ticket?) -> Ticket {
   if caller is some(ticket) and @waiting.has(ticket.berth) { return ticket }
-  last = @tree.last_in_line() else panic("an alarm is for a waiting request")
-  if not is_for_hold(last) { return last }
+  if @tree.last_in_line() is some(last) { return last }
   berth = @waiting.key_at(@waiting.size - 1)
   Ticket { serial: @berths[berth].serial else panic("a waiting berth isn't empty"), berth }
 }

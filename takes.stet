@@ -10,11 +10,14 @@ part of tree
 // Grants a request that's due, unless it's a borrower whose room a take has a better right to.
 // Call this until it returns none, and then make the take.
 pub fn Tree.next_grant_before_take(edit self, show: NodeId, most: Positive) -> (Ticket, Charge)? {
-  if @winner is some(due) and due.guarantor != own_guarantee {
-    if @would_crowd_out(due, @locate(show), most) { return none }
-  }
+  loop {
+    if @winner is some(due) and due.guarantor != own_guarantee {
+      if @would_crowd_out(due, @locate(show), most) { return none }
+    }
 
-  @next_grant()
+    (request, charge) = take @grant_winner() else return none
+    if take @deliver(request, charge) is some(granted) { return granted }
+  }
 }
 
 // Whether granting an offer would leave less room than a take could have ahead of it.
@@ -29,7 +32,8 @@ fn Tree.would_crowd_out(self, offer: Offer, show: At, most: Positive) -> Bool {
   highest_short is some(branch) and @is_within(offer.show, branch)
 }
 
-// Grants as many as it can of `most` bytes, or returns none if there's nothing to be had.
+// Grants as many as it can of `most` bytes, or returns none if there's nothing to be had. This
+// leaves holds aside, and `take_with_hold` adds them.
 pub fn Tree.take_available(edit self, show_id: NodeId, most: Positive) -> Charge? {
   claim if result is some(charge) { charge.show == show_id and charge.bytes <= most }
   claim @ledger.counts(old @ledger, show_id, result?.bytes else 0, @now())
@@ -61,42 +65,12 @@ fn Tree.grant_ahead(edit self, show: NodeId, bytes: Positive) -> Charge {
 
   ticket = @enqueue(show, bytes)
   @admit_take(@locate(show))
-  (granted, charge) = take @next_grant() else panic("a take has room")
-  if granted != ticket or charge.show != show or charge.bytes != bytes {
+  (granted, charge) = take @grant_winner() else panic("a take has room")
+  if granted.serial != ticket.serial or charge.show != show or charge.bytes != bytes {
     panic("a take is the next to go")
   }
 
   charge
-}
-
-// How many of a show's requests are waiting.
-pub fn Tree.requests_of(self, show: NodeId) -> Size {
-  @nodes[@position(show)].line?.requests.size else 0
-}
-
-pub fn Tree.is_guaranteed(self, show: NodeId, bytes: Positive) -> Bool {
-  @meter(@position(show)).guarantee.has(bytes, @now())
-}
-
-// Whether only the branches above a show keep it from having more.
-pub fn Tree.could_send_more(self, show: NodeId) -> Bool {
-  @requests_of(show) == 0 and @meter(@position(show)).has_room(1, @now())
-}
-
-// Whether each branch above a show has some room, and no other guaranteed request on offer.
-pub fn Tree.is_uncontested(self, show: NodeId) -> Bool {
-  var child = @position(show)
-  while @meter(child).parent is some(branch) {
-    if @nodes[branch].line?.offers.rival_of(child) is some(:guaranteed(_)) { return false }
-    if not @meter(branch).has_room(1, @now()) { return false }
-    child = branch
-  }
-
-  true
-}
-
-inline fn Tree.position(self, show: NodeId) -> At {
-  @ledger.meters.look_up(show) else panic("a show that has made a take has a meter")
 }
 
 // The size of a take. Whatever lets a request through lets any smaller one through too, so each

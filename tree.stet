@@ -6,8 +6,9 @@
 // can't use up the tokens that a large one is waiting for. An offer that the root passes is
 // granted.
 
-part changes, earmarks, loans, raises, renewals, takes
+part changes, earmarks, holds, loans, raises, renewals, takes
 
+import ./arrears { Arrears }
 import ./bucket { Micros, Positive }
 import ./ledger { Charge, DeskId, Ledger, Loan, loan_time }
 import ./meters { At, Meter }
@@ -17,10 +18,18 @@ import ./ranking { Ranking }
 import ./revision { Revision }
 import ./shares { Share, Shares, Standing }
 
-// Names a request while it waits. `berth` is for the caller's use.
+// Names a sender's request while it waits. `berth` is for the caller's use.
 pub data Ticket { serial: Int, berth: Size }
 
-data Request { ticket: Ticket, bytes: Positive }
+// Who a request is for: the sender with this berth, or its show's hold.
+type Asker = sender(u32) | hold
+
+data Request { serial: Int, asker: Asker, bytes: Positive }
+
+// A hold's request has no ticket, and never leaves the tree.
+inline fn Request.ticket(self) -> Ticket? {
+  if @asker is :sender(berth) { Ticket { serial: @serial, berth } } else { none }
+}
 
 // What's waiting at a node. A show has requests, and a branch has offers and perhaps an earmark.
 type Line {
@@ -68,14 +77,13 @@ pub type Tree {
   to_recall: List<Loan> = [],
   // Nothing is lent while the plan is about to change.
   is_changing: Bool = false,
-  // Set this while any grant may be renewed, so that it can be however many others come first.
-  pub expects_renewals: Bool = false,
-  // Numbers the tickets and turns.
+  // Numbers the requests and turns.
   last_serial: Int = 0,
+  holds: Holds,
 }
 
 pub fn Tree.new(plan: Frozen<Plan>) -> Tree {
-  Tree { ledger: Ledger.new(plan), alarms: Ranking.new() }
+  Tree { ledger: Ledger.new(plan), alarms: Ranking.new(), holds: Holds.new() }
 }
 
 pub inline fn Tree.now(self) -> Micros { @ledger.meters.now }
@@ -87,17 +95,22 @@ pub inline fn Tree.plan(self) -> read Frozen<Plan> { @ledger.meters.plan }
 pub fn Tree.advance(edit self, now: Micros) {
   @ledger.advance(now)
   while @alarms.least() is some(alarm) and alarm.value <= @now() { @refresh(alarm.id) }
+  @end_expired_holds()
 }
 
 // Once `next_grant` has returned none, nothing can be granted before this time. It's none only if
 // nobody is waiting.
-pub fn Tree.next_due(self) -> Int? { @alarms.least()?.value }
+pub fn Tree.next_due(self) -> Int? {
+  turn = try @alarms.least()?.value
+  min(turn, @holds.alarms.least()?.value else turn)
+}
 
-// The newest request of the show that `next_due` is for.
+// The newest sender in line at the show that the first alarm is for, if it has any. Something has
+// to be waiting.
 pub fn Tree.last_in_line(self) -> Ticket? {
-  at = try @alarms.least()?.id
-  offer = try @nodes[at].best_offer(at)
-  @nodes[offer.show].busy_line().requests.last()?.ticket
+  at = @alarms.least()?.id else panic("a waiting request has an alarm")
+  offer = @nodes[at].best_offer(at) else panic("an alarm is for a waiting request")
+  @nodes[offer.show].busy_line().requests.last()?.ticket()
 }
 
 // Grants a request without putting it in line, if nothing on its way to the root is on offer and
@@ -125,24 +138,49 @@ pub fn Tree.grant_at_once(edit self, show_id: NodeId, bytes: Positive) -> Charge
   }
 }
 
-// Puts a request in line. It must be no larger than any burst on the show's path.
-pub fn Tree.enqueue(edit self, show_id: NodeId, bytes: Positive, berth: Size = 0) -> Ticket {
+// Puts a sender's request in line. It must be no larger than any burst on the show's path.
+pub inline fn Tree.enqueue(edit self, show: NodeId, bytes: Positive, berth: Size = 0) -> Ticket {
+  Ticket { serial: @add_request(show, bytes, :sender(u32(berth))), berth }
+}
+
+// Returns its serial.
+fn Tree.add_request(edit self, show_id: NodeId, bytes: Positive, asker: Asker) -> Int {
   show = @locate(show_id)
-  ticket = Ticket { serial: @next_serial(), berth }
+  serial = @next_serial()
   edit requests = @nodes[show].open_line(edit @spare_lines).requests
-  requests.push_back(Request { ticket, bytes })
+  requests.push_back(Request { serial, asker, bytes })
   if requests.size == 1 { @start_turn(show) }
-  ticket
+  serial
+}
+
+// Grants the next sender's request, if it can go now, and any holds' that come before it.
+pub inline fn Tree.next_grant(edit self) -> (Ticket, Charge)? {
+  loop {
+    (request, charge) = take @grant_winner() else return none
+    if take @deliver(request, charge) is some(granted) { return granted }
+  }
+}
+
+// Gives a grant to its hold, or returns it for its sender. Its show's line may now be empty, which
+// lets the hold ask for more.
+inline fn Tree.deliver(edit self, request: Request, take charge: Charge) -> (Ticket, Charge)? {
+  ticket = request.ticket() else {
+    @add_to_hold(charge)
+    return none
+  }
+
+  @ask_for_arrears(charge.show)
+  (ticket, charge)
 }
 
 // Grants the request whose turn it is, if it can go now.
-pub fn Tree.next_grant(edit self) -> (Ticket, Charge)? {
+fn Tree.grant_winner(edit self) -> (Request, Charge)? {
   // The charge is for the winning show's first request, in full.
-  claim if result is some((ticket, charge)) {
+  claim if result is some((granted, charge)) {
     old @winner is some(offer)
       and (old self).meter(offer.show).id == charge.show
-      and (old @nodes)[offer.show].busy_line().requests.first()
-        == Request { ticket, bytes: charge.bytes }
+      and (old @nodes)[offer.show].busy_line().requests.first() == granted
+      and charge.bytes == granted.bytes
       and @ledger.counts(old @ledger, charge.show, charge.bytes, @now())
   }
 
@@ -175,30 +213,37 @@ pub fn Tree.next_grant(edit self) -> (Ticket, Charge)? {
 
   @start_turn(offer.show)
   for at in reverse raised { @share_out(at) }
-  (request.ticket, charge)
+  (request, charge)
 }
 
-// Takes a waiting request out of line.
-pub fn Tree.withdraw(edit self, show_id: NodeId, ticket: Ticket) {
+// Takes a sender's waiting request out of line.
+pub fn Tree.withdraw(edit self, show: NodeId, ticket: Ticket) {
+  @remove_request(show, ticket.serial)
+  @ask_for_arrears(show)
+}
+
+fn Tree.remove_request(edit self, show_id: NodeId, serial: Int) {
   show = @locate(show_id)
   edit requests = @nodes[show].busy_line().requests
 
-  // Tickets rise along the queue, so a binary search keeps a mass cancellation cheap.
+  // Serials rise along the queue, so a binary search keeps a mass cancellation cheap.
   var at = 0, end = requests.size
   while at < end {
     middle = (at + end) / 2
-    if requests[middle].ticket.serial < ticket.serial { at = middle + 1 } else { end = middle }
+    if requests[middle].serial < serial { at = middle + 1 } else { end = middle }
   }
 
-  if requests.remove(at).ticket != ticket { panic("only a waiting request is withdrawn") }
+  if requests.remove(at).serial != serial { panic("only a waiting request is withdrawn") }
   if at == 0 { @start_turn(show) }
 }
 
-// The lowest node that paid for a grant and is still there.
-pub fn Tree.payer(self, charge: Charge) -> NodeId { @ledger.payer(charge) }
-
-// Gives the unused part of a grant back to the buckets that paid for it.
+// Gives the unused part of a sender's grant back to the buckets that paid for it.
 pub fn Tree.refund(edit self, take charge: Charge, unused: Positive) {
+  @holds.count_refund(@ledger.payer(charge), unused)
+  @give_back(charge, unused)
+}
+
+fn Tree.give_back(edit self, take charge: Charge, unused: Positive) {
   (show, guarantor) = (@locate(@ledger.payer(charge)), charge.guarantor)
   returned = @ledger.refund(charge, unused)
   if guarantor == own_guarantee { @give_place_back(show, returned) }
@@ -226,7 +271,7 @@ fn Tree.give_place_back(edit self, show: At, returned: Int) {
 inline fn Tree.charge(edit self, show: At, bytes: Positive, guarantor: Size) -> Charge? {
   charge = try @ledger.grant(@meter(show).id, bytes, guarantor)
   @recall_if_crowded(show)
-  if @expects_renewals { @thin_out(show) }
+  if not @holds.by_show.is_empty() { @thin_out(show) }
   charge
 }
 

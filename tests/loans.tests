@@ -3,7 +3,7 @@
 import random { Rng }
 import ../ledger { Charge, Loan, loan_time }
 import ../plan { Branch, NodeId, Plan, Uplink }
-import ../tree { Tree }
+import ../tree { Tree, trial_copy }
 
 fn branch(edit rng: Rng, name: Str, guarantee: Int, take children: List<Branch> = []) -> Branch {
   ceiling = guarantee * [1, 3, 30][rng.below(3)]
@@ -81,7 +81,8 @@ fn Pair.take_available(edit self, desk: Size, most: Int) {
 }
 
 // What a copy of the tree would give a take at some time.
-fn taken_from(take tree: Tree, show: NodeId, most: Int, time: Int) -> Int {
+fn taken_from(original: Tree, show: NodeId, most: Int, time: Int) -> Int {
+  var tree = trial_copy(original)
   tree.advance(time)
   tree.take_available(show, most)?.bytes else 0
 }
@@ -109,7 +110,8 @@ fn Pair.wait(edit self, show: NodeId, bytes: Int) -> Charge {
 }
 
 // When a copy of the tree would grant a request.
-fn turn_in(take tree: Tree, show: NodeId, bytes: Int) -> Int {
+fn turn_in(original: Tree, show: NodeId, bytes: Int) -> Int {
+  var tree = trial_copy(original)
   _ = tree.enqueue(show, bytes)
   while tree.next_grant() is none {
     tree.advance(tree.next_due() else panic("a request is waiting, and no alarm is set"))
