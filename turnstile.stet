@@ -7,17 +7,15 @@
 import tasks { Notify }
 import ./gate { Gate }
 
-// This is half of a gate's.
-const capacity = 2
+const capacity = gate.turnstile_places
 
 // A thread is known by the bell that it waits on.
 pub type Turnstile { inside: List<Notify> = [], waiting: Deque<Notify> = Deque() }
   // Nobody waits unless another thread is in the middle of its call.
   claim @waiting.is_empty() or not @inside.is_empty()
 
-// Its places come out of the gate's for good, since the lock can't bear any more threads.
 pub fn Turnstile.new(edit beside: Gate) -> Turnstile {
-  for _ in 0..capacity { _ = beside.enter(Notify.new(), has_waited: true) }
+  beside.make_room_for_turnstile()
   Turnstile {}
 }
 
