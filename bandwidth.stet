@@ -10,6 +10,7 @@
 pub module
 
 part parts
+part parts/catalog, parts/entrances, parts/lanes, parts/planner, parts/roster, parts/scheduler
 
 import clock { Timer }
 import tasks { CancelReason, Notify, UnitId }
@@ -74,30 +75,10 @@ pub fn change_plan(uplink: Uplink) fails BadPlan uses Limiter, Clock, tasks {
   _ = take change
 }
 
-// This is carried out by a cleanup, so that it's finished even if the caller is stopped partway.
-unique type Change { version: Int } cleanup carry_out(version)
-
-// Each step is safe to repeat, and several threads may be taking the same ones.
-fn carry_out(version: Int) {
-  while Limiter.next_change(planner, version) is some(next) {
-    do_chores(Limiter.begin_change(scheduler, next))
-    Limiter.await_plan(catalog, next.after.version)
-    do_chores(Limiter.change(scheduler, next, Clock.monotonic_micros()))
-    Limiter.publish(catalog, next.after)
-    Limiter.end_change(planner, next.after.version)
-  }
-}
-
 // Finds a branch that has no children, by a path such as "acme/daily".
 pub fn find_show(path: Str) -> Show fails NoSuchShow uses Limiter {
   Listing { limiter, id, largest_grant, has_loans } = look_up(path)
   Show { limiter, path, id, largest_grant, has_loans, finder: this_sender() }
-}
-
-fn look_up(path: Str) -> Listing fails NoSuchShow {
-  var answer = Limiter.find(catalog, path)
-  if answer is :changing { answer = Limiter.find(scheduler, path) }
-  if answer is :found(listing) { listing } else { fail NoSuchShow { path } }
 }
 
 // The most that `acquire` accepts under the plan that's now in force.
@@ -107,8 +88,6 @@ pub fn Show.current_largest_grant(self) -> Positive fails NoSuchShow uses Limite
   if listing.id != @id { fail NoSuchShow { path: @path } }
   listing.largest_grant
 }
-
-fn this_sender() -> Sender { Limiter.recognize(roster) else Limiter.enroll(roster) }
 
 // Sleeps until `bytes` may be sent. If a new plan removes the show or makes the request too large,
 // this fails and nothing is charged.
@@ -170,10 +149,6 @@ inline fn Show.take_from_scheduler(self, seat: Seat?, most: Positive) -> Charge?
   }
 }
 
-inline fn Show.callers_seat(self) -> Seat? {
-  if tasks.current_unit() == @finder.unit { @finder.seat } else { this_sender().seat }
-}
-
 // Lets the thread's other tasks run now and then, so that a cancel can arrive.
 inline fn give_way() fails CancelReason {
   if not tasks.may_wait() {
@@ -200,9 +175,9 @@ inline fn Show.ask(self, seat: Seat?, bytes: Positive) -> Charge fails Refusal |
   // The longer that a busy thread is away from the scheduler's lock, the more often that lock
   // changes cores, which costs more than a grant does. So one that's back at once goes straight
   // there.
-  reading = if gate_of(seat) is none { visit.back_at } else { none }
+  reading = if entrance_of(seat) is none { visit.back_at } else { none }
   if reading is none { give_way() }
-  if not @has_loans and gate_of(seat) is none {
+  if not @has_loans and entrance_of(seat) is none {
     at_once = Limiter.grant_at_once(scheduler, @limiter, @id, bytes, Clock.monotonic_micros())
     if take at_once is some(charge) { return charge }
   }
@@ -305,52 +280,6 @@ inline fn sleep_until_rung(sleep: Sleep) {
 inline fn sleep_until(alarm: Int) {
   _ = Clock.monotonic()
   _ = Timer.sleep(max(alarm - Clock.monotonic_micros(), 0) * 1us)
-}
-
-unique type Pass { key: Int, bell: Notify } cleanup exit_gate(key, bell)
-
-fn exit_gate(key: Int, bell: Notify) {
-  if Limiter.exit(key, bell) is some(next) { next.wake_all() }
-}
-
-// A task that's canceled can't wait, so it goes around the gate. One that has passed a limit is
-// stopped at its next lock, and leaving the gate takes one. So `call` has to build any Place or
-// Errand before it returns.
-inline fn through_gate<R: Owned>(seat: Seat?, call: fn() -> R) -> R {
-  key = gate_of(seat) else return call()
-  pass = Pass { key, bell: Notify.new() }
-  var has_waited = false
-  while not Limiter.enter(pass.key, pass.bell, has_waited) and pass.bell.wait() is :woke {
-    has_waited = true
-  }
-
-  answer = call()
-  _ = take pass
-  answer
-}
-
-// `tasks.isolated_yielding` can pause a take inside a turnstile, to do other work.
-const turnstile_patience = 250ms
-
-unique type TurnstilePass { key: Int, bell: Notify } cleanup exit_turnstile(key, bell)
-
-fn exit_turnstile(key: Int, bell: Notify) {
-  for next in Limiter.exit_turnstile(key, bell) { next.wake_all() }
-}
-
-// This is `through_gate` for a take. `call` mustn't wait, since other threads' takes wait for it.
-inline fn through_turnstile<R: Owned>(seat: Seat?, call: nonblocking fn() -> R) -> R {
-  key = gate_of(seat) else return call()
-  pass = TurnstilePass { key, bell: Notify.new() }
-  var waits = 0
-  while not Limiter.enter_turnstile(pass.key, pass.bell, waits) {
-    if pass.bell.wait(turnstile_patience) is :canceled { break }
-    waits += 1
-  }
-
-  answer = call()
-  _ = take pass
-  answer
 }
 
 // Bells are rung after the lock is released. Otherwise a woken thread can take the CPU from the one

@@ -35,7 +35,7 @@ test "a take takes one lock and no timer, whatever it gets" with Limiter = two_s
   show = find_show("a")
   expect [60, 1 << 56, 60].map(most => show.take_available(most).bytes) == [60, 40, 0]
   expect Limiter.take_available.calls.size == 3 and Limiter.find.calls.size == 1
-  expect Limiter.ask.calls.is_empty() and Limiter.enter.calls.is_empty()
+  expect Limiter.ask.calls.is_empty() and Limiter.enter_gate.calls.is_empty()
   expect Timer.sleep.calls.is_empty()
 }
 
@@ -132,7 +132,7 @@ test "a sender that's stopped on its way out of a gate leaves nobody asleep"
   // the third it has to pass the timer on.
   (exit, expected) = each((1, 50), (3, 60))
   times = simulate(
-    replay: "task_panic(Limiter.exit, {exit})",
+    replay: "task_panic(Limiter.exit_gate, {exit})",
     () => tasks.all(
       () => {
         _ = tasks.sleep(5ms)
@@ -194,12 +194,12 @@ test "a show that another thread found uses the seat of the one that asks"
 }
 
 // Takes every place at every gate, as threads that had lost their cores would.
-fn block_gates() -> List<Pass> {
-  var passes: List<Pass> = []
-  for key in first_gate..first_gate + gate_count {
+fn block_gates() -> List<GatePass> {
+  var passes: List<GatePass> = []
+  for key in first_entrance..first_entrance + entrance_count {
     loop {
-      pass = Pass { key, bell: Notify.new() }
-      if not Limiter.enter(key, pass.bell, false) { break }
+      pass = GatePass { key, bell: Notify.new() }
+      if not Limiter.enter_gate(key, pass.bell, false) { break }
       passes.push(pass)
     }
   }
@@ -244,7 +244,7 @@ test "a large, guaranteed request gets through a gate at which another thread ke
   take_ungated_seats()
   start = begin()
   show = find_show("a")
-  key = gate_of(ungated_seats + 1) else panic("the sender has no gate")
+  key = entrance_of(ungated_seats + 1) else panic("the sender has no gate")
   (time, _) = tasks.all(
     () => {
       _ = tasks.sleep(5ms)
@@ -258,8 +258,8 @@ test "a large, guaranteed request gets through a gate at which another thread ke
         // It leaves the sender's gate, and is back before the sender can run.
         at = passes.find_where(pass => pass.key == key) else panic("it has no place there")
         _ = passes.remove(at)
-        again = Pass { key, bell: Notify.new() }
-        if Limiter.enter(again.key, again.bell, false) { passes.push(again) } else { return }
+        again = GatePass { key, bell: Notify.new() }
+        if Limiter.enter_gate(again.key, again.bell, false) { passes.push(again) } else { return }
       }
     },
   )

@@ -25,7 +25,7 @@ fn serve(threads: Int, order: [Int]) {
 test "threads that change show at each grant wait at no gate, and waste no loan" with bandwidth {
   with Limiter = roomy(each(false, true)) {
     serve(each(4, 16), List.filled_by(200, n => n % 100))
-    expect Limiter.enter.calls.is_empty() and Limiter.accept.calls.is_empty()
+    expect Limiter.enter_gate.calls.is_empty() and Limiter.accept.calls.is_empty()
   }
 }
 
@@ -51,7 +51,7 @@ test "in any order of shows, a few threads take no lock that does them no good" 
   with Limiter = roomy(allows_late_turns) {
     serve(threads, order.map(each => Int(each)))
     grants = threads * order.size
-    expect Limiter.enter.calls.is_empty()
+    expect Limiter.enter_gate.calls.is_empty()
     expect Limiter.grant_at_once.calls.size + Limiter.ask.calls.size <= grants
     expect Limiter.draw.calls.size <= if allows_late_turns { grants } else { 0 }
 
