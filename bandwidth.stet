@@ -134,19 +134,21 @@ pub fn Show.take_available(self, most: Size) -> Grant fails NoSuchShow | CancelR
   Grant { bytes: charge?.bytes else 0, limiter: @limiter, seat, charge }
 }
 
-inline fn Show.take_from_scheduler(self, seat: Seat?, most: Positive) -> Charge? fails NoSuchShow {
-  (taken, errand) = through_turnstile(seat, () => {
-    answer = Limiter.take_available(scheduler, @limiter, @id, most, Clock.monotonic_micros())
-    (outcome, chores) = take answer else panic("this show is another limiter's")
-    (outcome, errand_for(chores))
-  })
+// Gives back the bytes that weren't sent, for others to use. This uses the grant up, so a second
+// refund doesn't compile.
+pub fn Grant.refund(take self, unused: Size) uses Limiter, Clock, tasks {
+  require unused <= @bytes
 
-  _ = take errand
-  match take taken {
-    :granted(charge) => charge
-    :nothing => none
-    :removed => fail NoSuchShow { path: @path }
+  if unused == 0 { return }
+  if @seat is some(own) and @charge?.is_from_loan == true and @charge.take() is some(drawn) {
+    @charge = Limiter.undraw(lane_of(main_desk(own)), @limiter, own, drawn, unused)
+    if @charge is none { return }
   }
+
+  // This skips the gate, since a refund mustn't wait.
+  charge = @charge.take() else panic("a grant of any bytes has a charge")
+  chores = Limiter.refund(scheduler, @limiter, charge, unused, Clock.monotonic_micros())
+  do_chores(chores else panic("this grant is another limiter's"))
 }
 
 // Lets the thread's other tasks run now and then, so that a cancel can arrive.
@@ -156,32 +158,46 @@ inline fn give_way() fails CancelReason {
   }
 }
 
+// Tries each way to a grant, from the cheapest to the one that may sleep.
 inline fn Show.ask(self, seat: Seat?, bytes: Positive) -> Charge fails Refusal | CancelReason {
-  var visit = Visit {}
-  if @has_loans and seat is some(own) and not tasks.is_canceled() {
-    match take Limiter.draw(
-      lane_of(main_desk(own)),
-      @limiter,
-      own,
-      @id,
-      bytes,
-      Clock.monotonic_micros(),
-    ) {
-      :drawn(charge) => return charge
-      :visit(needed) => visit = needed
-    }
+  visit = match take @draw_on_loan(seat, bytes) {
+    :drawn(charge) => return charge
+    :visit(needed) => needed
   }
 
-  // The longer that a busy thread is away from the scheduler's lock, the more often that lock
-  // changes cores, which costs more than a grant does. So one that's back at once goes straight
-  // there.
-  reading = if entrance_of(seat) is none { visit.back_at } else { none }
+  reading = reusable_reading(seat, visit)
   if reading is none { give_way() }
-  if not @has_loans and entrance_of(seat) is none {
-    at_once = Limiter.grant_at_once(scheduler, @limiter, @id, bytes, Clock.monotonic_micros())
-    if take at_once is some(charge) { return charge }
-  }
+  @grant_at_once(seat, bytes) else @ask_scheduler(seat, bytes, visit, reading)
+}
 
+inline fn Show.draw_on_loan(self, seat: Seat?, bytes: Positive) -> Draw {
+  if @has_loans and seat is some(own) and not tasks.is_canceled() {
+    Limiter.draw(lane_of(main_desk(own)), @limiter, own, @id, bytes, Clock.monotonic_micros())
+  } else {
+    :visit(Visit {})
+  }
+}
+
+// The longer that a busy thread is away from the scheduler's lock, the more often that lock changes
+// cores, which costs more than a grant does. So one that's back at once, and has no gate to wait
+// at, neither gives way nor reads the clock again.
+inline fn reusable_reading(seat: Seat?, visit: Visit) -> Micros? {
+  if entrance_of(seat) is none { visit.back_at } else { none }
+}
+
+// A shorter way to a grant that's due now, for a thread that has no loans and no gate.
+inline fn Show.grant_at_once(self, seat: Seat?, bytes: Positive) -> Charge? {
+  if @has_loans or entrance_of(seat) is not none { return none }
+  Limiter.grant_at_once(scheduler, @limiter, @id, bytes, Clock.monotonic_micros())
+}
+
+inline fn Show.ask_scheduler(
+  self,
+  seat: Seat?,
+  bytes: Positive,
+  visit: Visit,
+  reading: Micros?,
+) -> Charge fails Refusal | CancelReason {
   (start, errand) = through_gate(seat, () => {
     now = reading else Clock.monotonic_micros()
     answer = Limiter.ask(scheduler, @limiter, seat, @id, bytes, visit, now)
@@ -209,23 +225,6 @@ inline fn Start.of(take step: Step, lent: Loan?) -> Start {
     :give_up(refusal) => :give_up(refusal)
     :sleep(sleep) => :sleep(Place { ticket: sleep.ticket }, sleep)
   }
-}
-
-// Gives back the bytes that weren't sent, for others to use. This uses the grant up, so a second
-// refund doesn't compile.
-pub fn Grant.refund(take self, unused: Size) uses Limiter, Clock, tasks {
-  require unused <= @bytes
-
-  if unused == 0 { return }
-  if @seat is some(own) and @charge?.is_from_loan == true and @charge.take() is some(drawn) {
-    @charge = Limiter.undraw(lane_of(main_desk(own)), @limiter, own, drawn, unused)
-    if @charge is none { return }
-  }
-
-  // This skips the gate, since a refund mustn't wait.
-  charge = @charge.take() else panic("a grant of any bytes has a charge")
-  chores = Limiter.refund(scheduler, @limiter, charge, unused, Clock.monotonic_micros())
-  do_chores(chores else panic("this grant is another limiter's"))
 }
 
 // A place in line. Its cleanup also runs if the sender is stopped while it sleeps, which could
@@ -280,6 +279,21 @@ inline fn sleep_until_rung(sleep: Sleep) {
 inline fn sleep_until(alarm: Int) {
   _ = Clock.monotonic()
   _ = Timer.sleep(max(alarm - Clock.monotonic_micros(), 0) * 1us)
+}
+
+inline fn Show.take_from_scheduler(self, seat: Seat?, most: Positive) -> Charge? fails NoSuchShow {
+  (taken, errand) = through_turnstile(seat, () => {
+    answer = Limiter.take_available(scheduler, @limiter, @id, most, Clock.monotonic_micros())
+    (outcome, chores) = take answer else panic("this show is another limiter's")
+    (outcome, errand_for(chores))
+  })
+
+  _ = take errand
+  match take taken {
+    :granted(charge) => charge
+    :nothing => none
+    :removed => fail NoSuchShow { path: @path }
+  }
 }
 
 // Bells are rung after the lock is released. Otherwise a woken thread can take the CPU from the one

@@ -9,6 +9,11 @@ import ./plan { NodeId, root }
 // microseconds.
 const hurry = 20
 
+// A thread that's back at once doesn't give way to its other tasks. So that those still run, and a
+// cancel can arrive, its first visit in each period of this many microseconds doesn't count as
+// that.
+const give_way_period = 1000
+
 // A loan that has been handed in stays here until the next one, so that a recall can still find it
 // if the thread that was carrying it is stopped.
 pub type Desk {
@@ -34,7 +39,7 @@ pub data Visit {
   wants_loan: Bool = false,
   // The desk that a new loan is for.
   desk: DeskId = 0,
-  // The time, unless this is the desk's first visit in its millisecond.
+  // The time, if the thread is back at once.
   back_at: Micros? = none,
 }
 
@@ -70,10 +75,11 @@ pub fn Desk.start_visit(edit self, show: NodeId, now: Micros) -> Visit {
   // A clock that's standing still doesn't show that anyone is in a hurry.
   since = now - replace(edit @last_visit, now)
   is_same_show = replace(edit @last_show, show) == show
+  is_same_period = since <= now % give_way_period
   Visit {
     repays: @loan,
     wants_loan: was_used or (is_same_show and 0 < since <= hurry),
-    back_at: if 0 < since <= now % 1000 { now } else { none },
+    back_at: if since > 0 and is_same_period { now } else { none },
   }
 }
 
