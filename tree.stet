@@ -92,7 +92,7 @@ pub inline fn Tree.plan(self) -> read Frozen<Plan> { @ledger.meters.plan }
 
 // Moves the time forward. Threads read the clock before they take the lock, so a reading may be
 // older than the last, and then the time stays as it is.
-pub fn Tree.advance(edit self, now: Micros) {
+pub inline fn Tree.advance(edit self, now: Micros) {
   @ledger.advance(now)
   while @alarms.least() is some(alarm) and alarm.value <= @now() { @refresh(alarm.id) }
   @end_expired_holds()
