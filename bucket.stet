@@ -97,22 +97,12 @@ pub fn Bucket.spend(edit self, bytes: Positive, serial: Int, now: Micros) {
   claim @rate == old @rate and @burst == old @burst and @updated == now
   claim @debt == (old self).debt_at(now) + bytes * tokens_per_byte
   claim every since: Int {
-    if since <= serial { @owes(since, bytes * tokens_per_byte) }
-  }
-
-  claim every since: Int, amount: i128 {
-    if since <= serial and (old self).owes(since, amount) {
-      @owes(since, amount - @rate * (now - old @updated) + bytes * tokens_per_byte)
-    }
-  }
-
-  claim every since: Int {
     if since <= serial {
       @owed(since, now) >= (old self).owed(since, now) + bytes * tokens_per_byte
     }
   } by {
-    spec was = (old self).owed(since, old @updated)
-    owes_what_is_owed(old self, since, was)
+    spec amount = (old self).owed(since, now) + bytes * tokens_per_byte
+    prove if since <= serial { @has_low_for(since, amount) }
   }
 
   debt = @debt_at(now)
@@ -135,23 +125,12 @@ pub fn Bucket.refund(edit self, bytes: Positive, serial: Int, now: Micros) -> In
   claim not @is_packed()
   claim @rate == old @rate and @burst == old @burst and @updated == now
   claim (old self).debt_at(now) - bytes * tokens_per_byte <= @debt <= (old self).debt_at(now)
-  claim every since: Int, amount: i128 {
-    if (old self).owes(since, amount) {
-      @owes(
-        since,
-        amount
-          - @rate * (now - old @updated)
-          - if serial >= since { bytes * tokens_per_byte } else { 0 },
-      )
-    }
-  }
-
   claim every since: Int {
     @owed(since, now)
       >= (old self).owed(since, now) - if serial >= since { bytes * tokens_per_byte } else { 0 }
   } by {
-    spec was = (old self).owed(since, old @updated)
-    owes_what_is_owed(old self, since, was)
+    spec undone = if serial >= since { bytes * tokens_per_byte } else { 0 }
+    prove @has_low_for(since, (old self).owed(since, now) - undone)
   }
 
   debt = @debt_at(now)
@@ -267,16 +246,11 @@ fn Bucket.debt_at(self, now: Micros) -> Tokens {
 
 pub fn tokens(bytes: Positive) -> Tokens { i128(bytes) * tokens_per_byte }
 
-// Whether at least `amount` of the debt is from grants whose serials are `since` or later. No
-// refund of an earlier grant can take that part away.
-pub spec fn Bucket.owes(self, since: Int, amount: Int) -> Bool {
-  amount <= 0 or has_low(@lows, since, @debt - amount) or has_low(@packed, since, @debt - amount)
-}
-
 // Its debt at any time from its last update on.
 pub spec fn Bucket.debt_by(self, now: Micros) -> Int { max(@debt - @rate * (now - @updated), 0) }
 
-// How much of its debt at `now` is from grants whose serials are `since` or later.
+// How much of its debt at `now` is from grants whose serials are `since` or later. No refund of an
+// earlier grant can take that part away.
 pub spec fn Bucket.owed(self, since: Int, now: Micros) -> Int {
   max(@debt - lowest_since(@history(), since, @debt) - @rate * (now - @updated), 0)
 }
@@ -310,6 +284,13 @@ spec fn is_rising(lows: [Low]) -> Bool {
       lows[i].serial <= lows[j].serial and lows[i].debt <= lows[j].debt
     }
   }
+}
+
+// Whether some low point shows that at least `amount` is `owed`. The prover can follow one low
+// point through an edit, but not the lowest of them all, so proofs about `owed` take this as a
+// step.
+spec fn Bucket.has_low_for(self, since: Int, amount: Int) -> Bool {
+  amount <= 0 or has_low(@lows, since, @debt - amount)
 }
 
 spec fn has_low(lows: [Low], since: Int, most: Int) -> Bool {
@@ -351,8 +332,4 @@ spec fn packing_from(lows: [Low], at: Int) -> [u8] {
   leb128.encoding(gap_at(lows, at))
     + leb128.encoding(bend_at(lows, at))
     + packing_from(lows, at + 1)
-}
-
-proof fn owes_what_is_owed(bucket: Bucket, since: Int, amount: Int) {
-  claim bucket.owes(since, amount) == (amount <= bucket.owed(since, bucket.updated))
 }

@@ -246,7 +246,7 @@ pub fn Ledger.lend(
         loan.serial,
       )
   } else {
-    @counts(old self, show, 0, 0)
+    @counts_the_same(old self)
   }
 
   if not @meters.plan.allows_late_turns { return none }
@@ -339,7 +339,7 @@ pub fn Ledger.refund(edit self, take charge: Charge, unused: Positive) -> Int {
 }
 
 pub inline fn Ledger.thin_out(edit self, at: At) {
-  claim @counts(old self, 0, 0, 0)
+  claim @counts_the_same(old self)
 
   @meters.thin_out(at)
 }
@@ -525,6 +525,13 @@ pub spec fn Ledger.counts(self, before: Ledger, show: NodeId, bytes: Int, time: 
       @counted(id, start)
         == before.counted(id, start) + counts_for(@meters.plan, show, bytes, time, id, start)
     }
+  }
+}
+
+// Whether nothing has been charged or given back.
+pub spec fn Ledger.counts_the_same(self, before: Ledger) -> Bool {
+  identical(@meters.plan, before.meters.plan) and every id in 0..@meters.plan.size() {
+    every start: Micros { @counted(id, start) == before.counted(id, start) }
   }
 }
 

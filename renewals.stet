@@ -60,7 +60,7 @@ pub fn Tree.regrant(edit self, show_id: NodeId, most: Int, guarantor: Size) -> C
 
 // Keeps what's held renewable, however many other grants come first.
 fn Tree.thin_out(edit self, show: At) {
-  claim @ledger.counts(old @ledger, 0, 0, 0) and @now() == (old self).now()
+  claim @ledger.counts_the_same(old @ledger) and @now() == (old self).now()
 
   var at: At = show
   loop {

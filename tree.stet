@@ -429,5 +429,5 @@ fn Tree.next_serial(edit self) -> Int {
 
 // Whether nothing has been charged or given back.
 spec fn Tree.has_same_tokens(self, before: Tree) -> Bool {
-  @ledger.meters.reads_as(before.ledger.meters) and @ledger.counts(before.ledger, 0, 0, 0)
+  @ledger.meters.reads_as(before.ledger.meters) and @ledger.counts_the_same(before.ledger)
 }
