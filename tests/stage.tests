@@ -7,7 +7,7 @@ import ../ledger { Charge }
 import ../plan { NodeId, Plan, Uplink }
 import ../revision { Revision }
 import ../sleepers { Sleep, Sleepers, Step }
-import ./traffic { Change, Sender, Sent, check_changing_ceilings }
+import ./traffic { Change, Sender, Sent, check_ceilings }
 
 data Asleep { sender: Size, asked: Int, sleep: Sleep }
 
@@ -104,6 +104,6 @@ pub fn play(
     stage.ring_bells()
   }
 
-  check_changing_ceilings([Change { at: 0, uplink }] + changes, stage.sent)
+  check_ceilings(uplink, stage.sent, changes)
   stage.sent
 }

@@ -113,12 +113,7 @@ pub fn run(
       .flat_map(each => each)
       .sorted_by(each => each.granted)
 
-    if changes.is_empty() {
-      check_ceilings(uplink, sent)
-    } else {
-      check_changing_ceilings([Change { at: 0, uplink }] + changes, sent)
-    }
-
+    check_ceilings(uplink, sent, changes)
     Traffic { sent, loans: Limiter.accept.calls.size }
   }
 }
@@ -127,36 +122,41 @@ pub fn largest_grant(uplink: Uplink, path: Str) -> Size {
   with Limiter = bandwidth.new(uplink) { bandwidth.find_show(path).largest_grant }
 }
 
-pub fn check_ceilings(uplink: Uplink, sent: [Sent]) {
-  expect most_ahead(sent, uplink.rate) <= uplink.burst
-  for child in uplink.children { check_branch(child, child.name, sent) }
-}
-
-fn check_branch(branch: Branch, path: Str, sent: [Sent]) {
-  own = under(path, sent)
-  expect most_ahead(own, branch.ceiling) <= branch.burst
-  for child in branch.children { check_branch(child, "{path}/{child.name}", own) }
-}
-
 // Over any stretch of time, a branch sends at most the burst that it had at the start, plus each
 // ceiling times the time that it was in force. One that's not in a plan has neither.
-pub fn check_changing_ceilings(plans: [Change], sent: [Sent]) {
+pub fn check_ceilings(uplink: Uplink, sent: [Sent], changes: [Change] = []) {
+  plans = [Change { at: 0, uplink }] + changes
   by_path = plans.map(plan => ceilings_of(plan.uplink))
-  for path in Set.of(by_path.flat_map(each => each.keys())) {
+  for path, grants in grants_by_branch(sent) {
     limits = by_path.map(each => each.get(path) else (0, 0))
     var at = 0, time = 0, allowed = limits[0].1 * second
-    for each in if path.is_empty() { copy sent } else { under(path, sent) } {
+    for (granted, bytes) in grants {
       // A grant in the microsecond of a change may have come before it.
-      while plans.get(at + 1) is some(next) and next.at < each.granted {
+      while plans.get(at + 1) is some(next) and next.at < granted {
         allowed = min(allowed + limits[at].0 * (next.at - time), limits[at].1 * second)
         (at, time) = (at + 1, next.at)
       }
 
-      allowed = min(allowed + limits[at].0 * (each.granted - time), limits[at].1 * second)
-      (allowed, time) = (allowed - each.bytes * second, each.granted)
+      allowed = min(allowed + limits[at].0 * (granted - time), limits[at].1 * second)
+      (allowed, time) = (allowed - bytes * second, granted)
       expect allowed >= 0
     }
   }
+}
+
+// The time and bytes of each grant that counts against each branch. The uplink's path is empty.
+fn grants_by_branch(sent: [Sent]) -> Map<Text, List<(Int, Int)>> {
+  var found = Map<Text, List<(Int, Int)>>()
+  for each in sent {
+    var path: Str = each.path
+    loop {
+      found.get_or_insert(path, []).push((each.granted, each.bytes))
+      if path.is_empty() { break }
+      path = path[..path.find_last('/') else 0]
+    }
+  }
+
+  found
 }
 
 // Each branch's ceiling and burst.
