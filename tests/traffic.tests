@@ -1,5 +1,5 @@
-// Runs senders through the public calls, each as a thread of its own, so that they have seats, go
-// through gates and get loans. Times are in microseconds.
+// Describes senders, runs them through the public calls, and measures what they sent. Times are in
+// microseconds.
 
 import bandwidth { Branch, Limiter, Uplink }
 import clock { Timer }
@@ -9,11 +9,14 @@ import tasks
 
 const second = 1_000_000
 
-// A test's waits are whole milliseconds, so this clock counts each of those as a microsecond.
-type FineClock { start: MonotonicTime }
+// A test's waits are whole milliseconds, so with this tick they're exact to the microsecond.
+const slow_tick = 1ms
 
-FineClock is Clock {
-  fn monotonic_micros(self) -> Int { (Clock.monotonic() - @start).ms() }
+// It counts each `tick` of the test's own time as a microsecond.
+type ScaledClock { start: MonotonicTime, tick: Duration }
+
+ScaledClock is Clock {
+  fn monotonic_micros(self) -> Int { (Clock.monotonic() - @start).micros() / @tick.micros() }
 
   forward now, monotonic
 }
@@ -24,7 +27,7 @@ type LateTimer { delay: Int }
 LateTimer is Timer {
   fn sleep(self, time: Duration) -> Timer.sleep {
     var rng = random.new(Clock.monotonic_micros())
-    Timer.sleep((time.micros() + rng.below(@delay + 1)) * 1ms)
+    Timer.sleep((time.micros() + rng.below(@delay + 1)) * slow_tick)
   }
 
   fn block_core(self, time: Duration) { Timer.block_core(time) }
@@ -55,17 +58,17 @@ fn ask(show: bandwidth.Show, sender: Sender) -> bandwidth.Grant {
   if sender.waits { show.acquire(sender.bytes) } else { show.take_available(sender.bytes) }
 }
 
-fn send(sender: Sender) -> List<Sent> {
+fn send(sender: Sender, tick: Duration) -> List<Sent> {
   show = bandwidth.find_show(sender.path)
   var sent = List<Sent>()
-  _ = tasks.sleep(sender.start * 1ms)
+  _ = tasks.sleep(sender.start * tick)
   while Clock.monotonic_micros() < sender.stop {
     asked = Clock.monotonic_micros()
     grant = ask(show, sender) catch tasks.CancelReason(_) { return sent }
     (granted, unused) = (Clock.monotonic_micros(), min(sender.unused, grant.bytes))
     sent.push(Sent { path: sender.path, bytes: grant.bytes - unused, asked, granted })
     grant.refund(unused)
-    if sender.gap > 0 { _ = tasks.sleep(sender.gap * 1ms) }
+    if sender.gap > 0 { _ = tasks.sleep(sender.gap * tick) }
   }
 
   sent
@@ -73,7 +76,7 @@ fn send(sender: Sender) -> List<Sent> {
 
 fn make_changes(changes: [Change]) {
   for change in changes {
-    _ = tasks.sleep((change.at - Clock.monotonic_micros()) * 1ms)
+    _ = tasks.sleep((change.at - Clock.monotonic_micros()) * slow_tick)
     bandwidth.change_plan(change.uplink)
   }
 }
@@ -88,6 +91,7 @@ pub fn take_seats(count: Int, path: Str) {
   }
 }
 
+// Runs each sender as a thread of its own, so that they have seats, go through gates and get loans.
 // Whoever is still waiting at `end` gives up. Every run checks every branch's ceiling.
 pub fn run(
   uplink: Uplink,
@@ -97,25 +101,38 @@ pub fn run(
   changes: [Change] = [],
 ) -> Traffic {
   sim.set_max_delay(0ms)
-  with Clock = FineClock { start: Clock.monotonic() },
+  with Clock = ScaledClock { start: Clock.monotonic(), tick: slow_tick },
       Timer = LateTimer { delay: timer_delay },
       Limiter = bandwidth.new(uplink) {
     // All but two of the senders then have a gate.
     take_seats(ungated - 2, senders[0].path)
-    sent = tasks
-      .limit_waits(
-        end * 1ms,
-        () => tasks.all(
-          () => tasks.map(senders, sender => tasks.isolated(() => send(sender))),
-          () => tasks.isolated(() => make_changes(changes)),
-        ).0,
-      )
-      .flat_map(each => each)
-      .sorted_by(each => each.granted)
+    (by_sender, _) = tasks.limit_waits(
+      end * slow_tick,
+      () => tasks.all(
+        () => tasks.map(senders, sender => tasks.isolated(() => send(sender, slow_tick))),
+        () => tasks.isolated(() => make_changes(changes)),
+      ),
+    )
 
+    sent = in_order(by_sender)
     check_ceilings(uplink, sent, changes)
     Traffic { sent, loans: Limiter.accept.calls.size }
   }
+}
+
+// Like `run`, but the senders are tasks of one thread, whose timer counts whole milliseconds.
+pub fn run_as_tasks(uplink: Uplink, senders: [Sender], end: Int) -> List<Sent> {
+  sim.set_max_delay(0ms)
+  with Clock = ScaledClock { start: Clock.monotonic(), tick: 1us },
+      Limiter = bandwidth.new(uplink) {
+    sent = in_order(tasks.limit_waits(end * 1us, () => tasks.map(senders, each => send(each, 1us))))
+    check_ceilings(uplink, sent)
+    sent
+  }
+}
+
+fn in_order(by_sender: [List<Sent>]) -> List<Sent> {
+  by_sender.flat_map(each => each).sorted_by(each => each.granted)
 }
 
 pub fn largest_grant(uplink: Uplink, path: Str) -> Size {
@@ -177,17 +194,6 @@ fn add_ceilings(family: [Branch], folder: Str, edit found: Map<Text, (Int, Int)>
 pub fn under(branch: Str, sent: [Sent]) -> List<Sent> {
   folder = "{branch}/"
   sent.filter(each => each.path == branch or each.path.starts_with(folder))
-}
-
-// The most by which any stretch of time has gone over a rate, in bytes.
-fn most_ahead(sent: [Sent], rate: Int) -> Int {
-  var ahead = 0, most = 0, time = 0
-  for each in sent {
-    ahead = max(ahead - rate * (each.granted - time), 0) + each.bytes * second
-    (most, time) = (max(most, ahead), each.granted)
-  }
-
-  most.ceil_div(second)
 }
 
 // The most by which any stretch between `start` and `end` has fallen short of a rate, in bytes.
