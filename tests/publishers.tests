@@ -2,9 +2,9 @@
 // spend again and again. It and the branches above it have the least bursts that README.md allows.
 
 import random { Rng }
-import ../ledger { Charge, Loan, loan_time }
-import ../plan { Branch, NodeId, Plan, Uplink }
-import ../tree { Ticket, Tree }
+import ../ledger { loan_time }
+import ../plan { Branch, NodeId, Uplink }
+import ./rig { Rig }
 import ./sketches { Margin, Sketch, second }
 
 const rate = 1_000_000
@@ -66,61 +66,36 @@ fn family(edit rng: Rng, guarantee: Int, above: Margin, outside: Int, depth: Int
 
 type Run {
   rng: Rng,
-  tree: Tree,
+  rig: Rig,
   own: List<NodeId>,
   others: List<NodeId>,
   is_crowd_on: Bool = false,
-  askers: Map<Ticket, NodeId> = Map(),
   lends: Bool,
-  loans: Map<Size, Loan> = Map(),
-  loans_made: Int = 0,
   guarantee: Int,
   // The publisher's shortfall over the worst stretch that ends now, in millionths of a byte.
   behind: Int = 0,
   worst: Int = 0,
 }
 
-fn Run.ask(edit self, id: NodeId) {
-  bytes = if @rng.below(3) == 0 { 1 + @rng.below(largest) } else { largest }
-  @askers[@tree.enqueue(id, bytes)] = id
-}
-
-// Another show tries for a new loan, and uses none, some or all of it.
-fn Run.take_loan(edit self) {
-  desk = @rng.below(@others.size)
-  @repay(desk)
-  var loan = @tree.lend(desk, @others[desk], 1 + @rng.below(3)) else return
-  for _ in 0..[0, 3, 512][@rng.below(3)] { _ = loan.draw(@others[desk], 3, @tree.now()) }
-  @loans[desk] = loan
-  @loans_made += 1
-}
-
-fn Run.repay(edit self, desk: Size) {
-  if @loans.swap_remove(desk) is some(loan) { @tree.repay(loan) }
-}
-
-fn Run.next_grant(edit self) -> (Ticket, Charge)? {
-  loop {
-    recalls = @tree.take_recalls()
-    if recalls.is_empty() { return @tree.next_grant() }
-    for loan in recalls { @repay(loan.desk) }
-  }
-}
+fn Run.ask(edit self, id: NodeId) { _ = @rig.ask_up_to(edit @rng, id, id, largest) }
 
 fn Run.go_on(edit self, time: Int, timer_delay: Int) {
-  end = @tree.now() + time
-  while @tree.now() < end {
-    if @lends { @take_loan() }
-    while @next_grant() is some((ticket, charge)) {
-      id = @askers.swap_remove(ticket) else panic("an unknown ticket was granted")
+  end = @rig.now() + time
+  while @rig.now() < end {
+    if @lends {
+      desk = @rng.below(@others.size)
+      @rig.take_loan(edit @rng, desk, @others[desk], 3)
+    }
+
+    while @rig.next_grant() is some((id, _, charge)) {
       if @own.has(id) { @behind = max(@behind - charge.bytes * second, 0) }
       if @own.has(id) or @is_crowd_on { @ask(id) }
     }
 
-    next = min((@tree.next_due() else end) + @rng.below(timer_delay + 1), end)
-    @behind += @guarantee * (next - @tree.now())
+    before = @rig.now()
+    @rig.sleep(@rng.below(timer_delay + 1), end)
+    @behind += @guarantee * (@rig.now() - before)
     @worst = max(@worst, @behind)
-    @tree.advance(next)
   }
 }
 
@@ -133,14 +108,13 @@ fn check_random_network(seed: u32, lends: Bool) -> Int {
   others = outsiders(edit rng, rate - part)
   Family { top, path, watched } = family(edit rng, part, margin, savings(others), rng.below(2))
   burst = margin.bytes * [1, 1, 20][rng.below(3)]
-  plan = Plan.new(Uplink { rate, burst, children: [top] + others, allows_late_turns: lends })
-  own = watched.children.map(
-    each => plan.find_show("{path}/{each.name}") else panic("no such show")
-  )
+  rig = Rig.new(Uplink { rate, burst, children: [top] + others, allows_late_turns: lends })
+  own = watched.children.map(each => rig.find_show("{path}/{each.name}"))
+  plan = rig.tree.plan()
   shows = List.filled_by(plan.size(), id => NodeId(id)).filter(id => plan.height(id) == 0)
   var run = Run {
     rng,
-    tree: Tree.new(plan),
+    rig,
     own,
     others: shows.filter(id => not own.has(id)),
     lends,
@@ -162,7 +136,7 @@ fn check_random_network(seed: u32, lends: Bool) -> Int {
   }
 
   expect run.worst.ceil_div(second) <= watched.burst + savings(watched.children)
-  run.loans_made
+  run.rig.loans_made
 }
 
 test "a publisher with a safe burst is short by at most that and its own shows' bursts" (

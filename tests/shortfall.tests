@@ -3,10 +3,10 @@
 // the README allows, and measures every stretch of time.
 
 import random { Rng }
-import ../ledger { Charge, Loan, loan_time }
-import ../plan { NodeId, Plan, Uplink }
-import ../revision { Revision }
-import ../tree { Ticket, Tree }
+import ../ledger { Charge, loan_time }
+import ../plan { NodeId, Uplink }
+import ../tree { Ticket }
+import ./rig { Rig }
 import ./sketches { Network, Sketch, lowest_of, random_network, second }
 
 type Show {
@@ -20,27 +20,16 @@ type Show {
   is_on: Bool = false,
   tickets: Deque<Ticket> = Deque(),
   held: List<Charge> = [],
-  loan: Loan? = none,
   // Its shortfall over the worst stretch that ends at `measured`, in millionths of a byte.
   behind: Int = 0,
   measured: Int = 0,
 }
 
-type Run {
-  rng: Rng,
-  tree: Tree,
-  shows: List<Show>,
-  askers: Map<Ticket, Size> = Map(),
-  loans: Int = 0,
-}
+type Run { rng: Rng, rig: Rig, shows: List<Show> }
 
 fn Run.ask(edit self, at: Size) {
   edit show = @shows[at]
-  largest = show.sketch.largest
-  bytes = if @rng.below(3) == 0 { 1 + @rng.below(largest) } else { largest }
-  ticket = @tree.enqueue(show.id, bytes)
-  show.tickets.push_back(ticket)
-  @askers[ticket] = at
+  show.tickets.push_back(@rig.ask_up_to(edit @rng, at, show.id, show.sketch.largest))
 }
 
 // Starts and stops whole crowds at once, and has them give up or refund at once too.
@@ -48,7 +37,7 @@ fn Run.begin_phase(edit self, phase: Int) {
   draw = @rng.below(8)
   for at in 0..@shows.size {
     edit show = @shows[at]
-    if not show.is_on { show.measured = @tree.now() }
+    if not show.is_on { show.measured = @rig.now() }
     show.is_on = if show.sketch.habit is :busy {
       phase >= show.cue
     } else {
@@ -57,31 +46,22 @@ fn Run.begin_phase(edit self, phase: Int) {
 
     while show.held.pop() is some(charge) {
       unused = 1 + @rng.below(charge.bytes)
-      @tree.refund(charge, unused)
+      @rig.tree.refund(charge, unused)
     }
 
     if show.sketch.habit is :impatient and show.tickets.pop_front() is some(ticket) {
-      @tree.withdraw(show.id, ticket)
+      @rig.tree.withdraw(show.id, ticket)
     }
 
     while @shows[at].is_on and @shows[at].tickets.size < 2 { @ask(at) }
   }
 }
 
-// A show that isn't busy tries for a new loan, whoever is waiting, and uses none, some or all of
-// it.
-fn Run.take_loan(edit self) {
+// A show that isn't busy tries for a new loan.
+fn Run.try_for_loan(edit self) {
   at = @rng.below(@shows.size)
-  if @shows[at].sketch.habit is :busy { return }
-  @repay(at)
-  edit show = @shows[at]
-  var loan = @tree.lend(at, show.id, 1 + @rng.below(show.sketch.largest)) else return
-  for _ in 0..[0, 3, 512][@rng.below(3)] {
-    _ = loan.draw(show.id, show.sketch.largest, @tree.now())
-  }
-
-  show.loan = loan
-  @loans += 1
+  show = @shows[at]
+  if show.sketch.habit is not :busy { @rig.take_loan(edit @rng, at, show.id, show.sketch.largest) }
 }
 
 // Shows that aren't busy take what's there, whoever is waiting.
@@ -89,29 +69,16 @@ fn Run.make_takes(edit self) {
   for _ in 0..[1, 1, 3, 30][@rng.below(4)] {
     show = @shows[@rng.below(@shows.size)]
     if show.sketch.habit is :busy { continue }
-    _ = @tree.take_available(show.id, show.sketch.largest)
+    _ = @rig.tree.take_available(show.id, show.sketch.largest)
     @grant_all()
   }
 }
 
-fn Run.repay(edit self, at: Size) {
-  if @shows[at].loan.take() is some(loan) { @tree.repay(loan) }
-}
-
-fn Run.next_grant(edit self) -> (Ticket, Charge)? {
-  loop {
-    recalls = @tree.take_recalls()
-    if recalls.is_empty() { return @tree.next_grant() }
-    for loan in recalls { @repay(loan.desk) }
-  }
-}
-
 fn Run.grant_all(edit self) {
-  while take @next_grant() is some((ticket, charge)) {
-    at = @askers.swap_remove(ticket) else panic("an unknown ticket was granted")
+  while take @rig.next_grant() is some((at, ticket, charge)) {
     edit show = @shows[at]
     expect show.tickets.pop_front() == ticket
-    show.measure(@tree.now())
+    show.measure(@rig.now())
 
     // What's refunded at once doesn't count as sent.
     is_refunding = show.sketch.habit is :refunding
@@ -120,7 +87,7 @@ fn Run.grant_all(edit self) {
     if is_refunding and @rng.below(2) == 0 {
       show.held.push(charge)
     } else if unused > 0 {
-      @tree.refund(charge, unused)
+      @rig.tree.refund(charge, unused)
     }
 
     if show.is_on { @ask(at) }
@@ -138,17 +105,14 @@ fn Show.measure(edit self, now: Int) {
 fn Run.change(edit self, network: Network, lends: Bool) {
   for at in @give_plan(network.uplink, lends) { expect @shows[at].sketch.habit is not :busy }
   for at, drawn in network.shows {
-    @shows[at].id = @tree.plan().find_show(drawn.path) else panic("no such show")
+    @shows[at].id = @rig.find_show(drawn.path)
     while @shows[at].is_on and @shows[at].tickets.size < 2 { @ask(at) }
   }
 }
 
 // Returns the show of each request that's turned away.
 fn Run.give_plan(edit self, uplink: Uplink, lends: Bool) -> List<Size> {
-  revision = Revision.new(@tree.plan(), Uplink { ..uplink, allows_late_turns: lends })
-  for loan in @tree.begin_change() { @repay(loan.desk) }
-  @tree.change(revision).map(((ticket, _)) => {
-    at = @askers.swap_remove(ticket) else panic("an unknown ticket was refused")
+  @rig.change(Uplink { ..uplink, allows_late_turns: lends }).map(((at, ticket)) => {
     expect @shows[at].tickets.pop_front() == ticket
     at
   })
@@ -157,7 +121,7 @@ fn Run.give_plan(edit self, uplink: Uplink, lends: Bool) -> List<Size> {
 // Measures each busy show from now on, against its new guarantee.
 fn Run.start_again(edit self, network: Network) {
   for at, edit show in @shows {
-    show.measure(@tree.now())
+    show.measure(@rig.now())
     drawn = network.shows[at]
     (show.sketch, show.behind) = (drawn.sketch, 0)
     show.margin = drawn.margin + network.extra_margin(drawn.path)
@@ -202,18 +166,18 @@ fn check_random_network(
     [network]
   }
 
-  plan = Plan.new(Uplink { ..plans[0].uplink, allows_late_turns: lends })
+  rig = Rig.new(Uplink { ..plans[0].uplink, allows_late_turns: lends })
   for drawn in network.shows {
     shows.push(Show {
       sketch: drawn.sketch,
       margin: drawn.margin,
-      id: plan.find_show(drawn.path) else panic("no such show"),
+      id: rig.find_show(drawn.path),
       cue: rng.below(3),
       is_wasteful: rng.below(4) == 0,
     })
   }
 
-  var run = Run { rng, tree: Tree.new(plan), shows }
+  var run = Run { rng, rig, shows }
   if changes is :back_and_forth { run.expect_lowest(plans, lateness) }
   for phase in 0..30 {
     if changes is :everywhere and run.rng.below(4) == 0 {
@@ -231,8 +195,8 @@ fn check_random_network(
     }
 
     run.begin_phase(phase)
-    end = run.tree.now() + run.rng.below([500, 5000, 20_000][run.rng.below(3)])
-    while run.tree.now() < end {
+    end = run.rig.now() + run.rng.below([500, 5000, 20_000][run.rng.below(3)])
+    while run.rig.now() < end {
       run.grant_all()
       if changes is :elsewhere and run.rng.below([10, 100, 1000][phase % 3]) == 0 {
         network.stir(edit run.rng)
@@ -246,17 +210,17 @@ fn check_random_network(
       }
 
       if lends {
-        run.take_loan()
+        run.try_for_loan()
         run.grant_all()
       }
 
       if has_takes { run.make_takes() }
-      run.tree.advance(min((run.tree.next_due() else end) + run.rng.below(timer_delay + 1), end))
+      run.rig.sleep(run.rng.below(timer_delay + 1), end)
     }
   }
 
-  for edit show in run.shows { show.measure(run.tree.now()) }
-  run.loans
+  for edit show in run.shows { show.measure(run.rig.now()) }
+  run.rig.loans_made
 }
 
 test "over any stretch, a busy show is short of its guarantee by at most its margin" (seed: u32) {
