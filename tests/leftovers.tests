@@ -2,106 +2,25 @@
 // and so do small borrowers. The guaranteed ones come in step with each other, and leave little.
 
 import random { Rng }
-import ../plan { Branch, Plan, Uplink }
-import ../revision { Revision }
-import ../tree { Ticket, Tree }
-import ./traffic { largest_grant }
+import ../plan { Branch, Uplink }
+import ./rig { Spells, serve }
+import ./traffic { Sender, largest_grant }
 
 // The uplink sends a byte each microsecond, so sizes are also times.
 const rate = 1_000_000
 
 const largest_small = 23
 
-// It asks for `bytes` in each period, in pieces of at most `piece`. With no period, it asks again
-// as soon as it's granted. One that doesn't wait makes one take in each period.
-data Sender {
-  path: Text,
-  piece: Int,
-  bytes: Int,
-  period: Int? = none,
-  next: Int = 0,
-  waits: Bool = true,
-}
-
-data Served { grants: Int = 0, bytes: Int = 0, last: Int = 0, longest_wait: Int = 0 }
-
-// Another plan, which is in force for the first part of each period.
-data Spells { uplink: Uplink, length: Int, period: Int }
-
-// Runs until `end`, or until the first sender has had `enough` grants.
-fn run(
-  uplink: Uplink,
-  take senders: List<Sender>,
-  timer_delay: Int,
-  end: Int,
-  enough: Int? = none,
-  spells: Spells? = none,
-) -> Map<Text, Served> {
-  plan = Plan.new(uplink)
-  ids = senders.map(each => plan.find_show(each.path) else panic("no such show"))
-  var tree = Tree.new(plan), askers = Map<Ticket, Size>()
-  var served = Map.of(senders, each => (each.path, Served {}))
-  var next_change = if spells is none { end } else { 0 }, is_spell = false
-  while tree.now() < end and served[senders[0].path].grants != enough {
-    if spells is some(other) and tree.now() >= next_change {
-      is_spell = not is_spell
-      revision = Revision.new(tree.plan(), if is_spell { other.uplink } else { uplink })
-      expect tree.change(revision).is_empty()
-      next_change += if is_spell { other.length } else { other.period - other.length }
-    }
-
-    for at, edit sender in senders {
-      if sender.next > tree.now() or not sender.waits { continue }
-      sender.next += sender.period else end
-      var left = sender.bytes
-      while left > 0 {
-        bytes = min(left, sender.piece)
-        askers[tree.enqueue(ids[at], bytes)] = at
-        left = if sender.period is none { 0 } else { left - bytes }
-      }
-    }
-
-    while tree.next_grant() is some((ticket, charge)) {
-      at = askers.swap_remove(ticket) else panic("an unknown ticket was granted")
-      served[senders[at].path].add(charge.bytes, tree.now())
-      if senders[at].period is none { askers[tree.enqueue(ids[at], charge.bytes)] = at }
-    }
-
-    // The loop comes round again at the same time, for whatever a take has let through.
-    if senders.find_where(each => not each.waits and each.next <= tree.now()) is some(at) {
-      senders[at].next += senders[at].period else end
-      if tree.take_available(ids[at], senders[at].piece) is some(charge) {
-        served[senders[at].path].add(charge.bytes, tree.now())
-      }
-
-      continue
-    }
-
-    due = min((tree.next_due() else end) + timer_delay, next_change)
-    tree.advance(min(due, senders.map(each => each.next).min() else end))
-  }
-
-  for _, edit each in served { each.add(0, tree.now()) }
-  served
-}
-
-fn Served.add(edit self, bytes: Int, now: Int) {
-  @longest_wait = max(@longest_wait, now - @last)
-  (@grants, @bytes, @last) = (@grants + 1, @bytes + bytes, now)
-}
-
-// Cuts the senders' pieces down to what their shows accept.
+// Cuts the senders' requests down to what their shows accept.
 fn accepted(uplink: Uplink, senders: [Sender]) -> List<Sender> {
-  senders.map(each => Sender { ..each, piece: min(each.piece, largest_grant(uplink, each.path)) })
+  senders.map(each => Sender { ..each, bytes: min(each.bytes, largest_grant(uplink, each.path)) })
 }
 
 fn borrower(name: Str, burst: Int) -> Branch { Branch { name, guarantee: 1, ceiling: rate, burst } }
 
-fn greedy(path: Str, bytes: Int) -> Sender { Sender { path, piece: bytes, bytes } }
+fn greedy(path: Str, bytes: Int) -> Sender { Sender { path, bytes, gap: 0 } }
 
-fn taker(path: Str, most: Int, period: Int) -> Sender {
-  Sender { ..greedy(path, most), period, waits: false }
-}
+fn taker(path: Str, bytes: Int, gap: Int) -> Sender { Sender { path, bytes, gap, waits: false } }
 
 // `patience` is how long it takes to fill this branch's bucket and each one below it, from what
 // guaranteed requests leave over.
@@ -138,7 +57,15 @@ fn level(edit rng: Rng, folder: Str, ceiling: Int, beat: Int, depth: Int) -> Lev
   })
 
   piece = [16, bytes][rng.below(2)]
-  made.senders.push(Sender { path: "{folder}daily", piece, bytes, period, next: rng.below(period) })
+  start = rng.below(period)
+  made.senders.push(Sender {
+    path: "{folder}daily",
+    bytes: piece,
+    clump: bytes,
+    gap: period,
+    start,
+  })
+
   if folder.is_empty() or rng.below(2) == 0 {
     made.branch.children.push(borrower("hit", 50))
     made.senders.push(greedy("{folder}hit", largest_small - rng.below(20)))
@@ -197,31 +124,31 @@ fn check_largest_request(
   }
 
   mixed = senders.map(each => if has_takes and each.path.ends_with("hit") {
-    taker(each.path, each.piece, [3, 7, 31][rng.below(3)])
+    taker(each.path, each.bytes, [3, 7, 31][rng.below(3)])
   } else {
     each
   })
 
-  served = run(uplink, mixed, delay, 12 * longest, enough: 12, spells)
-  expect served["hit"].longest_wait <= longest
+  served = serve(uplink, mixed, delay, 12 * longest, enough: 12, spells)
+  expect served["hit"].longest_wait() <= longest
 
   // A clump that's larger than a burst can make a publisher overflow whatever the borrowers do. If
   // that leaves no room, or less than one small request's worth, the large one has to wait.
   if is_clumped {
     others = senders.filter(each => not each.path.ends_with("hit"))
-    alone = run(tight, others, delay, 12 * longest, enough: 12)
-    if alone[large].longest_wait > longest / 2 { return }
+    alone = serve(tight, others, delay, 12 * longest, enough: 12)
+    if alone[large].longest_wait() > longest / 2 { return }
 
     // So can a burst that keeps being cut. Nor is it the changes' fault if the other plan leaves no
     // room by itself.
     if has_changes {
-      other = run(uplink_of(loose), senders, delay, 12 * longest, enough: 12)
-      changing = run(uplink, others, delay, 12 * longest, enough: 12, spells)
-      if max(other[large].longest_wait, changing[large].longest_wait) > longest / 2 { return }
+      other = serve(uplink_of(loose), senders, delay, 12 * longest, enough: 12)
+      changing = serve(uplink, others, delay, 12 * longest, enough: 12, spells)
+      if max(other[large].longest_wait(), changing[large].longest_wait()) > longest / 2 { return }
     }
   }
 
-  expect served[large].longest_wait <= longest
+  expect served[large].longest_wait() <= longest
 }
 
 test "the largest request waits about as long as the leftovers take to fill its path" (seed: u32) {
@@ -266,8 +193,8 @@ test "nor when they want a whole burst each time" (seed: u32) {
   (roomy, longest) = (uplink_of(with_roomy_hits(made.branch)), 2 * made.patience + 6 * beat)
   (delay, end) = ([0, 0, 5][rng.below(3)], 12 * longest)
   spells = Spells { uplink: roomy, length: end, period: end }
-  served = run(uplink_of(made.branch), accepted(roomy, senders), delay, end, enough: 12, spells)
-  expect served[senders[0].path].longest_wait <= longest
+  served = serve(uplink_of(made.branch), accepted(roomy, senders), delay, end, enough: 12, spells)
+  expect served[senders[0].path].longest_wait() <= longest
 }
 
 test "a publisher's overflow isn't missed when its burst is raised before its next grant" {
@@ -295,13 +222,13 @@ test "a request that's held up for good costs other borrowers nothing, given saf
   senders = [
     greedy("acme/large", burst),
     greedy("hit", 4 + rng.below(if is_safe { 196 } else { 20 })),
-    Sender { ..greedy("acme/daily", 16), next: 1000 + rng.below(1000) },
+    Sender { ..greedy("acme/daily", 16), start: 1000 + rng.below(1000) },
   ]
 
   uplink = Uplink { rate, burst, children: [acme, borrower("hit", 10_000)] }
-  served = run(uplink, accepted(uplink, senders), delay, end)
-  expect served["acme/large"].longest_wait > end / 2
-  expect served["hit"].longest_wait <= acme_burst + 2 * burst + delay
+  served = serve(uplink, accepted(uplink, senders), delay, end)
+  expect served["acme/large"].longest_wait() > end / 2
+  expect served["hit"].longest_wait() <= acme_burst + 2 * burst + delay
   expect not is_safe or served.values().sum(each => each.bytes) >= end
 }
 
@@ -321,7 +248,7 @@ test "small borrowers aren't shut out while an earmark grows to fill a very larg
   // Each take comes just after one, when guaranteed requests have uncovered the earmark.
   hit = each(greedy("hit", 50), taker("hit", 200, 200))
   senders = [greedy("acme/large", 16), hit, greedy("acme/daily", 16)]
-  expect run(uplink, senders, 200, 400_000)["hit"].longest_wait <= 1000
+  expect serve(uplink, senders, 200, 400_000)["hit"].longest_wait() <= 1000
 }
 
 test "a large request gets its turns between guaranteed requests that come in clumps" {
@@ -337,12 +264,12 @@ test "a large request gets its turns between guaranteed requests that come in cl
   steady = Branch { name: "steady", guarantee: 350_000, ceiling: 350_000, burst: 1000 }
   uplink = Uplink { rate, burst: 4000, children: [acme, steady, borrower("hit", 16)] }
   senders: List<Sender> = [
-    Sender { ..greedy("acme/large", 250), next: 10_000 },
-    Sender { path: "acme/daily", piece: 191, bytes: 764, period: 2000, next: 1729 },
-    Sender { path: "steady", piece: 700, bytes: 700, period: 2000, next: 1261 },
+    Sender { ..greedy("acme/large", 250), start: 10_000 },
+    Sender { path: "acme/daily", bytes: 191, clump: 764, gap: 2000, start: 1729 },
+    Sender { path: "steady", bytes: 700, clump: 700, gap: 2000, start: 1261 },
   ]
 
   // The publisher's leftovers pay for a request every 6,600 µs.
   others = each(senders, senders + [greedy("hit", 16)])
-  expect run(uplink, others, 0, 200_000)["acme/large"].longest_wait <= 20_000
+  expect serve(uplink, others, 0, 200_000)["acme/large"].longest_wait() <= 20_000
 }

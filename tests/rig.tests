@@ -6,6 +6,7 @@ import ../ledger { Charge, DeskId, Loan }
 import ../plan { NodeId, Plan, Uplink }
 import ../revision { Revision }
 import ../tree { Ticket, Tree }
+import ./traffic { Sender }
 
 pub type Rig {
   pub tree: Tree,
@@ -71,4 +72,82 @@ pub fn Rig.change(edit self, uplink: Uplink) -> List<(Size, Ticket)> {
 // Moves the time to the tree's next alarm, plus a timer's delay, but not past `end`.
 pub fn Rig.sleep(edit self, delay: Int, end: Int) {
   @tree.advance(min((@tree.next_due() else end) + delay, end))
+}
+
+// What a show was granted in a run that lasted until `end`.
+pub data Served { times: List<Int> = [], bytes: Int = 0, end: Int = 0 }
+
+fn Served.add(edit self, bytes: Int, now: Int) {
+  @times.push(now)
+  @bytes += bytes
+}
+
+// The longest that it went without a grant, counting from the start of the run and to its end.
+pub fn Served.longest_wait(self) -> Int {
+  var last = 0, longest = 0
+  for time in @times { (longest, last) = (max(longest, time - last), time) }
+  max(longest, @end - last)
+}
+
+// Another plan, which is in force for the first part of each period.
+pub data Spells { uplink: Uplink, length: Int, period: Int }
+
+// The rest ask again as soon as they're granted.
+fn is_periodic(sender: Sender) -> Bool { sender.clump is not none or not sender.waits }
+
+// Runs until `end`, or until the first sender has had `enough` grants. Every wake is late by all of
+// `timer_delay`, and takes start no holds.
+pub fn serve(
+  uplink: Uplink,
+  senders: [Sender],
+  timer_delay: Int,
+  end: Int,
+  enough: Int? = none,
+  spells: Spells? = none,
+) -> Map<Text, Served> {
+  require senders.all(each => each.stop >= end and each.unused == 0)
+  require senders.all(each => is_periodic(each) == (each.gap > 0))
+
+  var rig = Rig.new(uplink), served = Map.of(senders, each => (each.path, Served {}))
+  ids = senders.map(each => rig.find_show(each.path))
+  var next_asks = senders.map(each => each.start)
+  var next_change = if spells is none { end } else { 0 }, is_spell = false
+  while rig.now() < end and served[senders[0].path].times.size != enough {
+    if spells is some(other) and rig.now() >= next_change {
+      is_spell = not is_spell
+      expect rig.change(if is_spell { other.uplink } else { uplink }).is_empty()
+      next_change += if is_spell { other.length } else { other.period - other.length }
+    }
+
+    for at, sender in senders {
+      if next_asks[at] > rig.now() or not sender.waits { continue }
+      next_asks[at] += if is_periodic(sender) { sender.gap } else { end }
+      var left = sender.clump else sender.bytes
+      while left > 0 {
+        _ = rig.ask(at, ids[at], min(left, sender.bytes))
+        left -= sender.bytes
+      }
+    }
+
+    while rig.next_grant() is some((at, _, charge)) {
+      served[senders[at].path].add(charge.bytes, rig.now())
+      if not is_periodic(senders[at]) { _ = rig.ask(at, ids[at], charge.bytes) }
+    }
+
+    // Only takes can still be due. The loop comes round again at the same time, for whatever one
+    // has let through.
+    if next_asks.find_where(time => time <= rig.now()) is some(at) {
+      next_asks[at] += senders[at].gap
+      if rig.tree.take_available(ids[at], senders[at].bytes) is some(charge) {
+        served[senders[at].path].add(charge.bytes, rig.now())
+      }
+
+      continue
+    }
+
+    rig.sleep(timer_delay, min(next_change, next_asks.min() else end))
+  }
+
+  for _, edit each in served { each.end = rig.now() }
+  served
 }

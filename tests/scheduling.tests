@@ -7,7 +7,9 @@ import ../plan { Branch, Plan, Refusal, Uplink }
 import ../revision { Revision }
 import ../tree { Ticket, Tree }
 import ./model { Limits, Model, Sent }
+import ./rig { Served, serve }
 import ./sketches { show_paths }
+import ./traffic { Sender, largest_grant }
 
 // Up to three children, as deep as `depth`, whose guarantees often add up to all of `rate`.
 fn random_children(edit rng: Rng, rate: Int, depth: Int) -> List<Branch> {
@@ -380,30 +382,15 @@ fn compare_with_model(seed: u32, has_changes: Bool, has_takes: Bool = false) {
   for node in 0..pair.model.nodes.size { expect pair.keeps_ceiling(node) }
 }
 
-// Keeps every show busy with requests of its own size until `end`, and returns when each was
-// granted.
-fn saturate(edit tree: Tree, sizes: Map<Size, Int>, end: Int) -> Map<Size, List<Int>> {
-  var times = Map<Size, List<Int>>(), shows = Map<Ticket, Size>()
-  for show, bytes in sizes {
-    times[show] = []
-    shows[tree.enqueue(show, bytes)] = show
-  }
-
-  loop {
-    while tree.next_grant() is some((ticket, _)) {
-      show = shows.swap_remove(ticket) else panic("an unknown ticket was granted")
-      times[show].push(tree.now())
-      shows[tree.enqueue(show, sizes[show])] = show
-    }
-
-    due = tree.next_due() else panic("requests are waiting, and no alarm is set")
-    if due > end { return times }
-    tree.advance(due)
-  }
+// Keeps each of these shows busy with requests of its own size, up to and including `end`.
+fn saturate(uplink: Uplink, sizes: Map<Text, Int>, end: Int) -> Map<Text, Served> {
+  senders = sizes.map((path, bytes) => Sender { path, bytes, gap: 0 })
+  serve(uplink, senders, 0, end + 1)
 }
 
-fn shows_of(plan: Frozen<Plan>) -> List<Size> {
-  List.filled_by(plan.size(), id => Size(id)).filter(id => plan.height(id) == 0)
+fn guarantee_of(uplink: Uplink, path: Str) -> Int {
+  plan = Plan.new(uplink)
+  plan.limits_of(plan.find_show(path) else panic("no such show")).guarantee
 }
 
 test "among one-byte requests, the largest waits little longer than its guarantee takes" (
@@ -411,27 +398,17 @@ test "among one-byte requests, the largest waits little longer than its guarante
 ) {
   set_time_limit(120s)
   var rng = random.new(seed)
-  plan = Plan.new(Uplink {
-    rate: 1_000_000,
-    burst: 12,
-    children: random_children(edit rng, 1_000_000, 3),
-  })
-
-  shows = shows_of(plan)
+  uplink = Uplink { rate: 1_000_000, burst: 12, children: random_children(edit rng, 1_000_000, 3) }
+  shows = show_paths(uplink.children)
   large = shows[rng.below(shows.size)]
-  (largest_grant, guarantee) = (plan.largest_grant(large), plan.limits_of(large).guarantee)
-  var tree = Tree.new(plan)
-  sizes = Map.of(shows, show => (show, if show == large { largest_grant } else { 1 }))
+  (largest, guarantee) = (Int(largest_grant(uplink, large)), guarantee_of(uplink, large))
+  sizes = Map.of(shows, show => (show, if show == large { largest } else { 1 }))
 
   // No branch above it is slower than its guarantee. At each of at most four, it waits for its own
   // bytes and for one from each other show.
-  longest = (largest_grant + 4 * (largest_grant + shows.size)) * 1_000_000 / guarantee
+  longest = (largest + 4 * (largest + shows.size)) * 1_000_000 / guarantee
   end = min(5 * longest, 20_000)
-  var last = 0
-  for time in saturate(edit tree, sizes, end)[large] + [end] {
-    expect time - last <= longest
-    last = time
-  }
+  expect saturate(uplink, sizes, end)[large].longest_wait() <= longest
 }
 
 fn with_burst(branch: Branch, burst: Int) -> Branch {
@@ -443,15 +420,14 @@ test "when every show is busy, each gets its guarantee" (seed: u32) {
   var rng = random.new(seed)
   burst = 40
   children = random_children(edit rng, 1_000_000, 3).map(child => with_burst(child, burst))
-  plan = Plan.new(Uplink { rate: 1_000_000, burst, children })
-  sizes = Map.of(shows_of(plan), show => (show, 1 + rng.below(burst / 4)))
-  var tree = Tree.new(plan)
+  uplink = Uplink { rate: 1_000_000, burst, children }
+  sizes = Map.of(show_paths(children), show => (show, 1 + rng.below(burst / 4)))
 
   // All the shows start with full buckets, more than the uplink has, so the first part isn't
   // counted.
-  for show, times in saturate(edit tree, sizes, 20_000) {
-    sent = times.count(time => time > 10_000) * sizes[show]
-    expect sent >= plan.limits_of(show).guarantee * 10_000 / 1_000_000 - burst
+  for show, served in saturate(uplink, sizes, 20_000) {
+    sent = served.times.count(time => time > 10_000) * sizes[show]
+    expect sent >= guarantee_of(uplink, show) * 10_000 / 1_000_000 - burst
   }
 }
 
@@ -478,10 +454,8 @@ fn borrowing(branch: Branch) -> Branch {
 }
 
 fn turns(take children: List<Branch>, busy: [Text]) -> List<List<Int>> {
-  plan = Plan.new(Uplink { rate: 1_000_000, burst: 10, children })
-  sizes = Map.of(busy, path => (plan.find_show(path) else panic("no such show"), 3))
-  var tree = Tree.new(plan)
-  saturate(edit tree, sizes, 2000).values()
+  uplink = Uplink { rate: 1_000_000, burst: 10, children }
+  saturate(uplink, Map.of(busy, path => (path, 3)), 2000).map((_, served) => served.times)
 }
 
 test "how the idle shows are arranged changes nobody's turn" (seed: u32) {

@@ -82,6 +82,8 @@ pub fn play(
   end: Int,
   changes: [Change] = [],
 ) -> List<Sent> {
+  require senders.all(each => each.clump is none)
+
   scheduler = Sleepers.new(Plan.new(uplink))
   var stage = Stage { rng: random.new(end), scheduler, senders, timer_delay }, changed = 0
   for at, sender in senders { stage.ask_at(sender.start, at) }

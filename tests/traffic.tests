@@ -40,9 +40,12 @@ pub data Sender {
   bytes: Size,
   gap: Int,
   start: Int = 0,
-  stop: Int,
+  stop: Int = Int.max_value(),
   unused: Size = 0,
   waits: Bool = true,
+  // If it has one, it asks for this much after every `gap`, in requests of at most `bytes`, even if
+  // earlier ones are still waiting. No thread could, so this is only for `serve` in rig.tests.
+  clump: Int? = none,
 }
 
 // `bytes` leaves out what was refunded.
@@ -59,6 +62,8 @@ fn ask(show: bandwidth.Show, sender: Sender) -> bandwidth.Grant {
 }
 
 fn send(sender: Sender, tick: Duration) -> List<Sent> {
+  require sender.clump is none
+
   show = bandwidth.find_show(sender.path)
   var sent = List<Sent>()
   _ = tasks.sleep(sender.start * tick)
