@@ -1,10 +1,12 @@
-// Whatever guaranteed requests leave over, the largest request that's accepted gets its turn at it,
-// and so do small borrowers. The guaranteed ones come in step with each other, and leave little.
+// A large request is never starved by small ones, and they aren't shut out for it.
+//
+// The first tests are of a bare tree, whose guaranteed requests come in step with each other and
+// leave little over. The later ones go through the public calls.
 
 import random { Rng }
 import ../plan { Branch, Uplink }
 import ./rig { Spells, serve }
-import ./traffic { Sender, largest_grant }
+import ./traffic { Change, Sender, Sent, largest_grant, run, under }
 
 // The uplink sends a byte each microsecond, so sizes are also times.
 const rate = 1_000_000
@@ -272,4 +274,149 @@ test "a large request gets its turns between guaranteed requests that come in cl
   // The publisher's leftovers pay for a request every 6,600 µs.
   others = each(senders, senders + [greedy("hit", 16)])
   expect serve(uplink, others, 0, 200_000)["acme/large"].longest_wait() <= 20_000
+}
+
+// A branch's children, and the senders of the small requests among them.
+data Nest { children: List<Branch>, senders: List<Sender> = [], large: Text }
+
+// A large request that can only borrow, under publishers whose bursts barely allow it. At every
+// level, small borrowers want all that there is, and small guaranteed requests come now and then.
+fn nest(edit rng: Rng, folder: Str, bytes: Int, depth: Int) -> Nest {
+  show = borrower("large", bytes)
+  var made = Nest { children: [show], large: "{folder}large" }
+  if depth > 0 {
+    made = nest(edit rng, "{folder}acme/", bytes, depth - 1)
+    made.children = [
+      Branch {
+        name: "acme",
+        guarantee: made.children.sum(child => child.guarantee),
+        ceiling: rate * [1, 1, 2][rng.below(3)],
+        burst: 2 * bytes + [0, 0, 3][rng.below(3)],
+        children: made.children,
+      },
+    ]
+  }
+
+  // These use their whole guarantee, so the publisher has none left to lend.
+  (small, gap) = (2 + rng.below(3), 60 + rng.below(100))
+  count = 1 + rng.below(2)
+  guarantee = (count * small * rate).ceil_div(gap)
+  made.children.push(Branch { name: "news", guarantee, ceiling: rate, burst: 4 * count * small })
+  made.senders.grow_by(count, Sender { path: "{folder}news", bytes: small, gap })
+  if folder.is_empty() or rng.below(2) == 0 {
+    made.children.push(Branch { ..show, name: "hit", burst: 10 })
+    made.senders.push(Sender { path: "{folder}hit", bytes: 3 + rng.below(6), gap: 0 })
+  }
+
+  made
+}
+
+test "a large borrower waits about as long as each branch above it takes to save up" (seed: u32) {
+  set_time_limit(120s)
+  var rng = random.new(seed)
+  (bytes, depth, end) = (200 + rng.below(200), 1 + rng.below(2), 12_000)
+  Nest { children, senders, large } = nest(edit rng, "", bytes, depth)
+  uplink = Uplink {
+    rate,
+    burst: 2 * bytes * [1, 1, 5][rng.below(3)],
+    children,
+    allows_late_turns: each(false, true),
+  }
+
+  all = senders + [Sender { path: large, bytes, gap: rng.below(500) }]
+  sent = under(large, run(uplink, all, [0, 0, 5][rng.below(3)], end).sent)
+
+  // Guaranteed requests take at most half of any ceiling.
+  longest = 2 * bytes * (depth + 1)
+  expect sent.all(each => each.granted - each.asked <= longest)
+  expect end - (sent.last()?.granted else 0) <= 500 + longest
+}
+
+const mb = 1_000_000
+const second = 1_000_000
+const archive_time = 20 * second
+
+// The archive asks for all that it may, under a publisher whose other show is busy with guaranteed
+// requests. Outside it are another such show and a small borrower. The rates are in MB/s.
+fn archive_network(steady: Int, daily: Int, acme: Int) -> Uplink {
+  archive = Branch { name: "archive", guarantee: 1000, ceiling: 100 * mb, burst: mb }
+  children: List<Branch> = [
+    Branch { name: "steady", guarantee: steady * mb, ceiling: steady * mb, burst: mb },
+    Branch { ..archive, name: "hit", guarantee: mb },
+    Branch {
+      name: "acme",
+      guarantee: daily * mb + 1000,
+      ceiling: acme * mb,
+      burst: mb,
+      children: [
+        Branch { name: "daily", guarantee: daily * mb, ceiling: daily * mb, burst: mb },
+        archive,
+      ],
+    },
+  ]
+
+  Uplink { rate: 100 * mb, burst: mb, children }
+}
+
+fn send_all(uplink: Uplink, changes: [Change] = []) -> List<Sent> {
+  small = Sender { path: "steady", bytes: 16_000, gap: 0, start: 1, stop: archive_time }
+  largest = largest_grant(uplink, "acme/archive")
+  senders = [
+    small,
+    Sender { ..small, path: "hit", start: 2 },
+    Sender { ..small, path: "acme/daily", start: 3 },
+    Sender { ..small, path: "acme/archive", bytes: largest, start: second / 10 },
+  ]
+
+  run(uplink, senders, 0, archive_time, changes).sent
+}
+
+// This counts the request that's still waiting at the end.
+fn longest_wait(path: Str, sent: [Sent]) -> Int {
+  own = under(path, sent)
+  max(
+    own.map(each => each.granted - each.asked).max() else 0,
+    archive_time - (own.last()?.granted else 0),
+  )
+}
+
+fn bytes_a_second(path: Str, sent: [Sent]) -> Int {
+  under(path, sent).sum(each => each.bytes) / (archive_time / second)
+}
+
+test "the largest request gets its turns, and so does everyone else" {
+  set_time_limit(120s)
+  expect_turns_for_all(send_all(archive_network(steady: 45, daily: 36, acme: 40)))
+}
+
+test "they still do when the plan changes every 10 ms" {
+  set_time_limit(120s)
+  first = Uplink {
+    ..archive_network(steady: 45, daily: 36, acme: 40),
+    allows_late_turns: each(false, true),
+  }
+
+  var other = copy first
+  other.children[1].ceiling = 90 * mb
+  other.children.push(Branch { name: "idle", guarantee: mb, ceiling: mb, burst: mb })
+  changes = List.filled_by(1999, n => Change {
+    at: (n + 1) * 10_000,
+    uplink: if n % 2 == 0 { other } else { first },
+  })
+
+  expect_turns_for_all(send_all(first, changes))
+}
+
+fn expect_turns_for_all(sent: [Sent]) {
+  expect longest_wait("acme/archive", sent) <= 2 * second
+  expect (bytes_a_second("steady", sent) + mb / 2) / mb == 45
+  expect (bytes_a_second("acme/daily", sent) + mb / 2) / mb == 36
+  expect bytes_a_second("hit", sent) >= 5 * mb
+}
+
+test "the largest request gets its turns when most of the uplink is spare" {
+  set_time_limit(120s)
+  uplink = archive_network(steady: 10, daily: 30, acme: 35)
+  sent = send_all(Uplink { ..uplink, allows_late_turns: each(false, true) })
+  expect longest_wait("acme/archive", sent) <= 2 * second
 }

@@ -1,4 +1,4 @@
-// Shows that only take what's there, on a full uplink.
+// On a full uplink, allowance is held for a show that only takes, so that it gets its guarantee.
 
 import bandwidth { Branch, Limiter, ManualClock, Uplink }
 import random { Rng }
