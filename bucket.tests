@@ -107,7 +107,7 @@ test "a flood of grants takes bounded memory, and an old one never gets too much
   expect bucket.debt == replayed_debt(history, bucket.rate, 5000)
 }
 
-test "room is in whole bytes, rounded down" {
+test "a bucket's room is in whole bytes, rounded down" {
   var bucket = Bucket.new(3, 10)
   bucket.spend(11, 0, 0)
   expect [0, 333_333, 333_334, 9_000_000].map(now => bucket.room(now)) == [-1, -1, 0, 10]

@@ -52,7 +52,7 @@ test "a gate is never too full, and nobody sleeps at one that nobody will open" 
   }
 }
 
-test "however threads cut in, one is turned away at most twice, and sleeps through few exits" (
+test "a gate turns a thread away at most twice and wakes it soon, however others cut in" (
   seed: u32,
 ) {
   var rng = random.new(seed), only = Gate.new()

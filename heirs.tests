@@ -48,7 +48,7 @@ test "a removed show's refund goes to the branches that are left, and not to tho
   expect rooms(edit books) == [90, 90, 0, 0]
 }
 
-test "if its publisher has gone too, only the uplink gets it" {
+test "a removed show's refund goes only to the uplink if its publisher has gone too" {
   var books = Ledger.new(Plan.new(uplink_of([acme([branch("old")])])))
   charge = grant(edit books, "acme/old", 60)
   change(edit books, [])
@@ -57,7 +57,7 @@ test "if its publisher has gone too, only the uplink gets it" {
   expect rooms(edit books) == [90, 0, 0]
 }
 
-test "only so many shows are remembered, and they're the ones that sent last" {
+test "only the removed shows that sent last are remembered for refunds" {
   plan = Plan.new(uplink_of([acme(List.filled_by(3000, n => branch("{n}")))]))
   var meters = Meters.new(plan), heirs = Heirs.new()
 

@@ -27,7 +27,7 @@ test "a loan is refused if its desk has one, or a ceiling has no room for it" {
   expect books.grant(a, 41, 0) is none and books.has_exactly(40)
 }
 
-test "a grant from a loan comes back in full until its closing is forgotten, and never long" {
+test "a refund from a loan is whole until its closing is forgotten, and never too large" {
   var books = two_shows()
   _ = books.grant(a, 10, 0)
   var loan = books.lend(0, a, 50, 0) else panic("there was no loan")

@@ -3,7 +3,10 @@ type Ids = Int where 1 <= it <= 20
 // A value goes to one of two rankings, and takes its id out of the other.
 data Change { pick: u8, value: u8?, is_second: Bool }
 
-test "two that share their places agree with searching a list" (ids: Ids, changes: List<Change>) {
+test "two rankings that share their places agree with searching a list" (
+  ids: Ids,
+  changes: List<Change>,
+) {
   var rankings = List.filled(2, Ranking<u8>.new()), places = List.filled(ids, u32(0))
   var plain = List<Change?>.filled(ids, none)
   for change in changes {

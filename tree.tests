@@ -394,7 +394,7 @@ test "a show that's raised and put back each second keeps its guarantee beside 1
   expect busy.sent[busy.id("hit")] >= 57_000_000
 }
 
-test "so does one that's raised and put back each millisecond, and so do the others" {
+test "every show keeps its guarantee while one is raised and put back each millisecond" {
   set_time_limit(120s)
   plans = [1_000_000, 5_000_000].map(guarantee => beside_others(guarantee, 10, 20_000_000))
   plan = Plan.new(plans[0])

@@ -25,7 +25,7 @@ fn expect_guarantees(of_hit: Int, of_daily: Int) {
   expect of_hit + of_daily >= 196 * mb
 }
 
-test "a show that's last in its loop gets its guarantee"
+test "a show that only takes gets its guarantee though it's last in its loop"
     with bandwidth, Limiter = bandwidth.new(uplink) {
   set_time_limit(120s)
   shows = ["hit", "daily"].map(name => bandwidth.find_show(name))
@@ -45,7 +45,7 @@ test "a show that's last in its loop gets its guarantee"
 const sleeper = Sender { path: "hit", bytes: 16_000, gap: 0, stop: 5 * second }
 const taker = Sender { path: "daily", bytes: 16_000, gap: 1000, stop: 3 * second, waits: false }
 
-test "it gets that beside sleeping borrowers too, who have it all back once it stops" {
+test "a taker gets its guarantee beside sleeping borrowers, who have it all back once it stops" {
   set_time_limit(120s)
   sent = run(uplink, List.filled(8, sleeper) + List.filled(8, taker), 0, 5 * second).sent
   expect_guarantees(
@@ -70,7 +70,8 @@ fn after_hit(turn: fn() -> Int) -> Int {
   sent
 }
 
-test "one take a millisecond is enough, and no more is held than it wants" with bandwidth {
+test "one take a millisecond gets a show its guarantee, and no more is held than it wants"
+    with bandwidth {
   (most, expected) = each((16_000, 1_600_000), (50_000, 5 * mb), (1 << 56, 5 * mb))
 
   // With the largest burst, hit never has to borrow.
@@ -139,7 +140,7 @@ test "what's held goes back 10 ms after the last take that needed it, and wakes 
   expect_turn("hit", 920_000, 11ms, () => {})
 }
 
-test "it goes back at once if its show is removed, and not to a show that has the same path later"
+test "what's held goes back at once if its show is removed, and not to a later show at its path"
     with bandwidth, Limiter = bandwidth.new(uplink) {
   leave_daily_short(takes: 2)
   bandwidth.change_plan(Uplink { ..uplink, children: [hit] })
@@ -257,6 +258,6 @@ test "what's held isn't lost, however many grants come before it's collected" {
   expect sent.sum(each => each.bytes) >= 10 * mb
 }
 
-test "nor is it in a tree that few seeds draw" {
+test "what's held isn't lost behind many small grants in a crowded random tree" {
   check_random_network(1_550_081_108, are_takers: true)
 }

@@ -137,7 +137,7 @@ test "loans pass no ceiling, and make no turn later by more than their time" (se
   compare_trees(seed, has_takes: false)
 }
 
-test "they leave a take short for no longer than that" (seed: u32) {
+test "recalled loans leave a take short for at most 100 µs" (seed: u32) {
   set_time_limit(120s)
   compare_trees(seed, has_takes: true)
 }
@@ -213,7 +213,7 @@ test "a show that waits for its own ceiling leaves other shows' loans alone" {
   expect tree.lend(1, a, 10) is not none
 }
 
-test "so does a take that gets all it wants, or all that its own ceiling has" {
+test "a take recalls no loan if it gets all it wants, or all that its own ceiling has" {
   var uplink = two_shows(1000)
   uplink.children[1].ceiling = 1
   var tree = Tree.new(Plan.new(uplink))

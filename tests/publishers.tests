@@ -146,12 +146,12 @@ test "a publisher with a safe burst is short by at most that and its own shows' 
   _ = check_random_network(seed, lends: false)
 }
 
-test "a publisher keeps within that while other shows take loans" (seed: u32) {
+test "a publisher with a safe burst keeps its guarantee while other shows take loans" (seed: u32) {
   set_time_limit(120s)
   _ = check_random_network(seed, lends: true)
 }
 
-test "some of those networks make many loans" {
+test "some of the random networks that test a publisher's guarantee make many loans" {
   set_time_limit(120s)
   made = List.filled_by(20, seed => check_random_network(u32(seed), lends: true))
   expect made.count(loans => loans >= 50) >= 2

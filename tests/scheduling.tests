@@ -325,7 +325,7 @@ test "the tree grants what the model does, at the same microsecond" (seed: u32) 
   compare_with_model(seed, has_changes: false)
 }
 
-test "it still does when the plan keeps changing" (seed: u32) {
+test "the tree grants what the model does while the plan keeps changing" (seed: u32) {
   set_time_limit(120s)
   compare_with_model(seed, has_changes: true)
 }
@@ -346,7 +346,7 @@ test "a take gets the most that the model would grant next, and is charged alike
   compare_with_model(seed, has_changes, has_takes: true)
 }
 
-test "they agree on a take that an uncovered earmark admits, which few trees reach" {
+test "the tree and the model agree on a take that an uncovered earmark admits" {
   compare_with_model(715, has_changes: false, has_takes: true)
 }
 

@@ -77,7 +77,7 @@ test "a show with just enough senders is never short by more than its window" (s
   _ = check_random_network(seed, each(false, true))
 }
 
-test "some of those networks make loans" {
+test "some of the random networks that test a show's window make loans" {
   set_time_limit(120s)
   expect List
       .filled_by(8, seed => check_random_network(u32(seed), allows_late_turns: true))

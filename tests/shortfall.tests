@@ -249,7 +249,7 @@ test "a busy show keeps within its margin however often the other shows change" 
   _ = check_random_network(seed, lends, :elsewhere)
 }
 
-test "from when it's added or its limits change, it keeps within the larger margin" (
+test "a busy show keeps within the larger margin from when it's added or its limits change" (
   seed: u32,
   lends: Bool,
 ) {
@@ -257,7 +257,7 @@ test "from when it's added or its limits change, it keeps within the larger marg
   _ = check_random_network(seed, lends, :everywhere)
 }
 
-test "however often guarantees go up and down, it keeps within its margin of the lowest" (
+test "a busy show keeps within one margin of its lowest guarantee, however often that changes" (
   seed: u32,
   lends: Bool,
 ) {
@@ -265,7 +265,7 @@ test "however often guarantees go up and down, it keeps within its margin of the
   _ = check_random_network(seed, lends, :back_and_forth)
 }
 
-test "some of those networks make many loans" {
+test "some of the random networks that test a show's margin make many loans" {
   set_time_limit(120s)
   made = List.filled_by(10, seed => check_random_network(u32(seed), lends: true))
   expect made.count(loans => loans >= 50) >= 2

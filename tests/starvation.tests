@@ -158,17 +158,20 @@ test "the largest request waits about as long as the leftovers take to fill its 
   check_largest_request(seed, is_clumped: false)
 }
 
-test "it waits no longer than that when guaranteed requests come in large clumps" (seed: u32) {
+test "the largest request isn't starved when guaranteed requests come in large clumps" (seed: u32) {
   set_time_limit(120s)
   check_largest_request(seed, is_clumped: true)
 }
 
-test "it waits no longer when every limit keeps changing" (seed: u32, is_clumped: Bool) {
+test "the largest request isn't starved while every limit keeps changing" (
+  seed: u32,
+  is_clumped: Bool,
+) {
   set_time_limit(120s)
   check_largest_request(seed, is_clumped, has_changes: true)
 }
 
-test "it waits no longer when the small borrowers take what's there" (seed: u32, is_clumped: Bool) {
+test "the largest request isn't starved by small takes" (seed: u32, is_clumped: Bool) {
   set_time_limit(120s)
   check_largest_request(seed, is_clumped, has_takes: true)
 }
@@ -180,7 +183,7 @@ fn with_roomy_hits(take branch: Branch) -> Branch {
 }
 
 // There are no large clumps here, since those never leave a whole burst to spare for such a take.
-test "nor when they want a whole burst each time" (seed: u32) {
+test "the largest request isn't starved by takes that want a whole burst" (seed: u32) {
   set_time_limit(120s)
   var rng = random.new(seed)
   beat = 100
@@ -384,12 +387,12 @@ fn bytes_a_second(path: Str, sent: [Sent]) -> Int {
   under(path, sent).sum(each => each.bytes) / (archive_time / second)
 }
 
-test "the largest request gets its turns, and so does everyone else" {
+test "the largest request and every small sender get their turns on a full uplink" {
   set_time_limit(120s)
   expect_turns_for_all(send_all(archive_network(steady: 45, daily: 36, acme: 40)))
 }
 
-test "they still do when the plan changes every 10 ms" {
+test "the largest request and every small sender get their turns while the plan keeps changing" {
   set_time_limit(120s)
   first = Uplink {
     ..archive_network(steady: 45, daily: 36, acme: 40),
