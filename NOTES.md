@@ -5,9 +5,9 @@
 2. A request within a guarantee goes before any borrowing that competes with it, however often the plan changes.
 3. A large request is never starved by small ones, in line or at a gate, up to the largest that's accepted, however often the plan changes. Spare allowance may be lost for that only where bursts aren't safe, or after a late wake while an earmark has grown to nearly a whole burst. Other borrowers aren't shut out for long.
 4. An unused grant is refunded only once, even if its show is gone, and never to a branch that didn't pay for it.
-5. Nobody oversleeps. A sender is woken at the exact microsecond of its turn, or at most 100 µs later if the operator has allowed late turns, and its turn is never early. That holds with any number of threads, and even if the sender that was to wake it has left or been stopped, or a replaced clock that follows the rule in README.md moves just as it goes to sleep.
+5. Nobody oversleeps. A sender is woken at the exact microsecond of its turn, or at most 100 µs later if the operator has allowed late turns, and its turn is never early. That holds with any number of threads, and even if the sender that was to wake it has left or been stopped, or a replaced clock that follows the rule in docs/turns.md moves just as it goes to sleep.
 6. Only one sleeper keeps the timer, and neither a grant nor a change of plan wakes a crowd of those who still have to wait.
-7. With safe bursts, a busy show gets its guarantee, whatever the other shows do, and never at the cost of another's. It's busy if it always has a request waiting, or has as many senders or takes as README.md asks. Over any stretch of time it's short by at most the margin given there, which doesn't grow with the number of changes of plan.
+7. With safe bursts, a busy show gets its guarantee, whatever the other shows do, and never at the cost of another's. It's busy if it always has a request waiting, or has as many senders or takes as docs/guarantees.md asks. Over any stretch of time it's short by at most the margin given there, which doesn't grow with the number of changes of plan.
 8. A new plan takes effect all at once, or if it's bad, not at all. Once the call returns, nothing is granted under the old limits. It adds no tokens to any bucket, and an unchanged plan changes nobody's turn. A sender whose request it rules out is told why at once, and isn't charged.
 9. Memory doesn't grow with the number of changes, or of shows that have come and gone.
 10. A take never waits for allowance. It may wait briefly for other threads' calls, but not for their other work. It passes a waiting request only where an ordinary request of its size would, or with bytes that a guaranteed request has got on its show's behalf. Nothing is held for more than 10 ms after the last take that was short or needed what was held.

@@ -352,7 +352,7 @@ test "replacing a crowd of shows that are ahead costs a steady show nothing" {
     _ = busy.run_until(busy.tree.now() + 100)
     behind = max(behind + 50 - (busy.sent.get(1) else 0), 0)
 
-    // This is its margin, as README.md gives it.
+    // This is its margin, as docs/guarantees.md gives it.
     expect behind <= 3 * 10 + 1 + (4 * 100 + 2) / 2
   }
 }
@@ -426,7 +426,7 @@ test "a show keeps its guarantee while its publisher is raised and put back for 
     _ = busy.run_until(turn * period)
     _ = busy.change_to(plans[turn % 2])
 
-    // This is its margin, as README.md gives it.
+    // This is its margin, as docs/guarantees.md gives it.
     expect busy.sent[busy.id("acme/daily")] >= turn * period - 183_000
   }
 }

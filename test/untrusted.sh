@@ -1,6 +1,6 @@
 #!/bin/sh
 # Another project has to be able to add this package as README.md says, without trusting it, and run
-# the README's examples.
+# the examples there and on the pages that it links to.
 set -e
 package=$(pwd)
 work=$(mktemp -d)
@@ -10,10 +10,10 @@ stet new . tool empty > /dev/null
 stet add "$package" podcasts/bandwidth > /dev/null
 echo '  may use Clock, Timer, tasks' >> package.stet
 example() {
-  awk -v n="$1" '/^```/ { on = /stet/ && ++seen == n; next } on' "$package/README.md" > src/main.stet
+  awk '/^```/ { on = /stet/; next } on' "$package/$1" > src/main.stet
 }
 
-example 1
+example README.md
 cat >> src/main.stet <<END
 
 fn _make(uplink: Uplink) -> bandwidth.Shared fails bandwidth.BadPlan { bandwidth.new(uplink) }
@@ -23,10 +23,10 @@ END
 stet build src/main.stet -o example
 ./example | grep 'sent 10 MB'
 
-example 2
+example docs/changing.md
 stet build src/main.stet -o example
 ./example | grep 'sent 3 MB'
 
-example 3
+example docs/taking.md
 stet build src/main.stet -o example
 ./example | grep 'sent 2 MB'

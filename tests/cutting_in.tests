@@ -7,7 +7,7 @@ import ./traffic { Sender, Sent, run, under }
 // The uplink sends a byte each microsecond, so sizes are also times.
 const rate = 1_000_000
 
-// What the README adds to the delay.
+// What docs/guarantees.md adds to the delay.
 const fixed_delay = 102
 
 // `slow` is the sender that's being watched. `rivals` are the borrowed grants that compete with it.

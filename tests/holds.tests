@@ -179,7 +179,7 @@ test "a large borrower gets its turns beside shows that have bytes held for them
   expect sent_between("daily", sent, 0, second) >= 49 * mb
 }
 
-// What README.md adds to the delay for a show that only takes.
+// What docs/guarantees.md adds to the delay for a show that only takes.
 const takers_delay = 10_000
 
 // Between them, these want just twice the show's guarantee.
@@ -253,7 +253,7 @@ test "what's held isn't lost, however many grants come before it's collected" {
   end = second / 10
   sent = play(Uplink { ..uplink, children: [saver, daily] }, senders, 400, end)
 
-  // This is its margin, as README.md gives it.
+  // This is its margin, as docs/guarantees.md gives it.
   expect sent_between("daily", sent, 0, end) >= 5 * mb - 1_120_200
   expect sent.sum(each => each.bytes) >= 10 * mb
 }

@@ -89,7 +89,7 @@ pub fn Model.is_under(self, node: Int, branch: Int) -> Bool {
   node == branch or (@nodes[node].parent is some(parent) and @is_under(parent, branch))
 }
 
-// Which of the three groups in README.md a request is in.
+// Which of the three groups in docs/turns.md a request is in.
 fn group(request: Waiting, payer: Int) -> Int {
   if payer == request.show { 1 } else if payer != 0 { 2 } else { 3 }
 }

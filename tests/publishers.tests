@@ -1,5 +1,6 @@
 // A publisher whose shows have to borrow most of its guarantee, beside crowds that save up and
-// spend again and again. It and the branches above it have the least bursts that README.md allows.
+// spend again and again. It and the branches above it have the least bursts that docs/guarantees.md
+// allows.
 
 import random { Rng }
 import ../ledger { loan_time }

@@ -1,18 +1,18 @@
 // The margin as a caller sees it. A sender can't ask again until its grant has reached it, so a
-// show needs as many senders as README.md says.
+// show needs as many senders as docs/guarantees.md says.
 
 import bandwidth { Branch, Uplink }
 import random { Rng }
 import ./sketches { Drawn, Margin, Sketch, random_network, second }
 import ./traffic { Sender, most_behind, run, under }
 
-// What the README adds to the delay.
+// What docs/guarantees.md adds to the delay.
 fn fixed_delay(allows_late_turns: Bool) -> Int {
   if allows_late_turns { 102 } else { 2 }
 }
 
-// The README's formula. A show's senders have to ask for this much between them, and it's then
-// short by no more than this.
+// The formula in docs/guarantees.md. A show's senders have to ask for this much between them, and
+// it's then short by no more than this.
 fn window(margin: Int, guarantee: Int, gap: Int) -> Int {
   margin + (guarantee * gap).ceil_div(second)
 }

@@ -1,6 +1,6 @@
 // Whatever the other shows do, a busy one is never further behind its guarantee than its margin, as
-// README.md gives it. This draws crowded trees in which the busy shows have the least bursts that
-// the README allows, and measures every stretch of time.
+// docs/guarantees.md gives it. This draws crowded trees in which the busy shows have the least
+// bursts that docs/guarantees.md allows, and measures every stretch of time.
 
 import random { Rng }
 import ../ledger { Charge, loan_time }

@@ -1,5 +1,5 @@
 // Draws crowded trees in which the busy shows, and the branches above them, have the least bursts
-// that README.md allows.
+// that docs/guarantees.md allows.
 
 import random { Rng }
 import ../plan { Branch, Uplink }
@@ -45,7 +45,7 @@ pub fn random_sketches(edit rng: Rng, rate: Int, depth: Int) -> List<Sketch> {
   sketches
 }
 
-// The README's formula. `lateness` is in microseconds.
+// The formula in docs/guarantees.md. `lateness` is in microseconds.
 pub data Margin { bytes: Int, guarantee: Int, lateness: Int }
 
 pub fn Margin.of_uplink(rate: Int, largest: Int, lateness: Int) -> Margin {
@@ -105,7 +105,7 @@ fn network_of(edit rng: Rng, rate: Int, sketches: [Sketch], lateness: Int) -> Ne
   }
 }
 
-// What the README adds to a show's margin once a limit on its path has changed.
+// What docs/guarantees.md adds to a show's margin once a limit on its path has changed.
 pub fn Network.extra_margin(self, path: Str) -> Int {
   var extra = 0, family = @sketches
   for name in path.split('/') {
