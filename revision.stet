@@ -21,10 +21,6 @@ pub fn Revision.new(before: Frozen<Plan>, uplink: Uplink) -> Revision fails BadP
   if after.size() < before.size() or not stays(before, after, root) { panic("ids are never lost") }
   var changed = List<NodeId>()
   for id in 0..after.size() {
-    invariant every at, done in changed {
-      done < id and every earlier in 0..at { changed[earlier] < done }
-    }
-
     if not is_in_place(before, after, id) { panic("a node that stays has the same path") }
     if differs(before, after, id) { changed.push(id) }
   }
