@@ -36,6 +36,7 @@
 - If a bucket has refilled since a grant, a refund gives it back only what it would have now if those bytes had never been granted.
 - A refund of guaranteed bytes also gives the show back its place in line for them. That can be partial if other grants were made since, so that no other show pays for it.
 - A branch whose limits were changed and put back still counts as changed, so it gets nothing back from an earlier grant.
+- A removed show's refund reaches only the uplink once 2,048 other removed shows have sent more recently.
 
 ### Takes
 - If a branch with a growing earmark is found full while no borrower is in line, the next take that borrows there counts as having found the earmark covered.
